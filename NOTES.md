@@ -1,0 +1,44 @@
+# Notes
+
+## Open questions
+- **Does an unsigned check make a book "checked"?** We say yes, since its marks name leaves. If a book's only check is discarded before it's signed, the book is unchecked again.
+- **What if a mistake in the gatherings is found after a check is signed?** Nobody can correct it. The cataloger enters the book again, and the old record stays.
+- **Can a gathering have an odd number of leaves?** We say no, since the brief gives every leaf a partner. Plates and other single leaves go in the book's description and a check's remarks.
+- **Who is in charge?** The brief names nobody but the cataloger, so catalogers also look after the accounts. A shop can have several.
+
+## Rules that always hold
+Who may see and do what:
+- A visitor sees nothing of the register, and can't join without an invitation.
+- Everyone who is signed in sees every book, check and loan. They can all check a book, send it out and check it back in.
+- Only a cataloger can enter, edit or remove a book, record a sale, or change other people's accounts.
+
+Books:
+- In a gathering, the first leaf pairs with the last, the second with the next to last, and so on.
+- Once a book has a check, nobody can alter its gatherings or remove it.
+- No two books have the same stock number, and no two gatherings in a book have the same signature.
+
+Checks:
+- A signed check can't be changed or removed by anyone.
+- Only the person who began a check can mark it or sign it. They or a cataloger can discard it until then.
+- A book has one check under way at most.
+- A check only marks leaves that the book has.
+- A check can't be signed until every gathering has been examined.
+- Nobody signs marks that they haven't been shown.
+
+Loans:
+- A book is out from when its outgoing check is signed until its return check is signed. Nothing comes between the two.
+- Once a book has gone out, nobody can change whom it went to, or remove the loan.
+
+## Other rules
+- A leaf can be both loose and stained. A missing leaf can be neither.
+- A leaf is endangered if it's still attached, and its partner is missing or loose. A stain endangers nothing.
+- A new check starts with the marks and leaf notes of the last one, with no gathering examined and no remarks.
+- A comparison lists each leaf whose marks or note differ. A leaf is worse if it has a flaw that it didn't have, unless it was missing and has been found.
+- Only signed checks are compared, always from the earlier to the later.
+- A book's title and other details can be corrected at any time. A signed check keeps the title, the stock number and the signer's name as they were.
+- Stock numbers are compared without regard to case or the spaces around them. Signatures are compared exactly, so a and A are different gatherings.
+- A book has 1 to 500 gatherings, and each has 2 to 64 leaves.
+- A due date can't be set in the past. Anyone can move it until the book is back. A loan is overdue from the day after, in the server's time zone.
+- Discarding an outgoing check cancels its loan.
+- A book that's sold while it's out is no longer due back. To check it in after all, a cataloger first undoes the sale.
+- The sample books can only be loaded into an empty register. Their checks are signed in the name of whoever loads them, and are as permanent as any other.
