@@ -1,0 +1,26 @@
+// The first screen, which lists every book.
+import extra/data_table { DataTable, column }
+import ../../src/books { ListedBook }
+import ./layout { Shell }
+
+view RegisterScreen() at "/" in Shell {
+  live listed = await Server.books.list()
+
+  <title>"Register · Leaf by Leaf"</title>
+  <header><h1>"Register"</h1></header>
+  if @listed.is_empty() {
+    <div class="empty"><h2>"No books yet"</h2></div>
+  } else {
+    <BookTable listed={@listed}/>
+  }
+}
+
+view BookTable(listed: List<ListedBook>) {
+  live columns = [
+    column("title", "Book", cell_class: "wrap", also_shows: ["author", "imprint"]),
+    column("stock_number", "Stock no."),
+  ]
+  live table = data_table.table(listed, book => book.id, @columns, default_sort: "stock_number")
+
+  <DataTable table={@table} label="Books"/>
+}
