@@ -3,6 +3,7 @@
 import server/members
 import server/saved_state
 import server/store
+import ../share/collation { Collation }
 import ./roles { Role }
 
 // A form shows the message that follows each `where`.
@@ -26,7 +27,7 @@ pub data Details {
   description: Paragraph = "",
 }
 
-pub data Book { details: Details }
+pub data Book { details: Details, gatherings: Collation }
 
 pub type State {
   // By user id. Show these to others, and not email addresses.

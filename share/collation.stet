@@ -1,0 +1,83 @@
+// How a book is made up. Its sheets are folded and nested into gatherings, and each sheet makes two
+// leaves, which are partners.
+
+pub const max_gatherings = 500
+pub const max_leaves = 64
+
+// The printer's mark on a gathering, such as A, 2B or π.
+pub type Signature = Text where is_signature(it), "That isn't a gathering's signature."
+
+pub type LeafNumber = Int where 1 <= it <= max_leaves
+
+pub type LeafCount = Int
+  where 2 <= it <= max_leaves and it % 2 == 0, "A gathering has an even number of leaves, up to 64."
+
+// A book's gatherings, from front to back.
+pub type Collation = List<Gathering>
+  where 1 <= it.size <= max_gatherings and repeated_signature(it) is none,
+    "A book has 1 to 500 gatherings, each with its own signature."
+
+pub data Gathering { key signature: Signature, size: LeafCount }
+
+// Leaves are numbered from 1 in each gathering.
+pub data Leaf { signature: Signature, number: LeafNumber }
+
+// A leaf's number is written straight after its signature, which therefore can't end in a digit.
+fn is_signature(text: Str) -> Bool {
+  if text.bytes.last()?.is_digit() != false or text.char_count() > 12 { return false }
+  for character in text.chars {
+    is_letter = character is 'A'..='Z' | 'a'..='z' | 'α'..='ω' | '0'..='9'
+    if not is_letter and not "*†‡§¶&+()[]".contains("{character}") { return false }
+  }
+
+  true
+}
+
+pub fn repeated_signature(gatherings: [Gathering]) -> Text? {
+  var seen = Set<Text>()
+  for gathering in gatherings {
+    if not seen.add(gathering.signature) { return gathering.signature }
+  }
+
+  none
+}
+
+pub fn leaf_count(gatherings: [Gathering]) -> Int { gatherings.sum(gathering => gathering.size) }
+
+pub fn Leaf.name(self) -> Text { "{@signature}{@number}" }
+
+pub fn Gathering.has(self, leaf: Leaf) -> Bool {
+  leaf.signature == @signature and leaf.number <= @size
+}
+
+pub fn Gathering.leaf(self, number: Int) -> Leaf {
+  require 1 <= number <= @size
+
+  Leaf { signature: @signature, number }
+}
+
+pub fn Gathering.leaves(self) -> List<Leaf> {
+  claim result.size == @size
+  claim every i in 0..@size {
+    result[i].signature == @signature and result[i].number == i + 1
+  }
+
+  List.filled_by(@size, i => @leaf(i + 1))
+}
+
+// The other half of a leaf's sheet.
+pub fn Gathering.partner(self, leaf: Leaf) -> Leaf {
+  require @has(leaf)
+
+  // As many leaves come before the one as come after the other.
+  claim @has(result) and leaf.number - 1 == @size - result.number
+
+  @leaf(@size + 1 - leaf.number)
+}
+
+// No leaf is left alone, or shared between two sheets.
+pub proof fn leaves_come_in_pairs(gathering: Gathering, leaf: Leaf) {
+  require gathering.has(leaf)
+  claim gathering.partner(leaf) != leaf
+  claim gathering.partner(gathering.partner(leaf)) == leaf
+}
