@@ -42,3 +42,4 @@ Loans:
 - Discarding an outgoing check cancels its loan.
 - A book that's sold while it's out is no longer due back. To check it in after all, a cataloger first undoes the sale.
 - The sample books can only be loaded into an empty register. Their checks are signed in the name of whoever loads them, and are as permanent as any other.
+- A range such as A-Z follows the printers' alphabet of 23 letters, with no J, U or W. It has U in place of V only if it begins or ends at U.

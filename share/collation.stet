@@ -22,15 +22,15 @@ pub data Gathering { key signature: Signature, size: LeafCount }
 // Leaves are numbered from 1 in each gathering.
 pub data Leaf { signature: Signature, number: LeafNumber }
 
-// A leaf's number is written straight after its signature, which therefore can't end in a digit.
+// A leaf's number is written straight after its signature, so digits can only come at the start.
 fn is_signature(text: Str) -> Bool {
-  if text.bytes.last()?.is_digit() != false or text.char_count() > 12 { return false }
-  for character in text.chars {
-    is_letter = character is 'A'..='Z' | 'a'..='z' | 'α'..='ω' | '0'..='9'
-    if not is_letter and not "*†‡§¶&+()[]".contains("{character}") { return false }
+  marks_start = text.bytes.find_where(byte => not byte.is_digit()) else return false
+  for mark in text[marks_start..].chars {
+    is_letter = mark is 'A'..='Z' | 'a'..='z' | 'α'..='ω'
+    if not is_letter and not "*†‡§¶&()[]".contains("{mark}") { return false }
   }
 
-  true
+  text.char_count() <= 12
 }
 
 pub fn repeated_signature(gatherings: [Gathering]) -> Text? {

@@ -1,0 +1,92 @@
+// Reads and writes a collation as catalogers do. "π² A–C⁸" is a gathering π of two leaves, and then
+// A, B and C, of eight each.
+import ./collation { Collation, Gathering, LeafCount, Signature, max_gatherings, max_leaves }
+import ./signatures
+
+const superscripts: List<Text> = ["⁰", "¹", "²", "³", "⁴", "⁵", "⁶", "⁷", "⁸", "⁹"]
+
+pub data Mistake { message: Text }
+
+pub fn parse(formula: Str) -> Collation {
+  var gatherings = List<Gathering>()
+  plain = as_typed(formula)
+  for part in plain.split(' ') {
+    if part.is_empty() { continue }
+    gatherings.append(parse_part(part))
+    if gatherings.size > max_gatherings {
+      fail Mistake { message: "A book can have up to {max_gatherings} gatherings." }
+    }
+  }
+
+  if collation.repeated_signature(gatherings) is some(signature) {
+    fail Mistake { message: "Two gatherings are signed {signature}. Give each its own signature." }
+  }
+
+  Collation.of(gatherings) else fail Mistake { message: "Enter the gatherings, as in A-D8 E4." }
+}
+
+// A formula that's pasted from a catalog has characters that aren't on a keyboard.
+fn as_typed(formula: Str) -> Text {
+  var text = formula.replace("^", "")
+  for dash in ["–", "—"] { text = text.replace(dash, "-") }
+  for separator in [",", ";", "\u{a0}", "\n", "\t"] { text = text.replace(separator, " ") }
+  for digit, superscript in superscripts { text = text.replace(superscript, "{digit}") }
+  text
+}
+
+// Reads one gathering, such as E4, or a range of them, such as A-D8.
+fn parse_part(part: Str) -> List<Gathering> {
+  size_start = (part.bytes.find_last_where(byte => not byte.is_digit()) else -1) + 1
+  if size_start == part.size {
+    fail Mistake { message: "Say how many leaves “{part}” has, as in A8 or A-D8." }
+  }
+
+  size = LeafCount.of(part[size_start..].to_int() else 0) else fail Mistake {
+    message: "“{part}” needs an even number of leaves, from 2 to {max_leaves}, since each sheet makes two.",
+  }
+
+  signatures_in(part[..size_start]).map(text => {
+    signature = Signature.of(text)
+      else fail Mistake { message: "“{part}” needs a signature such as A, 2B, Cc, * or π." }
+
+    Gathering { signature, size }
+  })
+}
+
+fn signatures_in(range: Str) -> List<Text> {
+  (first, some(last)) = range.cut('-') else return [Text(range)]
+  signatures.between(first, last) else fail Mistake {
+    message: "“{range}” isn't a run of the alphabet, such as A-Z, A-2C or Aa-Dd.",
+  }
+}
+
+pub fn write(gatherings: [Gathering]) -> Text {
+  var parts = List<Text>(), start = 0
+  while start < gatherings.size {
+    end = start + run_length(gatherings[start..])
+    (first, last) = (gatherings[start], gatherings[end - 1])
+    range_end = if end - start > 1 { "–{last.signature}" } else { "" }
+    parts.push("{first.signature}{range_end}{raised(first.size)}")
+    start = end
+  }
+
+  parts.join(" ")
+}
+
+// How many gatherings at the start can be written as one range.
+fn run_length(gatherings: [Gathering]) -> Int {
+  first = gatherings[0]
+  var run: List<Text> = [first.signature]
+  for next in gatherings[1..] {
+    run.push(next.signature)
+    if next.size != first.size or signatures.between(first.signature, next.signature) != run {
+      return run.size - 1
+    }
+  }
+
+  run.size
+}
+
+pub fn raised(size: LeafCount) -> Text {
+  "{size}".bytes.map(digit => copy superscripts[digit - '0']).join("")
+}
