@@ -2,6 +2,7 @@ import server/access_test { Customer }
 import server/scenarios { anonymous }
 import server/two_worlds
 import ./account { joined, signed_in }
+import ./catalog { enter }
 import ./main { play }
 import ./people { invited }
 
@@ -27,16 +28,16 @@ test "only a cataloger can tell what someone's email address is" with scenarios 
   })
 }
 
-// What an assistant may use comes after `except`, so that a route that's added later is tested too.
-const only_for_catalogers = "/_calls/people/* /_calls/books/* except /_calls/books/list"
+const only_for_catalogers = "/_calls/people/* /_calls/catalog/*"
 
 // This is called twice on one server, with different names.
 fn set_up_shop(name: Str) -> Customer {
   (cataloger, assistant) = (signed_in("admin"), joined(name))
   (leaver, leaver_id) = invited("left-{name}", :cataloger)
   cataloger.send(Server.people.set_disabled(leaver_id, true))
+  _ = enter(cataloger, name)
   Customer {
     people: [cataloger, copy assistant],
-    refused: [(assistant, only_for_catalogers), (leaver, "/_calls/people/* /_calls/books/*")],
+    refused: [(assistant, only_for_catalogers), (leaver, "{only_for_catalogers} /_calls/books/*")],
   }
 }

@@ -1,5 +1,6 @@
 // What the server saves, and the rules that it follows. Rows are held in memory, and each change is
 // synced to a log on disk before the reply is sent.
+import unicode
 import server/members
 import server/saved_state
 import server/store
@@ -29,10 +30,18 @@ pub data Details {
 
 pub data Book { details: Details, gatherings: Collation }
 
+pub data BookIndexes { stock_number: store.Index<Text> }
+
+pub BookIndexes is store.Indexes<Text, Book> {
+  fn add_keys(edit self, _id: Text, book: Book) {
+    @stock_number.add_unique(unicode.name_key(book.details.stock_number))
+  }
+}
+
 pub type State {
   // By user id. Show these to others, and not email addresses.
   pub names: store.Table<Text, UserName> = store.Table(),
-  pub books: store.Table<Text, Book> = store.Table(),  // by id
+  pub books: store.Table<Text, Book, store.InMemory, BookIndexes> = store.Table(),  // by id
 }
 
 pub State is store.Tables
@@ -54,16 +63,19 @@ pub State is saved_state.Stored {
   keeps_jobs = true
   staff_role = Role.cataloger.rank()  // The lowest rank for an export that takes `Staff`.
 
-  // This runs after every change, whichever mutation, job or sign-up made it. If a rule is broken,
-  // nothing is saved. To add a rule, copy one of these, and test it in state.tests.
+  // This runs after every change, and if a rule is broken, nothing is saved.
   fn rules(before: State, after: State, edit tx: saved_state.Tx) {
-    // A new table won't compile until it's listed here. Give it a rule, or write `name: _`.
-    State { names, books: _ } = after
+    // A new table won't compile until it's listed here.
+    State { names, books } = after
+    is_cataloger = roles.is_cataloger(tx.role)
 
     only_own_name = names.all_changes(before.names, (member_id, _, _) => member_id == tx.user_id)
-    tx.guard_rule(
-      "only a cataloger can set someone else's name",
-      only_own_name or roles.is_cataloger(tx.role),
+    tx.guard_rule("only a cataloger can set someone else's name", only_own_name or is_cataloger)
+
+    kept_books = tx.keeps_rule(
+      "only a cataloger can enter, edit or remove a book",
+      books.all_changes(before.books, (_, _, _) => is_cataloger),
     )
+    proved require kept_books
   }
 }

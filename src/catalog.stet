@@ -1,0 +1,54 @@
+// What a cataloger does: entering a book, correcting it and removing it.
+import calls { Edit, Seen }
+import unicode
+import server/backend { Tx, User }
+import ../share/formula
+import ./access
+import ./state { Book, Details, State }
+
+pub type Formula = Text where it.char_count() <= 10_000, "Keep the formula to 10,000 characters."
+
+// A book as it's typed into the form.
+pub data Entry { details: Details, formula: Formula }
+
+fn Entry.new(book: Book) -> Entry {
+  Entry { details: book.details, formula: formula.write(book.gatherings) }
+}
+
+export query entry(user: User, db: State, id: Text) -> Entry {
+  Entry(access.book_to_edit(db, user, id))
+}
+
+export mutation add(user: User, edit db: State, edit tx: Tx, typed: Entry) -> Text {
+  access.check_cataloger(user)
+  id = tx.new_id()
+  db.books.insert(id, book_from(db, id, typed))
+  id
+}
+
+export mutation update(user: User, edit db: State, id: Text, typed: Edit<Entry>) -> Entry {
+  saved = access.book_to_edit(db, user, id)
+  book = book_from(db, id, typed.over(Entry(saved)))
+  db.books.put(id, book)
+  Entry(book)
+}
+
+export mutation remove(user: User, edit db: State, id: Text, seen: Seen<Entry>) {
+  seen.check_unchanged(Entry(access.book_to_edit(db, user, id)))
+  db.books.remove(id)
+}
+
+fn book_from(db: State, id: Str, typed: Entry) -> Book {
+  stock_number = unicode.name_key(typed.details.stock_number)
+  if db.books.find(it => it.stock_number, stock_number) is some((other_id, other))
+      and other_id != id {
+    message = "That stock number belongs to “{other.details.title}”."
+    fail calls.invalid(message, field: "details.stock_number")
+  }
+
+  gatherings = formula.parse(typed.formula) catch mistake {
+    fail calls.invalid(mistake.message, field: "formula")
+  }
+
+  Book { details: typed.details, gatherings }
+}
