@@ -44,6 +44,10 @@ pub fn repeated_signature(gatherings: [Gathering]) -> Text? {
 
 pub fn leaf_count(gatherings: [Gathering]) -> Int { gatherings.sum(gathering => gathering.size) }
 
+pub fn leaves(gatherings: [Gathering]) -> List<Leaf> {
+  gatherings.flat_map(gathering => gathering.leaves())
+}
+
 pub fn Leaf.name(self) -> Text { "{@signature}{@number}" }
 
 pub fn Gathering.has(self, leaf: Leaf) -> Bool {

@@ -25,6 +25,7 @@ test "only a cataloger can tell what someone's email address is" with scenarios 
       () => admin.post_call(Server.people.invite("Ann", "ann@example.com", :assistant)),
       () => admin.post_call(Server.people.invite("Ann", "amy@example.com", :assistant)),
     )
+    expect enter(bo) fails _ and enter(anonymous()) fails _
   })
 }
 

@@ -1,0 +1,44 @@
+import ./formula
+
+// The leaf with a name such as "B3".
+pub fn leaf_named(name: Str) -> Leaf {
+  Leaf { signature: name[..1], number: name[1..].to_int() else panic("that isn't a leaf") }
+}
+
+pub fn found(marks: [(Text, Condition)]) -> Findings {
+  var findings = Findings {}
+  for (name, condition) in marks { findings.mark(leaf_named(name), condition) }
+  findings
+}
+
+fn names(leaves: [Leaf]) -> Text { leaves.map(leaf => leaf.name()).join(" ") }
+
+fn endangered_by(marks: [(Text, Condition)]) -> Text {
+  names(found(marks).endangered(formula.parse("A4 B8")))
+}
+
+test "a missing or loose leaf endangers its partner, and a stained one doesn't" {
+  expect endangered_by([("B7", :missing), ("A1", :loose), ("B4", :stained)]) == "A4 B2"
+  expect endangered_by([("B4", :loose_and_stained), ("B5", :stained)]) == "B5"
+  expect endangered_by([]) == ""
+}
+
+test "a sheet that has come away whole leaves nothing endangered" {
+  expect endangered_by([("B1", each(:missing, :loose)), ("B8", each(:missing, :loose))]) == ""
+}
+
+test "leaves are listed in the book's order, under each flaw that they have" {
+  findings = found([("B2", :loose_and_stained), ("A3", :stained), ("A1", :missing)])
+  listed = Flaw.all.map(flaw => names(findings.with_flaw(formula.parse("A4 B8"), flaw)))
+  expect listed == ["A1", "B2", "A3 B2"]
+}
+
+test "loose and stained go together, and missing replaces both" {
+  both = Condition.sound.toggled(:loose).toggled(:stained)
+  expect both == Condition.sound.toggled(:stained).toggled(:loose)
+  expect Flaw.all.map(flaw => both.toggled(flaw)) == [:missing, :stained, :loose]
+}
+
+test "a mark that's taken off leaves no trace" {
+  expect found([("A1", :missing), ("A1", :sound)]) == Findings {}
+}
