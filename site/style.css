@@ -6,12 +6,20 @@
 :root {
   --font-heading: "Iowan Old Style", "Palatino Linotype", Palatino, Georgia, "Liberation Serif", serif;
   --radius: 6px;
+  --missing: light-dark(#c0262d, #ff8a85);
+  --loose: light-dark(#1d66b0, #7db8f5);
+  --stained: light-dark(#7d5a2b, #c9a474);
+  --endangered: light-dark(#b85c00, #ffb347);
 }
 
 h1 { font-size: 2rem; overflow-wrap: anywhere }
 h2 { font-size: 1.3rem }
 .brand { font-family: var(--font-heading); font-size: 1.25rem }
 .account { --gap: .5rem; color: inherit; text-decoration: none }
+.prose { max-width: 44rem; white-space: pre-line; overflow-wrap: anywhere }
+.formula { font: 1.1rem/1.5 var(--font-heading) }
+.book-link { display: grid; padding-block: .35rem; overflow-wrap: anywhere }
+.book-link a { font: 600 1.1rem/1.3 var(--font-heading) }
 .short-form { max-width: 28rem }
 
 .sign-in { width: 100%; max-width: 24rem; margin-inline: auto }

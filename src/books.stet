@@ -1,8 +1,9 @@
 // The books in the register.
 import fields
 import server/backend { User }
+import ../share/collation { Collation }
 import ./access
-import ./state { State }
+import ./state { Details, State }
 
 pub data ListedBook { key id: Text, stock_number: Text, title: Text, author: Text, imprint: Text }
 
@@ -16,4 +17,11 @@ export query list(user: User, db: State) -> List<ListedBook> {
     author: book.details.author,
     imprint: book.details.imprint,
   })
+}
+
+pub data BookView { id: Text, details: Details, gatherings: Collation }
+
+export query one(user: User, db: State, id: Text) -> BookView {
+  book = access.book(db, user, id)
+  BookView { id, details: book.details, gatherings: book.gatherings }
 }

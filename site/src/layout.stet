@@ -2,6 +2,7 @@
 import avatar { Avatar }
 import icons { Icon }
 import router
+import widgets/tooltips
 import ../../src/account
 import ./sign_in { SignInAgain }
 
@@ -49,9 +50,17 @@ pub view Shell(children: view()) in Layout {
       </div>
     </header>
     <main class="flow">children()</main>
+    <tooltips.Tooltips/>
   </div>
 }
 
 // An input and its label. If what's typed is refused, Stet puts the reason after the label, inside
 // the div.
 pub view Field(label: Str, ...input) {<div><label>{label} <input .../></label></div>}
+
+// The first cell of a table's row, which makes the whole row a link.
+pub view BookLink(title: Str, byline: Str, ...a) {
+  <div class="book-link">
+    <a class="row-link" ...>{title}</a><small class="muted">{byline}</small>
+  </div>
+}

@@ -1,7 +1,8 @@
 // The first screen, which lists every book.
 import extra/data_table { DataTable, column }
 import ../../src/books { ListedBook }
-import ./layout { Shell }
+import ./layout { BookLink, Shell }
+import ./wording
 
 view RegisterScreen() at "/" in Shell {
   live listed = await Server.books.list()
@@ -22,5 +23,16 @@ view BookTable(listed: List<ListedBook>) {
   ]
   live table = data_table.table(listed, book => book.id, @columns, default_sort: "stock_number")
 
-  <DataTable table={@table} label="Books"/>
+  <DataTable table={@table} label="Books">
+    view cell(book, field) {
+      match field {
+        "title" => <BookLink
+          href="/books/{book.id}"
+          title={book.title}
+          byline={wording.dotted([book.author, book.imprint])}
+        />
+        else => "{@table.cell_text(book, field)}"
+      }
+    }
+  </DataTable>
 }

@@ -1,0 +1,99 @@
+// Draws gatherings as they look from the foot of the book, with each sheet folded round the next.
+import ../../share/collation { Gathering, Leaf }
+import ../../share/condition { Findings }
+import ../../share/formula
+
+// Lengths in pixels. `pitch` is from one leaf to the next, and the others are from the spine: to
+// where the leaves straighten, and to their edges.
+data Shape { pitch: Int, bend: Int, length: Int }
+
+// Every gathering, in the order that they're sewn.
+pub view BookFolds(gatherings: [Gathering], findings: Findings = Findings {}) {
+  <div class="book-folds">
+    for gathering in gatherings {
+      <GatheringTile gathering={gathering} findings={findings}/>
+    }
+  </div>
+}
+
+// A small drawing of a gathering, standing on its spine.
+pub view GatheringTile(gathering: Gathering, findings: Findings) {
+  live shape = Shape { pitch: 14, bend: min(gathering.size * 7, 28), length: 58 }
+  live width = gathering.size * @shape.pitch
+
+  <figure class="tile">
+    <svg
+      viewBox="0 0 {@width} 80"
+      width={@width}
+      role="img"
+      aria-label="Folds of {gathering.signature}"
+    >
+      <g transform="translate(0 77) rotate(-90)">
+        for leaf in gathering.leaves() key leaf.number {
+          <LeafLine gathering={gathering} leaf={leaf} findings={findings} shape={@shape}/>
+        }
+      </g>
+      for number in 1..=gathering.size {
+        <text x={number * @shape.pitch - @shape.pitch / 2} y="10">"{number}"</text>
+      }
+    </svg>
+    <figcaption>"{gathering.signature}{formula.raised(gathering.size)}"</figcaption>
+  </figure>
+}
+
+// With the spine at the left, a leaf curves out from the fold, which is halfway to its partner.
+view LeafLine(gathering: Gathering, leaf: Leaf, findings: Findings, shape: Shape) {
+  live partner = gathering.partner(leaf)
+  live state = findings.at(leaf).condition
+  live is_endangered = findings.is_endangered(gathering, leaf)
+  live y = leaf.number * shape.pitch - shape.pitch / 2
+  live fold_y = (leaf.number + @partner.number - 1) * shape.pitch / 2
+  live depth = shape.bend * (leaf.number - @partner.number).abs() / (gathering.size - 1)
+  live sweep = if @y < @fold_y { 1 } else { 0 }
+
+  <g
+    class="leaf"
+    class.missing={@state.has(:missing)}
+    class.loose={@state.has(:loose)}
+    class.stained={@state.has(:stained)}
+    class.endangered={@is_endangered}
+    data-leaf={leaf.name()}
+    data-tip="{leaf.name()} is {@state.label}{if @is_endangered { " but endangered" } else { "" }}. Its partner is {@partner.name()}."
+  >
+    <path
+      class="fold"
+      d="M{shape.bend - @depth} {@fold_y} A{@depth} {(@y - @fold_y).abs()} 0 0 {@sweep} {shape.bend} {@y}"
+    />
+    <Blade from={shape.bend} to={shape.length} y={@y}/>
+  </g>
+}
+
+// The flat part of a leaf. Its blot and its flag are hidden unless the leaf's class calls for them.
+view Blade(from: Int, to: Int, y: Int) {
+  <path class="blade" d="M{from} {y} H{to}"/>
+  <ellipse class="blot" cx={(from + to) / 2 - 2} cy={y} rx="7" ry="4.5"/>
+  <path class="flag" d="M{to - 7} {y} l5 -5 l5 5 l-5 5 z"/>
+}
+
+table Sample | label: Str {
+  missing    | "Missing"
+  loose      | "Loose"
+  stained    | "Stained"
+  endangered | "Endangered partner"
+}
+
+pub view Legend() {
+  <ul class="legend" aria-label="Key to the drawings">
+    for sample in Sample.all {
+      <li>
+        <svg viewBox="0 0 46 12" width="46" aria-hidden="true">
+          <g class="sample {sample.name}">
+            <path class="fold" d="M2 6 H14"/>
+            <Blade from={14} to={42} y={6}/>
+          </g>
+        </svg>
+        {sample.label}
+      </li>
+    }
+  </ul>
+}
