@@ -1,3 +1,4 @@
+import test_tabs { css }
 import server/scenarios { TestClient }
 import ./account { joined, signed_in }
 import ./main { play }
@@ -59,5 +60,47 @@ test "a book isn't edited or removed from a screen that's out of date" with scen
     expect cat.send(Server.catalog.update(id, change)) fails e and e.code == "changed_elsewhere"
     expect cat.send(Server.catalog.remove(id, Seen.of(stale))) fails e
       and e.code == "changed_elsewhere"
+  })
+}
+
+// ## Through the page
+
+test "the form draws a book as it's typed, and explains a mistake" with scenarios, test_tabs {
+  play(() => {
+    cat = signed_in("admin")
+    (_, tab) = (enter(cat), cat.open_tab("/"))
+    tab.click("Enter a book")
+    tab.type("Title", "Atlas")
+    tab.type("Stock number", "No. Herbal")
+    tab.type("Gatherings", "H-K7")
+    tab.click("Add to the register")
+    expect tab.is_visible("That stock number belongs to “Herbal”.")
+      and tab.is_focused("Stock number")
+    tab.type("Stock number", "2")
+    tab.click("Add to the register")
+    expect tab.has_text(css(".preview"), "needs an even number") and tab.is_focused("Gatherings")
+
+    tab.type("Gatherings", "H-K8")
+    expect tab.texts(css("figcaption")) == ["H⁸", "I⁸", "K⁸"]
+    tab.click("Add to the register")
+    expect tab.texts(css("h1")) == ["Atlas"] and tab.is_visible("H–K⁸ · 24 leaves in 3 gatherings")
+  })
+}
+
+test "only a cataloger is offered the forms that edit and remove a book" with scenarios, test_tabs {
+  play(() => {
+    cat = signed_in("admin")
+    address = "/books/{enter(cat)}"
+    expect not joined("ann").open_tab(address).is_visible("Edit")
+
+    tab = cat.open_tab(address)
+    tab.click("Edit")
+    tab.type("Gatherings", "A2")
+    tab.click("Save")
+    expect tab.address() == address and tab.is_visible("A² · 2 leaves in 1 gathering")
+    tab.click("Edit")
+    tab.click("Remove this book")
+    tab.click("Remove")
+    expect tab.is_visible("No books yet")
   })
 }

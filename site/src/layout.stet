@@ -2,6 +2,7 @@
 import avatar { Avatar }
 import icons { Icon }
 import router
+import widgets/dialog
 import widgets/tooltips
 import ../../src/account
 import ./sign_in { SignInAgain }
@@ -50,6 +51,7 @@ pub view Shell(children: view()) in Layout {
       </div>
     </header>
     <main class="flow">children()</main>
+    <dialog.ConfirmDialog/>
     <tooltips.Tooltips/>
   </div>
 }

@@ -1,0 +1,140 @@
+// The cataloger's forms, which enter a book and correct one.
+import calls
+import editing { Draft }
+import router
+import widgets/dialog
+import ../../share/collation { Collation }
+import ../../share/formula
+import ../../src/account
+import ../../src/catalog { Entry }
+import ./folds { BookFolds }
+import ./layout { Field, Shell }
+import ./wording
+
+view NewBookScreen() at "/books/new" in Shell {
+  live is_cataloger = await Server.account.is_cataloger()
+  var draft = Draft<Entry>.blank()
+
+  <title>"Enter a book · Leaf by Leaf"</title>
+  <h1>"Enter a book"</h1>
+  if @is_cataloger {
+    <form
+      edits={edit @draft}
+      key={1}
+      on.submit={
+        id = await Server.catalog.add(form)
+        form.reset()
+        router.push("/books/{id}")
+      }
+    >
+      <EntryFields entry={edit @draft}/>
+      <footer>
+        <button class="primary">"Add to the register"</button>
+        <button type="button" on.click={router.push("/")}>"Cancel"</button>
+      </footer>
+    </form>
+  } else {
+    <p class="alert">"Only a cataloger can enter a book."</p>
+  }
+}
+
+view EditBookScreen(id: Text) at "/books/{id}/edit" in Shell {
+  live saved = await Server.catalog.entry(id)
+  live decision = calls.deciding_on(@saved)
+  var draft = Draft.of(@saved)
+
+  action remove() {
+    skip if running
+
+    question = "Remove “{@saved.details.title}” from the register?"
+    if await dialog.confirm(question, accept: "Remove", is_destructive: true) {
+      await Server.catalog.remove(id, @decision.seen)
+      router.push("/")
+    }
+  }
+
+  <title>"Edit {@saved.details.title} · Leaf by Leaf"</title>
+  <h1>"Edit the entry"</h1>
+  <form
+    edits={edit @draft}
+    key={id}
+    on.submit={
+      await Server.catalog.update(id, form)
+      router.push("/books/{id}")
+    }
+  >
+    <EntryFields entry={edit @draft}/>
+    <footer>
+      <button class="primary">"Save"</button>
+      <button type="button" on.click={router.push("/books/{id}")}>"Cancel"</button>
+      <button type="button" class="ghost danger end" on.click={remove()}>"Remove this book"</button>
+    </footer>
+  </form>
+}
+
+view EntryFields(edit entry: Draft<Entry>) {
+  <div class="columns">
+    <div class="stack">
+      <Field label="Title" value={edit @entry.details.title} required/>
+      <Field label="Author" value={edit @entry.details.author}/>
+      <Field
+        label="Imprint"
+        value={edit @entry.details.imprint}
+        placeholder="Place: printer, year"
+      />
+      <Field label="Stock number" value={edit @entry.details.stock_number} required/>
+      <div>
+        <label>
+          "Description"
+          <textarea
+            value={edit @entry.details.description}
+            placeholder="Binding, plates, provenance"
+          ></textarea>
+        </label>
+      </div>
+    </div>
+    <div class="stack wide">
+      <Field
+        label="Gatherings"
+        class="formula"
+        value={edit @entry.formula}
+        required
+        autocomplete="off"
+        autocapitalize="off"
+        spellcheck="false"
+      />
+      <FormulaHelp/>
+      <Preview typed={@entry.formula.text()}/>
+    </div>
+  </div>
+}
+
+view FormulaHelp() {
+  <small class="muted">
+    "Give each signature and its number of leaves, as in " <code>"π2 *4 A-2C8 2D4"</code>
+    ". A range follows the printers' alphabet, which skips J, U and W, and goes on to 2A, Aa or AA."
+  </small>
+}
+
+type Reading = understood(Collation) | mistaken(Text)
+
+fn reading_of(typed: Str) -> Reading {
+  :understood(formula.parse(typed) catch mistake { return :mistaken(mistake.message) })
+}
+
+// Draws the book as it's typed, since its gatherings can't be corrected once it's been checked.
+view Preview(typed: Str) {
+  live reading = reading_of(typed)
+
+  <div class="card stack preview">
+    match @reading {
+      :understood(gatherings) => {
+        <p class="formula">{wording.make_up(gatherings)}</p>
+        <BookFolds gatherings={gatherings}/>
+      }
+      :mistaken(message) => <p class="muted">
+        if typed.is_blank() { "The folds will be drawn here." } else { "{message}" }
+      </p>
+    }
+  </div>
+}
