@@ -4,7 +4,9 @@ import unicode
 import server/members
 import server/saved_state
 import server/store
-import ../share/collation { Collation }
+import ../share/collation { Collation, Leaf }
+import ../share/inspection { Inspection }
+import ./check_rules
 import ./roles { Role }
 
 // A form shows the message that follows each `where`.
@@ -30,6 +32,8 @@ pub data Details {
 
 pub data Book { details: Details, gatherings: Collation }
 
+pub fn Book.has(self, leaf: Leaf) -> Bool { @gatherings.any(gathering => gathering.has(leaf)) }
+
 pub data BookIndexes { stock_number: store.Index<Text> }
 
 pub BookIndexes is store.Indexes<Text, Book> {
@@ -38,10 +42,26 @@ pub BookIndexes is store.Indexes<Text, Book> {
   }
 }
 
+// A book's id, and the check's place among that book's, counting from 1.
+pub type CheckKey = (Text, Int)
+
+// This has its own copies of the names, so that correcting one doesn't change what was signed.
+pub data SignOff { name: Text, at: Moment, title: Text, stock_number: Text }
+
+pub data Check {
+  checker_id: Text,
+  begun_at: Moment,
+  inspection: Inspection,
+  sign_off: SignOff? = none,
+}
+
+pub fn Check.is_signed(self) -> Bool { @sign_off is not none }
+
 pub type State {
   // By user id. Show these to others, and not email addresses.
   pub names: store.Table<Text, UserName> = store.Table(),
   pub books: store.Table<Text, Book, store.InMemory, BookIndexes> = store.Table(),  // by id
+  pub checks: store.Table<CheckKey, Check> = store.Table(),
 }
 
 pub State is store.Tables
@@ -66,7 +86,7 @@ pub State is saved_state.Stored {
   // This runs after every change, and if a rule is broken, nothing is saved.
   fn rules(before: State, after: State, edit tx: saved_state.Tx) {
     // A new table won't compile until it's listed here.
-    State { names, books } = after
+    State { names, books, checks } = after
     is_cataloger = roles.is_cataloger(tx.role)
 
     only_own_name = names.all_changes(before.names, (member_id, _, _) => member_id == tx.user_id)
@@ -77,5 +97,50 @@ pub State is saved_state.Stored {
       books.all_changes(before.books, (_, _, _) => is_cataloger),
     )
     proved require kept_books
+
+    kept_gatherings = tx.keeps_rule(
+      "a checked book keeps its gatherings",
+      books.all_changes(before.books, (id, was, now) => {
+        before.checks.count_under(id) == 0 or now?.gatherings == was?.gatherings
+      }),
+    )
+    proved require kept_gatherings
+
+    kept_signed = tx.keeps_rule(
+      "a signed check never changes",
+      checks.all_old_rows(before.checks, was => was.sign_off is none),
+    )
+    proved require kept_signed
+
+    kept_checker = tx.keeps_rule(
+      "a check is the work of whoever began it",
+      checks.all_changes(before.checks, (_, was, now) => {
+        check_rules.is_by_its_checker(tx.user_id, is_cataloger, was, now)
+      }),
+    )
+    proved require kept_checker
+
+    kept_order = tx.keeps_rule(
+      "a check only begins once the last one is signed",
+      checks.all_changes(before.checks, (key, was, _) => {
+        was is not none or check_rules.follows_a_signed_check(after, key)
+      }),
+    )
+    proved require kept_order
+
+    kept_complete = tx.keeps_rule(
+      "a signed check covers every gathering",
+      checks.all_changes(before.checks, (key, _, now) => {
+        now is not some(saved) or check_rules.is_complete_if_signed(after, key.0, saved)
+      }),
+    )
+    proved require kept_complete
+
+    tx.guard_rule(
+      "a check only marks leaves that the book has",
+      checks.all_changes(before.checks, (key, _, now) => {
+        now is not some(saved) or check_rules.marks_only_real_leaves(after, key.0, saved)
+      }),
+    )
   }
 }

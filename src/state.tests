@@ -36,3 +36,65 @@ test "only a cataloger can enter, edit or remove a book" {
   expect broken_by("ann", shop(), db => db.books.put("atlas", book(title: "Atlas"))) == rule
   expect broken_by("ann", shop(), db => db.books.remove("herbal")) == rule
 }
+
+fn draft_by(checker_id: Str) -> Check {
+  Check { checker_id, begun_at: Moment.epoch(), inspection: Inspection {} }
+}
+
+fn signed_by(checker_id: Str) -> Check {
+  sign_off = SignOff { name: checker_id, at: Moment.epoch(), title: "Herbal", stock_number: "1" }
+  Check { ..draft_by(checker_id), inspection: Inspection { examined: ["A"] }, sign_off }
+}
+
+fn shop_with(first_check: Check) -> State {
+  var current = shop()
+  current.checks.insert(("herbal", 1), first_check)
+  current
+}
+
+test "a checked book keeps its gatherings" {
+  (rule, checked) =
+    ("a checked book keeps its gatherings", shop_with(each(draft_by("ann"), signed_by("ann"))))
+  expect broken_by("cat", checked, db => db.books.put("herbal", book(title: "Herball"))) is none
+  expect broken_by("cat", checked, db => db.books.put("herbal", book(8))) == rule
+  expect broken_by("cat", checked, db => db.books.remove("herbal")) == rule
+}
+
+test "a signed check never changes" {
+  (rule, checked) = ("a signed check never changes", shop_with(signed_by("ann")))
+  user_id = each("ann", "cat", "")
+  expect broken_by(user_id, checked, db => db.checks.put(("herbal", 1), draft_by("ann"))) == rule
+  expect broken_by(user_id, checked, db => db.checks.remove(("herbal", 1))) == rule
+}
+
+test "a check is the work of whoever began it" {
+  (rule, begun) = ("a check is the work of whoever began it", shop_with(draft_by("ann")))
+  signed = signed_by(each("ann", "cat"))
+  expect broken_by("cat", begun, db => db.checks.put(("herbal", 1), signed)) == rule
+  expect broken_by("bo", shop(), db => db.checks.put(("herbal", 1), signed)) == rule
+  expect broken_by("bo", begun, db => db.checks.remove(("herbal", 1))) == rule
+  expect broken_by(each("ann", "cat"), begun, db => db.checks.remove(("herbal", 1))) is none
+}
+
+test "a check only begins once the last one is signed" {
+  rule = "a check only begins once the last one is signed"
+  (begun, signed) = (shop_with(draft_by("ann")), shop_with(signed_by("ann")))
+  expect broken_by("bo", signed, db => db.checks.put(("herbal", 2), draft_by("bo"))) is none
+  expect broken_by("bo", begun, db => db.checks.put(("herbal", 2), draft_by("bo"))) == rule
+  expect broken_by("bo", signed, db => db.checks.put(("herbal", each(0, 3)), draft_by("bo")))
+    == rule
+}
+
+test "a signed check covers every gathering" {
+  hasty = Check { ..signed_by("ann"), inspection: Inspection { examined: ["B"] } }
+  expect broken_by("ann", shop(), db => db.checks.put(("herbal", 1), hasty))
+    == "a signed check covers every gathering"
+}
+
+test "a check only marks leaves that the book has" {
+  var stray = draft_by("ann")
+  leaf = each(Leaf { signature: "A", number: 5 }, Leaf { signature: "B", number: 1 })
+  stray.inspection.findings.mark(leaf, :loose)
+  expect broken_by("ann", shop(), db => db.checks.put(("herbal", 1), stray))
+    == "a check only marks leaves that the book has"
+}

@@ -1,0 +1,24 @@
+// The tests that `State.rules` makes of each check that's added, edited or removed.
+import ./state { Check, CheckKey, State }
+
+pub fn is_by_its_checker(user_id: Str, is_cataloger: Bool, was: Check?, now: Check?) -> Bool {
+  is_own = was is none or was?.checker_id == user_id
+  if now is some(saved) { is_own and saved.checker_id == user_id } else { is_own or is_cataloger }
+}
+
+// Signed checks are never removed, so this leaves only a book's last check unsigned.
+pub fn follows_a_signed_check(db: State, key: CheckKey) -> Bool {
+  (book_id, number) = key
+  number == 1 or (number > 1 and db.checks.get((book_id, number - 1))?.is_signed() == true)
+}
+
+pub fn is_complete_if_signed(db: State, book_id: Str, saved: Check) -> Bool {
+  if not saved.is_signed() { return true }
+  book = db.books.get(book_id) else return false
+  book.gatherings.all(gathering => saved.inspection.examined.has(gathering.signature))
+}
+
+pub fn marks_only_real_leaves(db: State, book_id: Str, saved: Check) -> Bool {
+  book = db.books.get(book_id) else return false
+  saved.inspection.findings.by_leaf.all((leaf, _) => book.has(leaf))
+}
