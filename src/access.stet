@@ -3,7 +3,7 @@
 import calls
 import server/backend { User }
 import ./roles
-import ./state { Book, State }
+import ./state { Book, Check, CheckKey, State }
 
 // Everyone in the shop sees every book. Only the server can make a User, so a visitor can't.
 pub fn books(db: State, _user: User) -> List<(Text, Book)> { db.books.all().to_list() }
@@ -12,13 +12,44 @@ pub fn book(db: State, _user: User, id: Str) -> Book {
   db.books.get(id) else fail calls.not_found("That book isn't in the register.")
 }
 
-pub fn check_cataloger(user: User) {
+pub fn require_cataloger(user: User) {
   if not roles.is_cataloger(user.role) {
     fail calls.forbidden("Only a cataloger can enter, edit or remove a book.")
   }
 }
 
 pub fn book_to_edit(db: State, user: User, id: Str) -> Book {
-  check_cataloger(user)
+  require_cataloger(user)
   book(db, user, id)
+}
+
+// This is also the number of the book's last check.
+pub fn check_count(db: State, user: User, book_id: Str) -> Int {
+  _ = book(db, user, book_id)
+  db.checks.count_under(book_id)
+}
+
+// Whoever may mark a check may also sign it.
+pub type CheckAction = read | mark | discard
+
+pub fn check(db: State, user: User, key: CheckKey, action: CheckAction) -> Check {
+  saved = db.checks.get(key)
+    else fail calls.not_found("That check isn't there. It may have been discarded.")
+  if refusal(user, saved, action) is some(reason) { fail calls.forbidden(reason) }
+  saved
+}
+
+// Returns why they may not, or none if they may. The page is sent these answers too, so it offers
+// only what the server would allow.
+pub fn refusal(user: User, saved: Check, action: CheckAction) -> Str? {
+  refusals(action, saved.is_signed(), saved.checker_id == user.id, roles.is_cataloger(user.role))
+}
+
+table refusals(action: CheckAction, is_signed: Bool, is_own: Bool, is_cataloger: Bool) -> Str? {
+  :read    | _     | _     | _     => none
+  _        | true  | _     | _     => "This check has been signed, so nobody can change it."
+  _        | false | true  | _     => none
+  :mark    | false | false | _     => "Only the person who began this check can mark or sign it."
+  :discard | false | false | true  => none
+  :discard | false | false | false => "Only a cataloger can discard someone else's check."
 }

@@ -3,6 +3,7 @@ import server/scenarios { anonymous }
 import server/two_worlds
 import ./account { joined, signed_in }
 import ./catalog { enter }
+import ./checks { begun, finish }
 import ./main { play }
 import ./people { invited }
 
@@ -36,9 +37,14 @@ fn set_up_shop(name: Str) -> Customer {
   (cataloger, assistant) = (signed_in("admin"), joined(name))
   (leaver, leaver_id) = invited("left-{name}", :cataloger)
   cataloger.send(Server.people.set_disabled(leaver_id, true))
-  _ = enter(cataloger, name)
+  (_, id) = (enter(cataloger, "new-{name}"), enter(cataloger, name))
+  finish(assistant, begun(assistant, id), [("A1", :loose)])
+  _ = begun(assistant, id)
   Customer {
     people: [cataloger, copy assistant],
-    refused: [(assistant, only_for_catalogers), (leaver, "{only_for_catalogers} /_calls/books/*")],
+    refused: [
+      (assistant, only_for_catalogers),
+      (leaver, "{only_for_catalogers} /_calls/books/* /_calls/checks/*"),
+    ],
   }
 }

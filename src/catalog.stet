@@ -20,8 +20,9 @@ export query entry(user: User, db: State, id: Text) -> Entry {
 }
 
 export mutation add(user: User, edit db: State, edit tx: Tx, typed: Entry) -> Text {
-  access.check_cataloger(user)
+  access.require_cataloger(user)
   id = tx.new_id()
+  if db.checks.count_under(id) > 0 { panic("a new id has no checks") }
   db.books.insert(id, book_from(db, id, typed))
   id
 }
@@ -29,12 +30,21 @@ export mutation add(user: User, edit db: State, edit tx: Tx, typed: Entry) -> Te
 export mutation update(user: User, edit db: State, id: Text, typed: Edit<Entry>) -> Entry {
   saved = access.book_to_edit(db, user, id)
   book = book_from(db, id, typed.over(Entry(saved)))
+  if book.gatherings != saved.gatherings and access.check_count(db, user, id) > 0 {
+    message = "This book has been checked, so its gatherings can't be altered."
+    fail calls.invalid(message, field: "formula")
+  }
+
   db.books.put(id, book)
   Entry(book)
 }
 
 export mutation remove(user: User, edit db: State, id: Text, seen: Seen<Entry>) {
   seen.check_unchanged(Entry(access.book_to_edit(db, user, id)))
+  if access.check_count(db, user, id) > 0 {
+    fail calls.invalid("This book has been checked, so it stays in the register.")
+  }
+
   db.books.remove(id)
 }
 

@@ -1,0 +1,135 @@
+// Checking a book, from beginning a check to signing it.
+import calls { Edit, Seen }
+import server/backend { Tx, User }
+import ../share/collation { Leaf, Signature }
+import ../share/condition { Condition, Finding, Findings, Note }
+import ../share/inspection { Inspection, Remarks }
+import ./access
+import ./account
+import ./state { Check, CheckKey, SignOff, State }
+
+// A check as it's shown. Signing or discarding one sends this back, and is refused if it's no
+// longer what is saved.
+pub data CheckView {
+  book_id: Text,
+  key number: Int,
+  checker: Text,
+  begun_at: Moment,
+  inspection: Inspection,
+  sign_off: SignOff?,
+  may_mark: Bool,
+  may_discard: Bool,
+}
+
+pub fn shown(db: State, user: User, key: CheckKey) -> CheckView {
+  saved = access.check(db, user, key, :read)
+  CheckView {
+    book_id: key.0,
+    number: key.1,
+    checker: saved.sign_off?.name else account.name_of(db, saved.checker_id),
+    begun_at: saved.begun_at,
+    inspection: saved.inspection,
+    sign_off: saved.sign_off,
+    may_mark: access.refusal(user, saved, :mark) is none,
+    may_discard: access.refusal(user, saved, :discard) is none,
+  }
+}
+
+export query one(user: User, db: State, book_id: Text, number: Int) -> CheckView {
+  shown(db, user, (book_id, number))
+}
+
+// Returns the new check's number. It starts from the last one's findings, so that an old flaw that
+// nobody marks again isn't reported as mended.
+export mutation begin(user: User, edit db: State, edit tx: Tx, book_id: Text) -> Int {
+  count = access.check_count(db, user, book_id)
+  var findings = Findings {}
+  if count > 0 {
+    last = access.check(db, user, (book_id, count), :read)
+    if not last.is_signed() {
+      fail calls.invalid("{account.name_of(db, last.checker_id)} is already checking this book.")
+    }
+
+    findings = last.inspection.findings
+  }
+
+  begun = Check { checker_id: user.id, begun_at: tx.now, inspection: Inspection { findings } }
+  db.checks.insert((book_id, count + 1), begun)
+  count + 1
+}
+
+export mutation mark(user: User, edit db: State, key: CheckKey, leaf: Leaf, condition: Condition) {
+  var saved = access.check(db, user, key, :mark)
+  require_leaf(db, user, key.0, leaf)
+  saved.inspection.findings.mark(leaf, condition)
+  db.checks.put(key, saved)
+}
+
+export mutation annotate(
+  user: User,
+  edit db: State,
+  key: CheckKey,
+  leaf: Leaf,
+  typed: Edit<Note>,
+) -> Note {
+  var saved = access.check(db, user, key, :mark)
+  require_leaf(db, user, key.0, leaf)
+  finding = saved.inspection.findings.at(leaf)
+  note = typed.over(finding.note)
+  saved.inspection.findings.set(leaf, Finding { ..finding, note })
+  db.checks.put(key, saved)
+  note
+}
+
+export mutation set_examined(
+  user: User,
+  edit db: State,
+  key: CheckKey,
+  signature: Signature,
+  is_examined: Bool,
+) {
+  var saved = access.check(db, user, key, :mark)
+  require_leaf(db, user, key.0, Leaf { signature, number: 1 })
+  saved.inspection.set_examined(signature, is_examined)
+  db.checks.put(key, saved)
+}
+
+export mutation remark(user: User, edit db: State, key: CheckKey, typed: Edit<Remarks>) -> Remarks {
+  var saved = access.check(db, user, key, :mark)
+  saved.inspection.remarks = typed.over(saved.inspection.remarks)
+  db.checks.put(key, saved)
+  saved.inspection.remarks
+}
+
+export mutation sign(user: User, edit db: State, edit tx: Tx, seen: Seen<CheckView>) {
+  key: CheckKey = (seen.value.book_id, seen.value.number)
+  var saved = access.check(db, user, key, :mark)
+  seen.check_unchanged(shown(db, user, key))
+
+  book = access.book(db, user, key.0)
+  if saved.inspection.unexamined(book.gatherings).first() is some(skipped) {
+    fail calls.invalid("Gathering {skipped.signature} hasn't been examined yet.")
+  }
+
+  saved.sign_off = SignOff {
+    name: account.name_of(db, user.id),
+    at: tx.now,
+    title: book.details.title,
+    stock_number: book.details.stock_number,
+  }
+
+  db.checks.put(key, saved)
+}
+
+export mutation discard(user: User, edit db: State, seen: Seen<CheckView>) {
+  key: CheckKey = (seen.value.book_id, seen.value.number)
+  _ = access.check(db, user, key, :discard)
+  seen.check_unchanged(shown(db, user, key))
+  db.checks.remove(key)
+}
+
+fn require_leaf(db: State, user: User, book_id: Str, leaf: Leaf) {
+  if not access.book(db, user, book_id).has(leaf) {
+    fail calls.invalid("This book has no leaf {leaf.name()}.")
+  }
+}

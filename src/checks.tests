@@ -1,0 +1,140 @@
+import tasks
+import server/scenarios { TestClient, kill, start }
+import ../share/condition { found, leaf_named }
+import ./account { joined, signed_in }
+import ./catalog { enter, entry_for, rewrite }
+import ./main { play }
+import ./books
+
+with scenarios
+
+pub fn seen_by(person: TestClient, key: CheckKey) -> CheckView {
+  person.send(Server.checks.one(key.0, key.1))
+}
+
+pub fn begun(person: TestClient, book_id: Str) -> CheckKey {
+  (book_id, person.send(Server.checks.begin(book_id)))
+}
+
+// Makes these marks, examines every gathering, and signs.
+pub fn finish(person: TestClient, key: CheckKey, marks: [(Text, Condition)] = []) {
+  for (name, marked) in marks {
+    person.send(Server.checks.mark(key, leaf_named(name), marked))
+  }
+
+  examine_all(person, key)
+  person.send(Server.checks.sign(Seen.of(seen_by(person, key))))
+}
+
+pub fn examine_all(person: TestClient, key: CheckKey) {
+  for gathering in person.send(Server.books.one(key.0)).gatherings {
+    person.send(Server.checks.set_examined(key, gathering.signature, true))
+  }
+}
+
+// Whether every call that would mark or sign this check is refused, with these words.
+fn cannot_mark(person: TestClient, key: CheckKey, reason: Str) -> Bool {
+  leaf = leaf_named("A1")
+  replies = [
+    person.post_call(Server.checks.mark(key, leaf, :loose)),
+    person.post_call(Server.checks.annotate(key, leaf, Edit.of("", "Torn"))),
+    person.post_call(Server.checks.set_examined(key, "A", false)),
+    person.post_call(Server.checks.remark(key, Edit.of("", "Rubbed"))),
+    person.post_call(Server.checks.sign(Seen.of(seen_by(person, key)))),
+  ]
+  replies.all(reply => reply.status() == 403 and reply.contains(reason))
+}
+
+test "nobody can change or discard a signed check, even after a restart" {
+  play(() => {
+    (cat, ann) = (signed_in("admin"), joined("ann"))
+    key = begun(ann, enter(cat))
+    finish(ann, key, [("B2", :missing)])
+    signed = seen_by(ann, key)
+    kill()
+    start([])
+    for person in [copy ann, copy cat] {
+      expect cannot_mark(person, key, "has been signed")
+      expect person.send(Server.checks.discard(Seen.of(signed))) fails e and e.kind is :forbidden
+    }
+
+    _ = rewrite(cat, key.0, entry_for("Another title"))
+    _ = ann.send(Server.account.rename(Edit.of("ann", "Someone else")))
+    expect seen_by(ann, key) == signed and signed.sign_off?.title == "Herbal"
+  })
+}
+
+test "only its checker marks a check, and only they or a cataloger discard it" {
+  play(() => {
+    (cat, ann, bo) = (signed_in("admin"), joined("ann"), joined("bo"))
+    key = begun(ann, enter(cat))
+    expect cannot_mark(bo, key, "who began") and cannot_mark(cat, key, "who began")
+    expect bo.send(Server.checks.discard(Seen.of(seen_by(bo, key)))) fails e
+      and e.kind is :forbidden
+    person = if each(true, false) { ann } else { cat }
+    person.send(Server.checks.discard(Seen.of(seen_by(person, key))))
+    expect seen_by(bo, key) fails e and e.kind is :not_found
+  })
+}
+
+test "a book's gatherings are fixed for as long as it has a check" {
+  play(() => {
+    (cat, ann) = (signed_in("admin"), joined("ann"))
+    id = enter(cat)
+    key = begun(ann, id)
+    expect rewrite(cat, id, entry_for("Herbal", "A8")) fails e
+      and e.message.contains("has been checked")
+    removing = Server.catalog.remove(id, Seen.of(cat.send(Server.catalog.entry(id))))
+    expect cat.send(removing) fails e and e.message.contains("has been checked")
+
+    ann.send(Server.checks.discard(Seen.of(seen_by(ann, key))))
+    expect rewrite(cat, id, entry_for("Herbal", "A8")).formula == "A⁸"
+  })
+}
+
+test "a check isn't signed with a gathering left out, or with a mark that wasn't seen" {
+  play(() => {
+    ann = joined("ann")
+    key = begun(ann, enter(signed_in("admin")))
+    examine_all(ann, key)
+    ann.send(Server.checks.set_examined(key, "B", false))
+    expect ann.send(Server.checks.sign(Seen.of(seen_by(ann, key)))) fails e
+      and e.message == "Gathering B hasn't been examined yet."
+
+    examine_all(ann, key)
+    stale = seen_by(ann, key)
+    ann.send(Server.checks.mark(key, leaf_named("A1"), :loose))
+    expect ann.send(Server.checks.sign(Seen.of(stale))) fails e and e.code == "changed_elsewhere"
+  })
+}
+
+test "a leaf that the book doesn't have can't be marked" {
+  play(() => {
+    cat = signed_in("admin")
+    (key, name) = (begun(cat, enter(cat)), each("A5", "C1"))
+    expect cat.send(Server.checks.mark(key, leaf_named(name), :loose)) fails e
+      and e.message == "This book has no leaf {name}."
+  })
+}
+
+test "a new check starts from the last one's marks, with nothing examined" {
+  play(() => {
+    (cat, ann) = (signed_in("admin"), joined("ann"))
+    id = enter(cat)
+    finish(cat, begun(cat, id), [("A2", :stained)])
+    finish(cat, begun(cat, id), [("B1", :loose)])
+    expect seen_by(ann, begun(ann, id)).inspection
+      == Inspection { findings: found([("A2", :stained), ("B1", :loose)]) }
+  })
+}
+
+test "of three people who begin to check a book at once, one does" {
+  play(() => {
+    id = enter(signed_in("admin"))
+    team = ["ann", "bo", "cy"].map(name => joined(name))
+    replies =
+      simulate(only: [], () => tasks.map_index(3, i => team[i].post_call(Server.checks.begin(id))))
+    expect replies.count(reply => reply.status() == 200) == 1
+    expect replies.count(reply => reply.contains("is already checking this book")) == 2
+  })
+}
