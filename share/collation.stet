@@ -14,7 +14,7 @@ pub type LeafCount = Int
 
 // A book's gatherings, from front to back.
 pub type Collation = List<Gathering>
-  where 1 <= it.size <= max_gatherings and repeated_signature(it) is none,
+  where 1 <= it.size <= max_gatherings and it.all(gathering => is_unique(gathering, it)),
     "A book has 1 to 500 gatherings, each with its own signature."
 
 pub data Gathering { key signature: Signature, size: LeafCount }
@@ -33,13 +33,8 @@ fn is_signature(text: Str) -> Bool {
   text.char_count() <= 12
 }
 
-pub fn repeated_signature(gatherings: [Gathering]) -> Text? {
-  var seen = Set<Text>()
-  for gathering in gatherings {
-    if not seen.add(gathering.signature) { return gathering.signature }
-  }
-
-  none
+pub fn is_unique(gathering: Gathering, among: [Gathering]) -> Bool {
+  among.count(other => other.signature == gathering.signature) == 1
 }
 
 pub fn leaf_count(gatherings: [Gathering]) -> Int { gatherings.sum(gathering => gathering.size) }

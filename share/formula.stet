@@ -18,8 +18,10 @@ pub fn parse(formula: Str) -> Collation {
     }
   }
 
-  if collation.repeated_signature(gatherings) is some(signature) {
-    fail Mistake { message: "Two gatherings are signed {signature}. Give each its own signature." }
+  if gatherings.first_where(it => not collation.is_unique(it, gatherings)) is some(repeated) {
+    fail Mistake {
+      message: "Two gatherings are signed {repeated.signature}. Give each its own signature.",
+    }
   }
 
   Collation.of(gatherings) else fail Mistake { message: "Enter the gatherings, as in A-D8 E4." }

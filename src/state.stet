@@ -92,55 +92,46 @@ pub State is saved_state.Stored {
     only_own_name = names.all_changes(before.names, (member_id, _, _) => member_id == tx.user_id)
     tx.guard_rule("only a cataloger can set someone else's name", only_own_name or is_cataloger)
 
-    kept_books = tx.keeps_rule(
-      "only a cataloger can enter, edit or remove a book",
-      books.all_changes(before.books, (_, _, _) => is_cataloger),
-    )
+    by_cataloger = books.all_changes(before.books, (_, _, _) => is_cataloger)
+    kept_books = tx.keeps_rule("only a cataloger can enter, edit or remove a book", by_cataloger)
     proved require kept_books
 
-    kept_gatherings = tx.keeps_rule(
-      "a checked book keeps its gatherings",
-      books.all_changes(before.books, (id, was, now) => {
-        before.checks.count_under(id) == 0 or now?.gatherings == was?.gatherings
-      }),
-    )
+    same_if_checked = books.all_changes(before.books, (id, was, now) => {
+      checks.count_under(id) == 0 or now?.gatherings == was?.gatherings
+    })
+
+    kept_gatherings = tx.keeps_rule("a checked book keeps its gatherings", same_if_checked)
     proved require kept_gatherings
 
-    kept_signed = tx.keeps_rule(
-      "a signed check never changes",
-      checks.all_old_rows(before.checks, was => was.sign_off is none),
-    )
+    only_unsigned = checks.all_old_rows(before.checks, was => was.sign_off is none)
+    kept_signed = tx.keeps_rule("a signed check never changes", only_unsigned)
     proved require kept_signed
 
-    kept_checker = tx.keeps_rule(
-      "a check is the work of whoever began it",
-      checks.all_changes(before.checks, (_, was, now) => {
-        check_rules.is_by_its_checker(tx.user_id, is_cataloger, was, now)
-      }),
-    )
+    by_checker = checks.all_changes(before.checks, (_, was, now) => {
+      check_rules.is_by_its_checker(tx.user_id, is_cataloger, was, now)
+    })
+
+    kept_checker = tx.keeps_rule("a check is the work of whoever began it", by_checker)
     proved require kept_checker
 
-    kept_order = tx.keeps_rule(
-      "a check only begins once the last one is signed",
-      checks.all_changes(before.checks, (key, was, _) => {
-        was is not none or check_rules.follows_a_signed_check(after, key)
-      }),
-    )
+    in_order = checks.all_changes(before.checks, (key, was, _) => {
+      was is not none or check_rules.follows_a_signed_check(after, key)
+    })
+
+    kept_order = tx.keeps_rule("a check only begins once the last one is signed", in_order)
     proved require kept_order
 
-    kept_complete = tx.keeps_rule(
-      "a signed check covers every gathering",
-      checks.all_changes(before.checks, (key, _, now) => {
-        now is not some(saved) or check_rules.is_complete_if_signed(after, key.0, saved)
-      }),
-    )
+    complete = checks.all_changes(before.checks, (key, _, now) => {
+      now is not some(saved) or check_rules.is_complete_if_signed(after, key.0, saved)
+    })
+
+    kept_complete = tx.keeps_rule("a signed check covers every gathering", complete)
     proved require kept_complete
 
-    tx.guard_rule(
-      "a check only marks leaves that the book has",
-      checks.all_changes(before.checks, (key, _, now) => {
-        now is not some(saved) or check_rules.marks_only_real_leaves(after, key.0, saved)
-      }),
-    )
+    real_leaves = checks.all_changes(before.checks, (key, _, now) => {
+      now is not some(saved) or check_rules.marks_only_real_leaves(after, key.0, saved)
+    })
+
+    tx.guard_rule("a check only marks leaves that the book has", real_leaves)
   }
 }
