@@ -21,6 +21,18 @@ h2 { font-size: 1.3rem }
 .book-link { display: grid; padding-block: .35rem; overflow-wrap: anywhere }
 .book-link a { font: 600 1.1rem/1.3 var(--font-heading) }
 .short-form { max-width: 28rem }
+.leaf-name { font: 600 1.1rem var(--font-heading) }
+.back a { font: italic 1.15rem var(--font-heading); color: var(--primary-text) }
+
+/* A flaw's class picks its color, and `flawed` uses that. */
+.flaw-missing { --flaw: var(--missing) }
+.flaw-loose { --flaw: var(--loose) }
+.flaw-stained { --flaw: var(--stained) }
+.flaw-endangered { --flaw: var(--endangered) }
+.flawed { color: var(--flaw) }
+.badge.flawed { background: color-mix(in srgb, var(--flaw) 10%, transparent) }
+
+@media print { .screen-only { display: none } }
 
 .sign-in { width: 100%; max-width: 24rem; margin-inline: auto }
 .signed-out { visibility: hidden }

@@ -3,6 +3,7 @@ import fields
 import server/backend { User }
 import ../share/collation { Collation }
 import ./access
+import ./checks { CheckView }
 import ./state { Details, State }
 
 pub data ListedBook { key id: Text, stock_number: Text, title: Text, author: Text, imprint: Text }
@@ -19,9 +20,16 @@ export query list(user: User, db: State) -> List<ListedBook> {
   })
 }
 
-pub data BookView { id: Text, details: Details, gatherings: Collation }
+// `checks` are in the order that they were made.
+pub data BookView { id: Text, details: Details, gatherings: Collation, checks: List<CheckView> }
 
 export query one(user: User, db: State, id: Text) -> BookView {
   book = access.book(db, user, id)
-  BookView { id, details: book.details, gatherings: book.gatherings }
+  count = access.check_count(db, user, id)
+  BookView {
+    id,
+    details: book.details,
+    gatherings: book.gatherings,
+    checks: List.filled_by(count, i => checks.shown(db, user, (id, i + 1))),
+  }
 }

@@ -1,7 +1,9 @@
-import test_tabs { css }
-import server/scenarios { anonymous }
+import test_tabs { BrowserTab, css }
+import server/scenarios { anonymous, becomes_true }
+import ../share/condition { leaf_named }
 import ./account { joined, signed_in }
 import ./catalog { enter }
+import ./checks { begun, finish }
 import ./main { play }
 
 test "the register starts empty, and is closed to visitors" with scenarios, test_tabs {
@@ -27,5 +29,62 @@ test "a book is drawn with each leaf meeting its partner at a fold" with scenari
       "M19 28 A9 7 0 0 0 28 35",
       "M0 28 A28 21 0 0 0 28 49",
     ]
+  })
+}
+
+// The leaves of the usual book, A⁴ B⁸, that are drawn with this class.
+pub fn drawn(tab: BrowserTab, selector: Str) -> Text {
+  names = ["A1", "A2", "A3", "A4", "B1", "B2", "B3", "B4", "B5", "B6", "B7", "B8"]
+  names.filter(name => tab.count(css("{selector}[data-leaf={name}]")) > 0).join(" ")
+}
+
+test "a book's condition is that of its last signed check" with scenarios, test_tabs {
+  play(() => {
+    (id, ann) = (enter(signed_in("admin")), joined("ann"))
+    finish(ann, begun(ann, id), [("A1", :missing)])
+    finish(ann, begun(ann, id), [("B3", :loose_and_stained), ("B6", :stained)])
+    ann.send(Server.checks.mark(begun(ann, id), leaf_named("B1"), :missing))
+
+    tab = ann.open_tab(each("/books/{id}", "/books/{id}/checks/2"))
+    expect tab.texts(css(".totals dd")) == ["1", "A1", "1", "B3", "2", "B3, B6", "2", "A4, B6"]
+    expect tab.texts(css(".findings td")) == [
+      "A1", "Missing", "A4, sound", "",
+      "A4", "Sound Endangered", "A1, missing", "",
+      "B3", "Loose Stained", "B6, stained", "",
+      "B6", "Stained Endangered", "B3, loose and stained", "",
+    ]
+    expect [".missing", ".loose", ".stained", ".endangered"].map(name => drawn(tab, name))
+      == ["A1", "B3", "B3 B6", "A4 B6"]
+  })
+}
+
+test "someone else's check can be watched, and a cataloger can discard it"
+    with scenarios, test_tabs {
+  play(() => {
+    cat = signed_in("admin")
+    address = "/books/{enter(cat)}"
+    joined("ann").open_tab(address).click("Check on the shelf")
+    (bo, office) = (joined("bo").open_tab(address), cat.open_tab(address))
+    bo.click("See how far it's got")
+    expect bo.has_text(css("main"), "ann has examined 0 of 2") and not bo.is_visible("Discard")
+    office.click("See how far it's got")
+    office.click("Discard")
+    office.click("Discard it")
+    expect office.address() == address and office.is_visible("Check on the shelf")
+  })
+}
+
+test "an open form locks its gatherings when someone begins a check" with scenarios, test_tabs {
+  play(() => {
+    cat = signed_in("admin")
+    id = enter(cat)
+    tab = cat.open_tab("/books/{id}/edit")
+    tab.type("Gatherings", "A2")
+    tab.type("Title", "Herball")
+    _ = begun(joined("ann"), id)
+    expect becomes_true(15s, () => tab.has_text(css("form"), "its gatherings are fixed"))
+    expect tab.value("Gatherings") == "A⁴ B⁸" and not tab.is_visible("Remove this book")
+    tab.click("Save")
+    expect tab.texts(css("h1")) == ["Herball"]
   })
 }

@@ -5,6 +5,7 @@ import site
 import ./layout { Layout }
 import ./account_screen
 import ./book_screen
+import ./check_screen
 import ./entry_screens
 import ./people_screen
 import ./register_screen

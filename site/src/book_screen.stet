@@ -1,15 +1,20 @@
 // One book: where it is, the state of its leaves, and its history.
 import icons { Icon }
+import ../../share/condition { Findings }
 import ../../src/account
 import ../../src/books
-import ./folds { BookFolds, Legend }
+import ./findings { FindingsTable, Totals }
+import ./folds { FoldsSection }
+import ./history { History }
 import ./layout { Shell }
+import ./whereabouts { Whereabouts }
 import ./wording
 
 view BookScreen(id: Text) at "/books/{id}" in Shell {
   live book = await Server.books.one(id)
   live is_cataloger = await Server.account.is_cataloger()
   live details = @book.details
+  live last_signed = @book.checks.last_where(past => past.sign_off is not none)
 
   <title>"{@details.title} · Leaf by Leaf"</title>
   <header>
@@ -22,14 +27,23 @@ view BookScreen(id: Text) at "/books/{id}" in Shell {
     }
   </header>
   if not @details.description.is_blank() { <p class="prose">{@details.description}</p> }
-  <section>
-    <header>
-      <hgroup>
-        <h2>"Gatherings"</h2>
-        <p class="formula">{wording.make_up(@book.gatherings)}</p>
-      </hgroup>
-      <Legend/>
-    </header>
-    <BookFolds gatherings={@book.gatherings}/>
-  </section>
+  <Whereabouts book={@book}/>
+  if not @book.checks.is_empty() {
+    <div class="columns">
+      <section class="wide">
+        <h2>"Condition"</h2>
+        if @last_signed is some(last) {
+          <Totals gatherings={@book.gatherings} findings={last.inspection.findings}/>
+          <FindingsTable gatherings={@book.gatherings} findings={last.inspection.findings}/>
+        } else {
+          <p class="muted">"This will be known when the first check is signed."</p>
+        }
+      </section>
+      <section><h2>"History"</h2><History book={@book}/></section>
+    </div>
+  }
+  <FoldsSection
+    gatherings={@book.gatherings}
+    findings={@last_signed?.inspection.findings else Findings {}}
+  />
 }

@@ -6,6 +6,7 @@ import widgets/dialog
 import ../../share/collation { Collation }
 import ../../share/formula
 import ../../src/account
+import ../../src/books
 import ../../src/catalog { Entry }
 import ./folds { BookFolds }
 import ./layout { Field, Shell }
@@ -40,8 +41,17 @@ view NewBookScreen() at "/books/new" in Shell {
 
 view EditBookScreen(id: Text) at "/books/{id}/edit" in Shell {
   live saved = await Server.catalog.entry(id)
+  live book = await Server.books.one(id)
+  live is_checked = not @book.checks.is_empty()
   live decision = calls.deciding_on(@saved)
   var draft = Draft.of(@saved)
+
+  // Someone may begin a check while this form is open, which takes back an edit to the gatherings.
+  task lock_gatherings {
+    restart on @is_checked
+
+    if @is_checked { @draft.formula.set(@saved.formula) }
+  }
 
   action remove() {
     skip if running
@@ -63,16 +73,20 @@ view EditBookScreen(id: Text) at "/books/{id}/edit" in Shell {
       router.push("/books/{id}")
     }
   >
-    <EntryFields entry={edit @draft}/>
+    <EntryFields entry={edit @draft} is_checked={@is_checked}/>
     <footer>
       <button class="primary">"Save"</button>
       <button type="button" on.click={router.push("/books/{id}")}>"Cancel"</button>
-      <button type="button" class="ghost danger end" on.click={remove()}>"Remove this book"</button>
+      if not @is_checked {
+        <button type="button" class="ghost danger end" on.click={remove()}>
+          "Remove this book"
+        </button>
+      }
     </footer>
   </form>
 }
 
-view EntryFields(edit entry: Draft<Entry>) {
+view EntryFields(edit entry: Draft<Entry>, is_checked: Bool = false) {
   <div class="columns">
     <div class="stack">
       <Field label="Title" value={edit @entry.details.title} required/>
@@ -100,10 +114,15 @@ view EntryFields(edit entry: Draft<Entry>) {
         value={edit @entry.formula}
         required
         autocomplete="off"
+        readonly={is_checked}
         autocapitalize="off"
         spellcheck="false"
       />
-      <FormulaHelp/>
+      if is_checked {
+        <small class="muted">"This book has been checked, so its gatherings are fixed."</small>
+      } else {
+        <FormulaHelp/>
+      }
       <Preview typed={@entry.formula.text()}/>
     </div>
   </div>

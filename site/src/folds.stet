@@ -2,10 +2,24 @@
 import ../../share/collation { Gathering, Leaf }
 import ../../share/condition { Findings }
 import ../../share/formula
+import ./wording
 
 // Lengths in pixels. `pitch` is from one leaf to the next, and the others are from the spine: to
 // where the leaves straighten, and to their edges.
 data Shape { pitch: Int, bend: Int, length: Int }
+
+pub view FoldsSection(gatherings: [Gathering], findings: Findings) {
+  <section>
+    <header>
+      <hgroup>
+        <h2>"Gatherings"</h2>
+        <p class="formula">{wording.make_up(gatherings)}</p>
+      </hgroup>
+      <Legend/>
+    </header>
+    <BookFolds gatherings={gatherings} findings={findings}/>
+  </section>
+}
 
 // Every gathering, in the order that they're sewn.
 pub view BookFolds(gatherings: [Gathering], findings: Findings = Findings {}) {

@@ -5,6 +5,7 @@ import router
 import widgets/dialog
 import widgets/tooltips
 import ../../src/account
+import ../../src/books { BookView }
 import ./sign_in { SignInAgain }
 
 // Goes around every screen.
@@ -65,4 +66,14 @@ pub view BookLink(title: Str, byline: Str, ...a) {
   <div class="book-link">
     <a class="row-link" ...>{title}</a><small class="muted">{byline}</small>
   </div>
+}
+
+pub view BackToBook(book: BookView) {
+  <p class="back">
+    <a href="/books/{book.id}">{book.details.title}</a> " · {book.details.stock_number}"
+  </p>
+}
+
+pub view PrintButton() {
+  <button class="screen-only" on.click={Window.print()}><Icon name={icons.printer}/>"Print"</button>
 }

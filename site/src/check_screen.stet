@@ -1,0 +1,82 @@
+// One check of one book.
+import calls
+import icons { Icon }
+import locale
+import router
+import widgets/dialog
+import ../../src/books { BookView }
+import ../../src/checks { CheckView }
+import ./findings { FindingsTable, Totals }
+import ./folds { FoldsSection }
+import ./layout { BackToBook, PrintButton, Shell }
+
+view CheckScreen(id: Text, number: Int) at "/books/{id}/checks/{number}" in Shell {
+  live book = await Server.books.one(id)
+  live shown = await Server.checks.one(id, number)
+
+  <title>"Check {number} of {@book.details.title} · Leaf by Leaf"</title>
+  <header>
+    <hgroup>
+      <BackToBook book={@book}/>
+      <h1>"Check {number}"</h1>
+    </hgroup>
+    if @shown.may_discard { <DiscardButton shown={@shown}/> }
+    if @shown.sign_off is not none { <PrintButton/> }
+  </header>
+  <Record book={@book} shown={@shown}/>
+}
+
+view DiscardButton(shown: CheckView) {
+  live decision = calls.deciding_on(shown)
+
+  action discard() {
+    skip if running
+
+    detail = "What {shown.checker} has marked in it will be lost."
+    if await dialog.confirm(
+      "Discard this check?",
+      detail,
+      accept: "Discard it",
+      is_destructive: true,
+    ) {
+      await Server.checks.discard(@decision.seen)
+      router.push("/books/{shown.book_id}")
+    }
+  }
+
+  <button class="ghost" on.click={discard()}>"Discard"</button>
+}
+
+view Record(book: BookView, shown: CheckView) {
+  live found = shown.inspection.findings
+
+  <Seal book={book} shown={shown}/>
+  <Totals gatherings={book.gatherings} findings={@found}/>
+  <FindingsTable gatherings={book.gatherings} findings={@found}/>
+  if not shown.inspection.remarks.is_blank() {
+    <section><h2>"Remarks"</h2><p class="prose">{shown.inspection.remarks}</p></section>
+  }
+  <FoldsSection gatherings={book.gatherings} findings={@found}/>
+}
+
+view Seal(book: BookView, shown: CheckView) {
+  if shown.sign_off is some(signed) {
+    <div class="seal">
+      <Icon name={icons.signature}/>
+      <p>
+        <strong>"Signed by {signed.name}"</strong>
+        <small class="muted">
+          "{locale.date_time(signed.at)}. Nobody can change this check."
+          if (signed.title, signed.stock_number)
+              != (book.details.title, book.details.stock_number) {
+            " The book was then entered as “{signed.title}”, {signed.stock_number}."
+          }
+        </small>
+      </p>
+    </div>
+  } else {
+    <p class="alert warning">
+      "This isn't signed yet. {shown.checker} has examined {shown.inspection.examined.size} of {book.gatherings.size} gatherings."
+    </p>
+  }
+}

@@ -1,0 +1,20 @@
+// A book's checks, newest first.
+import locale
+import ../../src/books { BookView }
+import ../../src/checks { CheckView }
+
+pub view History(book: BookView) {
+  <ul class="list history">
+    for past in book.checks.reversed() { <PastCheck book={book} past={past}/> }
+  </ul>
+}
+
+view PastCheck(book: BookView, past: CheckView) {
+  <li>
+    <div>
+      <a href="/books/{book.id}/checks/{past.number}">"Check {past.number}"</a>
+      <small>"{past.checker} · {locale.moment_date(past.sign_off?.at else past.begun_at)}"</small>
+    </div>
+    if past.sign_off is none { <span class="badge warning">"Not signed"</span> }
+  </li>
+}
