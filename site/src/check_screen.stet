@@ -6,6 +6,7 @@ import router
 import widgets/dialog
 import ../../src/books { BookView }
 import ../../src/checks { CheckView }
+import ./bench { Bench }
 import ./findings { FindingsTable, Totals }
 import ./folds { FoldsSection }
 import ./layout { BackToBook, PrintButton, Shell }
@@ -23,7 +24,11 @@ view CheckScreen(id: Text, number: Int) at "/books/{id}/checks/{number}" in Shel
     if @shown.may_discard { <DiscardButton shown={@shown}/> }
     if @shown.sign_off is not none { <PrintButton/> }
   </header>
-  <Record book={@book} shown={@shown}/>
+  if @shown.may_mark {
+    <Bench key={@shown.begun_at.ms()} book={@book} draft={@shown}/>
+  } else {
+    <Record book={@book} shown={@shown}/>
+  }
 }
 
 view DiscardButton(shown: CheckView) {

@@ -35,6 +35,11 @@ pub view ConditionBadges(state: Condition) {
   </span>
 }
 
+// A record that's printed or signed mustn't leave any leaf for a second page.
+pub const whole_table = data_table.Query {
+  page_size: collation.max_gatherings * collation.max_leaves,
+}
+
 data LeafRow { leaf: Text, state: Condition, is_endangered: Bool, partner: Text, note: Text }
 
 LeafRow is fields.Fields
@@ -68,7 +73,7 @@ pub view FindingsTable(gatherings: [Gathering], findings: Findings) {
     column("partner", "Partner", sortable: false),
     column("note", "Note", sortable: false, cell_class: "wrap"),
   ]
-  live table = data_table.table(@rows, row => row.leaf, @columns, is_paged: false)
+  live table = data_table.table(@rows, row => row.leaf, @columns, whole_table)
 
   if @rows.is_empty() {
     <p class="status success">"Every leaf is present and sound."</p>

@@ -55,6 +55,27 @@ pub view GatheringTile(gathering: Gathering, findings: Findings) {
   </figure>
 }
 
+const row_height = 48
+
+// A large drawing of a gathering, lying on its side, with a row's height for each leaf.
+pub view GatheringSide(gathering: Gathering, findings: Findings) {
+  live shape = Shape { pitch: row_height, bend: min(gathering.size * 14, 96), length: 154 }
+  live height = gathering.size * row_height
+
+  <svg
+    viewBox="-4 0 164 {@height}"
+    width="100%"
+    height={@height}
+    preserveAspectRatio="none"
+    role="img"
+    aria-label="Folds of {gathering.signature}"
+  >
+    for leaf in gathering.leaves() key leaf.number {
+      <LeafLine gathering={gathering} leaf={leaf} findings={findings} shape={@shape}/>
+    }
+  </svg>
+}
+
 // With the spine at the left, a leaf curves out from the fold, which is halfway to its partner.
 view LeafLine(gathering: Gathering, leaf: Leaf, findings: Findings, shape: Shape) {
   live partner = gathering.partner(leaf)

@@ -1,0 +1,94 @@
+// Where a checker goes through a book, a gathering at a time. Each mark is saved as it's made.
+import icons { Icon }
+import widgets/tabs
+import ../../share/collation { Gathering }
+import ../../share/inspection { Inspection }
+import ../../src/books { BookView }
+import ../../src/checks { CheckView }
+import ./findings { Totals }
+import ./leaf_rows { LeafRows }
+
+pub view Bench(book: BookView, draft: CheckView) {
+  live check_key = (draft.book_id, draft.number)
+
+  // A press shows at once, and goes back by itself if it can't be saved.
+  live work = {
+    var ahead = copy draft.inspection
+    for call in Server.checks.mark.pending {
+      if call.args.key == @check_key { ahead.findings.mark(call.args.leaf, call.args.condition) }
+    }
+
+    for call in Server.checks.set_examined.pending {
+      if call.args.key == @check_key {
+        ahead.set_examined(call.args.signature, call.args.is_examined)
+      }
+    }
+
+    ahead
+  }
+
+  var current = draft.inspection.unexamined(book.gatherings).first() else book.gatherings[0]
+  live is_examined = @work.examined.has(@current.signature)
+
+  // Goes on to the next gathering that's left, or else back to one that was skipped.
+  fn finish_gathering() {
+    position = book.gatherings.find(@current) else 0
+    others = book.gatherings[position + 1..] + book.gatherings[..position]
+    Server.checks.set_examined(@check_key, @current.signature, true)
+    if @work.unexamined(others).first() is some(next) { @current = next }
+  }
+
+  <div class="bench">
+    <tabs.Tabs
+      id="gatherings"
+      class="gathering-tabs"
+      aria-label="Gatherings"
+      items={book.gatherings}
+      selected={@current}
+      on.select={@current = value}
+    >
+      view label(gathering) { <TabLabel gathering={gathering} work={@work}/> }
+    </tabs.Tabs>
+    <tabs.Panel id="gatherings" class="card stack">
+      <div class="row">
+        <h2>"Gathering {@current.signature}"</h2>
+        if @is_examined {
+          <span class="badge success">"Examined"</span>
+          <button
+            class="ghost end"
+            on.click={Server.checks.set_examined(@check_key, @current.signature, false)}
+          >
+            "Look again later"
+          </button>
+        } else {
+          <button class="primary end" on.click={finish_gathering()}>
+            <Icon name={icons.check}/>"Mark as examined"
+          </button>
+        }
+      </div>
+      <LeafRows check_key={@check_key} gathering={@current} findings={@work.findings}/>
+    </tabs.Panel>
+    <aside class="stack">
+      <label>
+        "{@work.examined.size} of {book.gatherings.size} gatherings examined"
+        <progress value={@work.examined.size} max={book.gatherings.size}></progress>
+      </label>
+      <Totals gatherings={book.gatherings} findings={@work.findings}/>
+      if draft.number > 1 {
+        <small class="muted">
+          "The marks from the last check are already in place. Change any that are no longer right."
+        </small>
+      }
+    </aside>
+  </div>
+}
+
+view TabLabel(gathering: Gathering, work: Inspection) {
+  live has_flaws = gathering.leaves().any(leaf => work.findings.at(leaf).condition != :sound)
+  live is_examined = work.examined.has(gathering.signature)
+
+  <span class.examined={@is_examined} class.has-flaws={@has_flaws}>{gathering.signature}</span>
+  if @is_examined {
+    <Icon name={icons.check}/><span class="sr-only">" examined"</span>
+  }
+}

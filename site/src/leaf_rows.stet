@@ -1,0 +1,44 @@
+// The leaves of one gathering, each in line with its place in the drawing, with buttons to mark it.
+import ../../share/collation { Gathering, Leaf }
+import ../../share/condition { Findings, Flaw }
+import ../../src/checks
+import ./folds { GatheringSide }
+
+pub view LeafRows(check_key: (Text, Int), gathering: Gathering, findings: Findings) {
+  <div class="leaf-rows">
+    <GatheringSide gathering={gathering} findings={findings}/>
+    <ol>
+      for leaf in gathering.leaves() key leaf.name() {
+        <li>
+          <LeafLabel gathering={gathering} leaf={leaf} findings={findings}/>
+          state = findings.at(leaf).condition
+          for flaw in Flaw.all {
+            <button
+              class="mark flaw-{flaw.name}"
+              aria-label="{leaf.name()} {flaw.name}"
+              aria-pressed={state.has(flaw)}
+              on.click={Server.checks.mark(check_key, leaf, state.toggled(flaw))}
+            >
+              {flaw.label}
+            </button>
+          }
+        </li>
+      }
+    </ol>
+  </div>
+}
+
+view LeafLabel(gathering: Gathering, leaf: Leaf, findings: Findings) {
+  live partner = gathering.partner(leaf)
+
+  <p>
+    <span class="leaf-name">{leaf.name()}</span>
+    if findings.is_endangered(gathering, leaf) {
+      <small class="flawed flaw-endangered">
+        "Endangered" <span class="wide-only">" by {@partner.name()}"</span>
+      </small>
+    } else {
+      <small class="muted">"with {@partner.name()}"</small>
+    }
+  </p>
+}

@@ -1,0 +1,77 @@
+// Checking a book through the page.
+import test_tabs { BrowserTab, css }
+import server/scenarios { TestClient, wait }
+import ../share/condition { found }
+import ./account { joined, signed_in }
+import ./books { drawn }
+import ./catalog { enter }
+import ./checks { seen_by }
+import ./main { play }
+import ./state { CheckKey }
+
+with scenarios, test_tabs
+
+// Ann begins the first check of a book.
+fn at_bench(formula: Str = "A4 B8") -> (TestClient, BrowserTab, CheckKey) {
+  (id, ann) = (enter(signed_in("admin"), "Herbal", formula), joined("ann"))
+  tab = ann.open_tab("/books/{id}")
+  tab.click("Check on the shelf")
+  (ann, tab, (id, 1))
+}
+
+test "a mark flags the leaf's partner, until it's taken off" {
+  play(() => {
+    (ann, tab, key) = at_bench()
+    tab.click("B")
+    for button in ["B2 loose", "B2 stained", "B5 missing"] { tab.click(button) }
+    expect drawn(tab, ".endangered") == "B4 B7"
+    expect tab.texts(css(".leaf-rows small")) == [
+      "with B8", "with B7", "with B6", "Endangered by B5", "with B4", "with B3", "Endangered by B2",
+      "with B1",
+    ]
+
+    tab.click("B5 missing")
+    expect tab.texts(css(".totals dd")) == ["0", "", "1", "B2", "1", "B2", "1", "B7"]
+    expect tab.texts(css("[aria-pressed=true]")) == ["Loose", "Stained"]
+    expect seen_by(ann, key).inspection.findings == found([("B2", :loose_and_stained)])
+  })
+}
+
+test "the bench goes on to each gathering that's left, even after a reload" {
+  play(() => {
+    (_, tab, _) = at_bench("A-D2")
+    tab.click("C")
+    tab.click("Mark as examined")
+    expect tab.is_visible("Gathering D")
+    tab.click("Mark as examined")
+    expect tab.is_visible("Gathering A")
+    tab.click("Mark as examined")
+    tab.reload()
+    expect tab.is_visible("Gathering B") and tab.is_visible("3 of 4 gatherings examined")
+    tab.click("C examined")
+    tab.click("Look again later")
+    expect tab.is_visible("2 of 4 gatherings examined")
+  })
+}
+
+test "quick marks all show at once and are all saved, on a bad connection" {
+  play(() => {
+    (ann, tab, key) = at_bench()
+    tab.set_network(each(:lost_request(1), :lost_reply(1), :late_request(3s)))
+    for button in ["A1 loose", "A1 stained", "A2 missing"] { tab.click(button) }
+    expect drawn(tab, ".endangered") == "A3 A4"
+    wait(45s)
+    expect seen_by(ann, key).inspection.findings
+      == found([("A1", :loose_and_stained), ("A2", :missing)])
+  })
+}
+
+test "a mark that can't be saved is taken off, with a notice" {
+  play(() => {
+    (_, tab, _) = at_bench()
+    tab.set_network(:offline)
+    tab.click("A1 loose")
+    wait(1m)
+    expect drawn(tab, ".loose") == "" and tab.has_text(css("body"), "The server can't be reached")
+  })
+}
