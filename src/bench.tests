@@ -75,3 +75,51 @@ test "a mark that can't be saved is taken off, with a notice" {
     expect drawn(tab, ".loose") == "" and tab.has_text(css("body"), "The server can't be reached")
   })
 }
+
+test "a double click passes only one gathering" {
+  play(() => {
+    (_, tab, _) = at_bench("A-C2")
+    tab.double_click("Mark as examined")
+    expect tab.is_visible("1 of 3 gatherings examined")
+  })
+}
+
+test "a check is signed with its notes and remarks, even if the reply is lost" {
+  play(() => {
+    (_, tab, _) = at_bench()
+    tab.click("Note on A3")
+    tab.type("What do you see on A3?", "Candle wax")
+    tab.click("Save")
+    tab.click("A3 stained")
+    tab.click("Add remarks")
+    tab.type("Remarks on the binding, plates or anything else", "Joints rubbed")
+    tab.click("Save")
+    tab.click("Mark as examined")
+    expect tab.is_disabled("Review and sign")
+    tab.click("Mark as examined")
+    tab.click("Review and sign")
+    reviewed = tab.texts(css(".findings td"))
+    expect reviewed == ["A3", "Stained", "A2, sound", "Candle wax"]
+
+    tab.set_network(each(:ok, :lost_reply(1)))
+    tab.click("Sign as ann")
+    wait(45s)
+    expect tab.is_visible("Signed by ann") and tab.is_visible("Joints rubbed")
+    expect tab.texts(css(".findings td")) == reviewed
+    expect not tab.is_visible("A3 stained") and not tab.is_visible("Discard")
+  })
+}
+
+test "signing is stopped if the check has changed on another device" {
+  play(() => {
+    (ann, laptop, key) = at_bench("A4")
+    laptop.click("Mark as examined")
+    laptop.click("Review and sign")
+    ann.open_tab(laptop.address(), browser: "phone").click("A1 missing")
+    laptop.click("Sign as ann")
+    expect laptop.has_text(css("body"), "has changed since") and seen_by(ann, key).sign_off is none
+    expect laptop.has_text(css(".findings"), "A1, missing")
+    laptop.click("Sign as ann")
+    expect laptop.is_visible("Signed by ann")
+  })
+}

@@ -1,12 +1,15 @@
 // Where a checker goes through a book, a gathering at a time. Each mark is saved as it's made.
 import icons { Icon }
 import widgets/tabs
-import ../../share/collation { Gathering }
+import ../../share/collation { Gathering, Leaf }
 import ../../share/inspection { Inspection }
 import ../../src/books { BookView }
 import ../../src/checks { CheckView }
+import ./bench_dialogs { NoteDialog, RemarksDialog, SignDialog }
 import ./findings { Totals }
 import ./leaf_rows { LeafRows }
+
+type OpenDialog = nothing | note(Leaf) | remarks | signing
 
 pub view Bench(book: BookView, draft: CheckView) {
   live check_key = (draft.book_id, draft.number)
@@ -27,6 +30,8 @@ pub view Bench(book: BookView, draft: CheckView) {
     ahead
   }
 
+  live is_saving = @work != draft.inspection
+  var open = OpenDialog.nothing
   var current = draft.inspection.unexamined(book.gatherings).first() else book.gatherings[0]
   live is_examined = @work.examined.has(@current.signature)
 
@@ -61,26 +66,65 @@ pub view Bench(book: BookView, draft: CheckView) {
             "Look again later"
           </button>
         } else {
-          <button class="primary end" on.click={finish_gathering()}>
+          // The key keeps a double click from passing the next gathering too.
+          <button key={@current.signature} class="primary end" on.click={finish_gathering()}>
             <Icon name={icons.check}/>"Mark as examined"
           </button>
         }
       </div>
-      <LeafRows check_key={@check_key} gathering={@current} findings={@work.findings}/>
+      <LeafRows
+        check_key={@check_key}
+        gathering={@current}
+        findings={@work.findings}
+        on.note={@open = :note(value)}
+      />
     </tabs.Panel>
-    <aside class="stack">
-      <label>
-        "{@work.examined.size} of {book.gatherings.size} gatherings examined"
-        <progress value={@work.examined.size} max={book.gatherings.size}></progress>
-      </label>
-      <Totals gatherings={book.gatherings} findings={@work.findings}/>
-      if draft.number > 1 {
-        <small class="muted">
-          "The marks from the last check are already in place. Change any that are no longer right."
-        </small>
-      }
-    </aside>
+    <Progress book={book} work={@work} is_first={draft.number == 1} on.open={@open = value}/>
+    match @open {
+      :nothing => {}
+      :note(leaf) => <NoteDialog
+        check_key={@check_key}
+        leaf={leaf}
+        note={draft.inspection.findings.at(leaf).note}
+        on.close={@open = :nothing}
+      />
+      :remarks => <RemarksDialog
+        check_key={@check_key}
+        remarks={draft.inspection.remarks}
+        on.close={@open = :nothing}
+      />
+      :signing => <SignDialog
+        book={book}
+        draft={draft}
+        is_saving={@is_saving}
+        on.close={@open = :nothing}
+      />
+    }
   </div>
+}
+
+view Progress(book: BookView, work: Inspection, is_first: Bool, on.open: OpenDialog) {
+  live is_complete = work.unexamined(book.gatherings).is_empty()
+
+  <aside class="stack">
+    <label>
+      "{work.examined.size} of {book.gatherings.size} gatherings examined"
+      <progress value={work.examined.size} max={book.gatherings.size}></progress>
+    </label>
+    <button class.primary={@is_complete} disabled={not @is_complete} on.click={on.open(:signing)}>
+      "Review and sign"
+    </button>
+    <Totals gatherings={book.gatherings} findings={work.findings}/>
+    if not is_first {
+      <small class="muted">
+        "The marks from the last check are already in place. Change any that are no longer right."
+      </small>
+    }
+    if not work.remarks.is_blank() { <p class="prose">{work.remarks}</p> }
+    <button on.click={on.open(:remarks)}>
+      if work.remarks.is_blank() { "Add remarks" } else { "Edit remarks" }
+    </button>
+  </aside>
 }
 
 view TabLabel(gathering: Gathering, work: Inspection) {

@@ -6,6 +6,9 @@ li { display: flex; align-items: center; gap: .35rem; height: 48px; margin: 0; p
 li + li { border-top: 1px solid var(--border) }
 li > p { display: grid; margin: 0 auto 0 0; min-width: 7.5rem; line-height: 1.2; white-space: nowrap }
 small.flawed { font-weight: 600 }
+.note { overflow: hidden; font-style: italic; text-overflow: ellipsis; white-space: nowrap }
+.has-note { background: var(--selected); color: var(--primary-text) }
+button { flex: none }
 
 .mark { color: var(--muted-foreground) }
 .mark[aria-pressed=true] { border-color: var(--flaw); background: var(--flaw); color: var(--background) }

@@ -1,17 +1,27 @@
 // The leaves of one gathering, each in line with its place in the drawing, with buttons to mark it.
+import icons { Icon }
 import ../../share/collation { Gathering, Leaf }
 import ../../share/condition { Findings, Flaw }
 import ../../src/checks
 import ./folds { GatheringSide }
 
-pub view LeafRows(check_key: (Text, Int), gathering: Gathering, findings: Findings) {
+pub view LeafRows(check_key: (Text, Int), gathering: Gathering, findings: Findings, on.note: Leaf) {
   <div class="leaf-rows">
     <GatheringSide gathering={gathering} findings={findings}/>
     <ol>
       for leaf in gathering.leaves() key leaf.name() {
         <li>
           <LeafLabel gathering={gathering} leaf={leaf} findings={findings}/>
-          state = findings.at(leaf).condition
+          (state, note) = (findings.at(leaf).condition, findings.at(leaf).note)
+          <span class="note muted wide-only">{note}</span>
+          <button
+            class="ghost icon"
+            class.has-note={not note.is_empty()}
+            aria-label="Note on {leaf.name()}"
+            on.click={on.note(leaf)}
+          >
+            <Icon name={icons.message_square_text}/>
+          </button>
           for flaw in Flaw.all {
             <button
               class="mark flaw-{flaw.name}"

@@ -1,0 +1,2 @@
+.review { width: 48rem }
+h2 { outline: none }

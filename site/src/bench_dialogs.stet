@@ -1,0 +1,89 @@
+// The bench's dialogs: a note on a leaf, remarks on the whole book, and signing.
+import calls
+import editing { Draft }
+import icons { Icon }
+import widgets/dialog
+import ../../share/collation { Leaf }
+import ../../share/condition { Note }
+import ../../share/inspection { Remarks }
+import ../../src/books { BookView }
+import ../../src/checks { CheckView }
+import ./findings { FindingsTable }
+import ./layout { Field }
+
+pub view NoteDialog(check_key: (Text, Int), leaf: Leaf, note: Note, on.close) {
+  var draft = Draft.of(note)
+
+  <dialog.Dialog aria-label="Leaf note" on.close={on.close()}>
+    <form
+      edits={edit @draft}
+      key={leaf.name()}
+      on.submit={
+        await Server.checks.annotate(check_key, leaf, form)
+        on.close()
+      }
+    >
+      <Field
+        label="What do you see on {leaf.name()}?"
+        value={edit @draft}
+        autofocus
+        autocomplete="off"
+      />
+      <SaveOrCancel on.cancel={on.close()}/>
+    </form>
+  </dialog.Dialog>
+}
+
+pub view RemarksDialog(check_key: (Text, Int), remarks: Remarks, on.close) {
+  var draft = Draft.of(remarks)
+
+  <dialog.Dialog aria-label="Remarks" on.close={on.close()}>
+    <form
+      edits={edit @draft}
+      key={check_key.1}
+      on.submit={
+        await Server.checks.remark(check_key, form)
+        on.close()
+      }
+    >
+      <div>
+        <label>
+          "Remarks on the binding, plates or anything else"
+          <textarea value={edit @draft} autofocus></textarea>
+        </label>
+      </div>
+      <SaveOrCancel on.cancel={on.close()}/>
+    </form>
+  </dialog.Dialog>
+}
+
+view SaveOrCancel(on.cancel) {
+  <footer>
+    <button class="primary">"Save"</button>
+    <button type="button" on.click={on.cancel()}>"Cancel"</button>
+  </footer>
+}
+
+// This shows only what the server has saved, since that's what would be signed.
+pub view SignDialog(book: BookView, draft: CheckView, is_saving: Bool, on.close) {
+  live decision = calls.deciding_on(draft)
+
+  <dialog.Dialog class="review" aria-label="Sign this check" on.close={on.close()}>
+    <div class="stack">
+      <h2 tabindex="-1" autofocus>"Is this what you found?"</h2>
+      <FindingsTable gatherings={book.gatherings} findings={draft.inspection.findings}/>
+      if not draft.inspection.remarks.is_blank() { <p class="prose">{draft.inspection.remarks}</p> }
+      <p class="muted">"Once you sign, nobody can change this check, not even you."</p>
+      <div class="row">
+        <button
+          class="primary"
+          disabled={is_saving}
+          on.click={await Server.checks.sign(@decision.seen)}
+        >
+          <Icon name={icons.signature}/>"Sign as {draft.checker}"
+        </button>
+        <button on.click={on.close()}>"Keep checking"</button>
+      </div>
+    </div>
+  </dialog.Dialog>
+}
