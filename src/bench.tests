@@ -123,3 +123,20 @@ test "signing is stopped if the check has changed on another device" {
     expect laptop.is_visible("Signed by ann")
   })
 }
+
+test "a book can be checked from the keyboard" {
+  play(() => {
+    (ann, tab, key) = at_bench("A4 B2 C2")
+    for name in ["up", "m", "down", "down", "down", "down", "s", "up", "l"] { tab.press(name) }
+    tab.key_down("e")
+    tab.key_repeat("e")
+    tab.key_up("e")
+    tab.press("s")
+    work = seen_by(ann, key).inspection
+    expect work.findings
+      == found([("A1", :missing), ("A4", :stained), ("A3", :loose), ("B1", :stained)])
+    expect work.examined == ["A"]
+    tab.press("n")
+    expect tab.is_focused("What do you see on B1?")
+  })
+}

@@ -1,11 +1,13 @@
 // Where a checker goes through a book, a gathering at a time. Each mark is saved as it's made.
 import icons { Icon }
+import widgets/shortcuts
 import widgets/tabs
 import ../../share/collation { Gathering, Leaf }
 import ../../share/inspection { Inspection }
 import ../../src/books { BookView }
 import ../../src/checks { CheckView }
 import ./bench_dialogs { NoteDialog, RemarksDialog, SignDialog }
+import ./bench_keys { Move, commands }
 import ./findings { Totals }
 import ./leaf_rows { LeafRows }
 
@@ -35,22 +37,49 @@ pub view Bench(book: BookView, draft: CheckView) {
   var current = draft.inspection.unexamined(book.gatherings).first() else book.gatherings[0]
   live is_examined = @work.examined.has(@current.signature)
 
+  // The number of the leaf that the keys mark.
+  var cursor = 1
+  var listener = shortcuts.Listener()
+
+  fn turn_to(gathering: Gathering) {
+    @current = gathering
+    @cursor = 1
+  }
+
   // Goes on to the next gathering that's left, or else back to one that was skipped.
   fn finish_gathering() {
     position = book.gatherings.find(@current) else 0
     others = book.gatherings[position + 1..] + book.gatherings[..position]
     Server.checks.set_examined(@check_key, @current.signature, true)
-    if @work.unexamined(others).first() is some(next) { @current = next }
+    if @work.unexamined(others).first() is some(next) { turn_to(next) }
   }
 
-  <div class="bench">
+  fn run(move: Move, is_held_down: Bool) {
+    leaf = @current.leaf(@cursor)
+    match move {
+      :step(distance) => {
+        @cursor = (@cursor + distance).clamp(1, @current.size)
+        Window.focus("leaf-{@cursor}")
+      }
+      _ if is_held_down => {}
+      :toggle(flaw) =>
+        Server.checks.mark(@check_key, leaf, @work.findings.at(leaf).condition.toggled(flaw))
+      :note => @open = :note(leaf)
+      :finish => finish_gathering()
+    }
+  }
+
+  <div
+    class="bench"
+    on.keydown={if @listener.press(event, commands) is some(move) { run(move, event.repeat) }}
+  >
     <tabs.Tabs
       id="gatherings"
       class="gathering-tabs"
       aria-label="Gatherings"
       items={book.gatherings}
       selected={@current}
-      on.select={@current = value}
+      on.select={turn_to(value)}
     >
       view label(gathering) { <TabLabel gathering={gathering} work={@work}/> }
     </tabs.Tabs>
@@ -76,6 +105,7 @@ pub view Bench(book: BookView, draft: CheckView) {
         check_key={@check_key}
         gathering={@current}
         findings={@work.findings}
+        cursor={edit @cursor}
         on.note={@open = :note(value)}
       />
     </tabs.Panel>
@@ -124,6 +154,9 @@ view Progress(book: BookView, work: Inspection, is_first: Bool, on.open: OpenDia
     <button on.click={on.open(:remarks)}>
       if work.remarks.is_blank() { "Add remarks" } else { "Edit remarks" }
     </button>
+    <details class="wide-only">
+      <summary>"Keys"</summary><shortcuts.Sheet commands={commands}/>
+    </details>
   </aside>
 }
 

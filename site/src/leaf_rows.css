@@ -5,6 +5,7 @@ ol { margin: 0; padding: 0; list-style: none }
 li { display: flex; align-items: center; gap: .35rem; height: 48px; margin: 0; padding-inline: .5rem }
 li + li { border-top: 1px solid var(--border) }
 li > p { display: grid; margin: 0 auto 0 0; min-width: 7.5rem; line-height: 1.2; white-space: nowrap }
+@media (hover: hover) { .current { background: var(--muted); box-shadow: inset 2px 0 var(--ring) } }
 small.flawed { font-weight: 600 }
 .note { overflow: hidden; font-style: italic; text-overflow: ellipsis; white-space: nowrap }
 .has-note { background: var(--selected); color: var(--primary-text) }

@@ -5,12 +5,23 @@ import ../../share/condition { Findings, Flaw }
 import ../../src/checks
 import ./folds { GatheringSide }
 
-pub view LeafRows(check_key: (Text, Int), gathering: Gathering, findings: Findings, on.note: Leaf) {
+pub view LeafRows(
+  check_key: (Text, Int),
+  gathering: Gathering,
+  findings: Findings,
+  edit cursor: Int,
+  on.note: Leaf,
+) {
   <div class="leaf-rows">
     <GatheringSide gathering={gathering} findings={findings}/>
     <ol>
       for leaf in gathering.leaves() key leaf.name() {
-        <li>
+        <li
+          id="leaf-{leaf.number}"
+          tabindex="-1"
+          class.current={leaf.number == @cursor}
+          on.focusin={@cursor = leaf.number}
+        >
           <LeafLabel gathering={gathering} leaf={leaf} findings={findings}/>
           (state, note) = (findings.at(leaf).condition, findings.at(leaf).note)
           <span class="note muted wide-only">{note}</span>
