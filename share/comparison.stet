@@ -1,0 +1,66 @@
+// What changed between two checks of a book.
+import ./collation { Gathering, Leaf }
+import ./condition { Finding, Findings, Flaw }
+
+pub data Change { leaf: Leaf, before: Finding, after: Finding }
+
+pub table Verdict | label: Str {
+  worse           | "Worse"
+  better          | "Better"
+  reworded        | "Note changed"
+}
+
+pub fn Change.verdict(self) -> Verdict {
+  // New damage to a leaf that was there never passes for anything else.
+  claim every flaw: Flaw {
+    if @before.condition != :missing
+        and @after.condition.has(flaw)
+        and not @before.condition.has(flaw) {
+      result == :worse
+    }
+  }
+
+  // Nobody is blamed for a flaw that was there already.
+  claim if result == :worse {
+    any flaw: Flaw {
+      @after.condition.has(flaw) and not @before.condition.has(flaw)
+    }
+  }
+
+  match (@before.condition, @after.condition) {
+    (was, now) if was == now => :reworded
+    (:missing, _) | (_, :sound) | (:loose_and_stained, :loose | :stained) => :better
+    else => :worse
+  }
+}
+
+// Lists the changes from the front of the book to the back.
+pub fn changes(gatherings: [Gathering], before: Findings, after: Findings) -> List<Change> {
+  claim every gathering in gatherings {
+    every leaf in gathering.leaves() {
+      before.at(leaf) == after.at(leaf) or any change in result { change.leaf == leaf }
+    }
+  }
+
+  claim every change in result {
+    change.before == before.at(change.leaf)
+      and change.after == after.at(change.leaf)
+      and change.before != change.after
+  }
+
+  collation.leaves(gatherings)
+    .filter(leaf => before.at(leaf) != after.at(leaf))
+    .map(leaf => Change { leaf, before: before.at(leaf), after: after.at(leaf) })
+}
+
+pub fn newly_endangered(gatherings: [Gathering], before: Findings, after: Findings) -> List<Leaf> {
+  already = Set.of(before.endangered(gatherings))
+  after.endangered(gatherings).filter(leaf => not already.has(leaf))
+}
+
+// How many leaves changed, and how many of those for the worse.
+pub data Outcome { changed: Int, worse: Int }
+
+pub fn Outcome.of(listed: [Change]) -> Outcome {
+  Outcome { changed: listed.size, worse: listed.count(change => change.verdict() == :worse) }
+}
