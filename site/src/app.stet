@@ -6,6 +6,7 @@ import ./layout { Layout }
 import ./account_screen
 import ./book_screen
 import ./check_screen
+import ./compare_screen
 import ./entry_screens
 import ./people_screen
 import ./register_screen

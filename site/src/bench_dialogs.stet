@@ -8,6 +8,7 @@ import ../../share/condition { Note }
 import ../../share/inspection { Remarks }
 import ../../src/books { BookView }
 import ../../src/checks { CheckView }
+import ./changes { ChangesTable }
 import ./findings { FindingsTable }
 import ./layout { Field }
 
@@ -67,11 +68,16 @@ view SaveOrCancel(on.cancel) {
 // This shows only what the server has saved, since that's what would be signed.
 pub view SignDialog(book: BookView, draft: CheckView, is_saving: Bool, on.close) {
   live decision = calls.deciding_on(draft)
+  live since_last = changes.since_previous(book, draft) else []
 
   <dialog.Dialog class="review" aria-label="Sign this check" on.close={on.close()}>
     <div class="stack">
       <h2 tabindex="-1" autofocus>"Is this what you found?"</h2>
       <FindingsTable gatherings={book.gatherings} findings={draft.inspection.findings}/>
+      if not @since_last.is_empty() {
+        <h3>"Changed since the last check"</h3>
+        <ChangesTable listed={@since_last}/>
+      }
       if not draft.inspection.remarks.is_blank() { <p class="prose">{draft.inspection.remarks}</p> }
       <p class="muted">"Once you sign, nobody can change this check, not even you."</p>
       <div class="row">

@@ -1,5 +1,5 @@
-.seal { display: flex; align-items: center; gap: .9rem }
-.seal p { display: grid; margin: 0 }
+.seal { --gap: .9rem }
+.seal p { display: grid; flex: 1 1 14rem; margin: 0 }
 .seal strong { font: italic 1.25rem var(--font-heading) }
 .seal :global(svg) {
   flex: none;

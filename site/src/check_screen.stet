@@ -7,9 +7,11 @@ import widgets/dialog
 import ../../src/books { BookView }
 import ../../src/checks { CheckView }
 import ./bench { Bench }
+import ./changes { ChangesLink }
 import ./findings { FindingsTable, Totals }
 import ./folds { FoldsSection }
 import ./layout { BackToBook, PrintButton, Shell }
+import ./wording
 
 view CheckScreen(id: Text, number: Int) at "/books/{id}/checks/{number}" in Shell {
   live book = await Server.books.one(id)
@@ -19,7 +21,7 @@ view CheckScreen(id: Text, number: Int) at "/books/{id}/checks/{number}" in Shel
   <header>
     <hgroup>
       <BackToBook book={@book}/>
-      <h1>"Check {number}"</h1>
+      <h1>{wording.check_title(@shown)}</h1>
     </hgroup>
     if @shown.may_discard { <DiscardButton shown={@shown}/> }
     if @shown.sign_off is not none { <PrintButton/> }
@@ -66,7 +68,7 @@ view Record(book: BookView, shown: CheckView) {
 
 view Seal(book: BookView, shown: CheckView) {
   if shown.sign_off is some(signed) {
-    <div class="seal">
+    <div class="seal row">
       <Icon name={icons.signature}/>
       <p>
         <strong>"Signed by {signed.name}"</strong>
@@ -78,6 +80,7 @@ view Seal(book: BookView, shown: CheckView) {
           }
         </small>
       </p>
+      <span class="end"><ChangesLink book={book} shown={shown}/></span>
     </div>
   } else {
     <p class="alert warning">

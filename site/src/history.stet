@@ -2,6 +2,8 @@
 import locale
 import ../../src/books { BookView }
 import ../../src/checks { CheckView }
+import ./changes { ChangesLink }
+import ./wording
 
 pub view History(book: BookView) {
   <ul class="list history">
@@ -12,9 +14,13 @@ pub view History(book: BookView) {
 view PastCheck(book: BookView, past: CheckView) {
   <li>
     <div>
-      <a href="/books/{book.id}/checks/{past.number}">"Check {past.number}"</a>
+      <a href="/books/{book.id}/checks/{past.number}">{wording.check_title(past)}</a>
       <small>"{past.checker} · {locale.moment_date(past.sign_off?.at else past.begun_at)}"</small>
     </div>
-    if past.sign_off is none { <span class="badge warning">"Not signed"</span> }
+    if past.sign_off is none {
+      <span class="badge warning">"Not signed"</span>
+    } else {
+      <ChangesLink book={book} shown={past}/>
+    }
   </li>
 }

@@ -1,6 +1,8 @@
 // Phrases that several screens use.
 import ../../share/collation { Gathering, Leaf }
+import ../../share/comparison { Outcome }
 import ../../share/formula
+import ../../src/checks { CheckView }
 
 pub fn dotted(parts: [Text]) -> Text { parts.filter(part => not part.is_blank()).join(" · ") }
 
@@ -18,4 +20,20 @@ pub fn some_leaves(leaves: [Leaf]) -> Text {
   } else {
     named
   }
+}
+
+pub fn check_title(shown: CheckView) -> Text { "Check {shown.number}" }
+
+pub fn outcome(counts: Outcome) -> Text {
+  worse = counts.worse.with_noun("leaf", "leaves")
+  match (counts.worse, counts.changed - counts.worse) {
+    (0, 0) => "No leaf changed"
+    (0, others) => "{others.with_noun("leaf", "leaves")} changed"
+    (_, 0) => "{worse} worse"
+    (_, others) => "{worse} worse, {others.with_noun("other change", "other changes")}"
+  }
+}
+
+pub fn tone(counts: Outcome) -> Literal {
+  if counts.worse > 0 { "danger" } else if counts.changed > 0 { "warning" } else { "success" }
 }

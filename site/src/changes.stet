@@ -1,0 +1,89 @@
+// The changes between two checks, listed and drawn.
+import fields
+import icons { Icon }
+import extra/data_table { column }
+import ../../share/collation { Gathering }
+import ../../share/comparison { Change, Outcome, Verdict }
+import ../../share/condition { Finding, Findings }
+import ../../src/books { BookView }
+import ../../src/checks { CheckView }
+import ./findings { ConditionBadges, whole_table }
+import ./folds { GatheringTile, Legend }
+import ./wording
+
+// This is none for a book's first check.
+pub fn since_previous(book: BookView, shown: CheckView) -> List<Change>? {
+  previous = try book.checks.first_where(other => other.number == shown.number - 1)
+  comparison.changes(book.gatherings, previous.inspection.findings, shown.inspection.findings)
+}
+
+// Sums up how a check differs from the one before it, and leads to their comparison.
+pub view ChangesLink(book: BookView, shown: CheckView) {
+  outcome = Outcome.of(since_previous(book, shown) else return)
+
+  <a
+    class="badge {wording.tone(outcome)}"
+    href="/books/{book.id}/compare?from={shown.number - 1}&to={shown.number}"
+  >
+    {wording.outcome(outcome)}<Icon name={icons.arrow_right}/>
+  </a>
+}
+
+data ChangeRow { leaf: Text, before: Finding, after: Finding, verdict: Verdict }
+
+ChangeRow is fields.Fields
+
+pub view ChangesTable(listed: [Change]) {
+  live rows = listed.map(change => ChangeRow {
+    leaf: change.leaf.name(),
+    before: change.before,
+    after: change.after,
+    verdict: change.verdict(),
+  })
+
+  live columns = [
+    column("leaf", "Leaf", sortable: false, cell_class: "leaf-name"),
+    column("before.condition", "Before", sortable: false, cell_class: "wrap"),
+    column("after.condition", "After", sortable: false, cell_class: "wrap"),
+    column("verdict", "Change", sortable: false),
+  ]
+  live table = data_table.table(@rows, row => row.leaf, @columns, whole_table)
+
+  <data_table.Table table={@table} label="Changes" class="changes">
+    view cell(row, field) {
+      match field {
+        "leaf" => "{row.leaf}"
+        "before.condition" => <FindingCell finding={row.before}/>
+        "after.condition" => <FindingCell finding={row.after}/>
+        else => <span
+          class="status"
+          class.danger={row.verdict == :worse}
+          class.success={row.verdict == :better}
+        >
+          {row.verdict.label}
+        </span>
+      }
+    }
+  </data_table.Table>
+}
+
+view FindingCell(finding: Finding) {
+  <ConditionBadges state={finding.condition}/>
+  if not finding.note.is_empty() { " " <i>{finding.note}</i> }
+}
+
+// Draws each gathering that has a change in it, as it was and as it is.
+pub view ChangedFolds(gatherings: [Gathering], before: Findings, after: Findings) {
+  <section>
+    <header><h2>"The folds, before and after"</h2><Legend/></header>
+    <div class="row">
+      for gathering in gatherings if not comparison.changes([gathering], before, after).is_empty() {
+        <div class="card row">
+          <div class="before"><GatheringTile gathering={gathering} findings={before}/></div>
+          <Icon name={icons.arrow_right}/>
+          <div class="after"><GatheringTile gathering={gathering} findings={after}/></div>
+        </div>
+      }
+    </div>
+  </section>
+}

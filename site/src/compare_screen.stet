@@ -1,0 +1,84 @@
+// What changed between two signed checks of a book.
+import locale
+import ../../share/comparison { Outcome }
+import ../../src/books { BookView }
+import ../../src/checks { CheckView }
+import ./changes { ChangedFolds, ChangesTable }
+import ./layout { BackToBook, PrintButton, Shell }
+import ./wording
+
+view CompareScreen(
+  id: Text,
+  edit from: Int = 1,
+  edit to: Int = 2,
+) at "/books/{id}/compare" in Shell {
+  live book = await Server.books.one(id)
+  live signed = @book.checks.filter(past => past.sign_off is not none)
+
+  // This keeps the earlier one first, whichever way round they were chosen.
+  live chosen = @signed.filter(past => past.number == @from or past.number == @to)
+
+  <title>"What changed in {@book.details.title} · Leaf by Leaf"</title>
+  <header>
+    <hgroup><BackToBook book={@book}/><h1>"What changed"</h1></hgroup>
+    <PrintButton/>
+  </header>
+  <div class="columns screen-only">
+    <CheckPicker label="Compare" signed={@signed} number={edit @from}/>
+    <CheckPicker label="With" signed={@signed} number={edit @to}/>
+  </div>
+  if @chosen is [before, after] {
+    <Comparison book={@book} before={before} after={after}/>
+  } else {
+    <p class="empty">"Choose two signed checks to compare."</p>
+  }
+}
+
+view CheckPicker(label: Str, signed: [CheckView], edit number: Int) {
+  <label>
+    {label}
+    <select value={edit @number}>
+      for past in signed {
+        <option value={past.number}>{wording.check_title(past)}</option>
+      }
+    </select>
+  </label>
+}
+
+view Comparison(book: BookView, before: CheckView, after: CheckView) {
+  live was = before.inspection.findings
+  live now = after.inspection.findings
+  live listed = comparison.changes(book.gatherings, @was, @now)
+  live outcome = Outcome.of(@listed)
+  live at_risk = comparison.newly_endangered(book.gatherings, @was, @now)
+
+  <div class="alert outcome {wording.tone(@outcome)}" role="status">
+    <p>
+      <strong>"{wording.outcome(@outcome)}."</strong>
+      if not @at_risk.is_empty() {
+        " Newly endangered: {@at_risk.map(leaf => leaf.name()).join(", ")}."
+      }
+    </p>
+  </div>
+  if not @listed.is_empty() { <ChangesTable listed={@listed}/> }
+  <div class="columns">
+    <Side heading="Before" shown={before}/>
+    <Side heading="After" shown={after}/>
+  </div>
+  if not @listed.is_empty() {
+    <ChangedFolds gatherings={book.gatherings} before={@was} after={@now}/>
+  }
+}
+
+view Side(heading: Str, shown: CheckView) {
+  <div class="card stack side">
+    <h2>{heading}</h2>
+    <a class="link" href="/books/{shown.book_id}/checks/{shown.number}">
+      {wording.check_title(shown)}
+    </a>
+    if shown.sign_off is some(signed) {
+      <small class="muted">"Signed by {signed.name}, {locale.date_time(signed.at)}"</small>
+    }
+    if not shown.inspection.remarks.is_blank() { <p class="prose">{shown.inspection.remarks}</p> }
+  </div>
+}

@@ -1,0 +1,53 @@
+// Comparing checks through the page.
+import test_tabs { css }
+import server/scenarios
+import ../share/condition
+import ./account { joined, signed_in }
+import ./books { drawn }
+import ./catalog { enter }
+import ./checks { begun, finish }
+import ./main { play }
+
+with scenarios, test_tabs
+
+test "the history sums up each check's changes, and leads to them" {
+  play(() => {
+    (id, ann) = (enter(signed_in("admin")), joined("ann"))
+    finish(ann, begun(ann, id), [("A1", :missing), ("B1", :loose)])
+    finish(ann, begun(ann, id))
+    finish(ann, begun(ann, id), [("B1", :sound), ("B3", :missing), ("B4", :stained)])
+    tab = ann.open_tab("/books/{id}")
+    expect tab.texts(css(".history .badge"))
+      == ["2 leaves worse, 1 other change", "No leaf changed"]
+
+    tab.click("2 leaves worse, 1 other change")
+    expect tab.texts(css(".outcome")) == ["2 leaves worse, 1 other change. Newly endangered: B6."]
+    expect tab.texts(css(".changes td")).join("|")
+      == "B1|Loose|Sound|Better|B3|Sound|Missing|Worse|B4|Sound|Stained|Worse"
+    expect drawn(tab, ".before .endangered") == "B8" and drawn(tab, ".after .endangered") == "B6"
+  })
+}
+
+test "any two signed checks can be compared, and the earlier always comes first" {
+  play(() => {
+    (id, ann) = (enter(signed_in("admin")), joined("ann"))
+    for name in ["A1", "A2", "B1"] { finish(ann, begun(ann, id), [(name, :stained)]) }
+    _ = begun(ann, id)
+    tab = ann.open_tab("/books/{id}/compare?from=3&to={each(3, 4, 9)}")
+    expect tab.is_visible("Choose two signed checks to compare.")
+    tab.type("With", "1")
+    expect tab.texts(css(".changes td")).join("|")
+      == "A2|Sound|Stained|Worse|B1|Sound|Stained|Worse"
+  })
+}
+
+test "a long list of changes is all on one page" {
+  play(() => {
+    cat = signed_in("admin")
+    id = enter(cat, "Herbal", "A64")
+    finish(cat, begun(cat, id))
+    finish(cat, begun(cat, id), List.filled_by(60, i => ("A{i + 1}", condition.Condition.stained)))
+    expect cat.open_tab("/books/{id}/compare").count(css(".changes .leaf-name")) == 60
+    expect cat.open_tab("/books/{id}").is_visible("A1, A2, A3, A4, A5, A6 and 54 more")
+  })
+}
