@@ -1,7 +1,9 @@
 // What the server saves, and the rules that it follows. Rows are held in memory, and each change is
 // synced to a log on disk before the reply is sent.
+import time
 import unicode
 import server/members
+import server/private_rows { Private }
 import server/saved_state
 import server/store
 import ../share/collation { Collation, Leaf }
@@ -57,11 +59,20 @@ pub data Check {
 
 pub fn Check.is_signed(self) -> Bool { @sign_off is not none }
 
+pub type BorrowerKind = fair | customer
+pub data Borrower { kind: BorrowerKind = :fair, name: UserName }
+
+// A dealer's customers are the secret that would hurt most to leak, so only access.stet reads them.
+pub data Loan { borrower: Private<Borrower>, due: time.Date, is_sold: Bool = false }
+
 pub type State {
   // By user id. Show these to others, and not email addresses.
   pub names: store.Table<Text, UserName> = store.Table(),
   pub books: store.Table<Text, Book, store.InMemory, BookIndexes> = store.Table(),  // by id
   pub checks: store.Table<CheckKey, Check> = store.Table(),
+
+  // A loan has the key of its outgoing check, and the book's next check is its return.
+  pub loans: store.Table<CheckKey, Loan> = store.Table(),
 }
 
 pub State is store.Tables
@@ -86,7 +97,7 @@ pub State is saved_state.Stored {
   // This runs after every change, and if a rule is broken, nothing is saved.
   fn rules(before: State, after: State, edit tx: saved_state.Tx) {
     // A new table won't compile until it's listed here.
-    State { names, books, checks } = after
+    State { names, books, checks, loans } = after
     is_cataloger = roles.is_cataloger(tx.role)
 
     only_own_name = names.all_changes(before.names, (member_id, _, _) => member_id == tx.user_id)
@@ -133,5 +144,30 @@ pub State is saved_state.Stored {
     })
 
     tx.guard_rule("a check only marks leaves that the book has", real_leaves)
+
+    same_borrower = loans.all_changes(before.loans, (key, was, now) => {
+      before.checks.get(key)?.sign_off is none or was?.borrower == now?.borrower
+    })
+
+    kept_borrower = tx.keeps_rule("a signed check keeps its borrower", same_borrower)
+    proved require kept_borrower
+
+    was_back = loans.all_changes(before.loans, (key, was, _) => {
+      was is not none or not loans.has((key.0, key.1 - 1))
+    })
+
+    kept_returns = tx.keeps_rule("a book is checked back in before it's lent again", was_back)
+    proved require kept_returns
+
+    has_check = loans.all_changes(before.loans, (key, _, now) => now is none or checks.has(key))
+      and checks.all_changes(before.checks, (key, _, now) => now is not none or not loans.has(key))
+    tx.guard_rule("every loan has an outgoing check", has_check)
+
+    no_sale = loans.all_changes(before.loans, (_, was, now) => {
+      now is not some(loan) or loan.is_sold == (was?.is_sold else false)
+    })
+
+    kept_sales = tx.keeps_rule("only a cataloger records or undoes a sale", is_cataloger or no_sale)
+    proved require kept_sales
   }
 }

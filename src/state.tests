@@ -98,3 +98,46 @@ test "a check only marks leaves that the book has" {
   expect broken_by("ann", shop(), db => db.checks.put(("herbal", 1), stray))
     == "a check only marks leaves that the book has"
 }
+
+fn loan_to(name: UserName, is_sold: Bool = false) -> Loan {
+  Loan { borrower: Private("shop", Borrower { name }), due: time.date(Moment.epoch()), is_sold }
+}
+
+fn lending(outgoing: Check) -> State {
+  var current = shop_with(outgoing)
+  current.loans.insert(("herbal", 1), loan_to("York"))
+  current
+}
+
+test "a signed check keeps its borrower" {
+  rule = "a signed check keeps its borrower"
+  key: CheckKey = ("herbal", 1)
+  (leaving, out) = (lending(draft_by("ann")), lending(signed_by("ann")))
+  expect broken_by("ann", leaving, db => db.loans.put(key, loan_to("Bath"))) is none
+  expect broken_by("cat", out, db => db.loans.put(key, loan_to("Bath"))) == rule
+  expect broken_by("cat", out, db => db.loans.remove(key)) == rule
+  expect broken_by("cat", shop_with(signed_by("ann")), db => db.loans.put(key, loan_to("Bath")))
+    == rule
+}
+
+test "a book is checked back in before it's lent again" {
+  broken = broken_by("ann", lending(signed_by("ann")), db => {
+    db.checks.put(("herbal", 2), draft_by("ann"))
+    db.loans.put(("herbal", 2), loan_to("Bath"))
+  })
+
+  expect broken == "a book is checked back in before it's lent again"
+}
+
+test "every loan has an outgoing check" {
+  rule = "every loan has an outgoing check"
+  expect broken_by("ann", shop(), db => db.loans.put(("herbal", 1), loan_to("York"))) == rule
+  expect broken_by("ann", lending(draft_by("ann")), db => db.checks.remove(("herbal", 1))) == rule
+}
+
+test "only a cataloger records or undoes a sale" {
+  (out, sold) = (lending(signed_by("ann")), loan_to("York", is_sold: true))
+  expect broken_by("cat", out, db => db.loans.put(("herbal", 1), sold)) is none
+  expect broken_by("ann", out, db => db.loans.put(("herbal", 1), sold))
+    == "only a cataloger records or undoes a sale"
+}
