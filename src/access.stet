@@ -2,8 +2,9 @@
 // user themselves.
 import calls
 import server/backend { User }
+import server/private_rows { Private }
 import ./roles
-import ./state { Book, Check, CheckKey, State }
+import ./state { Book, Borrower, Check, CheckKey, Loan, State }
 
 // Everyone in the shop sees every book. Only the server can make a User, so a visitor can't.
 pub fn books(db: State, _user: User) -> List<(Text, Book)> { db.books.all().to_list() }
@@ -52,4 +53,32 @@ table refusals(action: CheckAction, is_signed: Bool, is_own: Bool, is_cataloger:
   :mark    | false | false | _     => "Only the person who began this check can mark or sign it."
   :discard | false | false | true  => none
   :discard | false | false | false => "Only a cataloger can discard someone else's check."
+}
+
+// The keys of a book's loans, oldest first.
+pub fn loans_of(db: State, _user: User, book_id: Str) -> List<CheckKey> {
+  db.loans.all().under(book_id).keys()
+}
+
+pub fn find_loan(db: State, _user: User, key: CheckKey) -> Loan? { db.loans.get(key) }
+
+pub fn loan(db: State, user: User, key: CheckKey) -> Loan {
+  find_loan(db, user, key) else fail calls.not_found("That loan has been canceled.")
+}
+
+pub fn loan_to_sell(db: State, user: User, key: CheckKey) -> Loan {
+  if not roles.is_cataloger(user.role) {
+    fail calls.forbidden("Only a cataloger can record or undo a sale.")
+  }
+
+  loan(db, user, key)
+}
+
+// Borrowers belong to the whole shop, so it takes a User to read one, but any User will do.
+const shop = "shop"
+
+pub fn kept_private(named: Borrower) -> Private<Borrower> { Private(shop, named) }
+
+pub fn borrower(_user: User, saved: Loan) -> Borrower {
+  saved.borrower.read(private_rows.read_as(shop)) else panic("the shop owns every borrower")
 }

@@ -4,6 +4,7 @@ import server/two_worlds
 import ./account { joined, signed_in }
 import ./catalog { enter }
 import ./checks { begun, finish }
+import ./loans { lend, terms_for }
 import ./main { play }
 import ./people { invited }
 
@@ -30,7 +31,20 @@ test "only a cataloger can tell what someone's email address is" with scenarios 
   })
 }
 
-const only_for_catalogers = "/_calls/people/* /_calls/catalog/*"
+test "a visitor can't tell who has borrowed a book" with scenarios {
+  set_time_limit(5m)
+  two_worlds.run(play, worlds => {
+    cataloger = signed_in("admin")
+    id = enter(cataloger)
+    _ = worlds.secretly(owner: cataloger, outsiders: [anonymous()], () => {
+      cataloger.post_call(Server.loans.send_out(id, terms_for("Lady Ashby")))
+    })
+
+    expect enter(anonymous()) fails _
+  })
+}
+
+const only_for_catalogers = "/_calls/people/* /_calls/catalog/* /_calls/loans/set_sold"
 
 // This is called twice on one server, with different names.
 fn set_up_shop(name: Str) -> Customer {
@@ -40,11 +54,12 @@ fn set_up_shop(name: Str) -> Customer {
   (_, id) = (enter(cataloger, "new-{name}"), enter(cataloger, name))
   finish(assistant, begun(assistant, id), [("A1", :loose)])
   _ = begun(assistant, id)
+  finish(assistant, lend(assistant, enter(cataloger, "out-{name}"), terms_for(name)))
   Customer {
     people: [cataloger, copy assistant],
     refused: [
       (assistant, only_for_catalogers),
-      (leaver, "{only_for_catalogers} /_calls/books/* /_calls/checks/*"),
+      (leaver, "{only_for_catalogers} /_calls/books/* /_calls/checks/* /_calls/loans/*"),
     ],
   }
 }

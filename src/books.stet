@@ -1,9 +1,10 @@
 // The books in the register.
 import fields
-import server/backend { User }
+import server/backend { Now, ServerZone, User }
 import ../share/collation { Collation }
 import ./access
 import ./checks { CheckView }
+import ./loans { LoanView }
 import ./state { Details, State }
 
 pub data ListedBook { key id: Text, stock_number: Text, title: Text, author: Text, imprint: Text }
@@ -21,9 +22,15 @@ export query list(user: User, db: State) -> List<ListedBook> {
 }
 
 // `checks` are in the order that they were made.
-pub data BookView { id: Text, details: Details, gatherings: Collation, checks: List<CheckView> }
+pub data BookView {
+  id: Text,
+  details: Details,
+  gatherings: Collation,
+  checks: List<CheckView>,
+  loan: LoanView?,
+}
 
-export query one(user: User, db: State, id: Text) -> BookView {
+export query one(user: User, now: Now, zone: ServerZone, db: State, id: Text) -> BookView {
   book = access.book(db, user, id)
   count = access.check_count(db, user, id)
   BookView {
@@ -31,5 +38,6 @@ export query one(user: User, db: State, id: Text) -> BookView {
     details: book.details,
     gatherings: book.gatherings,
     checks: List.filled_by(count, i => checks.shown(db, user, (id, i + 1))),
+    loan: loans.current(db, user, id, zone.to_local(now).date),
   }
 }

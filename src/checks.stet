@@ -6,13 +6,16 @@ import ../share/condition { Condition, Finding, Findings, Note }
 import ../share/inspection { Inspection, Remarks }
 import ./access
 import ./account
-import ./state { Check, CheckKey, SignOff, State }
+import ./state { Borrower, Check, CheckKey, SignOff, State }
+
+pub type Occasion = shelf | outgoing(Borrower) | returning(Borrower)
 
 // A check as it's shown. Signing or discarding one sends this back, and is refused if it's no
 // longer what is saved.
 pub data CheckView {
   book_id: Text,
   key number: Int,
+  occasion: Occasion,
   checker: Text,
   begun_at: Moment,
   inspection: Inspection,
@@ -26,6 +29,7 @@ pub fn shown(db: State, user: User, key: CheckKey) -> CheckView {
   CheckView {
     book_id: key.0,
     number: key.1,
+    occasion: occasion_of(db, user, key),
     checker: saved.sign_off?.name else account.name_of(db, saved.checker_id),
     begun_at: saved.begun_at,
     inspection: saved.inspection,
@@ -35,13 +39,33 @@ pub fn shown(db: State, user: User, key: CheckKey) -> CheckView {
   }
 }
 
+fn occasion_of(db: State, user: User, key: CheckKey) -> Occasion {
+  if access.find_loan(db, user, key) is some(loan) { return :outgoing(access.borrower(user, loan)) }
+  previous = access.find_loan(db, user, (key.0, key.1 - 1)) else return :shelf
+  :returning(access.borrower(user, previous))
+}
+
 export query one(user: User, db: State, book_id: Text, number: Int) -> CheckView {
   shown(db, user, (book_id, number))
 }
 
+// Begins a check that isn't part of a loan, and returns its number.
+export mutation begin(user: User, edit db: State, edit tx: Tx, book_id: Text) -> Int {
+  require_in_shop(db, user, book_id)
+  add_next(edit db, user, book_id, tx.now)
+}
+
+pub fn require_in_shop(db: State, user: User, book_id: Str) {
+  last: CheckKey = (book_id, access.check_count(db, user, book_id))
+  if access.find_loan(db, user, last) is some(loan)
+      and access.check(db, user, last, :read).is_signed() {
+    fail calls.invalid("This book has gone to {access.borrower(user, loan).name}, and isn't back.")
+  }
+}
+
 // Returns the new check's number. It starts from the last one's findings, so that an old flaw that
 // nobody marks again isn't reported as mended.
-export mutation begin(user: User, edit db: State, edit tx: Tx, book_id: Text) -> Int {
+pub fn add_next(edit db: State, user: User, book_id: Str, now: Moment) -> Int {
   count = access.check_count(db, user, book_id)
   var findings = Findings {}
   if count > 0 {
@@ -53,7 +77,7 @@ export mutation begin(user: User, edit db: State, edit tx: Tx, book_id: Text) ->
     findings = last.inspection.findings
   }
 
-  begun = Check { checker_id: user.id, begun_at: tx.now, inspection: Inspection { findings } }
+  begun = Check { checker_id: user.id, begun_at: now, inspection: Inspection { findings } }
   db.checks.insert((book_id, count + 1), begun)
   count + 1
 }
@@ -126,6 +150,7 @@ export mutation discard(user: User, edit db: State, seen: Seen<CheckView>) {
   _ = access.check(db, user, key, :discard)
   seen.check_unchanged(shown(db, user, key))
   db.checks.remove(key)
+  db.loans.remove(key)
 }
 
 fn require_leaf(db: State, user: User, book_id: Str, leaf: Leaf) {

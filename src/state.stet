@@ -161,7 +161,8 @@ pub State is saved_state.Stored {
 
     has_check = loans.all_changes(before.loans, (key, _, now) => now is none or checks.has(key))
       and checks.all_changes(before.checks, (key, _, now) => now is not none or not loans.has(key))
-    tx.guard_rule("every loan has an outgoing check", has_check)
+    kept_links = tx.keeps_rule("every loan has an outgoing check", has_check)
+    proved require kept_links
 
     no_sale = loans.all_changes(before.loans, (_, was, now) => {
       now is not some(loan) or loan.is_sold == (was?.is_sold else false)

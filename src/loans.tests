@@ -1,0 +1,124 @@
+import calls { Seen }
+import tasks
+import server/scenarios { TestClient, wait }
+import ./account { joined, signed_in }
+import ./books
+import ./catalog { enter }
+import ./checks { begun, finish, seen_by }
+import ./main { play }
+
+with scenarios
+
+// A scene begins on the first of March.
+pub fn terms_for(name: Str, due: Str = "2027-03-03") -> Terms {
+  Terms { borrower: Borrower { name }, due: time.Date.parse(due) else panic("that isn't a date") }
+}
+
+// Begins an outgoing check, and returns its key.
+pub fn lend(person: TestClient, book_id: Str, terms: Terms = terms_for("York")) -> CheckKey {
+  (book_id, person.send(Server.loans.send_out(book_id, terms)))
+}
+
+pub fn take_back(person: TestClient, loan: CheckKey) -> CheckKey {
+  (loan.0, person.send(Server.loans.check_in(loan)))
+}
+
+fn loan_of(person: TestClient, book_id: Str) -> LoanView? {
+  person.send(Server.books.one(book_id)).loan
+}
+
+fn amend_to(person: TestClient, key: CheckKey, was: Terms, now: Terms) {
+  _ = person.send(Server.loans.amend(key, Edit.of(was, now)))
+}
+
+test "a book that's out can only be checked back in, and only once" {
+  play(() => {
+    (id, ann) = (enter(signed_in("admin")), joined("ann"))
+    key = lend(ann, id)
+    expect take_back(ann, key) fails e and e.message == "ann is already checking this book."
+    finish(ann, key)
+    expect lend(ann, id) fails e and e.message == "This book has gone to York, and isn't back."
+    expect begun(ann, id) fails e and e.message == "This book has gone to York, and isn't back."
+
+    finish(ann, take_back(ann, key))
+    expect loan_of(ann, id) is none
+    finish(ann, lend(ann, id, terms_for("Bath")))
+    expect take_back(ann, key) fails e and e.message.contains("already been checked back in")
+    expect amend_to(ann, key, terms_for("York"), terms_for("York", "2027-04-01")) fails e
+      and e.message.contains("already been checked back in")
+  })
+}
+
+test "discarding the outgoing check cancels the loan, and discarding the return leaves it out" {
+  play(() => {
+    (id, ann) = (enter(signed_in("admin")), joined("ann"))
+    ann.send(Server.checks.discard(Seen.of(seen_by(ann, lend(ann, id)))))
+    expect loan_of(ann, id) is none
+    key = lend(ann, id)
+    finish(ann, key)
+    ann.send(Server.checks.discard(Seen.of(seen_by(ann, take_back(ann, key)))))
+    expect loan_of(ann, id)?.stage == :out
+  })
+}
+
+test "the borrower is part of what's signed" {
+  play(() => {
+    (cat, ann) = (signed_in("admin"), joined("ann"))
+    key = lend(ann, enter(cat))
+    checks.examine_all(ann, key)
+    stale = seen_by(ann, key)
+    amend_to(cat, key, terms_for("York"), terms_for("Bath"))
+    expect ann.send(Server.checks.sign(Seen.of(stale))) fails e and e.code == "changed_elsewhere"
+    finish(ann, key)
+    expect amend_to(cat, key, terms_for("Bath"), terms_for("York")) fails e
+      and e.message.contains("can't be changed")
+  })
+}
+
+test "a loan is overdue from the day after it's due, which can't be set in the past" {
+  play(() => {
+    cat = signed_in("admin")
+    id = enter(cat)
+    expect lend(cat, id, terms_for("York", "2027-02-28")) fails e and e.message.contains("passed")
+    due_today = terms_for("York", "2027-03-01")
+    key = lend(cat, id, due_today)
+    finish(cat, key)
+    wait(14h)
+    expect loan_of(cat, id)?.days_overdue == 0
+    wait(1h)
+    expect loan_of(cat, id)?.days_overdue == 1
+    expect amend_to(cat, key, due_today, terms_for("York", "2027-02-01")) fails e
+      and e.message.contains("passed")
+    amend_to(cat, key, due_today, terms_for("York", "9999-12-31"))
+    expect loan_of(cat, id)?.days_overdue == 0
+  })
+}
+
+test "only a cataloger records a sale, and only while the book is out" {
+  play(() => {
+    (cat, ann) = (signed_in("admin"), joined("ann"))
+    key = lend(ann, enter(cat))
+    selling = Server.loans.set_sold(key, true)
+    expect cat.send(selling) fails e and e.message.contains("while the book is out")
+    finish(ann, key)
+    expect ann.send(selling) fails e and e.kind is :forbidden
+    cat.send(selling)
+    expect take_back(ann, key) fails e and e.message == "This book has been sold."
+    cat.send(Server.loans.set_sold(key, false))
+    _ = take_back(ann, key)
+    expect cat.send(selling) fails e and e.message.contains("while the book is out")
+  })
+}
+
+test "a book that two people send out at once goes to one place" {
+  play(() => {
+    (id, team, fairs) = (enter(signed_in("admin")), [joined("ann"), joined("bo")], ["York", "Bath"])
+    replies = simulate(only: [], () => {
+      tasks.map_index(2, i => team[i].post_call(Server.loans.send_out(id, terms_for(fairs[i]))))
+    })
+
+    winner = replies.find_where(reply => reply.status() == 200) else panic("both were refused")
+    expect replies[1 - winner].contains("is already checking this book")
+    expect loan_of(team[0], id)?.terms == terms_for(fairs[winner])
+  })
+}
