@@ -7,6 +7,7 @@ import ./checks { begun, finish }
 import ./loans { lend, terms_for }
 import ./main { play }
 import ./people { invited }
+import ./reset
 
 // Everyone in the shop works on the same books, so this tests the roles. It finds each export by
 // itself.
@@ -41,6 +42,7 @@ test "a visitor can't tell who has borrowed a book" with scenarios {
     })
 
     expect enter(anonymous()) fails _
+    expect anonymous().send(Server.reset.set_password("a-guess", "a-password")) fails _
   })
 }
 

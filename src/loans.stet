@@ -14,8 +14,9 @@ pub type Stage = leaving | out | returning | returned | sold
 pub data LoanView { check_key: CheckKey, terms: Terms, stage: Stage, days_overdue: Int }
 
 fn stage_of(db: State, user: User, key: CheckKey) -> Stage {
-  if access.loan(db, user, key).is_sold { return :sold }
+  loan = access.loan(db, user, key)
   if not access.check(db, user, key, :read).is_signed() { return :leaving }
+  if loan.is_sold { return :sold }
   if access.check_count(db, user, key.0) == key.1 { return :out }
   if access.check(db, user, (key.0, key.1 + 1), :read).is_signed() { :returned } else { :returning }
 }
