@@ -1,6 +1,7 @@
 import calls { Seen }
 import tasks
-import server/scenarios { TestClient, wait }
+import test_tabs { BrowserTab, css }
+import server/scenarios { TestClient, becomes_true, wait }
 import ./account { joined, signed_in }
 import ./books
 import ./catalog { enter }
@@ -120,5 +121,74 @@ test "a book that two people send out at once goes to one place" {
     winner = replies.find_where(reply => reply.status() == 200) else panic("both were refused")
     expect replies[1 - winner].contains("is already checking this book")
     expect loan_of(team[0], id)?.terms == terms_for(fairs[winner])
+  })
+}
+
+// ## Through the page
+
+test "one assistant sends a book out, and another finds what happened to it" with test_tabs {
+  play(() => {
+    address = "/books/{enter(signed_in("admin"), "Herbal", "A8")}"
+    ann = joined("ann").open_tab(address)
+    ann.click("Send out")
+    expect ann.value("Due back") == "2027-03-15"
+    ann.type("Going to", "customer")
+    ann.type("Which customer?", "Dr. Finch")
+    ann.type("Due back", "2027-02-01")
+    ann.click("Begin the outgoing check")
+    expect ann.is_visible("That day has already passed.")
+    ann.type("Due back", "2027-03-09")
+    ann.click("Begin the outgoing check")
+    for button in ["A1 stained", "Mark as examined", "Review and sign", "Sign as ann"] {
+      ann.click(button)
+    }
+
+    expect ann.texts(css("h1")) == ["Check 1: Going to Dr. Finch"]
+
+    bo = joined("bo").open_tab(address)
+    expect bo.is_visible("Out with Dr. Finch") and bo.is_visible("Due back Mar 9, 2027")
+    expect not bo.is_visible("Record a sale")
+    for button in ["Check it back in", "A3 missing", "Mark as examined", "Review and sign"] {
+      bo.click(button)
+    }
+
+    expect bo.texts(css(".changes td")) == ["A3", "Sound", "Missing", "Worse"]
+    bo.click("Sign as bo")
+    bo.click("1 leaf worse")
+    expect bo.texts(css(".outcome")) == ["1 leaf worse. Newly endangered: A6."]
+    expect bo.texts(css(".side a"))
+      == ["Check 1: Going to Dr. Finch", "Check 2: Back from Dr. Finch"]
+  })
+}
+
+test "an overdue loan is extended, and the book is then sold" with test_tabs {
+  play(() => {
+    cat = signed_in("admin")
+    id = enter(cat)
+    finish(cat, lend(cat, id))
+    wait(96h)
+    tab = cat.open_tab("/books/{id}")
+    expect tab.is_visible("2 days overdue")
+    tab.click("Change the date")
+    tab.type("Due back", "2027-04-01")
+    tab.click("Save")
+    expect tab.is_visible("Due back Apr 1, 2027")
+    tab.click("Record a sale")
+    expect tab.is_visible("It was sold while it was at York.")
+    tab.click("Undo the sale")
+    expect tab.is_visible("Out at York")
+  })
+}
+
+test "someone who is beaten to a return is told who has it" with test_tabs {
+  play(() => {
+    ann = joined("ann")
+    key = lend(ann, enter(signed_in("admin")))
+    finish(ann, key)
+    bo = joined("bo").open_tab("/books/{key.0}")
+    bo.set_network(:late_request(2s))
+    bo.click("Check it back in")
+    _ = take_back(ann, key)
+    expect becomes_true(10s, () => bo.is_visible("ann is already checking this book."))
   })
 }

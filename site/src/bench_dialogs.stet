@@ -10,7 +10,7 @@ import ../../src/books { BookView }
 import ../../src/checks { CheckView }
 import ./changes { ChangesTable }
 import ./findings { FindingsTable }
-import ./layout { Field }
+import ./layout { Field, SaveOrCancel }
 
 pub view NoteDialog(check_key: (Text, Int), leaf: Leaf, note: Note, on.close) {
   var draft = Draft.of(note)
@@ -56,13 +56,6 @@ pub view RemarksDialog(check_key: (Text, Int), remarks: Remarks, on.close) {
       <SaveOrCancel on.cancel={on.close()}/>
     </form>
   </dialog.Dialog>
-}
-
-view SaveOrCancel(on.cancel) {
-  <footer>
-    <button class="primary">"Save"</button>
-    <button type="button" on.click={on.cancel()}>"Cancel"</button>
-  </footer>
 }
 
 // This shows only what the server has saved, since that's what would be signed.

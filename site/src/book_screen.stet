@@ -27,7 +27,7 @@ view BookScreen(id: Text) at "/books/{id}" in Shell {
     }
   </header>
   if not @details.description.is_blank() { <p class="prose">{@details.description}</p> }
-  <Whereabouts book={@book}/>
+  <Whereabouts book={@book} is_cataloger={@is_cataloger}/>
   if not @book.checks.is_empty() {
     <div class="columns">
       <section class="wide">

@@ -39,7 +39,8 @@ view DiscardButton(shown: CheckView) {
   action discard() {
     skip if running
 
-    detail = "What {shown.checker} has marked in it will be lost."
+    var detail = "What {shown.checker} has marked in it will be lost."
+    if shown.occasion is :outgoing(_) { detail += " The loan will be canceled too." }
     if await dialog.confirm(
       "Discard this check?",
       detail,

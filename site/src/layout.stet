@@ -77,3 +77,10 @@ pub view BackToBook(book: BookView) {
 pub view PrintButton() {
   <button class="screen-only" on.click={Window.print()}><Icon name={icons.printer}/>"Print"</button>
 }
+
+pub view SaveOrCancel(on.cancel) {
+  <footer>
+    <button class="primary">"Save"</button>
+    <button type="button" on.click={on.cancel()}>"Cancel"</button>
+  </footer>
+}

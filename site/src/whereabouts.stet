@@ -1,50 +1,103 @@
 // Says where a book is, and offers what can be done with it next.
+import icons { Icon }
 import router
 import ../../src/books { BookView }
 import ../../src/checks { CheckView }
+import ../../src/loans { LoanView }
+import ./loan_dialogs { AmendDialog, SendOutDialog }
+import ./wording
 
-pub view Whereabouts(book: BookView) {
+pub view Whereabouts(book: BookView, is_cataloger: Bool) {
+  var is_sending = false
+  var is_amending = false
+
+  action begin_check(returning: LoanView?) {
+    skip if running
+
+    number = match returning {
+      some(loan) => await Server.loans.check_in(loan.check_key)
+      none => await Server.checks.begin(book.id)
+    }
+
+    router.push("/books/{book.id}/checks/{number}")
+  }
+
   <div class="card row whereabouts">
     if book.checks.last() is some(last) and last.sign_off is none {
-      <UnderWay book={book} begun={last}/>
+      <UnderWay book={book} begun={last} on.amend={@is_amending = true}/>
+    } else if book.loan is some(loan) and loan.stage == :sold {
+      <Sold loan={loan} may_undo={is_cataloger}/>
+    } else if book.loan is some(loan) {
+      <Out
+        loan={loan}
+        may_sell={is_cataloger}
+        on.amend={@is_amending = true}
+        on.check_in={begin_check(loan)}
+      />
     } else {
-      <OnShelf book={book}/>
+      <OnShelf
+        is_checked={not book.checks.is_empty()}
+        on.begin={begin_check(none)}
+        on.send={@is_sending = true}
+      />
     }
   </div>
+  if @is_sending {
+    <SendOutDialog book_id={book.id} on.close={@is_sending = false}/>
+  }
+  if @is_amending and book.loan is some(loan) {
+    <AmendDialog loan={loan} on.close={@is_amending = false}/>
+  }
 }
 
-// This isn't in a view, since the one whose button was pressed is gone once the check has begun.
-action begin_check(book_id: Text) {
-  skip if running
-
-  number = await Server.checks.begin(book_id)
-  router.push("/books/{book_id}/checks/{number}")
+view Summary(heading: Str, children: view()) {
+  <p><strong>{heading}</strong><span class="muted">children()</span></p>
 }
 
-view Summary(heading: Str, detail: Str) {
-  <p><strong>{heading}</strong><span class="muted">{detail}</span></p>
-}
-
-view OnShelf(book: BookView) {
-  <Summary
-    heading="On the shelf"
-    detail={
-      if book.checks.is_empty() {
-        "Nobody has checked it yet. The first check fixes its gatherings."
-      } else {
-        "It's checked again before it leaves the shop."
-      }
+view OnShelf(is_checked: Bool, on.begin, on.send) {
+  <Summary heading="On the shelf">
+    if is_checked {
+      "It will be checked again before it leaves the shop."
+    } else {
+      "Nobody has checked it yet. The first check fixes its gatherings."
     }
-  />
-  <button on.click={begin_check(book.id)}>"Check on the shelf"</button>
+  </Summary>
+  <button on.click={on.begin()}>"Check on the shelf"</button>
+  <button class="primary" on.click={on.send()}><Icon name={icons.package}/>"Send out"</button>
 }
 
-view UnderWay(book: BookView, begun: CheckView) {
+view UnderWay(book: BookView, begun: CheckView, on.amend) {
   <Summary
     heading={if begun.may_mark { "You're checking it" } else { "{begun.checker} is checking it" }}
-    detail="{begun.inspection.examined.size} of {book.gatherings.size} gatherings examined"
-  />
+  >
+    "{wording.occasion(begun.occasion)} · {begun.inspection.examined.size} of {book.gatherings.size} gatherings examined"
+  </Summary>
+  if begun.occasion is :outgoing(_) {
+    <button class="ghost" on.click={on.amend()}>"Change the loan"</button>
+  }
   <a class="button" class.primary={begun.may_mark} href="/books/{book.id}/checks/{begun.number}">
     if begun.may_mark { "Continue the check" } else { "See how far it's got" }
   </a>
+}
+
+view Out(loan: LoanView, may_sell: Bool, on.amend, on.check_in) {
+  <Summary heading="Out {wording.place(loan.terms.borrower)}">
+    <span class.danger={loan.days_overdue > 0}>{wording.due(loan)}</span>
+  </Summary>
+  <button class="ghost" on.click={on.amend()}>"Change the date"</button>
+  if may_sell {
+    <button class="ghost" on.click={await Server.loans.set_sold(loan.check_key, true)}>
+      "Record a sale"
+    </button>
+  }
+  <button class="primary" on.click={on.check_in()}>
+    <Icon name={icons.package_open}/>"Check it back in"
+  </button>
+}
+
+view Sold(loan: LoanView, may_undo: Bool) {
+  <Summary heading="Sold">"It was sold while it was {wording.place(loan.terms.borrower)}."</Summary>
+  if may_undo {
+    <button on.click={await Server.loans.set_sold(loan.check_key, false)}>"Undo the sale"</button>
+  }
 }

@@ -1,8 +1,11 @@
 // Phrases that several screens use.
+import locale
 import ../../share/collation { Gathering, Leaf }
 import ../../share/comparison { Outcome }
 import ../../share/formula
-import ../../src/checks { CheckView }
+import ../../src/checks { CheckView, Occasion }
+import ../../src/loans { LoanView }
+import ../../src/state { Borrower }
 
 pub fn dotted(parts: [Text]) -> Text { parts.filter(part => not part.is_blank()).join(" · ") }
 
@@ -22,7 +25,27 @@ pub fn some_leaves(leaves: [Leaf]) -> Text {
   }
 }
 
-pub fn check_title(shown: CheckView) -> Text { "Check {shown.number}" }
+pub fn check_title(shown: CheckView) -> Text { "Check {shown.number}: {occasion(shown.occasion)}" }
+
+pub fn occasion(reason: Occasion) -> Text {
+  match reason {
+    :shelf => "On the shelf"
+    :outgoing(borrower) => "Going to {borrower.name}"
+    :returning(borrower) => "Back from {borrower.name}"
+  }
+}
+
+pub fn place(borrower: Borrower) -> Text {
+  match borrower.kind {
+    :fair => "at {borrower.name}"
+    :customer => "with {borrower.name}"
+  }
+}
+
+pub fn due(loan: LoanView) -> Text {
+  if loan.days_overdue == 0 { return "Due back {locale.date(loan.terms.due)}" }
+  "{loan.days_overdue.with_noun("day", "days")} overdue"
+}
 
 pub fn outcome(counts: Outcome) -> Text {
   worse = counts.worse.with_noun("leaf", "leaves")
