@@ -18,7 +18,9 @@ h2 { font-size: 1.3rem }
 .account { --gap: .5rem; color: inherit; text-decoration: none }
 .prose { max-width: 44rem; white-space: pre-line; overflow-wrap: anywhere }
 .formula { font: 1.1rem/1.5 var(--font-heading) }
-.book-link { display: grid; padding-block: .35rem; overflow-wrap: anywhere }
+.two-lines { display: grid }
+.badges { display: inline-flex; flex-wrap: wrap; gap: .25rem }
+.book-link { padding-block: .35rem; overflow-wrap: anywhere }
 .book-link a { font: 600 1.1rem/1.3 var(--font-heading) }
 .short-form { max-width: 28rem }
 .leaf-name { font: 600 1.1rem var(--font-heading) }

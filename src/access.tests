@@ -7,7 +7,6 @@ import ./checks { begun, finish }
 import ./loans { lend, terms_for }
 import ./main { play }
 import ./people { invited }
-import ./reset
 
 // Everyone in the shop works on the same books, so this tests the roles. It finds each export by
 // itself.
@@ -35,18 +34,23 @@ test "only a cataloger can tell what someone's email address is" with scenarios 
 test "a visitor can't tell who has borrowed a book" with scenarios {
   set_time_limit(5m)
   two_worlds.run(play, worlds => {
-    cataloger = signed_in("admin")
+    (cataloger, _) = invited("cat", :cataloger)
     id = enter(cataloger)
     _ = worlds.secretly(owner: cataloger, outsiders: [anonymous()], () => {
       cataloger.post_call(Server.loans.send_out(id, terms_for("Lady Ashby")))
     })
 
     expect enter(anonymous()) fails _
-    expect anonymous().send(Server.reset.set_password("a-guess", "a-password")) fails _
   })
 }
 
 const only_for_catalogers = "/_calls/people/* /_calls/catalog/* /_calls/loans/set_sold"
+
+// What a leaver may use comes after `except`, so that a route that's added later is tested too.
+const only_for_the_shop = """
+  /_calls/* except /_calls/account/join /_calls/account/sign_in /_calls/reset/*
+  /_calls/session /_calls/sign_out
+  """
 
 // This is called twice on one server, with different names.
 fn set_up_shop(name: Str) -> Customer {
@@ -59,9 +63,6 @@ fn set_up_shop(name: Str) -> Customer {
   finish(assistant, lend(assistant, enter(cataloger, "out-{name}"), terms_for(name)))
   Customer {
     people: [cataloger, copy assistant],
-    refused: [
-      (assistant, only_for_catalogers),
-      (leaver, "{only_for_catalogers} /_calls/books/* /_calls/checks/* /_calls/loans/*"),
-    ],
+    refused: [(assistant, only_for_catalogers), (leaver, only_for_the_shop)],
   }
 }

@@ -1,25 +1,10 @@
-// The books in the register.
-import fields
+// One book, with everything that its screens show.
 import server/backend { Now, ServerZone, User }
 import ../share/collation { Collation }
 import ./access
 import ./checks { CheckView }
 import ./loans { LoanView }
 import ./state { Details, State }
-
-pub data ListedBook { key id: Text, stock_number: Text, title: Text, author: Text, imprint: Text }
-
-pub ListedBook is fields.Fields
-
-export query list(user: User, db: State) -> List<ListedBook> {
-  access.books(db, user).map(((id, book)) => ListedBook {
-    id,
-    stock_number: book.details.stock_number,
-    title: book.details.title,
-    author: book.details.author,
-    imprint: book.details.imprint,
-  })
-}
 
 // `checks` are in the order that they were made.
 pub data BookView {

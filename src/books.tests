@@ -1,17 +1,10 @@
 import test_tabs { BrowserTab, css }
-import server/scenarios { anonymous, becomes_true }
+import server/scenarios { becomes_true }
 import ../share/condition { leaf_named }
 import ./account { joined, signed_in }
 import ./catalog { enter }
 import ./checks { begun, finish }
 import ./main { play }
-
-test "the register starts empty, and is closed to visitors" with scenarios, test_tabs {
-  play(() => {
-    expect joined("ann").open_tab("/").is_visible("No books yet")
-    expect anonymous().send(Server.books.list()) fails e and e.kind is :signed_out
-  })
-}
 
 test "a book is drawn with each leaf meeting its partner at a fold" with scenarios, test_tabs {
   play(() => {

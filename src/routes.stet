@@ -8,6 +8,7 @@ import ./catalog
 import ./checks
 import ./loans
 import ./people
+import ./register
 import ./reset
 import ./state { database }
 
@@ -26,6 +27,7 @@ pub fn add(edit router: backend.Router) {
   checks.add_routes(edit router)
   loans.add_routes(edit router)
   people.add_routes(edit router)
+  register.add_routes(edit router)
   reset.add_routes(edit router)
   backend.add_sign_out(edit router, database)
   router.background(() => account_mail.send_codes(database))

@@ -63,7 +63,7 @@ pub view Field(label: Str, ...input) {<div><label>{label} <input .../></label></
 
 // The first cell of a table's row, which makes the whole row a link.
 pub view BookLink(title: Str, byline: Str, ...a) {
-  <div class="book-link">
+  <div class="two-lines book-link">
     <a class="row-link" ...>{title}</a><small class="muted">{byline}</small>
   </div>
 }

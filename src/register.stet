@@ -1,0 +1,81 @@
+// The lists of all the books and all the loans.
+import fields
+import time
+import server/backend { Now, ServerZone, User }
+import ../share/collation
+import ./access
+import ./checks { CheckView }
+import ./loans { LoanView }
+import ./state { Book, Check, State }
+
+pub type Status = not_checked | on_the_shelf | being_checked | out | overdue | sold
+
+pub data Tally { missing: Int, loose: Int, stained: Int, endangered: Int }
+
+pub data ListedBook {
+  key id: Text,
+  stock_number: Text,
+  title: Text,
+  author: Text,
+  imprint: Text,
+  leaves: Int,
+  status: Status,
+  holder: Text,    // Whoever is checking it or has borrowed it.
+  tally: Tally?,   // As of its last signed check.
+  my_check: Int?,  // The number of a check that this user has yet to finish.
+}
+
+pub ListedBook is fields.Fields
+
+export query books(user: User, now: Now, zone: ServerZone, db: State) -> List<ListedBook> {
+  today = zone.to_local(now).date
+  access.books(db, user).map(((id, book)) => listed_book(db, user, id, book, today))
+}
+
+fn listed_book(db: State, user: User, id: Str, book: Book, today: time.Date) -> ListedBook {
+  count = access.check_count(db, user, id)
+  last = if count > 0 { some(checks.shown(db, user, (id, count))) } else { none }
+  last_signed = if last?.sign_off is none { count - 1 } else { count }
+  (status, holder) = whereabouts(last, loans.current(db, user, id, today))
+  ListedBook {
+    id,
+    stock_number: book.details.stock_number,
+    title: book.details.title,
+    author: book.details.author,
+    imprint: book.details.imprint,
+    leaves: collation.leaf_count(book.gatherings),
+    status,
+    holder,
+    tally: if last_signed > 0 {
+      tally_of(book, access.check(db, user, (id, last_signed), :read))
+    } else {
+      none
+    },
+    my_check: if last?.may_mark == true { count } else { none },
+  }
+}
+
+fn whereabouts(last: CheckView?, current: LoanView?) -> (Status, Text) {
+  latest = last else return (:not_checked, "")
+  if latest.sign_off is none { return (:being_checked, latest.checker) }
+  loan = current else return (:on_the_shelf, "")
+  status: Status = if loan.stage == :sold {
+    :sold
+  } else if loan.days_overdue > 0 {
+    :overdue
+  } else {
+    :out
+  }
+
+  (status, loan.terms.borrower.name)
+}
+
+fn tally_of(book: Book, signed: Check) -> Tally {
+  findings = signed.inspection.findings
+  Tally {
+    missing: findings.with_flaw(book.gatherings, :missing).size,
+    loose: findings.with_flaw(book.gatherings, :loose).size,
+    stained: findings.with_flaw(book.gatherings, :stained).size,
+    endangered: findings.endangered(book.gatherings).size,
+  }
+}

@@ -1,0 +1,60 @@
+import test_tabs { BrowserTab, css }
+import server/scenarios { TestClient, anonymous, wait }
+import ../share/condition { leaf_named }
+import ./account { joined, signed_in }
+import ./catalog { enter }
+import ./checks { begun, finish }
+import ./loans { lend, take_back, terms_for }
+import ./main { play }
+
+with scenarios, test_tabs
+
+test "the register starts empty, and is closed to visitors" {
+  play(() => {
+    expect joined("ann").open_tab("/").is_visible("No books yet")
+    expect anonymous().send(Server.register.books()) fails e and e.kind is :signed_out
+  })
+}
+
+// Leaves a book at each stage, on the fifth of March. Returns Ann, who is checking one back in.
+fn busy_shop() -> TestClient {
+  (cat, ann) = (signed_in("admin"), joined("ann"))
+  _ = enter(cat, "Atlas", "A-C2")
+  returned = lend(ann, enter(cat, "Bible"), terms_for("Bath", "2027-03-02"))
+  finish(ann, returned, [("A1", :stained)])
+  finish(ann, take_back(ann, returned), [("B1", :loose), ("B8", :loose), ("B2", :missing)])
+  finish(ann, lend(ann, enter(cat, "Cato"), terms_for("Cork", "2027-03-05")))
+  finish(ann, lend(ann, enter(cat, "Dante"), terms_for("Derby", "2027-03-04")))
+  sold = lend(ann, enter(cat, "Euclid"), terms_for("Ely"))
+  finish(ann, sold, [("A1", :loose)])
+  cat.send(Server.loans.set_sold(sold, true))
+  returning = lend(ann, enter(cat, "Fables"), terms_for("Frome", "2027-03-01"))
+  finish(ann, returning, [("A2", :stained)])
+  ann.send(Server.checks.mark(take_back(ann, returning), leaf_named("A1"), :missing))
+  wait(96h)
+  ann
+}
+
+fn rows(tab: BrowserTab, width: Int) -> List<Text> {
+  cells = tab.texts(css("tbody td"))
+  List.filled_by(cells.size / width, i => cells[i * width..(i + 1) * width].join(" | "))
+}
+
+test "the register says where each book is, and its last signed condition" {
+  play(() => {
+    tab = busy_shop().open_tab("/")
+    expect rows(tab, 5) == [
+      "Atlas | No. Atlas | 6 | Not checked yet | ",
+      "Bible | No. Bible | 12 | On the shelf | 1 missing 2 loose 1 stained 1 endangered",
+      "Cato | No. Cato | 12 | Out Cork | Sound",
+      "Dante | No. Dante | 12 | Overdue Derby | Sound",
+      "Euclid | No. Euclid | 12 | Sold Ely | 1 loose 1 endangered",
+      "Fables | No. Fables | 12 | Being checked ann | 1 stained",
+    ]
+    expect tab.texts(css(".stats dd")) == ["5", "2", "1 overdue", "1", "1"]
+    expect tab.texts(css(".unfinished")) == ["You haven't finished checking Fables."]
+
+    office = signed_in("admin").open_tab("/?search=derby")
+    expect office.texts(css(".row-link")) == ["Dante"] and office.count(css(".unfinished")) == 0
+  })
+}
