@@ -3,10 +3,11 @@ import fields
 import time
 import server/backend { Now, ServerZone, User }
 import ../share/collation
+import ../share/comparison { Outcome }
 import ./access
 import ./checks { CheckView }
-import ./loans { LoanView }
-import ./state { Book, Check, State }
+import ./loans { LoanView, Stage, Terms }
+import ./state { Book, Check, CheckKey, State }
 
 pub type Status = not_checked | on_the_shelf | being_checked | out | overdue | sold
 
@@ -78,4 +79,54 @@ fn tally_of(book: Book, signed: Check) -> Tally {
     stained: findings.with_flaw(book.gatherings, :stained).size,
     endangered: findings.endangered(book.gatherings).size,
   }
+}
+
+// `number` is that of the outgoing check.
+pub data ListedLoan {
+  book_id: Text,
+  number: Int,
+  title: Text,
+  stock_number: Text,
+  terms: Terms,
+  stage: Stage,
+  days_overdue: Int,
+  outcome: Outcome?,
+}
+
+pub ListedLoan is fields.Fields
+
+// Open loans come first, starting with the most urgent. The rest follow, starting with the latest.
+export query all_loans(user: User, now: Now, zone: ServerZone, db: State) -> List<ListedLoan> {
+  today = zone.to_local(now).date
+  var listed = List<ListedLoan>()
+  for (id, book) in access.books(db, user) {
+    for key in access.loans_of(db, user, id) {
+      listed.push(listed_loan(db, user, key, book, today))
+    }
+  }
+
+  listed.sorted_by(loan => {
+    day = Int(loan.terms.due.day_number())
+    if loan.stage is :returned | :sold { (true, -day) } else { (false, day) }
+  })
+}
+
+fn listed_loan(db: State, user: User, key: CheckKey, book: Book, today: time.Date) -> ListedLoan {
+  loan = loans.shown(db, user, key, today)
+  ListedLoan {
+    book_id: key.0,
+    number: key.1,
+    title: book.details.title,
+    stock_number: book.details.stock_number,
+    terms: loan.terms,
+    stage: loan.stage,
+    days_overdue: loan.days_overdue,
+    outcome: if loan.stage == :returned { outcome_of(db, user, key, book) } else { none },
+  }
+}
+
+fn outcome_of(db: State, user: User, key: CheckKey, book: Book) -> Outcome {
+  before = access.check(db, user, key, :read).inspection.findings
+  after = access.check(db, user, (key.0, key.1 + 1), :read).inspection.findings
+  Outcome.of(comparison.changes(book.gatherings, before, after))
 }

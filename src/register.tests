@@ -11,7 +11,10 @@ with scenarios, test_tabs
 
 test "the register starts empty, and is closed to visitors" {
   play(() => {
-    expect joined("ann").open_tab("/").is_visible("No books yet")
+    tab = joined("ann").open_tab("/")
+    expect tab.is_visible("No books yet")
+    tab.click("Loans")
+    expect tab.has_text(css("main"), "No loans yet.")
     expect anonymous().send(Server.register.books()) fails e and e.kind is :signed_out
   })
 }
@@ -56,5 +59,20 @@ test "the register says where each book is, and its last signed condition" {
 
     office = signed_in("admin").open_tab("/?search=derby")
     expect office.texts(css(".row-link")) == ["Dante"] and office.count(css(".unfinished")) == 0
+  })
+}
+
+test "the loans are listed by urgency, and one that's back leads to its changes" {
+  play(() => {
+    tab = busy_shop().open_tab("/loans")
+    expect rows(tab, 5) == [
+      "Fables No. Fables | Frome | Mar 1, 2027 | Being checked in | ",
+      "Dante No. Dante | Derby | Mar 4, 2027 | 1 day overdue | ",
+      "Cato No. Cato | Cork | Mar 5, 2027 | Out | ",
+      "Euclid No. Euclid | Ely | Mar 3, 2027 | Sold | ",
+      "Bible No. Bible | Bath | Mar 2, 2027 | Back | 3 leaves worse",
+    ]
+    tab.click("Bible")
+    expect tab.texts(css(".changes .leaf-name")) == ["B1", "B2", "B8"]
   })
 }

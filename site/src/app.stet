@@ -8,6 +8,7 @@ import ./book_screen
 import ./check_screen
 import ./compare_screen
 import ./entry_screens
+import ./loans_screen
 import ./people_screen
 import ./register_screen
 import ./reset_screens

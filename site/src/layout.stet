@@ -38,6 +38,9 @@ pub view Shell(children: view()) in Layout {
         <a href="/" aria-current={if @section == "books" { "page" }}>
           <Icon name={icons.library}/>"Register"
         </a>
+        <a href="/loans" aria-current={if @section == "loans" { "page" }}>
+          <Icon name={icons.package}/>"Loans"
+        </a>
         if @is_cataloger {
           <a href="/people" aria-current={if @section == "people" { "page" }}>
             <Icon name={icons.users}/>"People"
@@ -64,7 +67,7 @@ pub view Field(label: Str, ...input) {<div><label>{label} <input .../></label></
 // The first cell of a table's row, which makes the whole row a link.
 pub view BookLink(title: Str, byline: Str, ...a) {
   <div class="two-lines book-link">
-    <a class="row-link" ...>{title}</a><small class="muted">{byline}</small>
+    <a class="row-link" ...>{title}</a> " " <small class="muted">{byline}</small>
   </div>
 }
 

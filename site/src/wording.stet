@@ -44,8 +44,10 @@ pub fn place(borrower: Borrower) -> Text {
 
 pub fn due(loan: LoanView) -> Text {
   if loan.days_overdue == 0 { return "Due back {locale.date(loan.terms.due)}" }
-  "{loan.days_overdue.with_noun("day", "days")} overdue"
+  overdue(loan.days_overdue)
 }
+
+pub fn overdue(days: Int) -> Text { "{days.with_noun("day", "days")} overdue" }
 
 pub fn outcome(counts: Outcome) -> Text {
   worse = counts.worse.with_noun("leaf", "leaves")
