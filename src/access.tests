@@ -44,7 +44,8 @@ test "a visitor can't tell who has borrowed a book" with scenarios {
   })
 }
 
-const only_for_catalogers = "/_calls/people/* /_calls/catalog/* /_calls/loans/set_sold"
+const only_for_catalogers =
+  "/_calls/people/* /_calls/catalog/* /_calls/loans/set_sold /_calls/samples/*"
 
 // What a leaver may use comes after `except`, so that a route that's added later is tested too.
 const only_for_the_shop = """

@@ -6,7 +6,7 @@ import ../share/condition { Condition, Finding, Findings, Note }
 import ../share/inspection { Inspection, Remarks }
 import ./access
 import ./account
-import ./state { Borrower, Check, CheckKey, SignOff, State }
+import ./state { Book, Borrower, Check, CheckKey, Details, SignOff, State }
 
 pub type Occasion = shelf | outgoing(Borrower) | returning(Borrower)
 
@@ -127,22 +127,21 @@ export mutation remark(user: User, edit db: State, key: CheckKey, typed: Edit<Re
 
 export mutation sign(user: User, edit db: State, edit tx: Tx, seen: Seen<CheckView>) {
   key: CheckKey = (seen.value.book_id, seen.value.number)
-  var saved = access.check(db, user, key, :mark)
+  saved = access.check(db, user, key, :mark)
   seen.check_unchanged(shown(db, user, key))
+  db.checks.put(key, signed(db, user, access.book(db, user, key.0), saved, tx.now))
+}
 
-  book = access.book(db, user, key.0)
-  if saved.inspection.unexamined(book.gatherings).first() is some(skipped) {
+pub fn signed(db: State, user: User, book: Book, draft: Check, at: Moment) -> Check {
+  if draft.inspection.unexamined(book.gatherings).first() is some(skipped) {
     fail calls.invalid("Gathering {skipped.signature} hasn't been examined yet.")
   }
 
-  saved.sign_off = SignOff {
-    name: account.name_of(db, user.id),
-    at: tx.now,
-    title: book.details.title,
-    stock_number: book.details.stock_number,
+  Details { title, stock_number, .. } = book.details
+  Check {
+    ..draft,
+    sign_off: SignOff { name: account.name_of(db, user.id), at, title, stock_number },
   }
-
-  db.checks.put(key, saved)
 }
 
 export mutation discard(user: User, edit db: State, seen: Seen<CheckView>) {

@@ -108,7 +108,7 @@ pub State is saved_state.Stored {
     proved require kept_books
 
     same_if_checked = books.all_changes(before.books, (id, was, now) => {
-      checks.count_under(id) == 0 or now?.gatherings == was?.gatherings
+      was is none or checks.count_under(id) == 0 or now?.gatherings == was?.gatherings
     })
 
     kept_gatherings = tx.keeps_rule("a checked book keeps its gatherings", same_if_checked)

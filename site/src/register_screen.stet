@@ -1,8 +1,10 @@
 // The first screen, which lists every book.
 import icons { Icon }
 import extra/data_table { DataTable, FilterOption, Query, column }
+import widgets/dialog
 import ../../src/account
 import ../../src/register { ListedBook, Status, Tally }
+import ../../src/samples
 import ./layout { BookLink, Shell }
 import ./wording
 
@@ -31,7 +33,7 @@ view RegisterScreen(
     }
   </header>
   if @listed.is_empty() {
-    <div class="empty"><h2>"No books yet"</h2></div>
+    <NoBooks is_cataloger={@is_cataloger}/>
   } else {
     <Overview listed={@listed}/>
     <BookTable
@@ -40,6 +42,28 @@ view RegisterScreen(
       on.query={(@search, @filter, @sort, @page, @page_size) = value.parts()}
     />
   }
+}
+
+view NoBooks(is_cataloger: Bool) {
+  action load_samples() {
+    skip if running
+
+    detail = "Two of them have checks signed in your name, so they can never be removed. Only do this in a register that's for practice."
+    if await dialog.confirm("Load the sample books?", detail, accept: "Load them") {
+      await Server.samples.load()
+    }
+  }
+
+  <div class="empty">
+    <Icon name={icons.library}/>
+    <h2>"No books yet"</h2>
+    if is_cataloger {
+      <p>"Enter a book and its gatherings, and anyone in the shop can check it."</p>
+      <button on.click={load_samples()}>"Try three sample books"</button>
+    } else {
+      <p>"When a cataloger has entered a book, you can check it here."</p>
+    }
+  </div>
 }
 
 view Overview(listed: List<ListedBook>) {
