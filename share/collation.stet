@@ -25,12 +25,8 @@ pub data Leaf { signature: Signature, number: LeafNumber }
 // A leaf's number is written straight after its signature, so digits can only come at the start.
 fn is_signature(text: Str) -> Bool {
   marks_start = text.bytes.find_where(byte => not byte.is_digit()) else return false
-  for mark in text[marks_start..].chars {
-    is_letter = mark is 'A'..='Z' | 'a'..='z' | 'α'..='ω'
-    if not is_letter and not "*†‡§¶&()[]".contains("{mark}") { return false }
-  }
-
   text.char_count() <= 12
+    and text.bytes[marks_start..].all(byte => byte is not '0'..='9' | ' ' | '-')
 }
 
 pub fn is_unique(gathering: Gathering, among: [Gathering]) -> Bool {

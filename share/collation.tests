@@ -15,7 +15,7 @@ test "a gathering is made of whole sheets" {
 
 test "a signature is a printer's mark that a leaf's number can follow" {
   expect Signature.of(each("A", "2B", "Ccc", "π", "**", "¶", "[A]")) is not none
-  expect Signature.of(each("", "A2", "A B", "A-B", "A⁸", "Aaaaaaaaaaaaa")) is none
+  expect Signature.of(each("", "A2", "A B", "A-B", "Aaaaaaaaaaaaa")) is none
 }
 
 test "a book has at least one gathering, and no signature twice" {

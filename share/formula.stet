@@ -48,11 +48,17 @@ fn parse_part(part: Str) -> List<Gathering> {
   }
 
   signatures_in(part[..size_start]).map(text => {
-    signature = Signature.of(text)
-      else fail Mistake { message: "“{part}” needs a signature such as A, 2B, Cc, * or π." }
+    if Signature.of(text) is some(signature) and text.chars.all(is_printers_mark) {
+      return Gathering { signature, size }
+    }
 
-    Gathering { signature, size }
+    fail Mistake { message: "“{part}” needs a signature such as A, 2B, Cc, * or π." }
   })
+}
+
+// Without this, a range with an unusual dash would pass for one gathering's signature.
+fn is_printers_mark(mark: Char) -> Bool {
+  mark is 'A'..='Z' | 'a'..='z' | 'α'..='ω' | '0'..='9' or "*†‡§¶&()[]".contains("{mark}")
 }
 
 fn signatures_in(range: Str) -> List<Text> {

@@ -34,7 +34,7 @@ test "each mistake is explained" {
   expect mistake_in(" ") == "Enter the gatherings, as in A-D8 E4."
   expect mistake_in("A8 B") == "Say how many leaves “B” has, as in A8 or A-D8."
   expect mistake_in(each("A7", "A0", "A66", "A99999999999999999999")).contains("an even number")
-  expect mistake_in(each("8", "A8B8?4", "é4", "A8B8")).contains("needs a signature")
+  expect mistake_in(each("8", "A8B8?4", "é4", "A−D8", "A⁸B⁸", "A8B8")).contains("needs a signature")
   expect mistake_in(each("D-A8", "A-A8", "A-d8", "A-J8", "-8", "π-A8")).contains("isn't a run")
   expect mistake_in("A-C8 B4") == "Two gatherings are signed B. Give each its own signature."
   expect mistake_in("A-22S2") == "A book can have up to 500 gatherings."

@@ -21,10 +21,6 @@ export query entry(user: User, db: State, id: Text) -> Entry {
 
 export mutation add(user: User, edit db: State, edit tx: Tx, typed: Entry) -> Text {
   access.require_cataloger(user)
-  insert(edit db, edit tx, typed)
-}
-
-pub fn insert(edit db: State, edit tx: Tx, typed: Entry) -> Text {
   id = tx.new_id()
   db.books.insert(id, book_from(db, id, typed))
   id

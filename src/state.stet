@@ -153,7 +153,7 @@ pub State is saved_state.Stored {
     proved require kept_borrower
 
     was_back = loans.all_changes(before.loans, (key, was, _) => {
-      was is not none or not loans.has((key.0, key.1 - 1))
+      was is not none or key.1 == 1 or not loans.has((key.0, key.1 - 1))
     })
 
     kept_returns = tx.keeps_rule("a book is checked back in before it's lent again", was_back)
