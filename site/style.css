@@ -9,11 +9,14 @@
   --missing: light-dark(#c0262d, #ff8a85);
   --loose: light-dark(#1d66b0, #7db8f5);
   --stained: light-dark(#7d5a2b, #c9a474);
-  --endangered: light-dark(#b85c00, #ffb347);
+  --endangered: light-dark(#8a2fb8, #d9a0f7);
 }
 
 h1 { font-size: 2rem; overflow-wrap: anywhere }
-h2 { font-size: 1.3rem }
+h2, h3 { font-family: var(--font-heading) }
+h2 { font-size: 1.4rem }
+main > .stats { margin-bottom: .75rem }
+a.badge { text-decoration: none }
 .brand { font-family: var(--font-heading); font-size: 1.25rem }
 .account { --gap: .5rem; color: inherit; text-decoration: none }
 .prose { max-width: 44rem; white-space: pre-line; overflow-wrap: anywhere }
@@ -24,6 +27,7 @@ h2 { font-size: 1.3rem }
 .book-link a { font: 600 1.1rem/1.3 var(--font-heading) }
 .short-form { max-width: 28rem }
 .leaf-name { font: 600 1.1rem var(--font-heading) }
+.back { margin-bottom: .35rem }
 .back a { font: italic 1.15rem var(--font-heading); color: var(--primary-text) }
 
 /* A flaw's class picks its color, and `flawed` uses that. */
@@ -34,6 +38,7 @@ h2 { font-size: 1.3rem }
 .flawed { color: var(--flaw) }
 .badge.flawed { background: color-mix(in srgb, var(--flaw) 10%, transparent) }
 
+@media (max-width: 40rem) { h1 { font-size: 1.6rem } }
 @media print { .screen-only { display: none } }
 
 .sign-in { width: 100%; max-width: 24rem; margin-inline: auto }

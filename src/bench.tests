@@ -106,7 +106,7 @@ test "a check is signed with its notes and remarks, even if the reply is lost" {
     wait(45s)
     expect tab.is_visible("Signed by ann") and tab.is_visible("Joints rubbed")
     expect tab.texts(css(".findings td")) == reviewed
-    expect not tab.is_visible("A3 stained") and not tab.is_visible("Discard")
+    expect not tab.is_visible("A3 stained") and not tab.is_visible("Discard this check")
   })
 }
 

@@ -59,9 +59,10 @@ test "someone else's check can be watched, and a cataloger can discard it"
     joined("ann").open_tab(address).click("Check on the shelf")
     (bo, office) = (joined("bo").open_tab(address), cat.open_tab(address))
     bo.click("See how far it's got")
-    expect bo.has_text(css("main"), "ann has examined 0 of 2") and not bo.is_visible("Discard")
+    expect bo.has_text(css("main"), "ann has examined 0 of 2")
+      and not bo.is_visible("Discard this check")
     office.click("See how far it's got")
-    office.click("Discard")
+    office.click("Discard this check")
     office.click("Discard it")
     expect office.address() == address and office.is_visible("Check on the shelf")
   })

@@ -12,7 +12,7 @@ import ./loans_screen
 import ./people_screen
 import ./register_screen
 import ./reset_screens
-import ./sign_in { SignInForm }
+import ./welcome { Welcome }
 
 // The page's settings, which an ordinary app leaves as they are.
 const config = site.Config {}
@@ -23,7 +23,7 @@ view ErrorPage(error: CallError) at else in Layout {
   <main class="flow narrow">
     // If a session has just ended, the layout is already offering a sign-in.
     if error.kind is :signed_out and not Server.session_ended {
-      <SignInForm/>
+      <Welcome/>
     } else {
       <h1>{error.message}</h1>
       <a href="/">"Go to the register"</a>

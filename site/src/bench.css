@@ -18,6 +18,7 @@ aside :global(.totals) { display: grid; grid-template-columns: 1fr 1fr }
 .gathering-tabs :global([role=tab] svg) { width: .75rem }
 .gathering-tabs :global([role=tab]:has(.examined)) { background: var(--success-soft); color: var(--success) }
 .gathering-tabs :global([role=tab][aria-selected=true]) { border-color: var(--ring); box-shadow: 0 0 0 1px var(--ring) }
+#current-gathering { scroll-margin: 5rem }
 .has-flaws::after { content: ""; position: absolute; inset: 3px 3px auto auto; padding: 3px; border-radius: 50%; background: var(--missing) }
 
 @media (max-width: 64rem) {

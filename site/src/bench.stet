@@ -44,6 +44,7 @@ pub view Bench(book: BookView, draft: CheckView) {
   fn turn_to(gathering: Gathering) {
     @current = gathering
     @cursor = 1
+    Window.scroll_into_view("current-gathering")
   }
 
   // Goes on to the next gathering that's left, or else back to one that was skipped.
@@ -81,7 +82,13 @@ pub view Bench(book: BookView, draft: CheckView) {
       selected={@current}
       on.select={turn_to(value)}
     >
-      view label(gathering) { <TabLabel gathering={gathering} work={@work}/> }
+      view label(gathering) {
+        <TabLabel
+          id={if gathering == @current { "current-gathering" }}
+          gathering={gathering}
+          work={@work}
+        />
+      }
     </tabs.Tabs>
     <tabs.Panel id="gatherings" class="card stack">
       <div class="row">
@@ -160,11 +167,11 @@ view Progress(book: BookView, work: Inspection, is_first: Bool, on.open: OpenDia
   </aside>
 }
 
-view TabLabel(gathering: Gathering, work: Inspection) {
+view TabLabel(gathering: Gathering, work: Inspection, ...span) {
   live has_flaws = gathering.leaves().any(leaf => work.findings.at(leaf).condition != :sound)
   live is_examined = work.examined.has(gathering.signature)
 
-  <span class.examined={@is_examined} class.has-flaws={@has_flaws}>{gathering.signature}</span>
+  <span class.examined={@is_examined} class.has-flaws={@has_flaws} ...>{gathering.signature}</span>
   if @is_examined {
     <Icon name={icons.check}/><span class="sr-only">" examined"</span>
   }

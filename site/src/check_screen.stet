@@ -23,7 +23,6 @@ view CheckScreen(id: Text, number: Int) at "/books/{id}/checks/{number}" in Shel
       <BackToBook book={@book}/>
       <h1>{wording.check_title(@shown)}</h1>
     </hgroup>
-    if @shown.may_discard { <DiscardButton shown={@shown}/> }
     if @shown.sign_off is not none { <PrintButton/> }
   </header>
   if @shown.may_mark {
@@ -31,6 +30,7 @@ view CheckScreen(id: Text, number: Int) at "/books/{id}/checks/{number}" in Shel
   } else {
     <Record book={@book} shown={@shown}/>
   }
+  if @shown.may_discard { <DiscardButton shown={@shown}/> }
 }
 
 view DiscardButton(shown: CheckView) {
@@ -52,7 +52,11 @@ view DiscardButton(shown: CheckView) {
     }
   }
 
-  <button class="ghost" on.click={discard()}>"Discard"</button>
+  <div class="screen-only">
+    <button class="ghost danger" on.click={discard()}>
+      <Icon name={icons.trash_2}/>"Discard this check"
+    </button>
+  </div>
 }
 
 view Record(book: BookView, shown: CheckView) {

@@ -7,6 +7,7 @@
 /* Each flaw has a shape as well as a color, so that it can be told apart in a printout. */
 .leaf { color: var(--input) }
 .fold, .blade { fill: none; stroke: currentColor; stroke-width: var(--line, 1.5px); stroke-linecap: round }
+path { vector-effect: non-scaling-stroke }
 .blot, .flag { display: none }
 .missing { color: var(--missing); stroke-dasharray: 2 5; --line: 2.25px }
 .loose { color: var(--loose); --line: 3px }
