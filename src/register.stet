@@ -81,6 +81,9 @@ fn tally_of(book: Book, signed: Check) -> Tally {
   }
 }
 
+// Damage to a binding or a plate is only in the remarks, so those mustn't go unnoticed.
+pub data Return { outcome: Outcome, has_remarks: Bool }
+
 // `number` is that of the outgoing check.
 pub data ListedLoan {
   book_id: Text,
@@ -90,7 +93,7 @@ pub data ListedLoan {
   terms: Terms,
   stage: Stage,
   days_overdue: Int,
-  outcome: Outcome?,
+  on_return: Return?,
 }
 
 pub ListedLoan is fields.Fields
@@ -121,12 +124,13 @@ fn listed_loan(db: State, user: User, key: CheckKey, book: Book, today: time.Dat
     terms: loan.terms,
     stage: loan.stage,
     days_overdue: loan.days_overdue,
-    outcome: if loan.stage == :returned { outcome_of(db, user, key, book) } else { none },
+    on_return: if loan.stage == :returned { return_of(db, user, key, book) } else { none },
   }
 }
 
-fn outcome_of(db: State, user: User, key: CheckKey, book: Book) -> Outcome {
-  before = access.check(db, user, key, :read).inspection.findings
-  after = access.check(db, user, (key.0, key.1 + 1), :read).inspection.findings
-  Outcome.of(comparison.changes(book.gatherings, before, after))
+fn return_of(db: State, user: User, key: CheckKey, book: Book) -> Return {
+  before = access.check(db, user, key, :read).inspection
+  after = access.check(db, user, (key.0, key.1 + 1), :read).inspection
+  changes = comparison.changes(book.gatherings, before.findings, after.findings)
+  Return { outcome: Outcome.of(changes), has_remarks: not after.remarks.is_blank() }
 }

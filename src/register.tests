@@ -1,3 +1,4 @@
+import calls { Edit }
 import test_tabs { BrowserTab, css }
 import server/scenarios { TestClient, anonymous, wait }
 import ../share/condition { leaf_named }
@@ -25,7 +26,9 @@ fn busy_shop() -> TestClient {
   _ = enter(cat, "Atlas", "A-C2")
   returned = lend(ann, enter(cat, "Bible"), terms_for("Bath", "2027-03-02"))
   finish(ann, returned, [("A1", :stained)])
-  finish(ann, take_back(ann, returned), [("B1", :loose), ("B8", :loose), ("B2", :missing)])
+  back = take_back(ann, returned)
+  _ = ann.send(Server.checks.remark(back, Edit.of("", "Spine bumped")))
+  finish(ann, back, [("B1", :loose), ("B8", :loose), ("B2", :missing)])
   finish(ann, lend(ann, enter(cat, "Cato"), terms_for("Cork", "2027-03-05")))
   finish(ann, lend(ann, enter(cat, "Dante"), terms_for("Derby", "2027-03-04")))
   sold = lend(ann, enter(cat, "Euclid"), terms_for("Ely"))
@@ -70,9 +73,11 @@ test "the loans are listed by urgency, and one that's back leads to its changes"
       "Dante No. Dante | Derby | Mar 4, 2027 | 1 day overdue | ",
       "Cato No. Cato | Cork | Mar 5, 2027 | Out | ",
       "Euclid No. Euclid | Ely | Mar 3, 2027 | Sold | ",
-      "Bible No. Bible | Bath | Mar 2, 2027 | Back | 3 leaves worse",
+      "Bible No. Bible | Bath | Mar 2, 2027 | Back | 3 leaves worse See remarks",
     ]
     tab.click("Bible")
     expect tab.texts(css(".changes .leaf-name")) == ["B1", "B2", "B8"]
+    tab.click("Bible")
+    expect tab.texts(css(".history i")) == ["Spine bumped"]
   })
 }

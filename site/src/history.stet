@@ -17,6 +17,7 @@ view PastCheck(book: BookView, past: CheckView) {
       <a href="/books/{book.id}/checks/{past.number}">{wording.check_title(past)}</a>
       <small>"{past.checker} · {locale.moment_date(past.sign_off?.at else past.begun_at)}"</small>
     </div>
+    if not past.inspection.remarks.is_blank() { <i class="prose">{past.inspection.remarks}</i> }
     if past.sign_off is none {
       <span class="badge warning">"Not signed"</span>
     } else {

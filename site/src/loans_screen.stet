@@ -2,7 +2,7 @@
 import locale
 import extra/data_table { DataTable, FilterOption, column }
 import ../../src/loans { Stage }
-import ../../src/register { ListedLoan }
+import ../../src/register { ListedLoan, Return }
 import ./layout { BookLink, Shell }
 import ./wording
 
@@ -38,9 +38,7 @@ view LoansScreen() at "/loans" in Shell {
         "title" => <BookLink href={address_of(loan)} title={loan.title} byline={loan.stock_number}/>
         "terms.due" => "{locale.date(loan.terms.due)}"
         "stage" => <StageCell loan={loan}/>
-        "outcome" => if loan.outcome is some(outcome) {
-          <span class="badge {wording.tone(outcome)}">{wording.outcome(outcome)}</span>
-        }
+        "outcome" => if loan.on_return is some(found) { <ReturnCell found={found}/> }
         else => "{@table.cell_text(loan, field)}"
       }
     }
@@ -64,4 +62,9 @@ view StageCell(loan: ListedLoan) {
       {label_of(loan.stage)}
     </span>
   }
+}
+
+view ReturnCell(found: Return) {
+  <span class="badge {wording.tone(found.outcome)}">{wording.outcome(found.outcome)}</span>
+  if found.has_remarks { " " <span class="badge">"See remarks"</span> }
 }
