@@ -15,7 +15,8 @@
 h1 { font-size: 2rem; overflow-wrap: anywhere }
 h2, h3 { font-family: var(--font-heading) }
 h2 { font-size: 1.4rem }
-main > .stats { margin-bottom: .75rem }
+h3 { font-size: 1.15rem }
+main > .stats { padding-bottom: .75rem }
 a.badge { text-decoration: none }
 .brand { font-family: var(--font-heading); font-size: 1.25rem }
 .account { --gap: .5rem; color: inherit; text-decoration: none }

@@ -11,6 +11,7 @@ import ../../src/checks { CheckView }
 import ./changes { ChangesTable }
 import ./findings { FindingsTable }
 import ./layout { Field, SaveOrCancel }
+import ./wording
 
 pub view NoteDialog(check_key: (Text, Int), leaf: Leaf, note: Note, on.close) {
   var draft = Draft.of(note)
@@ -66,6 +67,7 @@ pub view SignDialog(book: BookView, draft: CheckView, is_saving: Bool, on.close)
   <dialog.Dialog class="review" aria-label="Sign this check" on.close={on.close()}>
     <div class="stack">
       <h2 tabindex="-1" autofocus>"Is this what you found?"</h2>
+      <p class="muted">{wording.check_title(draft)}</p>
       <FindingsTable gatherings={book.gatherings} findings={draft.inspection.findings}/>
       if not @since_last.is_empty() {
         <h3>"Changed since the last check"</h3>

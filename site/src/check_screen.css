@@ -1,7 +1,7 @@
 .seal { --gap: .9rem }
 .seal p { display: grid; flex: 1 1 14rem; margin: 0 }
 .seal strong { font: italic 1.25rem var(--font-heading) }
-.seal :global(svg) {
+.seal > :global(svg) {
   flex: none;
   box-sizing: content-box;
   width: 1.4rem;

@@ -78,7 +78,9 @@ pub view BackToBook(book: BookView) {
 }
 
 pub view PrintButton() {
-  <button class="screen-only" on.click={Window.print()}><Icon name={icons.printer}/>"Print"</button>
+  <button class="screen-only wide-only" on.click={Window.print()}>
+    <Icon name={icons.printer}/>"Print"
+  </button>
 }
 
 pub view SaveOrCancel(on.cancel) {
