@@ -11,6 +11,7 @@ Who may see and do what:
 - A visitor sees nothing of the register, and can't join without an invitation.
 - Everyone who is signed in sees every book, check and loan. They can all check a book, send it out and check it back in.
 - Only a cataloger can enter, edit or remove a book, record a sale, or change other people's accounts.
+- Only a cataloger can change the name that someone signs with.
 
 Books:
 - In a gathering, the first leaf pairs with the last, the second with the next to last, and so on.

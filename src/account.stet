@@ -1,5 +1,5 @@
 // Joining, signing in, and a user's own account.
-import calls { Edit }
+import calls
 import server/backend { Password, Session, User }
 import ../share/joining { anyone_may_join }
 import ./account_mail
@@ -12,13 +12,6 @@ pub fn name_of(db: State, user_id: Str) -> Text { db.names.get(user_id) else "" 
 
 export query my_name(user: User, db: State) -> UserName {
   db.names.get(user.id) else fail calls.not_found()
-}
-
-// Checks that they've already signed keep the name that they were signed in.
-export mutation rename(user: User, edit db: State, name: Edit<UserName>) -> UserName {
-  new_name = name.over(db.names.get(user.id) else fail calls.not_found())
-  db.names.put(user.id, new_name)
-  new_name
 }
 
 export query is_cataloger(user: User) -> Bool { roles.is_cataloger(user.role) }

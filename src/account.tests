@@ -80,12 +80,3 @@ test "nobody joins without the code that was mailed to their address" with scena
     expect anonymous().send(Server.account.sign_in("bo@example.com", "a-password")) fails _
   })
 }
-
-test "the first cataloger can give their own name" with scenarios, test_tabs {
-  play(() => {
-    tab = signed_in("admin").open_tab("/account")
-    tab.type("The name that you sign with", "Ida Thorne")
-    tab.click("Save name")
-    expect signed_in("admin").send(Server.account.my_name()) == "Ida Thorne"
-  })
-}

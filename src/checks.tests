@@ -4,6 +4,7 @@ import ../share/condition { found, leaf_named }
 import ./account { joined, signed_in }
 import ./catalog { enter, entry_for, rewrite }
 import ./main { play }
+import ./people { invited }
 import ./books
 
 with scenarios
@@ -47,7 +48,7 @@ fn cannot_mark(person: TestClient, key: CheckKey, reason: Str) -> Bool {
 
 test "nobody can change or discard a signed check, even after a restart" {
   play(() => {
-    (cat, ann) = (signed_in("admin"), joined("ann"))
+    (cat, (ann, ann_id)) = (signed_in("admin"), invited("ann"))
     key = begun(ann, enter(cat))
     finish(ann, key, [("B2", :missing)])
     signed = seen_by(ann, key)
@@ -59,7 +60,7 @@ test "nobody can change or discard a signed check, even after a restart" {
     }
 
     _ = rewrite(cat, key.0, entry_for("Another title"))
-    _ = ann.send(Server.account.rename(Edit.of("ann", "Someone else")))
+    _ = cat.send(Server.people.rename(ann_id, Edit.of("ann", "Someone else")))
     expect seen_by(ann, key) == signed and signed.sign_off?.title == "Herbal"
   })
 }

@@ -1,8 +1,9 @@
-// What catalogers do to other people's accounts, including each other's. Nobody can change their
-// own, so a cataloger is always left.
+// What catalogers do to other people's accounts, including each other's. Nobody can demote or
+// disable themselves, so a cataloger is always left.
 //
 // Nothing here sets a password or an address, since whoever can do that can sign in as anyone, and
 // read what's private to them. People choose their own passwords, by a link that's mailed to them.
+import calls { Edit }
 import server/backend { After, Staff, Tx }
 import server/members
 import server/password_reset
@@ -63,6 +64,14 @@ Invitation is backend.Change {
     members.set_role(edit tx, member.id, @role.rank(), members.as_staff(staff), database)
     db.names.put(member.id, @name)
   }
+}
+
+// An assistant who could rename themselves could sign in a colleague's name. Checks that are
+// already signed keep the name that they were signed in.
+export mutation rename(_: Staff, edit db: State, id: Text, name: Edit<UserName>) -> UserName {
+  new_name = name.over(db.names.get(id) else fail calls.not_found())
+  db.names.put(id, new_name)
+  new_name
 }
 
 // Removes someone who hasn't accepted, which ends their link and frees their address.

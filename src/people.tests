@@ -56,3 +56,17 @@ test "a cataloger can disable another, even the first, but not themselves" with 
     expect ann.send(Server.people.set_disabled(ann_id, true)) fails e and e.kind is :forbidden
   })
 }
+
+test "a cataloger corrects names, so that an assistant can't sign as someone else"
+    with scenarios, test_tabs {
+  play(() => {
+    (ann, ann_id) = invited("ann")
+    expect ann.send(Server.people.rename(ann_id, Edit.of("ann", "bo"))) fails e
+      and e.kind is :forbidden
+    tab = signed_in("admin").open_tab("/people")
+    tab.click("Rename admin@example.com")
+    tab.type("The name that they sign with", "Ida Thorne")
+    tab.click("Save")
+    expect signed_in("admin").send(Server.account.my_name()) == "Ida Thorne"
+  })
+}

@@ -100,8 +100,8 @@ pub State is saved_state.Stored {
     State { names, books, checks, loans } = after
     is_cataloger = roles.is_cataloger(tx.role)
 
-    only_own_name = names.all_changes(before.names, (member_id, _, _) => member_id == tx.user_id)
-    tx.guard_rule("only a cataloger can set someone else's name", only_own_name or is_cataloger)
+    is_joining = names.all_changes(before.names, (id, was, _) => was is none and id == tx.user_id)
+    tx.guard_rule("only a cataloger can change a name", is_joining or is_cataloger)
 
     by_cataloger = books.all_changes(before.books, (_, _, _) => is_cataloger)
     kept_books = tx.keeps_rule("only a cataloger can enter, edit or remove a book", by_cataloger)

@@ -23,10 +23,13 @@ fn broken_by(user_id: Str, before: State, make_edit: fn(edit State)) -> Text? {
   tx.broken_rule.map(rule => "{rule.text()}")
 }
 
-test "only a cataloger can set someone else's name" {
-  expect broken_by(each("ann", "cat"), shop(), db => db.names.put("ann", "Ann")) is none
-  expect broken_by("bo", shop(), db => db.names.put("ann", "Ann"))
-    == "only a cataloger can set someone else's name"
+test "only a cataloger can change a name" {
+  var named = shop()
+  named.names.put("ann", "Ann")
+  expect broken_by("cat", named, db => db.names.put("ann", "Bo")) is none
+  expect broken_by("bo", named, db => db.names.put("bo", "Bo")) is none
+  expect broken_by("ann", named, db => db.names.put(each("ann", "bo"), "Bo"))
+    == "only a cataloger can change a name"
 }
 
 test "only a cataloger can enter, edit or remove a book" {

@@ -1,5 +1,4 @@
 // A user's own account.
-import editing { Draft }
 import ../../src/account
 import ./layout { Field, Shell }
 
@@ -8,22 +7,10 @@ view AccountScreen() at "/account" in Shell {
 
   <title>"Your account"</title>
   <h1>"Your account"</h1>
-  <NameForm name={@name}/>
+  <p>
+    "You sign checks as " <strong>{@name}</strong> ". A cataloger can correct that under People."
+  </p>
   <PasswordForm/>
-}
-
-view NameForm(name: account.UserName) {
-  var draft = Draft.of(name)
-
-  <form
-    class="card short-form"
-    edits={edit @draft}
-    key={1}
-    on.submit={await Server.account.rename(form)}
-  >
-    <Field label="The name that you sign with" value={edit @draft} required autocomplete="name"/>
-    <button>"Save name"</button>
-  </form>
 }
 
 view PasswordForm() {

@@ -1,8 +1,11 @@
 // The catalogers' list of accounts. For anyone else the query is refused, and they get the error
 // page.
+import editing { Draft }
+import widgets/dialog
+import ../../src/account { UserName }
 import ../../src/people { Person }
 import ../../src/roles { Role }
-import ./layout { Field, Shell }
+import ./layout { Field, SaveOrCancel, Shell }
 
 view PeopleScreen() at "/people" in Shell {
   live everyone = await Server.people.list()
@@ -38,14 +41,21 @@ view PeopleScreen() at "/people" in Shell {
 }
 
 view PersonRow(person: Person) {
+  var is_renaming = false
+
   <li tabindex="-1">
     <div>
       "{person.name} ({person.email})"
       <small>
         {person.role.name}
         if person.is_invited { ", invited" }
+        if person.is_disabled { ", disabled" }
       </small>
     </div>
+    <button aria-label="Rename {person.email}" on.click={@is_renaming = true}>"Rename"</button>
+    if @is_renaming {
+      <RenameDialog id={person.id} name={person.name} on.close={@is_renaming = false}/>
+    }
     if person.may_change {
       for role in Role.all.filter(it => it != person.role) key role {
         <button
@@ -72,4 +82,22 @@ view PersonRow(person: Person) {
       }
     }
   </li>
+}
+
+view RenameDialog(id: Text, name: UserName, on.close) {
+  var draft = Draft.of(name)
+
+  <dialog.Dialog aria-label="Rename" on.close={on.close()}>
+    <form
+      edits={edit @draft}
+      key={id}
+      on.submit={
+        await Server.people.rename(id, form)
+        on.close()
+      }
+    >
+      <Field label="The name that they sign with" value={edit @draft} required autofocus/>
+      <SaveOrCancel on.cancel={on.close()}/>
+    </form>
+  </dialog.Dialog>
 }
