@@ -10,8 +10,11 @@ import ./state { Book, Borrower, Check, CheckKey, Details, SignOff, State }
 
 pub type Occasion = shelf | outgoing(Borrower) | returning(Borrower)
 
-// A check as it's shown. Signing or discarding one sends this back, and is refused if it's no
-// longer what is saved.
+// Stands for all that someone was shown of a check, which may be too long to send back. Signing or
+// discarding is refused if this has changed. A discarded check's number is used again, so it takes
+// `begun_at` to tell the two apart.
+pub data Revision { check_key: CheckKey, begun_at: Moment, edits: Int, occasion: Occasion }
+
 pub data CheckView {
   book_id: Text,
   key number: Int,
@@ -20,20 +23,23 @@ pub data CheckView {
   begun_at: Moment,
   inspection: Inspection,
   sign_off: SignOff?,
+  revision: Revision,
   may_mark: Bool,
   may_discard: Bool,
 }
 
 pub fn shown(db: State, user: User, key: CheckKey) -> CheckView {
   saved = access.check(db, user, key, :read)
+  occasion = occasion_of(db, user, key)
   CheckView {
     book_id: key.0,
     number: key.1,
-    occasion: occasion_of(db, user, key),
+    occasion,
     checker: saved.sign_off?.name else account.name_of(db, saved.checker_id),
     begun_at: saved.begun_at,
     inspection: saved.inspection,
     sign_off: saved.sign_off,
+    revision: Revision { check_key: key, begun_at: saved.begun_at, edits: saved.edits, occasion },
     may_mark: access.refusal(user, saved, :mark) is none,
     may_discard: access.refusal(user, saved, :discard) is none,
   }
@@ -86,7 +92,7 @@ export mutation mark(user: User, edit db: State, key: CheckKey, leaf: Leaf, cond
   var saved = access.check(db, user, key, :mark)
   require_leaf(db, user, key.0, leaf)
   saved.inspection.findings.mark(leaf, condition)
-  db.checks.put(key, saved)
+  save_edit(edit db, key, saved)
 }
 
 export mutation annotate(
@@ -101,7 +107,7 @@ export mutation annotate(
   finding = saved.inspection.findings.at(leaf)
   note = typed.over(finding.note)
   saved.inspection.findings.set(leaf, Finding { ..finding, note })
-  db.checks.put(key, saved)
+  save_edit(edit db, key, saved)
   note
 }
 
@@ -115,20 +121,24 @@ export mutation set_examined(
   var saved = access.check(db, user, key, :mark)
   require_leaf(db, user, key.0, Leaf { signature, number: 1 })
   saved.inspection.set_examined(signature, is_examined)
-  db.checks.put(key, saved)
+  save_edit(edit db, key, saved)
 }
 
 export mutation remark(user: User, edit db: State, key: CheckKey, typed: Edit<Remarks>) -> Remarks {
   var saved = access.check(db, user, key, :mark)
   saved.inspection.remarks = typed.over(saved.inspection.remarks)
-  db.checks.put(key, saved)
+  save_edit(edit db, key, saved)
   saved.inspection.remarks
 }
 
-export mutation sign(user: User, edit db: State, edit tx: Tx, seen: Seen<CheckView>) {
-  key: CheckKey = (seen.value.book_id, seen.value.number)
+fn save_edit(edit db: State, key: CheckKey, edited: Check) {
+  db.checks.put(key, Check { ..edited, edits: edited.edits + 1 })
+}
+
+export mutation sign(user: User, edit db: State, edit tx: Tx, seen: Seen<Revision>) {
+  key = seen.value.check_key
   saved = access.check(db, user, key, :mark)
-  seen.check_unchanged(shown(db, user, key))
+  seen.check_unchanged(shown(db, user, key).revision)
   db.checks.put(key, signed(db, user, access.book(db, user, key.0), saved, tx.now))
 }
 
@@ -144,10 +154,10 @@ pub fn signed(db: State, user: User, book: Book, draft: Check, at: Moment) -> Ch
   }
 }
 
-export mutation discard(user: User, edit db: State, seen: Seen<CheckView>) {
-  key: CheckKey = (seen.value.book_id, seen.value.number)
+export mutation discard(user: User, edit db: State, seen: Seen<Revision>) {
+  key = seen.value.check_key
   _ = access.check(db, user, key, :discard)
-  seen.check_unchanged(shown(db, user, key))
+  seen.check_unchanged(shown(db, user, key).revision)
   db.checks.remove(key)
   db.loans.remove(key)
 }

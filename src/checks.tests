@@ -1,5 +1,5 @@
 import tasks
-import server/scenarios { TestClient, kill, start }
+import server/scenarios { TestClient, kill, start, wait }
 import ../share/condition { found, leaf_named }
 import ./account { joined, signed_in }
 import ./catalog { enter, entry_for, rewrite }
@@ -24,7 +24,7 @@ pub fn finish(person: TestClient, key: CheckKey, marks: [(Text, Condition)] = []
   }
 
   examine_all(person, key)
-  person.send(Server.checks.sign(Seen.of(seen_by(person, key))))
+  person.send(Server.checks.sign(Seen.of(seen_by(person, key).revision)))
 }
 
 pub fn examine_all(person: TestClient, key: CheckKey) {
@@ -41,7 +41,7 @@ fn cannot_mark(person: TestClient, key: CheckKey, reason: Str) -> Bool {
     person.post_call(Server.checks.annotate(key, leaf, Edit.of("", "Torn"))),
     person.post_call(Server.checks.set_examined(key, "A", false)),
     person.post_call(Server.checks.remark(key, Edit.of("", "Rubbed"))),
-    person.post_call(Server.checks.sign(Seen.of(seen_by(person, key)))),
+    person.post_call(Server.checks.sign(Seen.of(seen_by(person, key).revision))),
   ]
   replies.all(reply => reply.status() == 403 and reply.contains(reason))
 }
@@ -56,7 +56,8 @@ test "nobody can change or discard a signed check, even after a restart" {
     start([])
     for person in [copy ann, copy cat] {
       expect cannot_mark(person, key, "has been signed")
-      expect person.send(Server.checks.discard(Seen.of(signed))) fails e and e.kind is :forbidden
+      expect person.send(Server.checks.discard(Seen.of(signed.revision))) fails e
+        and e.kind is :forbidden
     }
 
     _ = rewrite(cat, key.0, entry_for("Another title"))
@@ -70,10 +71,10 @@ test "only its checker marks a check, and only they or a cataloger discard it" {
     (cat, ann, bo) = (signed_in("admin"), joined("ann"), joined("bo"))
     key = begun(ann, enter(cat))
     expect cannot_mark(bo, key, "who began") and cannot_mark(cat, key, "who began")
-    expect bo.send(Server.checks.discard(Seen.of(seen_by(bo, key)))) fails e
+    expect bo.send(Server.checks.discard(Seen.of(seen_by(bo, key).revision))) fails e
       and e.kind is :forbidden
     person = if each(true, false) { ann } else { cat }
-    person.send(Server.checks.discard(Seen.of(seen_by(person, key))))
+    person.send(Server.checks.discard(Seen.of(seen_by(person, key).revision)))
     expect seen_by(bo, key) fails e and e.kind is :not_found
   })
 }
@@ -88,7 +89,7 @@ test "a book's gatherings are fixed for as long as it has a check" {
     removing = Server.catalog.remove(id, Seen.of(cat.send(Server.catalog.entry(id))))
     expect cat.send(removing) fails e and e.message.contains("has been checked")
 
-    ann.send(Server.checks.discard(Seen.of(seen_by(ann, key))))
+    ann.send(Server.checks.discard(Seen.of(seen_by(ann, key).revision)))
     expect rewrite(cat, id, entry_for("Herbal", "A8")).formula == "A⁸"
   })
 }
@@ -99,13 +100,19 @@ test "a check isn't signed with a gathering left out, or with a mark that wasn't
     key = begun(ann, enter(signed_in("admin")))
     examine_all(ann, key)
     ann.send(Server.checks.set_examined(key, "B", false))
-    expect ann.send(Server.checks.sign(Seen.of(seen_by(ann, key)))) fails e
+    expect ann.send(Server.checks.sign(Seen.of(seen_by(ann, key).revision))) fails e
       and e.message == "Gathering B hasn't been examined yet."
 
     examine_all(ann, key)
     stale = seen_by(ann, key)
-    ann.send(Server.checks.mark(key, leaf_named("A1"), :loose))
-    expect ann.send(Server.checks.sign(Seen.of(stale))) fails e and e.code == "changed_elsewhere"
+    match each(0..3) {
+      0 => ann.send(Server.checks.mark(key, leaf_named("A1"), :loose))
+      1 => _ = ann.send(Server.checks.annotate(key, leaf_named("A1"), Edit.of("", "Torn")))
+      else => _ = ann.send(Server.checks.remark(key, Edit.of("", "Rubbed")))
+    }
+
+    expect ann.send(Server.checks.sign(Seen.of(stale.revision))) fails e
+      and e.code == "changed_elsewhere"
   })
 }
 
@@ -137,5 +144,17 @@ test "of three people who begin to check a book at once, one does" {
       simulate(only: [], () => tasks.map_index(3, i => team[i].post_call(Server.checks.begin(id))))
     expect replies.count(reply => reply.status() == 200) == 1
     expect replies.count(reply => reply.contains("is already checking this book")) == 2
+  })
+}
+
+test "an old screen can't discard the check that has taken a discarded one's number" {
+  play(() => {
+    (cat, ann) = (signed_in("admin"), joined("ann"))
+    id = enter(cat)
+    discarding = Server.checks.discard(Seen.of(seen_by(cat, begun(ann, id)).revision))
+    ann.send(discarding)
+    wait(1s)
+    _ = begun(ann, id)
+    expect cat.send(discarding) fails e and e.code == "changed_elsewhere"
   })
 }

@@ -53,11 +53,11 @@ test "a book that's out can only be checked back in, and only once" {
 test "discarding the outgoing check cancels the loan, and discarding the return leaves it out" {
   play(() => {
     (id, ann) = (enter(signed_in("admin")), joined("ann"))
-    ann.send(Server.checks.discard(Seen.of(seen_by(ann, lend(ann, id)))))
+    ann.send(Server.checks.discard(Seen.of(seen_by(ann, lend(ann, id)).revision)))
     expect loan_of(ann, id) is none
     key = lend(ann, id)
     finish(ann, key)
-    ann.send(Server.checks.discard(Seen.of(seen_by(ann, take_back(ann, key)))))
+    ann.send(Server.checks.discard(Seen.of(seen_by(ann, take_back(ann, key)).revision)))
     expect loan_of(ann, id)?.stage == :out
   })
 }
@@ -69,7 +69,8 @@ test "the borrower is part of what's signed" {
     checks.examine_all(ann, key)
     stale = seen_by(ann, key)
     amend_to(cat, key, terms_for("York"), terms_for("Bath"))
-    expect ann.send(Server.checks.sign(Seen.of(stale))) fails e and e.code == "changed_elsewhere"
+    expect ann.send(Server.checks.sign(Seen.of(stale.revision))) fails e
+      and e.code == "changed_elsewhere"
     finish(ann, key)
     expect amend_to(cat, key, terms_for("Bath"), terms_for("York")) fails e
       and e.message.contains("can't be changed")

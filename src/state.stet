@@ -54,6 +54,7 @@ pub data Check {
   checker_id: Text,
   begun_at: Moment,
   inspection: Inspection,
+  edits: Int = 0,
   sign_off: SignOff? = none,
 }
 

@@ -61,7 +61,7 @@ pub view RemarksDialog(check_key: (Text, Int), remarks: Remarks, on.close) {
 
 // This shows only what the server has saved, since that's what would be signed.
 pub view SignDialog(book: BookView, draft: CheckView, is_saving: Bool, on.close) {
-  live decision = calls.deciding_on(draft)
+  live decision = calls.deciding_on(draft.revision)
   live since_last = changes.since_previous(book, draft) else []
 
   <dialog.Dialog class="review" aria-label="Sign this check" on.close={on.close()}>

@@ -34,7 +34,7 @@ view CheckScreen(id: Text, number: Int) at "/books/{id}/checks/{number}" in Shel
 }
 
 view DiscardButton(shown: CheckView) {
-  live decision = calls.deciding_on(shown)
+  live decision = calls.deciding_on(shown.revision)
 
   action discard() {
     skip if running
