@@ -6,15 +6,13 @@ import ../../share/collation { Gathering, Leaf }
 import ../../share/inspection { Inspection }
 import ../../src/books { BookView }
 import ../../src/checks { CheckView }
-import ./bench_dialogs { NoteDialog, RemarksDialog, SignDialog }
+import ./bench_dialogs { BenchDialog, OpenDialog }
 import ./bench_keys { Move, commands }
 import ./findings { Totals }
 import ./leaf_rows { LeafRows }
 
-type OpenDialog = nothing | note(Leaf) | remarks | signing
-
 pub view Bench(book: BookView, draft: CheckView) {
-  live check_key = (draft.book_id, draft.number)
+  live check_key = draft.revision.check_key
 
   // A press shows at once, and goes back by itself if it can't be saved.
   live work = {
@@ -32,8 +30,7 @@ pub view Bench(book: BookView, draft: CheckView) {
     ahead
   }
 
-  live is_saving = @work != draft.inspection
-  var open = OpenDialog.nothing
+  var open: OpenDialog? = none
   var current = draft.inspection.unexamined(book.gatherings).first() else book.gatherings[0]
   live is_examined = @work.examined.has(@current.signature)
 
@@ -117,24 +114,13 @@ pub view Bench(book: BookView, draft: CheckView) {
       />
     </tabs.Panel>
     <Progress book={book} work={@work} is_first={draft.number == 1} on.open={@open = value}/>
-    match @open {
-      :nothing => {}
-      :note(leaf) => <NoteDialog
-        check_key={@check_key}
-        leaf={leaf}
-        note={draft.inspection.findings.at(leaf).note}
-        on.close={@open = :nothing}
-      />
-      :remarks => <RemarksDialog
-        check_key={@check_key}
-        remarks={draft.inspection.remarks}
-        on.close={@open = :nothing}
-      />
-      :signing => <SignDialog
+    if @open is some(which) {
+      <BenchDialog
+        which={which}
         book={book}
         draft={draft}
-        is_saving={@is_saving}
-        on.close={@open = :nothing}
+        is_saving={@work != draft.inspection}
+        on.close={@open = none}
       />
     }
   </div>

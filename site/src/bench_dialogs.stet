@@ -13,7 +13,35 @@ import ./findings { FindingsTable }
 import ./layout { Field, SaveOrCancel }
 import ./wording
 
-pub view NoteDialog(check_key: (Text, Int), leaf: Leaf, note: Note, on.close) {
+pub type OpenDialog = note(Leaf) | remarks | signing
+
+pub view BenchDialog(
+  which: OpenDialog,
+  book: BookView,
+  draft: CheckView,
+  is_saving: Bool,
+  on.close,
+) {
+  live check_key = draft.revision.check_key
+  live saved = draft.inspection
+
+  match which {
+    :note(leaf) => <NoteDialog
+      check_key={@check_key}
+      leaf={leaf}
+      note={@saved.findings.at(leaf).note}
+      on.close={on.close()}
+    />
+    :remarks => <RemarksDialog
+      check_key={@check_key}
+      remarks={@saved.remarks}
+      on.close={on.close()}
+    />
+    :signing => <SignDialog book={book} draft={draft} is_saving={is_saving} on.close={on.close()}/>
+  }
+}
+
+view NoteDialog(check_key: (Text, Int), leaf: Leaf, note: Note, on.close) {
   var draft = Draft.of(note)
 
   <dialog.Dialog aria-label="Leaf note" on.close={on.close()}>
@@ -36,7 +64,7 @@ pub view NoteDialog(check_key: (Text, Int), leaf: Leaf, note: Note, on.close) {
   </dialog.Dialog>
 }
 
-pub view RemarksDialog(check_key: (Text, Int), remarks: Remarks, on.close) {
+view RemarksDialog(check_key: (Text, Int), remarks: Remarks, on.close) {
   var draft = Draft.of(remarks)
 
   <dialog.Dialog aria-label="Remarks" on.close={on.close()}>
@@ -60,7 +88,7 @@ pub view RemarksDialog(check_key: (Text, Int), remarks: Remarks, on.close) {
 }
 
 // This shows only what the server has saved, since that's what would be signed.
-pub view SignDialog(book: BookView, draft: CheckView, is_saving: Bool, on.close) {
+view SignDialog(book: BookView, draft: CheckView, is_saving: Bool, on.close) {
   live decision = calls.deciding_on(draft.revision)
   live since_last = changes.since_previous(book, draft) else []
 
