@@ -4,7 +4,7 @@ import server/two_worlds
 import ./account { joined, signed_in }
 import ./catalog { enter }
 import ./checks { begun, finish }
-import ./loans { lend, terms_for }
+import ./loans { amend_to, lend, terms_for }
 import ./main { play }
 import ./people { invited }
 
@@ -62,6 +62,10 @@ fn set_up_shop(name: Str) -> Customer {
   finish(assistant, begun(assistant, id), [("A1", :loose)])
   _ = begun(assistant, id)
   finish(assistant, lend(assistant, enter(cataloger, "out-{name}"), terms_for(name)))
+  leaving = lend(assistant, enter(cataloger, "going-{name}"), terms_for(name))
+  var to_a_customer = terms_for(name)
+  to_a_customer.borrower.kind = :customer
+  amend_to(assistant, leaving, terms_for(name), to_a_customer)
   Customer {
     people: [cataloger, copy assistant],
     refused: [(assistant, only_for_catalogers), (leaver, only_for_the_shop)],

@@ -1,4 +1,5 @@
 // Checking a book through the page.
+import calls { Seen }
 import test_tabs { BrowserTab, css }
 import server/scenarios { TestClient, wait }
 import ../share/condition { found }
@@ -138,5 +139,15 @@ test "a book can be checked from the keyboard" {
     expect work.examined == ["A"]
     tab.press("n")
     expect tab.is_focused("What do you see on B1?")
+  })
+}
+
+test "a checker is told if a cataloger discards their check" {
+  play(() => {
+    (_, tab, key) = at_bench()
+    cat = signed_in("admin")
+    cat.send(Server.checks.discard(Seen.of(seen_by(cat, key).revision)))
+    wait(15s)
+    expect tab.has_text(css("body"), "It may have been discarded.")
   })
 }

@@ -2,7 +2,7 @@ import test_tabs { BrowserTab, css }
 import server/scenarios { becomes_true }
 import ../share/condition { leaf_named }
 import ./account { joined, signed_in }
-import ./catalog { enter }
+import ./catalog { enter, entry_for, rewrite }
 import ./checks { begun, finish }
 import ./main { play }
 
@@ -80,5 +80,19 @@ test "an open form locks its gatherings when someone begins a check" with scenar
     expect tab.value("Gatherings") == "A⁴ B⁸" and not tab.is_visible("Remove this book")
     tab.click("Save")
     expect tab.texts(css("h1")) == ["Herball"]
+  })
+}
+
+test "a signed check says so if the book has been retitled since" with scenarios, test_tabs {
+  play(() => {
+    cat = signed_in("admin")
+    id = enter(cat)
+    finish(cat, begun(cat, id))
+    tab = cat.open_tab("/books/{id}/checks/1")
+    expect tab.is_visible("Every leaf is present and sound.")
+      and not tab.has_text(css(".seal"), "entered as")
+    _ = rewrite(cat, id, entry_for("Herball"))
+    tab.reload()
+    expect tab.has_text(css(".seal"), "The book was then entered as “Herbal”, No. Herbal.")
   })
 }

@@ -158,3 +158,18 @@ test "an old screen can't discard the check that has taken a discarded one's num
     expect cat.send(discarding) fails e and e.code == "changed_elsewhere"
   })
 }
+
+test "a check is signed once and kept, even if the server crashes or its disk fails" {
+  play(() => {
+    cat = signed_in("admin")
+    key = begun(cat, enter(cat))
+    examine_all(cat, key)
+    draft = seen_by(cat, key)
+    (same_call, signing) =
+      (cat.with_header("idempotency-key", "sign"), Server.checks.sign(Seen.of(draft.revision)))
+    _ = simulate(() => same_call.post_call(signing))
+    same_call.send(signing)
+    expect seen_by(cat, key).sign_off is not none
+      and seen_by(cat, key).inspection == draft.inspection
+  })
+}

@@ -28,7 +28,7 @@ fn loan_of(person: TestClient, book_id: Str) -> LoanView? {
   person.send(Server.books.one(book_id)).loan
 }
 
-fn amend_to(person: TestClient, key: CheckKey, was: Terms, now: Terms) {
+pub fn amend_to(person: TestClient, key: CheckKey, was: Terms, now: Terms) {
   _ = person.send(Server.loans.amend(key, Edit.of(was, now)))
 }
 
@@ -191,5 +191,18 @@ test "someone who is beaten to a return is told who has it" with test_tabs {
     bo.click("Check it back in")
     _ = take_back(ann, key)
     expect becomes_true(10s, () => bo.is_visible("ann is already checking this book."))
+  })
+}
+
+test "a borrower is corrected before the book leaves, even if its date has passed" with test_tabs {
+  play(() => {
+    ann = joined("ann")
+    key = lend(ann, enter(signed_in("admin")))
+    wait(96h)
+    tab = ann.open_tab("/books/{key.0}")
+    tab.click("Change the loan")
+    tab.type("Which fair?", "Bath")
+    tab.click("Save")
+    expect tab.is_visible("Going to Bath · 0 of 2 gatherings examined")
   })
 }
