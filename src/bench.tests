@@ -34,6 +34,9 @@ test "a mark flags the leaf's partner, until it's taken off" {
     tab.click("B5 missing")
     expect tab.texts(css(".totals dd")) == ["0", "", "1", "B2", "1", "B2", "1", "B7"]
     expect tab.texts(css("[aria-pressed=true]")) == ["Loose", "Stained"]
+    expect tab.texts(css(".has-flaws")) == ["B"]
+    expect tab.attribute(css("[data-leaf=B7]"), "data-tip")
+      == "B7 is sound but endangered. Its partner is B2."
     expect seen_by(ann, key).inspection.findings == found([("B2", :loose_and_stained)])
   })
 }

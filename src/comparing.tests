@@ -38,6 +38,10 @@ test "any two signed checks can be compared, and the earlier always comes first"
     tab.type("With", "1")
     expect tab.texts(css(".changes td")).join("|")
       == "A2|Sound|Stained|Worse|B1|Sound|Stained|Worse"
+
+    // The history compares each with the one just before it, and not with the first.
+    tab.click("Herbal")
+    expect tab.texts(css(".history .badge")) == ["Not signed", "1 leaf worse", "1 leaf worse"]
   })
 }
 

@@ -157,6 +157,8 @@ test "one assistant sends a book out, and another finds what happened to it" wit
     bo.click("Sign as bo")
     bo.click("1 leaf worse")
     expect bo.texts(css(".outcome")) == ["1 leaf worse. Newly endangered: A6."]
+    expect bo.texts(css(".side small")).map(line => Text(line.cut(',').0))
+      == ["Signed by ann", "Signed by bo"]
     expect bo.texts(css(".side a"))
       == ["Check 1: Going to Dr. Finch", "Check 2: Back from Dr. Finch"]
   })
@@ -176,6 +178,7 @@ test "an overdue loan is extended, and the book is then sold" with test_tabs {
     expect tab.is_visible("Due back Apr 1, 2027")
     tab.click("Record a sale")
     expect tab.is_visible("It was sold while it was at York.")
+    expect not joined("ann").open_tab("/books/{id}").is_visible("Undo the sale")
     tab.click("Undo the sale")
     expect tab.is_visible("Out at York")
   })
