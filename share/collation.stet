@@ -23,6 +23,7 @@ pub data Gathering { key signature: Signature, size: LeafCount }
 pub data Leaf { signature: Signature, number: LeafNumber }
 
 // A leaf's number is written straight after its signature, so digits can only come at the start.
+// The formula's reader says which marks may follow them.
 fn is_signature(text: Str) -> Bool {
   marks_start = text.bytes.find_where(byte => not byte.is_digit()) else return false
   text.char_count() <= 12
