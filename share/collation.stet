@@ -36,7 +36,40 @@ pub fn is_unique(gathering: Gathering, among: [Gathering]) -> Bool {
 
 pub fn leaf_count(gatherings: [Gathering]) -> Int { gatherings.sum(gathering => gathering.size) }
 
+pub spec fn is_in_book(leaf: Leaf, gatherings: [Gathering]) -> Bool {
+  any gathering in gatherings { gathering.has(leaf) }
+}
+
+// The one leaf is in an earlier gathering than the other, or earlier in the same one.
+pub spec fn comes_before(first: Leaf, second: Leaf, gatherings: [Gathering]) -> Bool {
+  any i in 0..gatherings.size {
+    any j in i..gatherings.size {
+      gatherings[i].has(first)
+        and gatherings[j].has(second)
+        and (i < j or first.number < second.number)
+    }
+  }
+}
+
+pub spec fn is_front_to_back(listed: [Leaf], gatherings: [Gathering]) -> Bool {
+  every j in 0..listed.size {
+    every i in 0..j { comes_before(listed[i], listed[j], gatherings) }
+  }
+}
+
+// So a total that counts such a list counts no leaf twice.
+pub proof fn no_leaf_comes_twice(listed: [Leaf], gatherings: Collation) {
+  require is_front_to_back(listed, gatherings)
+  claim every j in 0..listed.size {
+    every i in 0..j { listed[i] != listed[j] }
+  }
+}
+
 pub fn leaves(gatherings: [Gathering]) -> List<Leaf> {
+  claim every leaf: Leaf { result.has(leaf) == is_in_book(leaf, gatherings) }
+  claim is_front_to_back(result, gatherings)
+  claim result.size == leaf_count(gatherings)
+
   gatherings.flat_map(gathering => gathering.leaves())
 }
 
@@ -54,6 +87,7 @@ pub fn Gathering.leaf(self, number: Int) -> Leaf {
 
 pub fn Gathering.leaves(self) -> List<Leaf> {
   claim result.size == @size
+  claim every leaf: Leaf { result.has(leaf) == @has(leaf) }
   claim every i in 0..@size {
     result[i].signature == @signature and result[i].number == i + 1
   }

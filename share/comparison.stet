@@ -54,6 +54,13 @@ pub fn changes(gatherings: [Gathering], before: Findings, after: Findings) -> Li
 }
 
 pub fn newly_endangered(gatherings: [Gathering], before: Findings, after: Findings) -> List<Leaf> {
+  claim every leaf: Leaf {
+    result.has(leaf)
+      == (after.endangered(gatherings).has(leaf) and not before.endangered(gatherings).has(leaf))
+  }
+
+  claim collation.is_front_to_back(result, gatherings)
+
   already = Set.of(before.endangered(gatherings))
   after.endangered(gatherings).filter(leaf => not already.has(leaf))
 }

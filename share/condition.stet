@@ -22,6 +22,13 @@ pub table Condition.has(self, flaw: Flaw) -> Bool {
   _                              | _        => false
 }
 
+// The totals and their claims both go by `has`, so a slip in it would otherwise pass.
+claim every condition: Condition {
+  condition.has(:missing) == (condition is :missing)
+    and condition.has(:loose) == (condition is :loose | :loose_and_stained)
+    and condition.has(:stained) == (condition is :stained | :loose_and_stained)
+}
+
 pub table Condition.toggled(self, flaw: Flaw) -> Condition {
   :missing           | :missing => :sound
   _                  | :missing => :missing
@@ -58,6 +65,9 @@ pub fn Findings.set(edit self, leaf: Leaf, finding: Finding) {
 }
 
 pub fn Findings.mark(edit self, leaf: Leaf, condition: Condition) {
+  claim @at(leaf).condition == condition and @at(leaf).note == (old @at(leaf)).note
+  claim every other: Leaf { other == leaf or @at(other) == old @at(other) }
+
   @set(leaf, Finding { ..@at(leaf), condition })
 }
 
@@ -80,13 +90,35 @@ pub proof fn no_partner_is_overlooked(findings: Findings, gathering: Gathering, 
     or not findings.at(partner).condition.is_attached()
 }
 
-// This and `with_flaw` go from the front of the book to the back.
 pub fn Findings.endangered(self, gatherings: [Gathering]) -> List<Leaf> {
-  gatherings.flat_map(
-    gathering => gathering.leaves().filter(leaf => @is_endangered(gathering, leaf))
-  )
+  claim every leaf: Leaf {
+    result.has(leaf)
+      == any gathering in gatherings { gathering.has(leaf) and @is_endangered(gathering, leaf) }
+  }
+
+  claim collation.is_front_to_back(result, gatherings)
+
+  gatherings.flat_map(gathering => @endangered_in(gathering))
+}
+
+fn Findings.endangered_in(self, gathering: Gathering) -> List<Leaf> {
+  claim every leaf: Leaf {
+    result.has(leaf) == (gathering.has(leaf) and @is_endangered(gathering, leaf))
+  }
+
+  claim every j in 0..result.size {
+    every i in 0..j { result[i].number < result[j].number }
+  }
+
+  gathering.leaves().filter(leaf => @is_endangered(gathering, leaf))
 }
 
 pub fn Findings.with_flaw(self, gatherings: [Gathering], flaw: Flaw) -> List<Leaf> {
+  claim every leaf: Leaf {
+    result.has(leaf) == (collation.is_in_book(leaf, gatherings) and @at(leaf).condition.has(flaw))
+  }
+
+  claim collation.is_front_to_back(result, gatherings)
+
   collation.leaves(gatherings).filter(leaf => @at(leaf).condition.has(flaw))
 }
