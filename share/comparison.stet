@@ -1,5 +1,5 @@
 // What changed between two checks of a book.
-import ./collation { Gathering, Leaf }
+import ./collation { Collation, Gathering, Leaf }
 import ./condition { Finding, Findings, Flaw }
 
 pub data Change { leaf: Leaf, before: Finding, after: Finding }
@@ -27,6 +27,21 @@ pub fn Change.verdict(self) -> Verdict {
     }
   }
 
+  // "Note changed" never hides a change in the marks.
+  claim (result == :reworded) == (@before.condition == @after.condition)
+
+  // A leaf is better if it has been found, or has lost a flaw and gained none.
+  spec is_found = @before.condition == :missing and @after.condition != :missing
+  spec has_lost_one = any flaw: Flaw {
+    @before.condition.has(flaw) and not @after.condition.has(flaw)
+  }
+
+  spec has_gained_one = any flaw: Flaw {
+    @after.condition.has(flaw) and not @before.condition.has(flaw)
+  }
+
+  claim (result == :better) == (is_found or (has_lost_one and not has_gained_one))
+
   match (@before.condition, @after.condition) {
     (was, now) if was == now => :reworded
     (:missing, _) | (_, :sound) | (:loose_and_stained, :loose | :stained) => :better
@@ -34,7 +49,6 @@ pub fn Change.verdict(self) -> Verdict {
   }
 }
 
-// Lists the changes from the front of the book to the back.
 pub fn changes(gatherings: [Gathering], before: Findings, after: Findings) -> List<Change> {
   claim every gathering in gatherings {
     every leaf in gathering.leaves() {
@@ -47,6 +61,9 @@ pub fn changes(gatherings: [Gathering], before: Findings, after: Findings) -> Li
       and change.after == after.at(change.leaf)
       and change.before != change.after
   }
+
+  claim every change in result { collation.is_in_book(change.leaf, gatherings) }
+  claim collation.is_front_to_back(result.map(change => change.leaf), gatherings)
 
   collation.leaves(gatherings)
     .filter(leaf => before.at(leaf) != after.at(leaf))
@@ -70,4 +87,17 @@ pub data Outcome { changed: Int, worse: Int }
 
 pub fn Outcome.of(listed: [Change]) -> Outcome {
   Outcome { changed: listed.size, worse: listed.count(change => change.verdict() == :worse) }
+}
+
+// A book that comes back with new damage is never summed up as unharmed.
+pub proof fn no_damage_is_overlooked(
+  gatherings: Collation,
+  before: Findings,
+  after: Findings,
+  leaf: Leaf,
+  flaw: Flaw,
+) {
+  require collation.is_in_book(leaf, gatherings) and before.at(leaf).condition != :missing
+  require after.at(leaf).condition.has(flaw) and not before.at(leaf).condition.has(flaw)
+  claim Outcome.of(changes(gatherings, before, after)).worse > 0
 }
