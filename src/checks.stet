@@ -12,8 +12,8 @@ pub type Occasion = shelf | outgoing(Borrower) | returning(Borrower)
 
 // Stands for all that someone was shown of a check, which may be too long to send back. Signing or
 // discarding is refused if this has changed. A discarded check's number is used again, so it takes
-// `begun_at` to tell the two apart.
-pub data Revision { check_key: CheckKey, begun_at: Moment, edits: Int, occasion: Occasion }
+// `check_id` to tell the two apart.
+pub data Revision { check_key: CheckKey, check_id: Text, edits: Int, occasion: Occasion }
 
 pub data CheckView {
   book_id: Text,
@@ -39,7 +39,7 @@ pub fn shown(db: State, user: User, key: CheckKey) -> CheckView {
     begun_at: saved.begun_at,
     inspection: saved.inspection,
     sign_off: saved.sign_off,
-    revision: Revision { check_key: key, begun_at: saved.begun_at, edits: saved.edits, occasion },
+    revision: Revision { check_key: key, check_id: saved.id, edits: saved.edits, occasion },
     may_mark: access.refusal(user, saved, :mark) is none,
     may_discard: access.refusal(user, saved, :discard) is none,
   }
@@ -58,7 +58,7 @@ export query one(user: User, db: State, book_id: Text, number: Int) -> CheckView
 // Begins a check that isn't part of a loan, and returns its number.
 export mutation begin(user: User, edit db: State, edit tx: Tx, book_id: Text) -> Int {
   require_in_shop(db, user, book_id)
-  add_next(edit db, user, book_id, tx.now)
+  add_next(edit db, edit tx, user, book_id)
 }
 
 pub fn require_in_shop(db: State, user: User, book_id: Str) {
@@ -71,7 +71,7 @@ pub fn require_in_shop(db: State, user: User, book_id: Str) {
 
 // Returns the new check's number. It starts from the last one's findings, so that an old flaw that
 // nobody marks again isn't reported as mended.
-pub fn add_next(edit db: State, user: User, book_id: Str, now: Moment) -> Int {
+pub fn add_next(edit db: State, edit tx: Tx, user: User, book_id: Str) -> Int {
   count = access.check_count(db, user, book_id)
   var findings = Findings {}
   if count > 0 {
@@ -83,7 +83,8 @@ pub fn add_next(edit db: State, user: User, book_id: Str, now: Moment) -> Int {
     findings = last.inspection.findings
   }
 
-  begun = Check { checker_id: user.id, begun_at: now, inspection: Inspection { findings } }
+  inspection = Inspection { findings }
+  begun = Check { id: tx.new_id(), checker_id: user.id, begun_at: tx.now, inspection }
   db.checks.insert((book_id, count + 1), begun)
   count + 1
 }

@@ -1,5 +1,5 @@
 import tasks
-import server/scenarios { TestClient, kill, start, wait }
+import server/scenarios { TestClient, kill, move_clock, start, wait }
 import ../share/condition { found, leaf_named }
 import ./account { joined, signed_in }
 import ./catalog { enter, entry_for, rewrite }
@@ -157,6 +157,28 @@ test "an old screen can't discard the check that has taken a discarded one's num
     _ = begun(ann, id)
     expect cat.send(discarding) fails e and e.code == "changed_elsewhere"
   })
+}
+
+// The time of a change stands still until the clock has caught up, so both checks begin at once.
+test "an old screen can't sign another check that began while the clock was set back" {
+  play(() => {
+    cat = signed_in("admin")
+    id = enter(cat)
+    move_clock(-50s)
+    first = ready_to_sign(cat, id, :stained)
+    cat.send(Server.checks.discard(Seen.of(first.revision)))
+    second = ready_to_sign(cat, id, :missing)
+    expect second.begun_at == first.begun_at
+    expect cat.send(Server.checks.sign(Seen.of(first.revision))) fails e
+      and e.code == "changed_elsewhere"
+  })
+}
+
+fn ready_to_sign(person: TestClient, book_id: Str, first_leaf: Condition) -> CheckView {
+  key = begun(person, book_id)
+  person.send(Server.checks.mark(key, leaf_named("A1"), first_leaf))
+  examine_all(person, key)
+  seen_by(person, key)
 }
 
 test "a check is signed once and kept, even if the server crashes or its disk fails" {

@@ -48,7 +48,7 @@ export mutation send_out(
 ) -> Int {
   checks.require_in_shop(db, user, book_id)
   require_not_past(terms.due, zone.to_local(tx.now).date)
-  number = checks.add_next(edit db, user, book_id, tx.now)
+  number = checks.add_next(edit db, edit tx, user, book_id)
   db.loans.insert((book_id, number), Loan {
     borrower: access.kept_private(terms.borrower),
     due: terms.due,
@@ -60,7 +60,7 @@ export mutation send_out(
 // Begins the return check, and returns its number.
 export mutation check_in(user: User, edit db: State, edit tx: Tx, key: CheckKey) -> Int {
   require_open(stage_of(db, user, key))
-  checks.add_next(edit db, user, key.0, tx.now)
+  checks.add_next(edit db, edit tx, user, key.0)
 }
 
 export mutation amend(

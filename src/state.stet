@@ -51,6 +51,8 @@ pub type CheckKey = (Text, Int)
 pub data SignOff { name: Text, at: Moment, title: Text, stock_number: Text }
 
 pub data Check {
+  // Unlike its key, this is never used again. The samples and older checks don't have one.
+  id: Text = "",
   checker_id: Text,
   begun_at: Moment,
   inspection: Inspection,
