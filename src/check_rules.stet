@@ -12,6 +12,20 @@ pub fn follows_a_signed_check(db: State, key: CheckKey) -> Bool {
   number == 1 or (number > 1 and db.checks.get((book_id, number - 1))?.is_signed() == true)
 }
 
+// The count never goes back, so an id and a count only ever stand for one inspection.
+pub fn counts_its_edit(was: Check, now: Check) -> Bool {
+  now.id == was.id
+    and (now.edits > was.edits or (now.edits == was.edits and now.inspection == was.inspection))
+}
+
+pub fn has_true_names_if_signed(db: State, book_id: Str, saved: Check) -> Bool {
+  sign_off = saved.sign_off else return true
+  book = db.books.get(book_id) else return false
+  sign_off.name == (db.names.get(saved.checker_id) else "")
+    and sign_off.title == book.details.title
+    and sign_off.stock_number == book.details.stock_number
+}
+
 pub fn is_complete_if_signed(db: State, book_id: Str, saved: Check) -> Bool {
   if not saved.is_signed() { return true }
   book = db.books.get(book_id) else return false

@@ -136,7 +136,19 @@ fn save_edit(edit db: State, key: CheckKey, edited: Check) {
   db.checks.put(key, Check { ..edited, edits: edited.edits + 1 })
 }
 
+spec fn is_current(db: State, revision: Revision) -> Bool {
+  db.checks.row(revision.check_key) is some(saved)
+    and saved.id == revision.check_id
+    and saved.edits == revision.edits
+}
+
 export mutation sign(user: User, edit db: State, edit tx: Tx, seen: Seen<Revision>) {
+  claim if succeeds { is_current(old db, seen.value) }
+  claim if succeeds { db.checks.row(seen.value.check_key)?.sign_off is not none }
+  claim if succeeds {
+    db.checks.differs_only_at(old db.checks, seen.value.check_key)
+  }
+
   key = seen.value.check_key
   saved = access.check(db, user, key, :mark)
   seen.check_unchanged(shown(db, user, key).revision)
@@ -156,6 +168,8 @@ pub fn signed(db: State, user: User, book: Book, draft: Check, at: Moment) -> Ch
 }
 
 export mutation discard(user: User, edit db: State, seen: Seen<Revision>) {
+  claim if succeeds { is_current(old db, seen.value) }
+
   key = seen.value.check_key
   _ = access.check(db, user, key, :discard)
   seen.check_unchanged(shown(db, user, key).revision)

@@ -103,6 +103,9 @@ pub State is saved_state.Stored {
     State { names, books, checks, loans } = after
     is_cataloger = roles.is_cataloger(tx.role)
 
+    // The samples arrive with their checks already signed, which only an empty register allows.
+    is_loading_samples = before.books.size() == 0
+
     is_joining = names.all_changes(before.names, (id, was, _) => was is none and id == tx.user_id)
     tx.guard_rule("only a cataloger can change a name", is_joining or is_cataloger)
 
@@ -134,6 +137,27 @@ pub State is saved_state.Stored {
 
     kept_order = tx.keeps_rule("a check only begins once the last one is signed", in_order)
     proved require kept_order
+
+    revised = checks.all_changes(before.checks, (_, was, now) => {
+      was is not some(draft) or now is not some(saved) or check_rules.counts_its_edit(draft, saved)
+    })
+
+    kept_revisions = tx.keeps_rule("an edited check gets a new revision", revised)
+    proved require kept_revisions
+
+    as_it_stood = checks.all_changes(before.checks, (_, was, now) => {
+      is_loading_samples or now?.sign_off is none or now?.inspection == was?.inspection
+    })
+
+    kept_as_it_stood = tx.keeps_rule("a check is signed as it stood", as_it_stood)
+    proved require kept_as_it_stood
+
+    true_names = checks.all_changes(before.checks, (key, _, now) => {
+      now is not some(saved) or check_rules.has_true_names_if_signed(after, key.0, saved)
+    })
+
+    kept_true_names = tx.keeps_rule("a sign-off names the checker and the book", true_names)
+    proved require kept_true_names
 
     complete = checks.all_changes(before.checks, (key, _, now) => {
       now is not some(saved) or check_rules.is_complete_if_signed(after, key.0, saved)

@@ -1,5 +1,6 @@
 // These tests break each rule in `State.rules` on purpose. The mutations never do, so nothing else
 // would notice if a rule were weakened or removed.
+import ../share/condition { Finding }
 
 fn book(size: collation.LeafCount = 4, title: Title = "Herbal") -> Book {
   Book {
@@ -11,6 +12,7 @@ fn book(size: collation.LeafCount = 4, title: Title = "Herbal") -> Book {
 fn shop() -> State {
   var current = State {}
   current.books.insert("herbal", book())
+  for id in ["ann", "cat"] { current.names.insert(id, id) }
   current
 }
 
@@ -45,7 +47,13 @@ fn draft_by(checker_id: Str) -> Check {
 }
 
 fn signed_by(checker_id: Str) -> Check {
-  sign_off = SignOff { name: checker_id, at: Moment.epoch(), title: "Herbal", stock_number: "1" }
+  sign_off = SignOff {
+    name: checker_id,
+    at: Moment.epoch(),
+    title: "Herbal",
+    stock_number: "Herbal",
+  }
+
   Check { ..draft_by(checker_id), inspection: Inspection { examined: ["A"] }, sign_off }
 }
 
@@ -88,10 +96,69 @@ test "a check only begins once the last one is signed" {
     == rule
 }
 
+// Returns the rule that Ann would break by saving this over her unsigned check.
+fn broken_by_saving(draft: Check, saved: Check) -> Text? {
+  broken_by("ann", shop_with(draft), db => db.checks.put(("herbal", 1), saved))
+}
+
+fn unsigned(signed: Check) -> Check { Check { ..signed, sign_off: none } }
+
+const first_leaf = Leaf { signature: "A", number: 1 }
+
+test "an edited check gets a new revision" {
+  (rule, draft) = ("an edited check gets a new revision", Check { ..draft_by("ann"), edits: 5 })
+  var edited = copy draft
+  match each(0..4) {
+    0 => edited.inspection.findings.mark(first_leaf, :loose)
+    1 => edited.inspection.findings.set(first_leaf, Finding { note: "Torn" })
+    2 => edited.inspection.set_examined("A", true)
+    else => edited.inspection.remarks = "Rubbed"
+  }
+
+  expect broken_by_saving(draft, Check { ..edited, edits: 6 }) is none
+  expect broken_by_saving(draft, edited) == rule
+  expect broken_by_saving(draft, Check { ..draft, edits: 4 }) == rule
+  expect broken_by_saving(draft, Check { ..edited, edits: 6, id: "another" }) == rule
+}
+
+test "a check is signed as it stood" {
+  (rule, signed) = ("a check is signed as it stood", signed_by("ann"))
+  var touched_up = Check { ..signed, edits: 1 }
+  touched_up.inspection.findings.mark(first_leaf, :loose)
+  expect broken_by_saving(unsigned(signed), signed) is none
+  expect broken_by_saving(unsigned(signed), touched_up) == rule
+  expect broken_by("ann", shop(), db => db.checks.put(("herbal", 1), signed)) == rule
+}
+
+test "a book only arrives with a signed check in an empty register" {
+  var register = shop()
+  is_empty = each(true, false)
+  if is_empty { register.books.remove("herbal") }
+  broken = broken_by("cat", register, db => {
+    db.books.remove("herbal")
+    db.books.put("sample", book())
+    db.checks.put(("sample", 1), signed_by("cat"))
+  })
+
+  expect broken == if is_empty { none } else { some("a check is signed as it stood") }
+}
+
+test "a sign-off names the checker and the book" {
+  var forged = signed_by("ann")
+  if edit forged.sign_off is some(sign_off) {
+    match each(0..3) {
+      0 => sign_off.name = "cat"
+      1 => sign_off.title = "Atlas"
+      else => sign_off.stock_number = "Atlas"
+    }
+  }
+
+  expect broken_by_saving(unsigned(forged), forged) == "a sign-off names the checker and the book"
+}
+
 test "a signed check covers every gathering" {
   hasty = Check { ..signed_by("ann"), inspection: Inspection { examined: ["B"] } }
-  expect broken_by("ann", shop(), db => db.checks.put(("herbal", 1), hasty))
-    == "a signed check covers every gathering"
+  expect broken_by_saving(unsigned(hasty), hasty) == "a signed check covers every gathering"
 }
 
 test "a check only marks leaves that the book has" {
