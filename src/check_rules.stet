@@ -1,4 +1,5 @@
 // The tests that `State.rules` makes of each check that's added, edited or removed.
+import ../share/inspection { Inspection }
 import ./state { Check, CheckKey, State }
 
 pub fn is_by_its_checker(user_id: Str, is_cataloger: Bool, was: Check?, now: Check?) -> Bool {
@@ -10,6 +11,12 @@ pub fn is_by_its_checker(user_id: Str, is_cataloger: Bool, was: Check?, now: Che
 pub fn follows_a_signed_check(db: State, key: CheckKey) -> Bool {
   (book_id, number) = key
   number == 1 or (number > 1 and db.checks.get((book_id, number - 1))?.is_signed() == true)
+}
+
+// The last check's marks and leaf notes, with no gathering examined and no remarks.
+pub fn starting_point(db: State, key: CheckKey) -> Inspection {
+  last = db.checks.get((key.0, key.1 - 1)) else return Inspection {}
+  Inspection { findings: last.inspection.findings }
 }
 
 // The count never goes back, so an id and a count only ever stand for one inspection.

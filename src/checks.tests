@@ -3,6 +3,7 @@ import server/scenarios { TestClient, kill, move_clock, start, wait }
 import ../share/condition { found, leaf_named }
 import ./account { joined, signed_in }
 import ./catalog { enter, entry_for, rewrite }
+import ./loans { lend, take_back }
 import ./main { play }
 import ./people { invited }
 import ./books
@@ -125,14 +126,28 @@ test "a leaf that the book doesn't have can't be marked" {
   })
 }
 
-test "a new check starts from the last one's marks, with nothing examined" {
+test "a new check starts from the last one's marks and notes, with nothing examined or remarked" {
   play(() => {
     (cat, ann) = (signed_in("admin"), joined("ann"))
     id = enter(cat)
     finish(cat, begun(cat, id), [("A2", :stained)])
-    finish(cat, begun(cat, id), [("B1", :loose)])
-    expect seen_by(ann, begun(ann, id)).inspection
-      == Inspection { findings: found([("A2", :stained), ("B1", :loose)]) }
+    occasion = each("shelf", "outgoing", "returning")
+    last = if occasion == "returning" { lend(cat, id) } else { begun(cat, id) }
+    _ = cat.send(Server.checks.annotate(last, leaf_named("A2"), Edit.of("", "Wax")))
+    _ = cat.send(Server.checks.annotate(last, leaf_named("A3"), Edit.of("", "Inscribed")))
+    _ = cat.send(Server.checks.remark(last, Edit.of("", "Rubbed")))
+    finish(cat, last, [("B1", :loose)])
+
+    next = match occasion {
+      "shelf" => begun(ann, id)
+      "outgoing" => lend(ann, id)
+      else => take_back(ann, last)
+    }
+
+    var findings = found([("B1", :loose)])
+    findings.set(leaf_named("A2"), Finding { condition: :stained, note: "Wax" })
+    findings.set(leaf_named("A3"), Finding { note: "Inscribed" })
+    expect seen_by(ann, next).inspection == Inspection { findings }
   })
 }
 

@@ -172,6 +172,15 @@ pub State is saved_state.Stored {
 
     tx.guard_rule("a check only marks leaves that the book has", real_leaves)
 
+    carried_over = checks.all_changes(before.checks, (key, was, now) => {
+      is_loading_samples
+        or was is not none
+        or now?.inspection == check_rules.starting_point(after, key)
+    })
+
+    kept_findings = tx.keeps_rule("a new check starts from the last one's findings", carried_over)
+    proved require kept_findings
+
     same_borrower = loans.all_changes(before.loans, (key, was, now) => {
       before.checks.get(key)?.sign_off is none or was?.borrower == now?.borrower
     })

@@ -105,6 +105,25 @@ fn unsigned(signed: Check) -> Check { Check { ..signed, sign_off: none } }
 
 const first_leaf = Leaf { signature: "A", number: 1 }
 
+test "a new check starts from the last one's findings" {
+  rule = "a new check starts from the last one's findings"
+  var last = signed_by("ann"), next = draft_by("bo")
+  last.inspection.findings.set(first_leaf, Finding { condition: :stained, note: "Wax" })
+  last.inspection.remarks = "Rubbed"
+  next.inspection.findings = last.inspection.findings
+  expect broken_by("bo", shop_with(last), db => db.checks.put(("herbal", 2), next)) is none
+  expect broken_by("bo", shop(), db => db.checks.put(("herbal", 1), next)) == rule
+
+  match each(0..4) {
+    0 => next.inspection.findings.mark(first_leaf, :sound)
+    1 => next.inspection.findings.set(first_leaf, Finding { condition: :stained })
+    2 => next.inspection.examined = last.inspection.examined
+    else => next.inspection.remarks = last.inspection.remarks
+  }
+
+  expect broken_by("bo", shop_with(last), db => db.checks.put(("herbal", 2), next)) == rule
+}
+
 test "an edited check gets a new revision" {
   (rule, draft) = ("an edited check gets a new revision", Check { ..draft_by("ann"), edits: 5 })
   var edited = copy draft
