@@ -33,8 +33,10 @@ pub fn check_count(db: State, user: User, book_id: Str) -> Int {
 // Whoever may mark a check may also sign it.
 pub type CheckAction = read | mark | discard
 
+pub fn find_check(db: State, _user: User, key: CheckKey) -> Check? { db.checks.get(key) }
+
 pub fn check(db: State, user: User, key: CheckKey, action: CheckAction) -> Check {
-  saved = db.checks.get(key)
+  saved = find_check(db, user, key)
     else fail calls.not_found("That check isn't there. It may have been discarded.")
   if refusal(user, saved, action) is some(reason) { fail calls.forbidden(reason) }
   saved

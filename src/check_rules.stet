@@ -1,4 +1,4 @@
-// The tests that `State.rules` makes of each check that's added, edited or removed.
+// The tests that `State.rules` makes of each check or loan that's added, edited or removed.
 import ../share/inspection { Inspection }
 import ./state { Check, CheckKey, State }
 
@@ -10,7 +10,7 @@ pub fn is_by_its_checker(user_id: Str, is_cataloger: Bool, was: Check?, now: Che
 // Signed checks are never removed, so this leaves only a book's last check unsigned.
 pub fn follows_a_signed_check(db: State, key: CheckKey) -> Bool {
   (book_id, number) = key
-  number == 1 or (number > 1 and db.checks.get((book_id, number - 1))?.is_signed() == true)
+  number == 1 or (number > 1 and is_signed(db, (book_id, number - 1)))
 }
 
 // The last check's marks and leaf notes, with no gathering examined and no remarks.
@@ -43,3 +43,14 @@ pub fn marks_only_real_leaves(db: State, book_id: Str, saved: Check) -> Bool {
   book = db.books.get(book_id) else return false
   saved.inspection.findings.by_leaf.all((leaf, _) => book.has(leaf))
 }
+
+// The loan's outgoing check is signed, and its return check hasn't begun.
+pub fn is_out(db: State, loan: CheckKey) -> Bool {
+  is_signed(db, loan) and not db.checks.has((loan.0, loan.1 + 1))
+}
+
+pub fn is_back(db: State, loan: CheckKey) -> Bool {
+  is_signed(db, loan) and is_signed(db, (loan.0, loan.1 + 1))
+}
+
+fn is_signed(db: State, key: CheckKey) -> Bool { db.checks.get(key)?.sign_off is not none }

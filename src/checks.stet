@@ -80,6 +80,10 @@ pub fn add_next(edit db: State, edit tx: Tx, user: User, book_id: Str) -> Int {
       fail calls.invalid("{account.name_of(db, last.checker_id)} is already checking this book.")
     }
 
+    if access.find_loan(db, user, (book_id, count))?.is_sold == true {
+      fail calls.invalid("This book has been sold.")
+    }
+
     findings = last.inspection.findings
   }
 

@@ -16,9 +16,10 @@ pub data LoanView { check_key: CheckKey, terms: Terms, stage: Stage, days_overdu
 fn stage_of(db: State, user: User, key: CheckKey) -> Stage {
   loan = access.loan(db, user, key)
   if not access.check(db, user, key, :read).is_signed() { return :leaving }
-  if loan.is_sold { return :sold }
-  if access.check_count(db, user, key.0) == key.1 { return :out }
-  if access.check(db, user, (key.0, key.1 + 1), :read).is_signed() { :returned } else { :returning }
+  match access.find_check(db, user, (key.0, key.1 + 1)) {
+    none => if loan.is_sold { :sold } else { :out }
+    some(return_check) => if return_check.is_signed() { :returned } else { :returning }
+  }
 }
 
 fn terms_of(user: User, loan: Loan) -> Terms {

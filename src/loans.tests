@@ -106,6 +106,8 @@ test "only a cataloger records a sale, and only while the book is out" {
     expect ann.send(selling) fails e and e.kind is :forbidden
     cat.send(selling)
     expect take_back(ann, key) fails e and e.message == "This book has been sold."
+    expect begun(ann, key.0) fails e and e.message.contains("isn't back")
+    expect lend(ann, key.0) fails e and e.message.contains("isn't back")
     cat.send(Server.loans.set_sold(key, false))
     _ = take_back(ann, key)
     expect cat.send(selling) fails e and e.message.contains("while the book is out")

@@ -206,5 +206,24 @@ pub State is saved_state.Stored {
 
     kept_sales = tx.keeps_rule("only a cataloger records or undoes a sale", is_cataloger or no_sale)
     proved require kept_sales
+
+    while_out = loans.all_changes(before.loans, (key, was, now) => {
+      now?.is_sold != true or was?.is_sold == true or check_rules.is_out(after, key)
+    })
+
+    kept_while_out = tx.keeps_rule("a book is only sold while it's out", while_out)
+    proved require kept_while_out
+
+    unsold = checks.all_changes(before.checks, (key, was, _) => {
+      was is not none or key.1 == 1 or loans.get((key.0, key.1 - 1))?.is_sold != true
+    })
+
+    kept_unsold = tx.keeps_rule("a sold book isn't checked again", unsold)
+    proved require kept_unsold
+
+    still_open =
+      loans.all_changes(before.loans, (key, _, _) => not check_rules.is_back(before, key))
+    kept_closed = tx.keeps_rule("a loan never changes once the book is back", still_open)
+    proved require kept_closed
   }
 }

@@ -230,3 +230,40 @@ test "only a cataloger records or undoes a sale" {
   expect broken_by("ann", out, db => db.loans.put(("herbal", 1), sold))
     == "only a cataloger records or undoes a sale"
 }
+
+// The book has been to York, and this is its return check.
+fn returning(return_check: Check) -> State {
+  var current = lending(signed_by("ann"))
+  current.checks.insert(("herbal", 2), return_check)
+  current
+}
+
+test "a book is only sold while it's out" {
+  in_shop = match each(0..3) {
+    0 => lending(draft_by("ann"))
+    1 => returning(draft_by("ann"))
+    else => returning(signed_by("ann"))
+  }
+
+  expect broken_by(
+    "cat",
+    in_shop,
+    db => db.loans.put(("herbal", 1), loan_to("York", is_sold: true)),
+  ) == "a book is only sold while it's out"
+}
+
+test "a sold book isn't checked again" {
+  var away = lending(signed_by("ann"))
+  expect broken_by("cat", away, db => db.checks.put(("herbal", 2), draft_by("cat"))) is none
+  away.loans.put(("herbal", 1), loan_to("York", is_sold: true))
+  expect broken_by("cat", away, db => db.checks.put(("herbal", 2), draft_by("cat")))
+    == "a sold book isn't checked again"
+}
+
+test "a loan never changes once the book is back" {
+  extended = Loan { ..loan_to("York"), due: time.date(Moment.epoch() + 24h) }
+  (nearly_back, back) = (returning(draft_by("ann")), returning(signed_by("ann")))
+  expect broken_by("bo", nearly_back, db => db.loans.put(("herbal", 1), extended)) is none
+  expect broken_by("cat", back, db => db.loans.put(("herbal", 1), extended))
+    == "a loan never changes once the book is back"
+}
