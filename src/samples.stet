@@ -1,6 +1,7 @@
 // Loads the sample books.
 import calls
 import time
+import unicode
 import server/backend { Tx, User }
 import ../share/inspection { Inspection }
 import ./access
@@ -20,6 +21,17 @@ export mutation load(user: User, edit db: State, edit tx: Tx) {
 }
 
 fn add(edit db: State, edit tx: Tx, user: User, sample: Sample) {
+  // No stock number gains a second book.
+  claim every number: Text {
+    db.books.rows_with(it => it.stock_number, number).size()
+      <= max(1, (old db.books).rows_with(it => it.stock_number, number).size())
+  }
+
+  stock_number = unicode.name_key(sample.book.details.stock_number)
+  if db.books.count_by(it => it.stock_number, stock_number) > 0 {
+    panic("two samples have the same stock number")
+  }
+
   id = tx.new_id()
   db.books.insert(id, sample.book)
 

@@ -107,11 +107,21 @@ pub State is saved_state.Stored {
     is_loading_samples = before.books.size() == 0
 
     is_joining = names.all_changes(before.names, (id, was, _) => was is none and id == tx.user_id)
-    tx.guard_rule("only a cataloger can change a name", is_joining or is_cataloger)
+    kept_names = tx.keeps_rule("only a cataloger can change a name", is_joining or is_cataloger)
+    proved require kept_names
 
     by_cataloger = books.all_changes(before.books, (_, _, _) => is_cataloger)
     kept_books = tx.keeps_rule("only a cataloger can enter, edit or remove a book", by_cataloger)
     proved require kept_books
+
+    used_once = books.all_new_values(
+      before.books,
+      book => unicode.name_key(book.details.stock_number),
+      number => books.count_by(it => it.stock_number, number) <= 1,
+    )
+
+    kept_numbers = tx.keeps_rule("no two books have the same stock number", used_once)
+    proved require kept_numbers
 
     same_if_checked = books.all_changes(before.books, (id, was, now) => {
       was is none or checks.count_under(id) == 0 or now?.gatherings == was?.gatherings

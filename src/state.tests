@@ -32,6 +32,8 @@ test "only a cataloger can change a name" {
   expect broken_by("bo", named, db => db.names.put("bo", "Bo")) is none
   expect broken_by("ann", named, db => db.names.put(each("ann", "bo"), "Bo"))
     == "only a cataloger can change a name"
+  expect broken_by("ann", named, db => db.names.remove("ann"))
+    == "only a cataloger can change a name"
 }
 
 test "only a cataloger can enter, edit or remove a book" {
@@ -40,6 +42,15 @@ test "only a cataloger can enter, edit or remove a book" {
   expect broken_by("ann", shop(), db => db.books.put("herbal", book(8))) == rule
   expect broken_by("ann", shop(), db => db.books.put("atlas", book(title: "Atlas"))) == rule
   expect broken_by("ann", shop(), db => db.books.remove("herbal")) == rule
+}
+
+test "no two books have the same stock number" {
+  var two_books = shop()
+  two_books.books.insert("atlas", book(title: "Atlas"))
+  twin = book(title: each("Herbal", " HERBAL "))
+  expect broken_by("cat", two_books, db => db.books.put("herbal", twin)) is none
+  expect broken_by("cat", two_books, db => db.books.put(each("atlas", "new"), twin))
+    == "no two books have the same stock number"
 }
 
 fn draft_by(checker_id: Str) -> Check {
