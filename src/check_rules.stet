@@ -39,7 +39,19 @@ pub fn is_complete_if_signed(db: State, book_id: Str, saved: Check) -> Bool {
   book.gatherings.all(gathering => saved.inspection.examined.has(gathering.signature))
 }
 
-pub fn marks_only_real_leaves(db: State, book_id: Str, saved: Check) -> Bool {
+pub fn keeps_checked_gatherings(before: State, after: State) -> Bool {
+  after.books.all_changes(before.books, (id, was, now) => {
+    was is none or after.checks.count_under(id) == 0 or now?.gatherings == was?.gatherings
+  })
+}
+
+pub fn saves_only_real_marks(before: State, after: State) -> Bool {
+  after.checks.all_changes(before.checks, (key, _, now) => {
+    now is not some(saved) or marks_only_real_leaves(after, key.0, saved)
+  })
+}
+
+fn marks_only_real_leaves(db: State, book_id: Str, saved: Check) -> Bool {
   book = db.books.get(book_id) else return false
   saved.inspection.findings.by_leaf.all((leaf, _) => book.has(leaf))
 }

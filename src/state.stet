@@ -123,10 +123,7 @@ pub State is saved_state.Stored {
     kept_numbers = tx.keeps_rule("no two books have the same stock number", used_once)
     proved require kept_numbers
 
-    same_if_checked = books.all_changes(before.books, (id, was, now) => {
-      was is none or checks.count_under(id) == 0 or now?.gatherings == was?.gatherings
-    })
-
+    same_if_checked = check_rules.keeps_checked_gatherings(before, after)
     kept_gatherings = tx.keeps_rule("a checked book keeps its gatherings", same_if_checked)
     proved require kept_gatherings
 
@@ -176,11 +173,12 @@ pub State is saved_state.Stored {
     kept_complete = tx.keeps_rule("a signed check covers every gathering", complete)
     proved require kept_complete
 
-    real_leaves = checks.all_changes(before.checks, (key, _, now) => {
-      now is not some(saved) or check_rules.marks_only_real_leaves(after, key.0, saved)
-    })
-
+    // A check keeps its earlier marks, so this rests on what `invariants` says of those.
+    real_leaves = check_rules.saves_only_real_marks(before, after)
     tx.guard_rule("a check only marks leaves that the book has", real_leaves)
+    if not tx.skips_proof {
+      proved require if before.is_valid() { real_leaves }
+    }
 
     carried_over = checks.all_changes(before.checks, (key, was, now) => {
       is_loading_samples
@@ -236,4 +234,29 @@ pub State is saved_state.Stored {
     kept_closed = tx.keeps_rule("a loan never changes once the book is back", still_open)
     proved require kept_closed
   }
+
+  // A start tests these too, on rows that another release may have saved.
+  fn invariants(before: State, after: State, edit report: saved_state.Checks) {
+    report.guard_rule(
+      "every mark is on a real leaf",
+      check_rules.saves_only_real_marks(before, after),
+    )
+    report.guard_rule(
+      "no marked leaf is taken away",
+      check_rules.keeps_checked_gatherings(before, after),
+    )
+    proved require if before.is_valid() and report.have_passed() { after.is_valid() }
+  }
 }
+
+// Every check is of a book in the register, and only marks leaves that the book has.
+spec fn State.is_valid(self) -> Bool {
+  every key: CheckKey {
+    if @checks.row(key) is some(saved) {
+      @books.row(key.0) is some(book)
+        and every leaf, _ in saved.inspection.findings.by_leaf { book.has(leaf) }
+    }
+  }
+}
+
+pub proof fn new_state_is_valid() { claim State {}.is_valid() }
