@@ -27,6 +27,10 @@ fn terms_of(user: User, loan: Loan) -> Terms {
 }
 
 pub fn shown(db: State, user: User, key: CheckKey, today: time.Date) -> LoanView {
+  claim if succeeds {
+    (result.days_overdue > 0) == (result.stage == :out and result.terms.due < today)
+  }
+
   (terms, stage) = (terms_of(user, access.loan(db, user, key)), stage_of(db, user, key))
   days_late = max(0, Int(today.day_number()) - terms.due.day_number())
   LoanView { check_key: key, terms, stage, days_overdue: if stage == :out { days_late } else { 0 } }
@@ -47,6 +51,10 @@ export mutation send_out(
   book_id: Text,
   terms: Terms,
 ) -> Int {
+  claim if succeeds {
+    is_due_on_or_after(db, (book_id, result), zone.to_local((old tx).now).date)
+  }
+
   checks.require_in_shop(db, user, book_id)
   require_not_past(terms.due, zone.to_local(tx.now).date)
   number = checks.add_next(edit db, edit tx, user, book_id)
@@ -72,6 +80,9 @@ export mutation amend(
   key: CheckKey,
   typed: Edit<Terms>,
 ) -> Terms {
+  claim db.loans.row(key)?.due == (old db).loans.row(key)?.due
+    or is_due_on_or_after(db, key, zone.to_local(tx.now).date)
+
   var loan = access.loan(db, user, key)
   (saved, stage) = (terms_of(user, loan), stage_of(db, user, key))
   require_open(stage)
@@ -106,6 +117,10 @@ fn require_open(stage: Stage) {
   }
 
   if stage == :sold { fail calls.invalid("This book has been sold.") }
+}
+
+spec fn is_due_on_or_after(db: State, key: CheckKey, today: time.Date) -> Bool {
+  db.loans.row(key) is some(loan) and today <= loan.due
 }
 
 fn require_not_past(due: time.Date, today: time.Date) {

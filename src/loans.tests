@@ -6,7 +6,8 @@ import ./account { joined, signed_in }
 import ./books
 import ./catalog { enter }
 import ./checks { begun, finish, seen_by }
-import ./main { play }
+import ./main { play, play_in }
+import ./register
 
 with scenarios
 
@@ -93,6 +94,60 @@ test "a loan is overdue from the day after it's due, which can't be set in the p
       and e.message.contains("passed")
     amend_to(cat, key, due_today, terms_for("York", "9999-12-31"))
     expect loan_of(cat, id)?.days_overdue == 0
+  })
+}
+
+fn wait_until(utc: Str) {
+  wait((time.parse(utc) else panic("that isn't a time")) - Clock.now())
+}
+
+// What the book's screen, the list of loans and the register each say.
+fn lateness(person: TestClient, book_id: Str) -> (Int?, Int, register.Status) {
+  (
+    loan_of(person, book_id)?.days_overdue,
+    person.send(Server.register.all_loans())[0].days_overdue,
+    person.send(Server.register.books())[0].status,
+  )
+}
+
+test "a loan becomes overdue at midnight in the shop's time zone" {
+  (zone, due, last_minute) = each(
+    ("Asia/Tokyo", "2027-03-01", "2027-03-01T14:59:00Z"),
+    ("Pacific/Honolulu", "2027-03-01", "2027-03-02T09:59:00Z"),
+    ("America/New_York", "2027-03-14", "2027-03-15T03:59:00Z"),  // The clocks go forward that day.
+  )
+
+  play_in(zone, () => {
+    cat = signed_in("admin")
+    id = enter(cat)
+    finish(cat, lend(cat, id, terms_for("York", due)))
+    wait_until(last_minute)
+    expect lateness(signed_in("admin"), id) == (0, 0, :out)
+    wait(1m)
+    expect lateness(signed_in("admin"), id) == (1, 1, :overdue)
+  })
+}
+
+test "the shop's time zone decides which due dates have passed" {
+  (zone, now, yesterday, today) = each(
+    ("Asia/Tokyo", "2027-03-01T15:30:00Z", "2027-03-01", "2027-03-02"),
+    ("Pacific/Honolulu", "2027-03-01T09:30:00Z", "2027-02-27", "2027-02-28"),
+  )
+
+  play_in(zone, () => {
+    cat = signed_in("admin")
+    id = enter(cat)
+    wait_until(now)
+    (too_early, earliest) = (terms_for("York", yesterday), terms_for("York", today))
+    expect lend(cat, id, too_early) fails e and e.message == "That day has already passed."
+    key = lend(cat, id, earliest)
+
+    later = terms_for("York", "2027-04-01")
+    amend_to(cat, key, earliest, later)
+    expect amend_to(cat, key, later, too_early) fails e
+      and e.message == "That day has already passed."
+    amend_to(cat, key, later, earliest)
+    expect loan_of(cat, id)?.terms == earliest
   })
 }
 

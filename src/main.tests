@@ -1,16 +1,28 @@
 // Scenes run the real main on a simulated network, disk and clock.
+import tzdata
 import server/scenarios
 import ./account { joined }  // so that stet eval has it
 
-// Starts the server and runs a scene. Put any settings that the server needs here, as in "LIMIT=5".
-pub fn play(scene: fn()) {
-  settings: [Str] = [
+// Put any settings that the server needs here, as in "LIMIT=5".
+fn usual_settings() -> List<Text> {
+  [
     "ADMIN_EMAIL=admin@example.com",
     "ADMIN_PASSWORD=a-password",
     "SMTP={scenarios.mail_relay_address("smtp")}",
     "MAIL_FROM=app@example.com",
     "SITE_URL=https://app.example",
   ]
+}
 
-  scenarios.run(main, settings: settings, scene)
+// Starts the server and runs a scene.
+pub fn play(scene: fn()) { scenarios.run(main, settings: usual_settings(), scene) }
+
+pub fn play_in(time_zone: Str, scene: fn()) {
+  zone_file = tzdata.tzif(time_zone) else panic("that isn't a time zone")
+  scenarios.run(
+    main,
+    settings: usual_settings() + ["TZ={time_zone}"],
+    files: [("/usr/share/zoneinfo/{time_zone}", zone_file)],
+    scene,
+  )
 }
