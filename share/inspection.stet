@@ -11,6 +11,11 @@ pub data Inspection {
 }
 
 pub fn Inspection.set_examined(edit self, signature: Signature, is_examined: Bool) {
+  claim @examined.has(signature) == is_examined
+  claim every other: Signature {
+    other == signature or @examined.has(other) == (old @examined).has(other)
+  }
+
   @examined.retain(other => other != signature)
   if is_examined { @examined.push(signature) }
 }

@@ -93,7 +93,31 @@ pub fn add_next(edit db: State, edit tx: Tx, user: User, book_id: Str) -> Int {
   count + 1
 }
 
+// The check is theirs and unsigned, and its book has the leaf.
+spec fn may_mark(db: State, user: User, key: CheckKey, leaf: Leaf) -> Bool {
+  db.checks.row(key) is some(saved)
+    and saved.checker_id == user.id
+    and saved.sign_off is none
+    and db.books.row(key.0) is some(book)
+    and collation.is_in_book(leaf, book.gatherings)
+}
+
+spec fn recorded(db: State, key: CheckKey) -> Inspection {
+  db.checks.row(key)?.inspection else Inspection {}
+}
+
+// The leaf now has this finding, and every other leaf has the one that it had.
+spec fn sets_only(was: Findings, now: Findings, leaf: Leaf, finding: Finding) -> Bool {
+  now.at(leaf) == finding and every other: Leaf { other == leaf or now.at(other) == was.at(other) }
+}
+
 export mutation mark(user: User, edit db: State, key: CheckKey, leaf: Leaf, condition: Condition) {
+  spec was = recorded(old db, key).findings
+  claim succeeds == may_mark(old db, user, key, leaf)
+  claim if succeeds {
+    sets_only(was, recorded(db, key).findings, leaf, Finding { condition, note: was.at(leaf).note })
+  }
+
   var saved = access.check(db, user, key, :mark)
   require_leaf(db, user, key.0, leaf)
   saved.inspection.findings.mark(leaf, condition)
@@ -107,6 +131,11 @@ export mutation annotate(
   leaf: Leaf,
   typed: Edit<Note>,
 ) -> Note {
+  spec was = recorded(old db, key).findings
+  claim if succeeds {
+    sets_only(was, recorded(db, key).findings, leaf, Finding { ..was.at(leaf), note: result })
+  }
+
   var saved = access.check(db, user, key, :mark)
   require_leaf(db, user, key.0, leaf)
   finding = saved.inspection.findings.at(leaf)
@@ -123,6 +152,8 @@ export mutation set_examined(
   signature: Signature,
   is_examined: Bool,
 ) {
+  claim recorded(db, key).findings == recorded(old db, key).findings
+
   var saved = access.check(db, user, key, :mark)
   require_leaf(db, user, key.0, Leaf { signature, number: 1 })
   saved.inspection.set_examined(signature, is_examined)
@@ -130,6 +161,8 @@ export mutation set_examined(
 }
 
 export mutation remark(user: User, edit db: State, key: CheckKey, typed: Edit<Remarks>) -> Remarks {
+  claim recorded(db, key).findings == recorded(old db, key).findings
+
   var saved = access.check(db, user, key, :mark)
   saved.inspection.remarks = typed.over(saved.inspection.remarks)
   save_edit(edit db, key, saved)

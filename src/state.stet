@@ -253,8 +253,9 @@ pub State is saved_state.Stored {
 spec fn State.is_valid(self) -> Bool {
   every key: CheckKey {
     if @checks.row(key) is some(saved) {
-      @books.row(key.0) is some(book)
-        and every leaf, _ in saved.inspection.findings.by_leaf { book.has(leaf) }
+      @books.row(key.0) is some(book) and every leaf, _ in saved.inspection.findings.by_leaf {
+        collation.is_in_book(leaf, book.gatherings)
+      }
     }
   }
 }
