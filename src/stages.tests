@@ -1,0 +1,100 @@
+// Everyone tries everything, at each stage of a book's life. A server that refused every call would
+// keep the rules in `State.rules`, so this also says which calls have to be accepted.
+import calls { Seen }
+import server/scenarios { TestClient }
+import ./account { joined, signed_in }
+import ./books { BookView }
+import ./catalog { enter }
+import ./checks { begun, finish, seen_by }
+import ./loans { amend_to, lend, take_back, terms_for }
+import ./main { play }
+
+type Stage = unchecked | being_checked | on_the_shelf | leaving | out | sold | returning | back
+type Move = begin | send_out | check_in | sign | discard | extend | sell | undo_sale
+type Who = checker | colleague | cataloger
+
+// Where a move leaves the book, or none if it's refused. This is written from NOTES.md.
+table next_stage(stage: Stage, move: Move, who: Who) -> Stage? {
+  :unchecked or :on_the_shelf or :back | :begin     | _                      => :being_checked
+  :unchecked or :on_the_shelf or :back | :send_out  | _                      => :leaving
+  :being_checked                       | :sign      | :checker               => :on_the_shelf
+  :being_checked or :leaving           | :discard   | :checker or :cataloger => :unchecked
+  :leaving                             | :sign      | :checker               => :out
+  :leaving or :out or :returning       | :extend    | _                      => stage
+  :out                                 | :check_in  | _                      => :returning
+  :out or :sold                        | :sell      | :cataloger             => :sold
+  :out or :sold                        | :undo_sale | :cataloger             => :out
+  :returning                           | :sign      | :checker               => :back
+  :returning                           | :discard   | :checker or :cataloger => :out
+  _                                    | _          | _                      => none
+}
+
+table moves_to(stage: Stage) -> List<Move> {
+  :unchecked     => []
+  :being_checked => [:begin]
+  :on_the_shelf  => [:begin, :sign]
+  :leaving       => [:send_out]
+  :out           => [:send_out, :sign]
+  :sold          => [:send_out, :sign, :sell]
+  :returning     => [:send_out, :sign, :check_in]
+  :back          => [:send_out, :sign, :check_in, :sign]
+}
+
+fn stage_of(book: BookView) -> Stage {
+  last = book.checks.last() else return :unchecked
+  match (book.loan?.stage, last.occasion, last.sign_off) {
+    (none, :shelf, none) => :being_checked
+    (none, :shelf, some(_)) => :on_the_shelf
+    (some(:leaving), :outgoing(_), none) => :leaving
+    (some(:out), :outgoing(_), some(_)) => :out
+    (some(:sold), :outgoing(_), some(_)) => :sold
+    (some(:returning), :returning(_), none) => :returning
+    (none, :returning(_), some(_)) => :back
+    else => panic("the book's loan and its last check disagree")
+  }
+}
+
+fn make(person: TestClient, move: Move, book_id: Text) {
+  loan = (book_id, 1)
+  last_check = (book_id, person.send(Server.books.one(book_id)).checks.size)
+  match move {
+    :begin => _ = begun(person, book_id)
+    :send_out => _ = lend(person, book_id)
+    :check_in => _ = take_back(person, loan)
+    :sign => finish(person, last_check)
+    :discard => person.send(Server.checks.discard(Seen.of(seen_by(person, last_check).revision)))
+    :extend => amend_to(person, loan, terms_for("York"), terms_for("York", "2027-04-01"))
+    :sell => person.send(Server.loans.set_sold(loan, true))
+    :undo_sale => person.send(Server.loans.set_sold(loan, false))
+  }
+}
+
+test "each move is accepted just when it should be, and a refused one changes nothing"
+    with scenarios {
+  set_time_limit(2m)
+  play(() => {
+    (cat, ann, bo) = (signed_in("admin"), joined("ann"), joined("bo"))
+    (stage, who) = (each(Stage.all), each(Who.all))
+    person = match who {
+      :checker => ann
+      :colleague => bo
+      :cataloger => cat
+    }
+
+    for move in Move.all {
+      id = enter(cat, move.name, "A2")
+      for earlier in moves_to(stage) {
+        make(if earlier == :sell { cat } else { ann }, earlier, id)
+      }
+
+      before = cat.send(Server.books.one(id))
+      if next_stage(stage, move, who) is some(next) {
+        make(person, move, id)
+        expect stage_of(cat.send(Server.books.one(id))) == next
+      } else {
+        expect make(person, move, id) fails e and e.kind is :invalid | :forbidden | :not_found
+        expect cat.send(Server.books.one(id)) == before
+      }
+    }
+  })
+}
