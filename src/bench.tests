@@ -1,8 +1,8 @@
 // Checking a book through the page.
-import calls { Seen }
+import calls { Edit, Seen }
 import test_tabs { BrowserTab, css }
 import server/scenarios { TestClient, wait }
-import ../share/condition { found }
+import ../share/condition { found, leaf_named }
 import ./account { joined, signed_in }
 import ./books { drawn }
 import ./catalog { enter }
@@ -125,6 +125,34 @@ test "signing is stopped if the check has changed on another device" {
     expect laptop.has_text(css(".findings"), "A1, missing")
     laptop.click("Sign as ann")
     expect laptop.is_visible("Signed by ann")
+  })
+}
+
+test "the review lists every marked or annotated leaf, however many there are" {
+  play(() => {
+    (ann, tab, key) = at_bench("A64")
+    names = List.filled_by(60, i => "A{i + 1}")
+    for name in names {
+      ann.send(Server.checks.mark(key, leaf_named(name), :stained))
+    }
+
+    _ = ann.send(Server.checks.annotate(key, leaf_named("A64"), Edit.of("", "Inscribed")))
+    tab.click("Mark as examined")
+    tab.click("Review and sign")
+    expect tab.texts(css(".review .findings .leaf-name")) == names + ["A64"]
+  })
+}
+
+test "a check can't be signed while a mark is still being saved" {
+  play(() => {
+    (_, tab, _) = at_bench("A4")
+    tab.click("Mark as examined")
+    tab.set_network(:late_request(3s))
+    tab.click("A1 stained")
+    tab.click("Review and sign")
+    expect tab.is_disabled("Sign as ann")
+    wait(15s)
+    expect tab.texts(css(".findings .leaf-name")) == ["A1"] and not tab.is_disabled("Sign as ann")
   })
 }
 

@@ -162,6 +162,26 @@ test "of three people who begin to check a book at once, one does" {
   })
 }
 
+test "of a mark and a signing that are sent at once, only one goes through" {
+  play(() => {
+    cat = signed_in("admin")
+    revision = ready_to_sign(cat, enter(cat, "Herbal", "A2"), :stained).revision
+    key = revision.check_key
+    statuses = simulate(only: [], () => tasks.map_index(2, i => {
+      if i == 0 {
+        return cat.post_call(Server.checks.sign(Seen.of(revision))).status()
+      }
+
+      cat.post_call(Server.checks.mark(key, leaf_named("A1"), :missing)).status()
+    }))
+
+    saved = seen_by(cat, key)
+    is_signed = saved.sign_off is not none
+    expect statuses == if is_signed { [200, 403] } else { [400, 200] }
+    expect saved.inspection.findings == found([("A1", if is_signed { :stained } else { :missing })])
+  })
+}
+
 test "an old screen can't discard the check that has taken a discarded one's number" {
   play(() => {
     (cat, ann) = (signed_in("admin"), joined("ann"))

@@ -182,6 +182,26 @@ test "a book that two people send out at once goes to one place" {
   })
 }
 
+test "a book that's sold and checked back in at once is only one of the two" {
+  play(() => {
+    (cat, ann) = (signed_in("admin"), joined("ann"))
+    key = lend(cat, enter(cat, "Herbal", "A2"))
+    finish(cat, key)
+    replies = simulate(only: [], () => tasks.map_index(2, i => {
+      if i == 0 { return cat.post_call(Server.loans.set_sold(key, true)) }
+      ann.post_call(Server.loans.check_in(key))
+    }))
+
+    (selling, checking_in, stage) = (replies[0], replies[1], loan_of(cat, key.0)?.stage)
+    if selling.status() == 200 {
+      expect stage == :sold and checking_in.contains("This book has been sold.")
+    } else {
+      expect stage == :returning and checking_in.status() == 200
+      expect selling.contains("while the book is out")
+    }
+  })
+}
+
 // ## Through the page
 
 test "one assistant sends a book out, and another finds what happened to it" with test_tabs {
