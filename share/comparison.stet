@@ -82,10 +82,18 @@ pub fn newly_endangered(gatherings: [Gathering], before: Findings, after: Findin
   after.endangered(gatherings).filter(leaf => not already.has(leaf))
 }
 
+spec fn has_new_damage(change: Change) -> Bool {
+  (was, now) = (change.before.condition, change.after.condition)
+  was != :missing and any flaw: Flaw { now.has(flaw) and not was.has(flaw) }
+}
+
 // How many leaves changed, and how many of those for the worse.
 pub data Outcome { changed: Int, worse: Int }
 
 pub fn Outcome.of(listed: [Change]) -> Outcome {
+  claim result.changed == listed.size
+  claim result.worse == listed.count(change => has_new_damage(change))
+
   Outcome { changed: listed.size, worse: listed.count(change => change.verdict() == :worse) }
 }
 

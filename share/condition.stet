@@ -46,6 +46,13 @@ claim every condition: Condition {
   every flaw: Flaw { condition.toggled(flaw).has(flaw) != condition.has(flaw) }
 }
 
+// A press never adds another flaw, and only takes one off because a missing leaf can have no other.
+pub proof fn toggles_one_flaw(condition: Condition, pressed: Flaw, other: Flaw) {
+  require other != pressed
+  claim condition.toggled(pressed).has(other)
+    == (condition.has(other) and pressed != :missing and other != :missing)
+}
+
 fn Condition.is_attached(self) -> Bool { not @has(:missing) and not @has(:loose) }
 
 pub type Note = Text where it.char_count() <= 300, "Keep the note to 300 characters."

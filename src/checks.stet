@@ -181,7 +181,10 @@ spec fn is_current(db: State, revision: Revision) -> Bool {
 
 export mutation sign(user: User, edit db: State, edit tx: Tx, seen: Seen<Revision>) {
   claim if succeeds { is_current(old db, seen.value) }
-  claim if succeeds { db.checks.row(seen.value.check_key)?.sign_off is not none }
+  claim if succeeds {
+    db.checks.row(seen.value.check_key)?.sign_off?.at == some(tx.now)
+  }
+
   claim if succeeds {
     db.checks.differs_only_at(old db.checks, seen.value.check_key)
   }

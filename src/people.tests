@@ -48,6 +48,21 @@ test "an assistant can't invite anyone, give a role or disable an account" with 
   })
 }
 
+test "a withdrawn invitation lets nobody in, and one that's been accepted can't be withdrawn"
+    with scenarios {
+  play(() => {
+    (cat, (ann, ann_id)) = (signed_in("admin"), invited("ann"))
+    since = checkpoint()
+    cat.send(Server.people.invite("bo", "bo@example.com", :assistant))
+    code = mailed_code("bo", since)
+    cat.send(Server.people.withdraw(id_of(cat, "bo")))
+    expect anonymous().send(Server.reset.set_password(code, "a-password")) fails e
+      and e.kind is :invalid
+    expect cat.send(Server.people.withdraw(ann_id)) fails e and e.kind is :invalid
+    expect ann.send(Server.account.my_name()) == "ann"
+  })
+}
+
 test "a cataloger can disable another, even the first, but not themselves" with scenarios {
   play(() => {
     ((ann, ann_id), first) = (invited("ann", :cataloger), signed_in("admin"))
