@@ -29,6 +29,11 @@ pub data CheckView {
 }
 
 pub fn shown(db: State, user: User, key: CheckKey) -> CheckView {
+  // The revision that a screen is sent stands for the marks that come with it.
+  claim if succeeds {
+    is_current(db, result.revision) and result.inspection == recorded(db, result.revision.check_key)
+  }
+
   saved = access.check(db, user, key, :read)
   occasion = occasion_of(db, user, key)
   CheckView {
