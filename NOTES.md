@@ -29,12 +29,14 @@ Checks:
 Loans:
 - A book is out from when its outgoing check is signed until its return check is signed. Nothing comes between the two.
 - Once a book has gone out, nobody can change whom it went to, or remove the loan.
+- A loan never changes once the book is back.
+- A sale is only recorded while the book is out, and a sold book can't be checked again until the sale is undone.
 
 ## Other rules
 - A leaf can be both loose and stained. A missing leaf can be neither.
 - A leaf is endangered if it's still attached, and its partner is missing or loose. A stain endangers nothing.
 - A new check starts with the marks and leaf notes of the last one, with no gathering examined and no remarks.
-- A comparison lists each leaf whose marks or note differ. A leaf is worse if it has a flaw that it didn't have, unless it was missing and has been found.
+- A comparison lists each leaf whose marks or note differ. A leaf is worse if it has a flaw that it didn't have, unless it was missing and has been found. Any other change to its marks makes it better.
 - Only signed checks are compared, always from the earlier to the later.
 - A book's title and other details can be corrected at any time. A signed check keeps the title, the stock number and the signer's name as they were.
 - Stock numbers are compared without regard to case or the spaces around them. Signatures are compared exactly, so a and A are different gatherings.

@@ -8,27 +8,44 @@ A rare bookseller's condition register. A cataloger enters a book's gatherings a
 Those two settings add the first cataloger. Sign in, and under People give your own name and invite the others. `stet run` prints the invitations instead of mailing them. An empty register offers three sample books, for practice.
 
 ## What's proved
-No call to the server can break these rules (src/state.stet):
+**No call to the server can break these rules** (src/state.stet), and each is checked on every save too:
 - A signed check is never changed or removed, and nor is the borrower that it names.
-- Only a cataloger enters, edits or removes a book, or records a sale.
+- Only a cataloger enters, edits or removes a book, records or undoes a sale, or changes someone's name.
+- No two books have the same stock number.
 - A book that has a check keeps its gatherings, and stays in the register.
 - Only whoever began a check can mark or sign it, and only they or a cataloger can discard it.
-- A check only begins once the one before it is signed, and is only signed with every gathering marked as examined.
-- Every loan has an outgoing check, and the check after that can't begin another loan.
+- A check only marks leaves that the book has. This is also checked of the saved rows, when a start finds that another release wrote them.
+- A check only begins once the one before it is signed. It starts with that one's marks and leaf notes, with nothing examined and no remarks.
+- Every edit gives a check a new revision, and signing leaves its marks, notes and remarks as they stood.
+- A check is only signed with every gathering marked as examined, and under the checker's name and the book's title and stock number.
+- Every loan has an outgoing check, and the check after that can't begin another loan. A loan never changes once the book is back.
+- A book is only sold while it's out, and gets no other check unless the sale is undone.
 
-These hold for the functions in share/ that the screens call:
+The samples arrive already signed, so a change to an empty register is excused from what a check starts with, and from signing it as it stood.
+
+**These hold for today's calls** (src/checks.stet and src/loans.stet). A call that's added later would need its own claims.
+- A check is sent with the revision that stands for its marks, and can only be signed or discarded by its current revision. So nobody signs marks that their screen wasn't sent. A check is dated when it's signed.
+- A checker's mark on a real leaf of their unsigned check is never refused. It's saved as it was made, and keeps the leaf's note. A mark or a note changes no other leaf, and examining or remarking changes none.
+- Sending a book out or amending its loan never sets a due date that has passed in the server's time zone. A loan is overdue exactly when it's out and its due date is before today.
+
+**These hold for the functions in share/** that the screens call:
 - In a gathering, the first leaf pairs with the last, and so on inward. Every leaf is its partner's partner.
 - A leaf is endangered exactly when it's still attached and its partner is missing or loose.
-- A comparison includes every leaf whose marks or note differ, and no other. A new flaw on a leaf that wasn't missing always counts as worse, and nothing counts as worse without a new flaw.
+- The lists of missing, loose, stained, endangered and newly endangered leaves have every such leaf and no other, each once and in the book's order. So does a comparison, of the leaves whose marks or note differ.
+- A leaf is called worse, and counted so, exactly when it has a new flaw and wasn't missing. It's better exactly when it has been found, or has lost a flaw and gained none. "Note changed" means that its marks are the same.
+- A flaw's button switches that flaw. It adds no other, and only takes one off because a missing leaf can't be loose or stained.
+
+The proofs take it on trust that Stet's store and its other libraries work as they say.
 
 ## What's only tested
-- Everything on the screens: the drawings, lists and totals, and which two checks get compared.
-- That people can do what they're allowed to, that a mark is saved as it was made, and the words of each refusal.
-- Reading and writing formulas, due dates, and where each book is.
-- That visitors and disabled accounts see nothing. The compiler also checks that one function alone can read a borrower, and that takes a signed-in user.
-- Screens that are out of date, people acting at once, lost replies, crashes, and the largest book.
-
-Three rules are checked on every save, and aren't proved: stock numbers are unique, a check only marks leaves that the book has, and only a cataloger changes a name.
+- Everything on the screens: the drawings, tables and totals, which two checks get compared, and that the review before signing shows all that it was sent.
+- That a new check never has a discarded one's revision, and that changing the borrower stops an old screen from signing.
+- That the other calls are accepted when they should be, and the words of refusals. src/stages.tests has each kind of person try each step of a check or a loan, at each stage of a book's life.
+- Reading and writing formulas, and where each book is, which includes whether it's out.
+- That the screens take today's date from the server's time zone, in three zones and over a change of the clocks.
+- Accounts: signing in, invitations, and who may make someone a cataloger.
+- That visitors and disabled accounts see nothing, and that an assistant can't learn an email address. The compiler also checks that one function alone can read a borrower, and that takes a signed-in user.
+- Other screens that are out of date, people acting at once, lost replies, crashes, and the largest book.
 
 ## Finding your way
 - share/ has the bookbinding: gatherings, formulas, a leaf's condition and comparisons.
