@@ -11,7 +11,7 @@ Those two settings add the first cataloger. Sign in, and under People give your 
 **No call to the server can break these rules** (src/state.stet), and each is checked on every save too:
 - A signed check is never changed or removed, and nor is the borrower that it names.
 - Only a cataloger enters, edits or removes a book, records or undoes a sale, or changes someone's name.
-- No two books have the same stock number.
+- No two books have the same stock number. That the samples' own numbers differ is checked as they load.
 - A book that has a check keeps its gatherings, and stays in the register.
 - Only whoever began a check can mark or sign it, and only they or a cataloger can discard it.
 - A check only marks leaves that the book has. This is also checked of the saved rows, when a start finds that another release wrote them.
