@@ -41,6 +41,10 @@ test "each mistake is explained" {
   expect write(parse("A-22R2")) == "A–22R²"
 }
 
+test "a signature's digit isn't added to the number of leaves" {
+  expect parse(each("*2⁴", "A1^2", "A⁴2")) fails _
+}
+
 test "no text makes the reader panic" (text: Text) { _ = mistake_in(text) }
 
 test "what's written reads back the same" (steps: List<(u8, Bool)>) {
