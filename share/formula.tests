@@ -45,6 +45,14 @@ test "a signature's digit isn't added to the number of leaves" {
   expect parse(each("*2⁴", "A1^2", "A⁴2")) fails _
 }
 
+test "a size that's raised is never read as another" (picks: List<u8>, sheets: u8) {
+  pieces = ["A", "*", "A-C", "0", "1", "2", "4", "^"]
+  signature = picks[..min(picks.size, 3)].map(pick => copy pieces[pick % 8]).join("")
+  size = 2 * (sheets % 4 + 1)
+  gatherings = parse(signature + each(raised(size), "^{size}")) catch _ { return }
+  expect gatherings.all(gathering => gathering.size == size)
+}
+
 test "no text makes the reader panic" (text: Text) { _ = mistake_in(text) }
 
 test "what's written reads back the same" (steps: List<(u8, Bool)>) {
