@@ -41,6 +41,7 @@ Loans:
 - A book's title and other details can be corrected at any time. A signed check keeps the title, the stock number and the signer's name as they were.
 - Stock numbers are compared without regard to case or the spaces around them. Signatures are compared exactly, so a and A are different gatherings.
 - A signature has up to 12 characters: any digits, and then Latin letters, small Greek letters or the marks * † ‡ § ¶ & ( ) [ ].
+- In a formula, a size's digits are all plain or all raised, so *2⁴ is refused. A raised digit before a letter counts as a plain one, so ²A is 2A.
 - A book has 1 to 500 gatherings, and each has 2 to 64 leaves.
 - A due date can't be set in the past. Anyone can move it until the book is back. A loan is overdue from the day after, in the server's time zone.
 - Discarding an outgoing check cancels its loan.

@@ -9,8 +9,8 @@ pub data Mistake { message: Text }
 
 pub fn parse(formula: Str) -> Collation {
   var gatherings = List<Gathering>()
-  plain = as_typed(formula)
-  for part in plain.split(' ') {
+  typed = as_typed(formula)
+  for part in typed.split(' ') {
     if part.is_empty() { continue }
     gatherings.append(parse_part(part))
     if gatherings.size > max_gatherings {
@@ -29,25 +29,40 @@ pub fn parse(formula: Str) -> Collation {
 
 // A formula that's pasted from a catalog has characters that aren't on a keyboard.
 fn as_typed(formula: Str) -> Text {
-  var text = formula.replace("^", "")
+  var text = Text(formula)
   for dash in ["–", "—"] { text = text.replace(dash, "-") }
   for separator in [",", ";", "\u{a0}", "\n", "\t"] { text = text.replace(separator, " ") }
+  text
+}
+
+// Both A⁸ and A^8 become A8.
+fn lowered(part: Str) -> Text {
+  var text = part.replace("^", "")
   for digit, superscript in superscripts { text = text.replace(superscript, "{digit}") }
   text
 }
 
 // Reads one gathering, such as E4, or a range of them, such as A-D8.
 fn parse_part(part: Str) -> List<Gathering> {
-  size_start = (part.bytes.find_last_where(byte => not byte.is_digit()) else -1) + 1
-  if size_start == part.size {
+  plain = lowered(part)
+  size_start = (plain.bytes.find_last_where(byte => not byte.is_digit()) else -1) + 1
+  digits = plain[size_start..]
+  if digits.is_empty() {
     fail Mistake { message: "Say how many leaves “{part}” has, as in A8 or A-D8." }
   }
 
-  size = LeafCount.of(part[size_start..].to_int() else 0) else fail Mistake {
+  // A size's digits are all plain or all raised, or else *2⁴ would pass for 24 leaves.
+  if not part.ends_with(digits) and not part.ends_with(raised_digits(digits)) {
+    fail Mistake {
+      message: "“{part}” has a digit beside its number of leaves. A signature ends in a letter or a mark, as in 2A⁸ or 2*⁴.",
+    }
+  }
+
+  size = LeafCount.of(digits.to_int() else 0) else fail Mistake {
     message: "“{part}” needs an even number of leaves, from 2 to {max_leaves}, since each sheet makes two.",
   }
 
-  signatures_in(part[..size_start]).map(text => {
+  signatures_in(plain[..size_start]).map(text => {
     if Signature.of(text) is some(signature) and text.chars.all(is_printers_mark) {
       return Gathering { signature, size }
     }
@@ -95,6 +110,8 @@ fn run_length(gatherings: [Gathering]) -> Int {
   run.size
 }
 
-pub fn raised(size: LeafCount) -> Text {
-  "{size}".bytes.map(digit => copy superscripts[digit - '0']).join("")
+pub fn raised(size: LeafCount) -> Text { raised_digits("{size}") }
+
+fn raised_digits(digits: Str) -> Text {
+  digits.bytes.map(digit => copy superscripts[digit - '0']).join("")
 }

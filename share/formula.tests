@@ -42,7 +42,8 @@ test "each mistake is explained" {
 }
 
 test "a signature's digit isn't added to the number of leaves" {
-  expect parse(each("*2⁴", "A1^2", "A⁴2")) fails _
+  expect mistake_in(each("*2⁴", "A1^2", "A⁴2", "1-3⁴")).contains("has a digit beside")
+  expect spelled_out("2*⁴ ²A^12 B^⁶") == "2*:4 2A:12 B:6"
 }
 
 test "a size that's raised is never read as another" (picks: List<u8>, sheets: u8) {
