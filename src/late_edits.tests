@@ -1,7 +1,7 @@
 // A checker has the bench open on two devices, and what one of them sends arrives late.
 import test_tabs { BrowserTab }
 import server/scenarios { TestClient, wait }
-import ../share/condition { found }
+import ../share/condition { Condition, Flaw, found, leaf_named }
 import ./account { signed_in }
 import ./catalog { enter }
 import ./checks { begun, seen_by }
@@ -24,5 +24,38 @@ test "a late stain doesn't take off a loose mark from another device" {
     bench_on("phone", cat, key).click("A1 loose")
     wait(15s)
     expect seen_by(cat, key).inspection.findings == found([("A1", :loose_and_stained)])
+  })
+}
+
+// A missing leaf can have no other flaw, so that's the only reason for a press to take one off.
+test "a late press sets its own flaw, and leaves the others as the other device has them" {
+  play(() => {
+    cat = signed_in("admin")
+    key = begun(cat, enter(cat, "Herbal", "A10"))
+    (start, late, early) = (Condition.all, each(Flaw.all), each(Flaw.all))
+    leaves = List.filled_by(start.size, i => "A{i + 1}")
+    phone = bench_on("phone", cat, key)
+    for i, leaf in leaves {
+      for flaw in Flaw.all.filter(it => start[i].has(it)) { phone.click("{leaf} {flaw.name}") }
+    }
+
+    laptop = bench_on("laptop", cat, key)
+    laptop.set_network(:late_request(10s))
+    for leaf in leaves { laptop.click("{leaf} {late.name}") }
+    for leaf in leaves { phone.click("{leaf} {early.name}") }
+    between = seen_by(cat, key).inspection.findings
+    wait(20s)
+
+    saved = seen_by(cat, key).inspection.findings
+    for i, leaf in leaves {
+      (was, now) = (between.at(leaf_named(leaf)).condition, saved.at(leaf_named(leaf)).condition)
+      expect was == start[i].toggled(early)
+      is_put_on = not start[i].has(late)
+      expect now.has(late) == is_put_on
+      for other in Flaw.all.filter(it => it != late) {
+        is_ruled_out = is_put_on and (late == :missing or other == :missing)
+        expect now.has(other) == (was.has(other) and not is_ruled_out)
+      }
+    }
   })
 }
