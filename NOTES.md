@@ -33,7 +33,7 @@ Loans:
 - A sale is only recorded while the book is out, and a sold book can't be checked again until the sale is undone.
 
 ## Other rules
-- A leaf can be both loose and stained. A missing leaf can be neither.
+- A leaf can be both loose and stained. A missing leaf can be neither. If two presses contradict each other, the one that arrives last stands.
 - A leaf is endangered if it's still attached, and its partner is missing or loose. A stain endangers nothing.
 - A new check starts with the marks and leaf notes of the last one, with no gathering examined and no remarks.
 - A comparison lists each leaf whose marks or note differ. A leaf is worse if it has a flaw that it didn't have, unless it was missing and has been found. Any other change to its marks makes it better.

@@ -53,6 +53,19 @@ pub proof fn toggles_one_flaw(condition: Condition, pressed: Flaw, other: Flaw) 
     == (condition.has(other) and pressed != :missing and other != :missing)
 }
 
+// Puts a flaw on or takes it off, whatever the leaf had before. This is what a press sends, since
+// the screen that it comes from may be out of date.
+pub fn Condition.switched(self, flaw: Flaw, is_on: Bool) -> Condition {
+  claim result.has(flaw) == is_on
+  claim every other: Flaw {
+    other == flaw
+      or result.has(other)
+        == (@has(other) and not (is_on and (flaw == :missing or other == :missing)))
+  }
+
+  if @has(flaw) == is_on { self } else { @toggled(flaw) }
+}
+
 fn Condition.is_attached(self) -> Bool { not @has(:missing) and not @has(:loose) }
 
 pub type Note = Text where it.char_count() <= 300, "Keep the note to 300 characters."
@@ -76,6 +89,10 @@ pub fn Findings.mark(edit self, leaf: Leaf, condition: Condition) {
   claim every other: Leaf { other == leaf or @at(other) == old @at(other) }
 
   @set(leaf, Finding { ..@at(leaf), condition })
+}
+
+pub fn Findings.switch(edit self, leaf: Leaf, flaw: Flaw, is_on: Bool) {
+  @mark(leaf, @at(leaf).condition.switched(flaw, is_on))
 }
 
 // The thread holds a sheet by its fold, so a leaf that has lost its partner is the next to go.

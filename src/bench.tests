@@ -133,7 +133,7 @@ test "the review lists every marked or annotated leaf, however many there are" {
     (ann, tab, key) = at_bench("A64")
     names = List.filled_by(60, i => "A{i + 1}")
     for name in names {
-      ann.send(Server.checks.mark(key, leaf_named(name), :stained))
+      ann.send(Server.checks.mark(key, leaf_named(name), :stained, true))
     }
 
     _ = ann.send(Server.checks.annotate(key, leaf_named("A64"), Edit.of("", "Inscribed")))

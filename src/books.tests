@@ -36,7 +36,7 @@ test "a book's condition is that of its last signed check" with scenarios, test_
     (id, ann) = (enter(signed_in("admin")), joined("ann"))
     finish(ann, begun(ann, id), [("A1", :missing)])
     finish(ann, begun(ann, id), [("B3", :loose_and_stained), ("B6", :stained)])
-    ann.send(Server.checks.mark(begun(ann, id), leaf_named("B1"), :missing))
+    ann.send(Server.checks.mark(begun(ann, id), leaf_named("B1"), :missing, true))
 
     tab = ann.open_tab(each("/books/{id}", "/books/{id}/checks/2"))
     expect tab.texts(css(".totals dd")) == ["1", "A1", "1", "B3", "2", "B3, B6", "2", "A4, B6"]

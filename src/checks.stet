@@ -2,7 +2,7 @@
 import calls { Edit, Seen }
 import server/backend { Tx, User }
 import ../share/collation { Leaf, Signature }
-import ../share/condition { Condition, Finding, Findings, Note }
+import ../share/condition { Finding, Findings, Flaw, Note }
 import ../share/inspection { Inspection, Remarks }
 import ./access
 import ./account
@@ -116,8 +116,16 @@ spec fn sets_only(was: Findings, now: Findings, leaf: Leaf, finding: Finding) ->
   now.at(leaf) == finding and every other: Leaf { other == leaf or now.at(other) == was.at(other) }
 }
 
-export mutation mark(user: User, edit db: State, key: CheckKey, leaf: Leaf, condition: Condition) {
+export mutation mark(
+  user: User,
+  edit db: State,
+  key: CheckKey,
+  leaf: Leaf,
+  flaw: Flaw,
+  is_on: Bool,
+) {
   spec was = recorded(old db, key).findings
+  spec condition = was.at(leaf).condition.switched(flaw, is_on)
   claim succeeds == may_mark(old db, user, key, leaf)
   claim if succeeds {
     sets_only(was, recorded(db, key).findings, leaf, Finding { condition, note: was.at(leaf).note })
@@ -125,7 +133,7 @@ export mutation mark(user: User, edit db: State, key: CheckKey, leaf: Leaf, cond
 
   var saved = access.check(db, user, key, :mark)
   require_leaf(db, user, key.0, leaf)
-  saved.inspection.findings.mark(leaf, condition)
+  saved.inspection.findings.switch(leaf, flaw, is_on)
   save_edit(edit db, key, saved)
 }
 

@@ -1,6 +1,6 @@
 import tasks
 import server/scenarios { TestClient, kill, move_clock, start, wait }
-import ../share/condition { found, leaf_named }
+import ../share/condition { Condition, found, leaf_named }
 import ./account { joined, signed_in }
 import ./catalog { enter, entry_for, rewrite }
 import ./loans { lend, take_back }
@@ -21,7 +21,9 @@ pub fn begun(person: TestClient, book_id: Str) -> CheckKey {
 // Makes these marks, examines every gathering, and signs.
 pub fn finish(person: TestClient, key: CheckKey, marks: [(Text, Condition)] = []) {
   for (name, marked) in marks {
-    person.send(Server.checks.mark(key, leaf_named(name), marked))
+    for flaw in Flaw.all {
+      person.send(Server.checks.mark(key, leaf_named(name), flaw, marked.has(flaw)))
+    }
   }
 
   examine_all(person, key)
@@ -38,7 +40,7 @@ pub fn examine_all(person: TestClient, key: CheckKey) {
 fn cannot_mark(person: TestClient, key: CheckKey, reason: Str) -> Bool {
   leaf = leaf_named("A1")
   replies = [
-    person.post_call(Server.checks.mark(key, leaf, :loose)),
+    person.post_call(Server.checks.mark(key, leaf, :loose, true)),
     person.post_call(Server.checks.annotate(key, leaf, Edit.of("", "Torn"))),
     person.post_call(Server.checks.set_examined(key, "A", false)),
     person.post_call(Server.checks.remark(key, Edit.of("", "Rubbed"))),
@@ -107,7 +109,7 @@ test "a check isn't signed with a gathering left out, or with a mark that wasn't
     examine_all(ann, key)
     stale = seen_by(ann, key)
     match each(0..3) {
-      0 => ann.send(Server.checks.mark(key, leaf_named("A1"), :loose))
+      0 => ann.send(Server.checks.mark(key, leaf_named("A1"), :loose, true))
       1 => _ = ann.send(Server.checks.annotate(key, leaf_named("A1"), Edit.of("", "Torn")))
       else => _ = ann.send(Server.checks.remark(key, Edit.of("", "Rubbed")))
     }
@@ -121,7 +123,7 @@ test "a leaf that the book doesn't have can't be marked" {
   play(() => {
     cat = signed_in("admin")
     (key, name) = (begun(cat, enter(cat)), each("A5", "C1"))
-    expect cat.send(Server.checks.mark(key, leaf_named(name), :loose)) fails e
+    expect cat.send(Server.checks.mark(key, leaf_named(name), :loose, true)) fails e
       and e.message == "This book has no leaf {name}."
   })
 }
@@ -172,7 +174,7 @@ test "of a mark and a signing that are sent at once, only one goes through" {
         return cat.post_call(Server.checks.sign(Seen.of(revision))).status()
       }
 
-      cat.post_call(Server.checks.mark(key, leaf_named("A1"), :missing)).status()
+      cat.post_call(Server.checks.mark(key, leaf_named("A1"), :missing, true)).status()
     }))
 
     saved = seen_by(cat, key)
@@ -209,9 +211,9 @@ test "an old screen can't sign another check that began while the clock was set 
   })
 }
 
-fn ready_to_sign(person: TestClient, book_id: Str, first_leaf: Condition) -> CheckView {
+fn ready_to_sign(person: TestClient, book_id: Str, first_leaf: Flaw) -> CheckView {
   key = begun(person, book_id)
-  person.send(Server.checks.mark(key, leaf_named("A1"), first_leaf))
+  person.send(Server.checks.mark(key, leaf_named("A1"), first_leaf, true))
   examine_all(person, key)
   seen_by(person, key)
 }

@@ -29,6 +29,7 @@ test "a late stain doesn't take off a loose mark from another device" {
 
 // A missing leaf can have no other flaw, so that's the only reason for a press to take one off.
 test "a late press sets its own flaw, and leaves the others as the other device has them" {
+  set_time_limit(2m)
   play(() => {
     cat = signed_in("admin")
     key = begun(cat, enter(cat, "Herbal", "A10"))

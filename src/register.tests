@@ -36,7 +36,7 @@ fn busy_shop() -> TestClient {
   cat.send(Server.loans.set_sold(sold, true))
   returning = lend(ann, enter(cat, "Fables"), terms_for("Frome", "2027-03-01"))
   finish(ann, returning, [("A2", :stained)])
-  ann.send(Server.checks.mark(take_back(ann, returning), leaf_named("A1"), :missing))
+  ann.send(Server.checks.mark(take_back(ann, returning), leaf_named("A1"), :missing, true))
   wait(96h)
   ann
 }

@@ -59,7 +59,8 @@ with Server() as server:
     signatures = [it["signature"] for it in server.call("books/one", id=book_id)["gatherings"]]
     for signature in signatures:
         server.call("checks/set_examined", key=key, signature=signature, is_examined=True)
-    server.call("checks/mark", key=key, leaf={"signature": "22R", "number": 64}, condition="loose")
+    last_leaf = {"signature": "22R", "number": 64}
+    server.call("checks/mark", key=key, leaf=last_leaf, flaw="loose", is_on=True)
     for signature in signatures[:ANNOTATED_GATHERINGS]:
         for number in range(1, 65):
             leaf = {"signature": signature, "number": number}

@@ -18,7 +18,9 @@ pub view Bench(book: BookView, draft: CheckView) {
   live work = {
     var ahead = copy draft.inspection
     for call in Server.checks.mark.pending {
-      if call.args.key == @check_key { ahead.findings.mark(call.args.leaf, call.args.condition) }
+      if call.args.key == @check_key {
+        ahead.findings.switch(call.args.leaf, call.args.flaw, call.args.is_on)
+      }
     }
 
     for call in Server.checks.set_examined.pending {
@@ -61,7 +63,7 @@ pub view Bench(book: BookView, draft: CheckView) {
       }
       _ if is_held_down => {}
       :toggle(flaw) =>
-        Server.checks.mark(@check_key, leaf, @work.findings.at(leaf).condition.toggled(flaw))
+        Server.checks.mark(@check_key, leaf, flaw, not @work.findings.at(leaf).condition.has(flaw))
       :note => @open = :note(leaf)
       :finish => finish_gathering()
     }

@@ -38,7 +38,7 @@ pub view LeafRows(
               class="mark flaw-{flaw.name}"
               aria-label="{leaf.name()} {flaw.name}"
               aria-pressed={state.has(flaw)}
-              on.click={Server.checks.mark(check_key, leaf, state.toggled(flaw))}
+              on.click={Server.checks.mark(check_key, leaf, flaw, not state.has(flaw))}
             >
               {flaw.label}
             </button>
