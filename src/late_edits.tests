@@ -1,4 +1,5 @@
 // A checker has the bench open on two devices, and what one of them sends arrives late.
+import calls { Seen }
 import test_tabs { BrowserTab }
 import server/scenarios { TestClient, wait }
 import ../share/condition { Condition, Flaw, found, leaf_named }
@@ -58,5 +59,19 @@ test "a late press sets its own flaw, and leaves the others as the other device 
         expect now.has(other) == (was.has(other) and not is_ruled_out)
       }
     }
+  })
+}
+
+test "a gathering that was examined for a discarded check isn't examined in the next" {
+  play(() => {
+    cat = signed_in("admin")
+    key = begun(cat, enter(cat))
+    laptop = bench_on("laptop", cat, key)
+    laptop.set_network(:late_request(5s))
+    laptop.click("Mark as examined")
+    cat.send(Server.checks.discard(Seen.of(seen_by(cat, key).revision)))
+    expect begun(cat, key.0) == key
+    wait(15s)
+    expect seen_by(cat, key).inspection.examined.is_empty()
   })
 }
