@@ -1,6 +1,6 @@
 // A checker has the bench open on two devices, and what one of them sends arrives late.
 import calls { Seen }
-import test_tabs { BrowserTab }
+import test_tabs { BrowserTab, css }
 import server/scenarios { TestClient, wait }
 import ../share/condition { Condition, Flaw, found, leaf_named }
 import ./account { signed_in }
@@ -73,5 +73,53 @@ test "a gathering that was examined for a discarded check isn't examined in the 
     expect begun(cat, key.0) == key
     wait(15s)
     expect seen_by(cat, key).inspection.examined.is_empty()
+  })
+}
+
+type Work = mark | key_press | note | examine | look_again | remark
+
+fn do_at_bench(tab: BrowserTab, work: Work) {
+  match work {
+    :mark => tab.click("A1 loose")
+    :key_press => tab.press("m")
+    :note => {
+      tab.click("Note on A1")
+      tab.type("What do you see on A1?", "Torn")
+      tab.click("Save")
+    }
+    :examine => tab.click("Mark as examined")
+    :look_again => {
+      tab.click("B examined")
+      tab.click("Look again later")
+    }
+    :remark => {
+      tab.click("Add remarks")
+      tab.type("Remarks on the binding, plates or anything else", "Rubbed")
+      tab.click("Save")
+    }
+  }
+}
+
+test "late work changes the check that it was done in, and never one that has replaced it" {
+  set_time_limit(2m)
+  play(() => {
+    cat = signed_in("admin")
+    key = begun(cat, enter(cat))
+    cat.send(Server.checks.set_examined(key, "B", true))
+    laptop = bench_on("laptop", cat, key)
+    laptop.set_network(:late_request(5s))
+    do_at_bench(laptop, each(Work.all))
+
+    is_replaced = each(true, false)
+    if is_replaced {
+      cat.send(Server.checks.discard(Seen.of(seen_by(cat, key).revision)))
+      expect begun(cat, key.0) == key
+      cat.send(Server.checks.set_examined(key, "B", true))
+    }
+
+    before = seen_by(cat, key).inspection
+    wait(15s)
+    expect (seen_by(cat, key).inspection == before) == is_replaced
+    expect laptop.has_text(css("body"), "It may have been discarded.") == is_replaced
   })
 }
