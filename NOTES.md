@@ -21,6 +21,7 @@ Books:
 Checks:
 - A signed check can't be changed or removed by anyone.
 - Only the person who began a check can mark it or sign it. They or a cataloger can discard it until then.
+- Nothing that's done in a discarded check carries over to the one that replaces it.
 - A book has one check under way at most.
 - A check only marks leaves that the book has.
 - A check can't be signed until every gathering has been examined.

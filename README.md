@@ -25,6 +25,7 @@ The samples arrive already signed, so a change to an empty register is excused f
 
 **These hold for today's calls** (src/checks.stet and src/loans.stet). A call that's added later would need its own claims.
 - A check is sent with the revision that stands for its marks, and can only be signed or discarded by its current revision. So nobody signs marks that their screen wasn't sent. A check is dated when it's signed.
+- A mark, a note, a remark or an examined gathering is only saved in the check whose id came with it.
 - A checker's mark on a real leaf of their unsigned check is never refused. It puts one flaw on or takes it off, and keeps the leaf's note. The leaf's other flaws stay as they're saved, even if the screen was out of date, except that a missing leaf can't be loose or stained. A mark or a note changes no other leaf, and examining or remarking changes none.
 - Sending a book out or amending its loan never sets a due date that has passed in the server's time zone. A loan is overdue exactly when it's out and its due date is before today.
 
@@ -39,7 +40,7 @@ The proofs take it on trust that Stet's store and its other libraries work as th
 
 ## What's only tested
 - Everything on the screens: the drawings, tables and totals, which two checks get compared, and that the review before signing shows all that it was sent.
-- That a new check never has a discarded one's revision, and that changing the borrower stops an old screen from signing.
+- That a new check never has a discarded one's id, and that changing the borrower stops an old screen from signing.
 - That the other calls are accepted when they should be, and the words of refusals. src/stages.tests has each kind of person try each step of a check or a loan, at each stage of a book's life.
 - Reading and writing formulas, and where each book is, which includes whether it's out.
 - That the screens take today's date from the server's time zone, in three zones and over a change of the clocks.

@@ -33,13 +33,26 @@ pub fn check_count(db: State, user: User, book_id: Str) -> Int {
 // Whoever may mark a check may also sign it.
 pub type CheckAction = read | mark | discard
 
+const no_such_check = "That check isn't there. It may have been discarded."
+
 pub fn find_check(db: State, _user: User, key: CheckKey) -> Check? { db.checks.get(key) }
 
 pub fn check(db: State, user: User, key: CheckKey, action: CheckAction) -> Check {
-  saved = find_check(db, user, key)
-    else fail calls.not_found("That check isn't there. It may have been discarded.")
+  saved = find_check(db, user, key) else fail calls.not_found(no_such_check)
   if refusal(user, saved, action) is some(reason) { fail calls.forbidden(reason) }
   saved
+}
+
+// How a screen names a check that it wants to change. A discarded check's key is used again, so it
+// takes `check_id` to tell the two apart.
+pub data Handle { check_key: CheckKey, check_id: Text }
+
+pub fn check_to_mark(db: State, user: User, handle: Handle) -> Check {
+  if find_check(db, user, handle.check_key)?.id != handle.check_id {
+    fail calls.not_found(no_such_check)
+  }
+
+  check(db, user, handle.check_key, :mark)
 }
 
 // Returns why they may not, or none if they may. The page is sent these answers too, so it offers

@@ -6,7 +6,7 @@ import ../share/condition { found, leaf_named }
 import ./account { joined, signed_in }
 import ./books { drawn }
 import ./catalog { enter }
-import ./checks { seen_by }
+import ./checks { handle_of, seen_by }
 import ./main { play }
 import ./state { CheckKey }
 
@@ -131,12 +131,12 @@ test "signing is stopped if the check has changed on another device" {
 test "the review lists every marked or annotated leaf, however many there are" {
   play(() => {
     (ann, tab, key) = at_bench("A64")
-    names = List.filled_by(60, i => "A{i + 1}")
+    (handle, names) = (handle_of(ann, key), List.filled_by(60, i => "A{i + 1}"))
     for name in names {
-      ann.send(Server.checks.mark(key, leaf_named(name), :stained, true))
+      ann.send(Server.checks.mark(handle, leaf_named(name), :stained, true))
     }
 
-    _ = ann.send(Server.checks.annotate(key, leaf_named("A64"), Edit.of("", "Inscribed")))
+    _ = ann.send(Server.checks.annotate(handle, leaf_named("A64"), Edit.of("", "Inscribed")))
     tab.click("Mark as examined")
     tab.click("Review and sign")
     expect tab.texts(css(".review .findings .leaf-name")) == names + ["A64"]

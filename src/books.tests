@@ -3,7 +3,7 @@ import server/scenarios { becomes_true }
 import ../share/condition { leaf_named }
 import ./account { joined, signed_in }
 import ./catalog { enter, entry_for, rewrite }
-import ./checks { begun, finish }
+import ./checks { begun, finish, handle_of }
 import ./main { play }
 
 test "a book is drawn with each leaf meeting its partner at a fold" with scenarios, test_tabs {
@@ -36,7 +36,7 @@ test "a book's condition is that of its last signed check" with scenarios, test_
     (id, ann) = (enter(signed_in("admin")), joined("ann"))
     finish(ann, begun(ann, id), [("A1", :missing)])
     finish(ann, begun(ann, id), [("B3", :loose_and_stained), ("B6", :stained)])
-    ann.send(Server.checks.mark(begun(ann, id), leaf_named("B1"), :missing, true))
+    ann.send(Server.checks.mark(handle_of(ann, begun(ann, id)), leaf_named("B1"), :missing, true))
 
     tab = ann.open_tab(each("/books/{id}", "/books/{id}/checks/2"))
     expect tab.texts(css(".totals dd")) == ["1", "A1", "1", "B3", "2", "B3, B6", "2", "A4, B6"]

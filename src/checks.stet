@@ -4,16 +4,15 @@ import server/backend { Tx, User }
 import ../share/collation { Leaf, Signature }
 import ../share/condition { Finding, Findings, Flaw, Note }
 import ../share/inspection { Inspection, Remarks }
-import ./access
+import ./access { Handle }
 import ./account
 import ./state { Book, Borrower, Check, CheckKey, Details, SignOff, State }
 
 pub type Occasion = shelf | outgoing(Borrower) | returning(Borrower)
 
 // Stands for all that someone was shown of a check, which may be too long to send back. Signing or
-// discarding is refused if this has changed. A discarded check's number is used again, so it takes
-// `check_id` to tell the two apart.
-pub data Revision { check_key: CheckKey, check_id: Text, edits: Int, occasion: Occasion }
+// discarding is refused if this has changed.
+pub data Revision { handle: Handle, edits: Int, occasion: Occasion }
 
 pub data CheckView {
   book_id: Text,
@@ -31,7 +30,7 @@ pub data CheckView {
 pub fn shown(db: State, user: User, key: CheckKey) -> CheckView {
   // The revision that a screen is sent stands for the marks that come with it.
   claim if succeeds {
-    is_current(db, result.revision) and result.inspection == recorded(db, result.revision.check_key)
+    is_current(db, result.revision) and result.inspection == recorded(db, result.revision.handle)
   }
 
   saved = access.check(db, user, key, :read)
@@ -44,7 +43,11 @@ pub fn shown(db: State, user: User, key: CheckKey) -> CheckView {
     begun_at: saved.begun_at,
     inspection: saved.inspection,
     sign_off: saved.sign_off,
-    revision: Revision { check_key: key, check_id: saved.id, edits: saved.edits, occasion },
+    revision: Revision {
+      handle: Handle { check_key: key, check_id: saved.id },
+      edits: saved.edits,
+      occasion,
+    },
     may_mark: access.refusal(user, saved, :mark) is none,
     may_discard: access.refusal(user, saved, :discard) is none,
   }
@@ -98,6 +101,11 @@ pub fn add_next(edit db: State, edit tx: Tx, user: User, book_id: Str) -> Int {
   count + 1
 }
 
+// The handle's check is still there, and not just another with its key.
+spec fn is_there(db: State, handle: Handle) -> Bool {
+  db.checks.row(handle.check_key) is some(saved) and saved.id == handle.check_id
+}
+
 // The check is theirs and unsigned, and its book has the leaf.
 spec fn may_mark(db: State, user: User, key: CheckKey, leaf: Leaf) -> Bool {
   db.checks.row(key) is some(saved)
@@ -107,8 +115,8 @@ spec fn may_mark(db: State, user: User, key: CheckKey, leaf: Leaf) -> Bool {
     and collation.is_in_book(leaf, book.gatherings)
 }
 
-spec fn recorded(db: State, key: CheckKey) -> Inspection {
-  db.checks.row(key)?.inspection else Inspection {}
+spec fn recorded(db: State, handle: Handle) -> Inspection {
+  db.checks.row(handle.check_key)?.inspection else Inspection {}
 }
 
 // The leaf now has this finding, and every other leaf has the one that it had.
@@ -119,90 +127,97 @@ spec fn sets_only(was: Findings, now: Findings, leaf: Leaf, finding: Finding) ->
 export mutation mark(
   user: User,
   edit db: State,
-  key: CheckKey,
+  handle: Handle,
   leaf: Leaf,
   flaw: Flaw,
   is_on: Bool,
 ) {
-  spec was = recorded(old db, key).findings
+  spec was = recorded(old db, handle).findings
   spec condition = was.at(leaf).condition.switched(flaw, is_on)
-  claim succeeds == may_mark(old db, user, key, leaf)
+  claim succeeds == (is_there(old db, handle) and may_mark(old db, user, handle.check_key, leaf))
   claim if succeeds {
-    sets_only(was, recorded(db, key).findings, leaf, Finding { condition, note: was.at(leaf).note })
+    sets_only(was, recorded(db, handle).findings, leaf, Finding { ..was.at(leaf), condition })
   }
 
-  var saved = access.check(db, user, key, :mark)
-  require_leaf(db, user, key.0, leaf)
+  var saved = access.check_to_mark(db, user, handle)
+  require_leaf(db, user, handle.check_key.0, leaf)
   saved.inspection.findings.switch(leaf, flaw, is_on)
-  save_edit(edit db, key, saved)
+  save_edit(edit db, handle, saved)
 }
 
 export mutation annotate(
   user: User,
   edit db: State,
-  key: CheckKey,
+  handle: Handle,
   leaf: Leaf,
   typed: Edit<Note>,
 ) -> Note {
-  spec was = recorded(old db, key).findings
+  spec was = recorded(old db, handle).findings
   claim if succeeds {
-    sets_only(was, recorded(db, key).findings, leaf, Finding { ..was.at(leaf), note: result })
+    sets_only(was, recorded(db, handle).findings, leaf, Finding { ..was.at(leaf), note: result })
   }
 
-  var saved = access.check(db, user, key, :mark)
-  require_leaf(db, user, key.0, leaf)
+  var saved = access.check_to_mark(db, user, handle)
+  require_leaf(db, user, handle.check_key.0, leaf)
   finding = saved.inspection.findings.at(leaf)
   note = typed.over(finding.note)
   saved.inspection.findings.set(leaf, Finding { ..finding, note })
-  save_edit(edit db, key, saved)
+  save_edit(edit db, handle, saved)
   note
 }
 
 export mutation set_examined(
   user: User,
   edit db: State,
-  key: CheckKey,
+  handle: Handle,
   signature: Signature,
   is_examined: Bool,
 ) {
-  claim recorded(db, key).findings == recorded(old db, key).findings
+  claim recorded(db, handle).findings == recorded(old db, handle).findings
 
-  var saved = access.check(db, user, key, :mark)
-  require_leaf(db, user, key.0, Leaf { signature, number: 1 })
+  var saved = access.check_to_mark(db, user, handle)
+  require_leaf(db, user, handle.check_key.0, Leaf { signature, number: 1 })
   saved.inspection.set_examined(signature, is_examined)
-  save_edit(edit db, key, saved)
+  save_edit(edit db, handle, saved)
 }
 
-export mutation remark(user: User, edit db: State, key: CheckKey, typed: Edit<Remarks>) -> Remarks {
-  claim recorded(db, key).findings == recorded(old db, key).findings
+export mutation remark(
+  user: User,
+  edit db: State,
+  handle: Handle,
+  typed: Edit<Remarks>,
+) -> Remarks {
+  claim recorded(db, handle).findings == recorded(old db, handle).findings
 
-  var saved = access.check(db, user, key, :mark)
+  var saved = access.check_to_mark(db, user, handle)
   saved.inspection.remarks = typed.over(saved.inspection.remarks)
-  save_edit(edit db, key, saved)
+  save_edit(edit db, handle, saved)
   saved.inspection.remarks
 }
 
-fn save_edit(edit db: State, key: CheckKey, edited: Check) {
-  db.checks.put(key, Check { ..edited, edits: edited.edits + 1 })
+fn save_edit(edit db: State, handle: Handle, edited: Check) {
+  // No edit lands in a check that has replaced the one that it was meant for.
+  proved require is_there(db, handle)
+
+  db.checks.put(handle.check_key, Check { ..edited, edits: edited.edits + 1 })
 }
 
 spec fn is_current(db: State, revision: Revision) -> Bool {
-  db.checks.row(revision.check_key) is some(saved)
-    and saved.id == revision.check_id
-    and saved.edits == revision.edits
+  is_there(db, revision.handle)
+    and db.checks.row(revision.handle.check_key)?.edits == revision.edits
 }
 
 export mutation sign(user: User, edit db: State, edit tx: Tx, seen: Seen<Revision>) {
   claim if succeeds { is_current(old db, seen.value) }
   claim if succeeds {
-    db.checks.row(seen.value.check_key)?.sign_off?.at == some(tx.now)
+    db.checks.row(seen.value.handle.check_key)?.sign_off?.at == some(tx.now)
   }
 
   claim if succeeds {
-    db.checks.differs_only_at(old db.checks, seen.value.check_key)
+    db.checks.differs_only_at(old db.checks, seen.value.handle.check_key)
   }
 
-  key = seen.value.check_key
+  key = seen.value.handle.check_key
   saved = access.check(db, user, key, :mark)
   seen.check_unchanged(shown(db, user, key).revision)
   db.checks.put(key, signed(db, user, access.book(db, user, key.0), saved, tx.now))
@@ -223,7 +238,7 @@ pub fn signed(db: State, user: User, book: Book, draft: Check, at: Moment) -> Ch
 export mutation discard(user: User, edit db: State, seen: Seen<Revision>) {
   claim if succeeds { is_current(old db, seen.value) }
 
-  key = seen.value.check_key
+  key = seen.value.handle.check_key
   _ = access.check(db, user, key, :discard)
   seen.check_unchanged(shown(db, user, key).revision)
   db.checks.remove(key)

@@ -14,15 +14,20 @@ pub fn seen_by(person: TestClient, key: CheckKey) -> CheckView {
   person.send(Server.checks.one(key.0, key.1))
 }
 
+pub fn handle_of(person: TestClient, key: CheckKey) -> Handle {
+  seen_by(person, key).revision.handle
+}
+
 pub fn begun(person: TestClient, book_id: Str) -> CheckKey {
   (book_id, person.send(Server.checks.begin(book_id)))
 }
 
 // Makes these marks, examines every gathering, and signs.
 pub fn finish(person: TestClient, key: CheckKey, marks: [(Text, Condition)] = []) {
+  handle = handle_of(person, key)
   for (name, marked) in marks {
     for flaw in Flaw.all {
-      person.send(Server.checks.mark(key, leaf_named(name), flaw, marked.has(flaw)))
+      person.send(Server.checks.mark(handle, leaf_named(name), flaw, marked.has(flaw)))
     }
   }
 
@@ -31,19 +36,20 @@ pub fn finish(person: TestClient, key: CheckKey, marks: [(Text, Condition)] = []
 }
 
 pub fn examine_all(person: TestClient, key: CheckKey) {
+  handle = handle_of(person, key)
   for gathering in person.send(Server.books.one(key.0)).gatherings {
-    person.send(Server.checks.set_examined(key, gathering.signature, true))
+    person.send(Server.checks.set_examined(handle, gathering.signature, true))
   }
 }
 
 // Whether every call that would mark or sign this check is refused, with these words.
 fn cannot_mark(person: TestClient, key: CheckKey, reason: Str) -> Bool {
-  leaf = leaf_named("A1")
+  (handle, leaf) = (handle_of(person, key), leaf_named("A1"))
   replies = [
-    person.post_call(Server.checks.mark(key, leaf, :loose, true)),
-    person.post_call(Server.checks.annotate(key, leaf, Edit.of("", "Torn"))),
-    person.post_call(Server.checks.set_examined(key, "A", false)),
-    person.post_call(Server.checks.remark(key, Edit.of("", "Rubbed"))),
+    person.post_call(Server.checks.mark(handle, leaf, :loose, true)),
+    person.post_call(Server.checks.annotate(handle, leaf, Edit.of("", "Torn"))),
+    person.post_call(Server.checks.set_examined(handle, "A", false)),
+    person.post_call(Server.checks.remark(handle, Edit.of("", "Rubbed"))),
     person.post_call(Server.checks.sign(Seen.of(seen_by(person, key).revision))),
   ]
   replies.all(reply => reply.status() == 403 and reply.contains(reason))
@@ -102,16 +108,17 @@ test "a check isn't signed with a gathering left out, or with a mark that wasn't
     ann = joined("ann")
     key = begun(ann, enter(signed_in("admin")))
     examine_all(ann, key)
-    ann.send(Server.checks.set_examined(key, "B", false))
+    ann.send(Server.checks.set_examined(handle_of(ann, key), "B", false))
     expect ann.send(Server.checks.sign(Seen.of(seen_by(ann, key).revision))) fails e
       and e.message == "Gathering B hasn't been examined yet."
 
     examine_all(ann, key)
     stale = seen_by(ann, key)
+    handle = stale.revision.handle
     match each(0..3) {
-      0 => ann.send(Server.checks.mark(key, leaf_named("A1"), :loose, true))
-      1 => _ = ann.send(Server.checks.annotate(key, leaf_named("A1"), Edit.of("", "Torn")))
-      else => _ = ann.send(Server.checks.remark(key, Edit.of("", "Rubbed")))
+      0 => ann.send(Server.checks.mark(handle, leaf_named("A1"), :loose, true))
+      1 => _ = ann.send(Server.checks.annotate(handle, leaf_named("A1"), Edit.of("", "Torn")))
+      else => _ = ann.send(Server.checks.remark(handle, Edit.of("", "Rubbed")))
     }
 
     expect ann.send(Server.checks.sign(Seen.of(stale.revision))) fails e
@@ -123,7 +130,7 @@ test "a leaf that the book doesn't have can't be marked" {
   play(() => {
     cat = signed_in("admin")
     (key, name) = (begun(cat, enter(cat)), each("A5", "C1"))
-    expect cat.send(Server.checks.mark(key, leaf_named(name), :loose, true)) fails e
+    expect cat.send(Server.checks.mark(handle_of(cat, key), leaf_named(name), :loose, true)) fails e
       and e.message == "This book has no leaf {name}."
   })
 }
@@ -135,9 +142,10 @@ test "a new check starts from the last one's marks and notes, with nothing exami
     finish(cat, begun(cat, id), [("A2", :stained)])
     occasion = each("shelf", "outgoing", "returning")
     last = if occasion == "returning" { lend(cat, id) } else { begun(cat, id) }
-    _ = cat.send(Server.checks.annotate(last, leaf_named("A2"), Edit.of("", "Wax")))
-    _ = cat.send(Server.checks.annotate(last, leaf_named("A3"), Edit.of("", "Inscribed")))
-    _ = cat.send(Server.checks.remark(last, Edit.of("", "Rubbed")))
+    handle = handle_of(cat, last)
+    _ = cat.send(Server.checks.annotate(handle, leaf_named("A2"), Edit.of("", "Wax")))
+    _ = cat.send(Server.checks.annotate(handle, leaf_named("A3"), Edit.of("", "Inscribed")))
+    _ = cat.send(Server.checks.remark(handle, Edit.of("", "Rubbed")))
     finish(cat, last, [("B1", :loose)])
 
     next = match occasion {
@@ -168,16 +176,15 @@ test "of a mark and a signing that are sent at once, only one goes through" {
   play(() => {
     cat = signed_in("admin")
     revision = ready_to_sign(cat, enter(cat, "Herbal", "A2"), :stained).revision
-    key = revision.check_key
     statuses = simulate(only: [], () => tasks.map_index(2, i => {
       if i == 0 {
         return cat.post_call(Server.checks.sign(Seen.of(revision))).status()
       }
 
-      cat.post_call(Server.checks.mark(key, leaf_named("A1"), :missing, true)).status()
+      cat.post_call(Server.checks.mark(revision.handle, leaf_named("A1"), :missing, true)).status()
     }))
 
-    saved = seen_by(cat, key)
+    saved = seen_by(cat, revision.handle.check_key)
     is_signed = saved.sign_off is not none
     expect statuses == if is_signed { [200, 403] } else { [400, 200] }
     expect saved.inspection.findings == found([("A1", if is_signed { :stained } else { :missing })])
@@ -213,7 +220,7 @@ test "an old screen can't sign another check that began while the clock was set 
 
 fn ready_to_sign(person: TestClient, book_id: Str, first_leaf: Flaw) -> CheckView {
   key = begun(person, book_id)
-  person.send(Server.checks.mark(key, leaf_named("A1"), first_leaf, true))
+  person.send(Server.checks.mark(handle_of(person, key), leaf_named("A1"), first_leaf, true))
   examine_all(person, key)
   seen_by(person, key)
 }

@@ -5,7 +5,7 @@ import server/scenarios { TestClient, wait }
 import ../share/condition { Condition, Flaw, found, leaf_named }
 import ./account { signed_in }
 import ./catalog { enter }
-import ./checks { begun, seen_by }
+import ./checks { begun, handle_of, seen_by }
 import ./main { play }
 import ./state { CheckKey }
 
@@ -105,7 +105,7 @@ test "late work changes the check that it was done in, and never one that has re
   play(() => {
     cat = signed_in("admin")
     key = begun(cat, enter(cat))
-    cat.send(Server.checks.set_examined(key, "B", true))
+    cat.send(Server.checks.set_examined(handle_of(cat, key), "B", true))
     laptop = bench_on("laptop", cat, key)
     laptop.set_network(:late_request(5s))
     do_at_bench(laptop, each(Work.all))
@@ -114,7 +114,7 @@ test "late work changes the check that it was done in, and never one that has re
     if is_replaced {
       cat.send(Server.checks.discard(Seen.of(seen_by(cat, key).revision)))
       expect begun(cat, key.0) == key
-      cat.send(Server.checks.set_examined(key, "B", true))
+      cat.send(Server.checks.set_examined(handle_of(cat, key), "B", true))
     }
 
     before = seen_by(cat, key).inspection

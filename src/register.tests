@@ -4,7 +4,7 @@ import server/scenarios { TestClient, anonymous, wait }
 import ../share/condition { leaf_named }
 import ./account { joined, signed_in }
 import ./catalog { enter }
-import ./checks { begun, finish }
+import ./checks { begun, finish, handle_of }
 import ./loans { lend, take_back, terms_for }
 import ./main { play }
 
@@ -27,7 +27,7 @@ fn busy_shop() -> TestClient {
   returned = lend(ann, enter(cat, "Bible"), terms_for("Bath", "2027-03-02"))
   finish(ann, returned, [("A1", :stained)])
   back = take_back(ann, returned)
-  _ = ann.send(Server.checks.remark(back, Edit.of("", "Spine bumped")))
+  _ = ann.send(Server.checks.remark(handle_of(ann, back), Edit.of("", "Spine bumped")))
   finish(ann, back, [("B1", :loose), ("B8", :loose), ("B2", :missing)])
   finish(ann, lend(ann, enter(cat, "Cato"), terms_for("Cork", "2027-03-05")))
   finish(ann, lend(ann, enter(cat, "Dante"), terms_for("Derby", "2027-03-04")))
@@ -36,7 +36,8 @@ fn busy_shop() -> TestClient {
   cat.send(Server.loans.set_sold(sold, true))
   returning = lend(ann, enter(cat, "Fables"), terms_for("Frome", "2027-03-01"))
   finish(ann, returning, [("A2", :stained)])
-  ann.send(Server.checks.mark(take_back(ann, returning), leaf_named("A1"), :missing, true))
+  unfinished = handle_of(ann, take_back(ann, returning))
+  ann.send(Server.checks.mark(unfinished, leaf_named("A1"), :missing, true))
   wait(96h)
   ann
 }

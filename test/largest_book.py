@@ -55,17 +55,18 @@ with Server() as server:
     server.sign_in()
     entry = {"details": {"stock_number": "1", "title": "Polyglot"}, "formula": "A-22R64"}
     book_id = server.call("catalog/add", typed=entry)
-    key = [book_id, server.call("checks/begin", book_id=book_id)]
+    server.call("checks/begin", book_id=book_id)
+    handle = server.call("checks/one", book_id=book_id, number=1)["revision"]["handle"]
     signatures = [it["signature"] for it in server.call("books/one", id=book_id)["gatherings"]]
     for signature in signatures:
-        server.call("checks/set_examined", key=key, signature=signature, is_examined=True)
+        server.call("checks/set_examined", handle=handle, signature=signature, is_examined=True)
     last_leaf = {"signature": "22R", "number": 64}
-    server.call("checks/mark", key=key, leaf=last_leaf, flaw="loose", is_on=True)
+    server.call("checks/mark", handle=handle, leaf=last_leaf, flaw="loose", is_on=True)
     for signature in signatures[:ANNOTATED_GATHERINGS]:
         for number in range(1, 65):
             leaf = {"signature": signature, "number": number}
             note = {"was": "", "now": LONGEST_NOTE}
-            server.call("checks/annotate", key=key, leaf=leaf, typed=note)
+            server.call("checks/annotate", handle=handle, leaf=leaf, typed=note)
     shown = server.call("checks/one", book_id=book_id, number=1)
     server.call("checks/sign", seen=shown["revision"])
 

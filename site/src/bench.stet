@@ -12,19 +12,19 @@ import ./findings { Totals }
 import ./leaf_rows { LeafRows }
 
 pub view Bench(book: BookView, draft: CheckView) {
-  live check_key = draft.revision.check_key
+  live handle = draft.revision.handle
 
   // A press shows at once, and goes back by itself if it can't be saved.
   live work = {
     var ahead = copy draft.inspection
     for call in Server.checks.mark.pending {
-      if call.args.key == @check_key {
+      if call.args.handle == @handle {
         ahead.findings.switch(call.args.leaf, call.args.flaw, call.args.is_on)
       }
     }
 
     for call in Server.checks.set_examined.pending {
-      if call.args.key == @check_key {
+      if call.args.handle == @handle {
         ahead.set_examined(call.args.signature, call.args.is_examined)
       }
     }
@@ -50,7 +50,7 @@ pub view Bench(book: BookView, draft: CheckView) {
   fn finish_gathering() {
     position = book.gatherings.find(@current) else 0
     others = book.gatherings[position + 1..] + book.gatherings[..position]
-    Server.checks.set_examined(@check_key, @current.signature, true)
+    Server.checks.set_examined(@handle, @current.signature, true)
     if @work.unexamined(others).first() is some(next) { turn_to(next) }
   }
 
@@ -63,7 +63,7 @@ pub view Bench(book: BookView, draft: CheckView) {
       }
       _ if is_held_down => {}
       :toggle(flaw) =>
-        Server.checks.mark(@check_key, leaf, flaw, not @work.findings.at(leaf).condition.has(flaw))
+        Server.checks.mark(@handle, leaf, flaw, not @work.findings.at(leaf).condition.has(flaw))
       :note => @open = :note(leaf)
       :finish => finish_gathering()
     }
@@ -96,7 +96,7 @@ pub view Bench(book: BookView, draft: CheckView) {
           <span class="badge success">"Examined"</span>
           <button
             class="ghost end"
-            on.click={Server.checks.set_examined(@check_key, @current.signature, false)}
+            on.click={Server.checks.set_examined(@handle, @current.signature, false)}
           >
             "Look again later"
           </button>
@@ -108,7 +108,7 @@ pub view Bench(book: BookView, draft: CheckView) {
         }
       </div>
       <LeafRows
-        check_key={@check_key}
+        handle={@handle}
         gathering={@current}
         findings={@work.findings}
         cursor={edit @cursor}

@@ -6,6 +6,7 @@ import widgets/dialog
 import ../../share/collation { Leaf }
 import ../../share/condition { Note }
 import ../../share/inspection { Remarks }
+import ../../src/access { Handle }
 import ../../src/books { BookView }
 import ../../src/checks { CheckView }
 import ./changes { ChangesTable }
@@ -22,26 +23,22 @@ pub view BenchDialog(
   is_saving: Bool,
   on.close,
 ) {
-  live check_key = draft.revision.check_key
+  live handle = draft.revision.handle
   live saved = draft.inspection
 
   match which {
     :note(leaf) => <NoteDialog
-      check_key={@check_key}
+      handle={@handle}
       leaf={leaf}
       note={@saved.findings.at(leaf).note}
       on.close={on.close()}
     />
-    :remarks => <RemarksDialog
-      check_key={@check_key}
-      remarks={@saved.remarks}
-      on.close={on.close()}
-    />
+    :remarks => <RemarksDialog handle={@handle} remarks={@saved.remarks} on.close={on.close()}/>
     :signing => <SignDialog book={book} draft={draft} is_saving={is_saving} on.close={on.close()}/>
   }
 }
 
-view NoteDialog(check_key: (Text, Int), leaf: Leaf, note: Note, on.close) {
+view NoteDialog(handle: Handle, leaf: Leaf, note: Note, on.close) {
   var draft = Draft.of(note)
 
   <dialog.Dialog aria-label="Leaf note" on.close={on.close()}>
@@ -49,7 +46,7 @@ view NoteDialog(check_key: (Text, Int), leaf: Leaf, note: Note, on.close) {
       edits={edit @draft}
       key={leaf.name()}
       on.submit={
-        await Server.checks.annotate(check_key, leaf, form)
+        await Server.checks.annotate(handle, leaf, form)
         on.close()
       }
     >
@@ -64,15 +61,15 @@ view NoteDialog(check_key: (Text, Int), leaf: Leaf, note: Note, on.close) {
   </dialog.Dialog>
 }
 
-view RemarksDialog(check_key: (Text, Int), remarks: Remarks, on.close) {
+view RemarksDialog(handle: Handle, remarks: Remarks, on.close) {
   var draft = Draft.of(remarks)
 
   <dialog.Dialog aria-label="Remarks" on.close={on.close()}>
     <form
       edits={edit @draft}
-      key={check_key.1}
+      key={handle.check_id}
       on.submit={
-        await Server.checks.remark(check_key, form)
+        await Server.checks.remark(handle, form)
         on.close()
       }
     >

@@ -26,7 +26,7 @@ view CheckScreen(id: Text, number: Int) at "/books/{id}/checks/{number}" in Shel
     if @shown.sign_off is not none { <PrintButton/> }
   </header>
   if @shown.may_mark {
-    <Bench key={@shown.revision.check_id} book={@book} draft={@shown}/>
+    <Bench key={@shown.revision.handle.check_id} book={@book} draft={@shown}/>
   } else {
     <Record book={@book} shown={@shown}/>
   }

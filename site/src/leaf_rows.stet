@@ -2,11 +2,12 @@
 import icons { Icon }
 import ../../share/collation { Gathering, Leaf }
 import ../../share/condition { Findings, Flaw }
+import ../../src/access { Handle }
 import ../../src/checks
 import ./folds { GatheringSide }
 
 pub view LeafRows(
-  check_key: (Text, Int),
+  handle: Handle,
   gathering: Gathering,
   findings: Findings,
   edit cursor: Int,
@@ -38,7 +39,7 @@ pub view LeafRows(
               class="mark flaw-{flaw.name}"
               aria-label="{leaf.name()} {flaw.name}"
               aria-pressed={state.has(flaw)}
-              on.click={Server.checks.mark(check_key, leaf, flaw, not state.has(flaw))}
+              on.click={Server.checks.mark(handle, leaf, flaw, not state.has(flaw))}
             >
               {flaw.label}
             </button>
