@@ -4,7 +4,7 @@ import server/scenarios
 import ../share/condition
 import ./account { joined, signed_in }
 import ./books { drawn }
-import ./catalog { enter }
+import ./catalog { enter, entry_for, rewrite }
 import ./checks { begun, finish }
 import ./main { play }
 
@@ -53,5 +53,15 @@ test "a long list of changes is all on one page" {
     finish(cat, begun(cat, id), List.filled_by(60, i => ("A{i + 1}", condition.Condition.stained)))
     expect cat.open_tab("/books/{id}/compare").count(css(".changes .leaf-name")) == 60
     expect cat.open_tab("/books/{id}").is_visible("A1, A2, A3, A4, A5, A6 and 54 more")
+  })
+}
+
+test "a comparison says so if the book has been retitled since its checks were signed" {
+  play(() => {
+    cat = signed_in("admin")
+    id = enter(cat)
+    for _ in 0..2 { finish(cat, begun(cat, id)) }
+    _ = rewrite(cat, id, entry_for("Atlas"))
+    expect cat.open_tab("/books/{id}/compare").has_text(css("main"), "“Herbal”, No. Herbal.")
   })
 }
