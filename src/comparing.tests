@@ -65,3 +65,29 @@ test "a comparison says so if the book has been retitled since its checks were s
     expect cat.open_tab("/books/{id}/compare").has_text(css("main"), "“Herbal”, No. Herbal.")
   })
 }
+
+test "each page that prints a signature names the book as it was signed, if that has changed" {
+  set_time_limit(2m)
+  play(() => {
+    cat = signed_in("admin")
+    id = enter(cat)
+    finish(cat, begun(cat, id))
+    var entry = entry_for("Herbal")
+    (is_retitled, is_renumbered) = (each(false, true), each(false, true))
+    if is_retitled { entry.details.title = "Atlas" }
+    if is_renumbered { entry.details.stock_number = "77" }
+    _ = rewrite(cat, id, entry)
+    finish(cat, begun(cat, id))
+
+    // Only the first check was signed before the change.
+    (page, has_first) = each(("checks/1", true), ("checks/2", false), ("compare", true))
+    tab = cat.open_tab("/books/{id}/{page}")
+    tab.set_printing(true)
+    remarks = tab.texts(css("main small")).filter_map(line => {
+      line.cut_text("The book was then entered as ").1.map(it => Text(it))
+    })
+
+    is_remarked = has_first and (is_retitled or is_renumbered)
+    expect remarks == if is_remarked { ["“Herbal”, No. Herbal."] } else { [] }
+  })
+}
