@@ -39,7 +39,7 @@ Loans:
 - A new check starts with the marks and leaf notes of the last one, with no gathering examined and no remarks.
 - A comparison lists each leaf whose marks or note differ. A leaf is worse if it has a flaw that it didn't have, unless it was missing and has been found. Any other change to its marks makes it better.
 - Only signed checks are compared, always from the earlier to the later.
-- A book's title and other details can be corrected at any time. A signed check keeps the title, the stock number and the signer's name as they were.
+- A book's title and other details can be corrected at any time. A signed check keeps the title, the stock number and the signer's name as they were. Its own page and a comparison both give the old title and stock number, if either has changed.
 - Stock numbers are compared without regard to case or the spaces around them. Signatures are compared exactly, so a and A are different gatherings.
 - A signature has up to 12 characters: any digits, and then Latin letters, small Greek letters or the marks * † ‡ § ¶ & ( ) [ ].
 - In a formula, a size's digits are all plain or all raised, so *2⁴ is refused. A raised digit before a letter counts as a plain one, so ²A is 2A.

@@ -10,7 +10,7 @@ import ./bench { Bench }
 import ./changes { ChangesLink }
 import ./findings { FindingsTable, Totals }
 import ./folds { FoldsSection }
-import ./layout { BackToBook, PrintButton, Shell }
+import ./layout { BackToBook, EnteredAs, PrintButton, Shell }
 import ./wording
 
 view CheckScreen(id: Text, number: Int) at "/books/{id}/checks/{number}" in Shell {
@@ -77,13 +77,8 @@ view Seal(book: BookView, shown: CheckView) {
       <Icon name={icons.signature}/>
       <p>
         <strong>"Signed by {signed.name}"</strong>
-        <small class="muted">
-          "{locale.date_time(signed.at)}. Nobody can change this check."
-          if (signed.title, signed.stock_number)
-              != (book.details.title, book.details.stock_number) {
-            " The book was then entered as “{signed.title}”, {signed.stock_number}."
-          }
-        </small>
+        <small class="muted">"{locale.date_time(signed.at)}. Nobody can change this check."</small>
+        <EnteredAs book={book} signed={signed}/>
       </p>
       <span class="end"><ChangesLink book={book} shown={shown}/></span>
     </div>

@@ -4,7 +4,7 @@ import ../../share/comparison { Outcome }
 import ../../src/books { BookView }
 import ../../src/checks { CheckView }
 import ./changes { ChangedFolds, ChangesTable }
-import ./layout { BackToBook, PrintButton, Shell }
+import ./layout { BackToBook, EnteredAs, PrintButton, Shell }
 import ./wording
 
 view CompareScreen(
@@ -62,15 +62,15 @@ view Comparison(book: BookView, before: CheckView, after: CheckView) {
   </div>
   if not @listed.is_empty() { <ChangesTable listed={@listed}/> }
   <div class="columns">
-    <Side heading="Before" shown={before}/>
-    <Side heading="After" shown={after}/>
+    <Side heading="Before" book={book} shown={before}/>
+    <Side heading="After" book={book} shown={after}/>
   </div>
   if not @listed.is_empty() {
     <ChangedFolds gatherings={book.gatherings} before={@was} after={@now}/>
   }
 }
 
-view Side(heading: Str, shown: CheckView) {
+view Side(heading: Str, book: BookView, shown: CheckView) {
   <div class="card stack side">
     <h2>{heading}</h2>
     <a class="link" href="/books/{shown.book_id}/checks/{shown.number}">
@@ -78,6 +78,7 @@ view Side(heading: Str, shown: CheckView) {
     </a>
     if shown.sign_off is some(signed) {
       <small class="muted">"Signed by {signed.name}, {locale.date_time(signed.at)}"</small>
+      <EnteredAs book={book} signed={signed}/>
     }
     if not shown.inspection.remarks.is_blank() { <p class="prose">{shown.inspection.remarks}</p> }
   </div>

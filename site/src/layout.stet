@@ -6,6 +6,7 @@ import widgets/dialog
 import widgets/tooltips
 import ../../src/account
 import ../../src/books { BookView }
+import ../../src/state { SignOff }
 import ./sign_in { SignInAgain }
 
 // Goes around every screen.
@@ -75,6 +76,13 @@ pub view BackToBook(book: BookView) {
   <p class="back">
     <a href="/books/{book.id}">{book.details.title}</a> " · {book.details.stock_number}"
   </p>
+}
+
+// Goes with every signature, since the book may have been retitled or renumbered after it.
+pub view EnteredAs(book: BookView, signed: SignOff) {
+  if (signed.title, signed.stock_number) != (book.details.title, book.details.stock_number) {
+    <small class="muted">"The book was then entered as “{signed.title}”, {signed.stock_number}."</small>
+  }
 }
 
 pub view PrintButton() {
