@@ -286,3 +286,18 @@ test "a borrower is corrected before the book leaves, even if its date has passe
     expect tab.is_visible("Going to Bath · 0 of 2 gatherings examined")
   })
 }
+
+test "a form that was left open on one loan doesn't open by itself on the next" with test_tabs {
+  play(() => {
+    (id, ann) = (enter(signed_in("admin")), joined("ann"))
+    key = lend(ann, id)
+    finish(ann, key)
+    bo = joined("bo").open_tab("/books/{id}")
+    bo.click("Change the date")
+    finish(ann, take_back(ann, key))
+    expect becomes_true(15s, () => bo.is_visible("Send out"))
+    _ = lend(ann, id, terms_for("Bath"))
+    expect becomes_true(15s, () => bo.has_text(css("main"), "Going to Bath"))
+    expect not bo.is_visible("Change this loan")
+  })
+}
