@@ -287,17 +287,30 @@ test "a borrower is corrected before the book leaves, even if its date has passe
   })
 }
 
-test "a form that was left open on one loan doesn't open by itself on the next" with test_tabs {
+test "a loan's form closes for good when the loan ends, however it does" with test_tabs {
   play(() => {
-    (id, ann) = (enter(signed_in("admin")), joined("ann"))
-    key = lend(ann, id)
-    finish(ann, key)
-    bo = joined("bo").open_tab("/books/{id}")
-    bo.click("Change the date")
-    finish(ann, take_back(ann, key))
-    expect becomes_true(15s, () => bo.is_visible("Send out"))
-    _ = lend(ann, id, terms_for("Bath"))
-    expect becomes_true(15s, () => bo.has_text(css("main"), "Going to Bath"))
+    cat = signed_in("admin")
+    (key, ending) = (lend(cat, enter(cat)), each("canceled", "returned", "sold"))
+    if ending != "canceled" { finish(cat, key) }
+    bo = joined("bo").open_tab("/books/{key.0}")
+    bo.click(if ending == "canceled" { "Change the loan" } else { "Change the date" })
+    expect bo.is_visible("Change this loan")
+
+    match ending {
+      "canceled" => cat.send(Server.checks.discard(Seen.of(seen_by(cat, key).revision)))
+      "returned" => finish(cat, take_back(cat, key))
+      else => cat.send(Server.loans.set_sold(key, true))
+    }
+
+    wait(15s)
     expect not bo.is_visible("Change this loan")
+    if ending == "sold" {
+      cat.send(Server.loans.set_sold(key, false))
+    } else {
+      _ = lend(cat, key.0)
+    }
+
+    wait(15s)
+    expect bo.has_text(css(".whereabouts"), "York") and not bo.is_visible("Change this loan")
   })
 }
