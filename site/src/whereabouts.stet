@@ -9,7 +9,6 @@ import ./wording
 
 pub view Whereabouts(book: BookView, is_cataloger: Bool) {
   var is_sending = false
-  var is_amending = false
 
   action begin_check(returning: LoanView?) {
     skip if running
@@ -24,16 +23,11 @@ pub view Whereabouts(book: BookView, is_cataloger: Bool) {
 
   <div class="card row whereabouts">
     if book.checks.last() is some(last) and last.sign_off is none {
-      <UnderWay book={book} begun={last} on.amend={@is_amending = true}/>
+      <UnderWay book={book} begun={last}/>
     } else if book.loan is some(loan) and loan.stage == :sold {
       <Sold loan={loan} may_undo={is_cataloger}/>
     } else if book.loan is some(loan) {
-      <Out
-        loan={loan}
-        may_sell={is_cataloger}
-        on.amend={@is_amending = true}
-        on.check_in={begin_check(loan)}
-      />
+      <Out loan={loan} may_sell={is_cataloger} on.check_in={begin_check(loan)}/>
     } else {
       <OnShelf
         is_checked={not book.checks.is_empty()}
@@ -44,9 +38,6 @@ pub view Whereabouts(book: BookView, is_cataloger: Bool) {
   </div>
   if @is_sending {
     <SendOutDialog book_id={book.id} on.close={@is_sending = false}/>
-  }
-  if @is_amending and book.loan is some(loan) {
-    <AmendDialog loan={loan} on.close={@is_amending = false}/>
   }
 }
 
@@ -66,25 +57,25 @@ view OnShelf(is_checked: Bool, on.begin, on.send) {
   <button class="primary" on.click={on.send()}><Icon name={icons.package}/>"Send out"</button>
 }
 
-view UnderWay(book: BookView, begun: CheckView, on.amend) {
+view UnderWay(book: BookView, begun: CheckView) {
   <Summary
     heading={if begun.may_mark { "You're checking it" } else { "{begun.checker} is checking it" }}
   >
     "{wording.occasion(begun.occasion)} · {begun.inspection.examined.size} of {book.gatherings.size} gatherings examined"
   </Summary>
-  if begun.occasion is :outgoing(_) {
-    <button class="ghost" on.click={on.amend()}>"Change the loan"</button>
+  if book.loan is some(loan) and loan.stage == :leaving {
+    <AmendButton loan={loan} label="Change the loan"/>
   }
   <a class="button" class.primary={begun.may_mark} href="/books/{book.id}/checks/{begun.number}">
     if begun.may_mark { "Continue the check" } else { "See how far it's got" }
   </a>
 }
 
-view Out(loan: LoanView, may_sell: Bool, on.amend, on.check_in) {
+view Out(loan: LoanView, may_sell: Bool, on.check_in) {
   <Summary heading="Out {wording.place(loan.terms.borrower)}">
     <span class.danger={loan.days_overdue > 0}>{wording.due(loan)}</span>
   </Summary>
-  <button class="ghost" on.click={on.amend()}>"Change the date"</button>
+  <AmendButton loan={loan} label="Change the date"/>
   if may_sell {
     <button class="ghost" on.click={await Server.loans.set_sold(loan.check_key, true)}>
       "Record a sale"
@@ -93,6 +84,14 @@ view Out(loan: LoanView, may_sell: Bool, on.amend, on.check_in) {
   <button class="primary" on.click={on.check_in()}>
     <Icon name={icons.package_open}/>"Check it back in"
   </button>
+}
+
+// The form is drawn with its button, so that it can't outlast the loan that it was opened on.
+view AmendButton(loan: LoanView, label: Str) {
+  var is_open = false
+
+  <button class="ghost" on.click={@is_open = true}>{label}</button>
+  if @is_open { <AmendDialog loan={loan} on.close={@is_open = false}/> }
 }
 
 view Sold(loan: LoanView, may_undo: Bool) {
