@@ -124,6 +124,18 @@ spec fn sets_only(was: Findings, now: Findings, leaf: Leaf, finding: Finding) ->
   now.at(leaf) == finding and every other: Leaf { other == leaf or now.at(other) == was.at(other) }
 }
 
+type Part = findings | examined | remarks
+
+// No other check has changed, and nor has any other part of this one's inspection.
+spec fn edits_only(before: State, after: State, handle: Handle, part: Part) -> Bool {
+  (was, now) = (recorded(before, handle), recorded(after, handle))
+  after.checks.differs_only_at(before.checks, handle.check_key)
+    and (now == was or is_there(before, handle))
+    and (part == :findings or now.findings == was.findings)
+    and (part == :examined or now.examined == was.examined)
+    and (part == :remarks or now.remarks == was.remarks)
+}
+
 export mutation mark(
   user: User,
   edit db: State,
@@ -138,6 +150,8 @@ export mutation mark(
   claim if succeeds {
     sets_only(was, recorded(db, handle).findings, leaf, Finding { ..was.at(leaf), condition })
   }
+
+  claim edits_only(old db, db, handle, :findings)
 
   var saved = access.check_to_mark(db, user, handle)
   require_leaf(db, user, handle.check_key.0, leaf)
@@ -157,6 +171,8 @@ export mutation annotate(
     sets_only(was, recorded(db, handle).findings, leaf, Finding { ..was.at(leaf), note: result })
   }
 
+  claim edits_only(old db, db, handle, :findings)
+
   var saved = access.check_to_mark(db, user, handle)
   require_leaf(db, user, handle.check_key.0, leaf)
   finding = saved.inspection.findings.at(leaf)
@@ -173,7 +189,15 @@ export mutation set_examined(
   signature: Signature,
   is_examined: Bool,
 ) {
-  claim recorded(db, handle).findings == recorded(old db, handle).findings
+  spec was = recorded(old db, handle).examined
+  claim if succeeds {
+    every other: Signature {
+      recorded(db, handle).examined.has(other)
+        == if other == signature { is_examined } else { was.has(other) }
+    }
+  }
+
+  claim edits_only(old db, db, handle, :examined)
 
   var saved = access.check_to_mark(db, user, handle)
   require_leaf(db, user, handle.check_key.0, Leaf { signature, number: 1 })
@@ -187,7 +211,8 @@ export mutation remark(
   handle: Handle,
   typed: Edit<Remarks>,
 ) -> Remarks {
-  claim recorded(db, handle).findings == recorded(old db, handle).findings
+  claim if succeeds { recorded(db, handle).remarks == result }
+  claim edits_only(old db, db, handle, :remarks)
 
   var saved = access.check_to_mark(db, user, handle)
   saved.inspection.remarks = typed.over(saved.inspection.remarks)

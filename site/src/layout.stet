@@ -81,7 +81,9 @@ pub view BackToBook(book: BookView) {
 // Goes with every signature, since the book may have been retitled or renumbered after it.
 pub view EnteredAs(book: BookView, signed: SignOff) {
   if (signed.title, signed.stock_number) != (book.details.title, book.details.stock_number) {
-    <small class="muted">"The book was then entered as “{signed.title}”, {signed.stock_number}."</small>
+    <small class="muted">
+      "The book was then entered as “{signed.title}”, {signed.stock_number}."
+    </small>
   }
 }
 
