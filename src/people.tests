@@ -1,3 +1,4 @@
+import tasks
 import test_tabs { open_tab }
 import server/scenarios { TestClient, anonymous, checkpoint }
 import ./account { mailed_code, signed_in }
@@ -69,6 +70,25 @@ test "a cataloger can disable another, even the first, but not themselves" with 
     ann.send(Server.people.set_disabled(id_of(ann, "admin"), true))
     expect first.send(Server.people.list()) fails e and e.kind is :signed_out
     expect ann.send(Server.people.set_disabled(ann_id, true)) fails e and e.kind is :forbidden
+  })
+}
+
+test "of two catalogers who disable or demote each other at once, one is left" with scenarios {
+  play(() => {
+    ((ann, ann_id), first) = (invited("ann", :cataloger), signed_in("admin"))
+    (rivals, is_disabling) = ([id_of(ann, "admin"), ann_id], each(true, false))
+    team = [ann, first]
+    statuses = simulate(only: [], () => tasks.map_index(2, i => {
+      if is_disabling {
+        return team[i].post_call(Server.people.set_disabled(rivals[i], true)).status()
+      }
+
+      team[i].post_call(Server.people.set_role(rivals[i], :assistant)).status()
+    }))
+
+    expect statuses.count(status => status == 200) == 1
+    expect team.map(person => person.post_call(Server.people.list()).status() == 200)
+      == statuses.map(status => status == 200)
   })
 }
 
