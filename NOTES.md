@@ -1,6 +1,14 @@
 # Notes
 
 ## Open questions
+The first four are harms that today's rules permit, so please settle them before a release.
+- **Should a cataloger be able to sign in a colleague's name?** They can: they rename themselves, sign, and change the name back, and no screen shows whose account it was. Two people can also have the same name. The alternative is to keep names unique, and to mark a signature whose account has been renamed since.
+- **Should the samples be allowed in a real register?** They leave three backdated checks for good, signed in the name of someone who never made them, and two of the store's rules excuse them. The alternative is to load the books unchecked, and drop that excuse.
+- **Should disabling a cataloger end the invitations that they sent?** It doesn't, so for a week a leaver can come back by one that they sent to another address of theirs. It's listed under People, where it can be deleted.
+- **Should a book's history have a limit?** It has none, and a book's screens load all of it. With the longest note on each of 1,472 leaves, they stopped opening between the 60th check and the 80th, and signed checks can't be removed. Anyone who is signed in can do that on purpose, and use gigabytes of disk. The alternatives are a limit on a check's notes, or loading one check at a time.
+- **Should a signed check keep the book's description too?** It doesn't, so the list of plates can be rewritten afterward with no trace. Damage to a plate is only in one check's remarks, which the next check doesn't start with.
+- **Should pressing Missing twice bring back a leaf's other marks?** It leaves the leaf sound, even if it was loose or stained at the last check. The review before signing lists that as Better.
+- **Do books that are signed with numbers, such as 1–12⁸, need to be entered that way?** They're refused, since leaf 1 of gathering 11 would read as 111. For now, add a mark, as in 1*⁸ 2*⁸.
 - **Does an unsigned check make a book "checked"?** We say yes, since its marks name leaves. If a book's only check is discarded before it's signed, the book is unchecked again.
 - **What if a mistake in the gatherings is found after a check is signed?** Nobody can correct it. The cataloger enters the book again, and the old record stays.
 - **Can a gathering have an odd number of leaves?** We say no, since the brief gives every leaf a partner. Plates and other single leaves go in the book's description and a check's remarks.
@@ -28,7 +36,7 @@ Checks:
 - Nobody signs marks that they haven't been shown.
 
 Loans:
-- A book is out from when its outgoing check is signed until its return check is signed. Nothing comes between the two.
+- A book is out from when its outgoing check is signed until its return check begins, and is back once that's signed. No other check comes between the two.
 - Once a book has gone out, nobody can change whom it went to, or remove the loan.
 - A loan never changes once the book is back.
 - A sale is only recorded while the book is out, and a sold book can't be checked again until the sale is undone.
@@ -44,7 +52,7 @@ Loans:
 - A signature has up to 12 characters: any digits, and then Latin letters, small Greek letters or the marks * † ‡ § ¶ & ( ) [ ].
 - In a formula, a size's digits are all plain or all raised, so *2⁴ is refused. A raised digit before a letter counts as a plain one, so ²A is 2A.
 - A book has 1 to 500 gatherings, and each has 2 to 64 leaves.
-- A due date can't be set in the past. Anyone can move it until the book is back. A loan is overdue from the day after, in the server's time zone.
+- A due date can't be set in the past. Anyone can move it until the book is back. A loan is overdue from the day after, in the server's time zone, but not while the book is being checked back in.
 - Discarding an outgoing check cancels its loan.
 - A book that's sold while it's out is no longer due back. To check it in after all, a cataloger first undoes the sale.
 - The sample books can only be loaded into an empty register. Their checks are signed in the name of whoever loads them, and are as permanent as any other.
