@@ -6,24 +6,20 @@ The first four are harms that today's rules permit, so please settle them before
 - **Should the samples be allowed in a real register?** They leave three backdated checks for good, signed in the name of someone who never made them, and two of the store's rules excuse them. The alternative is to load the books unchecked, and drop that excuse.
 - **Should disabling a cataloger end the invitations that they sent?** It doesn't, so for a week a leaver can come back by one that they sent to another address of theirs. It's listed under People, where it can be deleted.
 - **Should a book's history have a limit?** It has none, and a book's screens load all of it. With the longest note on each of 1,472 leaves, they stopped opening between the 60th check and the 80th, and signed checks can't be removed. Anyone who is signed in can do that on purpose, and use gigabytes of disk. The alternatives are a limit on a check's notes, or loading one check at a time.
-- **Should a signed check keep the book's description too?** It doesn't, so the list of plates can be rewritten afterward with no trace. Damage to a plate is only in one check's remarks, which the next check doesn't start with.
 - **Should pressing Missing twice bring back a leaf's other marks?** It leaves the leaf sound, even if it was loose or stained at the last check. The review before signing lists that as Better.
-- **Do books that are signed with numbers, such as 1–12⁸, need to be entered that way?** They're refused, since leaf 1 of gathering 11 would read as 111. For now, add a mark, as in 1*⁸ 2*⁸.
-- **Does an unsigned check make a book "checked"?** We say yes, since its marks name leaves. If a book's only check is discarded before it's signed, the book is unchecked again.
-- **What if a mistake in the gatherings is found after a check is signed?** Nobody can correct it. The cataloger enters the book again, and the old record stays.
-- **Can a gathering have an odd number of leaves?** We say no, since the brief gives every leaf a partner. Plates and other single leaves go in the book's description and a check's remarks.
-- **Who is in charge?** The brief names nobody but the cataloger, so catalogers also look after the accounts. A shop can have several.
 
 ## Rules that always hold
 Who may see and do what:
 - A visitor sees nothing of the register, and can't join without an invitation.
 - Everyone who is signed in sees every book, check and loan. They can all check a book, send it out and check it back in.
-- Only a cataloger can enter, edit or remove a book, record a sale, or change other people's accounts.
+- Only a cataloger can enter, edit or remove a book, or record a sale.
+- Catalogers look after the accounts, and nobody else can change another person's. A shop can have several.
 - Only a cataloger can change the name that someone signs with.
 
 Books:
 - In a gathering, the first leaf pairs with the last, the second with the next to last, and so on.
-- Once a book has a check, nobody can alter its gatherings or remove it.
+- Once a book has a check, even an unsigned one, nobody can alter its gatherings or remove it. If its only check is discarded, it's unchecked again.
+- After a check is signed, nobody can correct a mistake in the gatherings. The cataloger enters the book again, and the old record stays.
 - No two books have the same stock number, and no two gatherings in a book have the same signature.
 
 Checks:
@@ -48,10 +44,12 @@ Loans:
 - A comparison lists each leaf whose marks or note differ. A leaf is worse if it has a flaw that it didn't have, unless it was missing and has been found. Any other change to its marks makes it better.
 - Only signed checks are compared, always from the earlier to the later.
 - A book's title and other details can be corrected at any time. A signed check keeps the title, the stock number and the signer's name as they were. Its own page and a comparison both give the old title and stock number, if either has changed.
+- A signed check doesn't keep the book's description, which can be rewritten with no trace.
 - Stock numbers are compared without regard to case or the spaces around them. Signatures are compared exactly, so a and A are different gatherings.
 - A signature has up to 12 characters: any digits, and then Latin letters, small Greek letters or the marks * † ‡ § ¶ & ( ) [ ].
+- Gatherings that are only numbered, as in 1–12⁸, are refused, since leaf 1 of gathering 11 would read as 111. Add a mark, as in 1*⁸ 2*⁸.
 - In a formula, a size's digits are all plain or all raised, so *2⁴ is refused. A raised digit before a letter counts as a plain one, so ²A is 2A.
-- A book has 1 to 500 gatherings, and each has 2 to 64 leaves.
+- A book has 1 to 500 gatherings, and each has an even number of leaves, from 2 to 64. Plates and other single leaves go in the book's description and a check's remarks.
 - A due date can't be set in the past. Anyone can move it until the book is back. A loan is overdue from the day after, in the server's time zone, but not while the book is being checked back in.
 - Discarding an outgoing check cancels its loan.
 - A book that's sold while it's out is no longer due back. To check it in after all, a cataloger first undoes the sale.
