@@ -1,0 +1,63 @@
+// Whose name is whose, and the name that a signature is shown with.
+import calls { Edit }
+import test_tabs { css }
+import server/scenarios { TestClient }
+import ./account
+import ./catalog { enter }
+import ./checks { begun, finish }
+import ./main { play }
+import ./people { invited }
+import ./state { UserName }
+
+with scenarios
+
+fn rename_to(cataloger: TestClient, id: Str, name: UserName) {
+  person = cataloger.send(Server.people.list()).first_where(it => it.id == id)
+  was = person?.name else panic("not listed")
+  _ = cataloger.send(Server.people.rename(id, Edit.of(was, name)))
+}
+
+const taken = "Someone else has that name."
+
+test "nobody is renamed or invited under a colleague's name" {
+  play(() => {
+    ((_, ann_id), (cy, cy_id)) = (invited("Ann"), invited("Cy", :cataloger))
+    if each(false, true) { cy.send(Server.people.set_disabled(ann_id, true)) }
+    for name in ["Ann", " ann "] {
+      expect rename_to(cy, cy_id, name) fails e and e.message == taken
+    }
+
+    expect cy.send(Server.people.invite("ANN", "new@example.com", :assistant)) fails e
+      and e.message == taken
+    rename_to(cy, cy_id, "CY")
+    for _ in 0..2 {
+      cy.send(Server.people.invite("Bo", "bo@example.com", :assistant))
+    }
+
+    expect cy.send(Server.people.list()).map(it => it.name).sorted()
+      == ["Ann", "Bo", "CY", "Cataloger"]
+  })
+}
+
+test "a check that was signed under a borrowed name says whose account signed it" with test_tabs {
+  play(() => {
+    ((ann, ann_id), (cy, cy_id)) = (invited("Ann"), invited("Cy", :cataloger))
+    id = enter(cy)
+    finish(ann, begun(ann, id))
+    rename_to(cy, ann_id, "Ann B")
+    rename_to(cy, cy_id, "Ann")
+    finish(cy, begun(cy, id))
+    rename_to(cy, cy_id, "Cy")
+    rename_to(cy, ann_id, "Ann")
+
+    tab = ann.open_tab("/books/{id}/checks/2")
+    expect tab.texts(css(".seal strong")) == ["Signed by Ann (now Cy)"]
+    tab.visit("/books/{id}/checks/1")
+    expect tab.texts(css(".seal strong")) == ["Signed by Ann"]
+    tab.visit("/books/{id}")
+    expect tab.texts(css(".history small")) == ["Ann (now Cy) · Mar 1, 2027", "Ann · Mar 1, 2027"]
+    tab.visit("/books/{id}/compare")
+    expect tab.texts(css(".side small")).map(line => Text(line.cut(',').0))
+      == ["Signed by Ann", "Signed by Ann (now Cy)"]
+  })
+}
