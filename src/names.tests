@@ -2,11 +2,11 @@
 import calls { Edit }
 import test_tabs { css }
 import server/scenarios { TestClient }
-import ./account
+import ./account { signed_in }
 import ./catalog { enter }
 import ./checks { begun, finish }
 import ./main { play }
-import ./people { invited }
+import ./people { id_of, invited }
 import ./state { UserName }
 
 with scenarios
@@ -59,5 +59,32 @@ test "a check that was signed under a borrowed name says whose account signed it
     tab.visit("/books/{id}/compare")
     expect tab.texts(css(".side small")).map(line => Text(line.cut(',').0))
       == ["Signed by Ann", "Signed by Ann (now Cy)"]
+  })
+}
+
+test "each page that prints a signature gives its account's present name, if that has changed"
+    with test_tabs {
+  set_time_limit(2m)
+  play(() => {
+    (cat, (ann, ann_id)) = (signed_in("admin"), invited("Ann"))
+    id = enter(cat)
+    for _ in 0..2 { finish(ann, begun(ann, id)) }
+    (name, signer) = each(("Ann", "Ann"), ("ANN", "Ann (now ANN)"), ("Di", "Ann (now Di)"))
+    rename_to(cat, ann_id, "Bo")
+    rename_to(cat, ann_id, name)
+
+    // It's the account that counts, even if it's disabled and its old name is someone else's.
+    if name == "Di" {
+      cat.send(Server.people.set_disabled(ann_id, true))
+      rename_to(cat, id_of(cat, "admin"), "Ann")
+    }
+
+    (page, signatures) = each(("", 2), ("/checks/1", 1), ("/compare", 2))
+    tab = cat.open_tab("/books/{id}{page}")
+    tab.set_printing(true)
+    shown = tab.texts(css("main"))[0]
+    expect shown.split_text(signer).list().size - 1 == signatures
+    rest = shown.replace(signer, "")
+    expect ["Ann", "Bo", "(now"].all(word => not rest.contains(word))
   })
 }

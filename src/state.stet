@@ -32,6 +32,13 @@ pub data Details {
   description: Paragraph = "",
 }
 
+// This isn't unique, since some accounts shared a name before that was refused.
+pub data NameIndexes { name: store.Index<Text> }
+
+pub NameIndexes is store.Indexes<Text, UserName> {
+  fn add_keys(edit self, _id: Text, name: UserName) { @name.add(unicode.name_key(name)) }
+}
+
 pub data Book { details: Details, gatherings: Collation }
 
 pub fn Book.has(self, leaf: Leaf) -> Bool { @gatherings.any(gathering => gathering.has(leaf)) }
@@ -70,7 +77,7 @@ pub data Loan { borrower: Private<Borrower>, due: time.Date, is_sold: Bool = fal
 
 pub type State {
   // By user id. Show these to others, and not email addresses.
-  pub names: store.Table<Text, UserName> = store.Table(),
+  pub names: store.Table<Text, UserName, store.InMemory, NameIndexes> = store.Table(),
   pub books: store.Table<Text, Book, store.InMemory, BookIndexes> = store.Table(),  // by id
   pub checks: store.Table<CheckKey, Check> = store.Table(),
 
@@ -109,6 +116,15 @@ pub State is saved_state.Stored {
     is_joining = names.all_changes(before.names, (id, was, _) => was is none and id == tx.user_id)
     kept_names = tx.keeps_rule("only a cataloger can change a name", is_joining or is_cataloger)
     proved require kept_names
+
+    was_free = names.all_new_values(
+      before.names,
+      name => unicode.name_key(name),
+      name => names.count_by(it => it.name, name) <= 1,
+    )
+
+    kept_apart = tx.keeps_rule("no account is given a name that another has", was_free)
+    proved require kept_apart
 
     by_cataloger = books.all_changes(before.books, (_, _, _) => is_cataloger)
     kept_books = tx.keeps_rule("only a cataloger can enter, edit or remove a book", by_cataloger)

@@ -36,6 +36,13 @@ test "only a cataloger can change a name" {
     == "only a cataloger can change a name"
 }
 
+test "no account is given a name that another has" {
+  twin: UserName = each("ann", " ANN ")
+  expect broken_by("cat", shop(), db => db.names.put("ann", twin)) is none
+  expect broken_by("cat", shop(), db => db.names.put(each("cat", "new"), twin))
+    == "no account is given a name that another has"
+}
+
 test "only a cataloger can enter, edit or remove a book" {
   rule = "only a cataloger can enter, edit or remove a book"
   expect broken_by("cat", shop(), db => db.books.put("herbal", book(8))) is none
