@@ -1,8 +1,7 @@
 # Notes
 
 ## Open questions
-The first four are harms that today's rules permit, so please settle them before a release.
-- **Should a cataloger be able to sign in a colleague's name?** They can: they rename themselves, sign, and change the name back, and no screen shows whose account it was. Two people can also have the same name. The alternative is to keep names unique, and to mark a signature whose account has been renamed since.
+The first three are harms that today's rules permit, so please settle them before a release.
 - **Should the samples be allowed in a real register?** They leave three backdated checks for good, signed in the name of someone who never made them, and two of the store's rules excuse them. The alternative is to load the books unchecked, and drop that excuse.
 - **Should disabling a cataloger end the invitations that they sent?** It doesn't, so for a week a leaver can come back by one that they sent to another address of theirs. It's listed under People, where it can be deleted.
 - **Should a book's history have a limit?** It has none, and a book's screens load all of it. With the longest note on each of 1,472 leaves, they stopped opening between the 60th check and the 80th, and signed checks can't be removed. Anyone who is signed in can do that on purpose, and use gigabytes of disk. The alternatives are a limit on a check's notes, or loading one check at a time.
@@ -15,6 +14,7 @@ Who may see and do what:
 - Only a cataloger can enter, edit or remove a book, or record a sale.
 - Catalogers look after the accounts, and nobody else can change another person's. A shop can have several.
 - Only a cataloger can change the name that someone signs with.
+- No account is given a name that another has, even an invited or a disabled one.
 
 Books:
 - In a gathering, the first leaf pairs with the last, the second with the next to last, and so on.
@@ -24,6 +24,7 @@ Books:
 
 Checks:
 - A signed check can't be changed or removed by anyone.
+- A signature always shows whose account made it, by that account's present name, and what was signed never changes.
 - Only the person who began a check can mark it or sign it. They or a cataloger can discard it until then.
 - Nothing that's done in a discarded check carries over to the one that replaces it.
 - A book has one check under way at most.
@@ -45,7 +46,10 @@ Loans:
 - Only signed checks are compared, always from the earlier to the later.
 - A book's title and other details can be corrected at any time. A signed check keeps the title, the stock number and the signer's name as they were. Its own page and a comparison both give the old title and stock number, if either has changed.
 - A signed check doesn't keep the book's description, which can be rewritten with no trace.
-- Stock numbers are compared without regard to case or the spaces around them. Signatures are compared exactly, so a and A are different gatherings.
+- A signer whose account has another name now, even if only its case differs, is shown and printed as "Ann (now Cy)".
+- Accounts that already share a name keep working, and can be saved or invited again under it. One that gives it up can't take it back.
+- A cataloger who is added at start-up is named Cataloger, or else the first of Cataloger 2, Cataloger 3 and so on that's free.
+- Stock numbers and people's names are compared without regard to case or the spaces around them. Signatures are compared exactly, so a and A are different gatherings.
 - A signature has up to 12 characters: any digits, and then Latin letters, small Greek letters or the marks * † ‡ § ¶ & ( ) [ ].
 - Gatherings that are only numbered, as in 1–12⁸, are refused, since leaf 1 of gathering 11 would read as 111. Add a mark, as in 1*⁸ 2*⁸.
 - In a formula, a size's digits are all plain or all raised, so *2⁴ is refused. A raised digit before a letter counts as a plain one, so ²A is 2A.

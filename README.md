@@ -11,6 +11,7 @@ Those two settings add the first cataloger. Sign in, and under People give your 
 **No call to the server can break these rules** (src/state.stet), and each is checked on every save too:
 - A signed check is never changed or removed, and nor is the borrower that it names.
 - Only a cataloger enters, edits or removes a book, records or undoes a sale, or changes someone's name.
+- No account is given a name that another has, ignoring case and the spaces around it. Accounts that already shared one may keep it.
 - No two books have the same stock number. That the samples' own numbers differ is checked as they load.
 - A book that has a check keeps its gatherings, and stays in the register.
 - Only whoever began a check can mark or sign it, and only they or a cataloger can discard it.
@@ -25,6 +26,7 @@ The samples arrive already signed, so a change to an empty register is excused f
 
 **These hold for today's calls** (src/checks.stet and src/loans.stet). A call that's added later would need its own claims.
 - A check is sent with the revision that stands for its marks, and can only be signed or discarded by its current revision. So nobody signs marks that their screen wasn't sent. A check is dated when it's signed.
+- A check is sent with its sign-off as it was saved, and with the present name of its checker's account. That the screens show both is only tested.
 - A mark, a note, a remark or an examined gathering is only saved in the check whose id came with it, and changes no other check. A gathering is only marked as examined, or unmarked, by a call that names it. That a note or a remark is saved as it was typed is only tested.
 - A checker's mark on a real leaf of their unsigned check is never refused. It puts one flaw on or takes it off, and keeps the leaf's note. The leaf's other flaws stay as they're saved, even if the screen was out of date, except that a missing leaf can't be loose or stained. A mark or a note changes no other leaf, and examining or remarking changes none.
 - Sending a book out or amending its loan never sets a due date that has passed in the server's time zone. A loan is overdue exactly when the book is out, with no return check begun, and its due date is before today.

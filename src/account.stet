@@ -1,5 +1,7 @@
 // Joining, signing in, and a user's own account.
 import calls
+import error
+import unicode
 import server/backend { Password, Session, User }
 import ../share/joining { anyone_may_join }
 import ./account_mail
@@ -9,6 +11,20 @@ import ./state { database, State }
 pub type UserName = state.UserName
 
 pub fn name_of(db: State, user_id: Str) -> Text { db.names.get(user_id) else "" }
+
+pub fn is_taken(db: State, name: Str) -> Bool {
+  db.names.count_by(it => it.name, unicode.name_key(name)) > 0
+}
+
+const name_taken = "Someone else has that name."
+
+// An account can always keep its own name, even one that it shared before that was refused.
+pub fn give_name(edit db: State, user_id: Text, name: UserName) {
+  is_own = db.names.get(user_id) is some(own) and unicode.name_key(own) == unicode.name_key(name)
+  if is_taken(db, name) and not is_own { fail calls.invalid(name_taken, field: "name") }
+
+  db.names.put(user_id, name)
+}
 
 export query my_name(user: User, db: State) -> UserName {
   db.names.get(user.id) else fail calls.not_found()
@@ -32,6 +48,7 @@ export mutation join(
   if not anyone_may_join { fail calls.forbidden("You need an invitation to join.") }
   account_mail.check_can_send()
   backend.sign_up_with_code(edit session, email, password, code, database, (draft, user) => {
+    if is_taken(draft.state, name) { fail error.conflict(name_taken) }
     draft.state.names.insert(user.id, name)
   })
 }

@@ -18,7 +18,7 @@ pub data CheckView {
   book_id: Text,
   key number: Int,
   occasion: Occasion,
-  checker: Text,
+  checker: Text,  // Their account's present name. `sign_off` has the one that they signed with.
   begun_at: Moment,
   inspection: Inspection,
   sign_off: SignOff?,
@@ -33,13 +33,19 @@ pub fn shown(db: State, user: User, key: CheckKey) -> CheckView {
     is_current(db, result.revision) and result.inspection == recorded(db, result.revision.handle)
   }
 
+  claim if succeeds {
+    db.checks.row(key) is some(row)
+      and result.sign_off == row.sign_off
+      and result.checker == (db.names.row(row.checker_id) else "")
+  }
+
   saved = access.check(db, user, key, :read)
   occasion = occasion_of(db, user, key)
   CheckView {
     book_id: key.0,
     number: key.1,
     occasion,
-    checker: saved.sign_off?.name else account.name_of(db, saved.checker_id),
+    checker: account.name_of(db, saved.checker_id),
     begun_at: saved.begun_at,
     inspection: saved.inspection,
     sign_off: saved.sign_off,

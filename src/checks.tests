@@ -71,7 +71,8 @@ test "nobody can change or discard a signed check, even after a restart" {
 
     _ = rewrite(cat, key.0, entry_for("Another title"))
     _ = cat.send(Server.people.rename(ann_id, Edit.of("ann", "Someone else")))
-    expect seen_by(ann, key) == signed and signed.sign_off?.title == "Herbal"
+    expect seen_by(ann, key) == CheckView { ..signed, checker: "Someone else" }
+    expect signed.sign_off?.title == "Herbal" and signed.sign_off?.name == "ann"
   })
 }
 

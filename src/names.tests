@@ -1,13 +1,14 @@
 // Whose name is whose, and the name that a signature is shown with.
 import calls { Edit }
+import tasks
 import test_tabs { css }
-import server/scenarios { TestClient }
+import server/scenarios { TestClient, checkpoint, start, wait }
 import ./account { signed_in }
 import ./catalog { enter }
 import ./checks { begun, finish }
 import ./main { play }
 import ./people { id_of, invited }
-import ./state { UserName }
+import ./state { State, UserName }
 
 with scenarios
 
@@ -36,6 +37,69 @@ test "nobody is renamed or invited under a colleague's name" {
 
     expect cy.send(Server.people.list()).map(it => it.name).sorted()
       == ["Ann", "Bo", "CY", "Cataloger"]
+  })
+}
+
+test "an invitation holds its name until it's withdrawn, and a refused one mails nothing"
+    with test_tabs {
+  play(() => {
+    cat = signed_in("admin")
+    cat.send(Server.people.invite("Émile", "emile@example.com", :assistant))
+    (tab, since) = (cat.open_tab("/people"), checkpoint())
+    tab.click("Rename admin@example.com")
+    tab.type("The name that they sign with", "ÉMILE")
+    tab.click("Save")
+    expect tab.has_text(css("dialog"), taken)
+    tab.click("Cancel")
+
+    tab.type("Their name", "émile")
+    tab.type("Their email", "bo@example.com")
+    tab.click("Invite")
+    wait(1m)
+    expect tab.is_visible(taken) and since.outgoing_calls("MAIL bo@").is_empty()
+    tab.click("Delete emile@example.com")
+    tab.click("Invite")
+    expect tab.has_text(css(".list"), "émile (bo@example.com)")
+  })
+}
+
+test "of two people who are given one name at once, one gets it" {
+  play(() => {
+    (cat, (cy, cy_id)) = (signed_in("admin"), invited("Cy", :cataloger))
+    replies = simulate(only: [], () => tasks.map_index(2, i => {
+      if i == 0 {
+        return cy.post_call(Server.people.rename(cy_id, Edit.of("Cy", "Ann")))
+      }
+
+      cat.post_call(Server.people.invite("Ann", "ann@example.com", :assistant))
+    }))
+
+    expect replies.count(reply => reply.contains(taken)) == 1
+    expect cat.send(Server.people.list()).count(it => it.name == "Ann") == 1
+  })
+}
+
+test "accounts that already share a name can keep it or leave it, and nobody can join them" {
+  var db = State {}
+  for id in ["first", "second"] { db.names.insert(id, "Ann") }
+  account.give_name(edit db, "first", each("Ann", "ANN"))
+  expect account.give_name(edit db, "third", "Ann") fails _
+  account.give_name(edit db, "first", "Ann B")
+  expect account.give_name(edit db, "first", "Ann") fails _
+}
+
+test "a cataloger who is added at start-up gets the first name that's free" {
+  play(() => {
+    (_, ann_id) = invited("Ann")
+    rename_to(signed_in("admin"), ann_id, " cataloger 3")
+    for (address, name) in [("second", "Cataloger 2"), ("third", "Cataloger 4")] {
+      start(["ADMIN_EMAIL={address}@example.com"])
+      expect signed_in(address).send(Server.account.my_name()) == name
+    }
+
+    rename_to(signed_in("admin"), id_of(signed_in("admin"), "admin"), "Ida")
+    start(["ADMIN_EMAIL=fourth@example.com"])
+    expect signed_in("fourth").send(Server.account.my_name()) == "Cataloger"
   })
 }
 

@@ -22,8 +22,21 @@ pub fn add_first_cataloger() {
     "ADMIN_PASSWORD",
     database,
     Role.cataloger.rank(),
-    (draft, first) => { draft.state.names.insert(first.id, "Cataloger") },
+    (draft, first) => { draft.state.names.insert(first.id, free_name(draft.state)) },
   )
+}
+
+// Nobody is there to choose another name, so this can't be refused.
+fn free_name(db: State) -> UserName {
+  claim not account.is_taken(db, result)
+
+  var name: UserName = "Cataloger", number = 1
+  while account.is_taken(db, name) {
+    number += 1
+    name = "Cataloger {number}"
+  }
+
+  name
 }
 
 pub data Person {
@@ -62,15 +75,15 @@ Invitation is backend.Change {
   fn save(self, staff: Staff, edit db: State, edit tx: Tx) {
     member = password_reset.invite(edit tx, @email, members.as_staff(staff), database)
     members.set_role(edit tx, member.id, @role.rank(), members.as_staff(staff), database)
-    db.names.put(member.id, @name)
+    account.give_name(edit db, member.id, @name)
   }
 }
 
 // An assistant who could rename themselves could sign in a colleague's name. Checks that are
-// already signed keep the name that they were signed in.
+// already signed keep the name that they were signed in, and are shown with the new one too.
 export mutation rename(_: Staff, edit db: State, id: Text, name: Edit<UserName>) -> UserName {
   new_name = name.over(db.names.get(id) else fail calls.not_found())
-  db.names.put(id, new_name)
+  account.give_name(edit db, id, new_name)
   new_name
 }
 

@@ -43,6 +43,13 @@ test "no account is given a name that another has" {
     == "no account is given a name that another has"
 }
 
+test "accounts that already share a name can still be saved" {
+  var twins = shop()
+  twins.names.insert("twin", "ann")
+  expect broken_by("cat", twins, db => db.names.put(each("twin", "cat"), "Bo")) is none
+  expect broken_by("cat", twins, db => db.names.put("twin", "ANN")) is none
+}
+
 test "only a cataloger can enter, edit or remove a book" {
   rule = "only a cataloger can enter, edit or remove a book"
   expect broken_by("cat", shop(), db => db.books.put("herbal", book(8))) is none

@@ -76,7 +76,7 @@ view Seal(book: BookView, shown: CheckView) {
     <div class="seal row">
       <Icon name={icons.signature}/>
       <p>
-        <strong>"Signed by {signed.name}"</strong>
+        <strong>"Signed by {wording.checker(shown)}"</strong>
         <small class="muted">"{locale.date_time(signed.at)}. Nobody can change this check."</small>
         <EnteredAs book={book} signed={signed}/>
       </p>

@@ -77,7 +77,9 @@ view Side(heading: Str, book: BookView, shown: CheckView) {
       {wording.check_title(shown)}
     </a>
     if shown.sign_off is some(signed) {
-      <small class="muted">"Signed by {signed.name}, {locale.date_time(signed.at)}"</small>
+      <small class="muted">
+        "Signed by {wording.checker(shown)}, {locale.date_time(signed.at)}"
+      </small>
       <EnteredAs book={book} signed={signed}/>
     }
     if not shown.inspection.remarks.is_blank() { <p class="prose">{shown.inspection.remarks}</p> }

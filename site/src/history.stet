@@ -15,7 +15,9 @@ view PastCheck(book: BookView, past: CheckView) {
   <li>
     <div>
       <a href="/books/{book.id}/checks/{past.number}">{wording.check_title(past)}</a>
-      <small>"{past.checker} · {locale.moment_date(past.sign_off?.at else past.begun_at)}"</small>
+      <small>
+        "{wording.checker(past)} · {locale.moment_date(past.sign_off?.at else past.begun_at)}"
+      </small>
     </div>
     if not past.inspection.remarks.is_blank() { <i class="prose">{past.inspection.remarks}</i> }
     if past.sign_off is none {

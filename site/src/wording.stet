@@ -27,6 +27,12 @@ pub fn some_leaves(leaves: [Leaf]) -> Text {
 
 pub fn check_title(shown: CheckView) -> Text { "Check {shown.number}: {occasion(shown.occasion)}" }
 
+// A name can pass from one account to another, so a signature alone doesn't say who made it.
+pub fn checker(shown: CheckView) -> Text {
+  signed = shown.sign_off else return shown.checker
+  if signed.name == shown.checker { signed.name } else { "{signed.name} (now {shown.checker})" }
+}
+
 pub fn occasion(reason: Occasion) -> Text {
   match reason {
     :shelf => "On the shelf"
