@@ -1,9 +1,8 @@
 # Notes
 
 ## Open questions
-The first three are harms that today's rules permit, so please settle them before a release.
+The first two are harms that today's rules permit, so please settle them before a release.
 - **Should the samples be allowed in a real register?** They leave three backdated checks for good, signed in the name of someone who never made them, and two of the store's rules excuse them. The alternative is to load the books unchecked, and drop that excuse.
-- **Should disabling a cataloger end the invitations that they sent?** It doesn't, so for a week a leaver can come back by one that they sent to another address of theirs. It's listed under People, where it can be deleted.
 - **Should a book's history have a limit?** It has none, and a book's screens load all of it. With the longest note on each of 1,472 leaves, they stopped opening between the 60th check and the 80th, and signed checks can't be removed. Anyone who is signed in can do that on purpose, and use gigabytes of disk. The alternatives are a limit on a check's notes, or loading one check at a time.
 - **Should pressing Missing twice bring back a leaf's other marks?** It leaves the leaf sound, even if it was loose or stained at the last check. The review before signing lists that as Better.
 
@@ -13,6 +12,7 @@ Who may see and do what:
 - Everyone who is signed in sees every book, check and loan. They can all check a book, send it out and check it back in.
 - Only a cataloger can enter, edit or remove a book, or record a sale.
 - Catalogers look after the accounts, and nobody else can change another person's. A shop can have several.
+- Once a cataloger is disabled or demoted, no invitation of theirs lets anyone in.
 - Only a cataloger can change the name that someone signs with.
 - No account is given a name that another has, even an invited or a disabled one.
 
@@ -48,6 +48,8 @@ Loans:
 - A signed check doesn't keep the book's description, which can be rewritten with no trace.
 - A signer whose account has another name now, even if only its case differs, is shown and printed as "Ann (now Cy)".
 - Accounts that already share a name keep working, and can be saved or invited again under it. One that gives it up can't take it back.
+- Disabling or demoting a cataloger deletes the unaccepted invitations that they sent, and restoring them doesn't bring those back. Accepted accounts stay. An invitation that was sent twice belongs to whoever sent it last.
+- An invitation from before senders were recorded ends when any cataloger is disabled or demoted, even one who has only been invited.
 - A cataloger who is added at start-up is named Cataloger, or else the first of Cataloger 2, Cataloger 3 and so on that's free.
 - Stock numbers and people's names are compared without regard to case or the spaces around them. Signatures are compared exactly, so a and A are different gatherings.
 - A signature has up to 12 characters: any digits, and then Latin letters, small Greek letters or the marks * † ‡ § ¶ & ( ) [ ].

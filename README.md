@@ -47,6 +47,7 @@ The proofs take it on trust that Stet's store and its other libraries work as th
 - Reading and writing formulas, and where each book is, which includes whether it's out.
 - That the screens take today's date from the server's time zone, in three zones and over a change of the clocks.
 - Accounts: signing in, invitations, and who may make someone a cataloger.
+- That a leaver's invitations are deleted. Every save also checks that the recorded sender of each open one is still a cataloger.
 - That visitors and disabled accounts see nothing, and that an assistant can't learn an email address. The compiler also checks that one function alone can read a borrower, and that takes a signed-in user.
 - Other screens that are out of date, people acting at once, lost replies, crashes, and the largest book.
 
@@ -64,6 +65,6 @@ For a hosting service, run `stet release --verify --target x86_64-linux-gnu` and
 - HOST=0.0.0.0 serves other machines, and PORT is 8080 by default. HOSTS lists the names that people call it by, separated by commas, such as notes.example.com or a router's nas.lan or nas.fritz.box. The server refuses any other, apart from an address or a local name such as localhost.
 - STET_BEHIND_PROXY=https says that a proxy in front of it handles TLS. With no proxy, as on a local network, set it to `none`. Passwords and cookies then travel unencrypted.
 - DATA is the folder that it saves in, which has to be on a disk that lasts. After the first start, set DATA_THERE=1, so that it won't start empty if that disk is missing. Back it up with `out/backup --from FOLDER --to NEW_FOLDER`, and never with cp.
-- ADMIN_EMAIL and ADMIN_PASSWORD add a cataloger. Use an address that's yours, since its mail can reset the password. If no cataloger can sign in, a new address adds another. Any cataloger can demote or disable the others.
+- ADMIN_EMAIL and ADMIN_PASSWORD add a cataloger. Use an address that's yours, since its mail can reset the password. If no cataloger can sign in, a new address adds another. Any cataloger can demote or disable the others, which deletes the invitations that those sent and nobody has accepted.
 - TZ is the shop's time zone, such as Europe/London, which decides when a loan is overdue.
 - SMTP is the mail relay's HOST:PORT, and SMTP_LOGIN is user:password@HOST if it needs a login. MAIL_FROM is the sender's address, and SITE_URL is where a mail's links lead.

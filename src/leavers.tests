@@ -1,8 +1,8 @@
 // What becomes of a cataloger's invitations when they're disabled or demoted.
 import tasks
-import server/scenarios { TestClient, anonymous, checkpoint, wait }
+import server/scenarios { TestClient, anonymous, checkpoint, start, wait }
 import ./account { mailed_code, signed_in }
-import ./main { play }
+import ./main { play, play_forgetting_inviters }
 import ./people { id_of, invited }
 import ./reset
 import ./roles { Role }
@@ -49,6 +49,48 @@ test "a leaver's invitations end for good, unless they were accepted or sent aga
     wait(1m)
     expect since.outgoing_calls("MAIL").is_empty()
     expect signed_in("y").send(Server.account.my_name()) == "y" and is_accepted(newest)
+  })
+}
+
+test "an invitation whose sender isn't known ends when any cataloger is disabled or demoted" {
+  play_forgetting_inviters(() => {
+    (cat, (_, ann_id), (_, cy_id)) = (signed_in("admin"), invited("ann"), invited("cy", :cataloger))
+    codes = ["x", "z"].map(name => send_invitation(cat, name))
+    start([])
+    newest = send_invitation(cat, "z")
+
+    // None of these takes a cataloger away.
+    cat.send(Server.people.set_disabled(ann_id, true))
+    cat.send(Server.people.set_role(ann_id, :assistant))
+    cat.send(Server.people.set_disabled(cy_id, false))
+    cat.send(Server.people.set_role(cy_id, :cataloger))
+    expect names_listed(cat) == ["Cataloger", "ann", "cy", "x", "z"]
+
+    if each("disabled", "demoted") == "disabled" {
+      cat.send(Server.people.set_disabled(cy_id, true))
+    } else {
+      cat.send(Server.people.set_role(cy_id, :assistant))
+    }
+
+    expect names_listed(cat) == ["Cataloger", "ann", "cy", "z"]
+    expect not is_accepted(codes[0]) and is_accepted(newest)
+  })
+}
+
+test "a leaver's invitation is deleted even if it's disabled or has expired, and frees its name" {
+  play(() => {
+    (cy, cy_id) = invited("cy", :cataloger)
+    _ = send_invitation(cy, "x")
+    if each("disabled", "expired") == "disabled" {
+      cy.send(Server.people.set_disabled(id_of(cy, "x"), true))
+    } else {
+      wait(24h * 8)
+    }
+
+    cat = signed_in("admin")
+    cat.send(Server.people.set_disabled(cy_id, true))
+    expect names_listed(cat) == ["Cataloger", "cy"]
+    expect is_accepted(send_invitation(cat, "x"))
   })
 }
 

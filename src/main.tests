@@ -1,5 +1,6 @@
 // Scenes run the real main on a simulated network, disk and clock.
 import tzdata
+import server/rules
 import server/scenarios
 import ./account { joined }  // so that stet eval has it
 
@@ -25,4 +26,20 @@ pub fn play_in(time_zone: Str, scene: fn()) {
     files: [("/usr/share/zoneinfo/{time_zone}", zone_file)],
     scene,
   )
+}
+
+// In this scene, each start forgets who sent the open invitations, as older releases did.
+pub fn play_forgetting_inviters(scene: fn()) {
+  scenarios.run(forget_inviters_and_serve, settings: usual_settings(), scene)
+}
+
+fn forget_inviters_and_serve() -> u8 {
+  with saved_state.Store = database.open(state.store_options) {
+    database.change(rules.no_caller(), (db, _) => db.inviters.clear())
+    database.close()
+  } catch e {
+    panic("{e}")
+  }
+
+  main()
 }

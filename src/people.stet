@@ -76,6 +76,7 @@ Invitation is backend.Change {
     member = password_reset.invite(edit tx, @email, members.as_staff(staff), database)
     members.set_role(edit tx, member.id, @role.rank(), members.as_staff(staff), database)
     account.give_name(edit db, member.id, @name)
+    db.inviters.put(member.id, staff.id)
   }
 }
 
@@ -89,24 +90,48 @@ export mutation rename(_: Staff, edit db: State, id: Text, name: Edit<UserName>)
 
 // Removes someone who hasn't accepted, which ends their link and frees their address.
 export mutation withdraw(staff: Staff, edit db: State, edit tx: Tx, id: Text) {
-  members.withdraw_invitation(edit tx, id, members.as_staff(staff), database)
-  db.names.remove(id)
+  end_invitation(staff, edit db, edit tx, id)
 }
 
-export mutation set_role(staff: Staff, edit _db: State, edit tx: Tx, id: Text, role: Role) {
+fn end_invitation(staff: Staff, edit db: State, edit tx: Tx, id: Text) {
+  members.withdraw_invitation(edit tx, id, members.as_staff(staff), database)
+  db.names.remove(id)
+  db.inviters.remove(id)
+}
+
+// Otherwise a leaver could come back by one that they'd sent to another address of theirs. One
+// whose sender isn't known may be theirs too.
+fn end_invitations_from(staff: Staff, edit db: State, edit tx: Tx, leaver_id: Str) {
+  everyone = tx.members.list().items
+  for member in everyone {
+    sender_id = db.inviters.get(member.id)
+    if member.invited and (sender_id is none or sender_id == leaver_id) {
+      end_invitation(staff, edit db, edit tx, member.id)
+    }
+  }
+}
+
+fn is_cataloger(tx: Tx, id: Str) -> Bool {
+  tx.members.get(id) is some(member) and roles.is_cataloger(member.role)
+}
+
+export mutation set_role(staff: Staff, edit db: State, edit tx: Tx, id: Text, role: Role) {
+  is_demoted = is_cataloger(tx, id) and role != :cataloger
   members.set_role(edit tx, id, role.rank(), members.as_staff(staff), database)
+  if is_demoted { end_invitations_from(staff, edit db, edit tx, id) }
 }
 
 // For someone who has left. They're signed out and can't sign in, and their rows stay.
 export mutation set_disabled(
   staff: Staff,
-  edit _db: State,
+  edit db: State,
   edit tx: Tx,
   id: Text,
   is_disabled: Bool,
 ) {
   if is_disabled {
     members.disable(edit tx, id, members.as_staff(staff), database)
+    if is_cataloger(tx, id) { end_invitations_from(staff, edit db, edit tx, id) }
   } else {
     members.enable(edit tx, id, members.as_staff(staff), database)
   }

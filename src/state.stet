@@ -83,6 +83,9 @@ pub type State {
 
   // A loan has the key of its outgoing check, and the book's next check is its return.
   pub loans: store.Table<CheckKey, Loan> = store.Table(),
+
+  // Who last sent each unaccepted invitation, by the invited account's id. Older ones aren't here.
+  pub inviters: store.Table<Text, Text> = store.Table(),
 }
 
 pub State is store.Tables
@@ -107,7 +110,7 @@ pub State is saved_state.Stored {
   // This runs after every change, and if a rule is broken, nothing is saved.
   fn rules(before: State, after: State, edit tx: saved_state.Tx) {
     // A new table won't compile until it's listed here.
-    State { names, books, checks, loans } = after
+    State { names, books, checks, loans, inviters } = after
     is_cataloger = roles.is_cataloger(tx.role)
 
     // The samples arrive with their checks already signed, which only an empty register allows.
@@ -125,6 +128,10 @@ pub State is saved_state.Stored {
 
     kept_apart = tx.keeps_rule("no account is given a name that another has", was_free)
     proved require kept_apart
+
+    // The accounts are the library's, so this looks at every invitation, and isn't proved.
+    still_there = inviters.all().values().all(id => is_active_cataloger(tx.members.get(id)))
+    tx.guard_rule("an open invitation's sender is still a cataloger", still_there)
 
     by_cataloger = books.all_changes(before.books, (_, _, _) => is_cataloger)
     kept_books = tx.keeps_rule("only a cataloger can enter, edit or remove a book", by_cataloger)
@@ -263,6 +270,10 @@ pub State is saved_state.Stored {
     )
     proved require if before.is_valid() and report.have_passed() { after.is_valid() }
   }
+}
+
+fn is_active_cataloger(found: members.Member?) -> Bool {
+  found is some(member) and roles.is_cataloger(member.role) and not member.disabled
 }
 
 // Every check is of a book in the register, and only marks leaves that the book has.

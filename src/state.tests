@@ -50,6 +50,15 @@ test "accounts that already share a name can still be saved" {
   expect broken_by("cat", twins, db => db.names.put("twin", "ANN")) is none
 }
 
+test "an open invitation's sender is still a cataloger" {
+  expect broken_by("cat", shop(), db => db.inviters.put("bo", "nobody"))
+    == "an open invitation's sender is still a cataloger"
+
+  (role, disabled) = (each(Role.all), each(false, true))
+  sender = members.Member { id: "cat", name: "cat@example.com", role: role.rank(), disabled }
+  expect is_active_cataloger(sender) == (role == :cataloger and not disabled)
+}
+
 test "only a cataloger can enter, edit or remove a book" {
   rule = "only a cataloger can enter, edit or remove a book"
   expect broken_by("cat", shop(), db => db.books.put("herbal", book(8))) is none
