@@ -95,6 +95,19 @@ pub fn Findings.switch(edit self, leaf: Leaf, flaw: Flaw, is_on: Bool) {
   @mark(leaf, @at(leaf).condition.switched(flaw, is_on))
 }
 
+// A slip of the finger never mends a leaf.
+pub proof fn missing_can_be_taken_back(findings: Findings, leaf: Leaf) {
+  require findings.at(leaf).condition != :missing
+  claim on_and_off(findings, leaf).at(leaf) == findings.at(leaf)
+}
+
+spec fn on_and_off(findings: Findings, leaf: Leaf) -> Findings {
+  var pressed = copy findings
+  pressed.switch(leaf, :missing, true)
+  pressed.switch(leaf, :missing, false)
+  pressed
+}
+
 // The thread holds a sheet by its fold, so a leaf that has lost its partner is the next to go.
 pub fn Findings.is_endangered(self, gathering: Gathering, leaf: Leaf) -> Bool {
   require gathering.has(leaf)

@@ -1,11 +1,11 @@
 // What a leaf gets back when Missing comes off.
 import test_tabs { BrowserTab, css }
-import server/scenarios
-import ../share/condition { Condition }
+import server/scenarios { kill, start }
+import ../share/condition { Condition, Flaw, leaf_named }
 import ./account { signed_in }
 import ./books { drawn }
 import ./catalog { enter }
-import ./checks { begun, finish }
+import ./checks { begun, finish, handle_of, seen_by }
 import ./loans { lend, take_back }
 import ./main { play }
 
@@ -68,5 +68,64 @@ test "a leaf that was missing when the check began has no marks to get back" {
     tab.click("A2 missing")
     review(tab)
     expect tab.texts(css(".changes td")) == ["A2", "Missing", "Sound", "Better"]
+  })
+}
+
+// A leaf as NOTES.md has it: Missing hides its other marks, which are lost if it's signed that way.
+data PlainLeaf { is_missing: Bool = false, is_loose: Bool = false, is_stained: Bool = false }
+
+fn PlainLeaf.press(edit self, flaw: Flaw, is_on: Bool) {
+  if flaw == :missing { @is_missing = is_on }
+  if flaw == :missing or (@is_missing and not is_on) { return }
+  @is_missing = false
+  if flaw == :loose { @is_loose = is_on } else { @is_stained = is_on }
+}
+
+fn PlainLeaf.shown(self) -> List<Bool> {
+  [@is_missing, @is_loose and not @is_missing, @is_stained and not @is_missing]
+}
+
+type Side = front | back
+type Step = press(Side, Flaw, Bool) | sign_and_begin | restart
+type Steps = List<Step> where it.size <= 10
+
+// A press says whether its flaw is on, so these include repeats, and presses from an old screen.
+test "after any presses, each leaf has the marks that the plain rule gives it" (steps: Steps) {
+  set_time_limit(3m)
+  play(() => {
+    cat = signed_in("admin")
+    var key = begun(cat, enter(cat, "Herbal", "A2")), leaves = [PlainLeaf {}, PlainLeaf {}]
+    leaf_names = ["A1", "A2"]
+
+    // Each run begins with marks to lose, and ends by asking for them back.
+    first: List<Step> = [:press(:front, :loose, true), :press(:back, :stained, true)]
+    covering = Side.all.map(side => Step.press(side, :missing, true))
+    uncovering = Side.all.map(side => Step.press(side, :missing, false))
+    for step in first + covering + steps + uncovering {
+      match step {
+        :press(side, flaw, is_on) => {
+          leaf = leaf_named(leaf_names[Int(side)])
+          cat.send(Server.checks.mark(handle_of(cat, key), leaf, flaw, is_on))
+          leaves[Int(side)].press(flaw, is_on)
+        }
+        :sign_and_begin => {
+          finish(cat, key)
+          key = begun(cat, key.0)
+          for edit leaf in leaves {
+            if leaf.is_missing { leaf = PlainLeaf { is_missing: true } }
+          }
+        }
+        :restart => {
+          kill()
+          start([])
+        }
+      }
+
+      saved = seen_by(cat, key).inspection.findings
+      for i, name in leaf_names {
+        marked = saved.at(leaf_named(name)).condition
+        expect Flaw.all.map(flaw => marked.has(flaw)) == leaves[i].shown()
+      }
+    }
   })
 }
