@@ -4,7 +4,6 @@
 The first two are harms that today's rules permit, so please settle them before a release.
 - **Should the samples be allowed in a real register?** They leave three backdated checks for good, signed in the name of someone who never made them, and two of the store's rules excuse them. The alternative is to load the books unchecked, and drop that excuse.
 - **Should a book's history have a limit?** It has none, and a book's screens load all of it. With the longest note on each of 1,472 leaves, they stopped opening between the 60th check and the 80th, and signed checks can't be removed. Anyone who is signed in can do that on purpose, and use gigabytes of disk. The alternatives are a limit on a check's notes, or loading one check at a time.
-- **Should pressing Missing twice bring back a leaf's other marks?** It leaves the leaf sound, even if it was loose or stained at the last check. The review before signing lists that as Better.
 
 ## Rules that always hold
 Who may see and do what:
@@ -28,6 +27,7 @@ Checks:
 - Only the person who began a check can mark it or sign it. They or a cataloger can discard it until then.
 - Nothing that's done in a discarded check carries over to the one that replaces it.
 - A book has one check under way at most.
+- Putting Missing on and taking it off again leaves a leaf as it was.
 - A check only marks leaves that the book has.
 - A check can't be signed until every gathering has been examined.
 - Nobody signs marks that they haven't been shown.
@@ -39,7 +39,9 @@ Loans:
 - A sale is only recorded while the book is out, and a sold book can't be checked again until the sale is undone.
 
 ## Other rules
-- A leaf can be both loose and stained. A missing leaf can be neither. If two presses contradict each other, the one that arrives last stands.
+- A leaf can be both loose and stained. A missing leaf is shown, counted, compared and signed as missing alone. If two presses contradict each other, the one that arrives last stands.
+- When Missing comes off, the leaf gets back the marks that it had just before Missing went on in this check, on any device. If Loose or Stained takes Missing off, it has that flaw as well. A late press that takes Loose or Stained off a missing leaf does nothing.
+- A leaf that was missing when the check began has no marks to get back. Nor has one that was marked missing by a release that didn't keep them.
 - A leaf is endangered if it's still attached, and its partner is missing or loose. A stain endangers nothing.
 - A new check starts with the marks and leaf notes of the last one, with no gathering examined and no remarks.
 - A comparison lists each leaf whose marks or note differ. A leaf is worse if it has a flaw that it didn't have, unless it was missing and has been found. Any other change to its marks makes it better.

@@ -17,6 +17,7 @@ Those two settings add the first cataloger. Sign in, and under People give your 
 - Only whoever began a check can mark or sign it, and only they or a cataloger can discard it.
 - A check only marks leaves that the book has. This is also checked of the saved rows, when a start finds that another release wrote them.
 - A check only begins once the one before it is signed. It starts with that one's marks and leaf notes, with nothing examined and no remarks.
+- The marks that Missing hides are never signed, and a new check has none.
 - Every edit gives a check a new revision, and signing leaves its marks, notes and remarks as they stood.
 - A check is only signed with every gathering marked as examined, and under the name that the checker's account has at that moment, and the book's title and stock number at that moment.
 - Every loan has an outgoing check, and the check after that can't begin another loan. A loan never changes once the book is back.
@@ -28,7 +29,7 @@ The samples arrive already signed, so a change to an empty register is excused f
 - A check is sent with the revision that stands for its marks, and can only be signed or discarded by its current revision. So nobody signs marks that their screen wasn't sent. A check is dated when it's signed.
 - A check is sent with its sign-off as it was saved, and with the present name of its checker's account. That the screens show both is only tested.
 - A mark, a note, a remark or an examined gathering is only saved in the check whose id came with it, and changes no other check. A gathering is only marked as examined, or unmarked, by a call that names it. That a note or a remark is saved as it was typed is only tested.
-- A checker's mark on a real leaf of their unsigned check is never refused. It puts one flaw on or takes it off, and keeps the leaf's note. The leaf's other flaws stay as they're saved, even if the screen was out of date, except that a missing leaf can't be loose or stained. A mark or a note changes no other leaf, and examining or remarking changes none.
+- A checker's mark on a real leaf of their unsigned check is never refused. It puts one flaw on or takes it off, and keeps the leaf's note. The leaf's other flaws stay as they're saved, even if the screen was out of date, except that Missing hides them. Any press that takes Missing off brings them back, and until then no mark, note, remark or examining changes them. A mark or a note changes no other leaf, and examining or remarking changes none.
 - Sending a book out or amending its loan never sets a due date that has passed in the server's time zone. A loan is overdue exactly when the book is out, with no return check begun, and its due date is before today.
 
 **These hold for the functions in share/** that the screens call:
@@ -36,7 +37,7 @@ The samples arrive already signed, so a change to an empty register is excused f
 - A leaf is endangered exactly when it's still attached and its partner is missing or loose.
 - The lists of missing, loose, stained, endangered and newly endangered leaves have every such leaf and no other, each once and in the book's order. So does a comparison, of the leaves whose marks or note differ.
 - A leaf is called worse, and counted so, exactly when it has a new flaw and wasn't missing. It's better exactly when it has been found, or has lost a flaw and gained none. "Note changed" means that its marks are the same.
-- A flaw's button switches that flaw. It adds no other, and only takes one off because a missing leaf can't be loose or stained.
+- Putting Missing on a leaf and taking it off again leaves its marks and note as they were.
 
 The proofs take it on trust that Stet's store and its other libraries work as they say.
 

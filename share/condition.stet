@@ -91,20 +91,40 @@ pub fn Findings.mark(edit self, leaf: Leaf, condition: Condition) {
   @set(leaf, Finding { ..@at(leaf), condition })
 }
 
-pub fn Findings.switch(edit self, leaf: Leaf, flaw: Flaw, is_on: Bool) {
-  @mark(leaf, @at(leaf).condition.switched(flaw, is_on))
+pub type Present = Condition where it != :missing
+
+// The marks that each leaf had just before Missing went on it, in a check that's under way. They're
+// kept apart from the findings, so that nothing shows, counts or compares them.
+pub data HiddenMarks { by_leaf: Map<Leaf, Present> = Map() }
+
+// A leaf's marks, or if it's missing, the ones that it would get back.
+pub spec fn Findings.if_present(self, hidden: HiddenMarks, leaf: Leaf) -> Condition {
+  marked = @at(leaf).condition
+  if marked == :missing { hidden.by_leaf.get(leaf) else :sound } else { marked }
+}
+
+pub fn Findings.switch(edit self, edit hidden: HiddenMarks, leaf: Leaf, flaw: Flaw, is_on: Bool) {
+  var marked = @at(leaf).condition
+  if marked.has(flaw) == is_on { return }
+  if marked == :missing {
+    marked = hidden.by_leaf.swap_remove(leaf) else :sound
+  } else if flaw == :missing {
+    hidden.by_leaf[leaf] = marked
+  }
+
+  @mark(leaf, marked.switched(flaw, is_on))
 }
 
 // A slip of the finger never mends a leaf.
-pub proof fn missing_can_be_taken_back(findings: Findings, leaf: Leaf) {
+pub proof fn missing_can_be_taken_back(findings: Findings, hidden: HiddenMarks, leaf: Leaf) {
   require findings.at(leaf).condition != :missing
-  claim on_and_off(findings, leaf).at(leaf) == findings.at(leaf)
+  claim on_and_off(findings, hidden, leaf).at(leaf) == findings.at(leaf)
 }
 
-spec fn on_and_off(findings: Findings, leaf: Leaf) -> Findings {
-  var pressed = copy findings
-  pressed.switch(leaf, :missing, true)
-  pressed.switch(leaf, :missing, false)
+fn on_and_off(findings: Findings, hidden: HiddenMarks, leaf: Leaf) -> Findings {
+  var pressed = copy findings, kept = copy hidden
+  pressed.switch(edit kept, leaf, :missing, true)
+  pressed.switch(edit kept, leaf, :missing, false)
   pressed
 }
 

@@ -2,7 +2,7 @@
 import calls { Edit, Seen }
 import server/backend { Tx, User }
 import ../share/collation { Leaf, Signature }
-import ../share/condition { Finding, Findings, Flaw, Note }
+import ../share/condition { Condition, Finding, Findings, Flaw, HiddenMarks, Note }
 import ../share/inspection { Inspection, Remarks }
 import ./access { Handle }
 import ./account
@@ -21,6 +21,7 @@ pub data CheckView {
   checker: Text,  // Their account's present name. `sign_off` has the one that they signed with.
   begun_at: Moment,
   inspection: Inspection,
+  hidden: HiddenMarks,  // So that the bench can show a press before it's saved.
   sign_off: SignOff?,
   revision: Revision,
   may_mark: Bool,
@@ -48,6 +49,7 @@ pub fn shown(db: State, user: User, key: CheckKey) -> CheckView {
     checker: account.name_of(db, saved.checker_id),
     begun_at: saved.begun_at,
     inspection: saved.inspection,
+    hidden: saved.hidden,
     sign_off: saved.sign_off,
     revision: Revision {
       handle: Handle { check_key: key, check_id: saved.id },
@@ -125,19 +127,28 @@ spec fn recorded(db: State, handle: Handle) -> Inspection {
   db.checks.row(handle.check_key)?.inspection else Inspection {}
 }
 
+spec fn hidden_in(db: State, handle: Handle) -> HiddenMarks {
+  db.checks.row(handle.check_key)?.hidden else HiddenMarks {}
+}
+
+spec fn if_present(db: State, handle: Handle, leaf: Leaf) -> Condition {
+  recorded(db, handle).findings.if_present(hidden_in(db, handle), leaf)
+}
+
 // The leaf now has this finding, and every other leaf has the one that it had.
 spec fn sets_only(was: Findings, now: Findings, leaf: Leaf, finding: Finding) -> Bool {
   now.at(leaf) == finding and every other: Leaf { other == leaf or now.at(other) == was.at(other) }
 }
 
-type Part = findings | examined | remarks
+type Part = marks | notes | examined | remarks
 
 // No other check has changed, and nor has any other part of this one's inspection.
 spec fn edits_only(before: State, after: State, handle: Handle, part: Part) -> Bool {
   (was, now) = (recorded(before, handle), recorded(after, handle))
   after.checks.differs_only_at(before.checks, handle.check_key)
     and (now == was or is_there(before, handle))
-    and (part == :findings or now.findings == was.findings)
+    and (part is :marks | :notes or now.findings == was.findings)
+    and (part == :marks or hidden_in(after, handle) == hidden_in(before, handle))
     and (part == :examined or now.examined == was.examined)
     and (part == :remarks or now.remarks == was.remarks)
 }
@@ -151,17 +162,30 @@ export mutation mark(
   is_on: Bool,
 ) {
   spec was = recorded(old db, handle).findings
-  spec condition = was.at(leaf).condition.switched(flaw, is_on)
+  spec condition = if was.at(leaf).condition.has(flaw) == is_on {
+    was.at(leaf).condition
+  } else {
+    if_present(old db, handle, leaf).switched(flaw, is_on)
+  }
+
   claim succeeds == (is_there(old db, handle) and may_mark(old db, user, handle.check_key, leaf))
   claim if succeeds {
     sets_only(was, recorded(db, handle).findings, leaf, Finding { ..was.at(leaf), condition })
   }
 
-  claim edits_only(old db, db, handle, :findings)
+  // No leaf loses or gains a mark that wasn't pressed, even while Missing hides it.
+  claim every other: Leaf {
+    every kept: Flaw {
+      (other == leaf and kept == flaw and was.at(leaf).condition.has(flaw) != is_on)
+        or if_present(db, handle, other).has(kept) == if_present(old db, handle, other).has(kept)
+    }
+  }
+
+  claim edits_only(old db, db, handle, :marks)
 
   var saved = access.check_to_mark(db, user, handle)
   require_leaf(db, user, handle.check_key.0, leaf)
-  saved.inspection.findings.switch(leaf, flaw, is_on)
+  saved.inspection.findings.switch(edit saved.hidden, leaf, flaw, is_on)
   save_edit(edit db, handle, saved)
 }
 
@@ -177,7 +201,7 @@ export mutation annotate(
     sets_only(was, recorded(db, handle).findings, leaf, Finding { ..was.at(leaf), note: result })
   }
 
-  claim edits_only(old db, db, handle, :findings)
+  claim edits_only(old db, db, handle, :notes)
 
   var saved = access.check_to_mark(db, user, handle)
   require_leaf(db, user, handle.check_key.0, leaf)
@@ -262,6 +286,7 @@ pub fn signed(db: State, user: User, book: Book, draft: Check, at: Moment) -> Ch
   Details { title, stock_number, .. } = book.details
   Check {
     ..draft,
+    hidden: HiddenMarks {},
     sign_off: SignOff { name: account.name_of(db, user.id), at, title, stock_number },
   }
 }

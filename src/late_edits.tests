@@ -28,7 +28,7 @@ test "a late stain doesn't take off a loose mark from another device" {
   })
 }
 
-// A missing leaf can have no other flaw, so that's the only reason for a press to take one off.
+// Only Missing hides another flaw, and a press that takes Missing off brings back what it hid.
 test "a late press sets its own flaw, and leaves the others as the other device has them" {
   set_time_limit(2m)
   play(() => {
@@ -52,11 +52,15 @@ test "a late press sets its own flaw, and leaves the others as the other device 
     for i, leaf in leaves {
       (was, now) = (between.at(leaf_named(leaf)).condition, saved.at(leaf_named(leaf)).condition)
       expect was == start[i].toggled(early)
+
+      // Each leaf was sound, so Missing only hides something if the phone's press put it on.
+      is_found = was == :missing and now != :missing
+      hidden = if is_found and start[i] != :missing { start[i] } else { Condition.sound }
       is_put_on = not start[i].has(late)
       expect now.has(late) == is_put_on
       for other in Flaw.all.filter(it => it != late) {
         is_ruled_out = is_put_on and (late == :missing or other == :missing)
-        expect now.has(other) == (was.has(other) and not is_ruled_out)
+        expect now.has(other) == ((was.has(other) and not is_ruled_out) or hidden.has(other))
       }
     }
   })

@@ -1,6 +1,6 @@
 // What a leaf gets back when Missing comes off.
 import test_tabs { BrowserTab, css }
-import server/scenarios { kill, start }
+import server/scenarios { kill, start, wait }
 import ../share/condition { Condition, Flaw, leaf_named }
 import ./account { signed_in }
 import ./books { drawn }
@@ -50,6 +50,25 @@ test "if Loose takes Missing off, the leaf gets its stain back too" {
     tab.click("Sign as Cataloger")
     tab.click("1 leaf worse")
     expect tab.texts(css(".changes td")) == ["A2", "Stained", "Loose Stained", "Worse"]
+  })
+}
+
+test "another device gets back the marks that were made in this check, and shows them at once" {
+  play(() => {
+    laptop = checking_in([("A3", :loose)])
+    for button in ["A3 loose", "A3 stained", "A3 missing"] { laptop.click(button) }
+    phone = signed_in("admin").open_tab(laptop.address(), browser: "phone")
+    (button, expected) = each(
+      ("A3 missing", "0||0||1|A3|0|"),
+      ("A3 stained", "0||0||1|A3|0|"),
+      ("A3 loose", "0||1|A3|1|A3|1|A6"),
+    )
+
+    phone.set_network(:late_request(5s))
+    phone.click(button)
+    expect totals(phone) == expected
+    wait(20s)
+    expect totals(phone) == expected and totals(laptop) == expected
   })
 }
 

@@ -7,6 +7,7 @@ import server/private_rows { Private }
 import server/saved_state
 import server/store
 import ../share/collation { Collation, Leaf }
+import ../share/condition { HiddenMarks }
 import ../share/inspection { Inspection }
 import ./check_rules
 import ./roles { Role }
@@ -63,6 +64,7 @@ pub data Check {
   checker_id: Text,
   begun_at: Moment,
   inspection: Inspection,
+  hidden: HiddenMarks = HiddenMarks {},
   edits: Int = 0,
   sign_off: SignOff? = none,
 }
@@ -211,6 +213,15 @@ pub State is saved_state.Stored {
 
     kept_findings = tx.keeps_rule("a new check starts from the last one's findings", carried_over)
     proved require kept_findings
+
+    only_in_drafts = checks.all_changes(before.checks, (_, was, now) => {
+      now is not some(saved)
+        or saved.hidden.by_leaf.is_empty()
+        or (was is not none and not saved.is_signed())
+    })
+
+    kept_hidden = tx.keeps_rule("a check begins and is signed with no hidden marks", only_in_drafts)
+    proved require kept_hidden
 
     same_borrower = loans.all_changes(before.loans, (key, was, now) => {
       before.checks.get(key)?.sign_off is none or was?.borrower == now?.borrower

@@ -158,6 +158,16 @@ test "a new check starts from the last one's findings" {
   expect broken_by("bo", shop_with(last), db => db.checks.put(("herbal", 2), next)) == rule
 }
 
+test "a check begins and is signed with no hidden marks" {
+  rule = "a check begins and is signed with no hidden marks"
+  var begun = draft_by("ann"), signed = signed_by("ann")
+  begun.hidden.by_leaf[first_leaf] = :loose
+  signed.hidden = begun.hidden
+  expect broken_by_saving(draft_by("ann"), begun) is none
+  expect broken_by("ann", shop(), db => db.checks.put(("herbal", 1), begun)) == rule
+  expect broken_by_saving(unsigned(signed), signed) == rule
+}
+
 test "an edited check gets a new revision" {
   (rule, draft) = ("an edited check gets a new revision", Check { ..draft_by("ann"), edits: 5 })
   var edited = copy draft

@@ -16,10 +16,10 @@ pub view Bench(book: BookView, draft: CheckView) {
 
   // A press shows at once, and goes back by itself if it can't be saved.
   live work = {
-    var ahead = copy draft.inspection
+    var ahead = copy draft.inspection, hidden = copy draft.hidden
     for call in Server.checks.mark.pending {
       if call.args.handle == @handle {
-        ahead.findings.switch(call.args.leaf, call.args.flaw, call.args.is_on)
+        ahead.findings.switch(edit hidden, call.args.leaf, call.args.flaw, call.args.is_on)
       }
     }
 
