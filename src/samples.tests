@@ -1,7 +1,10 @@
+import calls { Seen }
 import test_tabs { css }
 import server/scenarios
 import ./account { joined, signed_in }
+import ./catalog
 import ./main { play }
+import ./register
 
 test "a cataloger can load the samples, but only into an empty register" with scenarios, test_tabs {
   play(() => {
@@ -14,5 +17,20 @@ test "a cataloger can load the samples, but only into an empty register" with sc
     tab.click("Load them")
     expect tab.texts(css("td .status")) == ["On the shelf", "Overdue", "Not checked yet"]
     expect cat.send(Server.samples.load()) fails e and e.message.contains("an empty register")
+  })
+}
+
+test "the samples come with no checks and no loans, so they can be removed" with scenarios {
+  play(() => {
+    cat = signed_in("admin")
+    cat.send(Server.samples.load())
+    listed = cat.send(Server.register.books())
+    expect listed.size == 3 and listed.all(book => book.status == :not_checked)
+    expect cat.send(Server.register.all_loans()).is_empty()
+    for book in listed {
+      cat.send(Server.catalog.remove(book.id, Seen.of(cat.send(Server.catalog.entry(book.id)))))
+    }
+
+    expect cat.send(Server.register.books()).is_empty()
   })
 }
