@@ -115,9 +115,6 @@ pub State is saved_state.Stored {
     State { names, books, checks, loans, inviters } = after
     is_cataloger = roles.is_cataloger(tx.role)
 
-    // The samples arrive with their checks already signed, which only an empty register allows.
-    is_loading_samples = before.books.size() == 0
-
     is_joining = names.all_changes(before.names, (id, was, _) => was is none and id == tx.user_id)
     kept_names = tx.keeps_rule("only a cataloger can change a name", is_joining or is_cataloger)
     proved require kept_names
@@ -178,7 +175,7 @@ pub State is saved_state.Stored {
     proved require kept_revisions
 
     as_it_stood = checks.all_changes(before.checks, (_, was, now) => {
-      is_loading_samples or now?.sign_off is none or now?.inspection == was?.inspection
+      now?.sign_off is none or now?.inspection == was?.inspection
     })
 
     kept_as_it_stood = tx.keeps_rule("a check is signed as it stood", as_it_stood)
@@ -206,9 +203,7 @@ pub State is saved_state.Stored {
     }
 
     carried_over = checks.all_changes(before.checks, (key, was, now) => {
-      is_loading_samples
-        or was is not none
-        or now?.inspection == check_rules.starting_point(after, key)
+      was is not none or now?.inspection == check_rules.starting_point(after, key)
     })
 
     kept_findings = tx.keeps_rule("a new check starts from the last one's findings", carried_over)

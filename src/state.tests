@@ -193,17 +193,21 @@ test "a check is signed as it stood" {
   expect broken_by("ann", shop(), db => db.checks.put(("herbal", 1), signed)) == rule
 }
 
-test "a book only arrives with a signed check in an empty register" {
+test "no book arrives with a check that's signed or filled in, even in an empty register" {
   var register = shop()
-  is_empty = each(true, false)
-  if is_empty { register.books.remove("herbal") }
+  if each(true, false) { register.books.remove("herbal") }
+  (arriving, rule) = each(
+    (signed_by("cat"), "a check is signed as it stood"),
+    (unsigned(signed_by("cat")), "a new check starts from the last one's findings"),
+  )
+
   broken = broken_by("cat", register, db => {
     db.books.remove("herbal")
     db.books.put("sample", book())
-    db.checks.put(("sample", 1), signed_by("cat"))
+    db.checks.put(("sample", 1), arriving)
   })
 
-  expect broken == if is_empty { none } else { some("a check is signed as it stood") }
+  expect broken == rule
 }
 
 test "a sign-off names the checker and the book" {
