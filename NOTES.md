@@ -1,8 +1,7 @@
 # Notes
 
 ## Open questions
-The first two are harms that today's rules permit, so please settle them before a release.
-- **Should the samples be allowed in a real register?** They leave three backdated checks for good, signed in the name of someone who never made them, and two of the store's rules excuse them. The alternative is to load the books unchecked, and drop that excuse.
+This is a harm that today's rules permit, so please settle it before a release.
 - **Should a book's history have a limit?** It has none, and a book's screens load all of it. With the longest note on each of 1,472 leaves, they stopped opening between the 60th check and the 80th, and signed checks can't be removed. Anyone who is signed in can do that on purpose, and use gigabytes of disk. The alternatives are a limit on a check's notes, or loading one check at a time.
 
 ## Rules that always hold
@@ -25,6 +24,7 @@ Checks:
 - A signed check can't be changed or removed by anyone.
 - A signature always shows whose account made it, by that account's present name, and what was signed never changes.
 - Only the person who began a check can mark it or sign it. They or a cataloger can discard it until then.
+- No check arrives already signed, even in an empty register.
 - Nothing that's done in a discarded check carries over to the one that replaces it.
 - A book has one check under way at most.
 - Putting Missing on and taking it off again leaves a leaf as it was.
@@ -61,5 +61,5 @@ Loans:
 - A due date can't be set in the past. Anyone can move it until the book is back. A loan is overdue from the day after, in the server's time zone, but not while the book is being checked back in.
 - Discarding an outgoing check cancels its loan.
 - A book that's sold while it's out is no longer due back. To check it in after all, a cataloger first undoes the sale.
-- The sample books can only be loaded into an empty register. Their checks are signed in the name of whoever loads them, and are as permanent as any other.
+- The sample books can only be loaded into an empty register. They come with no checks and no loans. A register that has the older samples, which came with signed checks, keeps them as they are.
 - A range such as A-Z follows the printers' alphabet of 23 letters, with no J, U or W. It has U in place of V only if it begins or ends at U.

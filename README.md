@@ -5,7 +5,7 @@ A rare bookseller's condition register. A cataloger enters a book's gatherings a
     ADMIN_EMAIL=you@example.com ADMIN_PASSWORD=… stet run    # then open http://127.0.0.1:8080
     stet prove && stet test --scripts                        # needs Node 22.15, Chromium and Python 3
 
-Those two settings add the first cataloger. Sign in, and under People give your own name and invite the others. `stet run` prints the invitations instead of mailing them. An empty register offers three sample books, for practice.
+Those two settings add the first cataloger. Sign in, and under People give your own name and invite the others. `stet run` prints the invitations instead of mailing them. An empty register offers three unchecked sample books, for practice.
 
 ## What's proved
 **No call to the server can break these rules** (src/state.stet), and each is checked on every save too:
@@ -16,14 +16,12 @@ Those two settings add the first cataloger. Sign in, and under People give your 
 - A book that has a check keeps its gatherings, and stays in the register.
 - Only whoever began a check can mark or sign it, and only they or a cataloger can discard it.
 - A check only marks leaves that the book has. This is also checked of the saved rows, when a start finds that another release wrote them.
-- A check only begins once the one before it is signed. It starts with that one's marks and leaf notes, with nothing examined and no remarks.
+- A check only begins once the one before it is signed. It starts unsigned, with that one's marks and leaf notes, with nothing examined and no remarks.
 - The marks that Missing hides are never signed, and a new check has none.
 - Every edit gives a check a new revision, and signing leaves its marks, notes and remarks as they stood.
 - A check is only signed with every gathering marked as examined, and under the name that the checker's account has at that moment, and the book's title and stock number at that moment.
 - Every loan has an outgoing check, and the check after that can't begin another loan. A loan never changes once the book is back.
 - A book is only sold while it's out, and gets no other check unless the sale is undone.
-
-The samples arrive already signed, so a change to an empty register is excused from what a check starts with, and from signing it as it stood.
 
 **These hold for today's calls** (src/checks.stet and src/loans.stet). A call that's added later would need its own claims.
 - A check is sent with the revision that stands for its marks, and can only be signed or discarded by its current revision. So nobody signs marks that their screen wasn't sent. A check is dated when it's signed.

@@ -278,7 +278,7 @@ export mutation sign(user: User, edit db: State, edit tx: Tx, seen: Seen<Revisio
   db.checks.put(key, signed(db, user, access.book(db, user, key.0), saved, tx.now))
 }
 
-pub fn signed(db: State, user: User, book: Book, draft: Check, at: Moment) -> Check {
+fn signed(db: State, user: User, book: Book, draft: Check, at: Moment) -> Check {
   if draft.inspection.unexamined(book.gatherings).first() is some(skipped) {
     fail calls.invalid("Gathering {skipped.signature} hasn't been examined yet.")
   }

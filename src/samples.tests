@@ -14,8 +14,9 @@ test "a cataloger can load the samples, but only into an empty register" with sc
 
     tab = cat.open_tab("/")
     tab.click("Try three sample books")
+    expect tab.has_text(css("dialog"), "You can remove each one until it's been checked.")
     tab.click("Load them")
-    expect tab.texts(css("td .status")) == ["On the shelf", "Overdue", "Not checked yet"]
+    expect tab.texts(css("td .status")) == ["Not checked yet", "Not checked yet", "Not checked yet"]
     expect cat.send(Server.samples.load()) fails e and e.message.contains("an empty register")
   })
 }

@@ -59,7 +59,7 @@ pub type CheckKey = (Text, Int)
 pub data SignOff { name: Text, at: Moment, title: Text, stock_number: Text }
 
 pub data Check {
-  // Unlike its key, this is never used again. The samples and older checks don't have one.
+  // Unlike its key, this is never used again. Older checks don't have one.
   id: Text = "",
   checker_id: Text,
   begun_at: Moment,

@@ -48,7 +48,8 @@ view NoBooks(is_cataloger: Bool) {
   action load_samples() {
     skip if running
 
-    detail = "Two of them have checks signed in your name, so they can never be removed. Only do this in a register that's for practice."
+    detail =
+      "They come with no checks and no loans. You can remove each one until it's been checked."
     if await dialog.confirm("Load the sample books?", detail, accept: "Load them") {
       await Server.samples.load()
     }
