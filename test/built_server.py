@@ -1,0 +1,47 @@
+"""Starts the built server for a script, and calls its exports as the first cataloger."""
+import http.client
+import json
+import os
+import subprocess
+import time
+
+PORT = int(os.environ["PORT"])
+EMAIL, PASSWORD = "ida@example.com", "a-long-password"
+LONGEST_NOTE = "𝔞" * 300
+
+
+class Server:
+    def __enter__(self):
+        settings = dict(os.environ, ADMIN_EMAIL=EMAIL, ADMIN_PASSWORD=PASSWORD, DATA="data")
+        with open("server.log", "a") as log:
+            self.process = subprocess.Popen([os.environ["PROGRAM"]], env=settings, stderr=log)
+        self.cookie = ""
+        return self
+
+    def __exit__(self, *_):
+        self.process.kill()
+        self.process.wait()
+
+    def sign_in(self):
+        for _ in range(200):
+            try:
+                return self.call("account/sign_in", email=EMAIL, password=PASSWORD)
+            except ConnectionRefusedError:
+                time.sleep(0.1)
+        raise TimeoutError("the server didn't start")
+
+    def call(self, export, **arguments):
+        connection = http.client.HTTPConnection("127.0.0.1", PORT, timeout=30)
+        headers = {
+            "Content-Type": "application/json",
+            "Origin": f"http://127.0.0.1:{PORT}",
+            "Cookie": self.cookie,
+        }
+        body = json.dumps(arguments, ensure_ascii=False).encode()
+        connection.request("POST", f"/_calls/{export}", body, headers)
+        reply = connection.getresponse()
+        text = reply.read()
+        assert reply.status == 200, (export, reply.status, text)
+        if cookies := reply.headers.get_all("Set-Cookie"):
+            self.cookie = "; ".join(cookie.split(";")[0] for cookie in cookies)
+        return json.loads(text or "null")
