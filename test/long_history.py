@@ -1,0 +1,40 @@
+#!/usr/bin/env python3
+"""Carries the longest note on every leaf of a book through 81 checks, in the built server."""
+from built_server import LONGEST_NOTE, Server
+
+LEAVES = 1_472
+
+with Server() as server:
+    server.sign_in()
+    entry = {"details": {"stock_number": "1", "title": "Atlas"}, "formula": "A-Z64"}
+    book_id = server.call("catalog/add", typed=entry)
+    signatures = [it["signature"] for it in server.call("books/one", id=book_id)["gatherings"]]
+
+    def read_check(number):
+        return server.call("checks/one", book_id=book_id, number=number)
+
+    def begin():
+        return read_check(server.call("checks/begin", book_id=book_id))["revision"]["handle"]
+
+    def finish(handle):
+        for signature in signatures:
+            server.call("checks/set_examined", handle=handle, signature=signature, is_examined=True)
+        server.call("checks/sign", seen=read_check(handle["check_key"][1])["revision"])
+
+    first = begin()
+    for signature in signatures:
+        for number in range(1, 65):
+            leaf = {"signature": signature, "number": number}
+            note = {"was": "", "now": LONGEST_NOTE}
+            server.call("checks/annotate", handle=first, leaf=leaf, typed=note)
+    finish(first)
+    for _ in range(2, 81):
+        finish(begin())
+
+    # These are the calls that the book's screens make.
+    assert len(server.call("books/one", id=book_id)["checks"]) == 80
+    for number in [1, 80]:
+        assert str(read_check(number)).count(LONGEST_NOTE) == LEAVES
+
+    finish(begin())
+    assert read_check(81)["sign_off"]["name"] == "Cataloger"
