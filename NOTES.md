@@ -1,8 +1,7 @@
 # Notes
 
 ## Open questions
-This is a harm that today's rules permit, so please settle it before a release.
-- **Should a book's history have a limit?** It has none, and a book's screens load all of it. With the longest note on each of 1,472 leaves, they stopped opening between the 60th check and the 80th, and signed checks can't be removed. Anyone who is signed in can do that on purpose, and use gigabytes of disk. The alternatives are a limit on a check's notes, or loading one check at a time.
+None.
 
 ## Rules that always hold
 Who may see and do what:
@@ -31,6 +30,7 @@ Checks:
 - A check only marks leaves that the book has.
 - A check can't be signed until every gathering has been examined.
 - Nobody signs marks that they haven't been shown.
+- What a screen loads doesn't grow with the leaf notes of checks that it doesn't show.
 
 Loans:
 - A book is out from when its outgoing check is signed until its return check begins, and is back once that's signed. No other check comes between the two.
@@ -45,6 +45,7 @@ Loans:
 - A leaf is endangered if it's still attached, and its partner is missing or loose. A stain endangers nothing.
 - A new check starts with the marks and leaf notes of the last one, with no gathering examined and no remarks.
 - A comparison lists each leaf whose marks or note differ. A leaf is worse if it has a flaw that it didn't have, unless it was missing and has been found. Any other change to its marks makes it better.
+- Nothing limits how many checks a book has, or how many of its leaves have notes. Its history lists every check, with what changed.
 - Only signed checks are compared, always from the earlier to the later.
 - A book's title and other details can be corrected at any time. A signed check keeps the title, the stock number and the signer's name as they were. Its own page and a comparison both give the old title and stock number, if either has changed.
 - A signed check doesn't keep the book's description, which can be rewritten with no trace.

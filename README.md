@@ -1,6 +1,6 @@
 # Leaf by Leaf
 
-A rare bookseller's condition register. A cataloger enters a book's gatherings as a collation formula, such as `π2 A-R8 S4`. Assistants check the copy before it goes to a fair or a customer and again when it's back, marking leaves as missing, loose or stained, and sign what they found. The app draws the folds, flags each leaf whose partner has come away, and lists what changed between any two signed checks. NOTES.md has the rules, and the questions that the brief leaves open.
+A rare bookseller's condition register. A cataloger enters a book's gatherings as a collation formula, such as `π2 A-R8 S4`. Assistants check the copy before it goes to a fair or a customer and again when it's back, marking leaves as missing, loose or stained, and sign what they found. The app draws the folds, flags each leaf whose partner has come away, and lists what changed between any two signed checks. NOTES.md has the rules, and any questions that are open.
 
     ADMIN_EMAIL=you@example.com ADMIN_PASSWORD=… stet run    # then open http://127.0.0.1:8080
     stet prove && stet test --scripts                        # needs Node 22.15, Chromium and Python 3
@@ -48,7 +48,8 @@ The proofs take it on trust that Stet's store and its other libraries work as th
 - Accounts: signing in, invitations, and who may make someone a cataloger.
 - That a leaver's invitations are deleted. Every save also checks that the recorded sender of each open one is still a cataloger.
 - That visitors and disabled accounts see nothing, and that an assistant can't learn an email address. The compiler also checks that one function alone can read a borrower, and that takes a signed-in user.
-- Other screens that are out of date, people acting at once, lost replies, crashes, and the largest book.
+- That a screen only loads the leaf notes of the checks that it shows.
+- Other screens that are out of date, people acting at once, lost replies, crashes, the largest book, and 81 checks with the longest note on each of 1,472 leaves.
 
 ## Finding your way
 - share/ has the bookbinding: gatherings, formulas, a leaf's condition and comparisons.
@@ -59,6 +60,8 @@ The page uses Stet's look, data_table, dialog, tabs, tooltips, shortcuts, avatar
 
 ## Putting it online
 Stet's pages are experimental, and `stet doc KNOWN.pages` lists their known bugs.
+
+**Anyone who is signed in can fill the disk.** Nothing limits the number of checks or notes, signed checks can't be removed, and each edit saves its whole check again. The server holds them all in memory too. test/long_history.py writes about 7 GB in under a minute.
 
 For a hosting service, run `stet release --verify --target x86_64-linux-gnu` and then `stet deploy docker`, which adds a Dockerfile and out/backup. Ship everything in out/, and give it these settings. `stet doc DEPLOY BACKUPS` has the rest.
 - HOST=0.0.0.0 serves other machines, and PORT is 8080 by default. HOSTS lists the names that people call it by, separated by commas, such as notes.example.com or a router's nas.lan or nas.fritz.box. The server refuses any other, apart from an address or a local name such as localhost.

@@ -121,7 +121,8 @@ test "signing is stopped if the check has changed on another device" {
     laptop.click("Review and sign")
     ann.open_tab(laptop.address(), browser: "phone").click("A1 missing")
     laptop.click("Sign as ann")
-    expect laptop.has_text(css("body"), "has changed since") and seen_by(ann, key).sign_off is none
+    expect laptop.has_text(css("body"), "has changed since")
+      and seen_by(ann, key).summary.sign_off is none
     expect laptop.has_text(css(".findings"), "A1, missing")
     laptop.click("Sign as ann")
     expect laptop.is_visible("Signed by ann")

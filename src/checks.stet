@@ -2,6 +2,7 @@
 import calls { Edit, Seen }
 import server/backend { Tx, User }
 import ../share/collation { Leaf, Signature }
+import ../share/comparison { Change, Outcome }
 import ../share/condition { Condition, Finding, Findings, Flaw, HiddenMarks, Note }
 import ../share/inspection { Inspection, Remarks }
 import ./access { Handle }
@@ -14,17 +15,45 @@ pub type Occasion = shelf | outgoing(Borrower) | returning(Borrower)
 // discarding is refused if this has changed.
 pub data Revision { handle: Handle, edits: Int, occasion: Occasion }
 
-pub data CheckView {
+// This has no findings, so that a list of a book's checks doesn't grow with their leaf notes.
+pub data CheckSummary {
   book_id: Text,
   key number: Int,
   occasion: Occasion,
   checker: Text,  // Their account's present name. `sign_off` has the one that they signed with.
   begun_at: Moment,
-  inspection: Inspection,
-  hidden: HiddenMarks,  // So that the bench can show a press before it's saved.
+  gatherings_examined: Int,
   sign_off: SignOff?,
-  revision: Revision,
   may_mark: Bool,
+}
+
+pub fn summary(db: State, user: User, key: CheckKey) -> CheckSummary {
+  claim if succeeds {
+    db.checks.row((result.book_id, result.number)) is some(row)
+      and result.sign_off == row.sign_off
+      and result.checker == (db.names.row(row.checker_id) else "")
+  }
+
+  saved = access.check(db, user, key, :read)
+  CheckSummary {
+    book_id: key.0,
+    number: key.1,
+    occasion: occasion_of(db, user, key),
+    checker: account.name_of(db, saved.checker_id),
+    begun_at: saved.begun_at,
+    gatherings_examined: saved.inspection.examined.size,
+    sign_off: saved.sign_off,
+    may_mark: access.refusal(user, saved, :mark) is none,
+  }
+}
+
+pub data CheckView {
+  summary: CheckSummary,
+  inspection: Inspection,
+  hidden: HiddenMarks,      // So that the bench can show a press before it's saved.
+  outcome: Outcome?,        // Since the check before it, if there is one.
+  to_review: List<Change>,  // Those changes in full, for whoever is to sign it.
+  revision: Revision,
   may_discard: Bool,
 }
 
@@ -35,29 +64,34 @@ pub fn shown(db: State, user: User, key: CheckKey) -> CheckView {
   }
 
   claim if succeeds {
-    db.checks.row(key) is some(row)
-      and result.sign_off == row.sign_off
-      and result.checker == (db.names.row(row.checker_id) else "")
+    result.revision.handle.check_key == (result.summary.book_id, result.summary.number)
   }
 
   saved = access.check(db, user, key, :read)
-  occasion = occasion_of(db, user, key)
+  (summed_up, changes) = (summary(db, user, key), since_previous(db, user, key, saved))
   CheckView {
-    book_id: key.0,
-    number: key.1,
-    occasion,
-    checker: account.name_of(db, saved.checker_id),
-    begun_at: saved.begun_at,
+    summary: summed_up,
     inspection: saved.inspection,
     hidden: saved.hidden,
-    sign_off: saved.sign_off,
-    revision: Revision {
-      handle: Handle { check_key: key, check_id: saved.id },
-      edits: saved.edits,
-      occasion,
-    },
-    may_mark: access.refusal(user, saved, :mark) is none,
+    outcome: changes.map(listed => Outcome.of(listed)),
+    to_review: if summed_up.may_mark { changes else [] } else { [] },
+    revision: revision_of(db, user, key, saved),
     may_discard: access.refusal(user, saved, :discard) is none,
+  }
+}
+
+// This is none for a book's first check.
+pub fn since_previous(db: State, user: User, key: CheckKey, saved: Check) -> List<Change>? {
+  previous = try access.find_check(db, user, (key.0, key.1 - 1))
+  gatherings = access.book(db, user, key.0).gatherings
+  comparison.changes(gatherings, previous.inspection.findings, saved.inspection.findings)
+}
+
+fn revision_of(db: State, user: User, key: CheckKey, saved: Check) -> Revision {
+  Revision {
+    handle: Handle { check_key: key, check_id: saved.id },
+    edits: saved.edits,
+    occasion: occasion_of(db, user, key),
   }
 }
 
@@ -274,7 +308,7 @@ export mutation sign(user: User, edit db: State, edit tx: Tx, seen: Seen<Revisio
 
   key = seen.value.handle.check_key
   saved = access.check(db, user, key, :mark)
-  seen.check_unchanged(shown(db, user, key).revision)
+  seen.check_unchanged(revision_of(db, user, key, saved))
   db.checks.put(key, signed(db, user, access.book(db, user, key.0), saved, tx.now))
 }
 
@@ -295,8 +329,8 @@ export mutation discard(user: User, edit db: State, seen: Seen<Revision>) {
   claim if succeeds { is_current(old db, seen.value) }
 
   key = seen.value.handle.check_key
-  _ = access.check(db, user, key, :discard)
-  seen.check_unchanged(shown(db, user, key).revision)
+  saved = access.check(db, user, key, :discard)
+  seen.check_unchanged(revision_of(db, user, key, saved))
   db.checks.remove(key)
   db.loans.remove(key)
 }

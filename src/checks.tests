@@ -71,8 +71,9 @@ test "nobody can change or discard a signed check, even after a restart" {
 
     _ = rewrite(cat, key.0, entry_for("Another title"))
     _ = cat.send(Server.people.rename(ann_id, Edit.of("ann", "Someone else")))
-    expect seen_by(ann, key) == CheckView { ..signed, checker: "Someone else" }
-    expect signed.sign_off?.title == "Herbal" and signed.sign_off?.name == "ann"
+    renamed = CheckSummary { ..signed.summary, checker: "Someone else" }
+    expect seen_by(ann, key) == CheckView { ..signed, summary: renamed }
+    expect signed.summary.sign_off?.title == "Herbal" and signed.summary.sign_off?.name == "ann"
   })
 }
 
@@ -186,7 +187,7 @@ test "of a mark and a signing that are sent at once, only one goes through" {
     }))
 
     saved = seen_by(cat, revision.handle.check_key)
-    is_signed = saved.sign_off is not none
+    is_signed = saved.summary.sign_off is not none
     expect statuses == if is_signed { [200, 403] } else { [400, 200] }
     expect saved.inspection.findings == found([("A1", if is_signed { :stained } else { :missing })])
   })
@@ -213,7 +214,7 @@ test "an old screen can't sign another check that began while the clock was set 
     first = ready_to_sign(cat, id, :stained)
     cat.send(Server.checks.discard(Seen.of(first.revision)))
     second = ready_to_sign(cat, id, :missing)
-    expect second.begun_at == first.begun_at
+    expect second.summary.begun_at == first.summary.begun_at
     expect cat.send(Server.checks.sign(Seen.of(first.revision))) fails e
       and e.code == "changed_elsewhere"
   })
@@ -236,7 +237,7 @@ test "a check is signed once and kept, even if the server crashes or its disk fa
       (cat.with_header("idempotency-key", "sign"), Server.checks.sign(Seen.of(draft.revision)))
     _ = simulate(() => same_call.post_call(signing))
     same_call.send(signing)
-    expect seen_by(cat, key).sign_off is not none
+    expect seen_by(cat, key).summary.sign_off is not none
       and seen_by(cat, key).inspection == draft.inspection
   })
 }

@@ -5,7 +5,7 @@ import server/backend { Now, ServerZone, User }
 import ../share/collation
 import ../share/comparison { Outcome }
 import ./access
-import ./checks { CheckView }
+import ./checks { CheckSummary }
 import ./loans { LoanView, Stage, Terms }
 import ./state { Book, Check, CheckKey, State }
 
@@ -35,7 +35,7 @@ export query books(user: User, now: Now, zone: ServerZone, db: State) -> List<Li
 
 fn listed_book(db: State, user: User, id: Str, book: Book, today: time.Date) -> ListedBook {
   count = access.check_count(db, user, id)
-  last = if count > 0 { some(checks.shown(db, user, (id, count))) } else { none }
+  last = if count > 0 { some(checks.summary(db, user, (id, count))) } else { none }
   last_signed = if last?.sign_off is none { count - 1 } else { count }
   (status, holder) = whereabouts(last, loans.current(db, user, id, today))
   ListedBook {
@@ -56,7 +56,7 @@ fn listed_book(db: State, user: User, id: Str, book: Book, today: time.Date) -> 
   }
 }
 
-fn whereabouts(last: CheckView?, current: LoanView?) -> (Status, Text) {
+fn whereabouts(last: CheckSummary?, current: LoanView?) -> (Status, Text) {
   latest = last else return (:not_checked, "")
   if latest.sign_off is none { return (:being_checked, latest.checker) }
   loan = current else return (:on_the_shelf, "")

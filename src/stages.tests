@@ -5,7 +5,7 @@ import server/scenarios { TestClient }
 import ./account { joined, signed_in }
 import ./books { BookView }
 import ./catalog { enter }
-import ./checks { begun, finish, seen_by }
+import ./checks { CheckView, begun, finish, seen_by }
 import ./loans { amend_to, lend, take_back, terms_for }
 import ./main { play }
 
@@ -41,7 +41,7 @@ table moves_to(stage: Stage) -> List<Move> {
 }
 
 fn stage_of(book: BookView) -> Stage {
-  last = book.checks.last() else return :unchecked
+  last = book.last_check else return :unchecked
   match (book.loan?.stage, last.occasion, last.sign_off) {
     (none, :shelf, none) => :being_checked
     (none, :shelf, some(_)) => :on_the_shelf
@@ -56,7 +56,7 @@ fn stage_of(book: BookView) -> Stage {
 
 fn make(person: TestClient, move: Move, book_id: Text) {
   loan = (book_id, 1)
-  last_check = (book_id, person.send(Server.books.one(book_id)).checks.size)
+  last_check = (book_id, person.send(Server.books.one(book_id)).last_check?.number else 0)
   match move {
     :begin => _ = begun(person, book_id)
     :send_out => _ = lend(person, book_id)
@@ -67,6 +67,11 @@ fn make(person: TestClient, move: Move, book_id: Text) {
     :sell => person.send(Server.loans.set_sold(loan, true))
     :undo_sale => person.send(Server.loans.set_sold(loan, false))
   }
+}
+
+fn all_about(person: TestClient, book_id: Text) -> (BookView, List<CheckView>) {
+  book = person.send(Server.books.one(book_id))
+  (book, List.filled_by(book.last_check?.number else 0, i => seen_by(person, (book_id, i + 1))))
 }
 
 test "each move is accepted just when it should be, and a refused one changes nothing"
@@ -87,13 +92,13 @@ test "each move is accepted just when it should be, and a refused one changes no
         make(if earlier == :sell { cat } else { ann }, earlier, id)
       }
 
-      before = cat.send(Server.books.one(id))
+      before = all_about(cat, id)
       if next_stage(stage, move, who) is some(next) {
         make(person, move, id)
         expect stage_of(cat.send(Server.books.one(id))) == next
       } else {
         expect make(person, move, id) fails e and e.kind is :invalid | :forbidden | :not_found
-        expect cat.send(Server.books.one(id)) == before
+        expect all_about(cat, id) == before
       }
     }
   })

@@ -32,9 +32,15 @@ with Server() as server:
         finish(begin())
 
     # These are the calls that the book's screens make.
-    assert len(server.call("books/one", id=book_id)["checks"]) == 80
+    assert server.call("books/one", id=book_id)["last_check"]["number"] == 80
+    past = server.call("books/past", id=book_id)
+    assert [it["outcome"] for it in past["checks"][1:]] == [{"changed": 0, "worse": 0}] * 79
+    assert str(past).count(LONGEST_NOTE) == LEAVES
+    comparing = server.call("books/compare", id=book_id, to=80, **{"from": 1})
+    assert [it["summary"]["number"] for it in comparing["chosen"]] == [1, 80]
+    assert str(comparing).count(LONGEST_NOTE) == 2 * LEAVES
     for number in [1, 80]:
         assert str(read_check(number)).count(LONGEST_NOTE) == LEAVES
 
     finish(begin())
-    assert read_check(81)["sign_off"]["name"] == "Cataloger"
+    assert read_check(81)["summary"]["sign_off"]["name"] == "Cataloger"

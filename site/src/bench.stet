@@ -115,7 +115,12 @@ pub view Bench(book: BookView, draft: CheckView) {
         on.note={@open = :note(value)}
       />
     </tabs.Panel>
-    <Progress book={book} work={@work} is_first={draft.number == 1} on.open={@open = value}/>
+    <Progress
+      book={book}
+      work={@work}
+      is_first={draft.summary.number == 1}
+      on.open={@open = value}
+    />
     if @open is some(which) {
       <BenchDialog
         which={which}

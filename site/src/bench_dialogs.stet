@@ -87,16 +87,15 @@ view RemarksDialog(handle: Handle, remarks: Remarks, on.close) {
 // This shows only what the server has saved, since that's what would be signed.
 view SignDialog(book: BookView, draft: CheckView, is_saving: Bool, on.close) {
   live decision = calls.deciding_on(draft.revision)
-  live since_last = changes.since_previous(book, draft) else []
 
   <dialog.Dialog class="review" aria-label="Sign this check" on.close={on.close()}>
     <div class="stack">
       <h2 tabindex="-1" autofocus>"Is this what you found?"</h2>
-      <p class="muted">{wording.check_title(draft)}</p>
+      <p class="muted">{wording.check_title(draft.summary)}</p>
       <FindingsTable gatherings={book.gatherings} findings={draft.inspection.findings}/>
-      if not @since_last.is_empty() {
+      if not draft.to_review.is_empty() {
         <h3>"Changed since the last check"</h3>
-        <ChangesTable listed={@since_last}/>
+        <ChangesTable listed={draft.to_review}/>
       }
       if not draft.inspection.remarks.is_blank() { <p class="prose">{draft.inspection.remarks}</p> }
       <p class="muted">"Once you sign, nobody can change this check, not even you."</p>
@@ -106,7 +105,7 @@ view SignDialog(book: BookView, draft: CheckView, is_saving: Bool, on.close) {
           disabled={is_saving}
           on.click={await Server.checks.sign(@decision.seen)}
         >
-          <Icon name={icons.signature}/>"Sign as {draft.checker}"
+          <Icon name={icons.signature}/>"Sign as {draft.summary.checker}"
         </button>
         <button on.click={on.close()}>"Keep checking"</button>
       </div>

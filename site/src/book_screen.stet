@@ -12,9 +12,9 @@ import ./wording
 
 view BookScreen(id: Text) at "/books/{id}" in Shell {
   live book = await Server.books.one(id)
+  live past = await Server.books.past(id)
   live is_cataloger = await Server.account.is_cataloger()
   live details = @book.details
-  live last_signed = @book.checks.last_where(past => past.sign_off is not none)
 
   <title>"{@details.title} · Leaf by Leaf"</title>
   <header>
@@ -28,22 +28,19 @@ view BookScreen(id: Text) at "/books/{id}" in Shell {
   </header>
   if not @details.description.is_blank() { <p class="prose">{@details.description}</p> }
   <Whereabouts book={@book} is_cataloger={@is_cataloger}/>
-  if not @book.checks.is_empty() {
+  if not @past.checks.is_empty() {
     <div class="columns">
       <section class="wide">
         <h2>"Condition"</h2>
-        if @last_signed is some(last) {
-          <Totals gatherings={@book.gatherings} findings={last.inspection.findings}/>
-          <FindingsTable gatherings={@book.gatherings} findings={last.inspection.findings}/>
+        if @past.condition is some(found) {
+          <Totals gatherings={@book.gatherings} findings={found}/>
+          <FindingsTable gatherings={@book.gatherings} findings={found}/>
         } else {
           <p class="muted">"This will be known when the first check is signed."</p>
         }
       </section>
-      <section><h2>"History"</h2><History book={@book}/></section>
+      <section><h2>"History"</h2><History listed={@past.checks}/></section>
     </div>
   }
-  <FoldsSection
-    gatherings={@book.gatherings}
-    findings={@last_signed?.inspection.findings else Findings {}}
-  />
+  <FoldsSection gatherings={@book.gatherings} findings={@past.condition else Findings {}}/>
 }

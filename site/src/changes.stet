@@ -5,25 +5,16 @@ import extra/data_table { column }
 import ../../share/collation { Gathering }
 import ../../share/comparison { Change, Outcome, Verdict }
 import ../../share/condition { Finding, Findings }
-import ../../src/books { BookView }
-import ../../src/checks { CheckView }
+import ../../src/checks { CheckSummary }
 import ./findings { ConditionBadges, whole_table }
 import ./folds { GatheringTile, Legend }
 import ./wording
 
-// This is none for a book's first check.
-pub fn since_previous(book: BookView, shown: CheckView) -> List<Change>? {
-  previous = try book.checks.first_where(other => other.number == shown.number - 1)
-  comparison.changes(book.gatherings, previous.inspection.findings, shown.inspection.findings)
-}
-
 // Sums up how a check differs from the one before it, and leads to their comparison.
-pub view ChangesLink(book: BookView, shown: CheckView) {
-  outcome = Outcome.of(since_previous(book, shown) else return)
-
+pub view ChangesLink(shown: CheckSummary, outcome: Outcome) {
   <a
     class="badge {wording.tone(outcome)}"
-    href="/books/{book.id}/compare?from={shown.number - 1}&to={shown.number}"
+    href="/books/{shown.book_id}/compare?from={shown.number - 1}&to={shown.number}"
   >
     {wording.outcome(outcome)}<Icon name={icons.arrow_right}/>
   </a>

@@ -21,11 +21,11 @@ view CheckScreen(id: Text, number: Int) at "/books/{id}/checks/{number}" in Shel
   <header>
     <hgroup>
       <BackToBook book={@book}/>
-      <h1>{wording.check_title(@shown)}</h1>
+      <h1>{wording.check_title(@shown.summary)}</h1>
     </hgroup>
-    if @shown.sign_off is not none { <PrintButton/> }
+    if @shown.summary.sign_off is not none { <PrintButton/> }
   </header>
-  if @shown.may_mark {
+  if @shown.summary.may_mark {
     <Bench key={@shown.revision.handle.check_id} book={@book} draft={@shown}/>
   } else {
     <Record book={@book} shown={@shown}/>
@@ -39,8 +39,8 @@ view DiscardButton(shown: CheckView) {
   action discard() {
     skip if running
 
-    var detail = "What {shown.checker} has marked in it will be lost."
-    if shown.occasion is :outgoing(_) { detail += " The loan will be canceled too." }
+    var detail = "What {shown.summary.checker} has marked in it will be lost."
+    if shown.summary.occasion is :outgoing(_) { detail += " The loan will be canceled too." }
     if await dialog.confirm(
       "Discard this check?",
       detail,
@@ -48,7 +48,7 @@ view DiscardButton(shown: CheckView) {
       is_destructive: true,
     ) {
       await Server.checks.discard(@decision.seen)
-      router.push("/books/{shown.book_id}")
+      router.push("/books/{shown.summary.book_id}")
     }
   }
 
@@ -72,19 +72,21 @@ view Record(book: BookView, shown: CheckView) {
 }
 
 view Seal(book: BookView, shown: CheckView) {
-  if shown.sign_off is some(signed) {
+  if shown.summary.sign_off is some(signed) {
     <div class="seal row">
       <Icon name={icons.signature}/>
       <p>
-        <strong>"Signed by {wording.checker(shown)}"</strong>
+        <strong>"Signed by {wording.checker(shown.summary)}"</strong>
         <small class="muted">"{locale.date_time(signed.at)}. Nobody can change this check."</small>
         <EnteredAs book={book} signed={signed}/>
       </p>
-      <span class="end"><ChangesLink book={book} shown={shown}/></span>
+      if shown.outcome is some(outcome) {
+        <span class="end"><ChangesLink shown={shown.summary} outcome={outcome}/></span>
+      }
     </div>
   } else {
     <p class="alert warning">
-      "This isn't signed yet. {shown.checker} has examined {shown.inspection.examined.size} of {book.gatherings.size} gatherings."
+      "This isn't signed yet. {shown.summary.checker} has examined {shown.inspection.examined.size} of {book.gatherings.size} gatherings."
     </p>
   }
 }

@@ -2,7 +2,7 @@
 import locale
 import ../../share/comparison { Outcome }
 import ../../src/books { BookView }
-import ../../src/checks { CheckView }
+import ../../src/checks { CheckSummary, CheckView }
 import ./changes { ChangedFolds, ChangesTable }
 import ./layout { BackToBook, EnteredAs, PrintButton, Shell }
 import ./wording
@@ -13,10 +13,7 @@ view CompareScreen(
   edit to: Int = 2,
 ) at "/books/{id}/compare" in Shell {
   live book = await Server.books.one(id)
-  live signed = @book.checks.filter(past => past.sign_off is not none)
-
-  // This keeps the earlier one first, whichever way round they were chosen.
-  live chosen = @signed.filter(past => past.number == @from or past.number == @to)
+  live comparing = await Server.books.compare(id, @from, @to)
 
   <title>"What changed in {@book.details.title} · Leaf by Leaf"</title>
   <header>
@@ -24,17 +21,17 @@ view CompareScreen(
     <PrintButton/>
   </header>
   <div class="columns screen-only">
-    <CheckPicker label="Compare" signed={@signed} number={edit @from}/>
-    <CheckPicker label="With" signed={@signed} number={edit @to}/>
+    <CheckPicker label="Compare" signed={@comparing.signed} number={edit @from}/>
+    <CheckPicker label="With" signed={@comparing.signed} number={edit @to}/>
   </div>
-  if @chosen is [before, after] {
+  if @comparing.chosen is some((before, after)) {
     <Comparison book={@book} before={before} after={after}/>
   } else {
     <p class="empty">"Choose two signed checks to compare."</p>
   }
 }
 
-view CheckPicker(label: Str, signed: [CheckView], edit number: Int) {
+view CheckPicker(label: Str, signed: [CheckSummary], edit number: Int) {
   <label>
     {label}
     <select value={edit @number}>
@@ -73,12 +70,12 @@ view Comparison(book: BookView, before: CheckView, after: CheckView) {
 view Side(heading: Str, book: BookView, shown: CheckView) {
   <div class="card stack side">
     <h2>{heading}</h2>
-    <a class="link" href="/books/{shown.book_id}/checks/{shown.number}">
-      {wording.check_title(shown)}
+    <a class="link" href="/books/{book.id}/checks/{shown.summary.number}">
+      {wording.check_title(shown.summary)}
     </a>
-    if shown.sign_off is some(signed) {
+    if shown.summary.sign_off is some(signed) {
       <small class="muted">
-        "Signed by {wording.checker(shown)}, {locale.date_time(signed.at)}"
+        "Signed by {wording.checker(shown.summary)}, {locale.date_time(signed.at)}"
       </small>
       <EnteredAs book={book} signed={signed}/>
     }

@@ -42,7 +42,7 @@ view NewBookScreen() at "/books/new" in Shell {
 view EditBookScreen(id: Text) at "/books/{id}/edit" in Shell {
   live saved = await Server.catalog.entry(id)
   live book = await Server.books.one(id)
-  live is_checked = not @book.checks.is_empty()
+  live is_checked = @book.last_check is not none
   live decision = calls.deciding_on(@saved)
   var draft = Draft.of(@saved)
 

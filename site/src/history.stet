@@ -1,29 +1,30 @@
 // A book's checks, newest first.
 import locale
-import ../../src/books { BookView }
-import ../../src/checks { CheckView }
+import ../../src/books { PastCheck }
 import ./changes { ChangesLink }
 import ./wording
 
-pub view History(book: BookView) {
+pub view History(listed: [PastCheck]) {
   <ul class="list history">
-    for past in book.checks.reversed() { <PastCheck book={book} past={past}/> }
+    for past in listed.reversed() key past.summary.number { <HistoryRow past={past}/> }
   </ul>
 }
 
-view PastCheck(book: BookView, past: CheckView) {
+view HistoryRow(past: PastCheck) {
+  live shown = past.summary
+
   <li>
     <div>
-      <a href="/books/{book.id}/checks/{past.number}">{wording.check_title(past)}</a>
+      <a href="/books/{@shown.book_id}/checks/{@shown.number}">{wording.check_title(@shown)}</a>
       <small>
-        "{wording.checker(past)} · {locale.moment_date(past.sign_off?.at else past.begun_at)}"
+        "{wording.checker(@shown)} · {locale.moment_date(@shown.sign_off?.at else @shown.begun_at)}"
       </small>
     </div>
-    if not past.inspection.remarks.is_blank() { <i class="prose">{past.inspection.remarks}</i> }
-    if past.sign_off is none {
+    if not past.remarks.is_blank() { <i class="prose">{past.remarks}</i> }
+    if @shown.sign_off is none {
       <span class="badge warning">"Not signed"</span>
-    } else {
-      <ChangesLink book={book} shown={past}/>
+    } else if past.outcome is some(outcome) {
+      <ChangesLink shown={@shown} outcome={outcome}/>
     }
   </li>
 }

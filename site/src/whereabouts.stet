@@ -2,7 +2,7 @@
 import icons { Icon }
 import router
 import ../../src/books { BookView }
-import ../../src/checks { CheckView }
+import ../../src/checks { CheckSummary }
 import ../../src/loans { LoanView }
 import ./loan_dialogs { AmendDialog, SendOutDialog }
 import ./wording
@@ -22,7 +22,7 @@ pub view Whereabouts(book: BookView, is_cataloger: Bool) {
   }
 
   <div class="card row whereabouts">
-    if book.checks.last() is some(last) and last.sign_off is none {
+    if book.last_check is some(last) and last.sign_off is none {
       <UnderWay book={book} begun={last}/>
     } else if book.loan is some(loan) and loan.stage == :sold {
       <Sold loan={loan} may_undo={is_cataloger}/>
@@ -30,7 +30,7 @@ pub view Whereabouts(book: BookView, is_cataloger: Bool) {
       <Out loan={loan} may_sell={is_cataloger} on.check_in={begin_check(loan)}/>
     } else {
       <OnShelf
-        is_checked={not book.checks.is_empty()}
+        is_checked={book.last_check is not none}
         on.begin={begin_check(none)}
         on.send={@is_sending = true}
       />
@@ -57,11 +57,11 @@ view OnShelf(is_checked: Bool, on.begin, on.send) {
   <button class="primary" on.click={on.send()}><Icon name={icons.package}/>"Send out"</button>
 }
 
-view UnderWay(book: BookView, begun: CheckView) {
+view UnderWay(book: BookView, begun: CheckSummary) {
   <Summary
     heading={if begun.may_mark { "You're checking it" } else { "{begun.checker} is checking it" }}
   >
-    "{wording.occasion(begun.occasion)} · {begun.inspection.examined.size} of {book.gatherings.size} gatherings examined"
+    "{wording.occasion(begun.occasion)} · {begun.gatherings_examined} of {book.gatherings.size} gatherings examined"
   </Summary>
   if book.loan is some(loan) and loan.stage == :leaving {
     <AmendButton loan={loan} label="Change the loan"/>

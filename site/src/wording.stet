@@ -3,7 +3,7 @@ import locale
 import ../../share/collation { Gathering, Leaf }
 import ../../share/comparison { Outcome }
 import ../../share/formula
-import ../../src/checks { CheckView, Occasion }
+import ../../src/checks { CheckSummary, Occasion }
 import ../../src/loans { LoanView }
 import ../../src/state { Borrower }
 
@@ -25,10 +25,12 @@ pub fn some_leaves(leaves: [Leaf]) -> Text {
   }
 }
 
-pub fn check_title(shown: CheckView) -> Text { "Check {shown.number}: {occasion(shown.occasion)}" }
+pub fn check_title(shown: CheckSummary) -> Text {
+  "Check {shown.number}: {occasion(shown.occasion)}"
+}
 
 // A name can pass from one account to another, so a signature alone doesn't say who made it.
-pub fn checker(shown: CheckView) -> Text {
+pub fn checker(shown: CheckSummary) -> Text {
   signed = shown.sign_off else return shown.checker
   if signed.name == shown.checker { signed.name } else { "{signed.name} (now {shown.checker})" }
 }
