@@ -1,7 +1,8 @@
 # Notes
 
 ## Open questions
-None.
+- **Should names that only look alike count as one?** They don't. "Ann" with an invisible space or a Cyrillic А is another name, so a cataloger who takes it and keeps it passes for Ann everywhere but under People, which gives the addresses. If they change back, their signatures say so.
+- **Should an upgrade end the invitations whose sender isn't known?** It doesn't, so one from a cataloger who left before the upgrade works for up to a week, unless another cataloger is disabled or demoted first. It's listed under People, where it can be deleted.
 
 ## Rules that always hold
 Who may see and do what:
@@ -54,7 +55,7 @@ Loans:
 - Disabling or demoting a cataloger deletes the unaccepted invitations that they sent, and restoring them doesn't bring those back. Accepted accounts stay. An invitation that was sent twice belongs to whoever sent it last.
 - An invitation from before senders were recorded ends when any cataloger is disabled or demoted, even one who has only been invited.
 - A cataloger who is added at start-up is named Cataloger, or else the first of Cataloger 2, Cataloger 3 and so on that's free.
-- Stock numbers and people's names are compared without regard to case or the spaces around them. Signatures are compared exactly, so a and A are different gatherings.
+- Stock numbers and people's names are compared without regard to case or the spaces around them. Gatherings' signatures are compared exactly, so a and A are different gatherings.
 - A signature has up to 12 characters: any digits, and then Latin letters, small Greek letters or the marks * † ‡ § ¶ & ( ) [ ].
 - Gatherings that are only numbered, as in 1–12⁸, are refused, since leaf 1 of gathering 11 would read as 111. Add a mark, as in 1*⁸ 2*⁸.
 - In a formula, a size's digits are all plain or all raised, so *2⁴ is refused. A raised digit before a letter counts as a plain one, so ²A is 2A.
