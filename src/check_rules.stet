@@ -1,4 +1,5 @@
 // The tests that `State.rules` makes of each check or loan that's added, edited or removed.
+import ../share/collation
 import ../share/inspection { Inspection }
 import ./state { Check, CheckKey, State }
 
@@ -52,8 +53,17 @@ pub fn saves_only_real_marks(before: State, after: State) -> Bool {
 }
 
 fn marks_only_real_leaves(db: State, book_id: Str, saved: Check) -> Bool {
+  claim result == is_on_real_leaves(db, book_id, saved)
+
   book = db.books.get(book_id) else return false
   saved.inspection.findings.by_leaf.all((leaf, _) => book.has(leaf))
+}
+
+// The check is of a book in the register, and only marks leaves that the book has.
+pub spec fn is_on_real_leaves(db: State, book_id: Str, saved: Check) -> Bool {
+  db.books.row(book_id) is some(book) and every leaf, _ in saved.inspection.findings.by_leaf {
+    collation.is_in_book(leaf, book.gatherings)
+  }
 }
 
 // The loan's outgoing check is signed, and its return check hasn't begun.

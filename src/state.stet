@@ -285,11 +285,7 @@ fn is_active_cataloger(found: members.Member?) -> Bool {
 // Every check is of a book in the register, and only marks leaves that the book has.
 spec fn State.is_valid(self) -> Bool {
   every key: CheckKey {
-    if @checks.row(key) is some(saved) {
-      @books.row(key.0) is some(book) and every leaf, _ in saved.inspection.findings.by_leaf {
-        collation.is_in_book(leaf, book.gatherings)
-      }
-    }
+    if @checks.row(key) is some(saved) { check_rules.is_on_real_leaves(self, key.0, saved) }
   }
 }
 
