@@ -1,8 +1,7 @@
 # Notes
 
 ## Open questions
-- **Should names that only look alike count as one?** They don't. "Ann" with an invisible space or a Cyrillic А is another name, so a cataloger who takes it and keeps it passes for Ann everywhere but under People, which gives the addresses. If they change back, their signatures say so.
-- **Should an upgrade end the invitations whose sender isn't known?** It doesn't, so one from a cataloger who left before the upgrade works for up to a week, unless another cataloger is disabled or demoted first. It's listed under People, where it can be deleted.
+- **Should the register's Leaves column count plates?** It doesn't, so it gives the same 34 as a book that's summed up as "34 leaves in 5 gatherings, and 4 plates". A check's totals and comparisons do count a plate as a leaf, as in "1 leaf worse".
 
 ## Rules that always hold
 Who may see and do what:
@@ -15,9 +14,9 @@ Who may see and do what:
 - No account is given a name that another has, even an invited or a disabled one.
 
 Books:
-- In a gathering, the first leaf pairs with the last, the second with the next to last, and so on.
-- Once a book has a check, even an unsigned one, nobody can alter its gatherings or remove it. If its only check is discarded, it's unchecked again.
-- After a check is signed, nobody can correct a mistake in the gatherings. The cataloger enters the book again, and the old record stays.
+- In a gathering, the first leaf pairs with the last, the second with the next to last, and so on. Plates, inserts, cancels and stubs never change which leaves pair.
+- Once a book has a check, even an unsigned one, nobody can alter its plates, their captions or anything in its formula, or remove it. If its only check is discarded, it's unchecked again.
+- After a check is signed, nobody can correct a mistake in the formula or the plates. The cataloger enters the book again, and the old record stays.
 - No two books have the same stock number, and no two gatherings in a book have the same signature.
 
 Checks:
@@ -28,7 +27,8 @@ Checks:
 - Nothing that's done in a discarded check carries over to the one that replaces it.
 - A book has one check under way at most.
 - Putting Missing on and taking it off again leaves a leaf as it was.
-- A check only marks leaves that the book has.
+- A check only marks leaves, inserts and plates that the book has. A stub is never marked, noted or reported as missing.
+- A plate, insert or single leaf that goes out, and is lost or gains a flaw, is always listed as worse.
 - A check can't be signed until every gathering has been examined.
 - Nobody signs marks that they haven't been shown.
 - What a screen loads doesn't grow with the leaf notes of checks that it doesn't show.
@@ -43,7 +43,10 @@ Loans:
 - A leaf can be both loose and stained. A missing leaf is shown, counted, compared and signed as missing alone. If two presses contradict each other, the one that arrives last stands.
 - When Missing comes off, the leaf gets back the marks that it had just before Missing went on in this check, on any device. If Loose or Stained takes Missing off, it has that flaw as well. A late press that takes Loose or Stained off a missing leaf does nothing.
 - A leaf that was missing when the check began has no marks to get back. Nor has one that was marked missing by a release that didn't keep them.
-- A leaf is endangered if it's still attached, and its partner is missing or loose. A stain endangers nothing.
+- A leaf is endangered if it's still attached, and its partner is missing or loose. A stain endangers nothing. A single leaf and a stub's partner are never endangered.
+- A plate or an insert is endangered if it's still attached, and its leaf is missing or loose. Its own loss endangers nothing. A plate at the end has no leaf, so it's never endangered.
+- A plate or an insert has its own row on the bench, and is examined with its gathering. It's marked, noted, carried over, totalled and compared as a leaf is. The keys reach it, and skip stubs.
+- The bench, the tables of findings and changes, and the review before signing give a plate's caption, and label a cancel. The drawings and their key tell stubs, cancels, inserts and plates apart by shape.
 - A new check starts with the marks and leaf notes of the last one, with no gathering examined and no remarks.
 - A comparison lists each leaf whose marks or note differ. A leaf is worse if it has a flaw that it didn't have, unless it was missing and has been found. Any other change to its marks makes it better.
 - Nothing limits how many checks a book has, or how many of its leaves have notes. Its history lists every check, with what changed.
@@ -59,7 +62,14 @@ Loans:
 - A signature has up to 12 characters: any digits, and then Latin letters, small Greek letters or the marks * † ‡ § ¶ & ( ) [ ].
 - Gatherings that are only numbered, as in 1–12⁸, are refused, since leaf 1 of gathering 11 would read as 111. Add a mark, as in 1*⁸ 2*⁸.
 - In a formula, a size's digits are all plain or all raised, so *2⁴ is refused. A raised digit before a letter counts as a plain one, so ²A is 2A.
-- A book has 1 to 500 gatherings, and each has an even number of leaves, from 2 to 64. Plates and other single leaves go in the book's description and a check's remarks.
+- A book has 1 to 500 gatherings. Each is a single leaf with no partner, as in π1, or has an even number of leaves, up to 64. Another odd size is refused, with a suggestion such as S4(-S4).
+- A gathering or a range may be followed, with or without a space, by changes to its leaves, as in A-R8 (-A1, ±D3, F4+2). -A1 leaves a stub, which isn't counted as a leaf. ±D3 or +-D3 is a cancel, which behaves as D3 would. F4+2 adds the inserts F4+1 and F4+2, which count as leaves. A leaf can have 1 to 9.
+- A change is refused, by name, if its leaf is outside that gathering or range, if a leaf is cut or cancelled twice or both, if a leaf has two sets of inserts, if inserts follow a stub, or if a gathering would be all stubs.
+- A signature can have brackets, so a bracket after a space only begins changes if a change follows it. A8 (a)4 is two gatherings. A change has no spaces in it, and its leaf's number isn't raised.
+- A changed gathering is written on its own, with its changes in leaf order. A single leaf's 1 isn't raised.
+- A formula can be typed in up to 10,000 characters. If it's longer once it's written out, the entry can still be saved with that formula as it stands.
+- A book has up to 500 plates, one to a line: "before π1: Portrait", "after C4: Map of Kent" or "at end: Table of tides". A caption has 1 to 100 characters. Blank lines and extra spaces around a line's parts are skipped. Any other line is refused, by its number, even one that begins "After". So is one whose leaf is a stub, an insert or not in the book.
+- A plate lies next to its leaf, ahead of any inserts, and those at the end close the last gathering. Plates in one place keep their typed order. They're named Plate 1, Plate 2 and so on in the book's order, which is how the form lists them once they're saved.
 - A due date can't be set in the past. Anyone can move it until the book is back. A loan is overdue from the day after, in the server's time zone, but not while the book is being checked back in.
 - Discarding an outgoing check cancels its loan.
 - A book that's sold while it's out is no longer due back. To check it in after all, a cataloger first undoes the sale.

@@ -51,6 +51,10 @@ The proofs take it on trust that Stet's store and its other libraries work as th
 - That a screen only loads the leaf notes of the checks that it shows.
 - Other screens that are out of date, people acting at once, lost replies, crashes, the largest book, and 81 checks with the longest note on each of 1,472 leaves.
 
+## Two limits
+- **Names that only look alike count as different.** "Ann" with an invisible space or a Cyrillic А is another name, so a cataloger who takes it and keeps it passes for Ann everywhere but under People, which gives the addresses.
+- **An upgrade ends no invitations.** If one was sent before senders were recorded, by a cataloger who has since left, it works for up to a week, unless another cataloger is disabled or demoted first. Look over People after upgrading, and delete any such invitation.
+
 ## Finding your way
 - share/ has the bookbinding: gatherings, formulas, a leaf's condition and comparisons.
 - src/ is the server. state.stet has the data and its rules, and access.stet says who may do what.
