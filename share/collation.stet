@@ -10,7 +10,8 @@ pub type Signature = Text where is_signature(it), "That isn't a gathering's sign
 pub type LeafNumber = Int where 1 <= it <= max_leaves
 
 pub type LeafCount = Int
-  where 2 <= it <= max_leaves and it % 2 == 0, "A gathering has an even number of leaves, up to 64."
+  where it == 1 or (2 <= it <= max_leaves and it % 2 == 0),
+    "A gathering is a single leaf, or has an even number of leaves, up to 64."
 
 // A book's gatherings, from front to back.
 pub type Collation = List<Gathering>
@@ -95,19 +96,21 @@ pub fn Gathering.leaves(self) -> List<Leaf> {
   List.filled_by(@size, i => @leaf(i + 1))
 }
 
-// The other half of a leaf's sheet.
-pub fn Gathering.partner(self, leaf: Leaf) -> Leaf {
+// The other half of a leaf's sheet. A single leaf has none.
+pub fn Gathering.partner(self, leaf: Leaf) -> Leaf? {
   require @has(leaf)
+  claim (result is none) == (@size == 1)
 
   // As many leaves come before the one as come after the other.
-  claim @has(result) and leaf.number - 1 == @size - result.number
+  claim if result is some(other) { @has(other) and leaf.number - 1 == @size - other.number }
 
-  @leaf(@size + 1 - leaf.number)
+  if @size == 1 { none } else { @leaf(@size + 1 - leaf.number) }
 }
 
-// No leaf is left alone, or shared between two sheets.
+// No leaf of a folded sheet is left alone, or shared between two sheets.
 pub proof fn leaves_come_in_pairs(gathering: Gathering, leaf: Leaf) {
-  require gathering.has(leaf)
-  claim gathering.partner(leaf) != leaf
-  claim gathering.partner(gathering.partner(leaf)) == leaf
+  require gathering.has(leaf) and gathering.size > 1
+  claim gathering.partner(leaf) is some(other)
+    and other != leaf
+    and gathering.partner(other) == leaf
 }

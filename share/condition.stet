@@ -133,18 +133,19 @@ pub fn Findings.is_endangered(self, gathering: Gathering, leaf: Leaf) -> Bool {
   require gathering.has(leaf)
   claim result
     == (@at(leaf).condition is :sound | :stained
-      and @at(gathering.partner(leaf)).condition is :missing | :loose | :loose_and_stained)
+      and gathering.partner(leaf) is some(partner)
+      and @at(partner).condition is :missing | :loose | :loose_and_stained)
 
-  @at(leaf).condition.is_attached() and not @at(gathering.partner(leaf)).condition.is_attached()
+  partner = gathering.partner(leaf) else return false
+  @at(leaf).condition.is_attached() and not @at(partner).condition.is_attached()
 }
 
 // When a leaf comes away, its partner never passes for safe.
 pub proof fn no_partner_is_overlooked(findings: Findings, gathering: Gathering, leaf: Leaf) {
   require gathering.has(leaf) and not findings.at(leaf).condition.is_attached()
-
-  spec partner = gathering.partner(leaf)
-  claim findings.is_endangered(gathering, partner)
-    or not findings.at(partner).condition.is_attached()
+  claim if gathering.partner(leaf) is some(partner) {
+    findings.is_endangered(gathering, partner) or not findings.at(partner).condition.is_attached()
+  }
 }
 
 pub fn Findings.endangered(self, gatherings: [Gathering]) -> List<Leaf> {

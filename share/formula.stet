@@ -59,7 +59,7 @@ fn parse_part(part: Str) -> List<Gathering> {
   }
 
   size = LeafCount.of(digits.to_int() else 0) else fail Mistake {
-    message: "“{part}” needs an even number of leaves, from 2 to {max_leaves}, since each sheet makes two.",
+    message: "“{part}” needs an even number of leaves, from 2 to {max_leaves}, since each sheet makes two. A single leaf is written as in π1, and any other odd number as in S4(-S4).",
   }
 
   signatures_in(plain[..size_start]).map(text => {
@@ -89,7 +89,7 @@ pub fn write(gatherings: [Gathering]) -> Text {
     end = start + run_length(gatherings[start..])
     (first, last) = (gatherings[start], gatherings[end - 1])
     range_end = if end - start > 1 { "–{last.signature}" } else { "" }
-    parts.push("{first.signature}{range_end}{raised(first.size)}")
+    parts.push("{first.signature}{range_end}{written_size(first.size)}")
     start = end
   }
 
@@ -110,7 +110,10 @@ fn run_length(gatherings: [Gathering]) -> Int {
   run.size
 }
 
-pub fn raised(size: LeafCount) -> Text { raised_digits("{size}") }
+// Catalogers don't raise a single leaf's 1.
+pub fn written_size(size: LeafCount) -> Text {
+  if size == 1 { "1" } else { raised_digits("{size}") }
+}
 
 fn raised_digits(digits: Str) -> Text {
   digits.bytes.map(digit => copy superscripts[digit - '0']).join("")

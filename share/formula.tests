@@ -30,6 +30,12 @@ test "only gatherings that follow on, and are of one size, are written as a rang
   expect write(parse("A-U8 X-Z8")) == "A–U⁸ X–Z⁸"
 }
 
+test "a size of 1 is a single leaf, and other odd sizes are refused" {
+  expect spelled_out(each("π1 a-b1 A8", "π¹ a–b^1 A⁸")) == "π:1 a:1 b:1 A:8"
+  expect write(parse("π¹ a1 b1 A8")) == "π1 a–b1 A⁸"
+  expect mistake_in(each("S3", "A-D7", "S63")).ends_with("as in S4(-S4).")
+}
+
 test "each mistake is explained" {
   expect mistake_in(" ") == "Enter the gatherings, as in A-D8 E4."
   expect mistake_in("A8 B") == "Say how many leaves “B” has, as in A8 or A-D8."
@@ -50,7 +56,7 @@ test "a size that's raised is never read as another" (picks: List<u8>, sheets: u
   pieces = ["A", "*", "A-C", "0", "1", "2", "4", "^"]
   signature = picks[..min(picks.size, 3)].map(pick => copy pieces[pick % 8]).join("")
   size = 2 * (sheets % 4 + 1)
-  gatherings = parse(signature + each(raised(size), "^{size}")) catch _ { return }
+  gatherings = parse(signature + each(written_size(size), "^{size}")) catch _ { return }
   expect gatherings.all(gathering => gathering.size == size)
 }
 

@@ -13,7 +13,7 @@ import ./state { CheckKey }
 with scenarios, test_tabs
 
 // Ann begins the first check of a book.
-fn at_bench(formula: Str = "A4 B8") -> (TestClient, BrowserTab, CheckKey) {
+pub fn at_bench(formula: Str = "A4 B8") -> (TestClient, BrowserTab, CheckKey) {
   (id, ann) = (enter(signed_in("admin"), "Herbal", formula), joined("ann"))
   tab = ann.open_tab("/books/{id}")
   tab.click("Check on the shelf")

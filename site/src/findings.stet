@@ -48,20 +48,25 @@ fn notable_leaves(gatherings: [Gathering], findings: Findings) -> List<LeafRow> 
   var rows = List<LeafRow>()
   for gathering in gatherings {
     for leaf in gathering.leaves() {
-      (finding, partner) = (findings.at(leaf), gathering.partner(leaf))
+      finding = findings.at(leaf)
       is_endangered = findings.is_endangered(gathering, leaf)
       if finding == Finding {} and not is_endangered { continue }
       rows.push(LeafRow {
         leaf: leaf.name(),
         state: finding.condition,
         is_endangered,
-        partner: "{partner.name()}, {findings.at(partner).condition.label}",
+        partner: partner_cell(gathering, findings, leaf),
         note: finding.note,
       })
     }
   }
 
   rows
+}
+
+fn partner_cell(gathering: Gathering, findings: Findings, leaf: Leaf) -> Text {
+  partner = gathering.partner(leaf) else return "None"
+  "{partner.name()}, {findings.at(partner).condition.label}"
 }
 
 // Lists each leaf that has a flaw or a note, or is endangered.

@@ -51,7 +51,7 @@ pub view GatheringTile(gathering: Gathering, findings: Findings) {
         <text x={number * @shape.pitch - @shape.pitch / 2} y="10">"{number}"</text>
       }
     </svg>
-    <figcaption>"{gathering.signature}{formula.raised(gathering.size)}"</figcaption>
+    <figcaption>"{gathering.signature}{formula.written_size(gathering.size)}"</figcaption>
   </figure>
 }
 
@@ -76,31 +76,38 @@ pub view GatheringSide(gathering: Gathering, findings: Findings) {
   </svg>
 }
 
-// With the spine at the left, a leaf curves out from the fold, which is halfway to its partner.
 view LeafLine(gathering: Gathering, leaf: Leaf, findings: Findings, shape: Shape) {
-  live partner = gathering.partner(leaf)
   live state = findings.at(leaf).condition
-  live is_endangered = findings.is_endangered(gathering, leaf)
   live y = leaf.number * shape.pitch - shape.pitch / 2
-  live fold_y = (leaf.number + @partner.number - 1) * shape.pitch / 2
-  live depth = shape.bend * (leaf.number - @partner.number).abs() / (gathering.size - 1)
-  live sweep = if @y < @fold_y { 1 } else { 0 }
 
   <g
     class="leaf"
     class.missing={@state.has(:missing)}
     class.loose={@state.has(:loose)}
     class.stained={@state.has(:stained)}
-    class.endangered={@is_endangered}
+    class.endangered={findings.is_endangered(gathering, leaf)}
     data-leaf={leaf.name()}
-    data-tip="{leaf.name()} is {@state.label}{if @is_endangered { " but endangered" } else { "" }}. Its partner is {@partner.name()}."
+    data-tip={tip(gathering, leaf, findings)}
   >
-    <path
-      class="fold"
-      d="M{shape.bend - @depth} {@fold_y} A{@depth} {(@y - @fold_y).abs()} 0 0 {@sweep} {shape.bend} {@y}"
-    />
+    <path class="fold" d={fold_path(gathering, leaf, shape, @y)}/>
     <Blade from={shape.bend} to={shape.length} y={@y}/>
   </g>
+}
+
+// With the spine at the left, a leaf curves out from the fold, where it meets its partner.
+fn fold_path(gathering: Gathering, leaf: Leaf, shape: Shape, y: Int) -> Text {
+  partner = gathering.partner(leaf) else return "M0 {y} H{shape.bend}"
+  fold_y = gathering.size * shape.pitch / 2
+  depth = shape.bend * (leaf.number - partner.number).abs() / (gathering.size - 1)
+  sweep = if y < fold_y { 1 } else { 0 }
+  "M{shape.bend - depth} {fold_y} A{depth} {(y - fold_y).abs()} 0 0 {sweep} {shape.bend} {y}"
+}
+
+fn tip(gathering: Gathering, leaf: Leaf, findings: Findings) -> Text {
+  risk = if findings.is_endangered(gathering, leaf) { " but endangered" } else { "" }
+  state = "{leaf.name()} is {findings.at(leaf).condition.label}{risk}."
+  partner = gathering.partner(leaf) else return "{state} It has no partner."
+  "{state} Its partner is {partner.name()}."
 }
 
 // The flat part of a leaf. Its blot and its flag are hidden unless the leaf's class calls for them.

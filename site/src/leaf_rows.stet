@@ -51,16 +51,15 @@ pub view LeafRows(
 }
 
 view LeafLabel(gathering: Gathering, leaf: Leaf, findings: Findings) {
-  live partner = gathering.partner(leaf)
-
   <p>
     <span class="leaf-name">{leaf.name()}</span>
-    if findings.is_endangered(gathering, leaf) {
-      <small class="flawed flaw-endangered">
-        "Endangered" <span class="wide-only">" by {@partner.name()}"</span>
-      </small>
-    } else {
-      <small class="muted">"with {@partner.name()}"</small>
+    match gathering.partner(leaf) {
+      some(partner) if findings.is_endangered(gathering, leaf) =>
+        <small class="flawed flaw-endangered">
+          "Endangered" <span class="wide-only">" by {partner.name()}"</span>
+        </small>
+      some(partner) => <small class="muted">"with {partner.name()}"</small>
+      none => <small class="muted">"single leaf"</small>
     }
   </p>
 }
