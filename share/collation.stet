@@ -18,7 +18,13 @@ pub type Collation = List<Gathering>
   where 1 <= it.size <= max_gatherings and it.all(gathering => is_unique(gathering, it)),
     "A book has 1 to 500 gatherings, each with its own signature."
 
-pub data Gathering { key signature: Signature, size: LeafCount }
+// `size` is as it was folded, so it counts stubs. `changes` are in leaf order.
+pub data Gathering { key signature: Signature, size: LeafCount, changes: List<LeafChange> = [] }
+
+// What was done to a leaf before the book was issued. Cutting it out leaves a stub, and a cancel
+// replaces it.
+pub type Alteration = cut | cancel
+pub data LeafChange { number: LeafNumber, alteration: Alteration }
 
 // Leaves are numbered from 1 in each gathering.
 pub data Leaf { signature: Signature, number: LeafNumber }
@@ -35,7 +41,9 @@ pub fn is_unique(gathering: Gathering, among: [Gathering]) -> Bool {
   among.count(other => other.signature == gathering.signature) == 1
 }
 
-pub fn leaf_count(gatherings: [Gathering]) -> Int { gatherings.sum(gathering => gathering.size) }
+pub fn leaf_count(gatherings: [Gathering]) -> Int {
+  gatherings.sum(gathering => gathering.leaves().size)
+}
 
 pub spec fn is_in_book(leaf: Leaf, gatherings: [Gathering]) -> Bool {
   any gathering in gatherings { gathering.has(leaf) }
@@ -76,8 +84,20 @@ pub fn leaves(gatherings: [Gathering]) -> List<Leaf> {
 
 pub fn Leaf.name(self) -> Text { "{@signature}{@number}" }
 
-pub fn Gathering.has(self, leaf: Leaf) -> Bool {
+// Whether this is one of the leaves that a check can mark.
+pub fn Gathering.has(self, leaf: Leaf) -> Bool { @has_place_for(leaf) and not @is_stub(leaf) }
+
+// This is true of a stub too.
+fn Gathering.has_place_for(self, leaf: Leaf) -> Bool {
   leaf.signature == @signature and leaf.number <= @size
+}
+
+pub fn Gathering.is_stub(self, leaf: Leaf) -> Bool {
+  @changes.has(LeafChange { number: leaf.number, alteration: :cut })
+}
+
+pub fn Gathering.is_cancel(self, leaf: Leaf) -> Bool {
+  @changes.has(LeafChange { number: leaf.number, alteration: :cancel })
 }
 
 pub fn Gathering.leaf(self, number: Int) -> Leaf {
@@ -86,30 +106,53 @@ pub fn Gathering.leaf(self, number: Int) -> Leaf {
   Leaf { signature: @signature, number }
 }
 
-pub fn Gathering.leaves(self) -> List<Leaf> {
-  claim result.size == @size
-  claim every leaf: Leaf { result.has(leaf) == @has(leaf) }
-  claim every i in 0..@size {
-    result[i].signature == @signature and result[i].number == i + 1
-  }
+// The gathering's leaves and stubs, from front to back.
+pub fn Gathering.contents(self) -> List<Leaf> {
+  claim every leaf: Leaf { result.has(leaf) == @has_place_for(leaf) }
+  claim is_in_order(result)
 
   List.filled_by(@size, i => @leaf(i + 1))
 }
 
-// The other half of a leaf's sheet. A single leaf has none.
+pub fn Gathering.leaves(self) -> List<Leaf> {
+  claim every leaf: Leaf { result.has(leaf) == @has(leaf) }
+  claim is_in_order(result)
+
+  var listed = @contents()
+  listed.retain(leaf => not @is_stub(leaf))
+  listed
+}
+
+pub spec fn is_in_order(listed: [Leaf]) -> Bool {
+  every j in 0..listed.size {
+    every i in 0..j { listed[i].number < listed[j].number }
+  }
+}
+
+// The other half of a leaf's sheet, which may be a stub. A single leaf has none.
 pub fn Gathering.partner(self, leaf: Leaf) -> Leaf? {
-  require @has(leaf)
+  require @has_place_for(leaf)
   claim (result is none) == (@size == 1)
 
   // As many leaves come before the one as come after the other.
-  claim if result is some(other) { @has(other) and leaf.number - 1 == @size - other.number }
+  claim if result is some(other) {
+    @has_place_for(other) and leaf.number - 1 == @size - other.number
+  }
 
   if @size == 1 { none } else { @leaf(@size + 1 - leaf.number) }
 }
 
+// The leaf that keeps this one in the book, if there is one that could come away.
+pub fn Gathering.support(self, leaf: Leaf) -> Leaf? {
+  require @has(leaf)
+
+  partner = try @partner(leaf)
+  if @is_stub(partner) { none } else { partner }
+}
+
 // No leaf of a folded sheet is left alone, or shared between two sheets.
 pub proof fn leaves_come_in_pairs(gathering: Gathering, leaf: Leaf) {
-  require gathering.has(leaf) and gathering.size > 1
+  require gathering.has_place_for(leaf) and gathering.size > 1
   claim gathering.partner(leaf) is some(other)
     and other != leaf
     and gathering.partner(other) == leaf

@@ -134,16 +134,17 @@ pub fn Findings.is_endangered(self, gathering: Gathering, leaf: Leaf) -> Bool {
   claim result
     == (@at(leaf).condition is :sound | :stained
       and gathering.partner(leaf) is some(partner)
+      and not gathering.is_stub(partner)
       and @at(partner).condition is :missing | :loose | :loose_and_stained)
 
-  partner = gathering.partner(leaf) else return false
-  @at(leaf).condition.is_attached() and not @at(partner).condition.is_attached()
+  support = gathering.support(leaf) else return false
+  @at(leaf).condition.is_attached() and not @at(support).condition.is_attached()
 }
 
 // When a leaf comes away, its partner never passes for safe.
 pub proof fn no_partner_is_overlooked(findings: Findings, gathering: Gathering, leaf: Leaf) {
   require gathering.has(leaf) and not findings.at(leaf).condition.is_attached()
-  claim if gathering.partner(leaf) is some(partner) {
+  claim if gathering.partner(leaf) is some(partner) and not gathering.is_stub(partner) {
     findings.is_endangered(gathering, partner) or not findings.at(partner).condition.is_attached()
   }
 }
@@ -164,9 +165,7 @@ fn Findings.endangered_in(self, gathering: Gathering) -> List<Leaf> {
     result.has(leaf) == (gathering.has(leaf) and @is_endangered(gathering, leaf))
   }
 
-  claim every j in 0..result.size {
-    every i in 0..j { result[i].number < result[j].number }
-  }
+  claim collation.is_in_order(result)
 
   gathering.leaves().filter(leaf => @is_endangered(gathering, leaf))
 }

@@ -27,6 +27,13 @@ test "a sheet that has come away whole leaves nothing endangered" {
   expect endangered_by([("B1", each(:missing, :loose)), ("B8", each(:missing, :loose))]) == ""
 }
 
+test "a stub's partner is never endangered, and a cancel is as any leaf" {
+  findings = found([("A1", :missing), ("A3", :loose), ("A5", :missing)])
+  book = formula.parse("A8(-A1, ±A3, ±A4)")
+  expect names(findings.endangered(book)) == "A4 A6"
+  expect names(findings.with_flaw(book, :missing)) == "A5"
+}
+
 test "leaves are listed in the book's order, under each flaw that they have" {
   findings = found([("B2", :loose_and_stained), ("A3", :stained), ("A1", :missing)])
   listed = Flaw.all.map(flaw => names(findings.with_flaw(formula.parse("A4 B8"), flaw)))

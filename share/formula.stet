@@ -1,18 +1,25 @@
 // Reads and writes a collation as catalogers do. "π² A–C⁸" is a gathering π of two leaves, and then
 // A, B and C, of eight each.
 import ./collation { Collation, Gathering, LeafCount, Signature, max_gatherings, max_leaves }
+import ./leaf_changes
 import ./signatures
 
 const superscripts: List<Text> = ["⁰", "¹", "²", "³", "⁴", "⁵", "⁶", "⁷", "⁸", "⁹"]
+
+const space = ascii_set(" ")
 
 pub data Mistake { message: Text }
 
 pub fn parse(formula: Str) -> Collation {
   var gatherings = List<Gathering>()
-  typed = as_typed(formula)
-  for part in typed.split(' ') {
-    if part.is_empty() { continue }
-    gatherings.append(parse_part(part))
+  typed = as_typed(formula) + " "
+  var rest = typed.trim_start_chars(space)
+  while not rest.is_empty() {
+    (part, changes, after) = cut_part(rest)
+    var run = parse_part(part)
+    for change in changes { leaf_changes.apply(edit run, change) }
+    gatherings.append(run)
+    rest = after.trim_start_chars(space)
     if gatherings.size > max_gatherings {
       fail Mistake { message: "A book can have up to {max_gatherings} gatherings." }
     }
@@ -35,8 +42,48 @@ fn as_typed(formula: Str) -> Text {
   text
 }
 
+// Takes the first gathering or range off some text that ends in a space. Returns that part, the
+// changes in the brackets that follow it, and the rest.
+fn cut_part(text: Str) -> (Str, List<Str>, Str) {
+  word = text.cut(' ').0
+  part = before_changes(word)
+  rest = text[part.size..].trim_start_chars(space)
+  if part == word and not opens_changes(rest.cut(' ').0) { return (part, [], rest) }
+
+  // A signature can have a bracket too, but a leaf's number always follows that one.
+  (listed, some(after)) = rest[1..].cut_text(") ") else fail Mistake {
+    message: "“{part}{rest.cut(' ').0}” needs a closing bracket and then a space, as in A8(-A1) B8.",
+  }
+
+  changes = listed.split_text(" ").filter(change => not change.is_empty())
+  if changes.is_empty() {
+    fail Mistake { message: "Say what's changed in “{part}”, as in A8(-A1)." }
+  }
+
+  (part, changes, after)
+}
+
+// Of A8(-A1), this is A8. A bracket that doesn't follow a size is part of a signature, as in 2(a)4.
+fn before_changes(word: Str) -> Str {
+  var end = -1
+  for index, piece in word.split_text("(") {
+    end += 1 + piece.size
+    last_mark = lowered(piece).bytes.find_last_where(byte => not byte.is_digit())
+    has_digits = (last_mark else -1) < lowered(piece).size - 1
+    if has_digits and (index > 0 or last_mark is not none) { return word[..end] }
+  }
+
+  word
+}
+
+// After a space, a bracket may begin the next gathering's signature instead, as in A8 (a)4.
+fn opens_changes(word: Str) -> Bool {
+  first = word.strip_prefix("(") else return false
+  first.is_empty() or leaf_changes.has_sign(first)
+}
+
 // Both A⁸ and A^8 become A8.
-fn lowered(part: Str) -> Text {
+pub fn lowered(part: Str) -> Text {
   var text = part.replace("^", "")
   for digit, superscript in superscripts { text = text.replace(superscript, "{digit}") }
   text
@@ -87,13 +134,19 @@ pub fn write(gatherings: [Gathering]) -> Text {
   var parts = List<Text>(), start = 0
   while start < gatherings.size {
     end = start + run_length(gatherings[start..])
-    (first, last) = (gatherings[start], gatherings[end - 1])
-    range_end = if end - start > 1 { "–{last.signature}" } else { "" }
-    parts.push("{first.signature}{range_end}{written_size(first.size)}")
+    first = gatherings[start]
+    parts.push(
+      "{span(gatherings[start..end])}{written_size(first.size)}{leaf_changes.write(first)}"
+    )
     start = end
   }
 
   parts.join(" ")
+}
+
+// The signature of one gathering, or the ends of a range.
+pub fn span(run: [Gathering]) -> Text {
+  if run.size == 1 { run[0].signature } else { "{run[0].signature}–{run[run.size - 1].signature}" }
 }
 
 // How many gatherings at the start can be written as one range.
@@ -102,7 +155,8 @@ fn run_length(gatherings: [Gathering]) -> Int {
   var run: List<Text> = [first.signature]
   for next in gatherings[1..] {
     run.push(next.signature)
-    if next.size != first.size or signatures.between(first.signature, next.signature) != run {
+    is_alike = next.size == first.size and first.changes.is_empty() and next.changes.is_empty()
+    if not is_alike or signatures.between(first.signature, next.signature) != run {
       return run.size - 1
     }
   }

@@ -2,7 +2,7 @@ fn spelled_out(formula: Str) -> Text {
   parse(formula).map(gathering => "{gathering.signature}:{gathering.size}").join(" ")
 }
 
-fn mistake_in(formula: Str) -> Text {
+pub fn mistake_in(formula: Str) -> Text {
   _ = parse(formula) catch mistake { return mistake.message }
   ""
 }

@@ -264,7 +264,10 @@ export mutation set_examined(
   claim edits_only(old db, db, handle, :examined)
 
   var saved = access.check_to_mark(db, user, handle)
-  require_leaf(db, user, handle.check_key.0, Leaf { signature, number: 1 })
+  if not access.book(db, user, handle.check_key.0).gatherings.any(it => it.signature == signature) {
+    fail calls.invalid("This book has no gathering {signature}.")
+  }
+
   saved.inspection.set_examined(signature, is_examined)
   save_edit(edit db, handle, saved)
 }

@@ -137,6 +137,22 @@ test "a leaf that the book doesn't have can't be marked" {
   })
 }
 
+test "a stub can't be marked or noted, but its gathering can be examined" {
+  play(() => {
+    cat = signed_in("admin")
+    key = begun(cat, enter(cat, "Herbal", "A8(-A1)"))
+    (handle, stub) = (handle_of(cat, key), leaf_named("A1"))
+    expect cat.send(Server.checks.mark(handle, stub, each(Flaw.all), true)) fails e
+      and e.message == "This book has no leaf A1."
+    expect cat.send(Server.checks.annotate(handle, stub, Edit.of("", "Torn"))) fails e
+      and e.message == "This book has no leaf A1."
+    expect cat.send(Server.checks.set_examined(handle, "B", true)) fails e
+      and e.message == "This book has no gathering B."
+    finish(cat, key)
+    expect seen_by(cat, key).inspection == Inspection { examined: ["A"] }
+  })
+}
+
 test "a new check starts from the last one's marks and notes, with nothing examined or remarked" {
   play(() => {
     (cat, ann) = (signed_in("admin"), joined("ann"))

@@ -36,13 +36,13 @@ pub view Bench(book: BookView, draft: CheckView) {
   var current = draft.inspection.unexamined(book.gatherings).first() else book.gatherings[0]
   live is_examined = @work.examined.has(@current.signature)
 
-  // The number of the leaf that the keys mark.
-  var cursor = 1
+  // The leaf that the keys mark.
+  var cursor = @current.leaves()[0]
   var listener = shortcuts.Listener()
 
   fn turn_to(gathering: Gathering) {
     @current = gathering
-    @cursor = 1
+    @cursor = gathering.leaves()[0]
     Window.scroll_into_view("current-gathering")
   }
 
@@ -55,11 +55,13 @@ pub view Bench(book: BookView, draft: CheckView) {
   }
 
   fn run(move: Move, is_held_down: Bool) {
-    leaf = @current.leaf(@cursor)
+    leaf = @cursor
     match move {
       :step(distance) => {
-        @cursor = (@cursor + distance).clamp(1, @current.size)
-        Window.focus("leaf-{@cursor}")
+        leaves = @current.leaves()
+        position = leaves.find(leaf) else panic("the cursor has left its gathering")
+        @cursor = leaves[(position + distance).clamp(0, leaves.size - 1)]
+        Window.focus(leaf_rows.row_id(@cursor))
       }
       _ if is_held_down => {}
       :toggle(flaw) =>

@@ -66,6 +66,7 @@ fn notable_leaves(gatherings: [Gathering], findings: Findings) -> List<LeafRow> 
 
 fn partner_cell(gathering: Gathering, findings: Findings, leaf: Leaf) -> Text {
   partner = gathering.partner(leaf) else return "None"
+  if gathering.is_stub(partner) { return "{partner.name()}, a stub" }
   "{partner.name()}, {findings.at(partner).condition.label}"
 }
 

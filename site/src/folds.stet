@@ -8,6 +8,22 @@ import ./wording
 // where the leaves straighten, and to their edges.
 data Shape { pitch: Int, bend: Int, length: Int }
 
+table Kind | label: Str {
+  ordinary | "Leaf"
+  stub     | "Stub"
+  cancel   | "Cancel"
+}
+
+fn kind_of(gathering: Gathering, leaf: Leaf) -> Kind {
+  if gathering.is_stub(leaf) {
+    :stub
+  } else if gathering.is_cancel(leaf) {
+    :cancel
+  } else {
+    :ordinary
+  }
+}
+
 pub view FoldsSection(gatherings: [Gathering], findings: Findings) {
   <section>
     <header>
@@ -43,7 +59,7 @@ pub view GatheringTile(gathering: Gathering, findings: Findings) {
       aria-label="Folds of {gathering.signature}"
     >
       <g transform="translate(0 77) rotate(-90)">
-        for leaf in gathering.leaves() key leaf.number {
+        for leaf in gathering.contents() key leaf.number {
           <LeafLine gathering={gathering} leaf={leaf} findings={findings} shape={@shape}/>
         }
       </g>
@@ -70,7 +86,7 @@ pub view GatheringSide(gathering: Gathering, findings: Findings) {
     role="img"
     aria-label="Folds of {gathering.signature}"
   >
-    for leaf in gathering.leaves() key leaf.number {
+    for leaf in gathering.contents() key leaf.number {
       <LeafLine gathering={gathering} leaf={leaf} findings={findings} shape={@shape}/>
     }
   </svg>
@@ -78,19 +94,20 @@ pub view GatheringSide(gathering: Gathering, findings: Findings) {
 
 view LeafLine(gathering: Gathering, leaf: Leaf, findings: Findings, shape: Shape) {
   live state = findings.at(leaf).condition
+  live kind = kind_of(gathering, leaf)
   live y = leaf.number * shape.pitch - shape.pitch / 2
 
   <g
-    class="leaf"
+    class="leaf {@kind.name}"
     class.missing={@state.has(:missing)}
     class.loose={@state.has(:loose)}
     class.stained={@state.has(:stained)}
-    class.endangered={findings.is_endangered(gathering, leaf)}
+    class.endangered={@kind != :stub and findings.is_endangered(gathering, leaf)}
     data-leaf={leaf.name()}
     data-tip={tip(gathering, leaf, findings)}
   >
     <path class="fold" d={fold_path(gathering, leaf, shape, @y)}/>
-    <Blade from={shape.bend} to={shape.length} y={@y}/>
+    <Blade kind={@kind} from={shape.bend} to={shape.length} y={@y}/>
   </g>
 }
 
@@ -104,17 +121,34 @@ fn fold_path(gathering: Gathering, leaf: Leaf, shape: Shape, y: Int) -> Text {
 }
 
 fn tip(gathering: Gathering, leaf: Leaf, findings: Findings) -> Text {
+  if gathering.is_stub(leaf) {
+    return "{leaf.name()} was cut out before the book was issued."
+  }
+
+  gloss = wording.gloss(gathering, leaf)
+  name = if gloss.is_empty() { leaf.name() } else { "{leaf.name()}, {gloss}," }
   risk = if findings.is_endangered(gathering, leaf) { " but endangered" } else { "" }
-  state = "{leaf.name()} is {findings.at(leaf).condition.label}{risk}."
+  state = "{name} is {findings.at(leaf).condition.label}{risk}."
   partner = gathering.partner(leaf) else return "{state} It has no partner."
-  "{state} Its partner is {partner.name()}."
+  stub = if gathering.is_stub(partner) { "the stub of " } else { "" }
+  "{state} Its partner is {stub}{partner.name()}."
 }
 
 // The flat part of a leaf. Its blot and its flag are hidden unless the leaf's class calls for them.
-view Blade(from: Int, to: Int, y: Int) {
-  <path class="blade" d="M{from} {y} H{to}"/>
+view Blade(kind: Kind, from: Int, to: Int, y: Int) {
+  <path class="blade" d={outline(kind, from, to, y)}/>
   <ellipse class="blot" cx={(from + to) / 2 - 2} cy={y} rx="7" ry="4.5"/>
   <path class="flag" d="M{to - 7} {y} l5 -5 l5 5 l-5 5 z"/>
+}
+
+// Each kind has its own shape, since color shows condition, and a printout may have none.
+fn outline(kind: Kind, from: Int, to: Int, y: Int) -> Text {
+  joint = from + (to - from) / 5
+  match kind {
+    :ordinary => "M{from} {y} H{to}"
+    :stub => "M{from} {y} H{joint} m0 -3 v6"
+    :cancel => "M{from} {y} H{to} M{from + 1} {y - 4} v8 M{joint} {y - 4} v8"
+  }
 }
 
 table Sample | label: Str {
@@ -127,15 +161,22 @@ table Sample | label: Str {
 pub view Legend() {
   <ul class="legend" aria-label="Key to the drawings">
     for sample in Sample.all {
-      <li>
-        <svg viewBox="0 0 46 12" width="46" aria-hidden="true">
-          <g class="sample {sample.name}">
-            <path class="fold" d="M2 6 H14"/>
-            <Blade from={14} to={42} y={6}/>
-          </g>
-        </svg>
-        {sample.label}
-      </li>
+      <Key class={sample.name} kind={:ordinary} label={sample.label}/>
+    }
+    for kind in Kind.all if kind != :ordinary {
+      <Key class={kind.name} kind={kind} label={kind.label}/>
     }
   </ul>
+}
+
+view Key(class: Literal, kind: Kind, label: Str) {
+  <li>
+    <svg viewBox="0 0 46 12" width="46" aria-hidden="true">
+      <g class="sample {class}">
+        <path class="fold" d="M2 6 H14"/>
+        <Blade kind={kind} from={14} to={42} y={6}/>
+      </g>
+    </svg>
+    {label}
+  </li>
 }

@@ -10,18 +10,28 @@ pub view LeafRows(
   handle: Handle,
   gathering: Gathering,
   findings: Findings,
-  edit cursor: Int,
+  edit cursor: Leaf,
   on.note: Leaf,
 ) {
   <div class="leaf-rows">
     <GatheringSide gathering={gathering} findings={findings}/>
     <ol>
-      for leaf in gathering.leaves() key leaf.name() {
+      for leaf in gathering.contents() key leaf.name() {
+        if gathering.is_stub(leaf) {
+          <li class="stub muted">
+            <p>
+              <span class="leaf-name">{leaf.name()}</span>
+              <small>"stub, cut out before issue"</small>
+            </p>
+          </li>
+          continue
+        }
+
         <li
-          id="leaf-{leaf.number}"
+          id={row_id(leaf)}
           tabindex="-1"
-          class.current={leaf.number == @cursor}
-          on.focusin={@cursor = leaf.number}
+          class.current={leaf == @cursor}
+          on.focusin={@cursor = leaf}
         >
           <LeafLabel gathering={gathering} leaf={leaf} findings={findings}/>
           (state, note) = (findings.at(leaf).condition, findings.at(leaf).note)
@@ -50,14 +60,19 @@ pub view LeafRows(
   </div>
 }
 
+pub fn row_id(leaf: Leaf) -> HtmlName { "leaf-{leaf.number}" }
+
 view LeafLabel(gathering: Gathering, leaf: Leaf, findings: Findings) {
   <p>
     <span class="leaf-name">{leaf.name()}</span>
     match gathering.partner(leaf) {
-      some(partner) if findings.is_endangered(gathering, leaf) =>
-        <small class="flawed flaw-endangered">
+      some(partner)
+        if findings.is_endangered(gathering, leaf) => <small class="flawed flaw-endangered">
           "Endangered" <span class="wide-only">" by {partner.name()}"</span>
         </small>
+      some(partner) if gathering.is_stub(partner) => <small class="muted">
+        "with stub {partner.name()}"
+      </small>
       some(partner) => <small class="muted">"with {partner.name()}"</small>
       none => <small class="muted">"single leaf"</small>
     }

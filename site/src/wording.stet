@@ -14,6 +14,11 @@ pub fn make_up(gatherings: [Gathering]) -> Text {
   "{formula.write(gatherings)} · {leaves} in {gatherings.size.with_noun("gathering", "gatherings")}"
 }
 
+// What goes beside a leaf's name, if anything.
+pub fn gloss(gathering: Gathering, leaf: Leaf) -> Text {
+  if gathering.is_cancel(leaf) { "Cancel (replacement)" } else { "" }
+}
+
 const most_leaves_named = 6
 
 pub fn some_leaves(leaves: [Leaf]) -> Text {

@@ -1,0 +1,58 @@
+// Reads and writes the changes that follow a gathering in a formula, as in A8(-A1, ±A3).
+import ./collation { Alteration, Gathering, LeafChange, LeafNumber }
+import ./formula { Mistake }
+
+// Makes one change, such as -A1, to a gathering or a range.
+pub fn apply(edit run: List<Gathering>, typed: Str) {
+  (name, alteration) = parse(typed)
+  (position, number) = locate(name, run)
+    else fail Mistake { message: "“{typed}” isn't a change to a leaf of {formula.span(run)}." }
+
+  edit gathering = run[position]
+  if gathering.changes.any(earlier => earlier.number == number) {
+    fail Mistake { message: "“{typed}” changes a leaf that's already cut out or cancelled." }
+  }
+
+  gathering.changes.push(LeafChange { number, alteration })
+  gathering.changes.sort_by(change => change.number)
+  if gathering.changes.count(change => change.alteration == :cut) == gathering.size {
+    fail Mistake { message: "“{typed}” leaves nothing of {gathering.signature} but stubs." }
+  }
+}
+
+// Returns the leaf's name, and what's done to it.
+fn parse(typed: Str) -> (Text, Alteration) {
+  plain = with_plain_signs(typed)
+  if plain.strip_prefix("-") is some(name) { return (Text(name), :cut) }
+  if plain.strip_prefix("±") is some(name) { return (Text(name), :cancel) }
+  fail Mistake { message: "“{typed}” isn't a change such as -A1 or ±D3." }
+}
+
+fn with_plain_signs(typed: Str) -> Text { typed.replace("−", "-").replace("+-", "±") }
+
+pub fn has_sign(typed: Str) -> Bool {
+  plain = with_plain_signs(typed)
+  plain.starts_with("-") or plain.starts_with("±")
+}
+
+// For a name such as C4, returns its gathering's position and its number. It may be a stub's.
+pub fn locate(name: Str, gatherings: [Gathering]) -> (Int, LeafNumber)? {
+  number_start = (try name.bytes.find_last_where(byte => not byte.is_digit())) + 1
+  signature = formula.lowered(name[..number_start])
+  number = try LeafNumber.of(try name[number_start..].to_int())
+  position = try gatherings.find_where(it => it.signature == signature and number <= it.size)
+  (position, number)
+}
+
+// This is empty for a gathering that has no changes.
+pub fn write(gathering: Gathering) -> Text {
+  listed = gathering.changes.map(change => {
+    name = "{gathering.signature}{change.number}"
+    match change.alteration {
+      :cut => "-{name}"
+      :cancel => "±{name}"
+    }
+  })
+
+  if listed.is_empty() { "" } else { "({listed.join(", ")})" }
+}

@@ -1,0 +1,41 @@
+import ./formula { mistake_in }
+
+fn rewritten(typed: Str) -> Text { formula.write(formula.parse(typed)) }
+
+fn leaves_in(typed: Str) -> Int { collation.leaf_count(formula.parse(typed)) }
+
+test "a changed gathering is written on its own, with its changes in leaf order" {
+  typed = each("A-F8(±D3,-A1,-D1)", "A-F8 (+-D3, -A1, -D1)", "A–F⁸ ( +−D3; —A1 -D1 ) ")
+  expect rewritten(typed) == "A⁸(-A1) B–C⁸ D⁸(-D1, ±D3) E–F⁸" and leaves_in(typed) == 46
+  expect rewritten("A⁸(–A5,−A4)") == "A⁸(-A4, -A5)" and leaves_in("A⁸(–A5,−A4)") == 6
+  expect rewritten("²A¹²(-²A12) π1(±π1)") == "2A¹²(-2A12) π1(±π1)"
+}
+
+test "a change that's wrong is named" {
+  expect mistake_in("A8(-A9)") == "“-A9” isn't a change to a leaf of A."
+  expect mistake_in("A8 B8(-A1)") == "“-A1” isn't a change to a leaf of B."
+  expect mistake_in("A-C8(-B1, ±D1) D8") == "“±D1” isn't a change to a leaf of A–C."
+  expect mistake_in("A8(-A1, ±A1)") == "“±A1” changes a leaf that's already cut out or cancelled."
+  expect mistake_in("A2(-A1, -A2)") == "“-A2” leaves nothing of A but stubs."
+  expect mistake_in("π1(-π1) A8") == "“-π1” leaves nothing of π but stubs."
+  expect mistake_in("A8(-A1").starts_with("“A8(-A1” needs a closing bracket")
+  expect mistake_in(each("A8()", "A8 ( )")) == "Say what's changed in “A8”, as in A8(-A1)."
+}
+
+test "a leaf isn't cut or cancelled twice, or both" {
+  second = each("-A1", "±A1", "+-A1")
+  expect mistake_in("A8({each("-A1", "±A1")}, -A2, {second})").starts_with("“{second}” changes a")
+}
+
+test "a change that can't be read is refused" {
+  change =
+    each("A1", "-A", "-1", "-", "-A0", "-A1²", "-A¹2", "--A1", "-A1-A2", "-A99999999999999999999")
+  expect mistake_in("A12({change})").starts_with("“{change}” isn't a change")
+}
+
+test "a bracket that's part of a signature doesn't begin any changes" {
+  expect rewritten("A8 (a)4") == "A⁸ (a)⁴" and leaves_in("A8 (a)4") == 12
+  expect rewritten("A8 (A4 B)2 (2 2(a)4 ^3(a)4") == "A⁸ (A⁴ B)² (² 2(a)⁴ 3(a)⁴"
+  expect rewritten("A8 (a)4 (-(a)1) 2(a)4(±2(a)1) 2)4 (-2)1)")
+    == "A⁸ (a)⁴(-(a)1) 2(a)⁴(±2(a)1) 2)⁴(-2)1)"
+}
