@@ -3,11 +3,13 @@
 
 pub const max_gatherings = 500
 pub const max_leaves = 64
+pub const max_inserts = 9  // after one leaf
 
 // The printer's mark on a gathering, such as A, 2B or π.
 pub type Signature = Text where is_signature(it), "That isn't a gathering's signature."
 
 pub type LeafNumber = Int where 1 <= it <= max_leaves
+pub type InsertCount = Int where 1 <= it <= max_inserts
 
 pub type LeafCount = Int
   where it == 1 or (2 <= it <= max_leaves and it % 2 == 0),
@@ -23,11 +25,15 @@ pub data Gathering { key signature: Signature, size: LeafCount, changes: List<Le
 
 // What was done to a leaf before the book was issued. Cutting it out leaves a stub, and a cancel
 // replaces it.
-pub type Alteration = cut | cancel
+pub type Alteration = cut | cancel | inserts(InsertCount)
 pub data LeafChange { number: LeafNumber, alteration: Alteration }
 
-// Leaves are numbered from 1 in each gathering.
-pub data Leaf { signature: Signature, number: LeafNumber }
+// Leaves are numbered from 1 in each gathering. An addition has the number of the leaf that it lies
+// beside, and is checked as a leaf is.
+pub data Leaf { signature: Signature, number: LeafNumber, addition: Addition? = none }
+
+// Something that's no part of the folded sheets.
+pub type Addition = insert(InsertCount)
 
 // A leaf's number is written straight after its signature, so digits can only come at the start.
 // The formula's reader says which marks may follow them.
@@ -55,7 +61,7 @@ pub spec fn comes_before(first: Leaf, second: Leaf, gatherings: [Gathering]) -> 
     any j in i..gatherings.size {
       gatherings[i].has(first)
         and gatherings[j].has(second)
-        and (i < j or first.number < second.number)
+        and (i < j or first.rank() < second.rank())
     }
   }
 }
@@ -82,22 +88,45 @@ pub fn leaves(gatherings: [Gathering]) -> List<Leaf> {
   gatherings.flat_map(gathering => gathering.leaves())
 }
 
-pub fn Leaf.name(self) -> Text { "{@signature}{@number}" }
+pub fn Leaf.name(self) -> Text {
+  match @addition {
+    none => "{@signature}{@number}"
+    some(:insert(count)) => "{@signature}{@number}+{count}"
+  }
+}
+
+// Puts a gathering's contents in order.
+pub fn Leaf.rank(self) -> (Int, Int) {
+  match @addition {
+    none => (@number, 0)
+    some(:insert(count)) => (@number, count)
+  }
+}
 
 // Whether this is one of the leaves that a check can mark.
 pub fn Gathering.has(self, leaf: Leaf) -> Bool { @has_place_for(leaf) and not @is_stub(leaf) }
 
 // This is true of a stub too.
 fn Gathering.has_place_for(self, leaf: Leaf) -> Bool {
-  leaf.signature == @signature and leaf.number <= @size
+  leaf.signature == @signature and match leaf.addition {
+    none => leaf.number <= @size
+    some(:insert(count)) =>
+      @changes.any(change => change.number == leaf.number and count <= change.insert_count())
+  }
 }
 
-pub fn Gathering.is_stub(self, leaf: Leaf) -> Bool {
-  @changes.has(LeafChange { number: leaf.number, alteration: :cut })
+pub fn LeafChange.insert_count(self) -> Int {
+  if @alteration is :inserts(count) { count } else { 0 }
 }
 
-pub fn Gathering.is_cancel(self, leaf: Leaf) -> Bool {
-  @changes.has(LeafChange { number: leaf.number, alteration: :cancel })
+pub fn Gathering.is_stub(self, leaf: Leaf) -> Bool { @is_altered(leaf, :cut) }
+
+pub fn Gathering.is_cancel(self, leaf: Leaf) -> Bool { @is_altered(leaf, :cancel) }
+
+fn Gathering.is_altered(self, leaf: Leaf, alteration: Alteration) -> Bool {
+  @changes.has(LeafChange { number: leaf.number, alteration })
+    and leaf.signature == @signature
+    and leaf.addition is none
 }
 
 pub fn Gathering.leaf(self, number: Int) -> Leaf {
@@ -106,12 +135,20 @@ pub fn Gathering.leaf(self, number: Int) -> Leaf {
   Leaf { signature: @signature, number }
 }
 
-// The gathering's leaves and stubs, from front to back.
+// The gathering's leaves, stubs and additions, from front to back.
 pub fn Gathering.contents(self) -> List<Leaf> {
   claim every leaf: Leaf { result.has(leaf) == @has_place_for(leaf) }
   claim is_in_order(result)
 
-  List.filled_by(@size, i => @leaf(i + 1))
+  folded = List.filled_by(@size, i => @leaf(i + 1))
+  if @changes.is_empty() { return folded }
+  Set.of(folded + @inserts()).into_list().sorted_by(leaf => leaf.rank())
+}
+
+fn Gathering.inserts(self) -> List<Leaf> {
+  @changes.flat_map(change => List.filled_by(change.insert_count(), i => {
+    Leaf { signature: @signature, number: change.number, addition: :insert(i + 1) }
+  }))
 }
 
 pub fn Gathering.leaves(self) -> List<Leaf> {
@@ -125,34 +162,36 @@ pub fn Gathering.leaves(self) -> List<Leaf> {
 
 pub spec fn is_in_order(listed: [Leaf]) -> Bool {
   every j in 0..listed.size {
-    every i in 0..j { listed[i].number < listed[j].number }
+    every i in 0..j { listed[i].rank() < listed[j].rank() }
   }
 }
 
-// The other half of a leaf's sheet, which may be a stub. A single leaf has none.
+// The other half of a leaf's sheet, which may be a stub. A single leaf has none, nor has an
+// addition.
 pub fn Gathering.partner(self, leaf: Leaf) -> Leaf? {
   require @has_place_for(leaf)
-  claim (result is none) == (@size == 1)
+  claim (result is none) == (@size == 1 or leaf.addition is not none)
 
   // As many leaves come before the one as come after the other.
   claim if result is some(other) {
-    @has_place_for(other) and leaf.number - 1 == @size - other.number
+    @has_place_for(other) and other.addition is none and leaf.number - 1 == @size - other.number
   }
 
-  if @size == 1 { none } else { @leaf(@size + 1 - leaf.number) }
+  if @size == 1 or leaf.addition is not none { none } else { @leaf(@size + 1 - leaf.number) }
 }
 
 // The leaf that keeps this one in the book, if there is one that could come away.
 pub fn Gathering.support(self, leaf: Leaf) -> Leaf? {
   require @has(leaf)
 
+  if leaf.addition is not none { return Leaf { ..leaf, addition: none } }
   partner = try @partner(leaf)
   if @is_stub(partner) { none } else { partner }
 }
 
 // No leaf of a folded sheet is left alone, or shared between two sheets.
 pub proof fn leaves_come_in_pairs(gathering: Gathering, leaf: Leaf) {
-  require gathering.has_place_for(leaf) and gathering.size > 1
+  require gathering.has_place_for(leaf) and leaf.addition is none and gathering.size > 1
   claim gathering.partner(leaf) is some(other)
     and other != leaf
     and gathering.partner(other) == leaf

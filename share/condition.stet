@@ -128,14 +128,22 @@ fn on_and_off(findings: Findings, hidden: HiddenMarks, leaf: Leaf) -> Findings {
   pressed
 }
 
-// The thread holds a sheet by its fold, so a leaf that has lost its partner is the next to go.
+spec fn Findings.has_come_away(self, leaf: Leaf) -> Bool {
+  @at(leaf).condition is :missing | :loose | :loose_and_stained
+}
+
+// The thread holds a sheet by its fold, so a leaf that has lost its partner is the next to go. So
+// is an addition that has lost its leaf.
 pub fn Findings.is_endangered(self, gathering: Gathering, leaf: Leaf) -> Bool {
   require gathering.has(leaf)
+  spec own_leaf = Leaf { signature: leaf.signature, number: leaf.number }
   claim result
-    == (@at(leaf).condition is :sound | :stained
-      and gathering.partner(leaf) is some(partner)
-      and not gathering.is_stub(partner)
-      and @at(partner).condition is :missing | :loose | :loose_and_stained)
+    == (@at(leaf).condition is :sound | :stained and match leaf.addition {
+      none => gathering.partner(leaf) is some(partner)
+        and not gathering.is_stub(partner)
+        and @has_come_away(partner)
+      some(:insert(_)) => @has_come_away(own_leaf)
+    })
 
   support = gathering.support(leaf) else return false
   @at(leaf).condition.is_attached() and not @at(support).condition.is_attached()

@@ -34,6 +34,18 @@ test "a stub's partner is never endangered, and a cancel is as any leaf" {
   expect names(findings.with_flaw(book, :missing)) == "A5"
 }
 
+test "an insert is endangered by its leaf, and endangers nothing" {
+  book = formula.parse("D8(D4+2)")
+  first_insert = Leaf { ..leaf_named("D4"), addition: :insert(1) }
+  var findings = Findings {}
+  expect names(found([("D4", :loose)]).endangered(book)) == "D4+1 D4+2 D5"
+  expect names(found([("D5", :missing), ("D8", :missing)]).endangered(book)) == "D1 D4"
+  findings.mark(first_insert, :missing)
+  expect findings.endangered(book).is_empty()
+  findings.mark(leaf_named("D4"), :loose)
+  expect names(findings.endangered(book)) == "D4+2 D5"
+}
+
 test "leaves are listed in the book's order, under each flaw that they have" {
   findings = found([("B2", :loose_and_stained), ("A3", :stained), ("A1", :missing)])
   listed = Flaw.all.map(flaw => names(findings.with_flaw(formula.parse("A4 B8"), flaw)))

@@ -7,6 +7,7 @@ import ./signatures
 const superscripts: List<Text> = ["⁰", "¹", "²", "³", "⁴", "⁵", "⁶", "⁷", "⁸", "⁹"]
 
 const space = ascii_set(" ")
+const digit_bytes = ascii_set("0123456789")
 
 pub data Mistake { message: Text }
 
@@ -68,9 +69,9 @@ fn before_changes(word: Str) -> Str {
   var end = -1
   for index, piece in word.split_text("(") {
     end += 1 + piece.size
-    last_mark = lowered(piece).bytes.find_last_where(byte => not byte.is_digit())
-    has_digits = (last_mark else -1) < lowered(piece).size - 1
-    if has_digits and (index > 0 or last_mark is not none) { return word[..end] }
+    plain = lowered(piece)
+    marks = plain.trim_end_chars(digit_bytes)
+    if marks != plain and (index > 0 or not marks.is_empty()) { return word[..end] }
   }
 
   word
@@ -79,7 +80,12 @@ fn before_changes(word: Str) -> Str {
 // After a space, a bracket may begin the next gathering's signature instead, as in A8 (a)4.
 fn opens_changes(word: Str) -> Bool {
   first = word.strip_prefix("(") else return false
-  first.is_empty() or leaf_changes.has_sign(first)
+  if first.is_empty() or leaf_changes.has_sign(first) { return true }
+
+  // Or that gathering may have inserts of its own, which repeat its signature: A8 (a)4((a)1+2).
+  part = before_changes(word)
+  signature = lowered(part).trim_end_chars(digit_bytes)
+  first.has('+') and not lowered(word[part.size..].trim_prefix("(")).contains(signature)
 }
 
 // Both A⁸ and A^8 become A8.

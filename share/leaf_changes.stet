@@ -1,5 +1,5 @@
-// Reads and writes the changes that follow a gathering in a formula, as in A8(-A1, ±A3).
-import ./collation { Alteration, Gathering, LeafChange, LeafNumber }
+// Reads and writes the changes that follow a gathering in a formula, as in A8(-A1, ±A3, A4+2).
+import ./collation { Alteration, Gathering, InsertCount, LeafChange, LeafNumber, max_inserts }
 import ./formula { Mistake }
 
 // Makes one change, such as -A1, to a gathering or a range.
@@ -9,15 +9,26 @@ pub fn apply(edit run: List<Gathering>, typed: Str) {
     else fail Mistake { message: "“{typed}” isn't a change to a leaf of {formula.span(run)}." }
 
   edit gathering = run[position]
-  if gathering.changes.any(earlier => earlier.number == number) {
-    fail Mistake { message: "“{typed}” changes a leaf that's already cut out or cancelled." }
+  for earlier in gathering.changes {
+    if earlier.number == number and clash(earlier.alteration, alteration) is some(reason) {
+      fail Mistake { message: "“{typed}” {reason}." }
+    }
   }
 
   gathering.changes.push(LeafChange { number, alteration })
-  gathering.changes.sort_by(change => change.number)
+  gathering.changes.sort_by(change => (change.number, change.insert_count()))
   if gathering.changes.count(change => change.alteration == :cut) == gathering.size {
     fail Mistake { message: "“{typed}” leaves nothing of {gathering.signature} but stubs." }
   }
+}
+
+// Says why one leaf can't have both of these, or returns none if it can.
+table clash(earlier: Alteration, later: Alteration) -> Str? {
+  :cut or :cancel | :cut or :cancel => "changes a leaf that's already cut out or cancelled"
+  :inserts(_)     | :inserts(_)     => "is a second set of inserts after one leaf"
+  :cut            | :inserts(_)     => "puts inserts after a stub"
+  :inserts(_)     | :cut            => "cuts out a leaf that has inserts after it"
+  _               | _               => none
 }
 
 // Returns the leaf's name, and what's done to it.
@@ -25,7 +36,13 @@ fn parse(typed: Str) -> (Text, Alteration) {
   plain = with_plain_signs(typed)
   if plain.strip_prefix("-") is some(name) { return (Text(name), :cut) }
   if plain.strip_prefix("±") is some(name) { return (Text(name), :cancel) }
-  fail Mistake { message: "“{typed}” isn't a change such as -A1 or ±D3." }
+  (name, some(digits)) = plain.cut('+')
+    else fail Mistake { message: "“{typed}” isn't a change such as -A1, ±D3 or F4+2." }
+
+  count = InsertCount.of(digits.parse_digits(10) else 0)
+    else fail Mistake { message: "“{typed}” needs a number of inserts from 1 to {max_inserts}." }
+
+  (Text(name), :inserts(count))
 }
 
 fn with_plain_signs(typed: Str) -> Text { typed.replace("−", "-").replace("+-", "±") }
@@ -51,6 +68,7 @@ pub fn write(gathering: Gathering) -> Text {
     match change.alteration {
       :cut => "-{name}"
       :cancel => "±{name}"
+      :inserts(count) => "{name}+{count}"
     }
   })
 

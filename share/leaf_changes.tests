@@ -11,6 +11,22 @@ test "a changed gathering is written on its own, with its changes in leaf order"
   expect rewritten("²A¹²(-²A12) π1(±π1)") == "2A¹²(-2A12) π1(±π1)"
 }
 
+test "inserts count as leaves, and are written after their leaf's cancel" {
+  expect rewritten("A8(A3+1, +-A3)") == "A⁸(±A3, A3+1)" and leaves_in("A8(A3+1, +-A3)") == 9
+  expect rewritten("π1 (π1+9) A-D8 (D4+2, -A1, ±C3)") == "π1(π1+9) A⁸(-A1) B⁸ C⁸(±C3) D⁸(D4+2)"
+  expect leaves_in("π1 A-D8 (D4+2, -A1, ±C3)") == 34
+}
+
+test "inserts that are wrong are named" {
+  expect mistake_in("A8(-A4, A4+1)") == "“A4+1” puts inserts after a stub."
+  expect mistake_in("A8(A4+1, -A4)") == "“-A4” cuts out a leaf that has inserts after it."
+  expect mistake_in("A8(A4+1, A4+2)") == "“A4+2” is a second set of inserts after one leaf."
+  expect mistake_in("A8 (A9+1)") == "“A9+1” isn't a change to a leaf of A."
+  expect mistake_in("A8(A4+1, -A4+1)") == "“-A4+1” isn't a change to a leaf of A."
+  change = each("A4+10", "A4+0", "A4+", "A4++1", "A4+1+1", "A4+²")
+  expect mistake_in("A8({change})") == "“{change}” needs a number of inserts from 1 to 9."
+}
+
 test "a change that's wrong is named" {
   expect mistake_in("A8(-A9)") == "“-A9” isn't a change to a leaf of A."
   expect mistake_in("A8 B8(-A1)") == "“-A1” isn't a change to a leaf of B."
@@ -38,4 +54,35 @@ test "a bracket that's part of a signature doesn't begin any changes" {
   expect rewritten("A8 (A4 B)2 (2 2(a)4 ^3(a)4") == "A⁸ (A⁴ B)² (² 2(a)⁴ 3(a)⁴"
   expect rewritten("A8 (a)4 (-(a)1) 2(a)4(±2(a)1) 2)4 (-2)1)")
     == "A⁸ (a)⁴(-(a)1) 2(a)⁴(±2(a)1) 2)⁴(-2)1)"
+}
+
+test "a bracket's inserts go to the gathering that they name" {
+  expect rewritten("A8 (a)4((a)1+2) (2((1+1)") == "A⁸ (a)⁴((a)1+2) (²((1+1)"
+  expect rewritten("(a)4 ((a)1+2) 2(a)4 (2(a)1+1)") == "(a)⁴((a)1+2) 2(a)⁴(2(a)1+1)"
+}
+
+const awkward_signatures: List<Text> = [
+  "(", "1((", "A", "B", "C", "(A", "(a)", "2(a)", ")", "2)", "((", "π",
+]
+
+test "a changed book reads back the same" (picks: List<(u8, List<(u8, u8)>)>) {
+  var book = List<Gathering>()
+  for (pick, changes) in picks {
+    signature = awkward_signatures[pick % 12]
+    if book.any(it => it.signature == signature) { continue }
+    var run: List<Gathering> = [Gathering { signature, size: [1, 2, 12][pick / 12 % 3] }]
+    for (leaf, kind) in changes {
+      name = "{signature}{leaf % run[0].size + 1}"
+      var changed = copy run
+      apply(edit changed, ["-{name}", "±{name}", "{name}+{kind / 3 % 9 + 1}"][kind % 3]) catch _ {
+        continue
+      }
+
+      run = changed
+    }
+
+    book.append(run)
+  }
+
+  if not book.is_empty() { expect formula.parse(formula.write(book)) == book }
 }

@@ -137,6 +137,17 @@ test "a leaf that the book doesn't have can't be marked" {
   })
 }
 
+test "an insert that the book doesn't have can't be marked" {
+  play(() => {
+    cat = signed_in("admin")
+    handle = handle_of(cat, begun(cat, enter(cat, "Herbal", "A4(A2+1)")))
+    (name, count) = each(("A2", 2), ("A3", 1))
+    stray = Leaf { ..leaf_named(name), addition: :insert(count) }
+    expect cat.send(Server.checks.mark(handle, stray, :loose, true)) fails e
+      and e.message == "This book has no leaf {name}+{count}."
+  })
+}
+
 test "a stub can't be marked or noted, but its gathering can be examined" {
   play(() => {
     cat = signed_in("admin")

@@ -2,7 +2,9 @@
 import test_tabs { css }
 import server/scenarios
 import ../share/condition { found }
+import ./account { signed_in }
 import ./bench { at_bench }
+import ./catalog { enter }
 import ./checks { seen_by }
 import ./main { play }
 
@@ -35,5 +37,42 @@ test "a stub has a row with nothing to press, and the keys skip it" {
     expect seen_by(ann, key).inspection.findings
       == found([("A2", :missing), ("A4", :loose), ("A5", :stained), ("B2", :stained)])
     expect tab.texts(css(".totals dd")) == ["1", "A2", "1", "A4", "2", "A5, B2", "1", "A5"]
+  })
+}
+
+test "each insert has a row, which the keys reach and which is saved apart from its leaf" {
+  play(() => {
+    (_, tab, _) = at_bench("A4(A1+2)")
+    expect tab.texts(css(".leaf-rows .leaf-name")) == ["A1", "A1+1", "A1+2", "A2", "A3", "A4"]
+    for name in ["l", "down", "m", "down", "down", "s"] { tab.press(name) }
+    tab.click("Note on A1+2")
+    tab.type("What do you see on A1+2?", "Errata")
+    tab.click("Save")
+    tab.reload()
+    expect tab.texts(css(".leaf-rows small"))
+      == ["with A4", "insert", "Endangered by A1", "with A3", "with A2", "Endangered by A1"]
+    tab.click("Mark as examined")
+    tab.click("Review and sign")
+    expect tab.texts(css(".findings td")) == [
+      "A1", "Loose", "A4, sound", "",
+      "A1+1", "Missing", "Attached to A1, loose", "",
+      "A1+2", "Sound Endangered", "Attached to A1, loose", "Errata",
+      "A2", "Stained", "A3, sound", "",
+      "A4", "Sound Endangered", "A1, loose", "",
+    ]
+  })
+}
+
+test "the sheets still nest around an insert" {
+  play(() => {
+    cat = signed_in("admin")
+    tab = cat.open_tab("/books/{enter(cat, "Herbal", "B4(B1+1)")}")
+    expect tab.texts(css(".tile text")) == ["1", "+1", "2", "3", "4"]
+    expect [1, 2, 3, 4].map(n => tab.attribute(css("[data-leaf=B{n}] .fold"), "d") else "") == [
+      "M0 42 A28 35 0 0 1 28 7",
+      "M19 42 A9 7 0 0 1 28 35",
+      "M19 42 A9 7 0 0 0 28 49",
+      "M0 42 A28 21 0 0 0 28 63",
+    ]
   })
 }

@@ -37,7 +37,7 @@ pub view ConditionBadges(state: Condition) {
 
 // A record that's printed or signed mustn't leave any leaf for a second page.
 pub const whole_table = data_table.Query {
-  page_size: collation.max_gatherings * collation.max_leaves,
+  page_size: collation.max_gatherings * collation.max_leaves * (1 + collation.max_inserts),
 }
 
 data LeafRow { leaf: Text, state: Condition, is_endangered: Bool, partner: Text, note: Text }
@@ -65,9 +65,13 @@ fn notable_leaves(gatherings: [Gathering], findings: Findings) -> List<LeafRow> 
 }
 
 fn partner_cell(gathering: Gathering, findings: Findings, leaf: Leaf) -> Text {
-  partner = gathering.partner(leaf) else return "None"
-  if gathering.is_stub(partner) { return "{partner.name()}, a stub" }
-  "{partner.name()}, {findings.at(partner).condition.label}"
+  support = gathering.support(leaf) else {
+    partner = gathering.partner(leaf) else return "None"
+    return "{partner.name()}, a stub"
+  }
+
+  attached = if leaf.addition is none { "" } else { "Attached to " }
+  "{attached}{support.name()}, {findings.at(support).condition.label}"
 }
 
 // Lists each leaf that has a flaw or a note, or is endangered.

@@ -4,23 +4,39 @@ import ../../share/condition { Findings }
 import ../../share/formula
 import ./wording
 
-// Lengths in pixels. `pitch` is from one leaf to the next, and the others are from the spine: to
-// where the leaves straighten, and to their edges.
-data Shape { pitch: Int, bend: Int, length: Int }
+// Lengths in pixels. `bend` and `length` are from the spine: to where the leaves straighten, and to
+// their edges. The others are from the front of the gathering: to its folds, and to its back.
+data Shape { bend: Int, length: Int, fold_y: Int, breadth: Int, lines: List<Line> }
+
+data Line { leaf: Leaf, y: Int }
+
+// Lays out a gathering's contents, with `pitch` from each to the next.
+fn shape_of(gathering: Gathering, bend: Int, length: Int, pitch: Int) -> Shape {
+  var lines = List<Line>(), breadth = 0
+  for leaf in gathering.contents() {
+    lines.push(Line { leaf, y: breadth + pitch / 2 })
+    breadth += pitch
+  }
+
+  // Every fold is in line with the innermost, so that the sheets nest whatever lies between them.
+  folded = lines.filter(line => line.leaf.addition is none)
+  fold_y = (folded[(gathering.size - 1) / 2].y + folded[gathering.size / 2].y) / 2
+  Shape { bend, length, fold_y, breadth, lines }
+}
 
 table Kind | label: Str {
   ordinary | "Leaf"
   stub     | "Stub"
   cancel   | "Cancel"
+  insert   | "Insert"
 }
 
 fn kind_of(gathering: Gathering, leaf: Leaf) -> Kind {
-  if gathering.is_stub(leaf) {
-    :stub
-  } else if gathering.is_cancel(leaf) {
-    :cancel
-  } else {
-    :ordinary
+  match leaf.addition {
+    some(:insert(_)) => :insert
+    none if gathering.is_stub(leaf) => :stub
+    none if gathering.is_cancel(leaf) => :cancel
+    none => :ordinary
   }
 }
 
@@ -48,8 +64,8 @@ pub view BookFolds(gatherings: [Gathering], findings: Findings = Findings {}) {
 
 // A small drawing of a gathering, standing on its spine.
 pub view GatheringTile(gathering: Gathering, findings: Findings) {
-  live shape = Shape { pitch: 14, bend: min(gathering.size * 7, 28), length: 58 }
-  live width = gathering.size * @shape.pitch
+  live shape = shape_of(gathering, min(gathering.size * 7, 28), 58, 14)
+  live width = @shape.breadth
 
   <figure class="tile">
     <svg
@@ -59,24 +75,37 @@ pub view GatheringTile(gathering: Gathering, findings: Findings) {
       aria-label="Folds of {gathering.signature}"
     >
       <g transform="translate(0 77) rotate(-90)">
-        for leaf in gathering.contents() key leaf.number {
-          <LeafLine gathering={gathering} leaf={leaf} findings={findings} shape={@shape}/>
+        for line in @shape.lines key line.leaf.name() {
+          <LeafLine
+            gathering={gathering}
+            leaf={line.leaf}
+            y={line.y}
+            findings={findings}
+            shape={@shape}
+          />
         }
       </g>
-      for number in 1..=gathering.size {
-        <text x={number * @shape.pitch - @shape.pitch / 2} y="10">"{number}"</text>
+      for line in @shape.lines key line.leaf.name() {
+        <text x={line.y} y="10">{short_name(line.leaf)}</text>
       }
     </svg>
     <figcaption>"{gathering.signature}{formula.written_size(gathering.size)}"</figcaption>
   </figure>
 }
 
+fn short_name(leaf: Leaf) -> Text {
+  match leaf.addition {
+    none => "{leaf.number}"
+    some(:insert(count)) => "+{count}"
+  }
+}
+
 const row_height = 48
 
 // A large drawing of a gathering, lying on its side, with a row's height for each leaf.
 pub view GatheringSide(gathering: Gathering, findings: Findings) {
-  live shape = Shape { pitch: row_height, bend: min(gathering.size * 14, 96), length: 154 }
-  live height = gathering.size * row_height
+  live shape = shape_of(gathering, min(gathering.size * 14, 96), 154, row_height)
+  live height = @shape.breadth
 
   <svg
     viewBox="-4 0 164 {@height}"
@@ -86,16 +115,21 @@ pub view GatheringSide(gathering: Gathering, findings: Findings) {
     role="img"
     aria-label="Folds of {gathering.signature}"
   >
-    for leaf in gathering.contents() key leaf.number {
-      <LeafLine gathering={gathering} leaf={leaf} findings={findings} shape={@shape}/>
+    for line in @shape.lines key line.leaf.name() {
+      <LeafLine
+        gathering={gathering}
+        leaf={line.leaf}
+        y={line.y}
+        findings={findings}
+        shape={@shape}
+      />
     }
   </svg>
 }
 
-view LeafLine(gathering: Gathering, leaf: Leaf, findings: Findings, shape: Shape) {
+view LeafLine(gathering: Gathering, leaf: Leaf, y: Int, findings: Findings, shape: Shape) {
   live state = findings.at(leaf).condition
   live kind = kind_of(gathering, leaf)
-  live y = leaf.number * shape.pitch - shape.pitch / 2
 
   <g
     class="leaf {@kind.name}"
@@ -106,15 +140,16 @@ view LeafLine(gathering: Gathering, leaf: Leaf, findings: Findings, shape: Shape
     data-leaf={leaf.name()}
     data-tip={tip(gathering, leaf, findings)}
   >
-    <path class="fold" d={fold_path(gathering, leaf, shape, @y)}/>
-    <Blade kind={@kind} from={shape.bend} to={shape.length} y={@y}/>
+    <path class="fold" d={fold_path(gathering, leaf, shape, y)}/>
+    <Blade kind={@kind} from={shape.bend} to={shape.length} y={y}/>
   </g>
 }
 
 // With the spine at the left, a leaf curves out from the fold, where it meets its partner.
 fn fold_path(gathering: Gathering, leaf: Leaf, shape: Shape, y: Int) -> Text {
+  if leaf.addition is not none { return "" }
   partner = gathering.partner(leaf) else return "M0 {y} H{shape.bend}"
-  fold_y = gathering.size * shape.pitch / 2
+  fold_y = shape.fold_y
   depth = shape.bend * (leaf.number - partner.number).abs() / (gathering.size - 1)
   sweep = if y < fold_y { 1 } else { 0 }
   "M{shape.bend - depth} {fold_y} A{depth} {(y - fold_y).abs()} 0 0 {sweep} {shape.bend} {y}"
@@ -129,7 +164,11 @@ fn tip(gathering: Gathering, leaf: Leaf, findings: Findings) -> Text {
   name = if gloss.is_empty() { leaf.name() } else { "{leaf.name()}, {gloss}," }
   risk = if findings.is_endangered(gathering, leaf) { " but endangered" } else { "" }
   state = "{name} is {findings.at(leaf).condition.label}{risk}."
-  partner = gathering.partner(leaf) else return "{state} It has no partner."
+  partner = gathering.partner(leaf) else {
+    support = gathering.support(leaf) else return "{state} It has no partner."
+    return "{state} It's attached to {support.name()}."
+  }
+
   stub = if gathering.is_stub(partner) { "the stub of " } else { "" }
   "{state} Its partner is {stub}{partner.name()}."
 }
@@ -147,6 +186,7 @@ fn outline(kind: Kind, from: Int, to: Int, y: Int) -> Text {
   match kind {
     :ordinary => "M{from} {y} H{to}"
     :stub => "M{from} {y} H{joint} m0 -3 v6"
+    :insert => "M{joint} {y - 4} Q{from} {y - 4} {from} {y - 2} Q{from} {y} {joint} {y} H{to}"
     :cancel => "M{from} {y} H{to} M{from + 1} {y - 4} v8 M{joint} {y - 4} v8"
   }
 }
@@ -173,7 +213,7 @@ view Key(class: Literal, kind: Kind, label: Str) {
   <li>
     <svg viewBox="0 0 46 12" width="46" aria-hidden="true">
       <g class="sample {class}">
-        <path class="fold" d="M2 6 H14"/>
+        if kind != :insert { <path class="fold" d="M2 6 H14"/> }
         <Blade kind={kind} from={14} to={42} y={6}/>
       </g>
     </svg>

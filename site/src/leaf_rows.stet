@@ -5,6 +5,7 @@ import ../../share/condition { Findings, Flaw }
 import ../../src/access { Handle }
 import ../../src/checks
 import ./folds { GatheringSide }
+import ./wording
 
 pub view LeafRows(
   handle: Handle,
@@ -60,21 +61,17 @@ pub view LeafRows(
   </div>
 }
 
-pub fn row_id(leaf: Leaf) -> HtmlName { "leaf-{leaf.number}" }
+pub fn row_id(leaf: Leaf) -> HtmlName { "leaf-{leaf.rank().0}-{leaf.rank().1}" }
 
 view LeafLabel(gathering: Gathering, leaf: Leaf, findings: Findings) {
   <p>
     <span class="leaf-name">{leaf.name()}</span>
-    match gathering.partner(leaf) {
-      some(partner)
-        if findings.is_endangered(gathering, leaf) => <small class="flawed flaw-endangered">
-          "Endangered" <span class="wide-only">" by {partner.name()}"</span>
-        </small>
-      some(partner) if gathering.is_stub(partner) => <small class="muted">
-        "with stub {partner.name()}"
+    if findings.is_endangered(gathering, leaf) and gathering.support(leaf) is some(support) {
+      <small class="flawed flaw-endangered">
+        "Endangered" <span class="wide-only">" by {support.name()}"</span>
       </small>
-      some(partner) => <small class="muted">"with {partner.name()}"</small>
-      none => <small class="muted">"single leaf"</small>
+    } else {
+      <small class="muted">{wording.fastening(gathering, leaf)}</small>
     }
   </p>
 }

@@ -19,6 +19,16 @@ pub fn gloss(gathering: Gathering, leaf: Leaf) -> Text {
   if gathering.is_cancel(leaf) { "Cancel (replacement)" } else { "" }
 }
 
+// How a leaf is held in its gathering.
+pub fn fastening(gathering: Gathering, leaf: Leaf) -> Text {
+  match (leaf.addition, gathering.partner(leaf)) {
+    (some(:insert(_)), _) => "insert"
+    (none, none) => "single leaf"
+    (none, some(partner)) if gathering.is_stub(partner) => "with stub {partner.name()}"
+    (none, some(partner)) => "with {partner.name()}"
+  }
+}
+
 const most_leaves_named = 6
 
 pub fn some_leaves(leaves: [Leaf]) -> Text {
