@@ -6,10 +6,8 @@ import ../share/formula
 import ./access
 import ./state { Book, Details, State }
 
-pub type Formula = Text where it.char_count() <= 10_000, "Keep the formula to 10,000 characters."
-
 // A book as it's typed into the form.
-pub data Entry { details: Details, formula: Formula }
+pub data Entry { details: Details, formula: Text }
 
 fn Entry.new(book: Book) -> Entry {
   Entry { details: book.details, formula: formula.write(book.gatherings) }
@@ -21,6 +19,7 @@ export query entry(user: User, db: State, id: Text) -> Entry {
 
 export mutation add(user: User, edit db: State, edit tx: Tx, typed: Entry) -> Text {
   access.require_cataloger(user)
+  require_short(typed.formula)
   id = tx.new_id()
   db.books.insert(id, book_from(db, id, typed))
   id
@@ -28,7 +27,12 @@ export mutation add(user: User, edit db: State, edit tx: Tx, typed: Entry) -> Te
 
 export mutation update(user: User, edit db: State, id: Text, typed: Edit<Entry>) -> Entry {
   saved = access.book_to_edit(db, user, id)
-  book = book_from(db, id, typed.over(Entry(saved)))
+  was = Entry(saved)
+  now = typed.over(was)
+
+  // A formula can be longer as it's written than as it was typed.
+  if now.formula != was.formula { require_short(now.formula) }
+  book = book_from(db, id, now)
   if book.gatherings != saved.gatherings and access.check_count(db, user, id) > 0 {
     message = "This book has been checked, so its gatherings can't be altered."
     fail calls.invalid(message, field: "formula")
@@ -45,6 +49,12 @@ export mutation remove(user: User, edit db: State, id: Text, seen: Seen<Entry>) 
   }
 
   db.books.remove(id)
+}
+
+fn require_short(typed: Str) {
+  if typed.char_count() > 10_000 {
+    fail calls.invalid("Keep the formula to 10,000 characters.", field: "formula")
+  }
 }
 
 fn book_from(db: State, id: Str, typed: Entry) -> Book {

@@ -1,9 +1,10 @@
 import test_tabs { css }
 import server/scenarios { TestClient }
+import ../share/collation
 import ./account { joined, signed_in }
 import ./main { play }
 
-pub fn entry_for(title: state.Title, formula: Formula = "A4 B8") -> Entry {
+pub fn entry_for(title: state.Title, formula: Text = "A4 B8") -> Entry {
   Entry { details: Details { stock_number: "No. {title}", title }, formula }
 }
 
@@ -11,7 +12,7 @@ pub fn entry_for(title: state.Title, formula: Formula = "A4 B8") -> Entry {
 pub fn enter(
   cataloger: TestClient,
   title: state.Title = "Herbal",
-  formula: Formula = "A4 B8",
+  formula: Text = "A4 B8",
 ) -> Text {
   cataloger.send(Server.catalog.add(entry_for(title, formula)))
 }
@@ -60,6 +61,28 @@ test "a book isn't edited or removed from a screen that's out of date" with scen
     expect cat.send(Server.catalog.update(id, change)) fails e and e.code == "changed_elsewhere"
     expect cat.send(Server.catalog.remove(id, Seen.of(stale))) fails e
       and e.code == "changed_elsewhere"
+  })
+}
+
+test "a formula that outgrows the limit when it's written can still be saved as it is"
+    with scenarios {
+  play(() => {
+    cat = signed_in("admin")
+    cancels = collation.leaves(formula.parse("A-Z64")).map(leaf => "±{leaf.name()}")
+    id = enter(
+      cat,
+      "Herbal",
+      "A-Z64({(cancels + cancels.map(it => it.replace("±", "") + "+1")[..400]).join(",")})",
+    )
+    written = cat.send(Server.catalog.entry(id)).formula
+    expect written.char_count() > 10_000
+    expect rewrite(cat, id, entry_for("Herball", written)).formula == written
+
+    too_long = "Keep the formula to 10,000 characters."
+    expect rewrite(cat, id, entry_for("Herball", written + " 2A2")) fails e
+      and e.message == too_long
+    expect enter(cat, "Atlas", "A2".pad_end(10_001)) fails e and e.message == too_long
+    _ = enter(cat, "Atlas", "A2".pad_end(10_000))
   })
 }
 
