@@ -4,12 +4,14 @@
 pub const max_gatherings = 500
 pub const max_leaves = 64
 pub const max_inserts = 9  // after one leaf
+pub const max_plates = 500
 
 // The printer's mark on a gathering, such as A, 2B or π.
 pub type Signature = Text where is_signature(it), "That isn't a gathering's signature."
 
 pub type LeafNumber = Int where 1 <= it <= max_leaves
 pub type InsertCount = Int where 1 <= it <= max_inserts
+pub type PlateNumber = Int where 1 <= it <= max_plates
 
 pub type LeafCount = Int
   where it == 1 or (2 <= it <= max_leaves and it % 2 == 0),
@@ -20,20 +22,36 @@ pub type Collation = List<Gathering>
   where 1 <= it.size <= max_gatherings and it.all(gathering => is_unique(gathering, it)),
     "A book has 1 to 500 gatherings, each with its own signature."
 
-// `size` is as it was folded, so it counts stubs. `changes` are in leaf order.
-pub data Gathering { key signature: Signature, size: LeafCount, changes: List<LeafChange> = [] }
+pub data Gathering {
+  key signature: Signature,
+  size: LeafCount,                 // As it was folded, so this counts stubs.
+  changes: List<LeafChange> = [],  // In leaf order.
+  plates: List<Plate> = [],        // In the book's order.
+}
 
 // What was done to a leaf before the book was issued. Cutting it out leaves a stub, and a cancel
 // replaces it.
 pub type Alteration = cut | cancel | inserts(InsertCount)
 pub data LeafChange { number: LeafNumber, alteration: Alteration }
 
+pub type Caption = Text where 1 <= it.char_count() <= 100
+
+pub table Side | words: Str {
+  before       | "before"
+  after        | "after"
+  at_end       | "at end"
+}
+
+// Plates are numbered through the whole book. One at the end lies beside the last gathering's last
+// leaf or stub, but doesn't belong to it.
+pub data Plate { number: PlateNumber, side: Side, beside: LeafNumber, caption: Caption }
+
 // Leaves are numbered from 1 in each gathering. An addition has the number of the leaf that it lies
 // beside, and is checked as a leaf is.
 pub data Leaf { signature: Signature, number: LeafNumber, addition: Addition? = none }
 
 // Something that's no part of the folded sheets.
-pub type Addition = insert(InsertCount)
+pub type Addition = insert(InsertCount) | plate(Side, PlateNumber)
 
 // A leaf's number is written straight after its signature, so digits can only come at the start.
 // The formula's reader says which marks may follow them.
@@ -47,8 +65,15 @@ pub fn is_unique(gathering: Gathering, among: [Gathering]) -> Bool {
   among.count(other => other.signature == gathering.signature) == 1
 }
 
+// This counts inserts, but not stubs or plates.
 pub fn leaf_count(gatherings: [Gathering]) -> Int {
-  gatherings.sum(gathering => gathering.leaves().size)
+  gatherings.sum(gathering => gathering.leaf_count())
+}
+
+fn Gathering.leaf_count(self) -> Int {
+  claim result == @leaves().count(leaf => not leaf.is_plate())
+
+  if @is_plain() { @size } else { @leaves().count(leaf => not leaf.is_plate()) }
 }
 
 pub spec fn is_in_book(leaf: Leaf, gatherings: [Gathering]) -> Bool {
@@ -83,7 +108,7 @@ pub proof fn no_leaf_comes_twice(listed: [Leaf], gatherings: Collation) {
 pub fn leaves(gatherings: [Gathering]) -> List<Leaf> {
   claim every leaf: Leaf { result.has(leaf) == is_in_book(leaf, gatherings) }
   claim is_front_to_back(result, gatherings)
-  claim result.size == leaf_count(gatherings)
+  claim result.count(leaf => not leaf.is_plate()) == leaf_count(gatherings)
 
   gatherings.flat_map(gathering => gathering.leaves())
 }
@@ -92,16 +117,25 @@ pub fn Leaf.name(self) -> Text {
   match @addition {
     none => "{@signature}{@number}"
     some(:insert(count)) => "{@signature}{@number}+{count}"
+    some(:plate(_, number)) => "Plate {number}"
   }
 }
 
+pub fn Leaf.is_plate(self) -> Bool { @addition is some(:plate(_, _)) }
+
 // Puts a gathering's contents in order.
-pub fn Leaf.rank(self) -> (Int, Int) {
+pub fn Leaf.rank(self) -> (Int, Int, Int) {
   match @addition {
-    none => (@number, 0)
-    some(:insert(count)) => (@number, count)
+    some(:plate(:before, plate)) => (@number, 0, plate)
+    none => (@number, 1, 0)
+    some(:plate(:after, plate)) => (@number, 2, plate)
+    some(:insert(count)) => (@number, 3, count)
+    some(:plate(:at_end, plate)) => (@number, 4, plate)
   }
 }
+
+// Whether it's nothing but its sheets, as they were folded.
+pub fn Gathering.is_plain(self) -> Bool { @changes.is_empty() and @plates.is_empty() }
 
 // Whether this is one of the leaves that a check can mark.
 pub fn Gathering.has(self, leaf: Leaf) -> Bool { @has_place_for(leaf) and not @is_stub(leaf) }
@@ -112,6 +146,9 @@ fn Gathering.has_place_for(self, leaf: Leaf) -> Bool {
     none => leaf.number <= @size
     some(:insert(count)) =>
       @changes.any(change => change.number == leaf.number and count <= change.insert_count())
+    some(:plate(side, number)) => @plates.any(
+      plate => plate.number == number and plate.side == side and plate.beside == leaf.number
+    )
   }
 }
 
@@ -135,14 +172,20 @@ pub fn Gathering.leaf(self, number: Int) -> Leaf {
   Leaf { signature: @signature, number }
 }
 
+// A plate, as a check names it.
+pub fn Gathering.leaf_for(self, plate: Plate) -> Leaf {
+  Leaf { signature: @signature, number: plate.beside, addition: :plate(plate.side, plate.number) }
+}
+
 // The gathering's leaves, stubs and additions, from front to back.
 pub fn Gathering.contents(self) -> List<Leaf> {
   claim every leaf: Leaf { result.has(leaf) == @has_place_for(leaf) }
   claim is_in_order(result)
 
   folded = List.filled_by(@size, i => @leaf(i + 1))
-  if @changes.is_empty() { return folded }
-  Set.of(folded + @inserts()).into_list().sorted_by(leaf => leaf.rank())
+  if @is_plain() { return folded }
+  plates = @plates.map(plate => @leaf_for(plate))
+  Set.of(folded + @inserts() + plates).into_list().sorted_by(leaf => leaf.rank())
 }
 
 fn Gathering.inserts(self) -> List<Leaf> {
@@ -184,6 +227,7 @@ pub fn Gathering.partner(self, leaf: Leaf) -> Leaf? {
 pub fn Gathering.support(self, leaf: Leaf) -> Leaf? {
   require @has(leaf)
 
+  if leaf.addition is some(:plate(:at_end, _)) { return none }
   if leaf.addition is not none { return Leaf { ..leaf, addition: none } }
   partner = try @partner(leaf)
   if @is_stub(partner) { none } else { partner }

@@ -142,7 +142,8 @@ pub fn Findings.is_endangered(self, gathering: Gathering, leaf: Leaf) -> Bool {
       none => gathering.partner(leaf) is some(partner)
         and not gathering.is_stub(partner)
         and @has_come_away(partner)
-      some(:insert(_)) => @has_come_away(own_leaf)
+      some(:insert(_) | :plate(:before | :after, _)) => @has_come_away(own_leaf)
+      some(:plate(:at_end, _)) => false
     })
 
   support = gathering.support(leaf) else return false

@@ -3,14 +3,19 @@ import calls { Edit, Seen }
 import unicode
 import server/backend { Tx, User }
 import ../share/formula
+import ../share/plates
 import ./access
 import ./state { Book, Details, State }
 
 // A book as it's typed into the form.
-pub data Entry { details: Details, formula: Text }
+pub data Entry { details: Details, formula: Text, plates: Text = "" }
 
 fn Entry.new(book: Book) -> Entry {
-  Entry { details: book.details, formula: formula.write(book.gatherings) }
+  Entry {
+    details: book.details,
+    formula: formula.write(book.gatherings),
+    plates: plates.write(book.gatherings),
+  }
 }
 
 export query entry(user: User, db: State, id: Text) -> Entry {
@@ -34,6 +39,11 @@ export mutation update(user: User, edit db: State, id: Text, typed: Edit<Entry>)
   if now.formula != was.formula { require_short(now.formula) }
   book = book_from(db, id, now)
   if book.gatherings != saved.gatherings and access.check_count(db, user, id) > 0 {
+    if formula.write(book.gatherings) == was.formula {
+      message = "This book has been checked, so its plates can't be altered."
+      fail calls.invalid(message, field: "plates")
+    }
+
     message = "This book has been checked, so its gatherings can't be altered."
     fail calls.invalid(message, field: "formula")
   }
@@ -65,8 +75,12 @@ fn book_from(db: State, id: Str, typed: Entry) -> Book {
     fail calls.invalid(message, field: "details.stock_number")
   }
 
-  gatherings = formula.parse(typed.formula) catch mistake {
+  folded = formula.parse(typed.formula) catch mistake {
     fail calls.invalid(mistake.message, field: "formula")
+  }
+
+  gatherings = plates.bind(typed.plates, folded) catch mistake {
+    fail calls.invalid(mistake.message, field: "plates")
   }
 
   Book { details: typed.details, gatherings }

@@ -81,7 +81,7 @@ fn tally_of(book: Book, signed: Check) -> Tally {
   }
 }
 
-// Damage to a binding or a plate is only in the remarks, so those mustn't go unnoticed.
+// Damage to a binding is only in the remarks, so those mustn't go unnoticed.
 pub data Return { outcome: Outcome, has_remarks: Bool }
 
 // `number` is that of the outgoing check.

@@ -1,6 +1,8 @@
 // These tests break each rule in `State.rules` on purpose. The mutations never do, so nothing else
 // would notice if a rule were weakened or removed.
 import ../share/condition { Finding }
+import ../share/formula
+import ../share/plates
 
 fn book(size: collation.LeafCount = 4, title: Title = "Herbal") -> Book {
   Book {
@@ -103,6 +105,23 @@ test "a checked book keeps its gatherings" {
   expect broken_by("cat", checked, db => db.books.put("herbal", book(title: "Herball"))) is none
   expect broken_by("cat", checked, db => db.books.put("herbal", book(8))) == rule
   expect broken_by("cat", checked, db => db.books.remove("herbal")) == rule
+}
+
+test "a checked book keeps its plates and the changes in its formula" {
+  var before = shop_with(each(draft_by("ann"), signed_by("ann"))), illustrated = book()
+  illustrated.gatherings = plates.bind("after A2: Map", formula.parse("A4(±A1)"))
+  before.books.put("herbal", illustrated)
+  (typed_formula, typed_plates) = each(
+    ("A4", "after A2: Map"),
+    ("A4(±A1, A3+1)", "after A2: Map"),
+    ("A4(±A1)", "after A2: Chart"),
+    ("A4(±A1)", "before A2: Map"),
+    ("A4(±A1)", ""),
+  )
+
+  altered = Book { ..book(), gatherings: plates.bind(typed_plates, formula.parse(typed_formula)) }
+  expect broken_by("cat", before, db => db.books.put("herbal", altered))
+    == "a checked book keeps its gatherings"
 }
 
 test "a signed check never changes" {
@@ -230,7 +249,13 @@ test "a signed check covers every gathering" {
 
 test "a check only marks leaves that the book has" {
   var stray = draft_by("ann")
-  leaf = each(Leaf { signature: "A", number: 5 }, Leaf { signature: "B", number: 1 })
+  leaf = each(
+    Leaf { signature: "A", number: 5 },
+    Leaf { signature: "B", number: 1 },
+    Leaf { ..first_leaf, addition: :insert(1) },
+    Leaf { ..first_leaf, addition: :plate(:after, 1) },
+  )
+
   stray.inspection.findings.mark(leaf, :loose)
   expect broken_by("ann", shop(), db => db.checks.put(("herbal", 1), stray))
     == "a check only marks leaves that the book has"

@@ -37,7 +37,8 @@ pub view ConditionBadges(state: Condition) {
 
 // A record that's printed or signed mustn't leave any leaf for a second page.
 pub const whole_table = data_table.Query {
-  page_size: collation.max_gatherings * collation.max_leaves * (1 + collation.max_inserts),
+  page_size: collation.max_gatherings * collation.max_leaves * (1 + collation.max_inserts)
+    + collation.max_plates,
 }
 
 data LeafRow { leaf: Text, state: Condition, is_endangered: Bool, partner: Text, note: Text }

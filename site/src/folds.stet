@@ -29,11 +29,13 @@ table Kind | label: Str {
   stub     | "Stub"
   cancel   | "Cancel"
   insert   | "Insert"
+  plate    | "Plate"
 }
 
 fn kind_of(gathering: Gathering, leaf: Leaf) -> Kind {
   match leaf.addition {
     some(:insert(_)) => :insert
+    some(:plate(_, _)) => :plate
     none if gathering.is_stub(leaf) => :stub
     none if gathering.is_cancel(leaf) => :cancel
     none => :ordinary
@@ -97,6 +99,7 @@ fn short_name(leaf: Leaf) -> Text {
   match leaf.addition {
     none => "{leaf.number}"
     some(:insert(count)) => "+{count}"
+    some(:plate(_, number)) => "P{number}"
   }
 }
 
@@ -187,6 +190,7 @@ fn outline(kind: Kind, from: Int, to: Int, y: Int) -> Text {
     :ordinary => "M{from} {y} H{to}"
     :stub => "M{from} {y} H{joint} m0 -3 v6"
     :insert => "M{joint} {y - 4} Q{from} {y - 4} {from} {y - 2} Q{from} {y} {joint} {y} H{to}"
+    :plate => "M{from} {y - 3} H{to} v6 H{from} z"
     :cancel => "M{from} {y} H{to} M{from + 1} {y - 4} v8 M{joint} {y - 4} v8"
   }
 }
@@ -213,7 +217,7 @@ view Key(class: Literal, kind: Kind, label: Str) {
   <li>
     <svg viewBox="0 0 46 12" width="46" aria-hidden="true">
       <g class="sample {class}">
-        if kind != :insert { <path class="fold" d="M2 6 H14"/> }
+        if kind is not :insert | :plate { <path class="fold" d="M2 6 H14"/> }
         <Blade kind={kind} from={14} to={42} y={6}/>
       </g>
     </svg>

@@ -61,7 +61,10 @@ pub view LeafRows(
   </div>
 }
 
-pub fn row_id(leaf: Leaf) -> HtmlName { "leaf-{leaf.rank().0}-{leaf.rank().1}" }
+pub fn row_id(leaf: Leaf) -> HtmlName {
+  (number, layer, index) = leaf.rank()
+  "leaf-{number}-{layer}-{index}"
+}
 
 view LeafLabel(gathering: Gathering, leaf: Leaf, findings: Findings) {
   <p>

@@ -23,6 +23,8 @@ pub fn gloss(gathering: Gathering, leaf: Leaf) -> Text {
 pub fn fastening(gathering: Gathering, leaf: Leaf) -> Text {
   match (leaf.addition, gathering.partner(leaf)) {
     (some(:insert(_)), _) => "insert"
+    (some(:plate(:at_end, _)), _) => "at end"
+    (some(:plate(side, _)), _) => "{side.words} {gathering.leaf(leaf.number).name()}"
     (none, none) => "single leaf"
     (none, some(partner)) if gathering.is_stub(partner) => "with stub {partner.name()}"
     (none, some(partner)) => "with {partner.name()}"
