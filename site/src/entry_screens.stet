@@ -5,10 +5,11 @@ import router
 import widgets/dialog
 import ../../share/collation { Collation }
 import ../../share/formula
+import ../../share/plates
 import ../../src/account
 import ../../src/books
 import ../../src/catalog { Entry }
-import ./folds { BookFolds }
+import ./folds { BookFolds, Legend }
 import ./layout { Field, Shell }
 import ./wording
 
@@ -50,7 +51,10 @@ view EditBookScreen(id: Text) at "/books/{id}/edit" in Shell {
   task lock_gatherings {
     restart on @is_checked
 
-    if @is_checked { @draft.formula.set(@saved.formula) }
+    if @is_checked {
+      @draft.formula.set(@saved.formula)
+      @draft.plates.set(@saved.plates)
+    }
   }
 
   action remove() {
@@ -102,7 +106,7 @@ view EntryFields(edit entry: Draft<Entry>, is_checked: Bool = false) {
           "Description"
           <textarea
             value={edit @entry.details.description}
-            placeholder="Binding, plates, provenance"
+            placeholder="Binding, provenance"
           ></textarea>
         </label>
       </div>
@@ -118,12 +122,26 @@ view EntryFields(edit entry: Draft<Entry>, is_checked: Bool = false) {
         autocapitalize="off"
         spellcheck="false"
       />
+      if not is_checked { <FormulaHelp/> }
+      <div>
+        <label>
+          "Plates"
+          <textarea
+            value={edit @entry.plates}
+            readonly={is_checked}
+            autocapitalize="off"
+            spellcheck="false"
+          ></textarea>
+        </label>
+      </div>
       if is_checked {
-        <small class="muted">"This book has been checked, so its gatherings are fixed."</small>
+        <small class="muted">
+          "This book has been checked, so its gatherings are fixed, and so are its plates."
+        </small>
       } else {
-        <FormulaHelp/>
+        <PlatesHelp/>
       }
-      <Preview typed={@entry.formula.text()}/>
+      <Preview typed={@entry.formula.text()} typed_plates={@entry.plates.text()}/>
     </div>
   </div>
 }
@@ -132,28 +150,51 @@ view FormulaHelp() {
   <small class="muted">
     "Give each signature and its number of leaves, as in " <code>"π2 *4 A-2C8 2D4"</code>
     ". A range follows the printers' alphabet, which skips J, U and W, and goes on to 2A, Aa or AA."
+    " A single leaf is " <code>"π1"</code> "."
+  </small>
+  <small class="muted">
+    "Changes to leaves go in brackets, as in " <code>"A-R8 (-A1, ±D3, F4+2)"</code>
+    ". There A1 was cut out before issue and left a stub, D3 is a cancel, and two inserts follow F4. For ± you can type +-."
   </small>
 }
 
-type Reading = understood(Collation) | mistaken(Text)
+view PlatesHelp() {
+  <small class="muted">
+    "Give one to a line, as in " <code>"before π1: Portrait"</code> ", "
+    <code>"after C4: Map of Kent"</code> " or " <code>"at end: Table of tides"</code>
+    ". They're numbered in the book's order."
+  </small>
+}
 
-fn reading_of(typed: Str) -> Reading {
-  :understood(formula.parse(typed) catch mistake { return :mistaken(mistake.message) })
+// If only the plates are wrong, the gatherings can still be drawn.
+data Reading { gatherings: Collation?, mistake: Text = "" }
+
+fn reading_of(typed: Str, typed_plates: Str) -> Reading {
+  folded = formula.parse(typed) catch mistake {
+    return Reading { gatherings: none, mistake: mistake.message }
+  }
+
+  gatherings = plates.bind(typed_plates, folded) catch mistake {
+    return Reading { gatherings: folded, mistake: mistake.message }
+  }
+
+  Reading { gatherings }
 }
 
 // Draws the book as it's typed, since its gatherings can't be corrected once it's been checked.
-view Preview(typed: Str) {
-  live reading = reading_of(typed)
+view Preview(typed: Str, typed_plates: Str) {
+  live reading = reading_of(typed, typed_plates)
 
   <div class="card stack preview">
-    match @reading {
-      :understood(gatherings) => {
-        <p class="formula">{wording.make_up(gatherings)}</p>
-        <BookFolds gatherings={gatherings}/>
-      }
-      :mistaken(message) => <p class="muted">
-        if typed.is_blank() { "The folds will be drawn here." } else { "{message}" }
+    if not @reading.mistake.is_empty() {
+      <p class="muted">
+        if typed.is_blank() { "The folds will be drawn here." } else { "{@reading.mistake}" }
       </p>
+    }
+    if @reading.gatherings is some(gatherings) {
+      <p class="formula">{wording.make_up(gatherings)}</p>
+      <BookFolds gatherings={gatherings}/>
+      <Legend has_flaws={false}/>
     }
   </div>
 }

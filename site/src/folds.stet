@@ -199,12 +199,12 @@ table Sample | label: Str {
   missing    | "Missing"
   loose      | "Loose"
   stained    | "Stained"
-  endangered | "Endangered partner"
+  endangered | "Endangered"
 }
 
-pub view Legend() {
+pub view Legend(has_flaws: Bool = true) {
   <ul class="legend" aria-label="Key to the drawings">
-    for sample in Sample.all {
+    for sample in Sample.all if has_flaws {
       <Key class={sample.name} kind={:ordinary} label={sample.label}/>
     }
     for kind in Kind.all if kind != :ordinary {

@@ -50,7 +50,7 @@ view OnShelf(is_checked: Bool, on.begin, on.send) {
     if is_checked {
       "It will be checked again before it leaves the shop."
     } else {
-      "Nobody has checked it yet. The first check fixes its gatherings."
+      "Nobody has checked it yet. The first check fixes its gatherings and plates."
     }
   </Summary>
   <button on.click={on.begin()}>"Check on the shelf"</button>

@@ -11,7 +11,10 @@ pub fn dotted(parts: [Text]) -> Text { parts.filter(part => not part.is_blank())
 
 pub fn make_up(gatherings: [Gathering]) -> Text {
   leaves = collation.leaf_count(gatherings).with_noun("leaf", "leaves")
-  "{formula.write(gatherings)} · {leaves} in {gatherings.size.with_noun("gathering", "gatherings")}"
+  sewn = "{leaves} in {gatherings.size.with_noun("gathering", "gatherings")}"
+  count = gatherings.sum(gathering => gathering.plates.size)
+  plates = if count == 0 { "" } else { ", and {count.with_noun("plate", "plates")}" }
+  "{formula.write(gatherings)} · {sewn}{plates}"
 }
 
 // What goes beside a leaf's name, if anything.
