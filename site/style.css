@@ -28,6 +28,8 @@ a.badge { text-decoration: none }
 .book-link a { font: 600 1.1rem/1.3 var(--font-heading) }
 .short-form { max-width: 28rem }
 .leaf-name { font: 600 1.1rem var(--font-heading) }
+.gloss { display: block; font: italic .75rem/16px var(--font-sans); white-space: normal; overflow-wrap: anywhere }
+td .gloss { min-width: 5rem; max-width: 16rem }
 .back { margin-bottom: .35rem }
 .back a { font: italic 1.15rem var(--font-heading); color: var(--primary-text) }
 

@@ -1,12 +1,14 @@
 // Entering a book with plates, and checking it.
 import calls { Edit, Seen }
 import tasks
-import test_tabs { css }
+import test_tabs { BrowserTab, css }
 import server/scenarios { TestClient, becomes_true }
+import ../share/collation { Leaf }
 import ../share/plates { kent_formula, kent_plates }
 import ./account { joined, signed_in }
 import ./catalog { Entry, entry_for, rewrite }
-import ./checks { begun, finish, seen_by }
+import ./checks { begun, examine_all, finish, handle_of, seen_by }
+import ./loans { lend, take_back }
 import ./main { play }
 import ./books
 
@@ -119,5 +121,107 @@ test "an open form locks its plates when someone begins a check" with test_tabs 
     expect tab.attribute("Plates", "readonly") is not none
     tab.click("Save")
     expect tab.texts(css("h1")) == ["Kent Surveyed"]
+  })
+}
+
+// Ann begins the first check of the Kent book.
+fn kent_at_bench() -> BrowserTab {
+  (id, ann) = (enter_kent(signed_in("admin")), joined("ann"))
+  ann.open_tab("/books/{id}/checks/{begun(ann, id).1}")
+}
+
+// Turns to a gathering, and presses these buttons.
+fn press(tab: BrowserTab, signature: Str, buttons: [Str]) {
+  tab.click(signature)
+  for button in buttons { tab.click(button) }
+}
+
+// The missing, loose, stained and endangered leaves, each after their count.
+fn totals(tab: BrowserTab) -> Text { tab.texts(css(".totals dd")).join("|") }
+
+test "each plate has a row on the bench, with its caption, and a cancel is labelled"
+    with test_tabs {
+  play(() => {
+    tab = kent_at_bench()
+    expect totals(tab) == "0||0||0||0|"
+    expect tab.texts(css(".leaf-rows small")) == ["before π1", "single leaf"]
+    tab.click("C")
+    expect tab.texts(css(".leaf-rows li:nth-child(3) .gloss")) == ["Cancel (replacement)"]
+    tab.click("D")
+    expect tab.texts(css(".leaf-rows .leaf-name")).join(", ")
+      == "D1, D2, D3, D4, Plate 3, D4+1, D4+2, D5, D6, D7, D8, Plate 4"
+    expect tab.texts(css(".leaf-rows small")).join(", ")
+      == "with D8, with D7, with D6, with D5, after D4, insert, insert, with D4, with D3, with D2, with D1, at end"
+    expect tab.texts(css(".leaf-rows .gloss")) == ["Map of Kent", "Table of tides"]
+  })
+}
+
+test "the keys reach a plate, and a note on it is reviewed with its caption" with test_tabs {
+  play(() => {
+    tab = kent_at_bench()
+    for name in ["s", "e", "e", "down", "down", "n"] { tab.press(name) }
+    tab.type("What do you see on Plate 2?", "Cropped")
+    tab.click("Save")
+    tab.focus(css(".leaf-rows .current"))
+    for name in ["e", "e", "e"] { tab.press(name) }
+    tab.click("Review and sign")
+    expect tab.texts(css(".review .findings td")) == [
+      "Plate 1 Portrait", "Stained", "Attached to π1, sound", "",
+      "Plate 2 View of Dover", "Sound", "Attached to B2, sound", "Cropped",
+    ]
+  })
+}
+
+test "a plate that's lost on loan is listed as worse, and carried over" with test_tabs {
+  play(() => {
+    (id, ann) = (enter_kent(signed_in("admin")), joined("ann"))
+    loan = lend(ann, id)
+    dover = Leaf { signature: "B", number: 2, addition: :plate(:after, 2) }
+    ann.send(Server.checks.mark(handle_of(ann, loan), dover, :stained, true))
+    finish(ann, loan)
+
+    back = take_back(ann, loan)
+    tab = ann.open_tab("/books/{id}/checks/2")
+    press(tab, "B", ["Plate 2 missing", "Plate 2 missing"])
+    press(tab, "D", ["Plate 3 missing"])
+    examine_all(ann, back)
+    tab.reload()
+    tab.click("Review and sign")
+    lost: List<Text> = ["Plate 3 Map of Kent", "Sound", "Missing", "Worse"]
+    expect tab.texts(css(".review .changes td")) == lost
+    tab.click("Sign as ann")
+    expect totals(tab) == "1|Plate 3|0||1|Plate 2|0|"
+    tab.click("1 leaf worse")
+    expect tab.texts(css(".changes td")) == lost
+    tab.click("Loans")
+    expect tab.is_visible("1 leaf worse")
+
+    tab.visit("/books/{id}/checks/{begun(ann, id).1}")
+    expect totals(tab) == "1|Plate 3|0||1|Plate 2|0|"
+  })
+}
+
+test "a plate and the inserts are endangered by their leaf, and by nothing else" with test_tabs {
+  play(() => {
+    tab = kent_at_bench()
+    press(tab, "D", ["D4 loose"])
+    expect totals(tab) == "0||1|D4|0||4|Plate 3, D4+1, D4+2, D5"
+    press(tab, "D", ["D4+1 missing"])
+    expect totals(tab) == "1|D4+1|1|D4|0||3|Plate 3, D4+2, D5"
+    press(tab, "D", ["D4+1 missing", "D4 loose", "D5 missing", "D8 missing"])
+    expect totals(tab) == "2|D5, D8|0||0||2|D1, D4"
+  })
+}
+
+test "a single leaf endangers only its plate, and a cancel pairs as any leaf" with test_tabs {
+  play(() => {
+    tab = kent_at_bench()
+    marks = [("π", "π1 missing"), ("A", "A8 missing"), ("C", "C6 loose")]
+    for (signature, button) in marks { press(tab, signature, [button]) }
+    expect totals(tab) == "2|π1, A8|1|C6|0||2|Plate 1, C3"
+    for (signature, button) in marks { press(tab, signature, [button]) }
+    press(tab, "C", ["C3 missing"])
+    press(tab, "π", ["Plate 1 missing"])
+    expect totals(tab) == "2|Plate 1, C3|0||0||1|C6"
   })
 }

@@ -6,7 +6,7 @@ import ../../share/collation { Gathering }
 import ../../share/comparison { Change, Outcome, Verdict }
 import ../../share/condition { Finding, Findings }
 import ../../src/checks { CheckSummary }
-import ./findings { ConditionBadges, whole_table }
+import ./findings { ConditionBadges, LeafCell, whole_table }
 import ./folds { GatheringTile, Legend }
 import ./wording
 
@@ -20,13 +20,15 @@ pub view ChangesLink(shown: CheckSummary, outcome: Outcome) {
   </a>
 }
 
-data ChangeRow { leaf: Text, before: Finding, after: Finding, verdict: Verdict }
+data ChangeRow { leaf: Text, gloss: Text, before: Finding, after: Finding, verdict: Verdict }
 
 ChangeRow is fields.Fields
 
-pub view ChangesTable(listed: [Change]) {
+pub view ChangesTable(gatherings: [Gathering], listed: [Change]) {
+  live by_signature = Map.of(gatherings, it => (copy it.signature, copy it))
   live rows = listed.map(change => ChangeRow {
     leaf: change.leaf.name(),
+    gloss: wording.gloss(@by_signature[change.leaf.signature], change.leaf),
     before: change.before,
     after: change.after,
     verdict: change.verdict(),
@@ -43,7 +45,7 @@ pub view ChangesTable(listed: [Change]) {
   <data_table.Table table={@table} label="Changes" class="changes">
     view cell(row, field) {
       match field {
-        "leaf" => "{row.leaf}"
+        "leaf" => <LeafCell name={row.leaf} gloss={row.gloss}/>
         "before.condition" => <FindingCell finding={row.before}/>
         "after.condition" => <FindingCell finding={row.after}/>
         else => <span

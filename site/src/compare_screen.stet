@@ -57,7 +57,9 @@ view Comparison(book: BookView, before: CheckView, after: CheckView) {
       }
     </p>
   </div>
-  if not @listed.is_empty() { <ChangesTable listed={@listed}/> }
+  if not @listed.is_empty() {
+    <ChangesTable gatherings={book.gatherings} listed={@listed}/>
+  }
   <div class="columns">
     <Side heading="Before" book={book} shown={before}/>
     <Side heading="After" book={book} shown={after}/>

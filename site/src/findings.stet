@@ -41,7 +41,20 @@ pub const whole_table = data_table.Query {
     + collation.max_plates,
 }
 
-data LeafRow { leaf: Text, state: Condition, is_endangered: Bool, partner: Text, note: Text }
+// The first cell of a leaf's row in a table.
+pub view LeafCell(name: Str, gloss: Str) {
+  {name}
+  if not gloss.is_empty() { " " <small class="gloss muted">{gloss}</small> }
+}
+
+data LeafRow {
+  leaf: Text,
+  gloss: Text,
+  state: Condition,
+  is_endangered: Bool,
+  partner: Text,
+  note: Text,
+}
 
 LeafRow is fields.Fields
 
@@ -54,6 +67,7 @@ fn notable_leaves(gatherings: [Gathering], findings: Findings) -> List<LeafRow> 
       if finding == Finding {} and not is_endangered { continue }
       rows.push(LeafRow {
         leaf: leaf.name(),
+        gloss: wording.gloss(gathering, leaf),
         state: finding.condition,
         is_endangered,
         partner: partner_cell(gathering, findings, leaf),
@@ -91,7 +105,9 @@ pub view FindingsTable(gatherings: [Gathering], findings: Findings) {
   } else {
     <data_table.Table table={@table} label="Findings" class="findings">
       view cell(row, field) {
-        if field == "state" {
+        if field == "leaf" {
+          <LeafCell name={row.leaf} gloss={row.gloss}/>
+        } else if field == "state" {
           <ConditionBadges state={row.state}/>
           if row.is_endangered {
             " " <span class="badge flawed flaw-endangered">"Endangered"</span>

@@ -10,12 +10,18 @@ data Shape { bend: Int, length: Int, fold_y: Int, breadth: Int, lines: List<Line
 
 data Line { leaf: Leaf, y: Int }
 
-// Lays out a gathering's contents, with `pitch` from each to the next.
-fn shape_of(gathering: Gathering, bend: Int, length: Int, pitch: Int) -> Shape {
+// Lays out a gathering's contents, each `pitch` from the next, plus any `room_after` it.
+fn shape_of(
+  gathering: Gathering,
+  bend: Int,
+  length: Int,
+  pitch: Int,
+  room_after: fn(Leaf) -> Int,
+) -> Shape {
   var lines = List<Line>(), breadth = 0
   for leaf in gathering.contents() {
     lines.push(Line { leaf, y: breadth + pitch / 2 })
-    breadth += pitch
+    breadth += pitch + room_after(leaf)
   }
 
   // Every fold is in line with the innermost, so that the sheets nest whatever lies between them.
@@ -66,7 +72,7 @@ pub view BookFolds(gatherings: [Gathering], findings: Findings = Findings {}) {
 
 // A small drawing of a gathering, standing on its spine.
 pub view GatheringTile(gathering: Gathering, findings: Findings) {
-  live shape = shape_of(gathering, min(gathering.size * 7, 28), 58, 14)
+  live shape = shape_of(gathering, min(gathering.size * 7, 28), 58, 14, _ => 0)
   live width = @shape.breadth
 
   <figure class="tile">
@@ -103,11 +109,22 @@ fn short_name(leaf: Leaf) -> Text {
   }
 }
 
-const row_height = 48
+pub const row_height = 48
+
+// A row on the bench is taller by this much, which is enough for its gloss on a phone.
+pub fn gloss_height(gathering: Gathering, leaf: Leaf) -> Int {
+  16 * wording.gloss(gathering, leaf).char_count().ceil_div(25)
+}
 
 // A large drawing of a gathering, lying on its side, with a row's height for each leaf.
 pub view GatheringSide(gathering: Gathering, findings: Findings) {
-  live shape = shape_of(gathering, min(gathering.size * 14, 96), 154, row_height)
+  live shape = shape_of(
+    gathering,
+    min(gathering.size * 14, 96),
+    154,
+    row_height,
+    leaf => gloss_height(gathering, leaf),
+  )
   live height = @shape.breadth
 
   <svg

@@ -19,7 +19,7 @@ pub view LeafRows(
     <ol>
       for leaf in gathering.contents() key leaf.name() {
         if gathering.is_stub(leaf) {
-          <li class="stub muted">
+          <li class="stub muted" style.height="{folds.row_height}px">
             <p>
               <span class="leaf-name">{leaf.name()}</span>
               <small>"stub, cut out before issue"</small>
@@ -31,6 +31,8 @@ pub view LeafRows(
         <li
           id={row_id(leaf)}
           tabindex="-1"
+          style.padding-bottom="{folds.gloss_height(gathering, leaf)}px"
+          style.height="{folds.row_height + folds.gloss_height(gathering, leaf)}px"
           class.current={leaf == @cursor}
           on.focusin={@cursor = leaf}
         >
@@ -55,6 +57,8 @@ pub view LeafRows(
               {flaw.label}
             </button>
           }
+          gloss = wording.gloss(gathering, leaf)
+          if not gloss.is_empty() { <span class="gloss muted">{gloss}</span> }
         </li>
       }
     </ol>

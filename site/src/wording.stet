@@ -17,8 +17,13 @@ pub fn make_up(gatherings: [Gathering]) -> Text {
   "{formula.write(gatherings)} · {sewn}{plates}"
 }
 
-// What goes beside a leaf's name, if anything.
+// What goes under a leaf's name, if anything: a plate's caption, or a cancel's label.
 pub fn gloss(gathering: Gathering, leaf: Leaf) -> Text {
+  if leaf.addition is some(:plate(_, number)) {
+    return gathering.plates.first_where(plate => plate.number == number)?.caption
+      else panic("that plate isn't in this gathering")
+  }
+
   if gathering.is_cancel(leaf) { "Cancel (replacement)" } else { "" }
 }
 
