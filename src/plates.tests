@@ -166,8 +166,8 @@ test "the keys reach a plate, and a note on it is reviewed with its caption" wit
     for name in ["e", "e", "e"] { tab.press(name) }
     tab.click("Review and sign")
     expect tab.texts(css(".review .findings td")) == [
-      "Plate 1 Portrait", "Stained", "Attached to π1, sound", "",
-      "Plate 2 View of Dover", "Sound", "Attached to B2, sound", "Cropped",
+      "Plate 1 Portrait", "Stained", "Beside π1, sound", "",
+      "Plate 2 View of Dover", "Sound", "Beside B2, sound", "Cropped",
     ]
   })
 }
@@ -223,5 +223,71 @@ test "a single leaf endangers only its plate, and a cancel pairs as any leaf" wi
     press(tab, "C", ["C3 missing"])
     press(tab, "π", ["Plate 1 missing"])
     expect totals(tab) == "2|Plate 1, C3|0||0||1|C6"
+  })
+}
+
+test "an atlas is entered, checked, signed and compared on a phone" with test_tabs {
+  set_time_limit(3m)
+  play(() => {
+    cat = signed_in("admin")
+    tab = cat.open_tab("/books/new")
+    tab.resize(360, 740)
+    lines = List.filled_by(501, i => "at end: {"Map{i + 1}".pad_end(100, 'x')}")
+    tab.type("Title", "Atlas")
+    tab.type("Stock number", "1")
+    tab.type("Gatherings", "A-Z8")
+    tab.paste("Plates", lines.join("\n"))
+    tab.click("Add to the register")
+    expect tab.has_text(css("form"), "is one too many") and fits(tab)
+    tab.type("Plates", "")
+    tab.paste("Plates", lines[..500].join("\n"))
+    expect fits(tab)
+    tab.click("Add to the register")
+    expect tab.is_visible("A–Z⁸ · 184 leaves in 23 gatherings, and 500 plates") and fits(tab)
+
+    // The drawing wraps, and isn't shrunk.
+    expect tab.count(css(".plate[data-leaf]")) == 500
+    expect tab.bounding_boxes(css(".tile svg")).all(drawn => drawn.height == 80.0)
+
+    id = tab.address().trim_prefix("/books/")
+    finish(cat, begun(cat, id))
+    tab.visit("/books/{id}/checks/{begun(cat, id).1}")
+    press(tab, "Z", ["Z8 loose", "Plate 500 missing"])
+    expect totals(tab) == "1|Plate 500|1|Z8|0||1|Z1" and fits(tab)
+    last_row = ".leaf-rows li:last-child"
+    expect not tab.overflows_horizontally(css("{last_row} p"))
+    (row, line) =
+      (tab.bounding_box(css(last_row)), tab.bounding_box(css("[data-leaf='Plate 500'] .blade")))
+    expect row.y < line.y < row.y + 48.0
+
+    examine_all(cat, (id, 2))
+    tab.reload()
+    tab.click("Review and sign")
+    expect fits(tab) and not tab.overflows_horizontally(css(".review"))
+    tab.click("Sign as Cataloger")
+    expect tab.is_visible("Signed by Cataloger") and fits(tab)
+    tab.click("2 leaves worse")
+    expect tab.texts(css(".outcome")) == ["2 leaves worse. Newly endangered: Z1."] and fits(tab)
+  })
+}
+
+fn fits(tab: BrowserTab) -> Bool { not tab.overflows_horizontally(css("html")) }
+
+test "stubs, cancels, inserts and plates each have their own shape, which a printout's key gives"
+    with test_tabs {
+  play(() => {
+    cat = signed_in("admin")
+    tab = cat.open_tab("/books/{enter_kent(cat)}")
+    tab.set_printing(true)
+    expect tab.texts(css(".legend li"))
+      == ["Missing", "Loose", "Stained", "Endangered", "Stub", "Cancel", "Insert", "Plate"]
+    kinds = ["stained", "stub", "cancel", "insert", "plate"]
+    expect Set.of(kinds.map(kind => tab.attribute(css(".sample.{kind} .blade"), "d"))).size == 5
+    expect [
+      ".stub[data-leaf=A1]",
+      ".cancel[data-leaf=C3]",
+      ".insert[data-leaf='D4+2']",
+      ".plate[data-leaf='Plate 4']",
+    ].all(drawn => tab.count(css(drawn)) == 1)
   })
 }

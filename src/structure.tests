@@ -55,8 +55,8 @@ test "each insert has a row, which the keys reach and which is saved apart from 
     tab.click("Review and sign")
     expect tab.texts(css(".findings td")) == [
       "A1", "Loose", "A4, sound", "",
-      "A1+1", "Missing", "Attached to A1, loose", "",
-      "A1+2", "Sound Endangered", "Attached to A1, loose", "Errata",
+      "A1+1", "Missing", "Beside A1, loose", "",
+      "A1+2", "Sound Endangered", "Beside A1, loose", "Errata",
       "A2", "Stained", "A3, sound", "",
       "A4", "Sound Endangered", "A1, loose", "",
     ]

@@ -85,8 +85,8 @@ fn partner_cell(gathering: Gathering, findings: Findings, leaf: Leaf) -> Text {
     return "{partner.name()}, a stub"
   }
 
-  attached = if leaf.addition is none { "" } else { "Attached to " }
-  "{attached}{support.name()}, {findings.at(support).condition.label}"
+  beside = if leaf.addition is none { "" } else { "Beside " }
+  "{beside}{support.name()}, {findings.at(support).condition.label}"
 }
 
 // Lists each leaf that has a flaw or a note, or is endangered.

@@ -1,7 +1,9 @@
 .book-folds { display: flex; flex-wrap: wrap; align-items: end; gap: 1rem 1.25rem }
 .tile { margin: 0; max-width: 100%; text-align: center; break-inside: avoid }
-.tile svg { display: block; max-width: 100%; margin-inline: auto }
+.strips { display: flex; flex-wrap: wrap; justify-content: center; row-gap: .5rem }
+.tile svg { display: block; max-width: 100% }
 .tile text { font-size: 9px; text-anchor: middle; fill: var(--muted-foreground) }
+.tile .upright { font-size: 7px; writing-mode: vertical-rl }
 .tile figcaption { margin: 0; font: 1.05rem var(--font-heading); color: var(--foreground) }
 
 /* Each flaw has a shape as well as a color, so that it can be told apart in a printout. */

@@ -70,35 +70,60 @@ pub view BookFolds(gatherings: [Gathering], findings: Findings = Findings {}) {
   </div>
 }
 
-// A small drawing of a gathering, standing on its spine.
+const tile_pitch = 14
+const lines_per_strip = 20
+
+// A small drawing of a gathering, standing on its spine. With additions it could be too wide to
+// shrink and still be read, so then it's in strips, which wrap.
 pub view GatheringTile(gathering: Gathering, findings: Findings) {
-  live shape = shape_of(gathering, min(gathering.size * 7, 28), 58, 14, _ => 0)
-  live width = @shape.breadth
+  live shape = shape_of(gathering, min(gathering.size * 7, 28), 58, tile_pitch, _ => 0)
+  live strip_size = if gathering.is_plain() { gathering.size } else { lines_per_strip }
 
   <figure class="tile">
-    <svg
-      viewBox="0 0 {@width} 80"
-      width={@width}
-      role="img"
-      aria-label="Folds of {gathering.signature}"
-    >
-      <g transform="translate(0 77) rotate(-90)">
-        for line in @shape.lines key line.leaf.name() {
-          <LeafLine
-            gathering={gathering}
-            leaf={line.leaf}
-            y={line.y}
-            findings={findings}
-            shape={@shape}
-          />
-        }
-      </g>
-      for line in @shape.lines key line.leaf.name() {
-        <text x={line.y} y="10">{short_name(line.leaf)}</text>
+    <div class="strips" role="img" aria-label="Folds of {gathering.signature}">
+      for i in 0..@shape.lines.size.ceil_div(@strip_size) {
+        <Strip
+          gathering={gathering}
+          findings={findings}
+          shape={@shape}
+          left={i * @strip_size * tile_pitch}
+          right={min((i + 1) * @strip_size * tile_pitch, @shape.breadth)}
+        />
       }
-    </svg>
+    </div>
     <figcaption>"{gathering.signature}{formula.written_size(gathering.size)}"</figcaption>
   </figure>
+}
+
+view Strip(gathering: Gathering, findings: Findings, shape: Shape, left: Int, right: Int) {
+  live own = shape.lines.filter(line => left < line.y < right)
+
+  // These leaves are in other strips, but their folds reach into this one.
+  live passing = shape.lines.filter(line => {
+    line.leaf.addition is none
+      and ((line.y < left and left < shape.fold_y) or (line.y > right and right > shape.fold_y))
+  })
+
+  <svg viewBox="{left} 0 {right - left} 80" width={right - left}>
+    <g transform="translate(0 77) rotate(-90)">
+      for line in @passing + @own key line.leaf.name() {
+        <LeafLine
+          gathering={gathering}
+          leaf={line.leaf}
+          y={line.y}
+          findings={findings}
+          shape={shape}
+          is_passing={not (left < line.y < right)}
+        />
+      }
+    </g>
+    for line in @own key line.leaf.name() {
+      is_plate = line.leaf.is_plate()
+      <text class.upright={is_plate} x={line.y} y={if is_plate { 12 } else { 10 }}>
+        {short_name(line.leaf)}
+      </text>
+    }
+  </svg>
 }
 
 fn short_name(leaf: Leaf) -> Text {
@@ -147,7 +172,14 @@ pub view GatheringSide(gathering: Gathering, findings: Findings) {
   </svg>
 }
 
-view LeafLine(gathering: Gathering, leaf: Leaf, y: Int, findings: Findings, shape: Shape) {
+view LeafLine(
+  gathering: Gathering,
+  leaf: Leaf,
+  y: Int,
+  findings: Findings,
+  shape: Shape,
+  is_passing: Bool = false,
+) {
   live state = findings.at(leaf).condition
   live kind = kind_of(gathering, leaf)
 
@@ -157,7 +189,7 @@ view LeafLine(gathering: Gathering, leaf: Leaf, y: Int, findings: Findings, shap
     class.loose={@state.has(:loose)}
     class.stained={@state.has(:stained)}
     class.endangered={@kind != :stub and findings.is_endangered(gathering, leaf)}
-    data-leaf={leaf.name()}
+    data-leaf={if not is_passing { leaf.name() }}
     data-tip={tip(gathering, leaf, findings)}
   >
     <path class="fold" d={fold_path(gathering, leaf, shape, y)}/>
@@ -186,7 +218,7 @@ fn tip(gathering: Gathering, leaf: Leaf, findings: Findings) -> Text {
   state = "{name} is {findings.at(leaf).condition.label}{risk}."
   partner = gathering.partner(leaf) else {
     support = gathering.support(leaf) else return "{state} It has no partner."
-    return "{state} It's attached to {support.name()}."
+    return "{state} It lies beside {support.name()}."
   }
 
   stub = if gathering.is_stub(partner) { "the stub of " } else { "" }
@@ -207,7 +239,7 @@ fn outline(kind: Kind, from: Int, to: Int, y: Int) -> Text {
     :ordinary => "M{from} {y} H{to}"
     :stub => "M{from} {y} H{joint} m0 -3 v6"
     :insert => "M{joint} {y - 4} Q{from} {y - 4} {from} {y - 2} Q{from} {y} {joint} {y} H{to}"
-    :plate => "M{from} {y - 3} H{to} v6 H{from} z"
+    :plate => "M{from} {y - 3} H{to - 6} v6 H{from} z"
     :cancel => "M{from} {y} H{to} M{from + 1} {y - 4} v8 M{joint} {y - 4} v8"
   }
 }
@@ -233,7 +265,8 @@ pub view Legend(has_flaws: Bool = true) {
 view Key(class: Literal, kind: Kind, label: Str) {
   <li>
     <svg viewBox="0 0 46 12" width="46" aria-hidden="true">
-      <g class="sample {class}">
+      // A stub is short, so it's moved up to its label.
+      <g class="sample {class}" transform={if kind == :stub { "translate(22 0)" }}>
         if kind is not :insert | :plate { <path class="fold" d="M2 6 H14"/> }
         <Blade kind={kind} from={14} to={42} y={6}/>
       </g>

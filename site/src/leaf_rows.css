@@ -22,3 +22,9 @@ button { flex: none }
   li small { font-size: .7rem }
   .mark { padding-inline: .35rem; font-size: .8rem }
 }
+
+/* This leaves room for a name as long as Plate 500. */
+@media (max-width: 25rem) {
+  .leaf-rows { grid-template-columns: 2.75rem minmax(0, 1fr) }
+  .leaf-name { font-size: .95rem }
+}
