@@ -62,6 +62,28 @@ test "a size that's raised is never read as another" (picks: List<u8>, sheets: u
 
 test "no text makes the reader panic" (text: Text) { _ = mistake_in(text) }
 
+test "no run of a formula's marks makes the reader panic" (picks: List<u8>) {
+  pieces = ["A", "A8", "(", ")", " ", "-", "−", "+", "±", "1", "²", "^", "A8(", "A1"]
+  typed = picks.map(pick => copy pieces[pick % 14]).join("")
+  gatherings = parse(typed) catch _ { return }
+  expect parse(write(gatherings)) == gatherings
+}
+
+// Every formula meant this before there were changes.
+test "words that are each a gathering are read as those gatherings" (words: List<(u8, u8, u8)>) {
+  (starts, marks) = (["", "(", "2", "²", "^2"], ["(", ")", "A", "(A", "(a)", "A)"])
+  var typed = "A8", expected: List<Gathering> = parse("A8")
+  for (start, mark, size) in words {
+    word = "{starts[start % 5]}{marks[mark % 6]}{["2", "⁴", "^12"][size % 3]}"
+    gathering = (parse_part(word) catch _ { continue })[0]
+    if expected.any(it => it.signature == gathering.signature) { continue }
+    typed.add(" {word}")
+    expected.push(gathering)
+  }
+
+  expect parse(typed) == expected
+}
+
 test "what's written reads back the same" (steps: List<(u8, Bool)>) {
   pool = parse("π2 *2 a-c2 R-T2 U2 V2 W2 X-2C2 Aa-Cc2 AA-CC2")
   var gatherings = List<Gathering>(), next = 0

@@ -60,6 +60,24 @@ test "only a cataloger alters plates or changes, and only while the book has no 
   })
 }
 
+test "a book that was signed with no plates keeps its pairs, and can't be given any" {
+  play(() => {
+    cat = signed_in("admin")
+    id = cat.send(Server.catalog.add(entry_for("Kent", "π2 A8")))
+    key = begun(cat, id)
+    cat.send(
+      Server.checks.mark(handle_of(cat, key), Leaf { signature: "π", number: 1 }, :missing, true)
+    )
+    finish(cat, key)
+    gatherings = cat.send(Server.books.one(id)).gatherings
+    expect seen_by(cat, key).inspection.findings.endangered(gatherings).map(it => it.name())
+      == ["π2"]
+    expect cat.send(Server.catalog.entry(id)) == entry_with("π² A⁸", "")
+    expect rewrite(cat, id, entry_with("π² A⁸", "at end: Map")) fails e
+      and e.message.contains("its plates can't be altered")
+  })
+}
+
 test "if a plate is added as a check begins, the check has it or it's refused" {
   play(() => {
     (cat, ann) = (signed_in("admin"), joined("ann"))
