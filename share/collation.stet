@@ -71,7 +71,7 @@ pub fn leaf_count(gatherings: [Gathering]) -> Int {
 }
 
 fn Gathering.leaf_count(self) -> Int {
-  claim result == @leaves().count(leaf => not leaf.is_plate())
+  claim if @leaves() returns listed { result == listed.count(leaf => not leaf.is_plate()) }
 
   if @is_plain() { @size } else { @leaves().count(leaf => not leaf.is_plate()) }
 }
@@ -172,23 +172,45 @@ pub fn Gathering.leaf(self, number: Int) -> Leaf {
   Leaf { signature: @signature, number }
 }
 
-// A plate, as a check names it.
-pub fn Gathering.leaf_for(self, plate: Plate) -> Leaf {
-  Leaf { signature: @signature, number: plate.beside, addition: :plate(plate.side, plate.number) }
-}
-
 // The gathering's leaves, stubs and additions, from front to back.
 pub fn Gathering.contents(self) -> List<Leaf> {
   claim every leaf: Leaf { result.has(leaf) == @has_place_for(leaf) }
   claim is_in_order(result)
+  claim if @is_plain() { result.size == @size }
 
   folded = List.filled_by(@size, i => @leaf(i + 1))
   if @is_plain() { return folded }
-  plates = @plates.map(plate => @leaf_for(plate))
-  Set.of(folded + @inserts() + plates).into_list().sorted_by(leaf => leaf.rank())
+  unsorted = folded + @inserts() + @plates_as_leaves()
+  prove every leaf: Leaf { unsorted.has(leaf) == @has_place_for(leaf) }
+  in_order(unsorted)
+}
+
+fn in_order(unsorted: [Leaf]) -> List<Leaf> {
+  proved require every one in unsorted {
+    every other in unsorted { one.signature == other.signature }
+  }
+
+  claim every leaf: Leaf { result.has(leaf) == unsorted.has(leaf) }
+  claim is_in_order(result)
+
+  Set.of(unsorted).into_list().sorted_by(leaf => leaf.rank())
+}
+
+fn Gathering.plates_as_leaves(self) -> List<Leaf> {
+  claim every leaf: Leaf {
+    result.has(leaf) == (@has_place_for(leaf) and leaf.is_plate())
+  }
+
+  @plates.map(plate => {
+    Leaf { signature: @signature, number: plate.beside, addition: :plate(plate.side, plate.number) }
+  })
 }
 
 fn Gathering.inserts(self) -> List<Leaf> {
+  claim every leaf: Leaf {
+    result.has(leaf) == (@has_place_for(leaf) and leaf.addition is some(:insert(_)))
+  }
+
   @changes.flat_map(change => List.filled_by(change.insert_count(), i => {
     Leaf { signature: @signature, number: change.number, addition: :insert(i + 1) }
   }))
@@ -197,9 +219,10 @@ fn Gathering.inserts(self) -> List<Leaf> {
 pub fn Gathering.leaves(self) -> List<Leaf> {
   claim every leaf: Leaf { result.has(leaf) == @has(leaf) }
   claim is_in_order(result)
+  claim if @is_plain() { result.size == @size }
 
   var listed = @contents()
-  listed.retain(leaf => not @is_stub(leaf))
+  if not @changes.is_empty() { listed.retain(leaf => not @is_stub(leaf)) }
   listed
 }
 
@@ -239,4 +262,28 @@ pub proof fn leaves_come_in_pairs(gathering: Gathering, leaf: Leaf) {
   claim gathering.partner(leaf) is some(other)
     and other != leaf
     and gathering.partner(other) == leaf
+}
+
+// Plates, inserts, cancels and stubs never change which leaves pair.
+pub proof fn pairs_are_as_folded(gathering: Gathering, number: LeafNumber) {
+  require number <= gathering.size
+
+  spec plain = Gathering { signature: gathering.signature, size: gathering.size }
+  claim gathering.partner(gathering.leaf(number)) == plain.partner(plain.leaf(number))
+}
+
+// The other claims go by `has`, so a slip in it could otherwise hide a plate from them all.
+pub proof fn a_check_covers_all_but_stubs(gathering: Gathering, leaf: Leaf) {
+  require leaf.signature == gathering.signature
+
+  spec cut = LeafChange { number: leaf.number, alteration: :cut }
+  claim gathering.has(leaf) == match leaf.addition {
+    none => leaf.number <= gathering.size and not gathering.changes.has(cut)
+    some(:insert(nth)) => any change in gathering.changes {
+      change.number == leaf.number and change.alteration is :inserts(count) and nth <= count
+    }
+    some(:plate(side, number)) => any plate in gathering.plates {
+      (plate.side, plate.number, plate.beside) == (side, number, leaf.number)
+    }
+  }
 }

@@ -1,5 +1,5 @@
 // What changed between two checks of a book.
-import ./collation { Collation, Gathering, Leaf }
+import ./collation { Collation, Gathering, Leaf, LeafChange, LeafNumber }
 import ./condition { Finding, Findings, Flaw }
 
 pub data Change { leaf: Leaf, before: Finding, after: Finding }
@@ -108,4 +108,23 @@ pub proof fn no_damage_is_overlooked(
   require collation.is_in_book(leaf, gatherings) and before.at(leaf).condition != :missing
   require after.at(leaf).condition.has(flaw) and not before.at(leaf).condition.has(flaw)
   claim Outcome.of(changes(gatherings, before, after)).worse > 0
+  claim any change in changes(gatherings, before, after) {
+    change.leaf == leaf and change.verdict() == :worse
+  }
+}
+
+// Nobody is blamed for a leaf that was never issued, whatever a check may hold.
+pub proof fn no_stub_is_reported(
+  gatherings: Collation,
+  before: Findings,
+  after: Findings,
+  gathering: Gathering,
+  number: LeafNumber,
+) {
+  require gatherings.has(gathering)
+  require gathering.changes.has(LeafChange { number, alteration: :cut })
+
+  spec stub = Leaf { signature: gathering.signature, number }
+  claim not after.with_flaw(gatherings, :missing).has(stub)
+  claim every change in changes(gatherings, before, after) { change.leaf != stub }
 }
