@@ -67,7 +67,7 @@ Loans:
 - A change is refused, by name, if its leaf is outside that gathering or range, if a leaf is cut or cancelled twice or both, if a leaf has two sets of inserts, if inserts follow a stub, or if a gathering would be all stubs.
 - A signature can have brackets, so a bracket after a space only begins changes if a change follows it. A8 (a)4 is two gatherings. A change has no spaces in it, and its leaf's number isn't raised.
 - A changed gathering is written on its own, with its changes in leaf order. A single leaf's 1 isn't raised.
-- A formula can be typed in up to 10,000 characters. If it's longer once it's written out, the entry can still be saved with that formula as it stands.
+- A formula can be typed in up to 10,000 characters. If it's longer once it's written out, the entry can still be saved with that formula as it stands, but an altered one has to fit.
 - A book has up to 500 plates, one to a line: "before π1: Portrait", "after C4: Map of Kent" or "at end: Table of tides". A caption has 1 to 100 characters. Blank lines and extra spaces around a line's parts are skipped. Any other line is refused, by its number, even one that begins "After". So is one whose leaf is a stub, an insert or not in the book.
 - A plate lies next to its leaf, ahead of any inserts, and those at the end close the last gathering. Plates in one place keep their typed order. They're named Plate 1, Plate 2 and so on in the book's order, which is how the form lists them once they're saved.
 - A due date can't be set in the past. Anyone can move it until the book is back. A loan is overdue from the day after, in the server's time zone, but not while the book is being checked back in.

@@ -1,6 +1,6 @@
 # Leaf by Leaf
 
-A rare bookseller's condition register. A cataloger enters a book's gatherings as a collation formula, such as `π2 A-R8 S4`. Assistants check the copy before it goes to a fair or a customer and again when it's back, marking leaves as missing, loose or stained, and sign what they found. The app draws the folds, flags each leaf whose partner has come away, and lists what changed between any two signed checks. NOTES.md has the rules, and any questions that are open.
+A rare bookseller's condition register. A cataloger enters a book's gatherings as a collation formula, such as `π1 A-R8 (-A1, ±D3, F4+2) S4`, which has a single leaf, a stub, a cancel and two inserts, and lists its plates, as in `after C4: Map of Kent`. Assistants check the copy before it goes to a fair or a customer and again when it's back, marking leaves and plates as missing, loose or stained, and sign what they found. The app draws the folds, flags each leaf whose partner has come away, and lists what changed between any two signed checks. NOTES.md has the rules, and any questions that are open.
 
     ADMIN_EMAIL=you@example.com ADMIN_PASSWORD=… stet run    # then open http://127.0.0.1:8080
     stet prove && stet test --scripts                        # needs Node 22.15, Chromium and Python 3
@@ -8,12 +8,14 @@ A rare bookseller's condition register. A cataloger enters a book's gatherings a
 Those two settings add the first cataloger. Sign in, and under People give your own name and invite the others. `stet run` prints the invitations instead of mailing them. An empty register offers three unchecked sample books, for practice.
 
 ## What's proved
+A leaf here may be a single leaf, a cancel, an insert or a plate, but never a stub.
+
 **No call to the server can break these rules** (src/state.stet), and each is checked on every save too:
 - A signed check is never changed or removed, and nor is the borrower that it names.
 - Only a cataloger enters, edits or removes a book, records or undoes a sale, or changes someone's name.
 - No account is given a name that another has, ignoring case and the spaces around it. Accounts that already shared one may keep it.
 - No two books have the same stock number. That the samples' own numbers differ is checked as they load.
-- A book that has a check keeps its gatherings, and stays in the register.
+- A book that has a check keeps its gatherings, with their stubs, cancels, inserts, plates and captions, and stays in the register.
 - Only whoever began a check can mark or sign it, and only they or a cataloger can discard it.
 - A check only marks leaves that the book has. This is also checked of the saved rows, when a start finds that another release wrote them.
 - A check only begins once the one before it is signed. It starts unsigned, with that one's marks and leaf notes, with nothing examined and no remarks.
@@ -31,9 +33,11 @@ Those two settings add the first cataloger. Sign in, and under People give your 
 - Sending a book out or amending its loan never sets a due date that has passed in the server's time zone. A loan is overdue exactly when the book is out, with no return check begun, and its due date is before today.
 
 **These hold for the functions in share/** that the screens call:
-- In a gathering, the first leaf pairs with the last, and so on inward. Every leaf is its partner's partner.
-- A leaf is endangered exactly when it's still attached and its partner is missing or loose.
-- The lists of missing, loose, stained, endangered and newly endangered leaves have every such leaf and no other, each once and in the book's order. So does a comparison, of the leaves whose marks or note differ.
+- In a gathering as it was folded, the first leaf pairs with the last, and so on inward, and each is its partner's partner. Plates, inserts, cancels and stubs never change that. A single leaf, an insert and a plate have no partner.
+- A leaf of a folded sheet is endangered exactly when it's still attached and its partner is missing or loose, so never if its partner is a stub. An insert or a plate is endangered exactly when it's still attached and its leaf is missing or loose. A single leaf and a plate at the end never are.
+- Every plate, insert and uncut leaf that's saved with a book is one that a check can mark. If one wasn't missing, and is lost or gains a flaw, a comparison lists it as worse.
+- A stub is never listed as missing, or in a comparison.
+- The lists of missing, loose, stained, endangered and newly endangered leaves have every such leaf and no other, each once and in the book's order. So does a comparison, of the leaves whose marks or note differ. That this order puts plates and inserts where the cataloger meant is only tested.
 - A leaf is called worse, and counted so, exactly when it has a new flaw and wasn't missing. It's better exactly when it has been found, or has lost a flaw and gained none. "Note changed" means that its marks are the same.
 - Putting Missing on a leaf and taking it off again leaves its marks and note as they were.
 
@@ -43,20 +47,21 @@ The proofs take it on trust that Stet's store and its other libraries work as th
 - Everything on the screens: the drawings, tables and totals, which two checks get compared, and that the review before signing shows all that it was sent.
 - That a new check never has a discarded one's id, and that changing the borrower stops an old screen from signing.
 - That the other calls are accepted when they should be, and the words of refusals. src/stages.tests has each kind of person try each step of a check or a loan, at each stage of a book's life.
-- Reading and writing formulas, and where each book is, which includes whether it's out.
+- Reading and writing formulas and plates, and numbering the plates. share/whole_book.tests compares generated books with a plain model of the rules.
+- Where each book is, which includes whether it's out.
 - That the screens take today's date from the server's time zone, in three zones and over a change of the clocks.
 - Accounts: signing in, invitations, and who may make someone a cataloger.
 - That a leaver's invitations are deleted. Every save also checks that the recorded sender of each open one is still a cataloger.
 - That visitors and disabled accounts see nothing, and that an assistant can't learn an email address. The compiler also checks that one function alone can read a borrower, and that takes a signed-in user.
 - That a screen only loads the leaf notes of the checks that it shows.
-- Other screens that are out of date, people acting at once, lost replies, crashes, the largest book, and 81 checks with the longest note on each of 1,472 leaves.
+- Other screens that are out of date, people acting at once, lost replies, crashes, the largest book, with and without 500 plates and the most inserts, an atlas on a phone, and 81 checks with the longest note on each of 1,472 leaves.
 
 ## Two limits
 - **Names that only look alike count as different.** "Ann" with an invisible space or a Cyrillic А is another name, so a cataloger who takes it and keeps it passes for Ann everywhere but under People, which gives the addresses.
 - **An upgrade ends no invitations.** If one was sent before senders were recorded, by a cataloger who has since left, it works for up to a week, unless another cataloger is disabled or demoted first. Look over People after upgrading, and delete any such invitation.
 
 ## Finding your way
-- share/ has the bookbinding: gatherings, formulas, a leaf's condition and comparisons.
+- share/ has the bookbinding: gatherings, formulas, plates, a leaf's condition and comparisons.
 - src/ is the server. state.stet has the data and its rules, and access.stet says who may do what.
 - site/src/ is the page. folds.stet draws the gatherings, and bench.stet is where a book is checked.
 
