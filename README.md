@@ -56,6 +56,8 @@ The proofs take it on trust that Stet's store and its other libraries work as th
 - That a screen only loads the leaf notes of the checks that it shows.
 - Other screens that are out of date, people acting at once, lost replies, crashes, the largest book, with and without 500 plates and the most inserts, an atlas on a phone, and 81 checks with the longest note on each of 1,472 leaves.
 
+That last test is too slow for `stet test`. After `stet build`, run it with `(cd "$(mktemp -d)" && PORT=8099 PROGRAM="$OLDPWD/tmp/main" "$OLDPWD/slow/long_history.py" && rm -r data)`.
+
 ## Two limits
 - **Names that only look alike count as different.** "Ann" with an invisible space or a Cyrillic А is another name, so a cataloger who takes it and keeps it passes for Ann everywhere but under People, which gives the addresses.
 - **An upgrade ends no invitations.** If one was sent before senders were recorded, by a cataloger who has since left, it works for up to a week, unless another cataloger is disabled or demoted first. Look over People after upgrading, and delete any such invitation.
@@ -70,7 +72,7 @@ The page uses Stet's look, data_table, dialog, tabs, tooltips, shortcuts, avatar
 ## Putting it online
 Stet's pages are experimental, and `stet doc KNOWN.pages` lists their known bugs.
 
-**Anyone who is signed in can fill the disk.** Nothing limits the number of checks or notes, signed checks can't be removed, and each edit saves its whole check again. The server holds them all in memory too. test/long_history.py writes about 7 GB in under a minute.
+**Anyone who is signed in can fill the disk.** Nothing limits the number of checks or notes, signed checks can't be removed, and each edit saves its whole check again. The server holds them all in memory too. slow/long_history.py writes about 7 GB in a minute or so.
 
 For a hosting service, run `stet release --verify --target x86_64-linux-gnu` and then `stet deploy docker`, which adds a Dockerfile and out/backup. Ship everything in out/, and give it these settings. `stet doc DEPLOY BACKUPS` has the rest.
 - HOST=0.0.0.0 serves other machines, and PORT is 8080 by default. HOSTS lists the names that people call it by, separated by commas, such as notes.example.com or a router's nas.lan or nas.fritz.box. The server refuses any other, apart from an address or a local name such as localhost.

@@ -1,5 +1,9 @@
 #!/usr/bin/env python3
 """Carries the longest note on every leaf of a book through 81 checks, in the built server."""
+import pathlib
+import sys
+
+sys.path.insert(0, str(pathlib.Path(__file__).resolve().parent.parent / "test"))
 from built_server import LONGEST_NOTE, Server
 
 LEAVES = 1_472
