@@ -1,9 +1,11 @@
+import calls { Edit }
 import server/access_test { Customer }
 import server/scenarios { anonymous }
 import server/two_worlds
+import ../share/collation { Leaf }
 import ./account { joined, signed_in }
-import ./catalog { enter }
-import ./checks { begun, finish }
+import ./catalog { Entry, enter, entry_for }
+import ./checks { begun, finish, handle_of }
 import ./loans { amend_to, lend, terms_for }
 import ./main { play }
 import ./people { invited }
@@ -61,6 +63,7 @@ fn set_up_shop(name: Str) -> Customer {
   (_, id) = (enter(cataloger, "new-{name}"), enter(cataloger, name))
   finish(assistant, begun(assistant, id), [("A1", :loose)])
   _ = begun(assistant, id)
+  mark_a_plate(cataloger, assistant, "atlas-{name}")
   finish(assistant, lend(assistant, enter(cataloger, "out-{name}"), terms_for(name)))
   leaving = lend(assistant, enter(cataloger, "going-{name}"), terms_for(name))
   var to_a_customer = terms_for(name)
@@ -70,4 +73,12 @@ fn set_up_shop(name: Str) -> Customer {
     people: [cataloger, copy assistant],
     refused: [(assistant, only_for_catalogers), (leaver, only_for_the_shop)],
   }
+}
+
+fn mark_a_plate(cataloger: scenarios.TestClient, assistant: scenarios.TestClient, title: Str) {
+  id = cataloger.send(Server.catalog.add(Entry { ..entry_for(title), plates: "after A1: Map" }))
+  handle = handle_of(assistant, begun(assistant, id))
+  plate = Leaf { signature: "A", number: 1, addition: :plate(:after, 1) }
+  assistant.send(Server.checks.mark(handle, plate, :loose, true))
+  _ = assistant.send(Server.checks.annotate(handle, plate, Edit.of("", "Torn")))
 }
