@@ -110,7 +110,31 @@ pub fn leaves(gatherings: [Gathering]) -> List<Leaf> {
   claim is_front_to_back(result, gatherings)
   claim result.count(leaf => not leaf.is_plate()) == leaf_count(gatherings)
 
-  gatherings.flat_map(gathering => gathering.leaves())
+  var listed = List<Leaf>()
+  for at, gathering in gatherings {
+    invariant every leaf: Leaf { listed.has(leaf) == is_in_book(leaf, gatherings[..at]) }
+    invariant is_front_to_back(listed, gatherings)
+
+    own = gathering.leaves()
+    proof follows_on(listed, own, gatherings, at)
+    listed.append(own)
+  }
+
+  listed
+}
+
+// A gathering's leaves come after those of the gatherings before it.
+proof fn follows_on(earlier: [Leaf], own: [Leaf], gatherings: [Gathering], at: Int) {
+  require 0 <= at < gatherings.size
+  require is_front_to_back(earlier, gatherings) and is_in_order(own)
+  require every leaf in earlier { is_in_book(leaf, gatherings[..at]) }
+  require every leaf in own { gatherings[at].has(leaf) }
+  claim is_front_to_back(earlier + own, gatherings)
+
+  prove is_front_to_back(own, gatherings)
+  prove every first in earlier {
+    every second in own { comes_before(first, second, gatherings) }
+  }
 }
 
 pub fn Leaf.name(self) -> Text {
