@@ -1,13 +1,13 @@
 # Notes
 
 ## Open questions
-- **Should the register's Leaves column count plates?** It doesn't, so it gives the same 34 as a book that's summed up as "34 leaves in 5 gatherings, and 4 plates". A check's totals and comparisons do count a plate as a leaf, as in "1 leaf worse".
+- **Should a check that's already signed give a corrected caption?** It doesn't, since what was signed never changes, and exchanging two captions would otherwise turn a signed "Table of tides, loose" into "Table of fares, loose". So its page and its comparisons keep a slip such as "Veiw of Dover", and say that it has been corrected.
 
 ## Rules that always hold
 Who may see and do what:
 - A visitor sees nothing of the register, and can't join without an invitation.
 - Everyone who is signed in sees every book, check and loan. They can all check a book, send it out and check it back in.
-- Only a cataloger can enter, edit or remove a book, or record a sale.
+- Only a cataloger can enter, edit or remove a book, correct a caption, or record a sale.
 - Catalogers look after the accounts, and nobody else can change another person's. A shop can have several.
 - Once a cataloger is disabled or demoted, no invitation of theirs lets anyone in.
 - Only a cataloger can change the name that someone signs with.
@@ -15,13 +15,14 @@ Who may see and do what:
 
 Books:
 - In a gathering, the first leaf pairs with the last, the second with the next to last, and so on. Plates, inserts, cancels and stubs never change which leaves pair.
-- Once a book has a check, even an unsigned one, nobody can alter its plates, their captions or anything in its formula, or remove it. If its only check is discarded, it's unchecked again.
-- After a check is signed, nobody can correct a mistake in the formula or the plates. The cataloger enters the book again, and the old record stays.
+- Once a book has a check, even an unsigned one, nobody can add, remove or move a plate, alter anything in its formula, or remove the book. If its only check is discarded, it's unchecked again.
+- A plate keeps its number, its marks and its note when its caption is corrected.
+- After a check is signed, nobody can correct a mistake in the formula, or in which plates there are and where. The cataloger enters the book again, and the old record stays.
 - No two books have the same stock number, and no two gatherings in a book have the same signature.
 
 Checks:
 - A signed check can't be changed or removed by anyone.
-- A signature always shows whose account made it, by that account's present name, and what was signed never changes.
+- A signature always shows whose account made it, by that account's present name, and what was signed never changes. That includes the captions.
 - Only the person who began a check can mark it or sign it. They or a cataloger can discard it until then.
 - No check arrives already signed, even in an empty register.
 - Nothing that's done in a discarded check carries over to the one that replaces it.
@@ -30,7 +31,7 @@ Checks:
 - A check only marks leaves, inserts and plates that the book has. A stub is never marked, noted or reported as missing.
 - A plate, insert or single leaf that goes out, and is lost or gains a flaw, is always listed as worse.
 - A check can't be signed until every gathering has been examined.
-- Nobody signs marks that they haven't been shown.
+- Nobody signs marks or captions that they haven't been shown.
 - What a screen loads doesn't grow with the leaf notes of checks that it doesn't show.
 
 Loans:
@@ -52,6 +53,11 @@ Loans:
 - Nothing limits how many checks a book has, or how many of its leaves have notes. Its history lists every check, with what changed.
 - Only signed checks are compared, always from the earlier to the later.
 - A book's title and other details can be corrected at any time. A signed check keeps the title, the stock number and the signer's name as they were. Its own page and a comparison both give the old title and stock number, if either has changed.
+- Any number of captions can be corrected in one save, with the other details, wherever the book is. The book's page, the bench and the review before signing then give the new ones. A check that's under way keeps its marks, notes and examined gatherings, and a loan goes on as it was.
+- On a checked book, a save that would add, remove or move a plate is refused whole, with a message that only captions can be corrected. Changing a line's leaf, or its "before", "after" or "at end", is a move. A line that can't be read is refused by its number, as on any book.
+- If a check begins while the edit form is open, the formula goes back to the saved one. What's typed under Plates stays, since it may have corrections in it.
+- A signed check's page and a comparison give each caption as it was signed, and name the plates whose captions have been corrected since. If two checks were signed with different captions, a row of their comparison gives both. A corrected caption isn't a change to a leaf.
+- If a caption is corrected while the review before signing is open, the next press of Sign is stopped, and the checker can press again.
 - A signed check doesn't keep the book's description, which can be rewritten with no trace.
 - A signer whose account has another name now, even if only its case differs, is shown and printed as "Ann (now Cy)".
 - Accounts that already share a name keep working, and can be saved or invited again under it. One that gives it up can't take it back.
@@ -70,6 +76,7 @@ Loans:
 - A formula can be typed in up to 10,000 characters. If it's longer once it's written out, the entry can still be saved with that formula as it stands, but an altered one has to fit.
 - A book has up to 500 plates, one to a line: "before π1: Portrait", "after C4: Map of Kent" or "at end: Table of tides". A caption has 1 to 100 characters. Blank lines and extra spaces around a line's parts are skipped. Any other line is refused, by its number, even one that begins "After". So is one whose leaf is a stub, an insert or not in the book.
 - A plate lies next to its leaf, ahead of any inserts, and those at the end close the last gathering. Plates in one place keep their typed order. They're named Plate 1, Plate 2 and so on in the book's order, which is how the form lists them once they're saved.
+- The register's Leaves column leaves out plates. A check's totals and comparisons count a plate as a leaf, as in "1 leaf worse".
 - A due date can't be set in the past. Anyone can move it until the book is back. A loan is overdue from the day after, in the server's time zone, but not while the book is being checked back in.
 - Discarding an outgoing check cancels its loan.
 - A book that's sold while it's out is no longer due back. To check it in after all, a cataloger first undoes the sale.
