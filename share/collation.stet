@@ -80,6 +80,17 @@ pub spec fn is_in_book(leaf: Leaf, gatherings: [Gathering]) -> Bool {
   any gathering in gatherings { gathering.has(leaf) }
 }
 
+// Whether two books have the same formula, and the same plates in the same places.
+pub fn match_but_for_captions(first: [Gathering], second: [Gathering]) -> Bool {
+  first.size == second.size and every i in 0..first.size {
+    first[i].without_captions() == second[i].without_captions()
+  }
+}
+
+fn Gathering.without_captions(self) -> Gathering {
+  Gathering { ..self, plates: @plates.map(plate => Plate { ..plate, caption: "?" }) }
+}
+
 // The one leaf is in an earlier gathering than the other, or earlier in the same one.
 pub spec fn comes_before(first: Leaf, second: Leaf, gatherings: [Gathering]) -> Bool {
   any i in 0..gatherings.size {

@@ -2,6 +2,7 @@
 import calls { Edit, Seen }
 import unicode
 import server/backend { Tx, User }
+import ../share/collation
 import ../share/formula
 import ../share/plates
 import ./access
@@ -39,17 +40,22 @@ export mutation update(user: User, edit db: State, id: Text, typed: Edit<Entry>)
   if now.formula != was.formula { require_short(now.formula) }
   book = book_from(db, id, now)
   if book.gatherings != saved.gatherings and access.check_count(db, user, id) > 0 {
-    if formula.write(book.gatherings) == was.formula {
-      message = "This book has been checked, so its plates can't be altered."
-      fail calls.invalid(message, field: "plates")
-    }
-
-    message = "This book has been checked, so its gatherings can't be altered."
-    fail calls.invalid(message, field: "formula")
+    require_only_captions(saved, book)
   }
 
   db.books.put(id, book)
   Entry(book)
+}
+
+fn require_only_captions(checked: Book, edited: Book) {
+  if collation.match_but_for_captions(checked.gatherings, edited.gatherings) { return }
+  if formula.write(edited.gatherings) == formula.write(checked.gatherings) {
+    message = "This book has been checked, so only captions can be corrected. A plate can't be added, removed or moved."
+    fail calls.invalid(message, field: "plates")
+  }
+
+  message = "This book has been checked, so its gatherings can't be altered."
+  fail calls.invalid(message, field: "formula")
 }
 
 export mutation remove(user: User, edit db: State, id: Text, seen: Seen<Entry>) {

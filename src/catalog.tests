@@ -1,8 +1,11 @@
 import test_tabs { css }
 import server/scenarios { TestClient }
-import ../share/collation
 import ./account { joined, signed_in }
 import ./main { play }
+
+pub const only_captions = "This book has been checked, so only captions can be corrected. A plate can't be added, removed or moved."
+
+pub const fixed_formula = "This book has been checked, so its gatherings can't be altered."
 
 pub fn entry_for(title: state.Title, formula: Text = "A4 B8") -> Entry {
   Entry { details: Details { stock_number: "No. {title}", title }, formula }

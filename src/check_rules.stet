@@ -40,9 +40,12 @@ pub fn is_complete_if_signed(db: State, book_id: Str, saved: Check) -> Bool {
   book.gatherings.all(gathering => saved.inspection.examined.has(gathering.signature))
 }
 
+// Only the captions may differ.
 pub fn keeps_checked_gatherings(before: State, after: State) -> Bool {
   after.books.all_changes(before.books, (id, was, now) => {
-    was is none or after.checks.count_under(id) == 0 or now?.gatherings == was?.gatherings
+    was is not some(checked)
+      or after.checks.count_under(id) == 0
+      or (now is some(saved) and collation.match_but_for_captions(checked.gatherings, saved.gatherings))
   })
 }
 

@@ -6,7 +6,7 @@ import server/scenarios { TestClient, becomes_true }
 import ../share/collation { Leaf }
 import ../share/plates { kent_formula, kent_plates }
 import ./account { joined, signed_in }
-import ./catalog { Entry, entry_for, rewrite }
+import ./catalog { Entry, entry_for, fixed_formula, only_captions, rewrite }
 import ./checks { begun, examine_all, finish, handle_of, seen_by }
 import ./loans { lend, take_back }
 import ./main { play }
@@ -38,11 +38,11 @@ test "only a cataloger alters plates or changes, and only while the book has no 
     (cat, ann) = (signed_in("admin"), joined("ann"))
     id = enter_kent(cat)
     saved = cat.send(Server.catalog.entry(id))
-    (altered, part) = each(
-      (Entry { ..saved, plates: saved.plates + "\nat end: Index map" }, "plates"),
-      (Entry { ..saved, plates: saved.plates.replace("Dover", "Deal") }, "plates"),
-      (Entry { ..saved, plates: "" }, "plates"),
-      (Entry { ..saved, formula: "π1 A⁸(-A1) B–C⁸ D⁸(D4+2)" }, "gatherings"),
+    (altered, refusal) = each(
+      (Entry { ..saved, plates: saved.plates + "\nat end: Index map" }, only_captions),
+      (Entry { ..saved, plates: saved.plates.replace("B2", "B3") }, only_captions),
+      (Entry { ..saved, plates: "" }, only_captions),
+      (Entry { ..saved, formula: "π1 A⁸(-A1) B–C⁸ D⁸(D4+2)" }, fixed_formula),
     )
 
     expect ann.send(Server.catalog.update(id, Edit.of(saved, altered))) fails e
@@ -52,8 +52,7 @@ test "only a cataloger alters plates or changes, and only while the book has no 
     var retitled = entry_with(kent_formula, kent_plates)
     retitled.details.title = "Kent Surveyed"
     expect rewrite(cat, id, retitled) == Entry { ..saved, details: retitled.details }
-    expect rewrite(cat, id, altered) fails e
-      and e.message == "This book has been checked, so its {part} can't be altered."
+    expect rewrite(cat, id, altered) fails e and e.message == refusal
 
     ann.send(Server.checks.discard(Seen.of(seen_by(ann, key).revision)))
     expect rewrite(cat, id, altered) == altered
@@ -74,7 +73,7 @@ test "a book that was signed with no plates keeps its pairs, and can't be given 
       == ["π2"]
     expect cat.send(Server.catalog.entry(id)) == entry_with("π² A⁸", "")
     expect rewrite(cat, id, entry_with("π² A⁸", "at end: Map")) fails e
-      and e.message.contains("its plates can't be altered")
+      and e.message == only_captions
   })
 }
 

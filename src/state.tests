@@ -114,13 +114,31 @@ test "a checked book keeps its plates and the changes in its formula" {
   (typed_formula, typed_plates) = each(
     ("A4", "after A2: Map"),
     ("A4(±A1, A3+1)", "after A2: Map"),
-    ("A4(±A1)", "after A2: Chart"),
+    ("A4(±A1) B2", "after A2: Map"),
+    ("A4(±A1)", "after A3: Map"),
+    ("A4(±A1)", "after A2: Map\nafter A2: Map"),
     ("A4(±A1)", "before A2: Map"),
     ("A4(±A1)", ""),
   )
 
   altered = Book { ..book(), gatherings: plates.bind(typed_plates, formula.parse(typed_formula)) }
   expect broken_by("cat", before, db => db.books.put("herbal", altered))
+    == "a checked book keeps its gatherings"
+}
+
+fn with_map(caption: Str) -> Book {
+  Book { ..book(), gatherings: plates.bind("after A2: {caption}", formula.parse("A4")) }
+}
+
+test "only a cataloger corrects a checked book's caption, and its plate keeps its number" {
+  var before = shop_with(each(draft_by("ann"), signed_by("ann"))), corrected = with_map("Map")
+  before.books.put("herbal", with_map("Mpa"))
+  expect broken_by("cat", before, db => db.books.put("herbal", corrected)) is none
+  expect broken_by("ann", before, db => db.books.put("herbal", corrected))
+    == "only a cataloger can enter, edit or remove a book"
+
+  corrected.gatherings[0].plates[0].number = 2
+  expect broken_by("cat", before, db => db.books.put("herbal", corrected))
     == "a checked book keeps its gatherings"
 }
 

@@ -1,0 +1,132 @@
+// Correcting a plate's caption once its book has a check.
+import calls { Edit }
+import server/scenarios { TestClient }
+import ../share/collation { Leaf }
+import ../share/plates { kent_formula }
+import ./account { joined, signed_in }
+import ./catalog { Entry, entry_for, fixed_formula, only_captions, rewrite }
+import ./checks { begun, finish, handle_of, seen_by }
+import ./main { play }
+import ./books
+
+with scenarios
+
+const hasty = """
+  before π1: Portrait
+  after B2: Veiw of Dover
+  after D4: Map of Kent
+  at end: Table of tides
+  at end: Table of fares
+  """
+
+const tides = Leaf { signature: "D", number: 8, addition: :plate(:at_end, 4) }
+
+// Returns a cataloger, an assistant and the book's id.
+fn shop_with_kent() -> (TestClient, TestClient, Text) {
+  cat = signed_in("admin")
+  id = cat.send(Server.catalog.add(Entry { ..entry_for("Kent", kent_formula), plates: hasty }))
+  (cat, joined("ann"), id)
+}
+
+fn entry_of(cataloger: TestClient, id: Str) -> Entry { cataloger.send(Server.catalog.entry(id)) }
+
+// Saves these lines, and returns the Plates field as it then stands.
+fn retype(cataloger: TestClient, id: Str, lines: Str) -> Text {
+  _ = rewrite(cataloger, id, Entry { ..entry_of(cataloger, id), plates: lines })
+  entry_of(cataloger, id).plates
+}
+
+fn corrected() -> Text { hasty.replace("Veiw", "View") }
+
+fn tables_exchanged() -> Text {
+  lines = hasty.lines()
+  [0, 1, 2, 4, 3].map(i => lines[i]).join("\n")
+}
+
+test "a save that adds, removes or moves a plate, or alters the formula, is refused whole" {
+  play(() => {
+    (cat, ann, id) = shop_with_kent()
+    key = begun(ann, id)
+    if each(false, true) { finish(ann, key) }
+    saved = entry_of(cat, id)
+    var retitled = copy saved
+    retitled.details.title = "Kent Surveyed"
+    altered: List<Text> = [
+      hasty + "\nat end: Index",
+      hasty.replace("before π1: Portrait\n", ""),
+      hasty.replace("after B2", "after B3"),
+      hasty.replace("after B2", "before B2"),
+      hasty.replace("after B2", "before B3"),
+      hasty.replace("after B2", "after C2"),
+      hasty.replace("at end: Table of tides", "after D8: Table of tides"),
+      corrected().replace("after D4", "at end"),
+    ]
+    for lines in altered {
+      expect rewrite(cat, id, Entry { ..retitled, plates: lines }) fails e
+        and e.message == only_captions
+    }
+
+    uncancelled = Entry { ..retitled, formula: "π1 A-D8 (D4+2, -A1)", plates: corrected() }
+    expect rewrite(cat, id, uncancelled) fails e and e.message == fixed_formula
+    expect entry_of(cat, id) == saved
+  })
+}
+
+test "a corrected caption has 1 to 100 characters, and can have a colon" {
+  play(() => {
+    (cat, ann, id) = shop_with_kent()
+    _ = begun(ann, id)
+    for caption in ["", "𝔞".repeat(101)] {
+      expect retype(cat, id, hasty.replace("Veiw of Dover", caption)) fails e
+        and e.message.starts_with("Line 2, ")
+        and e.message.ends_with("needs a caption of 1 to 100 characters.")
+    }
+
+    for caption in ["𝔞".repeat(100), "Dover: the castle"] {
+      _ = retype(cat, id, hasty.replace("Veiw of Dover", caption))
+      expect ann.send(Server.books.one(id)).gatherings[2].plates[0].caption == caption
+    }
+  })
+}
+
+test "lines are matched to the plates in the book's order, and the marks stay where they are" {
+  play(() => {
+    (cat, ann, id) = shop_with_kent()
+    key = begun(ann, id)
+    ann.send(Server.checks.mark(handle_of(ann, key), tides, :loose, true))
+    before = seen_by(ann, key)
+    expect retype(cat, id, (hasty.lines()[1..] + hasty.lines()[..1]).join("\n")) == hasty
+    expect seen_by(ann, key) == before
+
+    expect retype(cat, id, tables_exchanged()) == tables_exchanged()
+    last = ann.send(Server.books.one(id)).gatherings[4]
+    expect last.plates[1..].map(plate => "{plate.number} {plate.caption}")
+      == ["4 Table of fares", "5 Table of tides"]
+    expect seen_by(ann, key).inspection == before.inspection
+    expect before.inspection.findings.with_flaw([last], :loose).map(it => it.name()) == ["Plate 4"]
+  })
+}
+
+test "an assistant can't correct a caption, even during their own check" {
+  play(() => {
+    (cat, ann, id) = shop_with_kent()
+    if each(false, true) { _ = begun(ann, id) }
+    saved = entry_of(cat, id)
+    correction = Edit.of(saved, Entry { ..saved, plates: corrected() })
+    expect ann.send(Server.catalog.update(id, correction)) fails e and e.kind is :forbidden
+    expect entry_of(cat, id) == saved
+  })
+}
+
+test "plates can be added, moved and removed until there's a check, and then none can be given" {
+  play(() => {
+    (cat, ann, id) = shop_with_kent()
+    for lines in [hasty + "\nat end: Index", hasty.replace("B2", "B3"), ""] {
+      expect retype(cat, id, lines) == lines
+    }
+
+    _ = rewrite(cat, id, entry_for("Kent", "A8"))
+    _ = begun(ann, id)
+    expect retype(cat, id, "at end: Index") fails e and e.message == only_captions
+  })
+}
