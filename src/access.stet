@@ -3,6 +3,7 @@
 import calls
 import server/backend { User }
 import server/private_rows { Private }
+import ../share/collation { Collation }
 import ./roles
 import ./state { Book, Borrower, Check, CheckKey, Loan, State }
 
@@ -22,6 +23,11 @@ pub fn require_cataloger(user: User) {
 pub fn book_to_edit(db: State, user: User, id: Str) -> Book {
   require_cataloger(user)
   book(db, user, id)
+}
+
+// The book's gatherings when it had had this many corrections, if there has been another since.
+pub fn superseded(db: State, _user: User, book_id: Str, corrections: Int) -> Collation? {
+  db.superseded.get((book_id, corrections))?.gatherings
 }
 
 // This is also the number of the book's last check.

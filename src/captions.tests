@@ -1,12 +1,13 @@
 // Correcting a plate's caption once its book has a check.
-import calls { Edit }
-import server/scenarios { TestClient }
+import calls { Edit, Seen }
+import server/scenarios { TestClient, kill, start }
 import ../share/collation { Leaf }
 import ../share/plates { kent_formula }
 import ./account { joined, signed_in }
 import ./catalog { Entry, entry_for, fixed_formula, only_captions, rewrite }
 import ./checks { begun, finish, handle_of, seen_by }
 import ./main { play }
+import ./state { CheckKey }
 import ./books
 
 with scenarios
@@ -128,5 +129,64 @@ test "plates can be added, moved and removed until there's a check, and then non
     _ = rewrite(cat, id, entry_for("Kent", "A8"))
     _ = begun(ann, id)
     expect retype(cat, id, "at end: Index") fails e and e.message == only_captions
+  })
+}
+
+// The lines that this check's screen is sent for the book's plates.
+fn plates_in(person: TestClient, key: CheckKey) -> Text {
+  plates.write(seen_by(person, key).as_signed else person.send(Server.books.one(key.0)).gatherings)
+}
+
+// Where no check is under way, `sign` and `discard` begin one.
+type Step = sign | discard | correct | undo | retitle | restart
+type Steps = List<Step> where it.size <= 12
+
+test "whatever comes after, each signed check has the captions that it was signed with" (
+  steps: Steps,
+) {
+  set_time_limit(2m)
+  play(() => {
+    (cat, ann, id) = shop_with_kent()
+    var lines = Text(hasty), signed = List<Text>(), is_begun = false
+    for i, step in [Step.sign, :sign, :correct] + steps {
+      next: CheckKey = (id, signed.size + 1)
+      match (step, is_begun) {
+        (:sign | :discard, false) => is_begun = begun(ann, id) == next
+        (:sign, true) => {
+          finish(ann, next)
+          signed.push(lines)
+          is_begun = false
+        }
+        (:discard, true) => {
+          ann.send(Server.checks.discard(Seen.of(seen_by(ann, next).revision)))
+          is_begun = false
+        }
+        (:correct | :undo, _) => {
+          lines = if step == :undo { hasty } else { hasty.replace("Veiw", "View {i}") }
+          expect retype(cat, id, lines) == lines
+        }
+        (:retitle, _) => {
+          _ = rewrite(cat, id, Entry { ..entry_for("Kent {i}", kent_formula), plates: lines })
+        }
+        (:restart, _) => {
+          kill()
+          start([])
+        }
+      }
+
+      expect List.filled_by(signed.size, n => plates_in(ann, (id, n + 1))) == signed
+      if is_begun { expect plates_in(ann, next) == lines }
+    }
+  })
+}
+
+test "a book whose only check is discarded after a correction can be altered and removed" {
+  play(() => {
+    (cat, ann, id) = shop_with_kent()
+    key = begun(ann, id)
+    _ = retype(cat, id, corrected())
+    ann.send(Server.checks.discard(Seen.of(seen_by(ann, key).revision)))
+    expect entry_of(cat, id).plates == corrected() and retype(cat, id, "") == ""
+    cat.send(Server.catalog.remove(id, Seen.of(entry_of(cat, id))))
   })
 }

@@ -6,7 +6,7 @@ import ../share/collation
 import ../share/formula
 import ../share/plates
 import ./access
-import ./state { Book, Details, State }
+import ./state { Book, Details, State, Superseded }
 
 // A book as it's typed into the form.
 pub data Entry { details: Details, formula: Text, plates: Text = "" }
@@ -38,9 +38,13 @@ export mutation update(user: User, edit db: State, id: Text, typed: Edit<Entry>)
 
   // A formula can be longer as it's written than as it was typed.
   if now.formula != was.formula { require_short(now.formula) }
-  book = book_from(db, id, now)
+  var book = Book { ..book_from(db, id, now), corrections: saved.corrections }
   if book.gatherings != saved.gatherings and access.check_count(db, user, id) > 0 {
     require_only_captions(saved, book)
+    book.corrections += 1
+    if access.find_check(db, user, (id, 1))?.sign_off is not none {
+      db.superseded.insert((id, saved.corrections), Superseded { gatherings: saved.gatherings })
+    }
   }
 
   db.books.put(id, book)

@@ -32,6 +32,7 @@ pub fn has_true_names_if_signed(db: State, book_id: Str, saved: Check) -> Bool {
   sign_off.name == (db.names.get(saved.checker_id) else "")
     and sign_off.title == book.details.title
     and sign_off.stock_number == book.details.stock_number
+    and sign_off.corrections == book.corrections
 }
 
 pub fn is_complete_if_signed(db: State, book_id: Str, saved: Check) -> Bool {
@@ -46,6 +47,20 @@ pub fn keeps_checked_gatherings(before: State, after: State) -> Bool {
     was is not some(checked)
       or after.checks.count_under(id) == 0
       or (now is some(saved) and collation.match_but_for_captions(checked.gatherings, saved.gatherings))
+  })
+}
+
+// A checked book's count of corrections only ever stands for one set of captions. Once its first
+// check is signed, each set that's replaced is kept.
+pub fn records_corrections(before: State, after: State) -> Bool {
+  after.books.all_changes(before.books, (id, was, now) => {
+    (some(earlier), some(later)) = (was, now) else return true
+    if later.corrections == earlier.corrections {
+      return later.gatherings == earlier.gatherings or after.checks.count_under(id) == 0
+    }
+
+    is_kept = after.superseded.get((id, earlier.corrections))?.gatherings == earlier.gatherings
+    later.corrections > earlier.corrections and (is_kept or not is_signed(after, (id, 1)))
   })
 }
 

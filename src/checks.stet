@@ -1,7 +1,7 @@
 // Checking a book, from beginning a check to signing it.
 import calls { Edit, Seen }
 import server/backend { Tx, User }
-import ../share/collation { Leaf, Signature }
+import ../share/collation { Collation, Leaf, Signature }
 import ../share/comparison { Change, Outcome }
 import ../share/condition { Condition, Finding, Findings, Flaw, HiddenMarks, Note }
 import ../share/inspection { Inspection, Remarks }
@@ -53,6 +53,7 @@ pub data CheckView {
   hidden: HiddenMarks,      // So that the bench can show a press before it's saved.
   outcome: Outcome?,        // Since the check before it, if there is one.
   to_review: List<Change>,  // Those changes in full, for whoever is to sign it.
+  as_signed: Collation?,    // The book's gatherings, if a caption was corrected after the signing.
   revision: Revision,
   may_discard: Bool,
 }
@@ -75,6 +76,11 @@ pub fn shown(db: State, user: User, key: CheckKey) -> CheckView {
     hidden: saved.hidden,
     outcome: changes.map(listed => Outcome.of(listed)),
     to_review: if summed_up.may_mark { changes else [] } else { [] },
+    as_signed: if saved.sign_off is some(sign_off) {
+      access.superseded(db, user, key.0, sign_off.corrections)
+    } else {
+      none
+    },
     revision: revision_of(db, user, key, saved),
     may_discard: access.refusal(user, saved, :discard) is none,
   }
@@ -321,10 +327,11 @@ fn signed(db: State, user: User, book: Book, draft: Check, at: Moment) -> Check 
   }
 
   Details { title, stock_number, .. } = book.details
+  name = account.name_of(db, user.id)
   Check {
     ..draft,
     hidden: HiddenMarks {},
-    sign_off: SignOff { name: account.name_of(db, user.id), at, title, stock_number },
+    sign_off: SignOff { name, at, title, stock_number, corrections: book.corrections },
   }
 }
 

@@ -40,7 +40,8 @@ pub NameIndexes is store.Indexes<Text, UserName> {
   fn add_keys(edit self, _id: Text, name: UserName) { @name.add(unicode.name_key(name)) }
 }
 
-pub data Book { details: Details, gatherings: Collation }
+// `corrections` counts the saves that corrected its captions while it had a check.
+pub data Book { details: Details, gatherings: Collation, corrections: Int = 0 }
 
 pub fn Book.has(self, leaf: Leaf) -> Bool { @gatherings.any(gathering => gathering.has(leaf)) }
 
@@ -52,11 +53,15 @@ pub BookIndexes is store.Indexes<Text, Book> {
   }
 }
 
+// A book's gatherings before a correction of its captions. They're kept for its signed checks.
+pub data Superseded { gatherings: Collation }
+
 // A book's id, and the check's place among that book's, counting from 1.
 pub type CheckKey = (Text, Int)
 
 // This has its own copies of the names, so that correcting one doesn't change what was signed.
-pub data SignOff { name: Text, at: Moment, title: Text, stock_number: Text }
+// The captions are too long to copy, so `corrections`, which was the book's count, stands for them.
+pub data SignOff { name: Text, at: Moment, title: Text, stock_number: Text, corrections: Int = 0 }
 
 pub data Check {
   // Unlike its key, this is never used again. Older checks don't have one.
@@ -82,6 +87,9 @@ pub type State {
   pub names: store.Table<Text, UserName, store.InMemory, NameIndexes> = store.Table(),
   pub books: store.Table<Text, Book, store.InMemory, BookIndexes> = store.Table(),  // by id
   pub checks: store.Table<CheckKey, Check> = store.Table(),
+
+  // By the book's id, and the count of corrections that it had then.
+  pub superseded: store.Table<(Text, Int), Superseded> = store.Table(),
 
   // A loan has the key of its outgoing check, and the book's next check is its return.
   pub loans: store.Table<CheckKey, Loan> = store.Table(),
@@ -112,7 +120,7 @@ pub State is saved_state.Stored {
   // This runs after every change, and if a rule is broken, nothing is saved.
   fn rules(before: State, after: State, edit tx: saved_state.Tx) {
     // A new table won't compile until it's listed here.
-    State { names, books, checks, loans, inviters } = after
+    State { names, books, checks, superseded, loans, inviters } = after
     is_cataloger = roles.is_cataloger(tx.role)
 
     is_joining = names.all_changes(before.names, (id, was, _) => was is none and id == tx.user_id)
@@ -148,6 +156,14 @@ pub State is saved_state.Stored {
     same_if_checked = check_rules.keeps_checked_gatherings(before, after)
     kept_gatherings = tx.keeps_rule("a checked book keeps its gatherings", same_if_checked)
     proved require kept_gatherings
+
+    on_record = check_rules.records_corrections(before, after)
+    kept_captions = tx.keeps_rule("a correction leaves the signed captions on record", on_record)
+    proved require kept_captions
+
+    only_added = superseded.all_changes(before.superseded, (_, was, _) => was is none)
+    kept_superseded = tx.keeps_rule("superseded captions never change", only_added)
+    proved require kept_superseded
 
     only_unsigned = checks.all_old_rows(before.checks, was => was.sign_off is none)
     kept_signed = tx.keeps_rule("a signed check never changes", only_unsigned)

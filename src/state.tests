@@ -126,20 +126,61 @@ test "a checked book keeps its plates and the changes in its formula" {
     == "a checked book keeps its gatherings"
 }
 
-fn with_map(caption: Str) -> Book {
-  Book { ..book(), gatherings: plates.bind("after A2: {caption}", formula.parse("A4")) }
+fn with_map(caption: Str, corrections: Int) -> Book {
+  gatherings = plates.bind("after A2: {caption}", formula.parse("A4"))
+  Book { ..book(), gatherings, corrections }
+}
+
+// The book has a plate, whose caption has been corrected once and is still wrong.
+fn miscaptioned(first_check: Check) -> State {
+  var current = shop_with(first_check)
+  current.books.put("herbal", with_map("Mpa", 1))
+  current
+}
+
+fn supersede(edit db: State, caption: Str) {
+  db.superseded.put(("herbal", 1), Superseded { gatherings: with_map(caption, 1).gatherings })
+}
+
+fn correct(edit db: State, corrected: Book) {
+  supersede(edit db, "Mpa")
+  db.books.put("herbal", corrected)
 }
 
 test "only a cataloger corrects a checked book's caption, and its plate keeps its number" {
-  var before = shop_with(each(draft_by("ann"), signed_by("ann"))), corrected = with_map("Map")
-  before.books.put("herbal", with_map("Mpa"))
-  expect broken_by("cat", before, db => db.books.put("herbal", corrected)) is none
-  expect broken_by("ann", before, db => db.books.put("herbal", corrected))
+  before = miscaptioned(each(draft_by("ann"), signed_by("ann")))
+  var corrected = with_map("Map", 2)
+  expect broken_by("cat", before, db => correct(edit db, corrected)) is none
+  expect broken_by("ann", before, db => correct(edit db, corrected))
     == "only a cataloger can enter, edit or remove a book"
 
   corrected.gatherings[0].plates[0].number = 2
-  expect broken_by("cat", before, db => db.books.put("herbal", corrected))
+  expect broken_by("cat", before, db => correct(edit db, corrected))
     == "a checked book keeps its gatherings"
+}
+
+test "a correction leaves the signed captions on record" {
+  rule = "a correction leaves the signed captions on record"
+  (begun, signed) = (miscaptioned(draft_by("ann")), miscaptioned(signed_by("ann")))
+  (corrected, uncounted) = (with_map("Map", 2), with_map("Map", each(0, 1)))
+  expect broken_by("cat", begun, db => db.books.put("herbal", corrected)) is none
+  expect broken_by("cat", signed, db => db.books.put("herbal", corrected)) == rule
+  expect broken_by("cat", each(begun, signed), db => correct(edit db, uncounted)) == rule
+
+  broken = broken_by("cat", signed, db => {
+    supersede(edit db, "Map")
+    db.books.put("herbal", corrected)
+  })
+
+  expect broken == rule
+}
+
+test "superseded captions never change" {
+  rule = "superseded captions never change"
+  var before = miscaptioned(signed_by("ann"))
+  correct(edit before, with_map("Map", 2))
+  expect broken_by("cat", before, db => supersede(edit db, "Chart")) == rule
+  expect broken_by("cat", before, db => db.superseded.remove(("herbal", 1))) == rule
 }
 
 test "a signed check never changes" {
@@ -250,9 +291,10 @@ test "no book arrives with a check that's signed or filled in, even in an empty 
 test "a sign-off names the checker and the book" {
   var forged = signed_by("ann")
   if edit forged.sign_off is some(sign_off) {
-    match each(0..3) {
+    match each(0..4) {
       0 => sign_off.name = "cat"
       1 => sign_off.title = "Atlas"
+      2 => sign_off.corrections = 1
       else => sign_off.stock_number = "Atlas"
     }
   }
