@@ -82,13 +82,21 @@ pub spec fn is_in_book(leaf: Leaf, gatherings: [Gathering]) -> Bool {
 
 // Whether two books have the same formula, and the same plates in the same places.
 pub fn match_but_for_captions(first: [Gathering], second: [Gathering]) -> Bool {
-  first.size == second.size and every i in 0..first.size {
-    first[i].without_captions() == second[i].without_captions()
-  }
+  first.size == second.size
+    and every i in 0..first.size { first[i].without_captions() == second[i].without_captions() }
 }
 
 fn Gathering.without_captions(self) -> Gathering {
   Gathering { ..self, plates: @plates.map(plate => Plate { ..plate, caption: "?" }) }
+}
+
+// The plates of one book whose captions differ between two times.
+pub fn recaptioned(was: [Gathering], now: [Gathering]) -> List<Leaf> {
+  present = Set.of(now.flat_map(gathering => copy gathering.plates))
+  was.flat_map(gathering => {
+    corrected = gathering.plates.filter(plate => not present.has(plate))
+    Gathering { ..gathering, plates: corrected }.plates_as_leaves()
+  })
 }
 
 // The one leaf is in an earlier gathering than the other, or earlier in the same one.

@@ -1,7 +1,9 @@
 // Correcting a plate's caption once its book has a check.
 import calls { Edit, Seen }
-import server/scenarios { TestClient, kill, start }
+import test_tabs { css }
+import server/scenarios { TestClient, becomes_true, kill, start }
 import ../share/collation { Leaf }
+import ../share/condition { Flaw }
 import ../share/plates { kent_formula }
 import ./account { joined, signed_in }
 import ./catalog { Entry, entry_for, fixed_formula, only_captions, rewrite }
@@ -20,6 +22,7 @@ const hasty = """
   at end: Table of fares
   """
 
+const dover = Leaf { signature: "B", number: 2, addition: :plate(:after, 2) }
 const tides = Leaf { signature: "D", number: 8, addition: :plate(:at_end, 4) }
 
 // Returns a cataloger, an assistant and the book's id.
@@ -188,5 +191,62 @@ test "a book whose only check is discarded after a correction can be altered and
     ann.send(Server.checks.discard(Seen.of(seen_by(ann, key).revision)))
     expect entry_of(cat, id).plates == corrected() and retype(cat, id, "") == ""
     cat.send(Server.catalog.remove(id, Seen.of(entry_of(cat, id))))
+  })
+}
+
+// ## Through the page
+
+// Ann makes the book's next check, and marks this plate in it.
+fn sign_with(ann: TestClient, id: Str, plate: Leaf, flaw: Flaw) {
+  key = begun(ann, id)
+  ann.send(Server.checks.mark(handle_of(ann, key), plate, flaw, true))
+  finish(ann, key)
+}
+
+const corrected_since = "Captions are given as they were signed. Corrected since:"
+
+test "the book's page gives a corrected caption, and a signed check the one that was signed"
+    with test_tabs {
+  play(() => {
+    (cat, ann, id) = shop_with_kent()
+    sign_with(ann, id, tides, :loose)
+    tab = ann.open_tab("/books/{id}/checks/1")
+    signed = tab.screen()
+    _ = retype(cat, id, tables_exchanged())
+    notice = "{corrected_since} Plate 4, Plate 5."
+    expect becomes_true(15s, () => tab.is_visible(notice))
+    expect tab.texts(css(".findings td")) == ["Plate 4 Table of tides", "Loose", "None", ""]
+    expect tab.attribute(css("[data-leaf='Plate 4']"), "data-tip")?.contains("of tides") == true
+
+    tab.click("Kent")
+    expect tab.texts(css(".findings td")) == ["Plate 4 Table of fares", "Loose", "None", ""]
+    expect tab.attribute(css("[data-leaf='Plate 4']"), "data-tip")?.contains("of fares") == true
+
+    _ = retype(cat, id, hasty)
+    tab.visit("/books/{id}/checks/1")
+    expect tab.screen() == signed
+  })
+}
+
+test "a comparison gives each check's caption, and doesn't count a correction as a change"
+    with test_tabs {
+  play(() => {
+    (cat, ann, id) = shop_with_kent()
+    finish(ann, begun(ann, id))
+    sign_with(ann, id, dover, :stained)
+    _ = retype(cat, id, corrected().replace("Portrait", "The author"))
+    sign_with(ann, id, dover, :loose)
+
+    tab = ann.open_tab("/books/{id}/compare?from=1&to=2")
+    expect tab.texts(css(".changes td")) == ["Plate 2 Veiw of Dover", "Sound", "Stained", "Worse"]
+    expect tab.count(css(".side small", text: "{corrected_since} Plate 1, Plate 2.")) == 2
+
+    tab.visit("/books/{id}/compare?from=2&to=3")
+    expect tab.texts(css(".changes .leaf-name")).last()
+      == "Plate 2 View of Dover (was “Veiw of Dover”)"
+    expect tab.texts(css(".outcome")) == ["1 leaf worse."]
+    expect tab.count(css(".side small", text: "{corrected_since} Plate 1, Plate 2.")) == 1
+    expect tab.attribute(css(".before [data-leaf='Plate 2']"), "data-tip")?.contains("Veiw") == true
+    expect tab.attribute(css(".after [data-leaf='Plate 2']"), "data-tip")?.contains("View") == true
   })
 }

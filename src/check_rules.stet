@@ -46,7 +46,8 @@ pub fn keeps_checked_gatherings(before: State, after: State) -> Bool {
   after.books.all_changes(before.books, (id, was, now) => {
     was is not some(checked)
       or after.checks.count_under(id) == 0
-      or (now is some(saved) and collation.match_but_for_captions(checked.gatherings, saved.gatherings))
+      or (now is some(saved)
+        and collation.match_but_for_captions(checked.gatherings, saved.gatherings))
   })
 }
 

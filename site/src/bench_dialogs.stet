@@ -95,7 +95,7 @@ view SignDialog(book: BookView, draft: CheckView, is_saving: Bool, on.close) {
       <FindingsTable gatherings={book.gatherings} findings={draft.inspection.findings}/>
       if not draft.to_review.is_empty() {
         <h3>"Changed since the last check"</h3>
-        <ChangesTable gatherings={book.gatherings} listed={draft.to_review}/>
+        <ChangesTable earlier={book.gatherings} later={book.gatherings} listed={draft.to_review}/>
       }
       if not draft.inspection.remarks.is_blank() { <p class="prose">{draft.inspection.remarks}</p> }
       <p class="muted">"Once you sign, nobody can change this check, not even you."</p>

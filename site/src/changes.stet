@@ -2,7 +2,7 @@
 import fields
 import icons { Icon }
 import extra/data_table { column }
-import ../../share/collation { Gathering }
+import ../../share/collation { Gathering, Leaf }
 import ../../share/comparison { Change, Outcome, Verdict }
 import ../../share/condition { Finding, Findings }
 import ../../src/checks { CheckSummary }
@@ -24,11 +24,13 @@ data ChangeRow { leaf: Text, gloss: Text, before: Finding, after: Finding, verdi
 
 ChangeRow is fields.Fields
 
-pub view ChangesTable(gatherings: [Gathering], listed: [Change]) {
-  live by_signature = Map.of(gatherings, it => (copy it.signature, copy it))
+// `earlier` and `later` are the book's gatherings, with the captions to give for each check.
+pub view ChangesTable(earlier: [Gathering], later: [Gathering], listed: [Change]) {
+  live then = Map.of(earlier, it => (copy it.signature, copy it))
+  live now = Map.of(later, it => (copy it.signature, copy it))
   live rows = listed.map(change => ChangeRow {
     leaf: change.leaf.name(),
-    gloss: wording.gloss(@by_signature[change.leaf.signature], change.leaf),
+    gloss: both_glosses(@then[change.leaf.signature], @now[change.leaf.signature], change.leaf),
     before: change.before,
     after: change.after,
     verdict: change.verdict(),
@@ -60,19 +62,24 @@ pub view ChangesTable(gatherings: [Gathering], listed: [Change]) {
   </data_table.Table>
 }
 
+fn both_glosses(earlier: Gathering, later: Gathering, leaf: Leaf) -> Text {
+  (was, now) = (wording.gloss(earlier, leaf), wording.gloss(later, leaf))
+  if was == now { now } else { "{now} (was “{was}”)" }
+}
+
 view FindingCell(finding: Finding) {
   <ConditionBadges state={finding.condition}/>
   if not finding.note.is_empty() { " " <i>{finding.note}</i> }
 }
 
 // Draws each gathering that has a change in it, as it was and as it is.
-pub view ChangedFolds(gatherings: [Gathering], before: Findings, after: Findings) {
+pub view ChangedFolds(earlier: [Gathering], later: [Gathering], before: Findings, after: Findings) {
   <section>
     <header><h2>"The folds, before and after"</h2><Legend/></header>
     <div class="row">
-      for gathering in gatherings if not comparison.changes([gathering], before, after).is_empty() {
+      for i, gathering in later if not comparison.changes([gathering], before, after).is_empty() {
         <div class="card row">
-          <div class="before"><GatheringTile gathering={gathering} findings={before}/></div>
+          <div class="before"><GatheringTile gathering={earlier[i]} findings={before}/></div>
           <Icon name={icons.arrow_right}/>
           <div class="after"><GatheringTile gathering={gathering} findings={after}/></div>
         </div>

@@ -10,7 +10,7 @@ import ./bench { Bench }
 import ./changes { ChangesLink }
 import ./findings { FindingsTable, Totals }
 import ./folds { FoldsSection }
-import ./layout { BackToBook, EnteredAs, PrintButton, Shell }
+import ./layout { BackToBook, CorrectedSince, EnteredAs, PrintButton, Shell }
 import ./wording
 
 view CheckScreen(id: Text, number: Int) at "/books/{id}/checks/{number}" in Shell {
@@ -61,14 +61,15 @@ view DiscardButton(shown: CheckView) {
 
 view Record(book: BookView, shown: CheckView) {
   live found = shown.inspection.findings
+  live gatherings = shown.as_signed else book.gatherings
 
   <Seal book={book} shown={shown}/>
-  <Totals gatherings={book.gatherings} findings={@found}/>
-  <FindingsTable gatherings={book.gatherings} findings={@found}/>
+  <Totals gatherings={@gatherings} findings={@found}/>
+  <FindingsTable gatherings={@gatherings} findings={@found}/>
   if not shown.inspection.remarks.is_blank() {
     <section><h2>"Remarks"</h2><p class="prose">{shown.inspection.remarks}</p></section>
   }
-  <FoldsSection gatherings={book.gatherings} findings={@found}/>
+  <FoldsSection gatherings={@gatherings} findings={@found}/>
 }
 
 view Seal(book: BookView, shown: CheckView) {
@@ -79,6 +80,7 @@ view Seal(book: BookView, shown: CheckView) {
         <strong>"Signed by {wording.checker(shown.summary)}"</strong>
         <small class="muted">"{locale.date_time(signed.at)}. Nobody can change this check."</small>
         <EnteredAs book={book} signed={signed}/>
+        <CorrectedSince book={book} shown={shown}/>
       </p>
       if shown.outcome is some(outcome) {
         <span class="end"><ChangesLink shown={shown.summary} outcome={outcome}/></span>

@@ -4,7 +4,7 @@ import ../../share/comparison { Outcome }
 import ../../src/books { BookView }
 import ../../src/checks { CheckSummary, CheckView }
 import ./changes { ChangedFolds, ChangesTable }
-import ./layout { BackToBook, EnteredAs, PrintButton, Shell }
+import ./layout { BackToBook, CorrectedSince, EnteredAs, PrintButton, Shell }
 import ./wording
 
 view CompareScreen(
@@ -45,6 +45,8 @@ view CheckPicker(label: Str, signed: [CheckSummary], edit number: Int) {
 view Comparison(book: BookView, before: CheckView, after: CheckView) {
   live was = before.inspection.findings
   live now = after.inspection.findings
+  live earlier = before.as_signed else book.gatherings
+  live later = after.as_signed else book.gatherings
   live listed = comparison.changes(book.gatherings, @was, @now)
   live outcome = Outcome.of(@listed)
   live at_risk = comparison.newly_endangered(book.gatherings, @was, @now)
@@ -58,14 +60,14 @@ view Comparison(book: BookView, before: CheckView, after: CheckView) {
     </p>
   </div>
   if not @listed.is_empty() {
-    <ChangesTable gatherings={book.gatherings} listed={@listed}/>
+    <ChangesTable earlier={@earlier} later={@later} listed={@listed}/>
   }
   <div class="columns">
     <Side heading="Before" book={book} shown={before}/>
     <Side heading="After" book={book} shown={after}/>
   </div>
   if not @listed.is_empty() {
-    <ChangedFolds gatherings={book.gatherings} before={@was} after={@now}/>
+    <ChangedFolds earlier={@earlier} later={@later} before={@was} after={@now}/>
   }
 }
 
@@ -80,6 +82,7 @@ view Side(heading: Str, book: BookView, shown: CheckView) {
         "Signed by {wording.checker(shown.summary)}, {locale.date_time(signed.at)}"
       </small>
       <EnteredAs book={book} signed={signed}/>
+      <CorrectedSince book={book} shown={shown}/>
     }
     if not shown.inspection.remarks.is_blank() { <p class="prose">{shown.inspection.remarks}</p> }
   </div>
