@@ -1,6 +1,6 @@
 // Correcting a plate's caption once its book has a check.
 import calls { Edit, Seen }
-import test_tabs { css }
+import test_tabs { BrowserTab, css }
 import server/scenarios { TestClient, becomes_true, kill, start }
 import ../share/collation { Leaf }
 import ../share/condition { Flaw }
@@ -8,6 +8,7 @@ import ../share/plates { kent_formula }
 import ./account { joined, signed_in }
 import ./catalog { Entry, entry_for, fixed_formula, only_captions, rewrite }
 import ./checks { begun, finish, handle_of, seen_by }
+import ./loans { lend, take_back, terms_for }
 import ./main { play }
 import ./state { CheckKey }
 import ./books
@@ -248,5 +249,78 @@ test "a comparison gives each check's caption, and doesn't count a correction as
     expect tab.count(css(".side small", text: "{corrected_since} Plate 1, Plate 2.")) == 1
     expect tab.attribute(css(".before [data-leaf='Plate 2']"), "data-tip")?.contains("Veiw") == true
     expect tab.attribute(css(".after [data-leaf='Plate 2']"), "data-tip")?.contains("View") == true
+  })
+}
+
+fn glosses(tab: BrowserTab) -> List<Text> { tab.texts(css(".leaf-rows .gloss")) }
+
+test "an open bench takes a corrected caption, and keeps its work and its place" with test_tabs {
+  play(() => {
+    (cat, ann, id) = shop_with_kent()
+    tab = ann.open_tab("/books/{id}/checks/{begun(ann, id).1}")
+    for name in ["e", "e", "down", "down", "s", "n"] { tab.press(name) }
+    tab.type("What do you see on Plate 2?", "Tide mark")
+    tab.click("Save")
+    expect glosses(tab) == ["Veiw of Dover"]
+
+    _ = retype(cat, id, corrected())
+    expect becomes_true(15s, () => glosses(tab) == ["View of Dover"])
+    expect tab.texts(css(".leaf-rows [aria-pressed=true]")) == ["Stained"]
+      and tab.attribute("Plate 2 stained", "aria-pressed") == "true"
+    expect tab.texts(css(".leaf-rows .current .note")) == ["Tide mark"]
+    expect tab.texts(css("[role=tab][aria-selected=true]")) == ["B"]
+    expect tab.has_text(css("aside"), "2 of 5 gatherings examined")
+
+    tab.focus(css(".leaf-rows .current"))
+    for next in ["C", "D", "D"] {
+      tab.press("e")
+      expect tab.is_visible("Gathering {next}")
+    }
+
+    tab.click("Review and sign")
+    expect tab.texts(css(".review .findings td"))
+      == ["Plate 2 View of Dover", "Stained", "Beside B2, sound", "Tide mark"]
+  })
+}
+
+test "a bench that was offline follows a check that replaced its own, in a shorter book"
+    with test_tabs {
+  play(() => {
+    (cat, ann, id) = shop_with_kent()
+    key = begun(ann, id)
+    tab = ann.open_tab("/books/{id}/checks/1")
+    tab.click("D")
+    tab.set_network(:offline)
+    ann.send(Server.checks.discard(Seen.of(seen_by(ann, key).revision)))
+    _ = rewrite(cat, id, entry_for("Kent", "A8"))
+    _ = begun(ann, id)
+    tab.set_network(:ok)
+    expect becomes_true(1m, () => tab.is_visible("Gathering A"))
+  })
+}
+
+test "a caption and the title are corrected while the book is out, and the loan goes on"
+    with test_tabs {
+  play(() => {
+    (cat, ann, id) = shop_with_kent()
+    loan = lend(ann, id)
+    finish(ann, loan)
+    out = ann.send(Server.books.one(id)).loan
+    _ = rewrite(cat, id, Entry { ..entry_for("Kent Surveyed", kent_formula), plates: corrected() })
+    kill()
+    start([])
+
+    expect ann.send(Server.books.one(id)).loan == out
+      and out?.stage == :out
+      and out?.terms == terms_for("York")
+    tab = cat.open_tab("/books/{id}")
+    expect tab.texts(css("h1")) == ["Kent Surveyed"]
+      and tab.has_text(css("main"), "34 leaves in 5 gatherings, and 5 plates")
+    tab.click("Edit")
+    expect tab.value("Plates") == corrected()
+
+    tab.visit("/books/{id}/checks/{take_back(cat, loan).1}")
+    tab.click("B")
+    expect glosses(tab) == ["View of Dover"]
   })
 }

@@ -33,7 +33,13 @@ pub view Bench(book: BookView, draft: CheckView) {
   }
 
   var open: OpenDialog? = none
-  var current = draft.inspection.unexamined(book.gatherings).first() else book.gatherings[0]
+
+  // A copy of the gathering would miss a corrected caption. The signature is only lost if the check
+  // was discarded and the formula altered, since the book and the check arrive separately.
+  var signature = draft.inspection.unexamined(book.gatherings).first()?.signature
+    else book.gatherings[0].signature
+  live current =
+    book.gatherings.first_where(it => it.signature == @signature) else book.gatherings[0]
   live is_examined = @work.examined.has(@current.signature)
 
   // The leaf that the keys mark.
@@ -41,7 +47,7 @@ pub view Bench(book: BookView, draft: CheckView) {
   var listener = shortcuts.Listener()
 
   fn turn_to(gathering: Gathering) {
-    @current = gathering
+    @signature = gathering.signature
     @cursor = gathering.leaves()[0]
     Window.scroll_into_view("current-gathering")
   }
