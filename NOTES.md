@@ -57,7 +57,7 @@ Loans:
 - On a checked book, a save that would add, remove or move a plate is refused whole, with a message that only captions can be corrected. Changing a line's leaf, or its "before", "after" or "at end", is a move. A line that can't be read is refused by its number, as on any book.
 - If a check begins while the edit form is open, the formula goes back to the saved one. What's typed under Plates stays, since it may have corrections in it.
 - A signed check's page and a comparison give each caption as it was signed, and name the plates whose captions have been corrected since. If two checks were signed with different captions, a row of their comparison gives both. A corrected caption isn't a change to a leaf.
-- If a caption is corrected while the review before signing is open, the next press of Sign is stopped, and the checker can press again.
+- If a caption is corrected while the review before signing is open, the next press of Sign is stopped, and the checker can press again. So is the next press of Discard on a check's open page.
 - A signed check doesn't keep the book's description, which can be rewritten with no trace.
 - A signer whose account has another name now, even if only its case differs, is shown and printed as "Ann (now Cy)".
 - Accounts that already share a name keep working, and can be saved or invited again under it. One that gives it up can't take it back.

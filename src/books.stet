@@ -14,6 +14,7 @@ pub data BookView {
   id: Text,
   details: Details,
   gatherings: Collation,
+  corrections: Int,  // Stands for the captions in `gatherings`.
   last_check: CheckSummary?,
   loan: LoanView?,
 }
@@ -25,6 +26,7 @@ export query one(user: User, now: Now, zone: ServerZone, db: State, id: Text) ->
     id,
     details: book.details,
     gatherings: book.gatherings,
+    corrections: book.corrections,
     last_check: if count > 0 { checks.summary(db, user, (id, count)) } else { none },
     loan: loans.current(db, user, id, zone.to_local(now).date),
   }

@@ -1,13 +1,14 @@
 // Correcting a plate's caption once its book has a check.
 import calls { Edit, Seen }
+import tasks
 import test_tabs { BrowserTab, css }
-import server/scenarios { TestClient, becomes_true, kill, start }
+import server/scenarios { TestClient, becomes_true, kill, start, wait }
 import ../share/collation { Leaf }
 import ../share/condition { Flaw }
 import ../share/plates { kent_formula }
 import ./account { joined, signed_in }
 import ./catalog { Entry, entry_for, fixed_formula, only_captions, rewrite }
-import ./checks { begun, finish, handle_of, seen_by }
+import ./checks { begun, examine_all, finish, handle_of, seen_by }
 import ./loans { lend, take_back, terms_for }
 import ./main { play }
 import ./state { CheckKey }
@@ -195,6 +196,28 @@ test "a book whose only check is discarded after a correction can be altered and
   })
 }
 
+test "if captions are corrected as a check is signed, it has those that were shown or isn't signed" {
+  play(() => {
+    (cat, ann, id) = shop_with_kent()
+    key = begun(ann, id)
+    examine_all(ann, key)
+    (shown, saved) = (Seen.of(seen_by(ann, key).revision), entry_of(cat, id))
+    correction = Edit.of(saved, Entry { ..saved, plates: tables_exchanged() })
+    replies = simulate(only: [], () => tasks.map_index(2, i => {
+      if i == 0 { return cat.post_call(Server.catalog.update(id, correction)) }
+
+      ann.post_call(Server.checks.sign(shown))
+    }))
+
+    expect replies[0].status() == 200 and entry_of(cat, id).plates == tables_exchanged()
+    if seen_by(ann, key).summary.sign_off is none {
+      expect replies[1].contains("changed_elsewhere") and plates_in(ann, key) == tables_exchanged()
+    } else {
+      expect replies[1].status() == 200 and plates_in(ann, key) == hasty
+    }
+  })
+}
+
 // ## Through the page
 
 // Ann makes the book's next check, and marks this plate in it.
@@ -322,5 +345,34 @@ test "a caption and the title are corrected while the book is out, and the loan 
     tab.visit("/books/{id}/checks/{take_back(cat, loan).1}")
     tab.click("B")
     expect glosses(tab) == ["View of Dover"]
+  })
+}
+
+test "a correction during the review stops one press of Sign, even if it hasn't been drawn yet"
+    with test_tabs {
+  play(() => {
+    (cat, ann, id) = shop_with_kent()
+    key = begun(ann, id)
+    ann.send(Server.checks.mark(handle_of(ann, key), tides, :loose, true))
+    examine_all(ann, key)
+    tab = ann.open_tab("/books/{id}/checks/1")
+    tab.click("Review and sign")
+    is_late = each(false, true)
+    if is_late {
+      tab.set_network(:late_request(5s))
+      tab.click("Sign as ann")
+    }
+
+    _ = retype(cat, id, tables_exchanged())
+    tab.set_network(:ok)
+    wait(15s)
+    expect tab.has_text(css(".review"), "Table of fares")
+    if not is_late { tab.click("Sign as ann") }
+    expect seen_by(ann, key).summary.sign_off is none
+
+    wait(2s)
+    tab.click("Sign as ann")
+    expect tab.is_visible("Signed by ann")
+    expect tab.texts(css(".findings td")) == ["Plate 4 Table of fares", "Loose", "None", ""]
   })
 }

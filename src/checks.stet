@@ -12,8 +12,8 @@ import ./state { Book, Borrower, Check, CheckKey, Details, SignOff, State }
 pub type Occasion = shelf | outgoing(Borrower) | returning(Borrower)
 
 // Stands for all that someone was shown of a check, which may be too long to send back. Signing or
-// discarding is refused if this has changed.
-pub data Revision { handle: Handle, edits: Int, occasion: Occasion }
+// discarding is refused if this has changed. The book's count of `corrections` covers its captions.
+pub data Revision { handle: Handle, edits: Int, occasion: Occasion, corrections: Int }
 
 // This has no findings, so that a list of a book's checks doesn't grow with their leaf notes.
 pub data CheckSummary {
@@ -98,6 +98,7 @@ fn revision_of(db: State, user: User, key: CheckKey, saved: Check) -> Revision {
     handle: Handle { check_key: key, check_id: saved.id },
     edits: saved.edits,
     occasion: occasion_of(db, user, key),
+    corrections: access.book(db, user, key.0).corrections,
   }
 }
 
@@ -303,6 +304,7 @@ fn save_edit(edit db: State, handle: Handle, edited: Check) {
 spec fn is_current(db: State, revision: Revision) -> Bool {
   is_there(db, revision.handle)
     and db.checks.row(revision.handle.check_key)?.edits == revision.edits
+    and db.books.row(revision.handle.check_key.0)?.corrections == revision.corrections
 }
 
 export mutation sign(user: User, edit db: State, edit tx: Tx, seen: Seen<Revision>) {

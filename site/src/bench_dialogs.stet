@@ -8,7 +8,7 @@ import ../../share/condition { Note }
 import ../../share/inspection { Remarks }
 import ../../src/access { Handle }
 import ../../src/books { BookView }
-import ../../src/checks { CheckView }
+import ../../src/checks { CheckView, Revision }
 import ./changes { ChangesTable }
 import ./findings { FindingsTable }
 import ./layout { Field, SaveOrCancel }
@@ -86,7 +86,8 @@ view RemarksDialog(handle: Handle, remarks: Remarks, on.close) {
 
 // This shows only what the server has saved, since that's what would be signed.
 view SignDialog(book: BookView, draft: CheckView, is_saving: Bool, on.close) {
-  live decision = calls.deciding_on(draft.revision)
+  // The captions come with the book, which may arrive later than the check.
+  live decision = calls.deciding_on(Revision { ..draft.revision, corrections: book.corrections })
 
   <dialog.Dialog class="review" aria-label="Sign this check" on.close={on.close()}>
     <div class="stack">
