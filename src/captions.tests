@@ -376,3 +376,39 @@ test "a correction during the review stops one press of Sign, even if it hasn't 
     expect tab.texts(css(".findings td")) == ["Plate 4 Table of fares", "Loose", "None", ""]
   })
 }
+
+test "a checked book's form corrects captions with the title, and keeps them through a reload"
+    with test_tabs {
+  play(() => {
+    (cat, ann, id) = shop_with_kent()
+    sign_with(ann, id, dover, :stained)
+    tab = cat.open_tab("/books/{id}/edit")
+    expect tab.has_text(css("form"), "only the captions can be corrected")
+    expect tab.attribute("Gatherings", "readonly") is not none
+    tab.type("Plates", corrected())
+    tab.type("Title", "Kent Surveyed")
+    tab.reload()
+    tab.click("Save")
+    expect tab.texts(css("h1")) == ["Kent Surveyed"]
+    expect tab.texts(css(".findings .leaf-name")).last() == "Plate 2 View of Dover"
+  })
+}
+
+test "all 500 of an atlas's captions are corrected in one save" with test_tabs {
+  set_time_limit(2m)
+  play(() => {
+    (cat, ann) = (signed_in("admin"), joined("ann"))
+    lines = List.filled_by(500, i => "at end: {"Mpa {i + 1} ".pad_end(100, 'x')}").join("\n")
+    id = cat.send(Server.catalog.add(Entry { ..entry_for("Atlas", "A-Z8"), plates: lines }))
+    _ = begun(ann, id)
+    tab = cat.open_tab("/books/{id}/edit")
+    tab.type("Plates", "")
+    tab.paste("Plates", lines.replace("Mpa", "Map"))
+    tab.click("Save")
+    expect tab.texts(css("h1")) == ["Atlas"]
+
+    bench = ann.open_tab("/books/{id}/checks/1")
+    bench.click("Z")
+    expect glosses(bench) == List.filled_by(500, i => "Map {i + 1} ".pad_end(100, 'x'))
+  })
+}

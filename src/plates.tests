@@ -124,20 +124,27 @@ test "the form draws plates and changes as they're typed" with test_tabs {
   })
 }
 
-test "an open form locks its plates when someone begins a check" with test_tabs {
+test "once someone begins a check, an open form only saves its plates' captions" with test_tabs {
   play(() => {
     cat = signed_in("admin")
     id = enter_kent(cat)
     tab = cat.open_tab("/books/{id}/edit")
     saved = tab.value("Plates")
-    tab.type("Plates", "")
+    expect saved.starts_with("before π1: Portrait\nafter B2")
+    corrected = saved.replace("Dover", "Deal")
+    tab.type("Plates", corrected + "\nat end: Index")
     tab.type("Title", "Kent Surveyed")
     _ = begun(joined("ann"), id)
-    expect becomes_true(15s, () => tab.has_text(css("form"), "and so are its plates"))
-    expect tab.value("Plates") == saved and saved.starts_with("before π1: Portrait\nafter B2")
-    expect tab.attribute("Plates", "readonly") is not none
+    expect becomes_true(15s, () => tab.has_text(css("form"), "only the captions can be corrected"))
+    expect tab.value("Plates") == corrected + "\nat end: Index"
+    tab.click("Save")
+    expect tab.is_visible(only_captions) and tab.is_focused("Plates")
+    expect cat.send(Server.catalog.entry(id)).plates == saved
+
+    tab.type("Plates", corrected)
     tab.click("Save")
     expect tab.texts(css("h1")) == ["Kent Surveyed"]
+    expect cat.send(Server.catalog.entry(id)).plates == corrected
   })
 }
 

@@ -48,13 +48,11 @@ view EditBookScreen(id: Text) at "/books/{id}/edit" in Shell {
   var draft = Draft.of(@saved)
 
   // Someone may begin a check while this form is open, which takes back an edit to the gatherings.
+  // The plates stay as they're typed, since there may be corrected captions among them.
   task lock_gatherings {
     restart on @is_checked
 
-    if @is_checked {
-      @draft.formula.set(@saved.formula)
-      @draft.plates.set(@saved.plates)
-    }
+    if @is_checked { @draft.formula.set(@saved.formula) }
   }
 
   action remove() {
@@ -126,17 +124,12 @@ view EntryFields(edit entry: Draft<Entry>, is_checked: Bool = false) {
       <div>
         <label>
           "Plates"
-          <textarea
-            value={edit @entry.plates}
-            readonly={is_checked}
-            autocapitalize="off"
-            spellcheck="false"
-          ></textarea>
+          <textarea value={edit @entry.plates} autocapitalize="off" spellcheck="false"></textarea>
         </label>
       </div>
       if is_checked {
         <small class="muted">
-          "This book has been checked, so its gatherings are fixed, and so are its plates."
+          "This book has been checked, so its gatherings are fixed. Under Plates, only the captions can be corrected: a plate can't be added, removed or moved."
         </small>
       } else {
         <PlatesHelp/>
