@@ -82,8 +82,26 @@ pub spec fn is_in_book(leaf: Leaf, gatherings: [Gathering]) -> Bool {
 
 // Whether two books have the same formula, and the same plates in the same places.
 pub fn match_but_for_captions(first: [Gathering], second: [Gathering]) -> Bool {
+  claim result
+    == (first.size == second.size
+      and every i in 0..first.size { is_bound_alike(first[i], second[i]) })
+
+  // So every mark and note is still on the leaf or plate that it was made on.
+  claim if result {
+    every leaf: Leaf { is_in_book(leaf, first) == is_in_book(leaf, second) }
+  }
+
   first.size == second.size
     and every i in 0..first.size { first[i].without_captions() == second[i].without_captions() }
+}
+
+spec fn is_bound_alike(one: Gathering, other: Gathering) -> Bool {
+  (one.signature, one.size, one.changes) == (other.signature, other.size, other.changes)
+    and one.plates.size == other.plates.size
+    and every i in 0..one.plates.size {
+      (a, b) = (one.plates[i], other.plates[i])
+      (a.number, a.side, a.beside) == (b.number, b.side, b.beside)
+    }
 }
 
 fn Gathering.without_captions(self) -> Gathering {

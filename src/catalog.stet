@@ -32,6 +32,9 @@ export mutation add(user: User, edit db: State, edit tx: Tx, typed: Entry) -> Te
 }
 
 export mutation update(user: User, edit db: State, id: Text, typed: Edit<Entry>) -> Entry {
+  // No edit touches a mark, a note, an examined gathering or a loan.
+  claim identical(db.checks, old db.checks) and identical(db.loans, old db.loans)
+
   saved = access.book_to_edit(db, user, id)
   was = Entry(saved)
   now = typed.over(was)

@@ -1,5 +1,5 @@
 // The tests that `State.rules` makes of each check or loan that's added, edited or removed.
-import ../share/collation
+import ../share/collation { Collation }
 import ../share/inspection { Inspection }
 import ./state { Check, CheckKey, State }
 
@@ -63,6 +63,31 @@ pub fn records_corrections(before: State, after: State) -> Bool {
     is_kept = after.superseded.get((id, earlier.corrections))?.gatherings == earlier.gatherings
     later.corrections > earlier.corrections and (is_kept or not is_signed(after, (id, 1)))
   })
+}
+
+// Such a row is only ever added, as a copy of what the book had until now.
+pub fn supersedes_only_the_present(before: State, after: State) -> Bool {
+  after.superseded.all_changes(before.superseded, (key, was, now) => {
+    book = before.books.get(key.0) else return false
+    was is none and key.1 == book.corrections and now?.gatherings == book.gatherings
+  })
+}
+
+// The gatherings and captions that a sign-off's count of corrections stands for.
+pub spec fn on_record(db: State, book_id: Str, corrections: Int) -> Collation? {
+  if db.superseded.row((book_id, corrections)) is some(kept) { return kept.gatherings }
+  book = db.books.row(book_id) else return none
+  if book.corrections == corrections { book.gatherings } else { none }
+}
+
+// Once a book's first check is signed, what's on record for it stays so.
+pub spec fn keeps_what_is_on_record(before: State, after: State) -> Bool {
+  every key: (Text, Int) {
+    if before.checks.row((key.0, 1))?.sign_off is not none
+        and on_record(before, key.0, key.1) is some(signed) {
+      on_record(after, key.0, key.1) == signed
+    }
+  }
 }
 
 pub fn saves_only_real_marks(before: State, after: State) -> Bool {

@@ -120,7 +120,7 @@ pub State is saved_state.Stored {
   // This runs after every change, and if a rule is broken, nothing is saved.
   fn rules(before: State, after: State, edit tx: saved_state.Tx) {
     // A new table won't compile until it's listed here.
-    State { names, books, checks, superseded, loans, inviters } = after
+    State { names, books, checks, superseded: _, loans, inviters } = after
     is_cataloger = roles.is_cataloger(tx.role)
 
     is_joining = names.all_changes(before.names, (id, was, _) => was is none and id == tx.user_id)
@@ -161,9 +161,14 @@ pub State is saved_state.Stored {
     kept_captions = tx.keeps_rule("a correction leaves the signed captions on record", on_record)
     proved require kept_captions
 
-    only_added = superseded.all_changes(before.superseded, (_, was, _) => was is none)
-    kept_superseded = tx.keeps_rule("superseded captions never change", only_added)
+    as_they_were = check_rules.supersedes_only_the_present(before, after)
+    kept_superseded = tx.keeps_rule("superseded captions stay as they were", as_they_were)
     proved require kept_superseded
+
+    // This is the harm that those two rules are there to prevent.
+    if not tx.skips_proof {
+      proved require check_rules.keeps_what_is_on_record(before, after)
+    }
 
     only_unsigned = checks.all_old_rows(before.checks, was => was.sign_off is none)
     kept_signed = tx.keeps_rule("a signed check never changes", only_unsigned)

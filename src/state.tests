@@ -175,9 +175,13 @@ test "a correction leaves the signed captions on record" {
   expect broken == rule
 }
 
-test "superseded captions never change" {
-  rule = "superseded captions never change"
+test "superseded captions stay as they were" {
+  rule = "superseded captions stay as they were"
   var before = miscaptioned(signed_by("ann"))
+  expect broken_by("cat", before, db => supersede(edit db, "Chart")) == rule
+  misfiled = Superseded { gatherings: with_map("Mpa", 1).gatherings }
+  expect broken_by("cat", before, db => db.superseded.put(("herbal", 2), misfiled)) == rule
+
   correct(edit before, with_map("Map", 2))
   expect broken_by("cat", before, db => supersede(edit db, "Chart")) == rule
   expect broken_by("cat", before, db => db.superseded.remove(("herbal", 1))) == rule
