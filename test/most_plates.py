@@ -1,5 +1,8 @@
 #!/usr/bin/env python3
-"""Takes the largest book, with the most inserts and plates, through a loan in the built server."""
+"""Takes the largest book, with the most inserts and plates, through a loan in the built server.
+
+Then corrects all of its captions.
+"""
 from built_server import LONGEST_NOTE, Server
 
 LONGEST_CAPTION = "𝔞" * 100
@@ -40,7 +43,7 @@ with Server() as server:
     server.sign_in()
     was = server.call("catalog/entry", id=book_id)
     assert was["plates"] == plates and len(was["formula"]) > 10_000
-    now = dict(was, details=dict(was["details"], title="Great Atlas"))
+    now = dict(was, details=dict(was["details"], title="Great Atlas"), plates=plates.replace("𝔞", "𝔟"))
     assert server.call("catalog/update", id=book_id, typed={"was": was, "now": now}) == now
 
     [book] = server.call("register/books")
@@ -50,3 +53,9 @@ with Server() as server:
     assert loan["on_return"]["outcome"] == {"changed": 501, "worse": 2}, loan
     assert server.call("books/past", id=book_id)["checks"][1]["outcome"] == {"changed": 501, "worse": 2}
     assert server.call("books/compare", id=book_id, to=2, **{"from": 1})["chosen"]
+
+with Server() as server:
+    server.sign_in()
+    assert server.call("catalog/entry", id=book_id) == now
+    for check in server.call("books/compare", id=book_id, to=2, **{"from": 1})["chosen"]:
+        assert [plate["caption"] for plate in check["as_signed"][-1]["plates"]] == [LONGEST_CAPTION] * 500
