@@ -8,50 +8,53 @@ A rare bookseller's condition register. A cataloger enters a book's gatherings a
 Those two settings add the first cataloger. Sign in, and under People give your own name and invite the others. `stet run` prints the invitations instead of mailing them. An empty register offers three unchecked sample books, for practice.
 
 ## What's proved
-A leaf here may be a single leaf, a cancel, an insert or a plate, but never a stub.
+Here "leaf" includes single leaves, cancels, inserts and plates, but not stubs. The proofs are about what's saved, sent and worked out. What a screen or a printout shows of that is only tested, and REVIEWS.md has the known bugs.
 
 **No call to the server can break these rules** (src/state.stet), and each is checked on every save too:
 - A signed check is never changed or removed, and nor is the borrower that it names.
 - Only a cataloger enters, edits or removes a book, corrects a caption, records or undoes a sale, or changes someone's name.
 - No account is given a name that another has, ignoring case and the spaces around it. Accounts that already shared one may keep it.
-- No two books have the same stock number. That the samples' own numbers differ is checked as they load.
-- A book that has a check keeps its gatherings, with their stubs, cancels, inserts and plates, and stays in the register. Only its captions can change, and each plate keeps its number and its place.
-- The captions that a book had when a check was signed stay on record, whatever is corrected afterwards.
+- No two books have the same stock number.
+- A book that has a check keeps its gatherings, with their stubs, cancels, inserts and plates, and stays in the register. Each plate keeps its number and its place. Its caption can be changed to anything, even another plate's.
+- The captions that are on record for a signed check never change, whatever is corrected afterwards. That they're the ones the book had at the signing is only tested.
 - Only whoever began a check can mark or sign it, and only they or a cataloger can discard it.
-- A check only marks leaves that the book has. This is also checked of the saved rows, when a start finds that another release wrote them.
+- A check only marks leaves that the book has. After an upgrade, the server also checks this of the older data.
 - A check only begins once the one before it is signed. It starts unsigned, with that one's marks and leaf notes, with nothing examined and no remarks.
-- The marks that Missing hides are never signed, and a new check has none.
-- Every edit gives a check a new revision, and signing leaves its marks, notes and remarks as they stood.
-- A check is only signed with every gathering marked as examined, and under the name that the checker's account has at that moment, and the book's title and stock number at that moment.
+- Marking a leaf Missing sets its other marks aside. Those are never signed, or passed to the next check.
+- Signing leaves a check's marks, notes and remarks as they stood.
+- A check is only signed once every gathering is marked as examined. It records the checker's name, and the book's title and stock number, as they are at that moment.
 - Every loan has an outgoing check, and the check after that can't begin another loan. A loan never changes once the book is back.
 - A book is only sold while it's out, and gets no other check unless the sale is undone.
 
-**These hold for today's calls** (src/checks.stet, src/catalog.stet and src/loans.stet). A call that's added later would need its own claims.
-- A check is sent with the revision that stands for its marks, and can only be signed or discarded by its current revision. So nobody signs marks that their screen wasn't sent, or with a revision from before a caption was corrected. A check is dated when it's signed.
-- A check is sent with its sign-off as it was saved, and with the present name of its checker's account. That the screens show both is only tested.
-- A signed check is sent with the captions on record for it, unless the book still has those. That its page and a comparison give them is only tested.
+**These hold for the calls that the server has today** (src/checks.stet, src/catalog.stet and src/loans.stet). A call that's added later would need its own proof.
+- A screen signs or discards one version of a check, and is refused if the marks, notes, remarks or captions have changed since. That it's the version on the screen is only tested. A checker can still sign without seeing a corrected caption, since the review before signing leaves out most sound plates.
+- A check is dated when it's signed.
+- A signed check's screen is sent the name and date as they were saved, and the signer's present name. If its captions have been corrected since, it's sent the ones on record too.
 - Editing a book, as in correcting a caption, changes no check or loan. So every mark, note and examined gathering stays.
-- A mark, a note, a remark or an examined gathering is only saved in the check whose id came with it, and changes no other check. A gathering is only marked as examined, or unmarked, by a call that names it. That a note or a remark is saved as it was typed is only tested.
-- A checker's mark on a real leaf of their unsigned check is never refused. It puts one flaw on or takes it off, and keeps the leaf's note. The leaf's other flaws stay as they're saved, even if the screen was out of date, except that Missing hides them. Any press that takes Missing off brings them back, and until then no mark, note, remark or examining changes them. A mark or a note changes no other leaf, and examining or remarking changes none.
-- Sending a book out or amending its loan never sets a due date that has passed in the server's time zone. A loan is overdue exactly when the book is out, with no return check begun, and its due date is before today.
+- Work at the bench is only saved in the check that it was done in. This goes by the check's id, and it's only tested that a new check never has a discarded one's.
+- A mark or a note changes only its own leaf, examining changes only its own gathering, and a remark changes only the remarks. That a note or a remark is saved as it was typed is only tested.
+- A checker can always mark any leaf in their unsigned check. A press puts one flaw on or takes it off, and keeps the leaf's note and its other flaws, even from a screen that's out of date. Missing is the exception: it sets the other flaws aside, and they come back if it's taken off in the same check.
+- Sending a book out or amending its loan never sets a due date that has passed in the server's time zone.
+- A loan is overdue exactly when the book is out and its due date is before today. Working out today's date, and whether the book is out, is only tested. It stops being out when its return check begins.
 
-**These hold for the functions in share/** that the screens call:
+**These hold for how folds and comparisons are worked out** (share/):
 - In a gathering as it was folded, the first leaf pairs with the last, and so on inward, and each is its partner's partner. Plates, inserts, cancels and stubs never change that. A single leaf, an insert and a plate have no partner.
 - A leaf of a folded sheet is endangered exactly when it's still attached and its partner is missing or loose, so never if its partner is a stub. An insert or a plate is endangered exactly when it's still attached and its leaf is missing or loose. A single leaf and a plate at the end never are.
 - Every plate, insert and uncut leaf that's saved with a book is one that a check can mark. If one wasn't missing, and is lost or gains a flaw, a comparison lists it as worse.
 - A stub is never listed as missing, or in a comparison.
 - The lists of missing, loose, stained, endangered and newly endangered leaves have every such leaf and no other, each once and in the book's order. So does a comparison, of the leaves whose marks or note differ. That this order puts plates and inserts where the cataloger meant is only tested.
-- A leaf is called worse, and counted so, exactly when it has a new flaw and wasn't missing. It's better exactly when it has been found, or has lost a flaw and gained none. "Note changed" means that its marks are the same.
+- A leaf is called worse, and counted so, exactly when it has a new flaw and wasn't missing. It's better exactly when it has been found, in any state, or has lost a flaw and gained none. "Note changed" means that its marks are the same.
 - Putting Missing on a leaf and taking it off again leaves its marks and note as they were.
 
 The proofs take it on trust that Stet's store and its other libraries work as they say.
 
 ## What's only tested
-- Everything on the screens: the drawings, tables and totals, which two checks get compared, and that the review before signing shows all that it was sent.
-- That a new check never has a discarded one's id, and that changing the borrower stops an old screen from signing.
+- Everything on the screens: the drawings, tables and totals, and that the review before signing shows every mark and note.
+- Which checks a screen gets: the one that it asked for, the two to compare, and the last signed one for a book's condition.
+- That changing the borrower stops an old screen from signing.
 - That the other calls are accepted when they should be, and the words of refusals. src/stages.tests has each kind of person try each step of a check or a loan, at each stage of a book's life.
 - Reading and writing formulas and plates, and numbering the plates. share/whole_book.tests compares generated books with a plain model of the rules.
-- That a correction is accepted and saved as it was typed, and that the book's page, an open bench and the review before signing then give it.
+- That a correction is accepted and saved as it was typed, and that the book's page, an open bench and the review before signing then give it wherever they list that plate.
 - Where each book is, which includes whether it's out.
 - That the screens take today's date from the server's time zone, in three zones and over a change of the clocks.
 - Accounts: signing in, invitations, and who may make someone a cataloger.
@@ -63,7 +66,7 @@ The proofs take it on trust that Stet's store and its other libraries work as th
 That last test is too slow for `stet test`. After `stet build`, run it with `(cd "$(mktemp -d)" && PORT=8099 PROGRAM="$OLDPWD/tmp/main" "$OLDPWD/slow/long_history.py" && rm -r data)`.
 
 ## Three limits
-- **A checked book's lines are matched to its plates in the book's order.** So exchanging two lines for one place, such as two that are `at end`, only exchanges their captions. Each plate's number, marks and note stay where they were, so this is no way to reorder plates.
+- **A checked book's lines are matched to its plates in the book's order.** So exchanging two lines for one place, such as two that are `at end`, only exchanges their captions. So does exchanging two lines' leaves. Any save that leaves the same number of plates in each place is taken for a correction of captions. Each plate's number, marks and note stay where they were, so this is no way to reorder or replace plates.
 - **Names that only look alike count as different.** "Ann" with an invisible space or a Cyrillic А is another name, so a cataloger who takes it and keeps it passes for Ann everywhere but under People, which gives the addresses.
 - **An upgrade ends no invitations.** If one was sent before senders were recorded, by a cataloger who has since left, it works for up to a week, unless another cataloger is disabled or demoted first. Look over People after upgrading, and delete any such invitation.
 
