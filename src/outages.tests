@@ -1,7 +1,7 @@
 // Work at the bench while the server is out of reach.
 import test_tabs { BrowserTab, css }
-import server/scenarios { TestClient, kill, start, wait }
-import ../share/condition { Condition, found }
+import server/scenarios { TestClient, kill, set_disk_fault, start, wait }
+import ../share/condition { Condition, Flaw, found, leaf_named }
 import ./account { joined, signed_in }
 import ./catalog { enter }
 import ./checks { finish, seen_by }
@@ -84,5 +84,98 @@ test "an outage drops no change to a gathering that's already examined" {
     tab.click("Review and sign")
     expect tab.texts(css(".changes td")).join("|") == "A3|Stained|Sound|Better|B1|Sound|Loose|Worse"
     expect named_as_lost(tab).is_empty()
+  })
+}
+
+// Each is on a leaf of its own, so that no press hides another.
+table Switch | gathering: Str | leaf: Str | flaw: Flaw {
+  first      | "A"            | "A1"      | :missing
+  second     | "A"            | "A2"      | :stained
+  third      | "B"            | "B1"      | :loose
+}
+
+fn Switch.label(self) -> Text { "{@leaf} {@flaw.name}" }
+
+type Trouble = offline | lost_replies | full_disk
+type Step = press(Switch) | examine(Switch) | pause | trouble(Trouble) | recover | reopen
+type Steps = List<Step> where it.size <= 8
+
+fn Trouble.begin(self, tab: BrowserTab) {
+  match self {
+    :offline => tab.set_network(:offline)
+    :lost_replies => tab.set_network(:lost_reply(100), optional: true)
+    :full_disk => set_disk_fault(:full, optional: true)
+  }
+}
+
+fn recover(tab: BrowserTab) {
+  tab.set_network(:ok)
+  set_disk_fault(:ok)
+}
+
+fn turn_to(tab: BrowserTab, signature: Str) {
+  wait(1s)
+  tab.click(css("[role=tab]", showing: signature))
+}
+
+fn is_on(tab: BrowserTab, switch: Switch) -> Bool {
+  tab.attribute(switch.label(), "aria-pressed") == "true"
+}
+
+test "whatever goes wrong, a mark is saved or named, and no gathering is passed without its marks" (
+  steps: Steps,
+) {
+  set_time_limit(5m)
+  play(() => {
+    (ann, tab, key) = back_from_york("A-B2", [("A2", :stained)])
+
+    // What the bench showed for each switch just after its last press, and when it was passed.
+    var pressed = Map<Switch, Bool>(), passed = Map<Switch, Bool>()
+
+    // Each run begins with a mark to lose, and a gathering that would be passed without it.
+    opening: List<Step> = [:trouble(each(Trouble.all)), :press(:first), :pause, :examine(:first)]
+    for step in opening + steps {
+      match step {
+        :press(switch) => {
+          turn_to(tab, switch.gathering)
+          pressed[switch] = not is_on(tab, switch)
+          tab.click(switch.label())
+          _ = passed.swap_remove(switch)
+        }
+        :examine(switch) => {
+          turn_to(tab, switch.gathering)
+          if not tab.is_visible("Mark as examined") { continue }
+          for other in Switch.all.filter(it => it.gathering == switch.gathering) {
+            passed[other] = is_on(tab, other)
+          }
+
+          tab.click("Mark as examined")
+        }
+        :pause => wait(25s)
+        :trouble(kind) => kind.begin(tab)
+        :recover => recover(tab)
+        :reopen => {
+          tab.reload()
+          recover(tab)
+          wait(15s)
+        }
+      }
+    }
+
+    wait(15s)
+    recover(tab)
+    wait(2m)
+    saved = seen_by(ann, key).inspection
+    var lost = List<Text>()
+    for switch in Switch.all {
+      is_saved_on = saved.findings.at(leaf_named(switch.leaf)).condition.has(switch.flaw)
+      if pressed.get(switch) == some(not is_saved_on) {
+        lost.push("{switch.leaf} {if is_saved_on { "no longer " } else { "" }}{switch.flaw.name}")
+      }
+
+      if saved.examined.has(switch.gathering) { expect passed.get(switch) != some(not is_saved_on) }
+    }
+
+    expect named_as_lost(tab).sorted() == lost
   })
 }
