@@ -31,6 +31,7 @@ Checks:
 - A check only marks leaves, inserts and plates that the book has. A stub is never marked, noted or reported as missing.
 - A plate, insert or single leaf that goes out, and is lost or gains a flaw, is always listed as worse.
 - A check can't be signed until every gathering has been examined.
+- A mark that the bench has shown is either saved, or named to the checker as lost.
 - Nobody signs marks or captions that they haven't been shown.
 - What a screen loads doesn't grow with the leaf notes of checks that it doesn't show.
 
@@ -44,6 +45,9 @@ Loans:
 - A leaf can be both loose and stained. A missing leaf is shown, counted, compared and signed as missing alone. If two presses contradict each other, the one that arrives last stands.
 - When Missing comes off, the leaf gets back the marks that it had just before Missing went on in this check, on any device. If Loose or Stained takes Missing off, it has that flaw as well. A late press that takes Loose or Stained off a missing leaf does nothing.
 - A leaf that was missing when the check began has no marks to get back. Nor has one that was marked missing by a release that didn't keep them.
+- In an outage, the bench goes on showing its marks and examined gatherings, and keeps trying to save them, in order, for as long as the page is open. That page can't sign until they're saved.
+- A mark is lost if the server refuses it or has no room for it, or if the page is closed first. That goes for taking one off too. Any later press that's still waiting is lost with it, if it's on the same leaf or would pass its gathering. A gathering that was already examined stays so.
+- The check's page and the review name each lost mark, as in "A2 missing" or "A3 no longer stained", until it's made again or dismissed. They do so in the browser that it was made in, even if the check has been signed since. A lost mark doesn't stop a signing, and goes with its check if that's discarded.
 - A leaf is endangered if it's still attached, and its partner is missing or loose. A stain endangers nothing. A single leaf and a stub's partner are never endangered.
 - A plate or an insert is endangered if it's still attached, and its leaf is missing or loose. Its own loss endangers nothing. A plate at the end has no leaf, so it's never endangered.
 - A plate or an insert has its own row on the bench, and is examined with its gathering. It's marked, noted, carried over, totalled and compared as a leaf is. The keys reach it, and skip stubs.

@@ -1,7 +1,7 @@
 // Checking a book through the page.
 import calls { Edit, Seen }
 import test_tabs { BrowserTab, css }
-import server/scenarios { TestClient, wait }
+import server/scenarios { TestClient, set_disk_fault, wait }
 import ../share/condition { found, leaf_named }
 import ./account { joined, signed_in }
 import ./books { drawn }
@@ -73,10 +73,11 @@ test "quick marks all show at once and are all saved, on a bad connection" {
 test "a mark that can't be saved is taken off, with a notice" {
   play(() => {
     (_, tab, _) = at_bench()
-    tab.set_network(:offline)
+    set_disk_fault(:full)
     tab.click("A1 loose")
     wait(1m)
-    expect drawn(tab, ".loose") == "" and tab.has_text(css("body"), "The server can't be reached")
+    expect drawn(tab, ".loose") == ""
+      and tab.has_text(css("#notices"), "A1 loose: This site has no room to save that.")
   })
 }
 

@@ -1,12 +1,14 @@
 // Work at the bench while the server is out of reach.
+import calls { Seen }
 import test_tabs { BrowserTab, css }
-import server/scenarios { TestClient, kill, set_disk_fault, start, wait }
+import server/scenarios { TestClient, becomes_true, kill, set_disk_fault, start, wait }
 import ../share/condition { Condition, Flaw, found, leaf_named }
-import ./account { joined, signed_in }
+import ./account { joined, sign_in_by_form, signed_in }
 import ./catalog { enter }
 import ./checks { finish, seen_by }
 import ./loans { lend, take_back }
 import ./main { play }
+import ./people { id_of }
 import ./state { CheckKey }
 
 with scenarios, test_tabs
@@ -84,6 +86,133 @@ test "an outage drops no change to a gathering that's already examined" {
     tab.click("Review and sign")
     expect tab.texts(css(".changes td")).join("|") == "A3|Stained|Sound|Better|B1|Sound|Loose|Worse"
     expect named_as_lost(tab).is_empty()
+  })
+}
+
+test "the bench says that it's waiting, and can't sign, until an outage ends" {
+  play(() => {
+    (_, tab, _) = back_from_york("A8")
+    tab.click("Mark as examined")
+    tab.set_network(:offline)
+    for _ in 0..each(1, 2) { tab.click("A1 loose") }
+    tab.click("Review and sign")
+    wait(10m)
+    expect tab.has_text(css("body"), "Please keep this page open")
+      and tab.is_disabled("Sign as ann")
+    tab.set_network(:ok)
+    wait(1m)
+    expect not tab.is_disabled("Sign as ann") and named_as_lost(tab).is_empty()
+  })
+}
+
+// Ann presses these in an outage, and reloads the page before it's over.
+fn lose(tab: BrowserTab, buttons: [Text]) {
+  tab.set_network(:offline)
+  for button in buttons { tab.click(button) }
+  tab.reload()
+  tab.set_network(:ok)
+  wait(15s)
+}
+
+test "the bench and the review name each lost mark, until it's made again or dismissed" {
+  set_time_limit(2m)
+  play(() => {
+    (ann, tab, key) = back_from_york("A8", [("A3", :stained)])
+    lose(tab, ["A2 missing", "A3 stained", "A5 loose", "A6 loose", "A6 loose", "Mark as examined"])
+    lost: List<Text> = ["A2 missing", "A3 no longer stained", "A5 loose"]
+    expect named_as_lost(tab) == lost and seen_by(ann, key).inspection.examined.is_empty()
+    for button in ["Herbal", "Continue the check", "Mark as examined", "Review and sign"] {
+      tab.click(button)
+    }
+
+    expect named_as_lost(tab, ".review") == lost
+    tab.click("Dismiss A3 no longer stained")
+    tab.click("Keep checking")
+    tab.reload()
+    for name in ["down", "m"] { tab.press(name) }
+    expect named_as_lost(tab) == ["A5 loose"]
+
+    ann.open_tab(tab.address(), browser: "phone").click("A5 loose")
+    wait(5s)
+    expect not tab.is_visible(css(".lost-marks"))
+    expect seen_by(ann, key).inspection.findings
+      == found([("A2", :missing), ("A3", :stained), ("A5", :loose)])
+  })
+}
+
+test "a refused mark takes its leaf's later presses and its gathering's passing with it" {
+  play(() => {
+    (ann, tab, key) = back_from_york("A-B8", [("A2", :missing)])
+    set_disk_fault(:full)
+    for button in ["A2 stained", "A2 stained", "A4 loose", "Mark as examined", "Mark as examined"] {
+      tab.click(button)
+    }
+
+    expect becomes_true(1m, () => not named_as_lost(tab).is_empty())
+    set_disk_fault(:ok)
+    wait(1m)
+    saved = seen_by(ann, key).inspection
+    expect saved.findings == found([("A2", :missing), ("A4", :loose)]) and saved.examined == ["B"]
+    expect named_as_lost(tab) == ["A2 no longer stained"]
+  })
+}
+
+test "marks are named after a new sign-in, if the session ended during the outage" {
+  play(() => {
+    (_, tab, _) = back_from_york("A8")
+    tab.set_network(:offline)
+    for button in ["A2 missing", "A5 loose", "Mark as examined"] { tab.click(button) }
+    cat = signed_in("admin")
+    for is_disabled in [true, false] {
+      cat.send(Server.people.set_disabled(id_of(cat, "ann"), is_disabled))
+    }
+
+    tab.set_network(:ok)
+    wait(1m)
+    sign_in_by_form(tab, "ann", "a-password")
+    wait(15s)
+    expect named_as_lost(tab) == ["A2 missing", "A5 loose"]
+    expect tab.has_text(css("aside"), "0 of 1 gatherings examined")
+  })
+}
+
+test "a device that can't store anything still saves its marks, or names them" {
+  play(() => {
+    (ann, tab, key) = back_from_york("A8")
+    tab.set_storage_full(true)
+    tab.click("A1 loose")
+    set_disk_fault(:full)
+    tab.click("A2 missing")
+    wait(1m)
+    set_disk_fault(:ok)
+    expect seen_by(ann, key).inspection.findings == found([("A1", :loose)])
+    expect named_as_lost(tab) == ["A2 missing"]
+  })
+}
+
+test "a mark is named if its check was signed on another device during the outage" {
+  play(() => {
+    (ann, tab, key) = back_from_york("A8")
+    tab.set_network(:offline)
+    tab.click("A2 missing")
+    wait(1m)
+    finish(ann, key)
+    tab.set_network(:ok)
+    wait(1m)
+    expect tab.is_visible("Signed by ann") and named_as_lost(tab) == ["A2 missing"]
+    expect seen_by(ann, key).inspection.findings == found([])
+  })
+}
+
+test "a mark that's lost from a discarded check isn't named in the next" {
+  play(() => {
+    (ann, tab, key) = back_from_york("A8")
+    lose(tab, ["A2 missing"])
+    expect named_as_lost(tab) == ["A2 missing"]
+    ann.send(Server.checks.discard(Seen.of(seen_by(ann, key).revision)))
+    expect take_back(ann, (key.0, 1)) == key
+    tab.reload()
+    expect tab.is_visible("Gathering A") and named_as_lost(tab).is_empty()
   })
 }
 

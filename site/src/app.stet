@@ -2,6 +2,7 @@
 // import that file here.
 import calls { CallError }
 import site
+import ../../src/checks
 import ./layout { Layout }
 import ./account_screen
 import ./book_screen
@@ -10,9 +11,14 @@ import ./compare_screen
 import ./entry_screens
 import ./loans_screen
 import ./people_screen
+import ./presses
 import ./register_screen
 import ./reset_screens
 import ./welcome { Welcome }
+
+// A press that was sent from anywhere else could be lost unnamed, or overtake one that's waiting.
+claim never uses checks.mark except [presses.send]
+claim never uses checks.set_examined except [presses.send]
 
 // The page's settings, which an ordinary app leaves as they are.
 const config = site.Config {}

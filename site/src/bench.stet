@@ -10,27 +10,13 @@ import ./bench_dialogs { BenchDialog, OpenDialog }
 import ./bench_keys { Move, commands }
 import ./findings { Totals }
 import ./leaf_rows { LeafRows }
+import ./presses { Mark }
 
 pub view Bench(book: BookView, draft: CheckView) {
   live handle = draft.revision.handle
 
   // A press shows at once, and goes back by itself if it can't be saved.
-  live work = {
-    var ahead = copy draft.inspection, hidden = copy draft.hidden
-    for call in Server.checks.mark.pending {
-      if call.args.handle == @handle {
-        ahead.findings.switch(edit hidden, call.args.leaf, call.args.flaw, call.args.is_on)
-      }
-    }
-
-    for call in Server.checks.set_examined.pending {
-      if call.args.handle == @handle {
-        ahead.set_examined(call.args.signature, call.args.is_examined)
-      }
-    }
-
-    ahead
-  }
+  live work = presses.applied_to(draft)
 
   var open: OpenDialog? = none
 
@@ -56,7 +42,7 @@ pub view Bench(book: BookView, draft: CheckView) {
   fn finish_gathering() {
     position = book.gatherings.find(@current) else 0
     others = book.gatherings[position + 1..] + book.gatherings[..position]
-    Server.checks.set_examined(@handle, @current.signature, true)
+    presses.set_examined(@handle, @current.signature, true)
     if @work.unexamined(others).first() is some(next) { turn_to(next) }
   }
 
@@ -70,8 +56,10 @@ pub view Bench(book: BookView, draft: CheckView) {
         Window.focus(leaf_rows.row_id(@cursor))
       }
       _ if is_held_down => {}
-      :toggle(flaw) =>
-        Server.checks.mark(@handle, leaf, flaw, not @work.findings.at(leaf).condition.has(flaw))
+      :toggle(flaw) => {
+        is_on = not @work.findings.at(leaf).condition.has(flaw)
+        presses.mark(@handle, Mark { leaf, flaw, is_on })
+      }
       :note => @open = :note(leaf)
       :finish => finish_gathering()
     }
@@ -104,7 +92,7 @@ pub view Bench(book: BookView, draft: CheckView) {
           <span class="badge success">"Examined"</span>
           <button
             class="ghost end"
-            on.click={Server.checks.set_examined(@handle, @current.signature, false)}
+            on.click={presses.set_examined(@handle, @current.signature, false)}
           >
             "Look again later"
           </button>
@@ -134,7 +122,7 @@ pub view Bench(book: BookView, draft: CheckView) {
         which={which}
         book={book}
         draft={draft}
-        is_saving={@work != draft.inspection}
+        is_saving={presses.is_saving(@handle)}
         on.close={@open = none}
       />
     }

@@ -12,6 +12,7 @@ import ../../src/checks { CheckView, Revision }
 import ./changes { ChangesTable }
 import ./findings { FindingsTable }
 import ./layout { Field, SaveOrCancel }
+import ./lost_marks { LostMarks }
 import ./wording
 
 pub type OpenDialog = note(Leaf) | remarks | signing
@@ -93,6 +94,7 @@ view SignDialog(book: BookView, draft: CheckView, is_saving: Bool, on.close) {
     <div class="stack">
       <h2 tabindex="-1" autofocus>"Is this what you found?"</h2>
       <p class="muted">{wording.check_title(draft.summary)}</p>
+      <LostMarks shown={draft}/>
       <FindingsTable gatherings={book.gatherings} findings={draft.inspection.findings}/>
       if not draft.to_review.is_empty() {
         <h3>"Changed since the last check"</h3>

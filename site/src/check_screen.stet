@@ -11,6 +11,7 @@ import ./changes { ChangesLink }
 import ./findings { FindingsTable, Totals }
 import ./folds { FoldsSection }
 import ./layout { BackToBook, CorrectedSince, EnteredAs, PrintButton, Shell }
+import ./lost_marks { LostMarks }
 import ./wording
 
 view CheckScreen(id: Text, number: Int) at "/books/{id}/checks/{number}" in Shell {
@@ -25,6 +26,7 @@ view CheckScreen(id: Text, number: Int) at "/books/{id}/checks/{number}" in Shel
     </hgroup>
     if @shown.summary.sign_off is not none { <PrintButton/> }
   </header>
+  <LostMarks shown={@shown}/>
   if @shown.summary.may_mark {
     <Bench key={@shown.revision.handle.check_id} book={@book} draft={@shown}/>
   } else {

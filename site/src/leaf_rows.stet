@@ -3,8 +3,8 @@ import icons { Icon }
 import ../../share/collation { Gathering, Leaf }
 import ../../share/condition { Findings, Flaw }
 import ../../src/access { Handle }
-import ../../src/checks
 import ./folds { GatheringSide }
+import ./presses { Mark }
 import ./wording
 
 pub view LeafRows(
@@ -52,7 +52,7 @@ pub view LeafRows(
               class="mark flaw-{flaw.name}"
               aria-label="{leaf.name()} {flaw.name}"
               aria-pressed={state.has(flaw)}
-              on.click={Server.checks.mark(handle, leaf, flaw, not state.has(flaw))}
+              on.click={presses.mark(handle, Mark { leaf, flaw, is_on: not state.has(flaw) })}
             >
               {flaw.label}
             </button>
