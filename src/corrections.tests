@@ -1,0 +1,105 @@
+// The review before signing gives the captions that were corrected since the check began.
+import test_tabs { BrowserTab, css }
+import server/scenarios { TestClient, kill, start, wait }
+import ./account { joined, signed_in }
+import ./catalog { Entry, entry_for, rewrite }
+import ./checks { begun, examine_all, seen_by }
+import ./main { play }
+import ./state { CheckKey }
+
+with scenarios, test_tabs
+
+fn entry_with(captions: [Text]) -> Entry {
+  Entry { ..entry_for("Kent", "A-B4"), plates: "after A2: {captions[0]}\nat end: {captions[1]}" }
+}
+
+// Returns a cataloger, an assistant and the book's id.
+fn shop() -> (TestClient, TestClient, Text) {
+  cat = signed_in("admin")
+  (copy cat, joined("ann"), cat.send(Server.catalog.add(entry_with(["View of Dover", "Index"]))))
+}
+
+fn recaption(cataloger: TestClient, id: Str, captions: [Text]) {
+  _ = rewrite(cataloger, id, entry_with(captions))
+}
+
+fn open_review(checker: TestClient, key: CheckKey) -> BrowserTab {
+  examine_all(checker, key)
+  tab = checker.open_tab("/books/{key.0}/checks/{key.1}")
+  tab.click("Review and sign")
+  tab
+}
+
+const heading = "Captions corrected since this check began"
+
+// Each plate's name, and then its caption.
+fn given_as_corrected(tab: BrowserTab) -> List<Text> {
+  cells = tab.texts(css(".review .corrected td"))
+  expect tab.is_visible(heading) == not cells.is_empty()
+  cells
+}
+
+test "the review gives a caption that was corrected after its gathering was examined" {
+  play(() => {
+    (cat, ann, id) = shop()
+    tab = ann.open_tab("/books/{id}/checks/{begun(ann, id).1}")
+    tab.click("Mark as examined")
+    recaption(cat, id, ["Plan of Calais", "Index"])
+    wait(2s)
+    tab.click("Mark as examined")
+    kill()
+    start([])
+    wait(15s)
+    expect tab.has_text(css("aside"), "2 of 2 gatherings examined")
+    tab.click("Review and sign")
+    expect given_as_corrected(tab) == ["Plate 1", "Plan of Calais"]
+    expect not tab.has_text(css(".review"), "Plate 2")
+    tab.click("Sign as ann")
+    expect tab.is_visible("Signed by ann")
+
+    if each(false, true) { recaption(cat, id, ["Plan of Calais", "Errata"]) }
+    expect not open_review(ann, begun(ann, id)).has_text(css(".review"), "Plate")
+  })
+}
+
+test "an open review gives a correction and stops one press, and a change back counts too" {
+  play(() => {
+    (cat, ann, id) = shop()
+    key = begun(ann, id)
+    tab = open_review(ann, key)
+    recaption(cat, id, ["View of Dover", "Errata"])
+    wait(2s)
+    expect given_as_corrected(tab) == ["Plate 2", "Errata"]
+    tab.click("Sign as ann")
+    expect seen_by(ann, key).summary.sign_off is none
+    wait(2s)
+    tab.click("Sign as ann")
+    expect tab.is_visible("Signed by ann")
+
+    next = begun(ann, id)
+    for caption in ["Index", "Errata"] { recaption(cat, id, ["View of Dover", caption]) }
+    expect given_as_corrected(open_review(ann, next)) == ["Plate 2", "Errata"]
+  })
+}
+
+test "the review gives all 500 of an atlas's corrected captions, on a phone too" {
+  set_time_limit(3m)
+  play(() => {
+    (cat, ann) = (signed_in("admin"), joined("ann"))
+    captions = List.filled_by(500, i => "Map{i + 1}".pad_end(100, 'W'))
+    lines = captions.map(caption => "at end: {caption}").join("\n")
+    atlas = Entry { ..entry_for("Atlas", "A-Z8"), plates: lines }
+    id = cat.send(Server.catalog.add(Entry { ..atlas, plates: lines.replace("Map", "Mpa") }))
+    key = begun(ann, id)
+    _ = rewrite(cat, id, atlas)
+
+    tab = open_review(ann, key)
+    tab.resize(each(360, 1280), 740)
+    cells = given_as_corrected(tab)
+    expect cells.size == 1000
+    for i, caption in captions { expect cells[2 * i..2 * i + 2] == ["Plate {i + 1}", caption] }
+    expect not tab.overflows_horizontally(css(".review, .corrected, .corrected td"))
+    tab.click("Sign as ann")
+    expect tab.is_visible("Signed by ann")
+  })
+}
