@@ -1,9 +1,10 @@
 // The review before signing gives the captions that were corrected since the check began.
+import calls { Seen }
 import test_tabs { BrowserTab, css }
 import server/scenarios { TestClient, kill, start, wait }
 import ./account { joined, signed_in }
 import ./catalog { Entry, entry_for, rewrite }
-import ./checks { begun, examine_all, seen_by }
+import ./checks { begun, examine_all, finish, seen_by }
 import ./main { play }
 import ./state { CheckKey }
 
@@ -101,5 +102,58 @@ test "the review gives all 500 of an atlas's corrected captions, on a phone too"
     expect not tab.overflows_horizontally(css(".review, .corrected, .corrected td"))
     tab.click("Sign as ann")
     expect tab.is_visible("Signed by ann")
+  })
+}
+
+type Wording = dover | calais | index
+type Step = save(Wording, Wording) | retitle | sign | discard | restart
+type Steps = List<Step> where it.size <= 8
+
+test "whatever happens to a book, a review gives just the captions that changed in its check" (
+  steps: Steps,
+) {
+  set_time_limit(3m)
+  play(() => {
+    (cat, ann, id) = shop()
+    var key = begun(ann, id), captions: List<Text> = ["View of Dover", "Index"]
+    var has_changed = [false, false]
+    for i, step in [Step.save(:dover, :index)] + steps {
+      match step {
+        :save(first, second) => {
+          typed: List<Text> = [first.name, second.name]
+          for n in 0..2 { has_changed[n] = has_changed[n] or typed[n] != captions[n] }
+          captions = typed
+          recaption(cat, id, captions)
+        }
+        :retitle => {
+          var entry = entry_with(captions)
+          entry.details.title = "Kent {i}"
+          _ = rewrite(cat, id, entry)
+        }
+        :sign | :discard => {
+          if step == :sign {
+            finish(ann, key)
+          } else {
+            ann.send(Server.checks.discard(Seen.of(seen_by(ann, key).revision)))
+          }
+
+          key = begun(ann, id)
+          has_changed = [false, false]
+        }
+        :restart => {
+          kill()
+          start([])
+        }
+      }
+
+      var expected = List<Text>()
+      for n in 0..2 {
+        if has_changed[n] { expected.extend(["Plate {n + 1}", captions[n]]) }
+      }
+
+      tab = open_review(ann, key)
+      expect given_as_corrected(tab) == expected
+      tab.close()
+    }
   })
 }
