@@ -1,7 +1,7 @@
 # Notes
 
 ## Open questions
-- **Should a check that's already signed give a corrected caption?** It doesn't, since what was signed never changes, and exchanging two captions would otherwise turn a signed "Table of tides, loose" into "Table of fares, loose". So its page and its comparisons keep a slip such as "Veiw of Dover", and say that it has been corrected.
+None.
 
 ## Rules that always hold
 Who may see and do what:
@@ -61,6 +61,7 @@ Loans:
 - On a checked book, a save that would add, remove or move a plate is refused whole, with a message that only captions can be corrected. Changing a line's leaf, or its "before", "after" or "at end", is a move. A line that no book would accept, such as a 501st or one that names a stub, is refused by its number instead.
 - If a check begins while the edit form is open, the formula goes back to the saved one. What's typed under Plates stays, since it may have corrections in it.
 - A signed check's page and a comparison give each caption as it was signed, and name up to six of the plates whose captions have been corrected since, and count the rest. If two checks were signed with different captions, a row of their comparison gives both. A corrected caption isn't a change to a leaf.
+- The review before signing lists each plate whose caption has been corrected since the check began, with its present caption, even if the plate is sound or the caption was changed back. A check that was begun by a release that didn't keep track lists every plate as one that may have been corrected, unless its book has never had a correction.
 - If a caption is corrected while the review before signing is open, the next press of Sign is stopped, and the checker can press again. So is the next press of Discard on a check's open page.
 - A signed check doesn't keep the book's description, which can be rewritten with no trace.
 - A signer whose account has another name now, even if only its case differs, is shown and printed as "Ann (now Cy)".

@@ -4,6 +4,7 @@ import server/backend { Now, ServerZone, User }
 import ../share/collation { Collation }
 import ../share/comparison { Outcome }
 import ../share/condition { Findings }
+import ../share/corrections { LastCorrected }
 import ../share/inspection { Remarks }
 import ./access
 import ./checks { CheckSummary, CheckView }
@@ -15,6 +16,7 @@ pub data BookView {
   details: Details,
   gatherings: Collation,
   corrections: Int,  // Stands for the captions in `gatherings`.
+  last_corrected: LastCorrected,
   last_check: CheckSummary?,
   loan: LoanView?,
 }
@@ -27,6 +29,7 @@ export query one(user: User, now: Now, zone: ServerZone, db: State, id: Text) ->
     details: book.details,
     gatherings: book.gatherings,
     corrections: book.corrections,
+    last_corrected: book.last_corrected,
     last_check: if count > 0 { checks.summary(db, user, (id, count)) } else { none },
     loan: loans.current(db, user, id, zone.to_local(now).date),
   }

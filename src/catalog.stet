@@ -2,7 +2,8 @@
 import calls { Edit, Seen }
 import unicode
 import server/backend { Tx, User }
-import ../share/collation
+import ../share/collation { Plate }
+import ../share/corrections { has_plate }
 import ../share/formula
 import ../share/plates
 import ./access
@@ -35,16 +36,25 @@ export mutation update(user: User, edit db: State, id: Text, typed: Edit<Entry>)
   // No edit touches a mark, a note, an examined gathering or a loan.
   claim identical(db.checks, old db.checks) and identical(db.loans, old db.loans)
 
+  // A check that's under way is told of each new caption, and no later edit takes that back.
+  claim if succeeds and db.checks.count_under(id) > 0 {
+    (old db).books.row(id) is some(earlier)
+      and db.books.row(id) is some(later)
+      and keeps_track(earlier, later)
+  }
+
   saved = access.book_to_edit(db, user, id)
   was = Entry(saved)
   now = typed.over(was)
 
   // A formula can be longer as it's written than as it was typed.
   if now.formula != was.formula { require_short(now.formula) }
-  var book = Book { ..book_from(db, id, now), corrections: saved.corrections }
+  Book { details, gatherings, .. } = book_from(db, id, now)
+  var book = Book { ..saved, details, gatherings }
   if book.gatherings != saved.gatherings and access.check_count(db, user, id) > 0 {
     require_only_captions(saved, book)
     book.corrections += 1
+    book.last_corrected.record(saved.gatherings, book.gatherings, book.corrections)
     if access.find_check(db, user, (id, 1))?.sign_off is not none {
       db.superseded.insert((id, saved.corrections), Superseded { gatherings: saved.gatherings })
     }
@@ -52,6 +62,20 @@ export mutation update(user: User, edit db: State, id: Text, typed: Edit<Entry>)
 
   db.books.put(id, book)
   Entry(book)
+}
+
+// Seen from any count that a check may have begun with, a plate has been corrected since if its
+// caption has just changed, or if that was so before.
+spec fn keeps_track(earlier: Book, later: Book) -> Bool {
+  later.corrections >= earlier.corrections and every count: Int {
+    every plate: Plate {
+      is_new = has_plate(later.gatherings, plate) and not has_plate(earlier.gatherings, plate)
+      if count <= earlier.corrections
+          and (is_new or earlier.last_corrected.is_after(plate.number, count)) {
+        later.last_corrected.is_after(plate.number, count)
+      }
+    }
+  }
 }
 
 fn require_only_captions(checked: Book, edited: Book) {

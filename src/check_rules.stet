@@ -20,6 +20,12 @@ pub fn starting_point(db: State, key: CheckKey) -> Inspection {
   Inspection { findings: last.inspection.findings }
 }
 
+// The review before signing gives the captions that were corrected after this count.
+pub fn has_its_starting_count(db: State, book_id: Str, was: Check?, now: Check) -> Bool {
+  if was is some(draft) { return now.corrections_at_start == draft.corrections_at_start }
+  now.corrections_at_start == db.books.get(book_id)?.corrections
+}
+
 // The count never goes back, so an id and a count only ever stand for one inspection.
 pub fn counts_its_edit(was: Check, now: Check) -> Bool {
   now.id == was.id

@@ -55,6 +55,7 @@ pub data CheckView {
   outcome: Outcome?,        // Since the check before it, if there is one.
   to_review: List<Change>,  // Those changes in full, for whoever is to sign it.
   as_signed: Collation?,    // The book's gatherings, if a caption was corrected after the signing.
+  corrections_at_start: Int?,
   revision: Revision,
   may_discard: Bool,
 }
@@ -90,6 +91,7 @@ pub fn shown(db: State, user: User, key: CheckKey) -> CheckView {
     } else {
       none
     },
+    corrections_at_start: saved.corrections_at_start,
     revision: revision_of(db, user, key, saved),
     may_discard: access.refusal(user, saved, :discard) is none,
   }
@@ -153,8 +155,14 @@ pub fn add_next(edit db: State, edit tx: Tx, user: User, book_id: Str) -> Int {
     findings = last.inspection.findings
   }
 
-  inspection = Inspection { findings }
-  begun = Check { id: tx.new_id(), checker_id: user.id, begun_at: tx.now, inspection }
+  begun = Check {
+    id: tx.new_id(),
+    checker_id: user.id,
+    begun_at: tx.now,
+    inspection: Inspection { findings },
+    corrections_at_start: access.book(db, user, book_id).corrections,
+  }
+
   db.checks.insert((book_id, count + 1), begun)
   count + 1
 }

@@ -8,6 +8,7 @@ import server/saved_state
 import server/store
 import ../share/collation { Collation, Leaf }
 import ../share/condition { HiddenMarks }
+import ../share/corrections { LastCorrected }
 import ../share/inspection { Inspection }
 import ./check_rules
 import ./roles { Role }
@@ -41,7 +42,12 @@ pub NameIndexes is store.Indexes<Text, UserName> {
 }
 
 // `corrections` counts the saves that corrected its captions while it had a check.
-pub data Book { details: Details, gatherings: Collation, corrections: Int = 0 }
+pub data Book {
+  details: Details,
+  gatherings: Collation,
+  corrections: Int = 0,
+  last_corrected: LastCorrected = LastCorrected {},
+}
 
 pub fn Book.has(self, leaf: Leaf) -> Bool { @gatherings.any(gathering => gathering.has(leaf)) }
 
@@ -72,6 +78,9 @@ pub data Check {
   hidden: HiddenMarks = HiddenMarks {},
   edits: Int = 0,
   sign_off: SignOff? = none,
+
+  // The book's count when this began. Older checks don't have one.
+  corrections_at_start: Int? = none,
 }
 
 pub fn Check.is_signed(self) -> Bool { @sign_off is not none }
@@ -187,6 +196,13 @@ pub State is saved_state.Stored {
 
     kept_order = tx.keeps_rule("a check only begins once the last one is signed", in_order)
     proved require kept_order
+
+    dated = checks.all_changes(before.checks, (key, was, now) => {
+      now is not some(saved) or check_rules.has_its_starting_count(after, key.0, was, saved)
+    })
+
+    kept_start = tx.keeps_rule("a check keeps the count of corrections that it began with", dated)
+    proved require kept_start
 
     revised = checks.all_changes(before.checks, (_, was, now) => {
       was is not some(draft) or now is not some(saved) or check_rules.counts_its_edit(draft, saved)

@@ -79,7 +79,7 @@ test "no two books have the same stock number" {
 }
 
 fn draft_by(checker_id: Str) -> Check {
-  Check { checker_id, begun_at: Moment.epoch(), inspection: Inspection {} }
+  Check { checker_id, begun_at: Moment.epoch(), inspection: Inspection {}, corrections_at_start: 0 }
 }
 
 fn signed_by(checker_id: Str) -> Check {
@@ -264,6 +264,15 @@ test "an edited check gets a new revision" {
   expect broken_by_saving(draft, edited) == rule
   expect broken_by_saving(draft, Check { ..draft, edits: 4 }) == rule
   expect broken_by_saving(draft, Check { ..edited, edits: 6, id: "another" }) == rule
+}
+
+test "a check keeps the count of corrections that it began with" {
+  (rule, draft) = ("a check keeps the count of corrections that it began with", draft_by("ann"))
+  misdated = Check { ..draft, corrections_at_start: each(none, some(1)) }
+  expect broken_by("ann", shop(), db => db.checks.put(("herbal", 1), draft)) is none
+  expect broken_by("ann", shop(), db => db.checks.put(("herbal", 1), misdated)) == rule
+  expect broken_by_saving(misdated, misdated) is none
+  expect broken_by_saving(draft, misdated) == rule
 }
 
 test "a check is signed as it stood" {

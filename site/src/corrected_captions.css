@@ -1,0 +1,1 @@
+.corrected :global(.wrap) { overflow-wrap: anywhere }
