@@ -1,8 +1,11 @@
 // What's typed isn't thrown away unasked.
 import test_tabs { BrowserTab, css }
 import server/scenarios { wait }
+import ./account { joined, signed_in }
 import ./bench { at_bench }
+import ./catalog { enter }
 import ./checks { seen_by }
+import ./loans { lend }
 import ./main { play }
 
 with scenarios, test_tabs
@@ -23,5 +26,61 @@ test "a click beside the remarks box leaves it open, and Save keeps the text" {
     expect tab.is_visible("Save")
     tab.click("Save")
     expect seen_by(ann, key).inspection.remarks == "Upper board now detached"
+  })
+}
+
+// Every box that has a field.
+table Form | button: Str              | field: Str                                        | typed: Str {
+  note     | "Note on A2"             | "What do you see on A2?"                          | "Small spot"
+  remarks  | "Add remarks"            | "Remarks on the binding, plates or anything else" | "Rubbed"
+  send_out | "Send out"               | "Which fair?"                                     | "York"
+  amend    | "Change the loan"        | "Which fair?"                                     | "Bath"
+  rename   | "Rename ann@example.com" | "The name that they sign with"                    | "Annabel"
+}
+
+// Opens the screen that has the form's button.
+fn Form.screen(self) -> BrowserTab {
+  if self is :note | :remarks { return at_bench().1 }
+  (cat, _) = (signed_in("admin"), joined("ann"))
+  id = enter(cat)
+  if self == :amend { _ = lend(cat, id) }
+  cat.open_tab(if self == :rename { "/people" } else { "/books/{id}" })
+}
+
+fn is_open(tab: BrowserTab) -> Bool { tab.is_visible(css("dialog[open]")) }
+
+type Exit = save | cancel | escape
+
+test "a box that has been typed in only closes by Save, Cancel or Escape, and only Save saves" {
+  set_time_limit(3m)
+  play(() => {
+    form = each(Form.all)
+    tab = form.screen()
+
+    // There's nothing to lose yet.
+    tab.click(form.button)
+    click_outside(tab)
+    expect not is_open(tab)
+
+    for exit in [Exit.cancel, :escape, :save] {
+      tab.click(form.button)
+      expect tab.value(form.field) != form.typed
+      tab.type(form.field, form.typed)
+      click_outside(tab)
+      expect is_open(tab)
+      tab.finger_down(css("dialog[open]"), -10.0, -10.0)
+      tab.finger_up()
+      wait(1s)
+      expect is_open(tab) and tab.value(form.field) == form.typed
+      match exit {
+        :save => tab.click(css("dialog[open] .primary"))
+        :cancel => tab.click("Cancel")
+        :escape => tab.press("escape")
+      }
+
+      wait(1s)
+      expect not is_open(tab)
+      expect tab.has_text(css("main"), form.typed) == (exit == :save)
+    }
   })
 }
