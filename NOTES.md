@@ -52,6 +52,7 @@ Loans:
 - A plate or an insert is endangered if it's still attached, and its leaf is missing or loose. Its own loss endangers nothing. A plate at the end has no leaf, so it's never endangered.
 - A plate or an insert has its own row on the bench, and is examined with its gathering. It's marked, noted, carried over, totalled and compared as a leaf is. The keys reach it, and skip stubs.
 - The bench, the tables of findings and changes, and the review before signing give a plate's caption, and label a cancel. The drawings and their key tell stubs, cancels, inserts and plates apart by shape.
+- Once a box has been typed in, a click or tap outside leaves it open. Until then, that closes it. Cancel and Escape close it and save nothing.
 - A new check starts with the marks and leaf notes of the last one, with no gathering examined and no remarks.
 - A comparison lists each leaf whose marks or note differ. A leaf is worse if it has a flaw that it didn't have, unless it was missing and has been found. Any other change to its marks makes it better.
 - Nothing limits how many checks a book has, or how many of its leaves have notes. Its history lists every check, with what changed.

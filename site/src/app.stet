@@ -2,9 +2,11 @@
 // import that file here.
 import calls { CallError }
 import site
+import widgets/dialog
 import ../../src/checks
 import ./layout { Layout }
 import ./account_screen
+import ./bench_dialogs
 import ./book_screen
 import ./check_screen
 import ./compare_screen
@@ -19,6 +21,9 @@ import ./welcome { Welcome }
 // A press that was sent from anywhere else could be lost unnamed, or overtake one that's waiting.
 claim never uses checks.mark except [presses.send]
 claim never uses checks.set_examined except [presses.send]
+
+// A plain dialog closes at a click outside, which would throw away what's typed in it.
+claim never uses dialog.Dialog except [layout.FormDialog, bench_dialogs.SignDialog]
 
 // The page's settings, which an ordinary app leaves as they are.
 const config = site.Config {}

@@ -12,7 +12,7 @@ import ../../src/checks { CheckView, Revision }
 import ./changes { ChangesTable }
 import ./corrected_captions { CorrectedCaptions }
 import ./findings { FindingsTable }
-import ./layout { Field, SaveOrCancel }
+import ./layout { Field, FormDialog, SaveOrCancel }
 import ./lost_marks { LostMarks }
 import ./wording
 
@@ -43,7 +43,7 @@ pub view BenchDialog(
 view NoteDialog(handle: Handle, leaf: Leaf, note: Note, on.close) {
   var draft = Draft.of(note)
 
-  <dialog.Dialog aria-label="Leaf note" on.close={on.close()}>
+  <FormDialog label="Leaf note" on.close={on.close()}>
     <form
       edits={edit @draft}
       key={leaf.name()}
@@ -60,13 +60,13 @@ view NoteDialog(handle: Handle, leaf: Leaf, note: Note, on.close) {
       />
       <SaveOrCancel on.cancel={on.close()}/>
     </form>
-  </dialog.Dialog>
+  </FormDialog>
 }
 
 view RemarksDialog(handle: Handle, remarks: Remarks, on.close) {
   var draft = Draft.of(remarks)
 
-  <dialog.Dialog aria-label="Remarks" on.close={on.close()}>
+  <FormDialog label="Remarks" on.close={on.close()}>
     <form
       edits={edit @draft}
       key={handle.check_id}
@@ -83,7 +83,7 @@ view RemarksDialog(handle: Handle, remarks: Remarks, on.close) {
       </div>
       <SaveOrCancel on.cancel={on.close()}/>
     </form>
-  </dialog.Dialog>
+  </FormDialog>
 }
 
 // This shows only what the server has saved, since that's what would be signed.

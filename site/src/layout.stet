@@ -108,6 +108,21 @@ pub view PrintButton() {
   </button>
 }
 
+// A dialog for a form. Once it has been typed in, a click outside leaves it open.
+pub view FormDialog(label: Str, on.close, children: view()) {
+  var is_typed_in = false
+
+  // The dialog's on.close doesn't tell such a click from Escape, which on.cancel hears.
+  <dialog.Dialog
+    aria-label={label}
+    on.input={@is_typed_in = true}
+    on.close={if not @is_typed_in { on.close() }}
+    on.cancel={if @is_typed_in { on.close() }}
+  >
+    children()
+  </dialog.Dialog>
+}
+
 pub view SaveOrCancel(on.cancel) {
   <footer>
     <button class="primary">"Save"</button>

@@ -2,16 +2,15 @@
 import editing { Draft }
 import locale
 import router
-import widgets/dialog
 import ../../src/loans { LoanView, Terms }
-import ./layout { Field, SaveOrCancel }
+import ./layout { Field, FormDialog, SaveOrCancel }
 
 pub view SendOutDialog(book_id: Text, on.close) {
   var in_two_weeks = locale.local_date(Clock.now())?.plus_days(14)
   var draft = Draft<Terms>.blank()
     .preset((edit terms) => if @in_two_weeks is some(day) { terms.due.set(day) })
 
-  <dialog.Dialog aria-label="Send this book out" on.close={on.close()}>
+  <FormDialog label="Send this book out" on.close={on.close()}>
     <form
       edits={edit @draft}
       key={book_id}
@@ -28,13 +27,13 @@ pub view SendOutDialog(book_id: Text, on.close) {
         <button type="button" on.click={on.close()}>"Cancel"</button>
       </footer>
     </form>
-  </dialog.Dialog>
+  </FormDialog>
 }
 
 pub view AmendDialog(loan: LoanView, on.close) {
   var draft = Draft.of(loan.terms)
 
-  <dialog.Dialog aria-label="Change this loan" on.close={on.close()}>
+  <FormDialog label="Change this loan" on.close={on.close()}>
     <form
       edits={edit @draft}
       key={loan.check_key.1}
@@ -48,7 +47,7 @@ pub view AmendDialog(loan: LoanView, on.close) {
       <Field label="Due back" type="date" value={edit @draft.due} required/>
       <SaveOrCancel on.cancel={on.close()}/>
     </form>
-  </dialog.Dialog>
+  </FormDialog>
 }
 
 view BorrowerFields(edit terms: Draft<Terms>) {

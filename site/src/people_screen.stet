@@ -1,11 +1,10 @@
 // The catalogers' list of accounts. For anyone else the query is refused, and they get the error
 // page.
 import editing { Draft }
-import widgets/dialog
 import ../../src/account { UserName }
 import ../../src/people { Person }
 import ../../src/roles { Role }
-import ./layout { Field, SaveOrCancel, Shell }
+import ./layout { Field, FormDialog, SaveOrCancel, Shell }
 
 view PeopleScreen() at "/people" in Shell {
   live everyone = await Server.people.list()
@@ -87,7 +86,7 @@ view PersonRow(person: Person) {
 view RenameDialog(id: Text, name: UserName, on.close) {
   var draft = Draft.of(name)
 
-  <dialog.Dialog aria-label="Rename" on.close={on.close()}>
+  <FormDialog label="Rename" on.close={on.close()}>
     <form
       edits={edit @draft}
       key={id}
@@ -99,5 +98,5 @@ view RenameDialog(id: Text, name: UserName, on.close) {
       <Field label="The name that they sign with" value={edit @draft} required autofocus/>
       <SaveOrCancel on.cancel={on.close()}/>
     </form>
-  </dialog.Dialog>
+  </FormDialog>
 }
