@@ -1,10 +1,11 @@
 // What's typed isn't thrown away unasked.
+import calls { Seen }
 import test_tabs { BrowserTab, css }
 import server/scenarios { wait }
 import ./account { joined, signed_in }
 import ./bench { at_bench }
 import ./catalog { enter }
-import ./checks { seen_by }
+import ./checks { begun, seen_by }
 import ./loans { lend }
 import ./main { play }
 
@@ -82,5 +83,36 @@ test "a box that has been typed in only closes by Save, Cancel or Escape, and on
       expect not is_open(tab)
       expect tab.has_text(css("main"), form.typed) == (exit == :save)
     }
+  })
+}
+
+// ## A check begins while the edit form is open
+
+fn warning(tab: BrowserTab) -> Text { tab.texts(css("form .alert")).join("|") }
+
+fn cannot_save(typed: Str) -> Text {
+  "A check of this book has begun, so your change to the gatherings can't be saved. You had typed “{typed}”."
+}
+
+test "the form warns that a change to the formula can't be saved, and saves the rest" {
+  play(() => {
+    (cat, ann) = (signed_in("admin"), joined("ann"))
+    id = enter(cat, "Herbal", "A-D8")
+    tab = cat.open_tab("/books/{id}/edit")
+    is_changed = each(true, false)
+    if is_changed { tab.type("Gatherings", "A-D8 E4") }
+    tab.type("Description", "Calf")
+    key = lend(ann, id)
+    wait(2s)
+    expect tab.value("Gatherings") == "A–D⁸"
+    expect warning(tab) == if is_changed { cannot_save("A-D8 E4") } else { "" }
+    tab.click("Save")
+    expect tab.is_visible("Calf") and tab.is_visible("A–D⁸ · 32 leaves in 4 gatherings")
+
+    ann.send(Server.checks.discard(Seen.of(seen_by(ann, key).revision)))
+    tab.click("Edit")
+    tab.type("Gatherings", "A-D8 E4")
+    tab.click("Save")
+    expect tab.is_visible("A–D⁸ E⁴ · 36 leaves in 5 gatherings")
   })
 }
