@@ -4,7 +4,7 @@ import test_tabs { BrowserTab, css }
 import server/scenarios { wait }
 import ./account { joined, signed_in }
 import ./bench { at_bench }
-import ./catalog { enter }
+import ./catalog { enter, entry_for, rewrite }
 import ./checks { begun, seen_by }
 import ./loans { lend }
 import ./main { play }
@@ -114,5 +114,57 @@ test "the form warns that a change to the formula can't be saved, and saves the 
     tab.type("Gatherings", "A-D8 E4")
     tab.click("Save")
     expect tab.is_visible("A–D⁸ E⁴ · 36 leaves in 5 gatherings")
+  })
+}
+
+// How the form learns of the check.
+type News = at_once | after_an_outage | by_saving | by_reloading
+
+// `typed` goes in the field, if anything does, and `is_change` is whether it alters the book.
+table Typing  | typed: Str? | is_change: Bool {
+  nothing     | none        | false
+  same_book   | "A8 B-D8"   | false
+  more_leaves | "A-D8 E4"   | true
+  half_typed  | "A-D8 ("    | true
+}
+
+test "however the form learns of a check, it quotes a change to the formula, and nothing else" {
+  set_time_limit(3m)
+  play(() => {
+    (cat, ann) = (signed_in("admin"), joined("ann"))
+    id = enter(cat, "Herbal", "A-D8")
+    tab = cat.open_tab("/books/{id}/edit")
+    (typing, news) = (each(Typing.all), each(News.all))
+    if typing.typed is some(typed) { tab.type("Gatherings", typed) }
+    tab.type("Description", "Calf")
+    if news != :at_once { tab.set_network(:offline) }
+    _ = begun(ann, id)
+    if news == :by_saving { tab.click("Save") }
+    if news == :by_reloading { tab.reload() }
+    tab.set_network(:ok)
+    wait(30s)
+
+    expect warning(tab) == if typing.is_change { cannot_save(typing.typed else "") } else { "" }
+    if news != :by_saving or typing.is_change {
+      expect tab.value("Gatherings") == "A–D⁸"
+      tab.click("Save")
+    }
+
+    expect tab.is_visible("Calf") and tab.is_visible("A–D⁸ · 32 leaves in 4 gatherings")
+  })
+}
+
+test "another cataloger's change to the formula isn't taken for one's own" {
+  play(() => {
+    cat = signed_in("admin")
+    id = enter(cat, "Herbal", "A-D8")
+    tab = cat.open_tab("/books/{id}/edit")
+    tab.type("Description", "Calf")
+    if each(false, true) { tab.set_network(:offline) }
+    _ = rewrite(cat, id, entry_for("Herbal", "A-C8"))
+    _ = begun(cat, id)
+    tab.set_network(:ok)
+    wait(30s)
+    expect tab.value("Gatherings") == "A–C⁸" and warning(tab) == ""
   })
 }
