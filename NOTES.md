@@ -60,7 +60,7 @@ Loans:
 - A book's title and other details can be corrected at any time. A signed check keeps the title, the stock number and the signer's name as they were. Its own page and a comparison both give the old title and stock number, if either has changed.
 - Any number of captions can be corrected in one save, with the other details, wherever the book is. The book's page, the bench and the review before signing then give the new ones. A check that's under way keeps its marks, notes and examined gatherings, and a loan goes on as it was.
 - On a checked book, a save that would add, remove or move a plate is refused whole, with a message that only captions can be corrected. Changing a line's leaf, or its "before", "after" or "at end", is a move. A line that no book would accept, such as a 501st or one that names a stub, is refused by its number instead.
-- If a check begins while the edit form is open, the formula goes back to the saved one. What's typed under Plates stays, since it may have corrections in it.
+- If a check begins while the edit form is open, the formula goes back to the saved one. If it had been changed, and not just written another way, the form warns that the change can't be saved, and quotes it. If the check is then discarded, the form says that the change can be made again. What's typed under Plates stays, since it may have corrections in it.
 - A signed check's page and a comparison give each caption as it was signed, and name up to six of the plates whose captions have been corrected since, and count the rest. If two checks were signed with different captions, a row of their comparison gives both. A corrected caption isn't a change to a leaf.
 - The review before signing lists each plate whose caption has been corrected since the check began, with its present caption, even if the plate is sound or the caption was changed back. A check that was begun by a release that didn't keep track lists every plate as one that may have been corrected, unless its book has never had a correction.
 - If a caption is corrected while the review before signing is open, the next press of Sign is stopped, and the checker can press again. So is the next press of Discard on a check's open page.

@@ -144,7 +144,14 @@ test "however the form learns of a check, it quotes a change to the formula, and
     tab.set_network(:ok)
     wait(30s)
 
-    expect warning(tab) == if typing.is_change { cannot_save(typing.typed else "") } else { "" }
+    // A reloaded form starts out locked, so the page itself quotes what it couldn't put back.
+    typed = typing.typed else ""
+    if news == :by_reloading {
+      expect tab.has_text(css("body"), "You had typed: “{typed}”") == (typed != "")
+    }
+
+    is_warned = typing.is_change and news != :by_reloading
+    expect warning(tab) == if is_warned { cannot_save(typed) } else { "" }
     if news != :by_saving or typing.is_change {
       expect tab.value("Gatherings") == "A–D⁸"
       tab.click("Save")
@@ -166,5 +173,23 @@ test "another cataloger's change to the formula isn't taken for one's own" {
     tab.set_network(:ok)
     wait(30s)
     expect tab.value("Gatherings") == "A–C⁸" and warning(tab) == ""
+  })
+}
+
+test "if the check is discarded while the form is open, the change can be made again" {
+  play(() => {
+    cat = signed_in("admin")
+    id = enter(cat, "Herbal", "A-D8")
+    tab = cat.open_tab("/books/{id}/edit")
+    tab.type("Gatherings", "A-D8 E4")
+    key = begun(cat, id)
+    wait(2s)
+    cat.send(Server.checks.discard(Seen.of(seen_by(cat, key).revision)))
+    wait(2s)
+    expect warning(tab)
+      == "The check has been discarded, so you can make your change to the gatherings again. You had typed “A-D8 E4”."
+    tab.type("Gatherings", "A-D8 E4")
+    tab.click("Save")
+    expect tab.is_visible("A–D⁸ E⁴ · 36 leaves in 5 gatherings")
   })
 }

@@ -46,13 +46,18 @@ view EditBookScreen(id: Text) at "/books/{id}/edit" in Shell {
   live is_checked = @book.last_check is not none
   live decision = calls.deciding_on(@saved)
   var draft = Draft.of(@saved)
+  var taken_back: Text? = none
 
   // Someone may begin a check while this form is open, which takes back an edit to the gatherings.
   // The plates stay as they're typed, since there may be corrected captions among them.
   task lock_gatherings {
-    restart on @is_checked
+    run while @is_checked
 
-    if @is_checked { @draft.formula.set(@saved.formula) }
+    // The draft first has to take in any change that someone else has saved.
+    await next_draw()
+    typed = Text(@draft.formula.text())
+    if not is_same_formula(typed, @saved.formula) { @taken_back = typed }
+    @draft.formula.set(@saved.formula)
   }
 
   action remove() {
@@ -75,7 +80,7 @@ view EditBookScreen(id: Text) at "/books/{id}/edit" in Shell {
       router.push("/books/{id}")
     }
   >
-    <EntryFields entry={edit @draft} is_checked={@is_checked}/>
+    <EntryFields entry={edit @draft} is_checked={@is_checked} taken_back={@taken_back}/>
     <footer>
       <button class="primary">"Save"</button>
       <button type="button" on.click={router.push("/books/{id}")}>"Cancel"</button>
@@ -88,7 +93,12 @@ view EditBookScreen(id: Text) at "/books/{id}/edit" in Shell {
   </form>
 }
 
-view EntryFields(edit entry: Draft<Entry>, is_checked: Bool = false) {
+fn is_same_formula(typed: Str, written: Str) -> Bool {
+  typed == written or ((formula.write(formula.parse(typed)) == written) catch _ { false })
+}
+
+// `taken_back` is a change to the formula that was in its field when a check began.
+view EntryFields(edit entry: Draft<Entry>, is_checked: Bool = false, taken_back: Text? = none) {
   <div class="columns">
     <div class="stack">
       <Field label="Title" value={edit @entry.details.title} required/>
@@ -120,6 +130,7 @@ view EntryFields(edit entry: Draft<Entry>, is_checked: Bool = false) {
         autocapitalize="off"
         spellcheck="false"
       />
+      if taken_back is some(typed) { <TakenBack typed={typed} is_checked={is_checked}/> }
       if not is_checked { <FormulaHelp/> }
       <div>
         <label>
@@ -137,6 +148,17 @@ view EntryFields(edit entry: Draft<Entry>, is_checked: Bool = false) {
       <Preview typed={@entry.formula.text()} typed_plates={@entry.plates.text()}/>
     </div>
   </div>
+}
+
+view TakenBack(typed: Str, is_checked: Bool) {
+  <p class="alert warning" role="alert">
+    if is_checked {
+      "A check of this book has begun, so your change to the gatherings can't be saved."
+    } else {
+      "The check has been discarded, so you can make your change to the gatherings again."
+    }
+    " You had typed “{typed}”."
+  </p>
 }
 
 view FormulaHelp() {
