@@ -56,6 +56,7 @@ Loans:
 - A new check starts with the marks and leaf notes of the last one, with no gathering examined and no remarks.
 - A comparison lists each leaf whose marks or note differ. A leaf is worse if it has a flaw that it didn't have, unless it was missing and has been found. Any other change to its marks makes it better.
 - Nothing limits how many checks a book has, or how many of its leaves have notes. Its history lists every check, with what changed.
+- A word that's too long for its place is broken across lines. So a comparison, a signed check's page and the review keep every column and every character, on A4 and on a screen, with no sideways scrolling.
 - Only signed checks are compared, always from the earlier to the later.
 - A book's title and other details can be corrected at any time. A signed check keeps the title, the stock number and the signer's name as they were. Its own page and a comparison both give the old title and stock number, if either has changed.
 - Any number of captions can be corrected in one save, with the other details, wherever the book is. The book's page, the bench and the review before signing then give the new ones. A check that's under way keeps its marks, notes and examined gatherings, and a loan goes on as it was.

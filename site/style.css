@@ -12,7 +12,14 @@
   --endangered: light-dark(#8a2fb8, #d9a0f7);
 }
 
-h1 { font-size: 2rem; overflow-wrap: anywhere }
+/* Whatever is typed may be one long word, such as a link, which mustn't widen a table or a page. */
+main { overflow-wrap: anywhere }
+
+/* Any cell of a record can wrap, but a long note mustn't squeeze the others' ordinary words. */
+table { overflow-wrap: normal }
+:is(.findings, .changes, .corrected) td { min-width: 6rem; white-space: normal; overflow-wrap: anywhere }
+
+h1 { font-size: 2rem }
 h2, h3 { font-family: var(--font-heading) }
 h2 { font-size: 1.4rem }
 h3 { font-size: 1.15rem }
@@ -20,7 +27,8 @@ main > .stats { padding-bottom: .75rem }
 a.badge { text-decoration: none }
 .brand { font-family: var(--font-heading); font-size: 1.25rem }
 .account { --gap: .5rem; color: inherit; text-decoration: none }
-.prose { max-width: 44rem; white-space: pre-line; overflow-wrap: anywhere }
+.account .wide-only { max-width: 16rem; overflow: hidden; text-overflow: ellipsis; white-space: nowrap }
+.prose { max-width: 44rem; white-space: pre-line }
 .formula { font: 1.1rem/1.5 var(--font-heading) }
 .two-lines { display: grid }
 .badges { display: inline-flex; flex-wrap: wrap; gap: .25rem }

@@ -20,9 +20,11 @@ fn print_on_a4(tab: BrowserTab) {
   tab.set_printing(true)
 }
 
-// A table scrolls inside its own box, so the page's width alone wouldn't tell.
+// A table scrolls inside its own box, so the page's width alone wouldn't tell. That box always juts
+// into the margin of whatever holds it, so this leaves those out.
 fn is_whole(tab: BrowserTab, place: Str = "html") -> Bool {
-  not tab.overflows_horizontally(css("{place}, {place} :is(div, p, td):not(.sr-only)"))
+  parts = ":is(div, p, td):not(.sr-only, :has(.findings, .changes, .corrected))"
+  not tab.overflows_horizontally(css("{place}, {place} {parts}"))
 }
 
 const link =

@@ -1,1 +1,0 @@
-.corrected :global(.wrap) { overflow-wrap: anywhere }
