@@ -71,7 +71,7 @@ Loans:
 - Disabling or demoting a cataloger deletes the unaccepted invitations that they sent, and restoring them doesn't bring those back. Accepted accounts stay. An invitation that was sent twice belongs to whoever sent it last.
 - An invitation from before senders were recorded ends when any cataloger is disabled or demoted, even one who has only been invited.
 - A cataloger who is added at start-up is named Cataloger, or else the first of Cataloger 2, Cataloger 3 and so on that's free.
-- Stock numbers and people's names are compared without regard to case or the spaces around them. Gatherings' signatures are compared exactly, so a and A are different gatherings.
+- Stock numbers and people's names are compared without regard to case or the spaces around them. Two that only look alike are different. Gatherings' signatures are compared exactly, so a and A are different gatherings.
 - A signature has up to 12 characters: any digits, and then Latin letters, small Greek letters or the marks * † ‡ § ¶ & ( ) [ ].
 - Gatherings that are only numbered, as in 1–12⁸, are refused, since leaf 1 of gathering 11 would read as 111. Add a mark, as in 1*⁸ 2*⁸.
 - In a formula, a size's digits are all plain or all raised, so *2⁴ is refused. A raised digit before a letter counts as a plain one, so ²A is 2A.

@@ -8,18 +8,19 @@ A rare bookseller's condition register. A cataloger enters a book's gatherings a
 Those two settings add the first cataloger. Sign in, and under People give your own name and invite the others. `stet run` prints the invitations instead of mailing them. An empty register offers three unchecked sample books, for practice.
 
 ## What's proved
-Here "leaf" includes single leaves, cancels, inserts and plates, but not stubs. The proofs are about what's saved, sent and worked out. What a screen or a printout shows of that is only tested, and REVIEWS.md has the known bugs.
+Here "leaf" includes single leaves, cancels, inserts and plates, but not stubs. The proofs are about what's saved, sent and worked out. What a screen or a printout shows of that is only tested.
 
 **No call to the server can break these rules** (src/state.stet), and each is checked on every save too:
 - A signed check is never changed or removed, and nor is the borrower that it names.
 - Only a cataloger enters, edits or removes a book, corrects a caption, records or undoes a sale, or changes someone's name.
 - No account is given a name that another has, ignoring case and the spaces around it. Accounts that already shared one may keep it.
-- No two books have the same stock number.
+- No two books have the same stock number, ignoring case and the spaces around it.
 - A book that has a check keeps its gatherings, with their stubs, cancels, inserts and plates, and stays in the register. Each plate keeps its number and its place. Its caption can be changed to anything, even another plate's.
 - The captions that are on record for a signed check never change, whatever is corrected afterwards. That they're the ones the book had at the signing is only tested.
 - Only whoever began a check can mark or sign it, and only they or a cataloger can discard it.
 - A check only marks leaves that the book has. After an upgrade, the server also checks this of the older data.
 - A check only begins once the one before it is signed. It starts unsigned, with that one's marks and leaf notes, with nothing examined and no remarks.
+- A new check records how many times its book's captions had been corrected, and that never changes.
 - Marking a leaf Missing sets its other marks aside. Those are never signed, or passed to the next check.
 - Signing leaves a check's marks, notes and remarks as they stood.
 - A check is only signed once every gathering is marked as examined. It records the checker's name, and the book's title and stock number, as they are at that moment.
@@ -27,7 +28,8 @@ Here "leaf" includes single leaves, cancels, inserts and plates, but not stubs. 
 - A book is only sold while it's out, and gets no other check unless the sale is undone.
 
 **These hold for the calls that the server has today** (src/checks.stet, src/catalog.stet and src/loans.stet). A call that's added later would need its own proof.
-- A screen signs or discards one version of a check, and is refused if the marks, notes, remarks or captions have changed since. That it's the version on the screen is only tested. A checker can still sign without seeing a corrected caption, since the review before signing leaves out most sound plates.
+- A screen signs or discards one version of a check, and is refused if the marks, notes, remarks or captions have changed since. That it's the version on the screen is only tested.
+- Saving a checked book records every plate whose caption is new, and no later save takes that back, even one that restores the caption. So each plate that's corrected during a check is among those that are worked out for its review. That the review shows them, and no others, is only tested.
 - A check is dated when it's signed.
 - A signed check's screen is sent the name and date as they were saved, and the signer's present name. If its captions have been corrected since, it's sent the ones on record too.
 - Editing a book, as in correcting a caption, changes no check or loan. So every mark, note and examined gathering stays.
@@ -50,6 +52,9 @@ The proofs take it on trust that Stet's store and its other libraries work as th
 
 ## What's only tested
 - Everything on the screens: the drawings, tables and totals, and that the review before signing shows every mark and note.
+- That each mark that the bench shows is saved or named as lost, and that no gathering is passed without its marks. src/outages.tests draws presses among outages, lost replies, a full disk and reloads. The compiler checks that the page only sends marks through the code that does this.
+- That a box keeps its typing at a click outside, and that the edit form warns when a check takes back a change to the formula.
+- That a comparison, a signed check and the review fit the width of A4, a desktop and a phone, with every text one longest word.
 - Which checks a screen gets: the one that it asked for, the two to compare, and the last signed one for a book's condition.
 - That changing the borrower stops an old screen from signing.
 - That the other calls are accepted when they should be, and the words of refusals. src/stages.tests has each kind of person try each step of a check or a loan, at each stage of a book's life.
@@ -65,15 +70,20 @@ The proofs take it on trust that Stet's store and its other libraries work as th
 
 That last test is too slow for `stet test`. After `stet build`, run it with `(cd "$(mktemp -d)" && PORT=8099 PROGRAM="$OLDPWD/tmp/main" "$OLDPWD/slow/long_history.py" && rm -r data)`.
 
-## Three limits
+## Limits
+- **Closing or reloading the page during an outage loses what it hadn't saved.** That's the marks that were put on or taken off, the gatherings that were marked as examined or to be looked at again, and a note or remarks whose Save hadn't finished. A desktop browser asks first, but a phone may not. When the checker next opens that check in the same browser, it names each lost mark, but not the rest. Another device can't name them, and nor can a browser whose storage is full or has been cleared, as a private window's is. If the page stays open, the marks and gatherings are saved when the outage ends, and a note or remarks may need Save again.
 - **A checked book's lines are matched to its plates in the book's order.** So exchanging two lines for one place, such as two that are `at end`, only exchanges their captions. So does exchanging two lines' leaves. Any save that leaves the same number of plates in each place is taken for a correction of captions. Each plate's number, marks and note stay where they were, so this is no way to reorder or replace plates.
 - **Names that only look alike count as different.** "Ann" with an invisible space or a Cyrillic А is another name, so a cataloger who takes it and keeps it passes for Ann everywhere but under People, which gives the addresses.
+- **So do stock numbers that only look alike.** `S-1` is accepted a second time if it has an invisible space in it, and the register then seems to have two books with one number.
 - **An upgrade ends no invitations.** If one was sent before senders were recorded, by a cataloger who has since left, it works for up to a week, unless another cataloger is disabled or demoted first. Look over People after upgrading, and delete any such invitation.
+
+## A known bug
+**The bench's keys can stop working after its check is replaced.** It takes a bench that's offline while its check is discarded, the book's formula is changed, and the same checker begins again elsewhere. When it reconnects, no row may be highlighted. Down then gives "Something went wrong", and a key that marks is refused, and named as lost, for a leaf that the book no longer has. Nothing that was saved is harmed, and clicking a row's button or reloading brings the keys back. It's bug 3 in REVIEWS.md.
 
 ## Finding your way
 - share/ has the bookbinding: gatherings, formulas, plates, a leaf's condition and comparisons.
 - src/ is the server. state.stet has the data and its rules, and access.stet says who may do what.
-- site/src/ is the page. folds.stet draws the gatherings, and bench.stet is where a book is checked.
+- site/src/ is the page. folds.stet draws the gatherings, bench.stet is where a book is checked, and presses.stet saves its marks.
 
 The page uses Stet's look, data_table, dialog, tabs, tooltips, shortcuts, avatar and icons. It leaves out diff_view, which compares text and not leaves; sortable, since the formula gives the gatherings' order; tree_view and zoomable, since the drawings show the nesting and wrap to fit; and combobox, since a borrower is free text. Each result shows in place, so there are no toasts.
 

@@ -1,4 +1,5 @@
 # Reviews
+Of the bugs below, only 3 is still open. The owner has settled all the questions.
 
 ## 2027-01-08, at fa10bfe
 "The Kent book" is TICKET.md's: `π1 A-D8 (D4+2, -A1, ±C3)` and its five plates, with line 2 as `after B2: View of Dover`.

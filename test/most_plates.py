@@ -57,5 +57,6 @@ with Server() as server:
 with Server() as server:
     server.sign_in()
     assert server.call("catalog/entry", id=book_id) == now
+    assert len(server.call("books/one", id=book_id)["last_corrected"]["by_plate"]) == 500
     for check in server.call("books/compare", id=book_id, to=2, **{"from": 1})["chosen"]:
         assert [plate["caption"] for plate in check["as_signed"][-1]["plates"]] == [LONGEST_CAPTION] * 500
