@@ -22,7 +22,10 @@ pub fn starting_point(db: State, key: CheckKey) -> Inspection {
 
 // The review before signing gives the captions that were corrected after this count.
 pub fn has_its_starting_count(db: State, book_id: Str, was: Check?, now: Check) -> Bool {
-  if was is some(draft) { return now.corrections_at_start == draft.corrections_at_start }
+  if was is some(draft) {
+    return now.corrections_at_start == draft.corrections_at_start
+  }
+
   now.corrections_at_start == db.books.get(book_id)?.corrections
 }
 

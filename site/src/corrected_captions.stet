@@ -10,8 +10,7 @@ data CaptionRow { plate: Text, caption: Text }
 CaptionRow is fields.Fields
 
 pub view CorrectedCaptions(book: BookView, draft: CheckView) {
-  live rows = book.last_corrected
-    .since(draft.corrections_at_start, book.gatherings)
+  live rows = book.last_corrected.since(draft.corrections_at_start, book.gatherings)
     .map(plate => CaptionRow { plate: "Plate {plate.number}", caption: plate.caption })
   live columns = [
     column("plate", "Plate", sortable: false, cell_class: "leaf-name"),
