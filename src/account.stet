@@ -1,10 +1,7 @@
-// Joining, signing in, and a user's own account.
+// Signing in, and a user's own account.
 import calls
-import error
 import unicode
 import server/backend { Password, Session, User }
-import ../share/joining { anyone_may_join }
-import ./account_mail
 import ./roles
 import ./state { database, State }
 
@@ -16,12 +13,12 @@ pub fn is_taken(db: State, name: Str) -> Bool {
   db.names.count_by(it => it.name, unicode.name_key(name)) > 0
 }
 
-const name_taken = "Someone else has that name."
-
 // An account can always keep its own name, even one that it shared before that was refused.
 pub fn give_name(edit db: State, user_id: Text, name: UserName) {
   is_own = db.names.get(user_id) is some(own) and unicode.name_key(own) == unicode.name_key(name)
-  if is_taken(db, name) and not is_own { fail calls.invalid(name_taken, field: "name") }
+  if is_taken(db, name) and not is_own {
+    fail calls.invalid("Someone else has that name.", field: "name")
+  }
 
   db.names.put(user_id, name)
 }
@@ -32,25 +29,10 @@ export query my_name(user: User, db: State) -> UserName {
 
 export query is_cataloger(user: User) -> Bool { roles.is_cataloger(user.role) }
 
-// The page calls this twice: the first call mails a code, and the second brings it. Without that, a
-// stranger could take someone's address, and be given their records by staff who go by it. The
-// function that's passed last runs in the transaction that adds the user. It can refuse them or
-// save rows.
-export mutation join(
-  edit session: Session,
-  name: UserName,
-  email: Text,
-  password: Password,
-  code: Text?,
-) by anyone {
-  safe to repeat
-
-  if not anyone_may_join { fail calls.forbidden("You need an invitation to join.") }
-  account_mail.check_can_send()
-  backend.sign_up_with_code(edit session, email, password, code, database, (draft, user) => {
-    if is_taken(draft.state, name) { fail error.conflict(name_taken) }
-    draft.state.names.insert(user.id, name)
-  })
+// Every account sees the shop's stock and its customers, so a cataloger invites each of them.
+export mutation join(name: UserName, email: Text, password: Password, code: Text?) by anyone {
+  _ = (name, email, password, code)  // A call that gave these would otherwise be called malformed.
+  fail calls.forbidden("You need an invitation to join.")
 }
 
 export mutation sign_in(edit session: Session, email: Text, password: Password) by anyone {
