@@ -3,12 +3,14 @@ import server/access_test { Customer }
 import server/scenarios { anonymous }
 import server/two_worlds
 import ../share/collation { Leaf }
-import ./account { joined, signed_in }
-import ./catalog { Entry, enter, entry_for }
-import ./checks { begun, finish, handle_of }
-import ./loans { amend_to, lend, terms_for }
+import ./catalog { Entry }
+import ./checks
+import ./helpers {
+  amend_to, begun, enter, entry_for, finish, handle_of, invited, joined, lend, signed_in, terms_for,
+}
+import ./loans
 import ./main { play }
-import ./people { invited }
+import ./people
 
 // Everyone in the shop works on the same books, so this tests the roles. It finds each export by
 // itself.

@@ -3,22 +3,11 @@ import calls { Edit, Seen }
 import test_tabs { BrowserTab, css }
 import server/scenarios { TestClient, set_disk_fault, wait }
 import ../share/condition { found, leaf_named }
-import ./account { joined, signed_in }
-import ./books { drawn }
-import ./catalog { enter }
-import ./checks { handle_of, seen_by }
+import ./checks
+import ./helpers { at_bench, drawn, handle_of, seen_by, signed_in }
 import ./main { play }
-import ./state { CheckKey }
 
 with scenarios, test_tabs
-
-// Ann begins the first check of a book.
-pub fn at_bench(formula: Str = "A4 B8") -> (TestClient, BrowserTab, CheckKey) {
-  (id, ann) = (enter(signed_in("admin"), "Herbal", formula), joined("ann"))
-  tab = ann.open_tab("/books/{id}")
-  tab.click("Check on the shelf")
-  (ann, tab, (id, 1))
-}
 
 test "a mark flags the leaf's partner, until it's taken off" {
   play(() => {

@@ -1,9 +1,7 @@
 import test_tabs { BrowserTab, css }
 import server/scenarios { becomes_true }
 import ../share/condition { leaf_named }
-import ./account { joined, signed_in }
-import ./catalog { enter, entry_for, rewrite }
-import ./checks { begun, finish, handle_of }
+import ./helpers { begun, drawn, enter, entry_for, finish, handle_of, joined, rewrite, signed_in }
 import ./main { play }
 
 test "a book is drawn with each leaf meeting its partner at a fold" with scenarios, test_tabs {
@@ -23,12 +21,6 @@ test "a book is drawn with each leaf meeting its partner at a fold" with scenari
       "M0 28 A28 21 0 0 0 28 49",
     ]
   })
-}
-
-// The leaves of the usual book, A⁴ B⁸, that are drawn with this class.
-pub fn drawn(tab: BrowserTab, selector: Str) -> Text {
-  names = ["A1", "A2", "A3", "A4", "B1", "B2", "B3", "B4", "B5", "B6", "B7", "B8"]
-  names.filter(name => tab.count(css("{selector}[data-leaf={name}]")) > 0).join(" ")
 }
 
 test "a book's condition is that of its last signed check" with scenarios, test_tabs {

@@ -6,13 +6,15 @@ import server/scenarios { TestClient, becomes_true, kill, start, wait }
 import ../share/collation { Leaf }
 import ../share/condition { Flaw }
 import ../share/plates { kent_formula }
-import ./account { joined, signed_in }
-import ./catalog { Entry, entry_for, fixed_formula, only_captions, rewrite }
-import ./checks { begun, examine_all, finish, handle_of, seen_by }
-import ./loans { lend, take_back, terms_for }
+import ./books
+import ./catalog { Entry }
+import ./checks
+import ./helpers {
+  begun, entry_for, examine_all, finish, fixed_formula, handle_of, joined, lend, only_captions,
+  rewrite, seen_by, signed_in, take_back, terms_for,
+}
 import ./main { play }
 import ./state { CheckKey }
-import ./books
 
 with scenarios
 

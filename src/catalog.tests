@@ -1,29 +1,7 @@
 import test_tabs { css }
 import server/scenarios { TestClient }
-import ./account { joined, signed_in }
+import ./helpers { enter, entry_for, joined, rewrite, signed_in }
 import ./main { play }
-
-pub const only_captions = "This book has been checked, so only captions can be corrected. A plate can't be added, removed or moved."
-
-pub const fixed_formula = "This book has been checked, so its gatherings can't be altered."
-
-pub fn entry_for(title: state.Title, formula: Text = "A4 B8") -> Entry {
-  Entry { details: Details { stock_number: "No. {title}", title }, formula }
-}
-
-// Enters a book, and returns its id.
-pub fn enter(
-  cataloger: TestClient,
-  title: state.Title = "Herbal",
-  formula: Text = "A4 B8",
-) -> Text {
-  cataloger.send(Server.catalog.add(entry_for(title, formula)))
-}
-
-pub fn rewrite(cataloger: TestClient, id: Str, typed: Entry) -> Entry {
-  saved = cataloger.send(Server.catalog.entry(id))
-  cataloger.send(Server.catalog.update(id, Edit.of(saved, typed)))
-}
 
 test "a cataloger enters a book, alters its gatherings and removes it" with scenarios {
   play(() => {

@@ -1,46 +1,15 @@
 import tasks
 import server/scenarios { TestClient, kill, move_clock, start, wait }
 import ../share/condition { Condition, found, leaf_named }
-import ./account { joined, signed_in }
-import ./catalog { enter, entry_for, rewrite }
-import ./loans { lend, take_back }
+import ./catalog
+import ./helpers {
+  begun, enter, entry_for, examine_all, finish, handle_of, invited, joined, lend, rewrite, seen_by,
+  signed_in, take_back,
+}
 import ./main { play }
-import ./people { invited }
-import ./books
+import ./people
 
 with scenarios
-
-pub fn seen_by(person: TestClient, key: CheckKey) -> CheckView {
-  person.send(Server.checks.one(key.0, key.1))
-}
-
-pub fn handle_of(person: TestClient, key: CheckKey) -> Handle {
-  seen_by(person, key).revision.handle
-}
-
-pub fn begun(person: TestClient, book_id: Str) -> CheckKey {
-  (book_id, person.send(Server.checks.begin(book_id)))
-}
-
-// Makes these marks, examines every gathering, and signs.
-pub fn finish(person: TestClient, key: CheckKey, marks: [(Text, Condition)] = []) {
-  handle = handle_of(person, key)
-  for (name, marked) in marks {
-    for flaw in Flaw.all {
-      person.send(Server.checks.mark(handle, leaf_named(name), flaw, marked.has(flaw)))
-    }
-  }
-
-  examine_all(person, key)
-  person.send(Server.checks.sign(Seen.of(seen_by(person, key).revision)))
-}
-
-pub fn examine_all(person: TestClient, key: CheckKey) {
-  handle = handle_of(person, key)
-  for gathering in person.send(Server.books.one(key.0)).gatherings {
-    person.send(Server.checks.set_examined(handle, gathering.signature, true))
-  }
-}
 
 // Whether every call that would mark or sign this check is refused, with these words.
 fn cannot_mark(person: TestClient, key: CheckKey, reason: Str) -> Bool {

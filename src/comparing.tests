@@ -2,10 +2,7 @@
 import test_tabs { css }
 import server/scenarios
 import ../share/condition
-import ./account { joined, signed_in }
-import ./books { drawn }
-import ./catalog { enter, entry_for, rewrite }
-import ./checks { begun, finish }
+import ./helpers { begun, drawn, enter, entry_for, finish, joined, rewrite, signed_in }
 import ./main { play }
 
 with scenarios, test_tabs

@@ -2,9 +2,9 @@
 import calls { Seen }
 import test_tabs { BrowserTab, css }
 import server/scenarios { TestClient, kill, start, wait }
-import ./account { joined, signed_in }
-import ./catalog { Entry, entry_for, rewrite }
-import ./checks { begun, examine_all, finish, seen_by }
+import ./catalog { Entry }
+import ./checks
+import ./helpers { begun, entry_for, examine_all, finish, joined, rewrite, seen_by, signed_in }
 import ./main { play }
 import ./state { CheckKey }
 

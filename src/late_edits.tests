@@ -3,9 +3,8 @@ import calls { Seen }
 import test_tabs { BrowserTab, css }
 import server/scenarios { TestClient, wait }
 import ../share/condition { Condition, Flaw, found, leaf_named }
-import ./account { signed_in }
-import ./catalog { enter }
-import ./checks { begun, handle_of, seen_by }
+import ./checks
+import ./helpers { begun, enter, handle_of, seen_by, signed_in }
 import ./main { play }
 import ./state { CheckKey }
 

@@ -1,9 +1,10 @@
 // What becomes of a cataloger's invitations when they're disabled or demoted.
 import tasks
 import server/scenarios { TestClient, anonymous, checkpoint, start, wait }
-import ./account { mailed_code, signed_in }
+import ./account
+import ./helpers { id_of, invited, mailed_code, signed_in }
 import ./main { play, play_forgetting_inviters }
-import ./people { id_of, invited }
+import ./people
 import ./reset
 import ./roles { Role }
 

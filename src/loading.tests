@@ -3,10 +3,8 @@ import calls { Edit }
 import test_tabs { BrowserTab }
 import server/scenarios
 import ../share/condition { Note, leaf_named }
-import ./account { joined, signed_in }
-import ./catalog { enter }
-import ./checks { begun, finish, handle_of }
-import ./loans { lend, take_back }
+import ./checks
+import ./helpers { begun, enter, finish, handle_of, joined, lend, signed_in, take_back }
 import ./main { play }
 
 fn note_in(number: Int) -> Text { "Noted in check {number}" }

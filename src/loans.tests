@@ -2,35 +2,18 @@ import calls { Seen }
 import tasks
 import test_tabs { BrowserTab, css }
 import server/scenarios { TestClient, becomes_true, wait }
-import ./account { joined, signed_in }
 import ./books
-import ./catalog { enter }
-import ./checks { begun, finish, seen_by }
+import ./helpers {
+  amend_to, begun, enter, examine_all, finish, joined, lend, seen_by, signed_in, take_back,
+  terms_for,
+}
 import ./main { play, play_in }
 import ./register
 
 with scenarios
 
-// A scene begins on the first of March.
-pub fn terms_for(name: Str, due: Str = "2027-03-03") -> Terms {
-  Terms { borrower: Borrower { name }, due: time.Date.parse(due) else panic("that isn't a date") }
-}
-
-// Begins an outgoing check, and returns its key.
-pub fn lend(person: TestClient, book_id: Str, terms: Terms = terms_for("York")) -> CheckKey {
-  (book_id, person.send(Server.loans.send_out(book_id, terms)))
-}
-
-pub fn take_back(person: TestClient, loan: CheckKey) -> CheckKey {
-  (loan.0, person.send(Server.loans.check_in(loan)))
-}
-
 fn loan_of(person: TestClient, book_id: Str) -> LoanView? {
   person.send(Server.books.one(book_id)).loan
-}
-
-pub fn amend_to(person: TestClient, key: CheckKey, was: Terms, now: Terms) {
-  _ = person.send(Server.loans.amend(key, Edit.of(was, now)))
 }
 
 test "a book that's out can only be checked back in, and only once" {
@@ -67,7 +50,7 @@ test "the borrower is part of what's signed" {
   play(() => {
     (cat, ann) = (signed_in("admin"), joined("ann"))
     key = lend(ann, enter(cat))
-    checks.examine_all(ann, key)
+    examine_all(ann, key)
     stale = seen_by(ann, key)
     amend_to(cat, key, terms_for("York"), terms_for("Bath"))
     expect ann.send(Server.checks.sign(Seen.of(stale.revision))) fails e

@@ -4,12 +4,14 @@ import test_tabs { BrowserTab, css }
 import server/scenarios { TestClient }
 import ../share/collation { Leaf }
 import ../share/condition { Flaw, leaf_named }
-import ./account { signed_in }
-import ./catalog { Entry, enter, rewrite }
-import ./checks { examine_all, finish, handle_of, seen_by }
-import ./loans { lend, take_back, terms_for }
+import ./catalog { Entry }
+import ./checks
+import ./helpers {
+  enter, examine_all, finish, handle_of, id_of, lend, rewrite, seen_by, signed_in, take_back,
+  terms_for,
+}
 import ./main { play }
-import ./people { id_of }
+import ./people
 import ./state { CheckKey, Details }
 
 with scenarios, test_tabs

@@ -2,7 +2,7 @@
 import tzdata
 import server/rules
 import server/scenarios
-import ./account { joined }  // so that stet eval has it
+import ./helpers { joined }  // so that stet eval has it
 
 // Put any settings that the server needs here, as in "LIMIT=5".
 fn usual_settings() -> List<Text> {

@@ -2,11 +2,8 @@
 import test_tabs { BrowserTab, css }
 import server/scenarios { kill, start, wait }
 import ../share/condition { Condition, Flaw, leaf_named }
-import ./account { signed_in }
-import ./books { drawn }
-import ./catalog { enter }
-import ./checks { begun, finish, handle_of, seen_by }
-import ./loans { lend, take_back }
+import ./checks
+import ./helpers { begun, drawn, enter, finish, handle_of, lend, seen_by, signed_in, take_back }
 import ./main { play }
 
 with scenarios, test_tabs

@@ -3,11 +3,10 @@ import calls { Edit }
 import tasks
 import test_tabs { css }
 import server/scenarios { TestClient, checkpoint, start, wait }
-import ./account { signed_in }
-import ./catalog { enter }
-import ./checks { begun, finish }
+import ./account
+import ./helpers { begun, enter, finish, id_of, invited, signed_in }
 import ./main { play }
-import ./people { id_of, invited }
+import ./people
 import ./state { State, UserName }
 
 with scenarios

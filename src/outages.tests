@@ -3,12 +3,12 @@ import calls { Seen }
 import test_tabs { BrowserTab, css }
 import server/scenarios { TestClient, becomes_true, kill, set_disk_fault, start, wait }
 import ../share/condition { Condition, Flaw, found, leaf_named }
-import ./account { joined, sign_in_by_form, signed_in }
-import ./catalog { enter }
-import ./checks { finish, seen_by }
-import ./loans { lend, take_back }
+import ./checks
+import ./helpers {
+  enter, finish, id_of, joined, lend, seen_by, sign_in_by_form, signed_in, take_back,
+}
 import ./main { play }
-import ./people { id_of }
+import ./people
 import ./state { CheckKey }
 
 with scenarios, test_tabs

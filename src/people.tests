@@ -1,24 +1,10 @@
 import tasks
 import test_tabs { open_tab }
 import server/scenarios { TestClient, anonymous, checkpoint }
-import ./account { mailed_code, signed_in }
+import ./helpers { id_of, invited, mailed_code, signed_in }
 import ./main { play }
 import ./people
 import ./reset
-import ./roles { Role }
-
-// Returns someone whom the first cataloger has invited, and their account's id.
-pub fn invited(name: Str, role: Role = :assistant) -> (TestClient, Text) {
-  (admin, since) = (signed_in("admin"), checkpoint())
-  admin.send(Server.people.invite(name, "{name.lower_ascii()}@example.com", role))
-  anonymous().send(Server.reset.set_password(mailed_code(name, since), "a-password"))
-  (signed_in(name), id_of(admin, name))
-}
-
-pub fn id_of(staff: TestClient, name: Str) -> Text {
-  (everyone, email) = (staff.send(Server.people.list()), "{name.lower_ascii()}@example.com")
-  copy (everyone.first_where(it => it.email == email) else panic("not listed")).id
-}
 
 test "a cataloger invites another, demotes them, and disables them" with scenarios, test_tabs {
   play(() => {

@@ -5,12 +5,14 @@ import test_tabs { BrowserTab, css }
 import server/scenarios { TestClient, becomes_true }
 import ../share/collation { Leaf }
 import ../share/plates { kent_formula, kent_plates }
-import ./account { joined, signed_in }
-import ./catalog { Entry, entry_for, fixed_formula, only_captions, rewrite }
-import ./checks { begun, examine_all, finish, handle_of, seen_by }
-import ./loans { lend, take_back }
-import ./main { play }
 import ./books
+import ./catalog { Entry }
+import ./checks
+import ./helpers {
+  begun, entry_for, examine_all, finish, fixed_formula, handle_of, joined, lend, only_captions,
+  rewrite, seen_by, signed_in, take_back,
+}
+import ./main { play }
 
 with scenarios
 

@@ -2,10 +2,7 @@ import calls { Edit }
 import test_tabs { BrowserTab, css }
 import server/scenarios { TestClient, anonymous, wait }
 import ../share/condition { leaf_named }
-import ./account { joined, signed_in }
-import ./catalog { enter }
-import ./checks { begun, finish, handle_of }
-import ./loans { lend, take_back, terms_for }
+import ./helpers { enter, finish, handle_of, joined, lend, signed_in, take_back, terms_for }
 import ./main { play }
 
 with scenarios, test_tabs

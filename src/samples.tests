@@ -1,8 +1,8 @@
 import calls { Seen }
 import test_tabs { css }
 import server/scenarios
-import ./account { joined, signed_in }
 import ./catalog
+import ./helpers { joined, signed_in }
 import ./main { play }
 import ./register
 

@@ -2,11 +2,12 @@
 // keep the rules in `State.rules`, so this also says which calls have to be accepted.
 import calls { Seen }
 import server/scenarios { TestClient }
-import ./account { joined, signed_in }
 import ./books { BookView }
-import ./catalog { enter }
-import ./checks { CheckView, begun, finish, seen_by }
-import ./loans { amend_to, lend, take_back, terms_for }
+import ./checks { CheckView }
+import ./helpers {
+  amend_to, begun, enter, finish, joined, lend, seen_by, signed_in, take_back, terms_for,
+}
+import ./loans
 import ./main { play }
 
 type Stage = unchecked | being_checked | on_the_shelf | leaving | out | sold | returning | back

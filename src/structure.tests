@@ -2,10 +2,7 @@
 import test_tabs { css }
 import server/scenarios
 import ../share/condition { found }
-import ./account { signed_in }
-import ./bench { at_bench }
-import ./catalog { enter }
-import ./checks { seen_by }
+import ./helpers { at_bench, enter, seen_by, signed_in }
 import ./main { play }
 
 with scenarios, test_tabs

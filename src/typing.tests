@@ -2,11 +2,8 @@
 import calls { Seen }
 import test_tabs { BrowserTab, css }
 import server/scenarios { wait }
-import ./account { joined, signed_in }
-import ./bench { at_bench }
-import ./catalog { enter, entry_for, rewrite }
-import ./checks { begun, seen_by }
-import ./loans { lend }
+import ./checks
+import ./helpers { at_bench, begun, enter, entry_for, joined, lend, rewrite, seen_by, signed_in }
 import ./main { play }
 
 with scenarios, test_tabs
