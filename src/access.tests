@@ -3,10 +3,9 @@ import server/access_test { Customer }
 import server/scenarios { anonymous }
 import server/two_worlds
 import ../share/collation { Leaf }
-import ./catalog { Entry }
 import ./checks
 import ./helpers {
-  amend_to, begun, enter, entry_for, finish, handle_of, invited, joined, lend, signed_in, terms_for,
+  amend_to, begun, enter, finish, handle_of, invited, joined, lend, signed_in, terms_for,
 }
 import ./loans
 import ./main { play }
@@ -78,7 +77,7 @@ fn set_up_shop(name: Str) -> Customer {
 }
 
 fn mark_a_plate(cataloger: scenarios.TestClient, assistant: scenarios.TestClient, title: Str) {
-  id = cataloger.send(Server.catalog.add(Entry { ..entry_for(title), plates: "after A1: Map" }))
+  id = enter(cataloger, title, plates: "after A1: Map")
   handle = handle_of(assistant, begun(assistant, id))
   plate = Leaf { signature: "A", number: 1, addition: :plate(:after, 1) }
   assistant.send(Server.checks.mark(handle, plate, :loose, true))

@@ -4,7 +4,7 @@ import test_tabs { BrowserTab, css }
 import server/scenarios { TestClient, set_disk_fault, wait }
 import ../share/condition { found, leaf_named }
 import ./checks
-import ./helpers { at_bench, drawn, handle_of, seen_by, signed_in }
+import ./helpers { at_bench, discard_check, drawn, handle_of, seen_by, signed_in }
 import ./main { play }
 
 with scenarios, test_tabs
@@ -168,7 +168,7 @@ test "a checker is told if a cataloger discards their check" {
   play(() => {
     (_, tab, key) = at_bench()
     cat = signed_in("admin")
-    cat.send(Server.checks.discard(Seen.of(seen_by(cat, key).revision)))
+    discard_check(cat, key)
     wait(15s)
     expect tab.has_text(css("body"), "It may have been discarded.")
   })

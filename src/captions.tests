@@ -10,8 +10,8 @@ import ./books
 import ./catalog { Entry }
 import ./checks
 import ./helpers {
-  begun, entry_for, examine_all, finish, fixed_formula, handle_of, joined, lend, only_captions,
-  rewrite, seen_by, signed_in, take_back, terms_for,
+  begun, discard_check, entry_for, entry_of, examine_all, finish, fixed_formula, handle_of, lend,
+  only_captions, open_shop, retype, rewrite, seen_by, take_back, terms_for,
 }
 import ./main { play }
 import ./state { CheckKey }
@@ -26,23 +26,10 @@ const hasty = """
   at end: Table of fares
   """
 
+const hasty_kent = entry_for("Kent", kent_formula, hasty)
+
 const dover = Leaf { signature: "B", number: 2, addition: :plate(:after, 2) }
 const tides = Leaf { signature: "D", number: 8, addition: :plate(:at_end, 4) }
-
-// Returns a cataloger, an assistant and the book's id.
-fn shop_with_kent() -> (TestClient, TestClient, Text) {
-  cat = signed_in("admin")
-  id = cat.send(Server.catalog.add(Entry { ..entry_for("Kent", kent_formula), plates: hasty }))
-  (cat, joined("ann"), id)
-}
-
-fn entry_of(cataloger: TestClient, id: Str) -> Entry { cataloger.send(Server.catalog.entry(id)) }
-
-// Saves these lines, and returns the Plates field as it then stands.
-fn retype(cataloger: TestClient, id: Str, lines: Str) -> Text {
-  _ = rewrite(cataloger, id, Entry { ..entry_of(cataloger, id), plates: lines })
-  entry_of(cataloger, id).plates
-}
 
 fn corrected() -> Text { hasty.replace("Veiw", "View") }
 
@@ -53,7 +40,7 @@ fn tables_exchanged() -> Text {
 
 test "a save that adds, removes or moves a plate, or alters the formula, is refused whole" {
   play(() => {
-    (cat, ann, id) = shop_with_kent()
+    (cat, ann, id) = open_shop(hasty_kent)
     key = begun(ann, id)
     if each(false, true) { finish(ann, key) }
     saved = entry_of(cat, id)
@@ -82,7 +69,7 @@ test "a save that adds, removes or moves a plate, or alters the formula, is refu
 
 test "a corrected caption has 1 to 100 characters, and can have a colon" {
   play(() => {
-    (cat, ann, id) = shop_with_kent()
+    (cat, ann, id) = open_shop(hasty_kent)
     _ = begun(ann, id)
     for caption in ["", "𝔞".repeat(101)] {
       expect retype(cat, id, hasty.replace("Veiw of Dover", caption)) fails e
@@ -99,7 +86,7 @@ test "a corrected caption has 1 to 100 characters, and can have a colon" {
 
 test "lines are matched to the plates in the book's order, and the marks stay where they are" {
   play(() => {
-    (cat, ann, id) = shop_with_kent()
+    (cat, ann, id) = open_shop(hasty_kent)
     key = begun(ann, id)
     ann.send(Server.checks.mark(handle_of(ann, key), tides, :loose, true))
     before = seen_by(ann, key)
@@ -117,7 +104,7 @@ test "lines are matched to the plates in the book's order, and the marks stay wh
 
 test "an assistant can't correct a caption, even during their own check" {
   play(() => {
-    (cat, ann, id) = shop_with_kent()
+    (cat, ann, id) = open_shop(hasty_kent)
     if each(false, true) { _ = begun(ann, id) }
     saved = entry_of(cat, id)
     correction = Edit.of(saved, Entry { ..saved, plates: corrected() })
@@ -128,7 +115,7 @@ test "an assistant can't correct a caption, even during their own check" {
 
 test "plates can be added, moved and removed until there's a check, and then none can be given" {
   play(() => {
-    (cat, ann, id) = shop_with_kent()
+    (cat, ann, id) = open_shop(hasty_kent)
     for lines in [hasty + "\nat end: Index", hasty.replace("B2", "B3"), ""] {
       expect retype(cat, id, lines) == lines
     }
@@ -153,7 +140,7 @@ test "whatever comes after, each signed check has the captions that it was signe
 ) {
   set_time_limit(2m)
   play(() => {
-    (cat, ann, id) = shop_with_kent()
+    (cat, ann, id) = open_shop(hasty_kent)
     var lines = Text(hasty), signed = List<Text>(), is_begun = false
     for i, step in [Step.sign, :sign, :correct] + steps {
       next: CheckKey = (id, signed.size + 1)
@@ -165,7 +152,7 @@ test "whatever comes after, each signed check has the captions that it was signe
           is_begun = false
         }
         (:discard, true) => {
-          ann.send(Server.checks.discard(Seen.of(seen_by(ann, next).revision)))
+          discard_check(ann, next)
           is_begun = false
         }
         (:correct | :undo, _) => {
@@ -173,7 +160,7 @@ test "whatever comes after, each signed check has the captions that it was signe
           expect retype(cat, id, lines) == lines
         }
         (:retitle, _) => {
-          _ = rewrite(cat, id, Entry { ..entry_for("Kent {i}", kent_formula), plates: lines })
+          _ = rewrite(cat, id, entry_for("Kent {i}", kent_formula, lines))
         }
         (:restart, _) => {
           kill()
@@ -189,10 +176,10 @@ test "whatever comes after, each signed check has the captions that it was signe
 
 test "a book whose only check is discarded after a correction can be altered and removed" {
   play(() => {
-    (cat, ann, id) = shop_with_kent()
+    (cat, ann, id) = open_shop(hasty_kent)
     key = begun(ann, id)
     _ = retype(cat, id, corrected())
-    ann.send(Server.checks.discard(Seen.of(seen_by(ann, key).revision)))
+    discard_check(ann, key)
     expect entry_of(cat, id).plates == corrected() and retype(cat, id, "") == ""
     cat.send(Server.catalog.remove(id, Seen.of(entry_of(cat, id))))
   })
@@ -200,7 +187,7 @@ test "a book whose only check is discarded after a correction can be altered and
 
 test "if captions are corrected as a check is signed, it has those that were shown or isn't signed" {
   play(() => {
-    (cat, ann, id) = shop_with_kent()
+    (cat, ann, id) = open_shop(hasty_kent)
     key = begun(ann, id)
     examine_all(ann, key)
     (shown, saved) = (Seen.of(seen_by(ann, key).revision), entry_of(cat, id))
@@ -234,7 +221,7 @@ const corrected_since = "Captions are given as they were signed. Corrected since
 test "the book's page gives a corrected caption, and a signed check the one that was signed"
     with test_tabs {
   play(() => {
-    (cat, ann, id) = shop_with_kent()
+    (cat, ann, id) = open_shop(hasty_kent)
     sign_with(ann, id, tides, :loose)
     tab = ann.open_tab("/books/{id}/checks/1")
     signed = tab.screen()
@@ -257,7 +244,7 @@ test "the book's page gives a corrected caption, and a signed check the one that
 test "a comparison gives each check's caption, and doesn't count a correction as a change"
     with test_tabs {
   play(() => {
-    (cat, ann, id) = shop_with_kent()
+    (cat, ann, id) = open_shop(hasty_kent)
     finish(ann, begun(ann, id))
     sign_with(ann, id, dover, :stained)
     _ = retype(cat, id, corrected().replace("Portrait", "The author"))
@@ -281,7 +268,7 @@ fn glosses(tab: BrowserTab) -> List<Text> { tab.texts(css(".leaf-rows .gloss")) 
 
 test "an open bench takes a corrected caption, and keeps its work and its place" with test_tabs {
   play(() => {
-    (cat, ann, id) = shop_with_kent()
+    (cat, ann, id) = open_shop(hasty_kent)
     tab = ann.open_tab("/books/{id}/checks/{begun(ann, id).1}")
     for name in ["e", "e", "down", "down", "s", "n"] { tab.press(name) }
     tab.type("What do you see on Plate 2?", "Tide mark")
@@ -311,12 +298,12 @@ test "an open bench takes a corrected caption, and keeps its work and its place"
 test "a bench that was offline follows a check that replaced its own, in a shorter book"
     with test_tabs {
   play(() => {
-    (cat, ann, id) = shop_with_kent()
+    (cat, ann, id) = open_shop(hasty_kent)
     key = begun(ann, id)
     tab = ann.open_tab("/books/{id}/checks/1")
     tab.click("D")
     tab.set_network(:offline)
-    ann.send(Server.checks.discard(Seen.of(seen_by(ann, key).revision)))
+    discard_check(ann, key)
     _ = rewrite(cat, id, entry_for("Kent", "A8"))
     _ = begun(ann, id)
     tab.set_network(:ok)
@@ -327,11 +314,11 @@ test "a bench that was offline follows a check that replaced its own, in a short
 test "a caption and the title are corrected while the book is out, and the loan goes on"
     with test_tabs {
   play(() => {
-    (cat, ann, id) = shop_with_kent()
+    (cat, ann, id) = open_shop(hasty_kent)
     loan = lend(ann, id)
     finish(ann, loan)
     out = ann.send(Server.books.one(id)).loan
-    _ = rewrite(cat, id, Entry { ..entry_for("Kent Surveyed", kent_formula), plates: corrected() })
+    _ = rewrite(cat, id, entry_for("Kent Surveyed", kent_formula, corrected()))
     kill()
     start([])
 
@@ -353,7 +340,7 @@ test "a caption and the title are corrected while the book is out, and the loan 
 test "a correction during the review stops one press of Sign, even if it hasn't been drawn yet"
     with test_tabs {
   play(() => {
-    (cat, ann, id) = shop_with_kent()
+    (cat, ann, id) = open_shop(hasty_kent)
     key = begun(ann, id)
     ann.send(Server.checks.mark(handle_of(ann, key), tides, :loose, true))
     examine_all(ann, key)
@@ -382,7 +369,7 @@ test "a correction during the review stops one press of Sign, even if it hasn't 
 test "a checked book's form corrects captions with the title, and keeps them through a reload"
     with test_tabs {
   play(() => {
-    (cat, ann, id) = shop_with_kent()
+    (cat, ann, id) = open_shop(hasty_kent)
     sign_with(ann, id, dover, :stained)
     tab = cat.open_tab("/books/{id}/edit")
     expect tab.has_text(css("form"), "only the captions can be corrected")
@@ -399,9 +386,8 @@ test "a checked book's form corrects captions with the title, and keeps them thr
 test "all 500 of an atlas's captions are corrected in one save" with test_tabs {
   set_time_limit(2m)
   play(() => {
-    (cat, ann) = (signed_in("admin"), joined("ann"))
     lines = List.filled_by(500, i => "at end: {"Mpa {i + 1} ".pad_end(100, 'x')}").join("\n")
-    id = cat.send(Server.catalog.add(Entry { ..entry_for("Atlas", "A-Z8"), plates: lines }))
+    (cat, ann, id) = open_shop(entry_for("Atlas", "A-Z8", lines))
     _ = begun(ann, id)
     tab = cat.open_tab("/books/{id}/edit")
     tab.type("Plates", "")

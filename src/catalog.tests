@@ -1,6 +1,6 @@
 import test_tabs { css }
 import server/scenarios { TestClient }
-import ./helpers { enter, entry_for, joined, rewrite, signed_in }
+import ./helpers { enter, entry_for, entry_of, joined, rewrite, signed_in }
 import ./main { play }
 
 test "a cataloger enters a book, alters its gatherings and removes it" with scenarios {
@@ -8,9 +8,9 @@ test "a cataloger enters a book, alters its gatherings and removes it" with scen
     cat = signed_in("admin")
     id = enter(cat)
     altered = rewrite(cat, id, entry_for("Herbal", "A8 B8 C2"))
-    expect altered.formula == "A–B⁸ C²" and cat.send(Server.catalog.entry(id)) == altered
+    expect altered.formula == "A–B⁸ C²" and entry_of(cat, id) == altered
     cat.send(Server.catalog.remove(id, Seen.of(altered)))
-    expect cat.send(Server.catalog.entry(id)) fails e and e.kind is :not_found
+    expect entry_of(cat, id) fails e and e.kind is :not_found
   })
 }
 
@@ -55,7 +55,7 @@ test "a formula that outgrows the limit when it's written can still be saved as 
       "Herbal",
       "A-Z64({(cancels + cancels.map(it => it.replace("±", "") + "+1")[..400]).join(",")})",
     )
-    written = cat.send(Server.catalog.entry(id)).formula
+    written = entry_of(cat, id).formula
     expect written.char_count() > 10_000
     expect rewrite(cat, id, entry_for("Herball", written)).formula == written
 

@@ -3,8 +3,8 @@ import server/scenarios { TestClient, kill, move_clock, start, wait }
 import ../share/condition { Condition, found, leaf_named }
 import ./catalog
 import ./helpers {
-  begun, enter, entry_for, examine_all, finish, handle_of, invited, joined, lend, rewrite, seen_by,
-  signed_in, take_back,
+  begun, discard_as_shown, discard_check, enter, entry_for, entry_of, examine_all, finish,
+  handle_of, invited, joined, lend, rewrite, seen_by, signed_in, take_back,
 }
 import ./main { play }
 import ./people
@@ -34,8 +34,7 @@ test "nobody can change or discard a signed check, even after a restart" {
     start([])
     for person in [copy ann, copy cat] {
       expect cannot_mark(person, key, "has been signed")
-      expect person.send(Server.checks.discard(Seen.of(signed.revision))) fails e
-        and e.kind is :forbidden
+      expect discard_as_shown(person, signed) fails e and e.kind is :forbidden
     }
 
     _ = rewrite(cat, key.0, entry_for("Another title"))
@@ -51,10 +50,9 @@ test "only its checker marks a check, and only they or a cataloger discard it" {
     (cat, ann, bo) = (signed_in("admin"), joined("ann"), joined("bo"))
     key = begun(ann, enter(cat))
     expect cannot_mark(bo, key, "who began") and cannot_mark(cat, key, "who began")
-    expect bo.send(Server.checks.discard(Seen.of(seen_by(bo, key).revision))) fails e
-      and e.kind is :forbidden
+    expect discard_check(bo, key) fails e and e.kind is :forbidden
     person = if each(true, false) { ann } else { cat }
-    person.send(Server.checks.discard(Seen.of(seen_by(person, key).revision)))
+    discard_check(person, key)
     expect seen_by(bo, key) fails e and e.kind is :not_found
   })
 }
@@ -66,10 +64,10 @@ test "a book's gatherings are fixed for as long as it has a check" {
     key = begun(ann, id)
     expect rewrite(cat, id, entry_for("Herbal", "A8")) fails e
       and e.message.contains("has been checked")
-    removing = Server.catalog.remove(id, Seen.of(cat.send(Server.catalog.entry(id))))
+    removing = Server.catalog.remove(id, Seen.of(entry_of(cat, id)))
     expect cat.send(removing) fails e and e.message.contains("has been checked")
 
-    ann.send(Server.checks.discard(Seen.of(seen_by(ann, key).revision)))
+    discard_check(ann, key)
     expect rewrite(cat, id, entry_for("Herbal", "A8")).formula == "A⁸"
   })
 }
@@ -193,11 +191,11 @@ test "an old screen can't discard the check that has taken a discarded one's num
   play(() => {
     (cat, ann) = (signed_in("admin"), joined("ann"))
     id = enter(cat)
-    discarding = Server.checks.discard(Seen.of(seen_by(cat, begun(ann, id)).revision))
-    ann.send(discarding)
+    first = seen_by(cat, begun(ann, id))
+    discard_as_shown(ann, first)
     wait(1s)
     _ = begun(ann, id)
-    expect cat.send(discarding) fails e and e.code == "changed_elsewhere"
+    expect discard_as_shown(cat, first) fails e and e.code == "changed_elsewhere"
   })
 }
 
@@ -208,7 +206,7 @@ test "an old screen can't sign another check that began while the clock was set 
     id = enter(cat)
     move_clock(-50s)
     first = ready_to_sign(cat, id, :stained)
-    cat.send(Server.checks.discard(Seen.of(first.revision)))
+    discard_as_shown(cat, first)
     second = ready_to_sign(cat, id, :missing)
     expect second.summary.begun_at == first.summary.begun_at
     expect cat.send(Server.checks.sign(Seen.of(first.revision))) fails e

@@ -1,28 +1,19 @@
 // The review before signing gives the captions that were corrected since the check began.
-import calls { Seen }
 import test_tabs { BrowserTab, css }
 import server/scenarios { TestClient, kill, start, wait }
 import ./catalog { Entry }
-import ./checks
-import ./helpers { begun, entry_for, examine_all, finish, joined, rewrite, seen_by, signed_in }
+import ./helpers {
+  begun, discard_check, entry_for, entry_of, examine_all, finish, open_shop, retype, rewrite,
+  seen_by,
+}
 import ./main { play }
 import ./state { CheckKey }
 
 with scenarios, test_tabs
 
-fn entry_with(captions: [Text]) -> Entry {
-  Entry { ..entry_for("Kent", "A-B4"), plates: "after A2: {captions[0]}\nat end: {captions[1]}" }
-}
+fn two_plates(first: Str, second: Str) -> Text { "after A2: {first}\nat end: {second}" }
 
-// Returns a cataloger, an assistant and the book's id.
-fn shop() -> (TestClient, TestClient, Text) {
-  cat = signed_in("admin")
-  (copy cat, joined("ann"), cat.send(Server.catalog.add(entry_with(["View of Dover", "Index"]))))
-}
-
-fn recaption(cataloger: TestClient, id: Str, captions: [Text]) {
-  _ = rewrite(cataloger, id, entry_with(captions))
-}
+const short_kent = entry_for("Kent", "A-B4", two_plates("View of Dover", "Index"))
 
 fn open_review(checker: TestClient, key: CheckKey) -> BrowserTab {
   examine_all(checker, key)
@@ -42,10 +33,10 @@ fn given_as_corrected(tab: BrowserTab) -> List<Text> {
 
 test "the review gives a caption that was corrected after its gathering was examined" {
   play(() => {
-    (cat, ann, id) = shop()
+    (cat, ann, id) = open_shop(short_kent)
     tab = ann.open_tab("/books/{id}/checks/{begun(ann, id).1}")
     tab.click("Mark as examined")
-    recaption(cat, id, ["Plan of Calais", "Index"])
+    _ = retype(cat, id, two_plates("Plan of Calais", "Index"))
     wait(2s)
     tab.click("Mark as examined")
     kill()
@@ -58,17 +49,17 @@ test "the review gives a caption that was corrected after its gathering was exam
     tab.click("Sign as ann")
     expect tab.is_visible("Signed by ann")
 
-    if each(false, true) { recaption(cat, id, ["Plan of Calais", "Errata"]) }
+    if each(false, true) { _ = retype(cat, id, two_plates("Plan of Calais", "Errata")) }
     expect not open_review(ann, begun(ann, id)).has_text(css(".review"), "Plate")
   })
 }
 
 test "an open review gives a correction and stops one press, and a change back counts too" {
   play(() => {
-    (cat, ann, id) = shop()
+    (cat, ann, id) = open_shop(short_kent)
     key = begun(ann, id)
     tab = open_review(ann, key)
-    recaption(cat, id, ["View of Dover", "Errata"])
+    _ = retype(cat, id, two_plates("View of Dover", "Errata"))
     wait(2s)
     expect given_as_corrected(tab) == ["Plate 2", "Errata"]
     tab.click("Sign as ann")
@@ -78,7 +69,7 @@ test "an open review gives a correction and stops one press, and a change back c
     expect tab.is_visible("Signed by ann")
 
     next = begun(ann, id)
-    for caption in ["Index", "Errata"] { recaption(cat, id, ["View of Dover", caption]) }
+    for caption in ["Index", "Errata"] { _ = retype(cat, id, two_plates("View of Dover", caption)) }
     expect given_as_corrected(open_review(ann, next)) == ["Plate 2", "Errata"]
   })
 }
@@ -86,13 +77,11 @@ test "an open review gives a correction and stops one press, and a change back c
 test "the review gives all 500 of an atlas's corrected captions, on a phone too" {
   set_time_limit(3m)
   play(() => {
-    (cat, ann) = (signed_in("admin"), joined("ann"))
     captions = List.filled_by(500, i => "Map{i + 1}".pad_end(100, 'W'))
     lines = captions.map(caption => "at end: {caption}").join("\n")
-    atlas = Entry { ..entry_for("Atlas", "A-Z8"), plates: lines }
-    id = cat.send(Server.catalog.add(Entry { ..atlas, plates: lines.replace("Map", "Mpa") }))
+    (cat, ann, id) = open_shop(entry_for("Atlas", "A-Z8", lines.replace("Map", "Mpa")))
     key = begun(ann, id)
-    _ = rewrite(cat, id, atlas)
+    _ = retype(cat, id, lines)
 
     tab = open_review(ann, key)
     tab.resize(each(360, 1280), 740)
@@ -114,7 +103,7 @@ test "whatever happens to a book, a review gives just the captions that changed 
 ) {
   set_time_limit(3m)
   play(() => {
-    (cat, ann, id) = shop()
+    (cat, ann, id) = open_shop(short_kent)
     var key = begun(ann, id), captions: List<Text> = ["View of Dover", "Index"]
     var has_changed = [false, false]
     for i, step in [Step.save(:dover, :index)] + steps {
@@ -123,19 +112,15 @@ test "whatever happens to a book, a review gives just the captions that changed 
           typed: List<Text> = [first.name, second.name]
           for n in 0..2 { has_changed[n] = has_changed[n] or typed[n] != captions[n] }
           captions = typed
-          recaption(cat, id, captions)
+          _ = rewrite(cat, id, Entry { ..short_kent, plates: two_plates(typed[0], typed[1]) })
         }
         :retitle => {
-          var entry = entry_with(captions)
+          var entry = entry_of(cat, id)
           entry.details.title = "Kent {i}"
           _ = rewrite(cat, id, entry)
         }
         :sign | :discard => {
-          if step == :sign {
-            finish(ann, key)
-          } else {
-            ann.send(Server.checks.discard(Seen.of(seen_by(ann, key).revision)))
-          }
+          if step == :sign { finish(ann, key) } else { discard_check(ann, key) }
 
           key = begun(ann, id)
           has_changed = [false, false]

@@ -9,6 +9,7 @@ import server/scenarios {
   Checkpoint, TestClient, anonymous, as_user, becomes_true, checkpoint, last_as_reply,
 }
 import ../share/condition { Condition, Flaw, leaf_named }
+import ../share/plates { kent_formula, kent_plates }
 import ./access { Handle }
 import ./account
 import ./books
@@ -28,11 +29,17 @@ pub fn signed_in(name: Str) -> TestClient {
   as_user(name).with_login(anonymous().post_call(signing_in))
 }
 
-// Returns someone whom the first cataloger has invited, and their account's id.
+// Returns the code in their link.
+pub fn send_invitation(sender: TestClient, name: Str, role: Role = :assistant) -> Text {
+  since = checkpoint()
+  sender.send(Server.people.invite(name, "{name.lower_ascii()}@example.com", role))
+  mailed_code(name, since)
+}
+
+// Returns someone who has accepted the first cataloger's invitation, and their account's id.
 pub fn invited(name: Str, role: Role = :assistant) -> (TestClient, Text) {
-  (admin, since) = (signed_in("admin"), checkpoint())
-  admin.send(Server.people.invite(name, "{name.lower_ascii()}@example.com", role))
-  anonymous().send(Server.reset.set_password(mailed_code(name, since), "a-password"))
+  admin = signed_in("admin")
+  anonymous().send(Server.reset.set_password(send_invitation(admin, name, role), "a-password"))
   (signed_in(name), id_of(admin, name))
 }
 
@@ -57,22 +64,41 @@ pub const only_captions = "This book has been checked, so only captions can be c
 
 pub const fixed_formula = "This book has been checked, so its gatherings can't be altered."
 
-pub fn entry_for(title: state.Title, formula: Text = "A4 B8") -> Entry {
-  Entry { details: Details { stock_number: "No. {title}", title }, formula }
+pub fn entry_for(title: state.Title, formula: Text = "A4 B8", plates: Text = "") -> Entry {
+  Entry { details: Details { stock_number: "No. {title}", title }, formula, plates }
 }
+
+pub const kent_entry = entry_for("Kent", kent_formula, kent_plates)
 
 // Enters a book, and returns its id.
 pub fn enter(
   cataloger: TestClient,
   title: state.Title = "Herbal",
   formula: Text = "A4 B8",
+  plates: Text = "",
 ) -> Text {
-  cataloger.send(Server.catalog.add(entry_for(title, formula)))
+  cataloger.send(Server.catalog.add(entry_for(title, formula, plates)))
+}
+
+// Returns a cataloger, the assistant Ann, and the id of this book, which is the shop's only one.
+pub fn open_shop(entry: Entry) -> (TestClient, TestClient, Text) {
+  cat = signed_in("admin")
+  id = cat.send(Server.catalog.add(entry))
+  (cat, joined("ann"), id)
+}
+
+pub fn entry_of(cataloger: TestClient, id: Str) -> Entry {
+  cataloger.send(Server.catalog.entry(id))
 }
 
 pub fn rewrite(cataloger: TestClient, id: Str, typed: Entry) -> Entry {
-  saved = cataloger.send(Server.catalog.entry(id))
-  cataloger.send(Server.catalog.update(id, Edit.of(saved, typed)))
+  cataloger.send(Server.catalog.update(id, Edit.of(entry_of(cataloger, id), typed)))
+}
+
+// Saves these lines under Plates, and returns that field as it then stands.
+pub fn retype(cataloger: TestClient, id: Str, lines: Str) -> Text {
+  _ = rewrite(cataloger, id, Entry { ..entry_of(cataloger, id), plates: lines })
+  entry_of(cataloger, id).plates
 }
 
 // ## Checks
@@ -107,6 +133,15 @@ pub fn examine_all(person: TestClient, key: CheckKey) {
   for gathering in person.send(Server.books.one(key.0)).gatherings {
     person.send(Server.checks.set_examined(handle, gathering.signature, true))
   }
+}
+
+pub fn discard_check(person: TestClient, key: CheckKey) {
+  discard_as_shown(person, seen_by(person, key))
+}
+
+// Discards it from a screen that may be out of date.
+pub fn discard_as_shown(person: TestClient, shown: CheckView) {
+  person.send(Server.checks.discard(Seen.of(shown.revision)))
 }
 
 // ## Loans
@@ -150,3 +185,6 @@ pub fn drawn(tab: BrowserTab, selector: Str) -> Text {
   names = ["A1", "A2", "A3", "A4", "B1", "B2", "B3", "B4", "B5", "B6", "B7", "B8"]
   names.filter(name => tab.count(css("{selector}[data-leaf={name}]")) > 0).join(" ")
 }
+
+// The missing, loose, stained and endangered leaves, each after their count.
+pub fn totals(tab: BrowserTab) -> Text { tab.texts(css(".totals dd")).join("|") }

@@ -4,7 +4,7 @@ import test_tabs { BrowserTab, css }
 import server/scenarios { TestClient, wait }
 import ../share/condition { Condition, Flaw, found, leaf_named }
 import ./checks
-import ./helpers { begun, enter, handle_of, seen_by, signed_in }
+import ./helpers { begun, discard_check, enter, handle_of, seen_by, signed_in }
 import ./main { play }
 import ./state { CheckKey }
 
@@ -72,7 +72,7 @@ test "a gathering that was examined for a discarded check isn't examined in the 
     laptop = bench_on("laptop", cat, key)
     laptop.set_network(:late_request(5s))
     laptop.click("Mark as examined")
-    cat.send(Server.checks.discard(Seen.of(seen_by(cat, key).revision)))
+    discard_check(cat, key)
     expect begun(cat, key.0) == key
     wait(15s)
     expect seen_by(cat, key).inspection.examined.is_empty()
@@ -115,7 +115,7 @@ test "late work changes the check that it was done in, and never one that has re
 
     is_replaced = each(true, false)
     if is_replaced {
-      cat.send(Server.checks.discard(Seen.of(seen_by(cat, key).revision)))
+      discard_check(cat, key)
       expect begun(cat, key.0) == key
       cat.send(Server.checks.set_examined(handle_of(cat, key), "B", true))
     }

@@ -2,20 +2,13 @@
 import tasks
 import server/scenarios { TestClient, anonymous, checkpoint, start, wait }
 import ./account
-import ./helpers { id_of, invited, mailed_code, signed_in }
+import ./helpers { id_of, invited, send_invitation, signed_in }
 import ./main { play, play_forgetting_inviters }
 import ./people
 import ./reset
 import ./roles { Role }
 
 with scenarios
-
-// Returns the code in their link.
-fn send_invitation(sender: TestClient, name: Str, role: Role = :cataloger) -> Text {
-  since = checkpoint()
-  sender.send(Server.people.invite(name, "{name}@example.com", role))
-  mailed_code(name, since)
-}
 
 fn is_accepted(code: Str) -> Bool {
   anonymous().send(Server.reset.set_password(code, "a-password")) catch e {
@@ -33,9 +26,9 @@ fn names_listed(cataloger: TestClient) -> List<Text> {
 test "a leaver's invitations end for good, unless they were accepted or sent again by another" {
   play(() => {
     (cat, (cy, cy_id)) = (signed_in("admin"), invited("cy", :cataloger))
-    codes = ["x", "y", "z"].map(name => send_invitation(cy, name))
+    codes = ["x", "y", "z"].map(name => send_invitation(cy, name, :cataloger))
     expect is_accepted(codes[1])
-    newest = send_invitation(cat, "z")
+    newest = send_invitation(cat, "z", :cataloger)
     if each("disabled", "demoted") == "disabled" {
       for is_disabled in [true, false] { cat.send(Server.people.set_disabled(cy_id, is_disabled)) }
     } else {
@@ -56,9 +49,9 @@ test "a leaver's invitations end for good, unless they were accepted or sent aga
 test "an invitation whose sender isn't known ends when any cataloger is disabled or demoted" {
   play_forgetting_inviters(() => {
     (cat, (_, ann_id), (_, cy_id)) = (signed_in("admin"), invited("ann"), invited("cy", :cataloger))
-    codes = ["x", "z"].map(name => send_invitation(cat, name))
+    codes = ["x", "z"].map(name => send_invitation(cat, name, :cataloger))
     start([])
-    newest = send_invitation(cat, "z")
+    newest = send_invitation(cat, "z", :cataloger)
 
     // None of these takes a cataloger away.
     cat.send(Server.people.set_disabled(ann_id, true))
@@ -81,7 +74,7 @@ test "an invitation whose sender isn't known ends when any cataloger is disabled
 test "a leaver's invitation is deleted even if it's disabled or has expired, and frees its name" {
   play(() => {
     (cy, cy_id) = invited("cy", :cataloger)
-    _ = send_invitation(cy, "x")
+    _ = send_invitation(cy, "x", :cataloger)
     if each("disabled", "expired") == "disabled" {
       cy.send(Server.people.set_disabled(id_of(cy, "x"), true))
     } else {
@@ -91,7 +84,7 @@ test "a leaver's invitation is deleted even if it's disabled or has expired, and
     cat = signed_in("admin")
     cat.send(Server.people.set_disabled(cy_id, true))
     expect names_listed(cat) == ["Cataloger", "cy"]
-    expect is_accepted(send_invitation(cat, "x"))
+    expect is_accepted(send_invitation(cat, "x", :cataloger))
   })
 }
 

@@ -4,8 +4,8 @@ import test_tabs { BrowserTab, css }
 import server/scenarios { TestClient, becomes_true, wait }
 import ./books
 import ./helpers {
-  amend_to, begun, enter, examine_all, finish, joined, lend, seen_by, signed_in, take_back,
-  terms_for,
+  amend_to, begun, discard_check, enter, examine_all, finish, joined, lend, seen_by, signed_in,
+  take_back, terms_for,
 }
 import ./main { play, play_in }
 import ./register
@@ -37,11 +37,11 @@ test "a book that's out can only be checked back in, and only once" {
 test "discarding the outgoing check cancels the loan, and discarding the return leaves it out" {
   play(() => {
     (id, ann) = (enter(signed_in("admin")), joined("ann"))
-    ann.send(Server.checks.discard(Seen.of(seen_by(ann, lend(ann, id)).revision)))
+    discard_check(ann, lend(ann, id))
     expect loan_of(ann, id) is none
     key = lend(ann, id)
     finish(ann, key)
-    ann.send(Server.checks.discard(Seen.of(seen_by(ann, take_back(ann, key)).revision)))
+    discard_check(ann, take_back(ann, key))
     expect loan_of(ann, id)?.stage == :out
   })
 }
@@ -280,7 +280,7 @@ test "a loan's form closes for good when the loan ends, however it does" with te
     expect bo.is_visible("Change this loan")
 
     match ending {
-      "canceled" => cat.send(Server.checks.discard(Seen.of(seen_by(cat, key).revision)))
+      "canceled" => discard_check(cat, key)
       "returned" => finish(cat, take_back(cat, key))
       else => cat.send(Server.loans.set_sold(key, true))
     }

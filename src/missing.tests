@@ -3,7 +3,9 @@ import test_tabs { BrowserTab, css }
 import server/scenarios { kill, start, wait }
 import ../share/condition { Condition, Flaw, leaf_named }
 import ./checks
-import ./helpers { begun, drawn, enter, finish, handle_of, lend, seen_by, signed_in, take_back }
+import ./helpers {
+  begun, drawn, enter, finish, handle_of, lend, seen_by, signed_in, take_back, totals,
+}
 import ./main { play }
 
 with scenarios, test_tabs
@@ -15,9 +17,6 @@ fn checking_in(marks: [(Text, Condition)]) -> BrowserTab {
   finish(cat, key, marks)
   cat.open_tab("/books/{key.0}/checks/{take_back(cat, key).1}")
 }
-
-// The missing, loose, stained and endangered leaves, each after their count.
-fn totals(tab: BrowserTab) -> Text { tab.texts(css(".totals dd")).join("|") }
 
 fn review(tab: BrowserTab) {
   tab.click("Mark as examined")

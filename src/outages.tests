@@ -3,9 +3,8 @@ import calls { Seen }
 import test_tabs { BrowserTab, css }
 import server/scenarios { TestClient, becomes_true, kill, set_disk_fault, start, wait }
 import ../share/condition { Condition, Flaw, found, leaf_named }
-import ./checks
 import ./helpers {
-  enter, finish, id_of, joined, lend, seen_by, sign_in_by_form, signed_in, take_back,
+  discard_check, enter, finish, id_of, joined, lend, seen_by, sign_in_by_form, signed_in, take_back,
 }
 import ./main { play }
 import ./people
@@ -209,7 +208,7 @@ test "a mark that's lost from a discarded check isn't named in the next" {
     (ann, tab, key) = back_from_york("A8")
     lose(tab, ["A2 missing"])
     expect named_as_lost(tab) == ["A2 missing"]
-    ann.send(Server.checks.discard(Seen.of(seen_by(ann, key).revision)))
+    discard_check(ann, key)
     expect take_back(ann, (key.0, 1)) == key
     tab.reload()
     expect tab.is_visible("Gathering A") and named_as_lost(tab).is_empty()

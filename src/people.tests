@@ -1,7 +1,7 @@
 import tasks
 import test_tabs { open_tab }
 import server/scenarios { TestClient, anonymous, checkpoint }
-import ./helpers { id_of, invited, mailed_code, signed_in }
+import ./helpers { id_of, invited, mailed_code, send_invitation, signed_in }
 import ./main { play }
 import ./people
 import ./reset
@@ -39,9 +39,7 @@ test "a withdrawn invitation lets nobody in, and one that's been accepted can't 
     with scenarios {
   play(() => {
     (cat, (ann, ann_id)) = (signed_in("admin"), invited("ann"))
-    since = checkpoint()
-    cat.send(Server.people.invite("bo", "bo@example.com", :assistant))
-    code = mailed_code("bo", since)
+    code = send_invitation(cat, "bo")
     cat.send(Server.people.withdraw(id_of(cat, "bo")))
     expect anonymous().send(Server.reset.set_password(code, "a-password")) fails e
       and e.kind is :invalid

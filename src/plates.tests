@@ -9,26 +9,19 @@ import ./books
 import ./catalog { Entry }
 import ./checks
 import ./helpers {
-  begun, entry_for, examine_all, finish, fixed_formula, handle_of, joined, lend, only_captions,
-  rewrite, seen_by, signed_in, take_back,
+  begun, discard_check, enter, entry_for, entry_of, examine_all, finish, fixed_formula, handle_of,
+  joined, kent_entry, lend, only_captions, open_shop, rewrite, seen_by, signed_in, take_back,
+  totals,
 }
 import ./main { play }
 
 with scenarios
 
-fn entry_with(formula: Str, typed: Str) -> Entry {
-  Entry { ..entry_for("Kent", formula), plates: typed }
-}
-
-fn enter_kent(cataloger: TestClient) -> Text {
-  cataloger.send(Server.catalog.add(entry_with(kent_formula, kent_plates)))
-}
-
 test "a formula can't be changed from under a plate" {
   play(() => {
     cat = signed_in("admin")
-    id = cat.send(Server.catalog.add(entry_with("A8(-A1, A4+1)", "after A2: Kent: the coast")))
-    saved = cat.send(Server.catalog.entry(id))
+    id = enter(cat, "Kent", "A8(-A1, A4+1)", "after A2: Kent: the coast")
+    saved = entry_of(cat, id)
     expect saved.plates == "after A2: Kent: the coast"
     expect rewrite(cat, id, Entry { ..saved, formula: each("B8", "A8(-A2)") }) fails e
       and e.message.starts_with("Line 1, “after A2: Kent: the coast”, names a")
@@ -37,9 +30,8 @@ test "a formula can't be changed from under a plate" {
 
 test "only a cataloger alters plates or changes, and only while the book has no check" {
   play(() => {
-    (cat, ann) = (signed_in("admin"), joined("ann"))
-    id = enter_kent(cat)
-    saved = cat.send(Server.catalog.entry(id))
+    (cat, ann, id) = open_shop(kent_entry)
+    saved = entry_of(cat, id)
     (altered, refusal) = each(
       (Entry { ..saved, plates: saved.plates + "\nat end: Index map" }, only_captions),
       (Entry { ..saved, plates: saved.plates.replace("B2", "B3") }, only_captions),
@@ -51,12 +43,12 @@ test "only a cataloger alters plates or changes, and only while the book has no 
       and e.kind is :forbidden
 
     key = begun(ann, id)
-    var retitled = entry_with(kent_formula, kent_plates)
+    var retitled = copy kent_entry
     retitled.details.title = "Kent Surveyed"
     expect rewrite(cat, id, retitled) == Entry { ..saved, details: retitled.details }
     expect rewrite(cat, id, altered) fails e and e.message == refusal
 
-    ann.send(Server.checks.discard(Seen.of(seen_by(ann, key).revision)))
+    discard_check(ann, key)
     expect rewrite(cat, id, altered) == altered
   })
 }
@@ -64,7 +56,7 @@ test "only a cataloger alters plates or changes, and only while the book has no 
 test "a book that was signed with no plates keeps its pairs, and can't be given any" {
   play(() => {
     cat = signed_in("admin")
-    id = cat.send(Server.catalog.add(entry_for("Kent", "π2 A8")))
+    id = enter(cat, "Kent", "π2 A8")
     key = begun(cat, id)
     cat.send(
       Server.checks.mark(handle_of(cat, key), Leaf { signature: "π", number: 1 }, :missing, true)
@@ -73,8 +65,8 @@ test "a book that was signed with no plates keeps its pairs, and can't be given 
     gatherings = cat.send(Server.books.one(id)).gatherings
     expect seen_by(cat, key).inspection.findings.endangered(gatherings).map(it => it.name())
       == ["π2"]
-    expect cat.send(Server.catalog.entry(id)) == entry_with("π² A⁸", "")
-    expect rewrite(cat, id, entry_with("π² A⁸", "at end: Map")) fails e
+    expect entry_of(cat, id) == entry_for("Kent", "π² A⁸")
+    expect rewrite(cat, id, entry_for("Kent", "π² A⁸", "at end: Map")) fails e
       and e.message == only_captions
   })
 }
@@ -82,8 +74,8 @@ test "a book that was signed with no plates keeps its pairs, and can't be given 
 test "if a plate is added as a check begins, the check has it or it's refused" {
   play(() => {
     (cat, ann) = (signed_in("admin"), joined("ann"))
-    id = cat.send(Server.catalog.add(entry_with("A²", "")))
-    adding = Edit.of(entry_with("A²", ""), entry_with("A²", "at end: Map"))
+    id = enter(cat, "Kent", "A²")
+    adding = Edit.of(entry_for("Kent", "A²"), entry_for("Kent", "A²", "at end: Map"))
     plates_seen = simulate(only: [], () => tasks.map_index(2, i => {
       if i == 0 {
         return if cat.post_call(Server.catalog.update(id, adding)).status() == 200 { 1 } else { 0 }
@@ -128,31 +120,30 @@ test "the form draws plates and changes as they're typed" with test_tabs {
 
 test "once someone begins a check, an open form only saves its plates' captions" with test_tabs {
   play(() => {
-    cat = signed_in("admin")
-    id = enter_kent(cat)
+    (cat, ann, id) = open_shop(kent_entry)
     tab = cat.open_tab("/books/{id}/edit")
     saved = tab.value("Plates")
     expect saved.starts_with("before π1: Portrait\nafter B2")
     corrected = saved.replace("Dover", "Deal")
     tab.type("Plates", corrected + "\nat end: Index")
     tab.type("Title", "Kent Surveyed")
-    _ = begun(joined("ann"), id)
+    _ = begun(ann, id)
     expect becomes_true(15s, () => tab.has_text(css("form"), "only the captions can be corrected"))
     expect tab.value("Plates") == corrected + "\nat end: Index"
     tab.click("Save")
     expect tab.is_visible(only_captions) and tab.is_focused("Plates")
-    expect cat.send(Server.catalog.entry(id)).plates == saved
+    expect entry_of(cat, id).plates == saved
 
     tab.type("Plates", corrected)
     tab.click("Save")
     expect tab.texts(css("h1")) == ["Kent Surveyed"]
-    expect cat.send(Server.catalog.entry(id)).plates == corrected
+    expect entry_of(cat, id).plates == corrected
   })
 }
 
 // Ann begins the first check of the Kent book.
 fn kent_at_bench() -> BrowserTab {
-  (id, ann) = (enter_kent(signed_in("admin")), joined("ann"))
+  (_, ann, id) = open_shop(kent_entry)
   ann.open_tab("/books/{id}/checks/{begun(ann, id).1}")
 }
 
@@ -161,9 +152,6 @@ fn press(tab: BrowserTab, signature: Str, buttons: [Str]) {
   tab.click(signature)
   for button in buttons { tab.click(button) }
 }
-
-// The missing, loose, stained and endangered leaves, each after their count.
-fn totals(tab: BrowserTab) -> Text { tab.texts(css(".totals dd")).join("|") }
 
 test "each plate has a row on the bench, with its caption, and a cancel is labelled"
     with test_tabs {
@@ -200,7 +188,7 @@ test "the keys reach a plate, and a note on it is reviewed with its caption" wit
 
 test "a plate that's lost on loan is listed as worse, and carried over" with test_tabs {
   play(() => {
-    (id, ann) = (enter_kent(signed_in("admin")), joined("ann"))
+    (_, ann, id) = open_shop(kent_entry)
     loan = lend(ann, id)
     dover = Leaf { signature: "B", number: 2, addition: :plate(:after, 2) }
     ann.send(Server.checks.mark(handle_of(ann, loan), dover, :stained, true))
@@ -302,8 +290,8 @@ fn fits(tab: BrowserTab) -> Bool { not tab.overflows_horizontally(css("html")) }
 test "stubs, cancels, inserts and plates each have their own shape, which a printout's key gives"
     with test_tabs {
   play(() => {
-    cat = signed_in("admin")
-    tab = cat.open_tab("/books/{enter_kent(cat)}")
+    (cat, _, id) = open_shop(kent_entry)
+    tab = cat.open_tab("/books/{id}")
     tab.set_printing(true)
     expect tab.texts(css(".legend li"))
       == ["Missing", "Loose", "Stained", "Endangered", "Stub", "Cancel", "Insert", "Plate"]

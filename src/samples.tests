@@ -2,7 +2,7 @@ import calls { Seen }
 import test_tabs { css }
 import server/scenarios
 import ./catalog
-import ./helpers { joined, signed_in }
+import ./helpers { entry_of, joined, signed_in }
 import ./main { play }
 import ./register
 
@@ -29,7 +29,7 @@ test "the samples come with no checks and no loans, so they can be removed" with
     expect listed.size == 3 and listed.all(book => book.status == :not_checked)
     expect cat.send(Server.register.all_loans()).is_empty()
     for book in listed {
-      cat.send(Server.catalog.remove(book.id, Seen.of(cat.send(Server.catalog.entry(book.id)))))
+      cat.send(Server.catalog.remove(book.id, Seen.of(entry_of(cat, book.id))))
     }
 
     expect cat.send(Server.register.books()).is_empty()

@@ -5,7 +5,8 @@ import server/scenarios { TestClient }
 import ./books { BookView }
 import ./checks { CheckView }
 import ./helpers {
-  amend_to, begun, enter, finish, joined, lend, seen_by, signed_in, take_back, terms_for,
+  amend_to, begun, discard_check, enter, finish, joined, lend, seen_by, signed_in, take_back,
+  terms_for,
 }
 import ./loans
 import ./main { play }
@@ -63,7 +64,7 @@ fn make(person: TestClient, move: Move, book_id: Text) {
     :send_out => _ = lend(person, book_id)
     :check_in => _ = take_back(person, loan)
     :sign => finish(person, last_check)
-    :discard => person.send(Server.checks.discard(Seen.of(seen_by(person, last_check).revision)))
+    :discard => discard_check(person, last_check)
     :extend => amend_to(person, loan, terms_for("York"), terms_for("York", "2027-04-01"))
     :sell => person.send(Server.loans.set_sold(loan, true))
     :undo_sale => person.send(Server.loans.set_sold(loan, false))

@@ -1,9 +1,9 @@
 // What's typed isn't thrown away unasked.
-import calls { Seen }
 import test_tabs { BrowserTab, css }
 import server/scenarios { wait }
-import ./checks
-import ./helpers { at_bench, begun, enter, entry_for, joined, lend, rewrite, seen_by, signed_in }
+import ./helpers {
+  at_bench, begun, discard_check, enter, entry_for, joined, lend, rewrite, seen_by, signed_in,
+}
 import ./main { play }
 
 with scenarios, test_tabs
@@ -106,7 +106,7 @@ test "the form warns that a change to the formula can't be saved, and saves the 
     tab.click("Save")
     expect tab.is_visible("Calf") and tab.is_visible("A–D⁸ · 32 leaves in 4 gatherings")
 
-    ann.send(Server.checks.discard(Seen.of(seen_by(ann, key).revision)))
+    discard_check(ann, key)
     tab.click("Edit")
     tab.type("Gatherings", "A-D8 E4")
     tab.click("Save")
@@ -181,7 +181,7 @@ test "if the check is discarded while the form is open, the change can be made a
     tab.type("Gatherings", "A-D8 E4")
     key = begun(cat, id)
     wait(2s)
-    cat.send(Server.checks.discard(Seen.of(seen_by(cat, key).revision)))
+    discard_check(cat, key)
     wait(2s)
     expect warning(tab)
       == "The check has been discarded, so you can make your change to the gatherings again. You had typed “A-D8 E4”."
