@@ -4,10 +4,22 @@ import test_tabs { BrowserTab, css }
 import server/scenarios { TestClient, set_disk_fault, wait }
 import ../share/condition { found, leaf_named }
 import ./checks
-import ./helpers { at_bench, discard_check, drawn, handle_of, seen_by, signed_in }
+import ./helpers {
+  at_bench, discard_check, drawn, entry_for, handle_of, open_check, open_shop, seen_by, signed_in,
+}
 import ./main { play }
 
 with scenarios, test_tabs
+
+test "Check on the shelf opens the bench, where the keys work at once" {
+  play(() => {
+    (_, ann, id) = open_shop(entry_for("Herbal"))
+    tab = ann.open_tab("/books/{id}")
+    tab.click("Check on the shelf")
+    tab.press("m")
+    expect seen_by(ann, (id, 1)).inspection.findings == found([("A1", :missing)])
+  })
+}
 
 test "a mark flags the leaf's partner, until it's taken off" {
   play(() => {
@@ -109,7 +121,7 @@ test "signing is stopped if the check has changed on another device" {
     (ann, laptop, key) = at_bench("A4")
     laptop.click("Mark as examined")
     laptop.click("Review and sign")
-    ann.open_tab(laptop.address(), browser: "phone").click("A1 missing")
+    open_check(ann, key, "phone").click("A1 missing")
     laptop.click("Sign as ann")
     expect laptop.has_text(css("body"), "has changed since")
       and seen_by(ann, key).summary.sign_off is none

@@ -1,7 +1,9 @@
 import test_tabs { BrowserTab, css }
 import server/scenarios { becomes_true }
 import ../share/condition { leaf_named }
-import ./helpers { begun, drawn, enter, entry_for, finish, handle_of, joined, rewrite, signed_in }
+import ./helpers {
+  begun, drawn, enter, entry_for, finish, handle_of, joined, open_check, rewrite, signed_in,
+}
 import ./main { play }
 
 test "a book is drawn with each leaf meeting its partner at a fold" with scenarios, test_tabs {
@@ -80,7 +82,7 @@ test "a signed check says so if the book has been retitled since" with scenarios
     cat = signed_in("admin")
     id = enter(cat)
     finish(cat, begun(cat, id))
-    tab = cat.open_tab("/books/{id}/checks/1")
+    tab = open_check(cat, (id, 1))
     expect tab.is_visible("Every leaf is present and sound.")
       and not tab.has_text(css(".seal"), "entered as")
     _ = rewrite(cat, id, entry_for("Herball"))

@@ -11,7 +11,7 @@ import ./catalog { Entry }
 import ./checks
 import ./helpers {
   begun, discard_check, entry_for, entry_of, examine_all, finish, fixed_formula, handle_of, lend,
-  only_captions, open_shop, retype, rewrite, seen_by, take_back, terms_for,
+  only_captions, open_check, open_review, open_shop, retype, rewrite, seen_by, take_back, terms_for,
 }
 import ./main { play }
 import ./state { CheckKey }
@@ -223,7 +223,7 @@ test "the book's page gives a corrected caption, and a signed check the one that
   play(() => {
     (cat, ann, id) = open_shop(hasty_kent)
     sign_with(ann, id, tides, :loose)
-    tab = ann.open_tab("/books/{id}/checks/1")
+    tab = open_check(ann, (id, 1))
     signed = tab.screen()
     _ = retype(cat, id, tables_exchanged())
     notice = "{corrected_since} Plate 4, Plate 5."
@@ -269,7 +269,7 @@ fn glosses(tab: BrowserTab) -> List<Text> { tab.texts(css(".leaf-rows .gloss")) 
 test "an open bench takes a corrected caption, and keeps its work and its place" with test_tabs {
   play(() => {
     (cat, ann, id) = open_shop(hasty_kent)
-    tab = ann.open_tab("/books/{id}/checks/{begun(ann, id).1}")
+    tab = open_check(ann, begun(ann, id))
     for name in ["e", "e", "down", "down", "s", "n"] { tab.press(name) }
     tab.type("What do you see on Plate 2?", "Tide mark")
     tab.click("Save")
@@ -300,7 +300,7 @@ test "a bench that was offline follows a check that replaced its own, in a short
   play(() => {
     (cat, ann, id) = open_shop(hasty_kent)
     key = begun(ann, id)
-    tab = ann.open_tab("/books/{id}/checks/1")
+    tab = open_check(ann, key)
     tab.click("D")
     tab.set_network(:offline)
     discard_check(ann, key)
@@ -343,9 +343,7 @@ test "a correction during the review stops one press of Sign, even if it hasn't 
     (cat, ann, id) = open_shop(hasty_kent)
     key = begun(ann, id)
     ann.send(Server.checks.mark(handle_of(ann, key), tides, :loose, true))
-    examine_all(ann, key)
-    tab = ann.open_tab("/books/{id}/checks/1")
-    tab.click("Review and sign")
+    tab = open_review(ann, key)
     is_late = each(false, true)
     if is_late {
       tab.set_network(:late_request(5s))
@@ -395,7 +393,7 @@ test "all 500 of an atlas's captions are corrected in one save" with test_tabs {
     tab.click("Save")
     expect tab.texts(css("h1")) == ["Atlas"]
 
-    bench = ann.open_tab("/books/{id}/checks/1")
+    bench = open_check(ann, (id, 1))
     bench.click("Z")
     expect glosses(bench) == List.filled_by(500, i => "Map {i + 1} ".pad_end(100, 'x'))
   })

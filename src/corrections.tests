@@ -3,24 +3,16 @@ import test_tabs { BrowserTab, css }
 import server/scenarios { TestClient, kill, start, wait }
 import ./catalog { Entry }
 import ./helpers {
-  begun, discard_check, entry_for, entry_of, examine_all, finish, open_shop, retype, rewrite,
-  seen_by,
+  begun, discard_check, entry_for, entry_of, finish, open_check, open_review, open_shop, retype,
+  rewrite, seen_by,
 }
 import ./main { play }
-import ./state { CheckKey }
 
 with scenarios, test_tabs
 
 fn two_plates(first: Str, second: Str) -> Text { "after A2: {first}\nat end: {second}" }
 
 const short_kent = entry_for("Kent", "A-B4", two_plates("View of Dover", "Index"))
-
-fn open_review(checker: TestClient, key: CheckKey) -> BrowserTab {
-  examine_all(checker, key)
-  tab = checker.open_tab("/books/{key.0}/checks/{key.1}")
-  tab.click("Review and sign")
-  tab
-}
 
 const heading = "Captions corrected since this check began"
 
@@ -34,7 +26,7 @@ fn given_as_corrected(tab: BrowserTab) -> List<Text> {
 test "the review gives a caption that was corrected after its gathering was examined" {
   play(() => {
     (cat, ann, id) = open_shop(short_kent)
-    tab = ann.open_tab("/books/{id}/checks/{begun(ann, id).1}")
+    tab = open_check(ann, begun(ann, id))
     tab.click("Mark as examined")
     _ = retype(cat, id, two_plates("Plan of Calais", "Index"))
     wait(2s)

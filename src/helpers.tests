@@ -172,12 +172,39 @@ pub fn sign_in_by_form(tab: BrowserTab, name: Str, password: Str) {
   tab.click("Sign in")
 }
 
-// Ann begins the first check of a book.
-pub fn at_bench(formula: Str = "A4 B8") -> (TestClient, BrowserTab, CheckKey) {
-  (id, ann) = (enter(signed_in("admin"), "Herbal", formula), joined("ann"))
-  tab = ann.open_tab("/books/{id}")
-  tab.click("Check on the shelf")
-  (ann, tab, (id, 1))
+// Opens a check's page, which is the bench for whoever has yet to sign it. Name a `browser` for
+// another device.
+pub fn open_check(person: TestClient, key: CheckKey, browser: Str = "") -> BrowserTab {
+  person.open_tab("/books/{key.0}/checks/{key.1}", browser: browser)
+}
+
+// Ann has the bench open on a new book's first check. If it `went_out_with` some marks, or with
+// none, it's on the return from York instead.
+pub fn at_bench(
+  formula: Str = "A4 B8",
+  plates: Str = "",
+  went_out_with: List<(Text, Condition)>? = none,
+) -> (TestClient, BrowserTab, CheckKey) {
+  (_, ann, id) = open_shop(entry_for("Herbal", formula, plates))
+  key = match went_out_with {
+    none => begun(ann, id)
+    some(marks) => {
+      loan = lend(ann, id)
+      finish(ann, loan, marks)
+      take_back(ann, loan)
+    }
+  }
+
+  tab = open_check(ann, key)
+  (ann, tab, key)
+}
+
+// Examines every gathering, and opens the review that comes before signing.
+pub fn open_review(checker: TestClient, key: CheckKey) -> BrowserTab {
+  examine_all(checker, key)
+  tab = open_check(checker, key)
+  tab.click("Review and sign")
+  tab
 }
 
 // The leaves of the usual book, A⁴ B⁸, that are drawn with this class.

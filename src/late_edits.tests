@@ -4,24 +4,19 @@ import test_tabs { BrowserTab, css }
 import server/scenarios { TestClient, wait }
 import ../share/condition { Condition, Flaw, found, leaf_named }
 import ./checks
-import ./helpers { begun, discard_check, enter, handle_of, seen_by, signed_in }
+import ./helpers { begun, discard_check, enter, handle_of, open_check, seen_by, signed_in }
 import ./main { play }
-import ./state { CheckKey }
 
 with scenarios, test_tabs
-
-fn bench_on(device: Str, person: TestClient, key: CheckKey) -> BrowserTab {
-  person.open_tab("/books/{key.0}/checks/{key.1}", browser: device)
-}
 
 test "a late stain doesn't take off a loose mark from another device" {
   play(() => {
     cat = signed_in("admin")
     key = begun(cat, enter(cat))
-    laptop = bench_on("laptop", cat, key)
+    laptop = open_check(cat, key, "laptop")
     laptop.set_network(:late_request(5s))
     laptop.click("A1 stained")
-    bench_on("phone", cat, key).click("A1 loose")
+    open_check(cat, key, "phone").click("A1 loose")
     wait(15s)
     expect seen_by(cat, key).inspection.findings == found([("A1", :loose_and_stained)])
   })
@@ -35,12 +30,12 @@ test "a late press sets its own flaw, and leaves the others as the other device 
     key = begun(cat, enter(cat, "Herbal", "A10"))
     (start, late, early) = (Condition.all, each(Flaw.all), each(Flaw.all))
     leaves = List.filled_by(start.size, i => "A{i + 1}")
-    phone = bench_on("phone", cat, key)
+    phone = open_check(cat, key, "phone")
     for i, leaf in leaves {
       for flaw in Flaw.all.filter(it => start[i].has(it)) { phone.click("{leaf} {flaw.name}") }
     }
 
-    laptop = bench_on("laptop", cat, key)
+    laptop = open_check(cat, key, "laptop")
     laptop.set_network(:late_request(10s))
     for leaf in leaves { laptop.click("{leaf} {late.name}") }
     for leaf in leaves { phone.click("{leaf} {early.name}") }
@@ -69,7 +64,7 @@ test "a gathering that was examined for a discarded check isn't examined in the 
   play(() => {
     cat = signed_in("admin")
     key = begun(cat, enter(cat))
-    laptop = bench_on("laptop", cat, key)
+    laptop = open_check(cat, key, "laptop")
     laptop.set_network(:late_request(5s))
     laptop.click("Mark as examined")
     discard_check(cat, key)
@@ -109,7 +104,7 @@ test "late work changes the check that it was done in, and never one that has re
     cat = signed_in("admin")
     key = begun(cat, enter(cat))
     cat.send(Server.checks.set_examined(handle_of(cat, key), "B", true))
-    laptop = bench_on("laptop", cat, key)
+    laptop = open_check(cat, key, "laptop")
     laptop.set_network(:late_request(5s))
     do_at_bench(laptop, each(Work.all))
 

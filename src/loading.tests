@@ -4,7 +4,7 @@ import test_tabs { BrowserTab }
 import server/scenarios
 import ../share/condition { Note, leaf_named }
 import ./checks
-import ./helpers { begun, enter, finish, handle_of, joined, lend, signed_in, take_back }
+import ./helpers { begun, enter, finish, handle_of, joined, lend, open_check, signed_in, take_back }
 import ./main { play }
 
 fn note_in(number: Int) -> Text { "Noted in check {number}" }
@@ -46,7 +46,7 @@ test "a screen loads the leaf notes of the checks that it shows, and of no other
     }
 
     // The review before signing shows what a changed note was.
-    expect notes_loaded(ann.open_tab("/books/{id}/checks/5")) == [4, 5]
+    expect notes_loaded(open_check(ann, (id, 5))) == [4, 5]
   })
 }
 

@@ -7,7 +7,7 @@ import ../share/condition { Flaw, leaf_named }
 import ./catalog { Entry }
 import ./checks
 import ./helpers {
-  enter, examine_all, finish, handle_of, id_of, lend, rewrite, seen_by, signed_in, take_back,
+  enter, finish, handle_of, id_of, lend, open_review, rewrite, seen_by, signed_in, take_back,
   terms_for,
 }
 import ./main { play }
@@ -96,10 +96,8 @@ test "with every text one longest word, no record of a check has anything cut of
     key = take_back(cat, loan)
     _ = rewrite(cat, id, widest_entry("M"))
     write_everywhere(cat, key, "M")
-    examine_all(cat, key)
 
-    tab = cat.open_tab("/books/{id}/checks/2")
-    tab.click("Review and sign")
+    tab = open_review(cat, key)
     match each(Medium.all) {
       :paper => print_on_a4(tab)
       :desktop => tab.resize(1280, 800)

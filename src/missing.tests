@@ -4,19 +4,11 @@ import server/scenarios { kill, start, wait }
 import ../share/condition { Condition, Flaw, leaf_named }
 import ./checks
 import ./helpers {
-  begun, drawn, enter, finish, handle_of, lend, seen_by, signed_in, take_back, totals,
+  at_bench, begun, drawn, enter, finish, handle_of, open_check, seen_by, signed_in, totals,
 }
 import ./main { play }
 
 with scenarios, test_tabs
-
-// The book goes out with these marks, and this is the bench of its return check.
-fn checking_in(marks: [(Text, Condition)]) -> BrowserTab {
-  cat = signed_in("admin")
-  key = lend(cat, enter(cat, "Herbal", "A8"))
-  finish(cat, key, marks)
-  cat.open_tab("/books/{key.0}/checks/{take_back(cat, key).1}")
-}
 
 fn review(tab: BrowserTab) {
   tab.click("Mark as examined")
@@ -25,25 +17,24 @@ fn review(tab: BrowserTab) {
 
 test "pressing Missing twice leaves a leaf as it was, even after a reload" {
   play(() => {
-    tab = checking_in([("A3", :loose_and_stained)])
+    (_, tab, _) = at_bench("A8", went_out_with: [("A3", :loose_and_stained)])
     tab.click("A3 missing")
     expect totals(tab) == "1|A3|0||0||1|A6"
     tab.reload()
     tab.click("A3 missing")
     expect totals(tab) == "0||1|A3|1|A3|1|A6"
     review(tab)
-    expect tab.is_visible("Sign as Cataloger")
-      and not tab.is_visible("Changed since the last check")
+    expect tab.is_visible("Sign as ann") and not tab.is_visible("Changed since the last check")
   })
 }
 
 test "if Loose takes Missing off, the leaf gets its stain back too" {
   play(() => {
-    tab = checking_in([("A2", :stained)])
+    (_, tab, _) = at_bench("A8", went_out_with: [("A2", :stained)])
     for button in ["A2 missing", "A2 loose"] { tab.click(button) }
     expect totals(tab) == "0||1|A2|1|A2|1|A7"
     review(tab)
-    tab.click("Sign as Cataloger")
+    tab.click("Sign as ann")
     tab.click("1 leaf worse")
     expect tab.texts(css(".changes td")) == ["A2", "Stained", "Loose Stained", "Worse"]
   })
@@ -51,9 +42,9 @@ test "if Loose takes Missing off, the leaf gets its stain back too" {
 
 test "another device gets back the marks that were made in this check, and shows them at once" {
   play(() => {
-    laptop = checking_in([("A3", :loose)])
+    (ann, laptop, key) = at_bench("A8", went_out_with: [("A3", :loose)])
     for button in ["A3 loose", "A3 stained", "A3 missing"] { laptop.click(button) }
-    phone = signed_in("admin").open_tab(laptop.address(), browser: "phone")
+    phone = open_check(ann, key, "phone")
     (button, expected) = each(
       ("A3 missing", "0||0||1|A3|0|"),
       ("A3 stained", "0||0||1|A3|0|"),
@@ -73,7 +64,7 @@ test "a leaf that was missing when the check began has no marks to get back" {
     cat = signed_in("admin")
     id = enter(cat, "Herbal", "A8")
     finish(cat, begun(cat, id), [("A2", :stained)])
-    tab = cat.open_tab("/books/{id}/checks/{begun(cat, id).1}")
+    tab = open_check(cat, begun(cat, id))
     tab.click("A2 missing")
     review(tab)
     tab.click("Sign as Cataloger")

@@ -4,7 +4,7 @@ import tasks
 import test_tabs { css }
 import server/scenarios { TestClient, checkpoint, start, wait }
 import ./account
-import ./helpers { begun, enter, finish, id_of, invited, signed_in }
+import ./helpers { begun, enter, finish, id_of, invited, open_check, signed_in }
 import ./main { play }
 import ./people
 import ./state { State, UserName }
@@ -113,7 +113,7 @@ test "a check that was signed under a borrowed name says whose account signed it
     rename_to(cy, cy_id, "Cy")
     rename_to(cy, ann_id, "Ann")
 
-    tab = ann.open_tab("/books/{id}/checks/2")
+    tab = open_check(ann, (id, 2))
     expect tab.texts(css(".seal strong")) == ["Signed by Ann (now Cy)"]
     tab.visit("/books/{id}/checks/1")
     expect tab.texts(css(".seal strong")) == ["Signed by Ann"]

@@ -4,26 +4,13 @@ import test_tabs { BrowserTab, css }
 import server/scenarios { TestClient, becomes_true, kill, set_disk_fault, start, wait }
 import ../share/condition { Condition, Flaw, found, leaf_named }
 import ./helpers {
-  discard_check, enter, finish, id_of, joined, lend, seen_by, sign_in_by_form, signed_in, take_back,
+  at_bench, discard_check, finish, id_of, open_check, seen_by, sign_in_by_form, signed_in,
+  take_back,
 }
 import ./main { play }
 import ./people
-import ./state { CheckKey }
 
 with scenarios, test_tabs
-
-// The book goes to York with these marks, and Ann opens the bench of its return check.
-fn back_from_york(
-  formula: Str,
-  marks: [(Text, Condition)] = [],
-) -> (TestClient, BrowserTab, CheckKey) {
-  (id, ann) = (enter(signed_in("admin"), "Herbal", formula), joined("ann"))
-  loan = lend(ann, id)
-  finish(ann, loan, marks)
-  key = take_back(ann, loan)
-  tab = ann.open_tab("/books/{id}/checks/{key.1}")
-  (ann, tab, key)
-}
 
 type Outage = network | server
 
@@ -42,7 +29,7 @@ fn named_as_lost(tab: BrowserTab, place: Str = "main") -> List<Text> {
 test "marks that are made in an outage of 40 seconds are saved with their gathering" {
   set_time_limit(2m)
   play(() => {
-    (ann, tab, key) = back_from_york("A-C8")
+    (ann, tab, key) = at_bench("A-C8", went_out_with: [])
     (outage, is_by_keys) = (each(Outage.all), each(true, false))
     outage.begin(tab)
     if is_by_keys {
@@ -72,7 +59,7 @@ test "marks that are made in an outage of 40 seconds are saved with their gather
 test "an outage drops no change to a gathering that's already examined" {
   set_time_limit(2m)
   play(() => {
-    (ann, tab, key) = back_from_york("A-B8", [("A3", :stained)])
+    (ann, tab, key) = at_bench("A-B8", went_out_with: [("A3", :stained)])
     for name in ["e", "e"] { tab.press(name) }
     outage = each(Outage.all)
     outage.begin(tab)
@@ -90,7 +77,7 @@ test "an outage drops no change to a gathering that's already examined" {
 
 test "the bench says that it's waiting, and can't sign, until an outage ends" {
   play(() => {
-    (_, tab, _) = back_from_york("A8")
+    (_, tab, _) = at_bench("A8", went_out_with: [])
     tab.click("Mark as examined")
     tab.set_network(:offline)
     for _ in 0..each(1, 2) { tab.click("A1 loose") }
@@ -116,7 +103,7 @@ fn lose(tab: BrowserTab, buttons: [Text]) {
 test "the bench and the review name each lost mark, until it's made again or dismissed" {
   set_time_limit(2m)
   play(() => {
-    (ann, tab, key) = back_from_york("A8", [("A3", :stained)])
+    (ann, tab, key) = at_bench("A8", went_out_with: [("A3", :stained)])
     lose(tab, ["A2 missing", "A3 stained", "A5 loose", "A6 loose", "A6 loose", "Mark as examined"])
     lost: List<Text> = ["A2 missing", "A3 no longer stained", "A5 loose"]
     expect named_as_lost(tab) == lost and seen_by(ann, key).inspection.examined.is_empty()
@@ -131,7 +118,7 @@ test "the bench and the review name each lost mark, until it's made again or dis
     for name in ["down", "m"] { tab.press(name) }
     expect named_as_lost(tab) == ["A5 loose"]
 
-    ann.open_tab(tab.address(), browser: "phone").click("A5 loose")
+    open_check(ann, key, "phone").click("A5 loose")
     wait(5s)
     expect not tab.is_visible(css(".lost-marks"))
     expect seen_by(ann, key).inspection.findings
@@ -141,7 +128,7 @@ test "the bench and the review name each lost mark, until it's made again or dis
 
 test "a refused mark takes its leaf's later presses and its gathering's passing with it" {
   play(() => {
-    (ann, tab, key) = back_from_york("A-B8", [("A2", :missing)])
+    (ann, tab, key) = at_bench("A-B8", went_out_with: [("A2", :missing)])
     set_disk_fault(:full)
     for button in ["A2 stained", "A2 stained", "A4 loose", "Mark as examined", "Mark as examined"] {
       tab.click(button)
@@ -158,7 +145,7 @@ test "a refused mark takes its leaf's later presses and its gathering's passing 
 
 test "marks are named after a new sign-in, if the session ended during the outage" {
   play(() => {
-    (_, tab, _) = back_from_york("A8")
+    (_, tab, _) = at_bench("A8", went_out_with: [])
     tab.set_network(:offline)
     for button in ["A2 missing", "A5 loose", "Mark as examined"] { tab.click(button) }
     cat = signed_in("admin")
@@ -177,7 +164,7 @@ test "marks are named after a new sign-in, if the session ended during the outag
 
 test "a device that can't store anything still saves its marks, or names them" {
   play(() => {
-    (ann, tab, key) = back_from_york("A8")
+    (ann, tab, key) = at_bench("A8", went_out_with: [])
     tab.set_storage_full(true)
     tab.click("A1 loose")
     set_disk_fault(:full)
@@ -191,7 +178,7 @@ test "a device that can't store anything still saves its marks, or names them" {
 
 test "a mark is named if its check was signed on another device during the outage" {
   play(() => {
-    (ann, tab, key) = back_from_york("A8")
+    (ann, tab, key) = at_bench("A8", went_out_with: [])
     tab.set_network(:offline)
     tab.click("A2 missing")
     wait(1m)
@@ -205,7 +192,7 @@ test "a mark is named if its check was signed on another device during the outag
 
 test "a mark that's lost from a discarded check isn't named in the next" {
   play(() => {
-    (ann, tab, key) = back_from_york("A8")
+    (ann, tab, key) = at_bench("A8", went_out_with: [])
     lose(tab, ["A2 missing"])
     expect named_as_lost(tab) == ["A2 missing"]
     discard_check(ann, key)
@@ -255,7 +242,7 @@ test "whatever goes wrong, a mark is saved or named, and no gathering is passed 
 ) {
   set_time_limit(5m)
   play(() => {
-    (ann, tab, key) = back_from_york("A-B2", [("A2", :stained)])
+    (ann, tab, key) = at_bench("A-B2", went_out_with: [("A2", :stained)])
 
     // What the bench showed for each switch just after its last press, and when it was passed.
     var pressed = Map<Switch, Bool>(), passed = Map<Switch, Bool>()

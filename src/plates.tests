@@ -9,9 +9,9 @@ import ./books
 import ./catalog { Entry }
 import ./checks
 import ./helpers {
-  begun, discard_check, enter, entry_for, entry_of, examine_all, finish, fixed_formula, handle_of,
-  joined, kent_entry, lend, only_captions, open_shop, rewrite, seen_by, signed_in, take_back,
-  totals,
+  at_bench, begun, discard_check, enter, entry_for, entry_of, examine_all, finish, fixed_formula,
+  handle_of, joined, kent_entry, lend, only_captions, open_check, open_shop, rewrite, seen_by,
+  signed_in, take_back, totals,
 }
 import ./main { play }
 
@@ -141,12 +141,6 @@ test "once someone begins a check, an open form only saves its plates' captions"
   })
 }
 
-// Ann begins the first check of the Kent book.
-fn kent_at_bench() -> BrowserTab {
-  (_, ann, id) = open_shop(kent_entry)
-  ann.open_tab("/books/{id}/checks/{begun(ann, id).1}")
-}
-
 // Turns to a gathering, and presses these buttons.
 fn press(tab: BrowserTab, signature: Str, buttons: [Str]) {
   tab.click(signature)
@@ -156,7 +150,7 @@ fn press(tab: BrowserTab, signature: Str, buttons: [Str]) {
 test "each plate has a row on the bench, with its caption, and a cancel is labelled"
     with test_tabs {
   play(() => {
-    tab = kent_at_bench()
+    (_, tab, _) = at_bench(kent_formula, kent_plates)
     expect totals(tab) == "0||0||0||0|"
     expect tab.texts(css(".leaf-rows small")) == ["before π1", "single leaf"]
     tab.click("C")
@@ -172,7 +166,7 @@ test "each plate has a row on the bench, with its caption, and a cancel is label
 
 test "the keys reach a plate, and a note on it is reviewed with its caption" with test_tabs {
   play(() => {
-    tab = kent_at_bench()
+    (_, tab, _) = at_bench(kent_formula, kent_plates)
     for name in ["s", "e", "e", "down", "down", "n"] { tab.press(name) }
     tab.type("What do you see on Plate 2?", "Cropped")
     tab.click("Save")
@@ -195,7 +189,7 @@ test "a plate that's lost on loan is listed as worse, and carried over" with tes
     finish(ann, loan)
 
     back = take_back(ann, loan)
-    tab = ann.open_tab("/books/{id}/checks/2")
+    tab = open_check(ann, back)
     press(tab, "B", ["Plate 2 missing", "Plate 2 missing"])
     press(tab, "D", ["Plate 3 missing"])
     examine_all(ann, back)
@@ -217,7 +211,7 @@ test "a plate that's lost on loan is listed as worse, and carried over" with tes
 
 test "a plate and the inserts are endangered by their leaf, and by nothing else" with test_tabs {
   play(() => {
-    tab = kent_at_bench()
+    (_, tab, _) = at_bench(kent_formula, kent_plates)
     press(tab, "D", ["D4 loose"])
     expect totals(tab) == "0||1|D4|0||4|Plate 3, D4+1, D4+2, D5"
     press(tab, "D", ["D4+1 missing"])
@@ -229,7 +223,7 @@ test "a plate and the inserts are endangered by their leaf, and by nothing else"
 
 test "a single leaf endangers only its plate, and a cancel pairs as any leaf" with test_tabs {
   play(() => {
-    tab = kent_at_bench()
+    (_, tab, _) = at_bench(kent_formula, kent_plates)
     marks = [("π", "π1 missing"), ("A", "A8 missing"), ("C", "C6 loose")]
     for (signature, button) in marks { press(tab, signature, [button]) }
     expect totals(tab) == "2|π1, A8|1|C6|0||2|Plate 1, C3"
