@@ -1,11 +1,12 @@
 // Checking a book through the page.
-import calls { Edit, Seen }
-import test_tabs { BrowserTab, css }
-import server/scenarios { TestClient, set_disk_fault, wait }
+import calls { Edit }
+import test_tabs { css }
+import server/scenarios { becomes_true, set_disk_fault, wait }
 import ../share/condition { found, leaf_named }
 import ./checks
 import ./helpers {
-  at_bench, discard_check, drawn, entry_for, handle_of, open_check, open_shop, seen_by, signed_in,
+  at_bench, begun, discard_check, drawn, entry_for, handle_of, kent_entry, open_check, open_shop,
+  rewrite, seen_by, signed_in,
 }
 import ./main { play }
 
@@ -183,5 +184,20 @@ test "a checker is told if a cataloger discards their check" {
     discard_check(cat, key)
     wait(15s)
     expect tab.has_text(css("body"), "It may have been discarded.")
+  })
+}
+
+test "a bench that was offline follows a check that replaced its own, in a shorter book" {
+  play(() => {
+    (cat, ann, id) = open_shop(kent_entry)
+    key = begun(ann, id)
+    tab = open_check(ann, key)
+    tab.click("D")
+    tab.set_network(:offline)
+    discard_check(ann, key)
+    _ = rewrite(cat, id, entry_for("Kent", "A8"))
+    _ = begun(ann, id)
+    tab.set_network(:ok)
+    expect becomes_true(1m, () => tab.is_visible("Gathering A"))
   })
 }

@@ -1,5 +1,5 @@
-import test_tabs { BrowserTab, css }
-import server/scenarios { becomes_true }
+import test_tabs { css }
+import server/scenarios
 import ../share/condition { leaf_named }
 import ./helpers {
   begun, drawn, enter, entry_for, finish, handle_of, joined, open_check, rewrite, signed_in,
@@ -59,21 +59,6 @@ test "someone else's check can be watched, and a cataloger can discard it"
     office.click("Discard this check")
     office.click("Discard it")
     expect office.address() == address and office.is_visible("Check on the shelf")
-  })
-}
-
-test "an open form locks its gatherings when someone begins a check" with scenarios, test_tabs {
-  play(() => {
-    cat = signed_in("admin")
-    id = enter(cat)
-    tab = cat.open_tab("/books/{id}/edit")
-    tab.type("Gatherings", "A2")
-    tab.type("Title", "Herball")
-    _ = begun(joined("ann"), id)
-    expect becomes_true(15s, () => tab.has_text(css("form"), "its gatherings are fixed"))
-    expect tab.value("Gatherings") == "A⁴ B⁸" and not tab.is_visible("Remove this book")
-    tab.click("Save")
-    expect tab.texts(css("h1")) == ["Herball"]
   })
 }
 

@@ -1,8 +1,9 @@
-// Correcting a plate's caption once its book has a check.
+// Correcting a plate's caption once its book has a check: which saves are accepted, and that the
+// form and the bench follow them. captions_as_signed.tests and captions_in_review.tests have what a
+// signed check and the review then show.
 import calls { Edit, Seen }
-import tasks
 import test_tabs { BrowserTab, css }
-import server/scenarios { TestClient, becomes_true, kill, start, wait }
+import server/scenarios { TestClient, becomes_true, kill, start }
 import ../share/collation { Leaf }
 import ../share/condition { Flaw }
 import ../share/plates { kent_formula }
@@ -10,15 +11,14 @@ import ./books
 import ./catalog { Entry }
 import ./checks
 import ./helpers {
-  begun, discard_check, entry_for, entry_of, examine_all, finish, fixed_formula, handle_of, lend,
-  only_captions, open_check, open_review, open_shop, retype, rewrite, seen_by, take_back, terms_for,
+  begun, discard_check, entry_for, entry_of, finish, fixed_formula, handle_of, lend, only_captions,
+  open_check, open_shop, retype, rewrite, seen_by, take_back, terms_for,
 }
 import ./main { play }
-import ./state { CheckKey }
 
 with scenarios
 
-const hasty = """
+pub const hasty = """
   before π1: Portrait
   after B2: Veiw of Dover
   after D4: Map of Kent
@@ -26,16 +26,23 @@ const hasty = """
   at end: Table of fares
   """
 
-const hasty_kent = entry_for("Kent", kent_formula, hasty)
+pub const hasty_kent = entry_for("Kent", kent_formula, hasty)
 
-const dover = Leaf { signature: "B", number: 2, addition: :plate(:after, 2) }
-const tides = Leaf { signature: "D", number: 8, addition: :plate(:at_end, 4) }
+pub const dover = Leaf { signature: "B", number: 2, addition: :plate(:after, 2) }
+pub const tides = Leaf { signature: "D", number: 8, addition: :plate(:at_end, 4) }
 
-fn corrected() -> Text { hasty.replace("Veiw", "View") }
+pub fn corrected() -> Text { hasty.replace("Veiw", "View") }
 
-fn tables_exchanged() -> Text {
+pub fn tables_exchanged() -> Text {
   lines = hasty.lines()
   [0, 1, 2, 4, 3].map(i => lines[i]).join("\n")
+}
+
+// Ann makes the book's next check, and marks this plate in it.
+pub fn sign_with(ann: TestClient, id: Str, plate: Leaf, flaw: Flaw) {
+  key = begun(ann, id)
+  ann.send(Server.checks.mark(handle_of(ann, key), plate, flaw, true))
+  finish(ann, key)
 }
 
 test "a save that adds, removes or moves a plate, or alters the formula, is refused whole" {
@@ -126,54 +133,6 @@ test "plates can be added, moved and removed until there's a check, and then non
   })
 }
 
-// The lines that this check's screen is sent for the book's plates.
-fn plates_in(person: TestClient, key: CheckKey) -> Text {
-  plates.write(seen_by(person, key).as_signed else person.send(Server.books.one(key.0)).gatherings)
-}
-
-// Where no check is under way, `sign` and `discard` begin one.
-type Step = sign | discard | correct | undo | retitle | restart
-type Steps = List<Step> where it.size <= 12
-
-test "whatever comes after, each signed check has the captions that it was signed with" (
-  steps: Steps,
-) {
-  set_time_limit(2m)
-  play(() => {
-    (cat, ann, id) = open_shop(hasty_kent)
-    var lines = Text(hasty), signed = List<Text>(), is_begun = false
-    for i, step in [Step.sign, :sign, :correct] + steps {
-      next: CheckKey = (id, signed.size + 1)
-      match (step, is_begun) {
-        (:sign | :discard, false) => is_begun = begun(ann, id) == next
-        (:sign, true) => {
-          finish(ann, next)
-          signed.push(lines)
-          is_begun = false
-        }
-        (:discard, true) => {
-          discard_check(ann, next)
-          is_begun = false
-        }
-        (:correct | :undo, _) => {
-          lines = if step == :undo { hasty } else { hasty.replace("Veiw", "View {i}") }
-          expect retype(cat, id, lines) == lines
-        }
-        (:retitle, _) => {
-          _ = rewrite(cat, id, entry_for("Kent {i}", kent_formula, lines))
-        }
-        (:restart, _) => {
-          kill()
-          start([])
-        }
-      }
-
-      expect List.filled_by(signed.size, n => plates_in(ann, (id, n + 1))) == signed
-      if is_begun { expect plates_in(ann, next) == lines }
-    }
-  })
-}
-
 test "a book whose only check is discarded after a correction can be altered and removed" {
   play(() => {
     (cat, ann, id) = open_shop(hasty_kent)
@@ -185,84 +144,7 @@ test "a book whose only check is discarded after a correction can be altered and
   })
 }
 
-test "if captions are corrected as a check is signed, it has those that were shown or isn't signed" {
-  play(() => {
-    (cat, ann, id) = open_shop(hasty_kent)
-    key = begun(ann, id)
-    examine_all(ann, key)
-    (shown, saved) = (Seen.of(seen_by(ann, key).revision), entry_of(cat, id))
-    correction = Edit.of(saved, Entry { ..saved, plates: tables_exchanged() })
-    replies = simulate(only: [], () => tasks.map_index(2, i => {
-      if i == 0 { return cat.post_call(Server.catalog.update(id, correction)) }
-
-      ann.post_call(Server.checks.sign(shown))
-    }))
-
-    expect replies[0].status() == 200 and entry_of(cat, id).plates == tables_exchanged()
-    if seen_by(ann, key).summary.sign_off is none {
-      expect replies[1].contains("changed_elsewhere") and plates_in(ann, key) == tables_exchanged()
-    } else {
-      expect replies[1].status() == 200 and plates_in(ann, key) == hasty
-    }
-  })
-}
-
 // ## Through the page
-
-// Ann makes the book's next check, and marks this plate in it.
-fn sign_with(ann: TestClient, id: Str, plate: Leaf, flaw: Flaw) {
-  key = begun(ann, id)
-  ann.send(Server.checks.mark(handle_of(ann, key), plate, flaw, true))
-  finish(ann, key)
-}
-
-const corrected_since = "Captions are given as they were signed. Corrected since:"
-
-test "the book's page gives a corrected caption, and a signed check the one that was signed"
-    with test_tabs {
-  play(() => {
-    (cat, ann, id) = open_shop(hasty_kent)
-    sign_with(ann, id, tides, :loose)
-    tab = open_check(ann, (id, 1))
-    signed = tab.screen()
-    _ = retype(cat, id, tables_exchanged())
-    notice = "{corrected_since} Plate 4, Plate 5."
-    expect becomes_true(15s, () => tab.is_visible(notice))
-    expect tab.texts(css(".findings td")) == ["Plate 4 Table of tides", "Loose", "None", ""]
-    expect tab.attribute(css("[data-leaf='Plate 4']"), "data-tip")?.contains("of tides") == true
-
-    tab.click("Kent")
-    expect tab.texts(css(".findings td")) == ["Plate 4 Table of fares", "Loose", "None", ""]
-    expect tab.attribute(css("[data-leaf='Plate 4']"), "data-tip")?.contains("of fares") == true
-
-    _ = retype(cat, id, hasty)
-    tab.visit("/books/{id}/checks/1")
-    expect tab.screen() == signed
-  })
-}
-
-test "a comparison gives each check's caption, and doesn't count a correction as a change"
-    with test_tabs {
-  play(() => {
-    (cat, ann, id) = open_shop(hasty_kent)
-    finish(ann, begun(ann, id))
-    sign_with(ann, id, dover, :stained)
-    _ = retype(cat, id, corrected().replace("Portrait", "The author"))
-    sign_with(ann, id, dover, :loose)
-
-    tab = ann.open_tab("/books/{id}/compare?from=1&to=2")
-    expect tab.texts(css(".changes td")) == ["Plate 2 Veiw of Dover", "Sound", "Stained", "Worse"]
-    expect tab.count(css(".side small", text: "{corrected_since} Plate 1, Plate 2.")) == 2
-
-    tab.visit("/books/{id}/compare?from=2&to=3")
-    expect tab.texts(css(".changes .leaf-name")).last()
-      == "Plate 2 View of Dover (was “Veiw of Dover”)"
-    expect tab.texts(css(".outcome")) == ["1 leaf worse."]
-    expect tab.count(css(".side small", text: "{corrected_since} Plate 1, Plate 2.")) == 1
-    expect tab.attribute(css(".before [data-leaf='Plate 2']"), "data-tip")?.contains("Veiw") == true
-    expect tab.attribute(css(".after [data-leaf='Plate 2']"), "data-tip")?.contains("View") == true
-  })
-}
 
 fn glosses(tab: BrowserTab) -> List<Text> { tab.texts(css(".leaf-rows .gloss")) }
 
@@ -295,22 +177,6 @@ test "an open bench takes a corrected caption, and keeps its work and its place"
   })
 }
 
-test "a bench that was offline follows a check that replaced its own, in a shorter book"
-    with test_tabs {
-  play(() => {
-    (cat, ann, id) = open_shop(hasty_kent)
-    key = begun(ann, id)
-    tab = open_check(ann, key)
-    tab.click("D")
-    tab.set_network(:offline)
-    discard_check(ann, key)
-    _ = rewrite(cat, id, entry_for("Kent", "A8"))
-    _ = begun(ann, id)
-    tab.set_network(:ok)
-    expect becomes_true(1m, () => tab.is_visible("Gathering A"))
-  })
-}
-
 test "a caption and the title are corrected while the book is out, and the loan goes on"
     with test_tabs {
   play(() => {
@@ -334,33 +200,6 @@ test "a caption and the title are corrected while the book is out, and the loan 
     tab.visit("/books/{id}/checks/{take_back(cat, loan).1}")
     tab.click("B")
     expect glosses(tab) == ["View of Dover"]
-  })
-}
-
-test "a correction during the review stops one press of Sign, even if it hasn't been drawn yet"
-    with test_tabs {
-  play(() => {
-    (cat, ann, id) = open_shop(hasty_kent)
-    key = begun(ann, id)
-    ann.send(Server.checks.mark(handle_of(ann, key), tides, :loose, true))
-    tab = open_review(ann, key)
-    is_late = each(false, true)
-    if is_late {
-      tab.set_network(:late_request(5s))
-      tab.click("Sign as ann")
-    }
-
-    _ = retype(cat, id, tables_exchanged())
-    tab.set_network(:ok)
-    wait(15s)
-    expect tab.has_text(css(".review"), "Table of fares")
-    if not is_late { tab.click("Sign as ann") }
-    expect seen_by(ann, key).summary.sign_off is none
-
-    wait(2s)
-    tab.click("Sign as ann")
-    expect tab.is_visible("Signed by ann")
-    expect tab.texts(css(".findings td")) == ["Plate 4 Table of fares", "Loose", "None", ""]
   })
 }
 

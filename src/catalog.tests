@@ -1,5 +1,5 @@
 import test_tabs { css }
-import server/scenarios { TestClient }
+import server/scenarios
 import ./helpers { enter, entry_for, entry_of, joined, rewrite, signed_in }
 import ./main { play }
 

@@ -1,6 +1,6 @@
 import tasks
 import server/scenarios { TestClient, kill, move_clock, start, wait }
-import ../share/condition { Condition, found, leaf_named }
+import ../share/condition { found, leaf_named }
 import ./catalog
 import ./helpers {
   begun, discard_as_shown, discard_check, enter, entry_for, entry_of, examine_all, finish,

@@ -1,7 +1,6 @@
 // A checker has the bench open on two devices, and what one of them sends arrives late.
-import calls { Seen }
 import test_tabs { BrowserTab, css }
-import server/scenarios { TestClient, wait }
+import server/scenarios { wait }
 import ../share/condition { Condition, Flaw, found, leaf_named }
 import ./checks
 import ./helpers { begun, discard_check, enter, handle_of, open_check, seen_by, signed_in }

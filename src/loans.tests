@@ -1,6 +1,6 @@
 import calls { Seen }
 import tasks
-import test_tabs { BrowserTab, css }
+import test_tabs { css }
 import server/scenarios { TestClient, becomes_true, wait }
 import ./books
 import ./helpers {

@@ -1,7 +1,7 @@
 // What a leaf gets back when Missing comes off.
 import test_tabs { BrowserTab, css }
 import server/scenarios { kill, start, wait }
-import ../share/condition { Condition, Flaw, leaf_named }
+import ../share/condition { Flaw, leaf_named }
 import ./checks
 import ./helpers {
   at_bench, begun, drawn, enter, finish, handle_of, open_check, seen_by, signed_in, totals,

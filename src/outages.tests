@@ -1,8 +1,7 @@
 // Work at the bench while the server is out of reach.
-import calls { Seen }
 import test_tabs { BrowserTab, css }
-import server/scenarios { TestClient, becomes_true, kill, set_disk_fault, start, wait }
-import ../share/condition { Condition, Flaw, found, leaf_named }
+import server/scenarios { becomes_true, kill, set_disk_fault, start, wait }
+import ../share/condition { Flaw, found, leaf_named }
 import ./helpers {
   at_bench, discard_check, finish, id_of, open_check, seen_by, sign_in_by_form, signed_in,
   take_back,

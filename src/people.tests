@@ -1,6 +1,6 @@
 import tasks
-import test_tabs { open_tab }
-import server/scenarios { TestClient, anonymous, checkpoint }
+import test_tabs
+import server/scenarios { anonymous, checkpoint }
 import ./helpers { id_of, invited, mailed_code, send_invitation, signed_in }
 import ./main { play }
 import ./people

@@ -1,8 +1,8 @@
 // Entering a book with plates, and checking it.
-import calls { Edit, Seen }
+import calls { Edit }
 import tasks
 import test_tabs { BrowserTab, css }
-import server/scenarios { TestClient, becomes_true }
+import server/scenarios
 import ../share/collation { Leaf }
 import ../share/plates { kent_formula, kent_plates }
 import ./books
@@ -115,29 +115,6 @@ test "the form draws plates and changes as they're typed" with test_tabs {
     expect tab.texts(css("h1")) == ["Kent"] and tab.is_visible(make_up)
     tab.click("Register")
     expect tab.texts(css("td.wide-only")) == ["34"]
-  })
-}
-
-test "once someone begins a check, an open form only saves its plates' captions" with test_tabs {
-  play(() => {
-    (cat, ann, id) = open_shop(kent_entry)
-    tab = cat.open_tab("/books/{id}/edit")
-    saved = tab.value("Plates")
-    expect saved.starts_with("before π1: Portrait\nafter B2")
-    corrected = saved.replace("Dover", "Deal")
-    tab.type("Plates", corrected + "\nat end: Index")
-    tab.type("Title", "Kent Surveyed")
-    _ = begun(ann, id)
-    expect becomes_true(15s, () => tab.has_text(css("form"), "only the captions can be corrected"))
-    expect tab.value("Plates") == corrected + "\nat end: Index"
-    tab.click("Save")
-    expect tab.is_visible(only_captions) and tab.is_focused("Plates")
-    expect entry_of(cat, id).plates == saved
-
-    tab.type("Plates", corrected)
-    tab.click("Save")
-    expect tab.texts(css("h1")) == ["Kent Surveyed"]
-    expect entry_of(cat, id).plates == corrected
   })
 }
 

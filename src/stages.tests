@@ -1,6 +1,5 @@
 // Everyone tries everything, at each stage of a book's life. A server that refused every call would
 // keep the rules in `State.rules`, so this also says which calls have to be accepted.
-import calls { Seen }
 import server/scenarios { TestClient }
 import ./books { BookView }
 import ./checks { CheckView }

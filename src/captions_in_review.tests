@@ -1,10 +1,12 @@
 // The review before signing gives the captions that were corrected since the check began.
 import test_tabs { BrowserTab, css }
-import server/scenarios { TestClient, kill, start, wait }
+import server/scenarios { kill, start, wait }
+import ./captions { hasty_kent, tables_exchanged, tides }
 import ./catalog { Entry }
+import ./checks
 import ./helpers {
-  begun, discard_check, entry_for, entry_of, finish, open_check, open_review, open_shop, retype,
-  rewrite, seen_by,
+  begun, discard_check, entry_for, entry_of, finish, handle_of, open_check, open_review, open_shop,
+  retype, rewrite, seen_by,
 }
 import ./main { play }
 
@@ -63,6 +65,32 @@ test "an open review gives a correction and stops one press, and a change back c
     next = begun(ann, id)
     for caption in ["Index", "Errata"] { _ = retype(cat, id, two_plates("View of Dover", caption)) }
     expect given_as_corrected(open_review(ann, next)) == ["Plate 2", "Errata"]
+  })
+}
+
+test "a correction during the review stops one press of Sign, even if it hasn't been drawn yet" {
+  play(() => {
+    (cat, ann, id) = open_shop(hasty_kent)
+    key = begun(ann, id)
+    ann.send(Server.checks.mark(handle_of(ann, key), tides, :loose, true))
+    tab = open_review(ann, key)
+    is_late = each(false, true)
+    if is_late {
+      tab.set_network(:late_request(5s))
+      tab.click("Sign as ann")
+    }
+
+    _ = retype(cat, id, tables_exchanged())
+    tab.set_network(:ok)
+    wait(15s)
+    expect tab.has_text(css(".review"), "Table of fares")
+    if not is_late { tab.click("Sign as ann") }
+    expect seen_by(ann, key).summary.sign_off is none
+
+    wait(2s)
+    tab.click("Sign as ann")
+    expect tab.is_visible("Signed by ann")
+    expect tab.texts(css(".findings td")) == ["Plate 4 Table of fares", "Loose", "None", ""]
   })
 }
 
