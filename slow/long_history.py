@@ -12,28 +12,13 @@ with Server() as server:
     server.sign_in()
     entry = {"details": {"stock_number": "1", "title": "Atlas"}, "formula": "A-Z64"}
     book_id = server.call("catalog/add", typed=entry)
-    signatures = [it["signature"] for it in server.call("books/one", id=book_id)["gatherings"]]
-
-    def read_check(number):
-        return server.call("checks/one", book_id=book_id, number=number)
-
-    def begin():
-        return read_check(server.call("checks/begin", book_id=book_id))["revision"]["handle"]
-
-    def finish(handle):
-        for signature in signatures:
-            server.call("checks/set_examined", handle=handle, signature=signature, is_examined=True)
-        server.call("checks/sign", seen=read_check(handle["check_key"][1])["revision"])
-
-    first = begin()
-    for signature in signatures:
+    first = server.begin(book_id)
+    for signature in server.signatures(book_id):
         for number in range(1, 65):
-            leaf = {"signature": signature, "number": number}
-            note = {"was": "", "now": LONGEST_NOTE}
-            server.call("checks/annotate", handle=first, leaf=leaf, typed=note)
-    finish(first)
+            server.write_longest_note(first, {"signature": signature, "number": number})
+    server.finish(first)
     for _ in range(2, 81):
-        finish(begin())
+        server.finish(server.begin(book_id))
 
     # These are the calls that the book's screens make.
     assert server.call("books/one", id=book_id)["last_check"]["number"] == 80
@@ -44,7 +29,7 @@ with Server() as server:
     assert [it["summary"]["number"] for it in comparing["chosen"]] == [1, 80]
     assert str(comparing).count(LONGEST_NOTE) == 2 * LEAVES
     for number in [1, 80]:
-        assert str(read_check(number)).count(LONGEST_NOTE) == LEAVES
+        assert str(server.read_check(book_id, number)).count(LONGEST_NOTE) == LEAVES
 
-    finish(begin())
-    assert read_check(81)["summary"]["sign_off"]["name"] == "Cataloger"
+    server.finish(server.begin(book_id))
+    assert server.read_check(book_id, 81)["summary"]["sign_off"]["name"] == "Cataloger"

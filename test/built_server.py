@@ -45,3 +45,31 @@ class Server:
         if cookies := reply.headers.get_all("Set-Cookie"):
             self.cookie = "; ".join(cookie.split(";")[0] for cookie in cookies)
         return json.loads(text or "null")
+
+    def signatures(self, book_id):
+        return [it["signature"] for it in self.call("books/one", id=book_id)["gatherings"]]
+
+    def read_check(self, book_id, number):
+        return self.call("checks/one", book_id=book_id, number=number)
+
+    def handle_of(self, book_id, number):
+        return self.read_check(book_id, number)["revision"]["handle"]
+
+    def begin(self, book_id):
+        """Begins a check on the shelf, and returns its handle."""
+        return self.handle_of(book_id, self.call("checks/begin", book_id=book_id))
+
+    def write_longest_note(self, handle, leaf):
+        self.call("checks/annotate", handle=handle, leaf=leaf, typed={"was": "", "now": LONGEST_NOTE})
+
+    def examine_all(self, handle):
+        book_id, _ = handle["check_key"]
+        for signature in self.signatures(book_id):
+            self.call("checks/set_examined", handle=handle, signature=signature, is_examined=True)
+
+    def sign(self, handle):
+        self.call("checks/sign", seen=self.read_check(*handle["check_key"])["revision"])
+
+    def finish(self, handle):
+        self.examine_all(handle)
+        self.sign(handle)

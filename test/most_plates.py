@@ -3,7 +3,7 @@
 
 Then corrects all of its captions.
 """
-from built_server import LONGEST_NOTE, Server
+from built_server import Server
 
 LONGEST_CAPTION = "𝔞" * 100
 LETTERS = "ABCDEFGHIKLMNOPQRSTVXYZ"
@@ -17,27 +17,16 @@ with Server() as server:
     details = {"stock_number": "1", "title": "Atlas"}
     plates = "\n".join([f"after 22R64: {LONGEST_CAPTION}"] * 500)
     book_id = server.call("catalog/add", typed={"details": details, "formula": formula, "plates": plates})
-    signatures = [it["signature"] for it in server.call("books/one", id=book_id)["gatherings"]]
-
-    def handle_of(number):
-        return server.call("checks/one", book_id=book_id, number=number)["revision"]["handle"]
-
-    def finish(number):
-        handle = handle_of(number)
-        for signature in signatures:
-            server.call("checks/set_examined", handle=handle, signature=signature, is_examined=True)
-        server.call("checks/sign", seen=server.call("checks/one", book_id=book_id, number=number)["revision"])
-
     terms = {"borrower": {"kind": "fair", "name": "York"}, "due": "9999-01-01"}
-    finish(server.call("loans/send_out", book_id=book_id, terms=terms))
-    handle = handle_of(server.call("loans/check_in", key=[book_id, 1]))
+    server.finish(server.handle_of(book_id, server.call("loans/send_out", book_id=book_id, terms=terms)))
+    handle = server.handle_of(book_id, server.call("loans/check_in", key=[book_id, 1]))
     last_leaf = {"signature": "22R", "number": 64}
     server.call("checks/mark", handle=handle, leaf=last_leaf, flaw="loose", is_on=True)
     for number in range(1, 501):
         plate = dict(last_leaf, addition={"plate": ["after", number]})
-        server.call("checks/annotate", handle=handle, leaf=plate, typed={"was": "", "now": LONGEST_NOTE})
+        server.write_longest_note(handle, plate)
     server.call("checks/mark", handle=handle, leaf=plate, flaw="missing", is_on=True)
-    finish(2)
+    server.finish(handle)
 
 with Server() as server:
     server.sign_in()
