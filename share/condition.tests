@@ -1,9 +1,13 @@
 import ./formula
 
-// The leaf with a name such as "B3".
+// The leaf with a name such as "B3", or the insert with one such as "B3+1".
 pub fn leaf_named(name: Str) -> Leaf {
-  Leaf { signature: name[..1], number: name[1..].to_int() else panic("that isn't a leaf") }
+  (number, nth) = name[1..].cut('+')
+  addition = nth.map(digits => collation.Addition.insert(number_in(digits)))
+  Leaf { signature: name[..1], number: number_in(number), addition }
 }
+
+fn number_in(digits: Str) -> Int { digits.to_int() else panic("that isn't a leaf") }
 
 pub fn found(marks: [(Text, Condition)]) -> Findings {
   var findings = Findings {}
@@ -36,7 +40,7 @@ test "a stub's partner is never endangered, and a cancel is as any leaf" {
 
 test "an insert is endangered by its leaf, and endangers nothing" {
   book = formula.parse("D8(D4+2)")
-  first_insert = Leaf { ..leaf_named("D4"), addition: :insert(1) }
+  first_insert = leaf_named("D4+1")
   var findings = Findings {}
   expect names(found([("D4", :loose)]).endangered(book)) == "D4+1 D4+2 D5"
   expect names(found([("D5", :missing), ("D8", :missing)]).endangered(book)) == "D1 D4"

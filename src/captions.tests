@@ -3,7 +3,7 @@
 // signed check and the review then show.
 import calls { Edit, Seen }
 import test_tabs { BrowserTab, css }
-import server/scenarios { TestClient, becomes_true, kill, start }
+import server/scenarios { TestClient, becomes_true, kill, start, wait }
 import ../share/collation { Leaf }
 import ../share/condition { Flaw }
 import ../share/plates { kent_formula }
@@ -174,6 +174,29 @@ test "an open bench takes a corrected caption, and keeps its work and its place"
     tab.click("Review and sign")
     expect tab.texts(css(".review .findings td"))
       == ["Plate 2 View of Dover", "Stained", "Beside B2, sound", "Tide mark"]
+  })
+}
+
+test "a correction stops one press of Discard, and outlasts the check" with test_tabs {
+  play(() => {
+    (cat, ann, id) = open_shop(entry_for("Herbal", "A4", "at end: Index"))
+    key = lend(ann, id)
+    tab = open_check(ann, key)
+    _ = retype(cat, id, "at end: Errata")
+    wait(2s)
+    tab.click("Discard this check")
+    expect tab.is_visible("What ann has marked in it will be lost. The loan will be canceled too.")
+    tab.click("Discard it")
+    expect tab.has_text(css("body"), "has changed since") and seen_by(ann, key).may_discard
+
+    wait(2s)
+    tab.click("Discard this check")
+    tab.click("Discard it")
+    expect tab.is_visible("On the shelf")
+      and tab.has_text(css("main"), "Nobody has checked it yet.")
+    tab.click("Loans")
+    expect tab.has_text(css("main"), "No loans yet.")
+      and entry_of(cat, id).plates == "at end: Errata"
   })
 }
 

@@ -114,6 +114,24 @@ test "the book's page gives a corrected caption, and a signed check the one that
   })
 }
 
+// Eight plates at the end, of which the first `count` have been corrected.
+fn eight_plates(count: Int) -> Text {
+  List.filled_by(8, i => "at end: {if i < count { "Map" } else { "Mpa" }} {i + 1}").join("\n")
+}
+
+test "a signed check names up to six corrected plates, and counts the rest" with test_tabs {
+  play(() => {
+    (cat, ann, id) = open_shop(entry_for("Atlas", "A4", eight_plates(0)))
+    finish(ann, begun(ann, id))
+    six = "{corrected_since} Plate 1, Plate 2, Plate 3, Plate 4, Plate 5, Plate 6"
+    notices: List<(Int, List<Text>)> = [(8, ["{six} and 2 more."]), (6, ["{six}."]), (0, [])]
+    for (count, expected) in notices {
+      _ = retype(cat, id, eight_plates(count))
+      expect open_check(ann, (id, 1)).texts(css(".seal small"))[1..] == expected
+    }
+  })
+}
+
 test "a comparison gives each check's caption, and doesn't count a correction as a change"
     with test_tabs {
   play(() => {

@@ -125,6 +125,26 @@ test "the bench and the review name each lost mark, until it's made again or dis
   })
 }
 
+test "a lost mark on a plate or an insert is named, and still is once the check is signed" {
+  play(() => {
+    (ann, first_tab, key) = at_bench("A4(A2+1)", "after A3: Map", went_out_with: [("A2+1", :loose)])
+    first_tab.set_network(:offline)
+    for button in ["Plate 1 missing", "A2+1 loose"] { first_tab.click(button) }
+    first_tab.close()
+
+    tab = open_check(ann, key)
+    tab.set_network(:ok)
+    expect named_as_lost(tab) == ["Plate 1 missing", "A2+1 no longer loose"]
+    expect tab.has_text(css(".lost-marks"), "Make each one again")
+    for button in ["Plate 1 missing", "Mark as examined", "Review and sign", "Sign as ann"] {
+      tab.click(button)
+    }
+
+    expect tab.is_visible("1 leaf worse") and named_as_lost(tab) == ["A2+1 no longer loose"]
+    expect tab.texts(css(".lost-marks p")) == ["These marks haven't been saved."]
+  })
+}
+
 test "a refused mark takes its leaf's later presses and its gathering's passing with it" {
   play(() => {
     (ann, tab, key) = at_bench("A-B8", went_out_with: [("A2", :missing)])

@@ -2,7 +2,7 @@
 import test_tabs { css }
 import server/scenarios
 import ../share/condition { found }
-import ./helpers { at_bench, enter, seen_by, signed_in }
+import ./helpers { at_bench, enter, finish, seen_by, signed_in }
 import ./main { play }
 
 with scenarios, test_tabs
@@ -56,6 +56,29 @@ test "each insert has a row, which the keys reach and which is saved apart from 
       "A1+2", "Sound Endangered", "Beside A1, loose", "Errata",
       "A2", "Stained", "A3, sound", "",
       "A4", "Sound Endangered", "A1, loose", "",
+    ]
+  })
+}
+
+test "a signed check says what holds each leaf, be it a stub, a cancel or a plate's leaf" {
+  play(() => {
+    (ann, tab, key) = at_bench("A4(-A1, ±A2)", "after A3: Map")
+    finish(ann, key, [("A3", :loose), ("A4", :missing)])
+    tab.reload()
+    expect tab.texts(css(".findings td")) == [
+      "A2 Cancel (replacement)", "Sound Endangered", "A3, loose", "",
+      "A3", "Loose", "A2, sound", "",
+      "Plate 1 Map", "Sound Endangered", "Beside A3, loose", "",
+      "A4", "Missing", "A1, a stub", "",
+    ]
+
+    tips = ["A1", "A2", "Plate 1"].map(
+      name => tab.attribute(css("[data-leaf='{name}']"), "data-tip") else ""
+    )
+    expect tips == [
+      "A1 was cut out before the book was issued.",
+      "A2, Cancel (replacement), is sound but endangered. Its partner is A3.",
+      "Plate 1, Map, is sound but endangered. It lies beside A3.",
     ]
   })
 }
