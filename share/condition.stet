@@ -29,33 +29,9 @@ claim every condition: Condition {
     and condition.has(:stained) == (condition is :stained | :loose_and_stained)
 }
 
-pub table Condition.toggled(self, flaw: Flaw) -> Condition {
-  :missing           | :missing => :sound
-  _                  | :missing => :missing
-  :loose             | :loose   => :sound
-  :loose_and_stained | :loose   => :stained
-  :stained           | :loose   => :loose_and_stained
-  _                  | :loose   => :loose
-  :stained           | :stained => :sound
-  :loose_and_stained | :stained => :loose
-  :loose             | :stained => :loose_and_stained
-  _                  | :stained => :stained
-}
-
-claim every condition: Condition {
-  every flaw: Flaw { condition.toggled(flaw).has(flaw) != condition.has(flaw) }
-}
-
-// A press never adds another flaw, and only takes one off because a missing leaf can have no other.
-pub proof fn toggles_one_flaw(condition: Condition, pressed: Flaw, other: Flaw) {
-  require other != pressed
-  claim condition.toggled(pressed).has(other)
-    == (condition.has(other) and pressed != :missing and other != :missing)
-}
-
-// Puts a flaw on or takes it off, whatever the leaf had before. This is what a press sends, since
-// the screen that it comes from may be out of date.
-pub fn Condition.switched(self, flaw: Flaw, is_on: Bool) -> Condition {
+// Puts a flaw on or takes it off. That never adds another flaw, and only takes another off because
+// a missing leaf can have no other.
+pub fn Condition.marked(self, flaw: Flaw, is_on: Bool) -> Condition {
   claim result.has(flaw) == is_on
   claim every other: Flaw {
     other == flaw
@@ -63,7 +39,14 @@ pub fn Condition.switched(self, flaw: Flaw, is_on: Bool) -> Condition {
         == (@has(other) and not (is_on and (flaw == :missing or other == :missing)))
   }
 
-  if @has(flaw) == is_on { self } else { @toggled(flaw) }
+  match (self, flaw, is_on) {
+    (_, :missing, true) => :missing
+    (:stained | :loose_and_stained, :loose, true) => :loose_and_stained
+    (:loose | :loose_and_stained, :stained, true) => :loose_and_stained
+    (_, :loose, true) | (:loose_and_stained, :stained, false) => :loose
+    (_, :stained, true) | (:loose_and_stained, :loose, false) => :stained
+    (_, _, false) => if @has(flaw) { :sound } else { self }
+  }
 }
 
 fn Condition.is_attached(self) -> Bool { not @has(:missing) and not @has(:loose) }
@@ -84,7 +67,7 @@ pub fn Findings.set(edit self, leaf: Leaf, finding: Finding) {
   if finding == Finding {} { _ = @by_leaf.swap_remove(leaf) } else { @by_leaf[leaf] = finding }
 }
 
-pub fn Findings.mark(edit self, leaf: Leaf, condition: Condition) {
+pub fn Findings.set_condition(edit self, leaf: Leaf, condition: Condition) {
   claim @at(leaf).condition == condition and @at(leaf).note == (old @at(leaf)).note
   claim every other: Leaf { other == leaf or @at(other) == old @at(other) }
 
@@ -103,16 +86,20 @@ pub spec fn Findings.if_present(self, hidden: HiddenMarks, leaf: Leaf) -> Condit
   if marked == :missing { hidden.by_leaf.get(leaf) else :sound } else { marked }
 }
 
-pub fn Findings.switch(edit self, edit hidden: HiddenMarks, leaf: Leaf, flaw: Flaw, is_on: Bool) {
-  var marked = @at(leaf).condition
-  if marked.has(flaw) == is_on { return }
-  if marked == :missing {
-    marked = hidden.by_leaf.swap_remove(leaf) else :sound
+// One press at the bench, as `checks.mark` saves it and the page shows it meanwhile. It says
+// whether the flaw is on, and doesn't toggle it, since the screen that it comes from may be out of
+// date. Putting Missing on hides the leaf's other marks, and any press that takes it off brings
+// them back.
+pub fn Findings.mark(edit self, edit hidden: HiddenMarks, leaf: Leaf, flaw: Flaw, is_on: Bool) {
+  var was = @at(leaf).condition
+  if was.has(flaw) == is_on { return }
+  if was == :missing {
+    was = hidden.by_leaf.swap_remove(leaf) else :sound
   } else if flaw == :missing {
-    hidden.by_leaf[leaf] = marked
+    hidden.by_leaf[leaf] = was
   }
 
-  @mark(leaf, marked.switched(flaw, is_on))
+  @set_condition(leaf, was.marked(flaw, is_on))
 }
 
 // A slip of the finger never mends a leaf.
@@ -123,8 +110,8 @@ pub proof fn missing_can_be_taken_back(findings: Findings, hidden: HiddenMarks, 
 
 fn on_and_off(findings: Findings, hidden: HiddenMarks, leaf: Leaf) -> Findings {
   var pressed = copy findings, kept = copy hidden
-  pressed.switch(edit kept, leaf, :missing, true)
-  pressed.switch(edit kept, leaf, :missing, false)
+  pressed.mark(edit kept, leaf, :missing, true)
+  pressed.mark(edit kept, leaf, :missing, false)
   pressed
 }
 

@@ -11,7 +11,7 @@ fn number_in(digits: Str) -> Int { digits.to_int() else panic("that isn't a leaf
 
 pub fn found(marks: [(Text, Condition)]) -> Findings {
   var findings = Findings {}
-  for (name, condition) in marks { findings.mark(leaf_named(name), condition) }
+  for (name, condition) in marks { findings.set_condition(leaf_named(name), condition) }
   findings
 }
 
@@ -44,9 +44,9 @@ test "an insert is endangered by its leaf, and endangers nothing" {
   var findings = Findings {}
   expect names(found([("D4", :loose)]).endangered(book)) == "D4+1 D4+2 D5"
   expect names(found([("D5", :missing), ("D8", :missing)]).endangered(book)) == "D1 D4"
-  findings.mark(first_insert, :missing)
+  findings.set_condition(first_insert, :missing)
   expect findings.endangered(book).is_empty()
-  findings.mark(leaf_named("D4"), :loose)
+  findings.set_condition(leaf_named("D4"), :loose)
   expect names(findings.endangered(book)) == "D4+2 D5"
 }
 
@@ -57,9 +57,9 @@ test "leaves are listed in the book's order, under each flaw that they have" {
 }
 
 test "loose and stained go together, and missing replaces both" {
-  both = Condition.sound.toggled(:loose).toggled(:stained)
-  expect both == Condition.sound.toggled(:stained).toggled(:loose)
-  expect Flaw.all.map(flaw => both.toggled(flaw)) == [:missing, :stained, :loose]
+  both = Condition.sound.marked(:loose, true).marked(:stained, true)
+  expect both == Condition.sound.marked(:stained, true).marked(:loose, true)
+  expect Flaw.all.map(flaw => both.marked(flaw, flaw == :missing)) == [:missing, :stained, :loose]
 }
 
 test "a mark that's taken off leaves no trace" {

@@ -61,7 +61,7 @@ fn dealt(marks: [Condition], row: Int) -> Condition {
 
 fn findings_with(gatherings: Collation, marks: [Condition]) -> Findings {
   var findings = Findings {}
-  for i, leaf in collation.leaves(gatherings) { findings.mark(leaf, dealt(marks, i)) }
+  for i, leaf in collation.leaves(gatherings) { findings.set_condition(leaf, dealt(marks, i)) }
   findings
 }
 

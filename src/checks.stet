@@ -223,7 +223,7 @@ export mutation mark(
   spec condition = if was.at(leaf).condition.has(flaw) == is_on {
     was.at(leaf).condition
   } else {
-    if_present(old db, handle, leaf).switched(flaw, is_on)
+    if_present(old db, handle, leaf).marked(flaw, is_on)
   }
 
   claim succeeds == (is_there(old db, handle) and may_mark(old db, user, handle.check_key, leaf))
@@ -243,7 +243,7 @@ export mutation mark(
 
   var saved = access.check_to_mark(db, user, handle)
   require_leaf(db, user, handle.check_key.0, leaf)
-  saved.inspection.findings.switch(edit saved.hidden, leaf, flaw, is_on)
+  saved.inspection.findings.mark(edit saved.hidden, leaf, flaw, is_on)
   save_edit(edit db, handle, saved)
 }
 

@@ -44,7 +44,7 @@ test "a late press sets its own flaw, and leaves the others as the other device 
     saved = seen_by(cat, key).inspection.findings
     for i, leaf in leaves {
       (was, now) = (between.at(leaf_named(leaf)).condition, saved.at(leaf_named(leaf)).condition)
-      expect was == start[i].toggled(early)
+      expect was == start[i].marked(early, not start[i].has(early))
 
       // Each leaf was sound, so Missing only hides something if the phone's press put it on.
       is_found = was == :missing and now != :missing

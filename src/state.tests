@@ -231,7 +231,7 @@ test "a new check starts from the last one's findings" {
   expect broken_by("bo", shop(), db => db.checks.put(("herbal", 1), next)) == rule
 
   match each(0..4) {
-    0 => next.inspection.findings.mark(first_leaf, :sound)
+    0 => next.inspection.findings.set_condition(first_leaf, :sound)
     1 => next.inspection.findings.set(first_leaf, Finding { condition: :stained })
     2 => next.inspection.examined = last.inspection.examined
     else => next.inspection.remarks = last.inspection.remarks
@@ -254,7 +254,7 @@ test "an edited check gets a new revision" {
   (rule, draft) = ("an edited check gets a new revision", Check { ..draft_by("ann"), edits: 5 })
   var edited = copy draft
   match each(0..4) {
-    0 => edited.inspection.findings.mark(first_leaf, :loose)
+    0 => edited.inspection.findings.set_condition(first_leaf, :loose)
     1 => edited.inspection.findings.set(first_leaf, Finding { note: "Torn" })
     2 => edited.inspection.set_examined("A", true)
     else => edited.inspection.remarks = "Rubbed"
@@ -278,7 +278,7 @@ test "a check keeps the count of corrections that it began with" {
 test "a check is signed as it stood" {
   (rule, signed) = ("a check is signed as it stood", signed_by("ann"))
   var touched_up = Check { ..signed, edits: 1 }
-  touched_up.inspection.findings.mark(first_leaf, :loose)
+  touched_up.inspection.findings.set_condition(first_leaf, :loose)
   expect broken_by_saving(unsigned(signed), signed) is none
   expect broken_by_saving(unsigned(signed), touched_up) == rule
   expect broken_by("ann", shop(), db => db.checks.put(("herbal", 1), signed)) == rule
@@ -329,7 +329,7 @@ test "a check only marks leaves that the book has" {
     Leaf { ..first_leaf, addition: :plate(:after, 1) },
   )
 
-  stray.inspection.findings.mark(leaf, :loose)
+  stray.inspection.findings.set_condition(leaf, :loose)
   expect broken_by("ann", shop(), db => db.checks.put(("herbal", 1), stray))
     == "a check only marks leaves that the book has"
 }

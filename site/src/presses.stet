@@ -75,7 +75,7 @@ pub fn applied_to(draft: CheckView) -> Inspection {
   for press in @waiting {
     if press.handle != draft.revision.handle { continue }
     match press.work {
-      :mark(made) => ahead.findings.switch(edit hidden, made.leaf, made.flaw, made.is_on)
+      :mark(made) => ahead.findings.mark(edit hidden, made.leaf, made.flaw, made.is_on)
       :examined(signature, is_examined) => ahead.set_examined(signature, is_examined)
     }
   }

@@ -8,7 +8,7 @@ const octavo = Gathering { signature: "A", size: 8 }
 
 fn lacking_a_leaf() -> Findings {
   var findings = Findings {}
-  findings.mark(octavo.leaf(2), :missing)
+  findings.set_condition(octavo.leaf(2), :missing)
   findings
 }
 
