@@ -1,22 +1,19 @@
 // Reads and writes a collation as catalogers do. "π² A–C⁸" is a gathering π of two leaves, and then
 // A, B and C, of eight each.
+import ./brackets
 import ./collation { Collation, Gathering, LeafCount, Signature, max_gatherings, max_leaves }
 import ./leaf_changes
+import ./notation { Mistake, cut_number, lowered, raised, span }
 import ./signatures
 
-const superscripts: List<Text> = ["⁰", "¹", "²", "³", "⁴", "⁵", "⁶", "⁷", "⁸", "⁹"]
-
 const space = ascii_set(" ")
-const digit_bytes = ascii_set("0123456789")
-
-pub data Mistake { message: Text }
 
 pub fn parse(formula: Str) -> Collation {
   var gatherings = List<Gathering>()
   typed = as_typed(formula) + " "
   var rest = typed.trim_start_chars(space)
   while not rest.is_empty() {
-    (part, changes, after) = cut_part(rest)
+    (part, changes, after) = brackets.cut_part(rest)
     var run = parse_part(part)
     for change in changes { leaf_changes.apply(edit run, change) }
     gatherings.append(run)
@@ -43,69 +40,16 @@ fn as_typed(formula: Str) -> Text {
   text
 }
 
-// Takes the first gathering or range off some text that ends in a space. Returns that part, the
-// changes in the brackets that follow it, and the rest.
-fn cut_part(text: Str) -> (Str, List<Str>, Str) {
-  word = text.cut(' ').0
-  part = before_changes(word)
-  rest = text[part.size..].trim_start_chars(space)
-  if part == word and not opens_changes(rest.cut(' ').0) { return (part, [], rest) }
-
-  // A signature can have a bracket too, but a leaf's number always follows that one.
-  (listed, some(after)) = rest[1..].cut_text(") ") else fail Mistake {
-    message: "“{part}{rest.cut(' ').0}” needs a closing bracket and then a space, as in A8(-A1) B8.",
-  }
-
-  changes = listed.split_text(" ").filter(change => not change.is_empty())
-  if changes.is_empty() {
-    fail Mistake { message: "Say what's changed in “{part}”, as in A8(-A1)." }
-  }
-
-  (part, changes, after)
-}
-
-// Of A8(-A1), this is A8. A bracket that doesn't follow a size is part of a signature, as in 2(a)4.
-fn before_changes(word: Str) -> Str {
-  var end = -1
-  for index, piece in word.split_text("(") {
-    end += 1 + piece.size
-    plain = lowered(piece)
-    marks = plain.trim_end_chars(digit_bytes)
-    if marks != plain and (index > 0 or not marks.is_empty()) { return word[..end] }
-  }
-
-  word
-}
-
-// After a space, a bracket may begin the next gathering's signature instead, as in A8 (a)4.
-fn opens_changes(word: Str) -> Bool {
-  first = word.strip_prefix("(") else return false
-  if first.is_empty() or leaf_changes.has_sign(first) { return true }
-
-  // Or that gathering may have inserts of its own, which repeat its signature: A8 (a)4((a)1+2).
-  part = before_changes(word)
-  signature = lowered(part).trim_end_chars(digit_bytes)
-  first.has('+') and not lowered(word[part.size..].trim_prefix("(")).contains(signature)
-}
-
-// Both A⁸ and A^8 become A8.
-pub fn lowered(part: Str) -> Text {
-  var text = part.replace("^", "")
-  for digit, superscript in superscripts { text = text.replace(superscript, "{digit}") }
-  text
-}
-
 // Reads one gathering, such as E4, or a range of them, such as A-D8.
 fn parse_part(part: Str) -> List<Gathering> {
   plain = lowered(part)
-  size_start = (plain.bytes.find_last_where(byte => not byte.is_digit()) else -1) + 1
-  digits = plain[size_start..]
+  (marks, digits) = cut_number(plain)
   if digits.is_empty() {
     fail Mistake { message: "Say how many leaves “{part}” has, as in A8 or A-D8." }
   }
 
   // A size's digits are all plain or all raised, or else *2⁴ would pass for 24 leaves.
-  if not part.ends_with(digits) and not part.ends_with(raised_digits(digits)) {
+  if not part.ends_with(digits) and not part.ends_with(raised(digits)) {
     fail Mistake {
       message: "“{part}” has a digit beside its number of leaves. A signature ends in a letter or a mark, as in 2A⁸ or 2*⁴.",
     }
@@ -115,7 +59,7 @@ fn parse_part(part: Str) -> List<Gathering> {
     message: "“{part}” needs an even number of leaves, from 2 to {max_leaves}, since each sheet makes two. A single leaf is written as in π1, and any other odd number as in S4(-S4).",
   }
 
-  signatures_in(plain[..size_start]).map(text => {
+  signatures_in(marks).map(text => {
     if Signature.of(text) is some(signature) and text.chars.all(is_printers_mark) {
       return Gathering { signature, size }
     }
@@ -150,11 +94,6 @@ pub fn write(gatherings: [Gathering]) -> Text {
   parts.join(" ")
 }
 
-// The signature of one gathering, or the ends of a range.
-pub fn span(run: [Gathering]) -> Text {
-  if run.size == 1 { run[0].signature } else { "{run[0].signature}–{run[run.size - 1].signature}" }
-}
-
 // How many gatherings at the start can be written as one range.
 fn run_length(gatherings: [Gathering]) -> Int {
   first = gatherings[0]
@@ -172,9 +111,5 @@ fn run_length(gatherings: [Gathering]) -> Int {
 
 // Catalogers don't raise a single leaf's 1.
 pub fn written_size(size: LeafCount) -> Text {
-  if size == 1 { "1" } else { raised_digits("{size}") }
-}
-
-fn raised_digits(digits: Str) -> Text {
-  digits.bytes.map(digit => copy superscripts[digit - '0']).join("")
+  if size == 1 { "1" } else { raised("{size}") }
 }

@@ -1,12 +1,12 @@
 // Reads and writes the changes that follow a gathering in a formula, as in A8(-A1, ±A3, A4+2).
 import ./collation { Alteration, Gathering, InsertCount, LeafChange, LeafNumber, max_inserts }
-import ./formula { Mistake }
+import ./notation { Mistake, cut_number, lowered, span }
 
 // Makes one change, such as -A1, to a gathering or a range.
 pub fn apply(edit run: List<Gathering>, typed: Str) {
   (name, alteration) = parse(typed)
   (position, number) = locate(name, run)
-    else fail Mistake { message: "“{typed}” isn't a change to a leaf of {formula.span(run)}." }
+    else fail Mistake { message: "“{typed}” isn't a change to a leaf of {span(run)}." }
 
   edit gathering = run[position]
   for earlier in gathering.changes {
@@ -54,9 +54,9 @@ pub fn has_sign(typed: Str) -> Bool {
 
 // For a name such as C4, returns its gathering's position and its number. It may be a stub's.
 pub fn locate(name: Str, gatherings: [Gathering]) -> (Int, LeafNumber)? {
-  number_start = (try name.bytes.find_last_where(byte => not byte.is_digit())) + 1
-  signature = formula.lowered(name[..number_start])
-  number = try LeafNumber.of(try name[number_start..].to_int())
+  (marks, digits) = cut_number(name)
+  signature = lowered(marks)
+  number = try LeafNumber.of(try digits.to_int())
   position = try gatherings.find_where(it => it.signature == signature and number <= it.size)
   (position, number)
 }

@@ -1,8 +1,8 @@
 // Reads and writes a book's plates, which are typed one to a line, as in "after C4: Map of Kent".
 import unicode
 import ./collation { Caption, Collation, Gathering, LeafNumber, Plate, Side, max_plates }
-import ./formula { Mistake }
 import ./leaf_changes
+import ./notation { Mistake }
 
 // `position` is that of the plate's gathering.
 data Placing { position: Int, side: Side, beside: LeafNumber, caption: Caption }

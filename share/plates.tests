@@ -1,3 +1,5 @@
+import ./formula
+
 pub const kent_formula = "π1 A-D8 (D4+2, -A1, ±C3)"
 
 pub const kent_plates = """
