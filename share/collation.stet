@@ -108,15 +108,6 @@ fn Gathering.without_captions(self) -> Gathering {
   Gathering { ..self, plates: @plates.map(plate => Plate { ..plate, caption: "?" }) }
 }
 
-// The plates of one book whose captions differ between two times.
-pub fn recaptioned(was: [Gathering], now: [Gathering]) -> List<Leaf> {
-  present = Set.of(now.flat_map(gathering => copy gathering.plates))
-  was.flat_map(gathering => {
-    corrected = gathering.plates.filter(plate => not present.has(plate))
-    Gathering { ..gathering, plates: corrected }.plates_as_leaves()
-  })
-}
-
 // The one leaf is in an earlier gathering than the other, or earlier in the same one.
 pub spec fn comes_before(first: Leaf, second: Leaf, gatherings: [Gathering]) -> Bool {
   any i in 0..gatherings.size {
@@ -178,9 +169,11 @@ pub fn Leaf.name(self) -> Text {
   match @addition {
     none => "{@signature}{@number}"
     some(:insert(count)) => "{@signature}{@number}+{count}"
-    some(:plate(_, number)) => "Plate {number}"
+    some(:plate(_, number)) => plate_name(number)
   }
 }
+
+pub fn plate_name(number: PlateNumber) -> Text { "Plate {number}" }
 
 pub fn Leaf.is_plate(self) -> Bool { @addition is some(:plate(_, _)) }
 

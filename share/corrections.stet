@@ -1,5 +1,6 @@
 // Which of a book's captions have been corrected since some earlier time. A time is given as the
 // book's count of corrections then, so a caption that's changed and changed back still counts.
+// src/captions.stet says where those counts are kept.
 import ./collation { Gathering, Plate, PlateNumber }
 
 // The count just after each plate's latest correction.
@@ -20,6 +21,16 @@ fn plates_of(gatherings: [Gathering]) -> List<Plate> {
   gatherings.flat_map(gathering => copy gathering.plates)
 }
 
+// The plates of one book whose captions differ between two times, as they are at the later one.
+pub fn recaptioned(was: [Gathering], now: [Gathering]) -> List<Plate> {
+  claim every plate: Plate {
+    result.has(plate) == (has_plate(now, plate) and not has_plate(was, plate))
+  }
+
+  earlier = Set.of(plates_of(was))
+  plates_of(now).filter(plate => not earlier.has(plate))
+}
+
 pub fn LastCorrected.record(edit self, was: [Gathering], now: [Gathering], count: Int) {
   claim every plate: Plate {
     if has_plate(now, plate) and not has_plate(was, plate) { @by_plate.get(plate.number) == count }
@@ -29,10 +40,7 @@ pub fn LastCorrected.record(edit self, was: [Gathering], now: [Gathering], count
     @by_plate.get(number) == count or @by_plate.get(number) == (old @by_plate).get(number)
   }
 
-  earlier = Set.of(plates_of(was))
-  for plate in plates_of(now) {
-    if not earlier.has(plate) { @by_plate[plate.number] = count }
-  }
+  for plate in recaptioned(was, now) { @by_plate[plate.number] = count }
 }
 
 // If the count isn't known, any plate may have been corrected since.

@@ -7,7 +7,8 @@ import ../share/corrections { has_plate }
 import ../share/formula
 import ../share/plates
 import ./access
-import ./state { Book, Details, State, Superseded }
+import ./captions
+import ./state { Book, Details, State }
 
 // A book as it's typed into the form.
 pub data Entry { details: Details, formula: Text, plates: Text = "" }
@@ -53,11 +54,7 @@ export mutation update(user: User, edit db: State, id: Text, typed: Edit<Entry>)
   var book = Book { ..saved, details, gatherings }
   if book.gatherings != saved.gatherings and access.check_count(db, user, id) > 0 {
     require_only_captions(saved, book)
-    book.corrections += 1
-    book.last_corrected.record(saved.gatherings, book.gatherings, book.corrections)
-    if access.find_check(db, user, (id, 1))?.sign_off is not none {
-      db.superseded.insert((id, saved.corrections), Superseded { gatherings: saved.gatherings })
-    }
+    captions.record_correction(edit db, user, id, saved, edit book)
   }
 
   db.books.put(id, book)

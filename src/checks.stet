@@ -7,6 +7,7 @@ import ../share/condition { Condition, Finding, Findings, Flaw, HiddenMarks, Not
 import ../share/inspection { Inspection, Remarks }
 import ./access { Handle }
 import ./account
+import ./captions
 import ./check_rules
 import ./state { Book, Borrower, Check, CheckKey, Details, SignOff, State }
 
@@ -86,11 +87,7 @@ pub fn shown(db: State, user: User, key: CheckKey) -> CheckView {
     hidden: saved.hidden,
     outcome: changes.map(listed => Outcome.of(listed)),
     to_review: if summed_up.may_mark { changes else [] } else { [] },
-    as_signed: if saved.sign_off is some(sign_off) {
-      access.superseded(db, user, key.0, sign_off.corrections)
-    } else {
-      none
-    },
+    as_signed: captions.as_signed(db, user, key.0, saved),
     corrections_at_start: saved.corrections_at_start,
     revision: revision_of(db, user, key, saved),
     may_discard: access.refusal(user, saved, :discard) is none,

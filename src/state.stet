@@ -41,7 +41,7 @@ pub NameIndexes is store.Indexes<Text, UserName> {
   fn add_keys(edit self, _id: Text, name: UserName) { @name.add(unicode.name_key(name)) }
 }
 
-// `corrections` counts the saves that corrected its captions while it had a check.
+// captions.stet says how `corrections` and `last_corrected` keep track of its captions.
 pub data Book {
   details: Details,
   gatherings: Collation,
@@ -66,7 +66,7 @@ pub data Superseded { gatherings: Collation }
 pub type CheckKey = (Text, Int)
 
 // This has its own copies of the names, so that correcting one doesn't change what was signed.
-// The captions are too long to copy, so `corrections`, which was the book's count, stands for them.
+// `corrections` stands for the captions (captions.stet).
 pub data SignOff { name: Text, at: Moment, title: Text, stock_number: Text, corrections: Int = 0 }
 
 pub data Check {
@@ -79,7 +79,7 @@ pub data Check {
   edits: Int = 0,
   sign_off: SignOff? = none,
 
-  // The book's count when this began. Older checks don't have one.
+  // The book's `corrections` when this began (captions.stet). Older checks don't have one.
   corrections_at_start: Int? = none,
 }
 

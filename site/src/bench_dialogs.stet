@@ -10,10 +10,10 @@ import ../../src/access { Handle }
 import ../../src/books { BookView }
 import ../../src/checks { CheckView, Revision }
 import ./changes { ChangesTable }
-import ./corrected_captions { CorrectedCaptions }
 import ./findings { FindingsTable }
 import ./layout { Field, FormDialog, SaveOrCancel }
 import ./lost_marks { LostMarks }
+import ./review_captions { CaptionsToReview }
 import ./wording
 
 pub type OpenDialog = note(Leaf) | remarks | signing
@@ -101,7 +101,7 @@ view SignDialog(book: BookView, draft: CheckView, is_saving: Bool, on.close) {
         <h3>"Changed since the last check"</h3>
         <ChangesTable earlier={book.gatherings} later={book.gatherings} listed={draft.to_review}/>
       }
-      <CorrectedCaptions book={book} draft={draft}/>
+      <CaptionsToReview book={book} draft={draft}/>
       if not draft.inspection.remarks.is_blank() { <p class="prose">{draft.inspection.remarks}</p> }
       <p class="muted">"Once you sign, nobody can change this check, not even you."</p>
       <div class="row">

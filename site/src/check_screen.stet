@@ -10,8 +10,9 @@ import ./bench { Bench }
 import ./changes { ChangesLink }
 import ./findings { FindingsTable, Totals }
 import ./folds { FoldsSection }
-import ./layout { BackToBook, CorrectedSince, EnteredAs, PrintButton, Shell }
+import ./layout { BackToBook, PrintButton, Shell }
 import ./lost_marks { LostMarks }
+import ./since_signing { EditedSinceSigning }
 import ./wording
 
 view CheckScreen(id: Text, number: Int) at "/books/{id}/checks/{number}" in Shell {
@@ -81,8 +82,7 @@ view Seal(book: BookView, shown: CheckView) {
       <p>
         <strong>"Signed by {wording.checker(shown.summary)}"</strong>
         <small class="muted">"{locale.date_time(signed.at)}. Nobody can change this check."</small>
-        <EnteredAs book={book} signed={signed}/>
-        <CorrectedSince book={book} shown={shown}/>
+        <EditedSinceSigning book={book} shown={shown}/>
       </p>
       if shown.outcome is some(outcome) {
         <span class="end"><ChangesLink shown={shown.summary} outcome={outcome}/></span>

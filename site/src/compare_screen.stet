@@ -4,7 +4,8 @@ import ../../share/comparison { Outcome }
 import ../../src/books { BookView }
 import ../../src/checks { CheckSummary, CheckView }
 import ./changes { ChangedFolds, ChangesTable }
-import ./layout { BackToBook, CorrectedSince, EnteredAs, PrintButton, Shell }
+import ./layout { BackToBook, PrintButton, Shell }
+import ./since_signing { EditedSinceSigning }
 import ./wording
 
 view CompareScreen(
@@ -81,8 +82,7 @@ view Side(heading: Str, book: BookView, shown: CheckView) {
       <small class="muted">
         "Signed by {wording.checker(shown.summary)}, {locale.date_time(signed.at)}"
       </small>
-      <EnteredAs book={book} signed={signed}/>
-      <CorrectedSince book={book} shown={shown}/>
+      <EditedSinceSigning book={book} shown={shown}/>
     }
     if not shown.inspection.remarks.is_blank() { <p class="prose">{shown.inspection.remarks}</p> }
   </div>

@@ -4,13 +4,9 @@ import icons { Icon }
 import router
 import widgets/dialog
 import widgets/tooltips
-import ../../share/collation
 import ../../src/account
 import ../../src/books { BookView }
-import ../../src/checks { CheckView }
-import ../../src/state { SignOff }
 import ./sign_in { SignInAgain }
-import ./wording
 
 // Goes around every screen.
 pub view Layout(children: view()) {
@@ -79,27 +75,6 @@ pub view BackToBook(book: BookView) {
   <p class="back">
     <a href="/books/{book.id}">{book.details.title}</a> " · {book.details.stock_number}"
   </p>
-}
-
-// Goes with every signature, since the book may have been retitled or renumbered after it.
-pub view EnteredAs(book: BookView, signed: SignOff) {
-  if (signed.title, signed.stock_number) != (book.details.title, book.details.stock_number) {
-    <small class="muted">
-      "The book was then entered as “{signed.title}”, {signed.stock_number}."
-    </small>
-  }
-}
-
-// Goes with every signature too, since a signed check keeps its captions.
-pub view CorrectedSince(book: BookView, shown: CheckView) {
-  as_signed = shown.as_signed else return
-  corrected = collation.recaptioned(as_signed, book.gatherings)
-
-  if not corrected.is_empty() {
-    <small class="muted">
-      "Captions are given as they were signed. Corrected since: {wording.some_leaves(corrected)}."
-    </small>
-  }
 }
 
 pub view PrintButton() {

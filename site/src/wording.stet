@@ -1,6 +1,6 @@
 // Phrases that several screens use.
 import locale
-import ../../share/collation { Gathering, Leaf }
+import ../../share/collation { Gathering, Leaf, Plate }
 import ../../share/comparison { Outcome }
 import ../../share/formula
 import ../../src/checks { CheckSummary, Occasion }
@@ -39,15 +39,17 @@ pub fn fastening(gathering: Gathering, leaf: Leaf) -> Text {
   }
 }
 
-const most_leaves_named = 6
+pub fn some_leaves(leaves: [Leaf]) -> Text { first_few(leaves, leaf => leaf.name()) }
 
-pub fn some_leaves(leaves: [Leaf]) -> Text {
-  named = leaves[..min(leaves.size, most_leaves_named)].map(leaf => leaf.name()).join(", ")
-  if leaves.size > most_leaves_named {
-    "{named} and {leaves.size - most_leaves_named} more"
-  } else {
-    named
-  }
+pub fn some_plates(plates: [Plate]) -> Text {
+  first_few(plates, plate => collation.plate_name(plate.number))
+}
+
+const most_named = 6
+
+fn first_few<T>(items: [T], name: fn(T) -> Text) -> Text {
+  named = items[..min(items.size, most_named)].map(name).join(", ")
+  if items.size > most_named { "{named} and {items.size - most_named} more" } else { named }
 }
 
 pub fn check_title(shown: CheckSummary) -> Text {

@@ -1,6 +1,7 @@
 // The captions that a checker may not have seen, since they were corrected during the check.
 import fields
 import extra/data_table { column }
+import ../../share/collation { plate_name }
 import ../../src/books { BookView }
 import ../../src/checks { CheckView }
 import ./findings { whole_table }
@@ -9,9 +10,9 @@ data CaptionRow { plate: Text, caption: Text }
 
 CaptionRow is fields.Fields
 
-pub view CorrectedCaptions(book: BookView, draft: CheckView) {
+pub view CaptionsToReview(book: BookView, draft: CheckView) {
   live rows = book.last_corrected.since(draft.corrections_at_start, book.gatherings)
-    .map(plate => CaptionRow { plate: "Plate {plate.number}", caption: plate.caption })
+    .map(plate => CaptionRow { plate: plate_name(plate.number), caption: plate.caption })
   live columns = [
     column("plate", "Plate", sortable: false, cell_class: "leaf-name"),
     column("caption", "Caption now", sortable: false, cell_class: "wrap"),
