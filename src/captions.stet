@@ -17,7 +17,7 @@
 // - `Book.last_corrected` has the count just after each plate's latest correction. The review lists
 //   the plates whose count is higher than the check's.
 //
-// `State.rules` holds every save to this. share/corrections.stet works out which plates differ.
+// book_rules.stet holds every save to this. share/corrections.stet works out which plates differ.
 import server/backend { User }
 import ../share/collation { Collation }
 import ./access

@@ -7,8 +7,8 @@ import ../share/condition { Condition, Finding, Findings, Flaw, HiddenMarks, Not
 import ../share/inspection { Inspection, Remarks }
 import ./access { Handle }
 import ./account
+import ./book_rules
 import ./captions
-import ./check_rules
 import ./state { Book, Borrower, Check, CheckKey, Details, SignOff, State }
 
 pub type Occasion = shelf | outgoing(Borrower) | returning(Borrower)
@@ -73,7 +73,7 @@ pub fn shown(db: State, user: User, key: CheckKey) -> CheckView {
 
   // A signed check's screen gets its captions from here, or else they're still the book's.
   claim if succeeds and result.summary.sign_off is some(sign_off) {
-    if check_rules.on_record(db, key.0, sign_off.corrections) is some(signed) {
+    if book_rules.on_record(db, key.0, sign_off.corrections) is some(signed) {
       result.as_signed == signed
         or (result.as_signed is none and db.books.row(key.0)?.gatherings == signed)
     }

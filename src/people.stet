@@ -104,6 +104,11 @@ fn end_invitation(staff: Staff, edit db: State, edit tx: Tx, id: Text) {
 fn end_invitations_from(staff: Staff, edit db: State, edit tx: Tx, leaver_id: Str) {
   everyone = tx.members.list().items
   for member in everyone {
+    // Names are only removed, so no account is given one that another has.
+    invariant every id: Text {
+      db.names.row(id) is none or db.names.row(id) == (old db).names.row(id)
+    }
+
     sender_id = db.inviters.get(member.id)
     if member.invited and (sender_id is none or sender_id == leaver_id) {
       end_invitation(staff, edit db, edit tx, member.id)

@@ -10,7 +10,10 @@ import ../share/collation { Collation, Leaf }
 import ../share/condition { HiddenMarks }
 import ../share/corrections { LastCorrected }
 import ../share/inspection { Inspection }
+import ./account_rules
+import ./book_rules
 import ./check_rules
+import ./loan_rules
 import ./roles { Role }
 
 // A form shows the message that follows each `where`.
@@ -126,111 +129,86 @@ pub State is saved_state.Stored {
   keeps_jobs = true
   staff_role = Role.cataloger.rank()  // The lowest rank for an export that takes `Staff`.
 
-  // This runs after every change, and if a rule is broken, nothing is saved.
+  // This runs after every change, and if a rule is broken, nothing is saved. Each `proved require`
+  // proves that no call can break the rule above it, and only works in this function.
   fn rules(before: State, after: State, edit tx: saved_state.Tx) {
     // A new table won't compile until it's listed here.
-    State { names, books, checks, superseded: _, loans, inviters } = after
-    is_cataloger = roles.is_cataloger(tx.role)
+    State { names: _, books: _, checks: _, superseded: _, loans: _, inviters: _ } = after
 
-    is_joining = names.all_changes(before.names, (id, was, _) => was is none and id == tx.user_id)
-    kept_names = tx.keeps_rule("only a cataloger can change a name", is_joining or is_cataloger)
-    proved require kept_names
+    // ## Accounts
 
-    was_free = names.all_new_values(
-      before.names,
-      name => unicode.name_key(name),
-      name => names.count_by(it => it.name, name) <= 1,
-    )
+    var holds = account_rules.only_a_cataloger_renames(before, after, tx)
+    var is_kept = tx.keeps_rule("only a cataloger can change a name", holds)
+    proved require is_kept
 
-    kept_apart = tx.keeps_rule("no account is given a name that another has", was_free)
-    proved require kept_apart
+    holds = account_rules.new_names_are_free(before, after)
+    is_kept = tx.keeps_rule("no account is given a name that another has", holds)
+    proved require is_kept
 
     // The accounts are the library's, so this looks at every invitation, and isn't proved.
-    still_there = inviters.all().values().all(id => is_active_cataloger(tx.members.get(id)))
-    tx.guard_rule("an open invitation's sender is still a cataloger", still_there)
+    holds = account_rules.inviters_are_catalogers(after, tx)
+    tx.guard_rule("an open invitation's sender is still a cataloger", holds)
 
-    by_cataloger = books.all_changes(before.books, (_, _, _) => is_cataloger)
-    kept_books = tx.keeps_rule("only a cataloger can enter, edit or remove a book", by_cataloger)
-    proved require kept_books
+    // ## Books and their captions
 
-    used_once = books.all_new_values(
-      before.books,
-      book => unicode.name_key(book.details.stock_number),
-      number => books.count_by(it => it.stock_number, number) <= 1,
-    )
+    holds = book_rules.only_a_cataloger_edits(before, after, tx)
+    is_kept = tx.keeps_rule("only a cataloger can enter, edit or remove a book", holds)
+    proved require is_kept
 
-    kept_numbers = tx.keeps_rule("no two books have the same stock number", used_once)
-    proved require kept_numbers
+    holds = book_rules.new_stock_numbers_are_free(before, after)
+    is_kept = tx.keeps_rule("no two books have the same stock number", holds)
+    proved require is_kept
 
-    same_if_checked = check_rules.keeps_checked_gatherings(before, after)
-    kept_gatherings = tx.keeps_rule("a checked book keeps its gatherings", same_if_checked)
-    proved require kept_gatherings
+    holds = book_rules.keeps_checked_gatherings(before, after)
+    is_kept = tx.keeps_rule("a checked book keeps its gatherings", holds)
+    proved require is_kept
 
-    on_record = check_rules.records_corrections(before, after)
-    kept_captions = tx.keeps_rule("a correction leaves the signed captions on record", on_record)
-    proved require kept_captions
+    holds = book_rules.records_corrections(before, after)
+    is_kept = tx.keeps_rule("a correction leaves the signed captions on record", holds)
+    proved require is_kept
 
-    as_they_were = check_rules.supersedes_only_the_present(before, after)
-    kept_superseded = tx.keeps_rule("superseded captions stay as they were", as_they_were)
-    proved require kept_superseded
+    holds = book_rules.supersedes_only_the_present(before, after)
+    is_kept = tx.keeps_rule("superseded captions stay as they were", holds)
+    proved require is_kept
 
     // This is the harm that those two rules are there to prevent.
     if not tx.skips_proof {
-      proved require check_rules.keeps_what_is_on_record(before, after)
+      proved require book_rules.keeps_what_is_on_record(before, after)
     }
 
-    only_unsigned = checks.all_old_rows(before.checks, was => was.sign_off is none)
-    kept_signed = tx.keeps_rule("a signed check never changes", only_unsigned)
-    proved require kept_signed
+    // ## Checks
 
-    by_checker = checks.all_changes(before.checks, (_, was, now) => {
-      check_rules.is_by_its_checker(tx.user_id, is_cataloger, was, now)
-    })
+    holds = check_rules.keeps_signed_checks(before, after)
+    is_kept = tx.keeps_rule("a signed check never changes", holds)
+    proved require is_kept
 
-    kept_checker = tx.keeps_rule("a check is the work of whoever began it", by_checker)
-    proved require kept_checker
+    holds = check_rules.only_its_checker_edits(before, after, tx)
+    is_kept = tx.keeps_rule("a check is the work of whoever began it", holds)
+    proved require is_kept
 
-    in_order = checks.all_changes(before.checks, (key, was, _) => {
-      was is not none or check_rules.follows_a_signed_check(after, key)
-    })
+    holds = check_rules.begins_after_a_signed_check(before, after)
+    is_kept = tx.keeps_rule("a check only begins once the last one is signed", holds)
+    proved require is_kept
 
-    kept_order = tx.keeps_rule("a check only begins once the last one is signed", in_order)
-    proved require kept_order
+    holds = check_rules.keeps_corrections_at_start(before, after)
+    is_kept = tx.keeps_rule("a check keeps the count of corrections that it began with", holds)
+    proved require is_kept
 
-    dated = checks.all_changes(before.checks, (key, was, now) => {
-      now is not some(saved) or check_rules.has_its_starting_count(after, key.0, was, saved)
-    })
+    holds = check_rules.counts_each_edit(before, after)
+    is_kept = tx.keeps_rule("an edited check gets a new revision", holds)
+    proved require is_kept
 
-    kept_start = tx.keeps_rule("a check keeps the count of corrections that it began with", dated)
-    proved require kept_start
+    holds = check_rules.signing_keeps_the_inspection(before, after)
+    is_kept = tx.keeps_rule("a check is signed as it stood", holds)
+    proved require is_kept
 
-    revised = checks.all_changes(before.checks, (_, was, now) => {
-      was is not some(draft) or now is not some(saved) or check_rules.counts_its_edit(draft, saved)
-    })
+    holds = check_rules.signs_with_present_details(before, after)
+    is_kept = tx.keeps_rule("a sign-off names the checker and the book", holds)
+    proved require is_kept
 
-    kept_revisions = tx.keeps_rule("an edited check gets a new revision", revised)
-    proved require kept_revisions
-
-    as_it_stood = checks.all_changes(before.checks, (_, was, now) => {
-      now?.sign_off is none or now?.inspection == was?.inspection
-    })
-
-    kept_as_it_stood = tx.keeps_rule("a check is signed as it stood", as_it_stood)
-    proved require kept_as_it_stood
-
-    true_names = checks.all_changes(before.checks, (key, _, now) => {
-      now is not some(saved) or check_rules.has_true_names_if_signed(after, key.0, saved)
-    })
-
-    kept_true_names = tx.keeps_rule("a sign-off names the checker and the book", true_names)
-    proved require kept_true_names
-
-    complete = checks.all_changes(before.checks, (key, _, now) => {
-      now is not some(saved) or check_rules.is_complete_if_signed(after, key.0, saved)
-    })
-
-    kept_complete = tx.keeps_rule("a signed check covers every gathering", complete)
-    proved require kept_complete
+    holds = check_rules.signs_only_when_all_examined(before, after)
+    is_kept = tx.keeps_rule("a signed check covers every gathering", holds)
+    proved require is_kept
 
     // A check keeps its earlier marks, so this rests on what `invariants` says of those.
     real_leaves = check_rules.saves_only_real_marks(before, after)
@@ -239,66 +217,43 @@ pub State is saved_state.Stored {
       proved require if before.is_valid() { real_leaves }
     }
 
-    carried_over = checks.all_changes(before.checks, (key, was, now) => {
-      was is not none or now?.inspection == check_rules.starting_point(after, key)
-    })
+    holds = check_rules.begins_with_the_last_findings(before, after)
+    is_kept = tx.keeps_rule("a new check starts from the last one's findings", holds)
+    proved require is_kept
 
-    kept_findings = tx.keeps_rule("a new check starts from the last one's findings", carried_over)
-    proved require kept_findings
+    holds = check_rules.hides_marks_only_while_under_way(before, after)
+    is_kept = tx.keeps_rule("a check begins and is signed with no hidden marks", holds)
+    proved require is_kept
 
-    only_in_drafts = checks.all_changes(before.checks, (_, was, now) => {
-      now is not some(saved)
-        or saved.hidden.by_leaf.is_empty()
-        or (was is not none and not saved.is_signed())
-    })
+    // ## Loans and sales
 
-    kept_hidden = tx.keeps_rule("a check begins and is signed with no hidden marks", only_in_drafts)
-    proved require kept_hidden
+    holds = loan_rules.keeps_signed_borrowers(before, after)
+    is_kept = tx.keeps_rule("a signed check keeps its borrower", holds)
+    proved require is_kept
 
-    same_borrower = loans.all_changes(before.loans, (key, was, now) => {
-      before.checks.get(key)?.sign_off is none or was?.borrower == now?.borrower
-    })
+    holds = loan_rules.no_return_check_begins_a_loan(before, after)
+    is_kept = tx.keeps_rule("a book is checked back in before it's lent again", holds)
+    proved require is_kept
 
-    kept_borrower = tx.keeps_rule("a signed check keeps its borrower", same_borrower)
-    proved require kept_borrower
+    holds = loan_rules.each_has_its_outgoing_check(before, after)
+    is_kept = tx.keeps_rule("every loan has an outgoing check", holds)
+    proved require is_kept
 
-    was_back = loans.all_changes(before.loans, (key, was, _) => {
-      was is not none or key.1 == 1 or not loans.has((key.0, key.1 - 1))
-    })
+    holds = loan_rules.only_a_cataloger_sells(before, after, tx)
+    is_kept = tx.keeps_rule("only a cataloger records or undoes a sale", holds)
+    proved require is_kept
 
-    kept_returns = tx.keeps_rule("a book is checked back in before it's lent again", was_back)
-    proved require kept_returns
+    holds = loan_rules.sells_only_while_out(before, after)
+    is_kept = tx.keeps_rule("a book is only sold while it's out", holds)
+    proved require is_kept
 
-    has_check = loans.all_changes(before.loans, (key, _, now) => now is none or checks.has(key))
-      and checks.all_changes(before.checks, (key, _, now) => now is not none or not loans.has(key))
-    kept_links = tx.keeps_rule("every loan has an outgoing check", has_check)
-    proved require kept_links
+    holds = loan_rules.no_check_follows_a_sale(before, after)
+    is_kept = tx.keeps_rule("a sold book isn't checked again", holds)
+    proved require is_kept
 
-    no_sale = loans.all_changes(before.loans, (_, was, now) => {
-      now is not some(loan) or loan.is_sold == (was?.is_sold else false)
-    })
-
-    kept_sales = tx.keeps_rule("only a cataloger records or undoes a sale", is_cataloger or no_sale)
-    proved require kept_sales
-
-    while_out = loans.all_changes(before.loans, (key, was, now) => {
-      now?.is_sold != true or was?.is_sold == true or check_rules.is_out(after, key)
-    })
-
-    kept_while_out = tx.keeps_rule("a book is only sold while it's out", while_out)
-    proved require kept_while_out
-
-    unsold = checks.all_changes(before.checks, (key, was, _) => {
-      was is not none or key.1 == 1 or loans.get((key.0, key.1 - 1))?.is_sold != true
-    })
-
-    kept_unsold = tx.keeps_rule("a sold book isn't checked again", unsold)
-    proved require kept_unsold
-
-    still_open =
-      loans.all_changes(before.loans, (key, _, _) => not check_rules.is_back(before, key))
-    kept_closed = tx.keeps_rule("a loan never changes once the book is back", still_open)
-    proved require kept_closed
+    holds = loan_rules.keeps_returned_loans(before, after)
+    is_kept = tx.keeps_rule("a loan never changes once the book is back", holds)
+    proved require is_kept
   }
 
   // A start tests these too, on rows that another release may have saved.
@@ -309,14 +264,10 @@ pub State is saved_state.Stored {
     )
     report.guard_rule(
       "no marked leaf is taken away",
-      check_rules.keeps_checked_gatherings(before, after),
+      book_rules.keeps_checked_gatherings(before, after),
     )
     proved require if before.is_valid() and report.have_passed() { after.is_valid() }
   }
-}
-
-fn is_active_cataloger(found: members.Member?) -> Bool {
-  found is some(member) and roles.is_cataloger(member.role) and not member.disabled
 }
 
 // Every check is of a book in the register, and only marks leaves that the book has.

@@ -58,7 +58,7 @@ test "an open invitation's sender is still a cataloger" {
 
   (role, disabled) = (each(Role.all), each(false, true))
   sender = members.Member { id: "cat", name: "cat@example.com", role: role.rank(), disabled }
-  expect is_active_cataloger(sender) == (role == :cataloger and not disabled)
+  expect account_rules.is_active_cataloger(sender) == (role == :cataloger and not disabled)
 }
 
 test "only a cataloger can enter, edit or remove a book" {
