@@ -94,9 +94,12 @@ pub fn shown(db: State, user: User, key: CheckKey) -> CheckView {
   }
 }
 
+// The key of the book's check before this one. No check has it if this is the first.
+fn key_before(key: CheckKey) -> CheckKey { (key.0, key.1 - 1) }
+
 // This is none for a book's first check.
 pub fn since_previous(db: State, user: User, key: CheckKey, saved: Check) -> List<Change>? {
-  previous = try access.find_check(db, user, (key.0, key.1 - 1))
+  previous = try access.find_check(db, user, key_before(key))
   gatherings = access.book(db, user, key.0).gatherings
   comparison.changes(gatherings, previous.inspection.findings, saved.inspection.findings)
 }
@@ -112,7 +115,7 @@ fn revision_of(db: State, user: User, key: CheckKey, saved: Check) -> Revision {
 
 fn occasion_of(db: State, user: User, key: CheckKey) -> Occasion {
   if access.find_loan(db, user, key) is some(loan) { return :outgoing(access.borrower(user, loan)) }
-  previous = access.find_loan(db, user, (key.0, key.1 - 1)) else return :shelf
+  previous = access.find_loan(db, user, key_before(key)) else return :shelf
   :returning(access.borrower(user, previous))
 }
 

@@ -13,10 +13,13 @@ pub type Stage = leaving | out | returning | returned | sold
 
 pub data LoanView { check_key: CheckKey, terms: Terms, stage: Stage, days_overdue: Int }
 
+// A loan has the key of its outgoing check, and the book's next check is its return.
+pub fn return_key(loan: CheckKey) -> CheckKey { (loan.0, loan.1 + 1) }
+
 fn stage_of(db: State, user: User, key: CheckKey) -> Stage {
   loan = access.loan(db, user, key)
   if not access.check(db, user, key, :read).is_signed() { return :leaving }
-  match access.find_check(db, user, (key.0, key.1 + 1)) {
+  match access.find_check(db, user, return_key(key)) {
     none => if loan.is_sold { :sold } else { :out }
     some(return_check) => if return_check.is_signed() { :returned } else { :returning }
   }

@@ -130,7 +130,7 @@ fn listed_loan(db: State, user: User, key: CheckKey, book: Book, today: time.Dat
 
 fn return_of(db: State, user: User, key: CheckKey, book: Book) -> Return {
   before = access.check(db, user, key, :read).inspection
-  after = access.check(db, user, (key.0, key.1 + 1), :read).inspection
+  after = access.check(db, user, loans.return_key(key), :read).inspection
   changes = comparison.changes(book.gatherings, before.findings, after.findings)
   Return { outcome: Outcome.of(changes), has_remarks: not after.remarks.is_blank() }
 }
