@@ -56,7 +56,7 @@ Plates and entries:
 
 Checks:
 - **Missing.** A leaf can be both loose and stained, but a missing one is shown, counted, compared and signed as missing alone. The marks that it had come back on any device, and if Loose or Stained takes Missing off, it has that flaw as well. It has none to get back if it was missing when the check began, or was marked by a release that didn't keep them. Of two presses that contradict each other, the last to arrive stands, except that taking Loose or Stained off a missing leaf does nothing.
-- **Lost marks.** In an outage, the bench keeps trying to save its presses, in order, and can't sign until it has. A mark, or its removal, is lost if the server refuses it or has no room, or if the page is closed first. A later press that's still waiting is lost with it, if it's on the same leaf or would pass its gathering. The check's page and the review name each lost mark, as in "A3 no longer stained", until it's made again or dismissed, or its check is discarded. It doesn't stop a signing, and is still named afterwards.
+- **Lost marks.** In an outage, the bench goes on showing its presses and trying to save them, in order, and can't sign until it has. A mark, or its removal, is lost if the server refuses it or has no room, or if the page is closed first. A later press that's still waiting is lost with it, if it's on the same leaf or would pass its gathering, but a gathering that was already examined stays so. The check's page and the review name each lost mark, as in "A3 no longer stained", until it's made again or dismissed, or its check is discarded. It doesn't stop a signing, and is still named afterwards.
 - Only signed checks are compared, always from the earlier to the later. A book's history lists every check, with what changed.
 
 Loans:

@@ -1,89 +1,113 @@
 # Leaf by Leaf
 
-A rare bookseller's condition register. A cataloger enters a book's gatherings as a collation formula, such as `π1 A-R8 (-A1, ±D3, F4+2) S4`, which has a single leaf, a stub, a cancel and two inserts, and lists its plates, as in `after C4: Map of Kent`, whose captions they can correct at any time. Assistants check the copy before it goes to a fair or a customer and again when it's back, marking leaves and plates as missing, loose or stained, and sign what they found. The app draws the folds, flags each leaf whose partner has come away, and lists what changed between any two signed checks. NOTES.md has the rules, and any questions that are open.
+Leaf by Leaf is a web app for a rare bookseller. It records the condition of a book before it goes to a fair or a customer and again when it comes back, so that the shop can see what happened to it while it was away.
 
-    ADMIN_EMAIL=you@example.com ADMIN_PASSWORD=… stet run    # then open http://127.0.0.1:8080
-    stet prove && stet test --scripts                        # needs Node 22.15, Chromium and Python 3
+An old book is sewn from *gatherings*, which are bundles of folded sheets. Each sheet makes two leaves, which are *partners*. If one goes missing or comes loose, the other is likely to follow, so the app draws the folds and flags that leaf as *endangered*.
 
-Those two settings add the first cataloger. Sign in, and under People give your own name and invite the others. `stet run` prints the invitations instead of mailing them. An empty register offers three unchecked sample books, for practice.
+Two kinds of people sign in. A *cataloger* enters the books and looks after the accounts. An *assistant* checks the books, as a cataloger also can. In a *check*, they go through a book a gathering at a time, on a screen called the *bench*, and mark leaves as missing, loose or stained. A last screen, the *review*, shows them what they found before they sign it.
+
+## Trying it
+Start the server from this folder. The two settings add the first cataloger, and the data is saved in data/.
+
+    ADMIN_EMAIL=you@example.com ADMIN_PASSWORD=a-long-password stet run
+
+1. Open http://127.0.0.1:8080, and sign in with that address and password.
+2. Press **Enter a book**. Give it a title and a stock number, and under **Gatherings** type `A-B8`, which means two gatherings, A and B, of eight leaves each. Press **Add to the register**.
+3. Press **Send out**, name a fair, and press **Begin the outgoing check**. This opens the bench.
+4. Press **Stained** beside A1. Press **Mark as examined** for A and again for B, then **Review and sign**, and then **Sign as Cataloger**. The book is now out.
+5. Click the book's title, and press **Check it back in**. The stain is already marked. Press **Missing** beside A3, and examine and sign as before.
+6. Click **1 leaf worse** to compare the two checks. The page says that A3 has gone from sound to missing, and that its partner, A6, is newly endangered. You can print it, or find it again under **Loans**.
+
+Under **People** you can give your own name and invite the others. `stet run` prints the invitations instead of mailing them. An empty register also offers three sample books for practice.
+
+### Describing a real book
+What's typed under Gatherings is the book's *formula*, such as `π1 A-R8 (-A1, ±D3, F4+2) S4`. Each gathering is named by its *signature*, the mark that its printer gave it.
+- `π1` is a single leaf, which has no partner.
+- `-A1` says that the leaf A1 was cut out before the book was issued, and left a *stub*.
+- `±D3` says that D3 is a *cancel*, a replacement from the printer. It's checked as D3 would be.
+- `F4+2` says that two *inserts* follow F4. They're named F4+1 and F4+2.
+
+A *plate* is an illustration that was bound in separately. List each on a line under Plates, with its place and its *caption*, as in `after C4: Map of Kent`. Once a book has a check, its formula and plates are fixed, but a cataloger can still correct a caption. NOTES.md has the detailed rules.
 
 ## What's proved
-Here "leaf" includes single leaves, cancels, inserts and plates, but not stubs. The proofs are about what's saved, sent and worked out. What a screen or a printout shows of that is only tested.
+A proof covers every input, where a test tries only some. This command checks both, and needs Node 22.15, Chromium and Python 3:
 
-**No call to the server can break these rules** (src/state.stet), and each is checked on every save too:
-- A signed check is never changed or removed, and nor is the borrower that it names.
+    stet prove && stet test --scripts
+
+The three rules of the brief, SPEC.md, are proved:
+1. **Within a gathering, the first leaf always pairs with the last,** the second with the next to last, and so on. Plates, inserts, cancels and stubs never change that.
+2. **A signed check can't be changed or removed by anyone.**
+3. **Only a cataloger can alter an unchecked book's structure.** Nobody can alter a checked book's, though its captions can be corrected.
+
+So are the rules below, where "leaf" includes single leaves, cancels, inserts and plates, but not stubs. The proofs are about what's saved, sent and worked out. What a screen or a printout shows of that is only tested. They take it on trust that Stet's store and its other libraries work as they say.
+
+### No call to the server can break these
+These rules, and the brief's second and third, are also checked on every save (src/state.stet).
 - Only a cataloger enters, edits or removes a book, corrects a caption, records or undoes a sale, or changes someone's name.
-- No account is given a name that another has, ignoring case and the spaces around it. Accounts that already shared one may keep it.
-- No two books have the same stock number, ignoring case and the spaces around it.
-- A book that has a check keeps its gatherings, with their stubs, cancels, inserts and plates, and stays in the register. Each plate keeps its number and its place. Its caption can be changed to anything, even another plate's.
-- The captions that are on record for a signed check never change, whatever is corrected afterwards. That they're the ones the book had at the signing is only tested.
+- No account is given a name that another has, and no two books have the same stock number, ignoring case and the spaces around them. Accounts that already shared a name may keep it.
+- A book that has a check stays in the register, and each of its plates keeps its number and its place. A caption can be changed to anything, even another plate's.
+- A check only begins once the one before it is signed. It starts unsigned, with that one's marks and leaf notes, with nothing examined and no remarks. It records how many times its book's captions had been corrected, and that never changes.
 - Only whoever began a check can mark or sign it, and only they or a cataloger can discard it.
 - A check only marks leaves that the book has. After an upgrade, the server also checks this of the older data.
-- A check only begins once the one before it is signed. It starts unsigned, with that one's marks and leaf notes, with nothing examined and no remarks.
-- A new check records how many times its book's captions had been corrected, and that never changes.
-- Marking a leaf Missing sets its other marks aside. Those are never signed, or passed to the next check.
-- Signing leaves a check's marks, notes and remarks as they stood.
-- A check is only signed once every gathering is marked as examined. It records the checker's name, and the book's title and stock number, as they are at that moment.
+- The marks that Missing sets aside are never signed, or passed to the next check.
+- A check is only signed once every gathering is marked as examined. Signing leaves its marks, notes and remarks as they stood, and records the checker's name and the book's title and stock number as they are at that moment.
+- The borrower that a signed check names never changes, and nor do the captions that are on record for it. That they're the ones the book had at the signing is only tested.
 - Every loan has an outgoing check, and the check after that can't begin another loan. A loan never changes once the book is back.
 - A book is only sold while it's out, and gets no other check unless the sale is undone.
 
-**These hold for the calls that the server has today** (src/checks.stet, src/catalog.stet and src/loans.stet). A call that's added later would need its own proof.
-- A screen signs or discards one version of a check, and is refused if the marks, notes, remarks or captions have changed since. That it's the version on the screen is only tested.
-- Saving a checked book records every plate whose caption is new, and no later save takes that back, even one that restores the caption. So each plate that's corrected during a check is among those that are worked out for its review. That the review shows them, and no others, is only tested.
-- A check is dated when it's signed.
-- A signed check's screen is sent the name and date as they were saved, and the signer's present name. If its captions have been corrected since, it's sent the ones on record too.
-- Editing a book, as in correcting a caption, changes no check or loan. So every mark, note and examined gathering stays.
-- Work at the bench is only saved in the check that it was done in. This goes by the check's id, and it's only tested that a new check never has a discarded one's.
-- A mark or a note changes only its own leaf, examining changes only its own gathering, and a remark changes only the remarks. That a note or a remark is saved as it was typed is only tested.
+### These hold for the calls that the server has today
+A call that's added later would need its own proof (src/checks.stet, src/catalog.stet and src/loans.stet).
 - A checker can always mark any leaf in their unsigned check. A press puts one flaw on or takes it off, and keeps the leaf's note and its other flaws, even from a screen that's out of date. Missing is the exception: it sets the other flaws aside, and they come back if it's taken off in the same check.
+- A mark or a note changes only its own leaf, examining changes only its own gathering, and a remark changes only the remarks. That a note or a remark is saved as it was typed is only tested.
+- Work at the bench is only saved in the check that it was done in. This goes by the check's id, and it's only tested that a new check never has a discarded one's.
+- A screen signs or discards one version of a check, and is refused if the marks, notes, remarks or captions have changed since. That it's the version on the screen is only tested.
+- A check is dated when it's signed. Its screen is sent that date and the name as they were saved, and the signer's present name. If its captions have been corrected since, it's sent the ones on record too.
+- Editing a book, as in correcting a caption, changes no check or loan. So every mark, note and examined gathering stays.
+- Each plate whose caption is corrected during a check is among those that are worked out for its review, even if a later save restores the caption. That the review shows them, and no others, is only tested.
 - Sending a book out or amending its loan never sets a due date that has passed in the server's time zone.
-- A loan is overdue exactly when the book is out and its due date is before today. Working out today's date, and whether the book is out, is only tested. It stops being out when its return check begins.
+- A loan is overdue exactly when the book is out and its due date is before today. It stops being out when its return check begins. Working out today's date, and whether the book is out, is only tested.
 
-**These hold for how folds and comparisons are worked out** (share/):
-- In a gathering as it was folded, the first leaf pairs with the last, and so on inward, and each is its partner's partner. Plates, inserts, cancels and stubs never change that. A single leaf, an insert and a plate have no partner.
+### These hold for how folds and comparisons are worked out
+Their code is in share/.
+- Each leaf of a folded sheet is its partner's partner. A single leaf, an insert and a plate have no partner.
 - A leaf of a folded sheet is endangered exactly when it's still attached and its partner is missing or loose, so never if its partner is a stub. An insert or a plate is endangered exactly when it's still attached and its leaf is missing or loose. A single leaf and a plate at the end never are.
-- Every plate, insert and uncut leaf that's saved with a book is one that a check can mark. If one wasn't missing, and is lost or gains a flaw, a comparison lists it as worse.
-- A stub is never listed as missing, or in a comparison.
+- Every plate, insert and uncut leaf that's saved with a book is one that a check can mark. A stub is never listed as missing, or in a comparison.
 - The lists of missing, loose, stained, endangered and newly endangered leaves have every such leaf and no other, each once and in the book's order. So does a comparison, of the leaves whose marks or note differ. That this order puts plates and inserts where the cataloger meant is only tested.
 - A leaf is called worse, and counted so, exactly when it has a new flaw and wasn't missing. It's better exactly when it has been found, in any state, or has lost a flaw and gained none. "Note changed" means that its marks are the same.
 - Putting Missing on a leaf and taking it off again leaves its marks and note as they were.
 
-The proofs take it on trust that Stet's store and its other libraries work as they say.
-
 ## What's only tested
-- Everything on the screens: the drawings, tables and totals, and that the review before signing shows every mark and note.
-- That each mark that the bench shows is saved or named as lost, and that no gathering is passed without its marks. src/outages.tests draws presses among outages, lost replies, a full disk and reloads. The compiler checks that the page only sends marks through the code that does this.
-- That a box keeps its typing at a click outside, and that the edit form warns when a check takes back a change to the formula.
-- That a comparison, a signed check and the review fit the width of A4, a desktop and a phone, with every text one longest word.
-- Which checks a screen gets: the one that it asked for, the two to compare, and the last signed one for a book's condition.
-- That changing the borrower stops an old screen from signing.
-- That the other calls are accepted when they should be, and the words of refusals. src/stages.tests has each kind of person try each step of a check or a loan, at each stage of a book's life.
-- Reading and writing formulas and plates, and numbering the plates. share/whole_book.tests compares generated books with a plain model of the rules.
-- That a correction is accepted and saved as it was typed, and that the book's page, an open bench and the review before signing then give it wherever they list that plate.
-- Where each book is, which includes whether it's out.
-- That the screens take today's date from the server's time zone, in three zones and over a change of the clocks.
-- Accounts: signing in, invitations, and who may make someone a cataloger.
-- That a leaver's invitations are deleted. Every save also checks that the recorded sender of each open one is still a cataloger.
-- That visitors and disabled accounts see nothing, and that an assistant can't learn an email address. The compiler also checks that one function alone can read a borrower, and that takes a signed-in user.
-- That a screen only loads the leaf notes of the checks that it shows.
-- Other screens that are out of date, people acting at once, lost replies, crashes, the largest book, with and without 500 plates and the most inserts, correcting all 500 captions at once, an atlas on a phone, and 81 checks with the longest note on each of 1,472 leaves.
+- **The screens** show the right drawings, tables and totals, and the review shows every mark and note. Each screen gets the checks that it should, and loads only their leaf notes.
+- **Formulas and plates** are read, written and numbered correctly. share/whole_book.tests compares generated books with a plain model of the rules.
+- **Each mark that the bench shows** is saved or named as lost, and no gathering is passed without its marks. src/outages.tests tries random presses among outages, lost replies, a full disk and reloads. The compiler checks that the page only sends marks through the code that does this.
+- **Typing is kept** in a box at a click outside, and the edit form warns when a check takes back a change to the formula.
+- **Nothing is cut off** a comparison, a signed check or the review, on A4, a desktop or a phone, even if every text is one longest word.
+- **A corrected caption** is saved as it was typed, and the book's page, an open bench and the review then give it wherever they list that plate.
+- **Calls are accepted when they should be,** and refused in the right words. src/stages.tests has each kind of person try each step of a check or a loan, at each stage of a book's life. Changing the borrower stops an old screen from signing.
+- **The register knows where each book is,** and takes today's date from the server's time zone. That's tried in three zones and over a change of the clocks.
+- **Accounts** work as they should, in signing in, inviting and giving roles. Disabling or demoting a cataloger deletes their open invitations, and every save also checks that the recorded sender of each one is still a cataloger.
+- **Visitors and disabled accounts see nothing,** and an assistant can't learn an email address. The compiler also checks that one function alone can read a borrower, and that takes a signed-in user.
+- **The data survives** screens that are out of date, people acting at once, lost replies and crashes.
+- **The largest inputs work.** The tests try the largest book, with and without 500 plates and the most inserts, correcting all 500 captions at once, an atlas on a phone, and 81 checks with the longest note on each of 1,472 leaves.
 
 That last test is too slow for `stet test`. After `stet build`, run it with `(cd "$(mktemp -d)" && PORT=8099 PROGRAM="$OLDPWD/tmp/main" "$OLDPWD/slow/long_history.py" && rm -r data)`.
 
 ## Limits
 - **Closing or reloading the page during an outage loses what it hadn't saved.** That's the marks that were put on or taken off, the gatherings that were marked as examined or to be looked at again, and a note or remarks whose Save hadn't finished. A desktop browser asks first, but a phone may not. When the checker next opens that check in the same browser, it names each lost mark, but not the rest. Another device can't name them, and nor can a browser whose storage is full or has been cleared, as a private window's is. If the page stays open, the marks and gatherings are saved when the outage ends, and a note or remarks may need Save again.
+- **A mark that was saved just as the page closed can later be named as lost.** The browser never heard that it was saved, so it names the mark if that leaf is changed afterwards, as on another device. Dismiss clears it.
 - **A checked book's lines are matched to its plates in the book's order.** So exchanging two lines for one place, such as two that are `at end`, only exchanges their captions. So does exchanging two lines' leaves. Any save that leaves the same number of plates in each place is taken for a correction of captions. Each plate's number, marks and note stay where they were, so this is no way to reorder or replace plates.
 - **Names that only look alike count as different.** "Ann" with an invisible space or a Cyrillic А is another name, so a cataloger who takes it and keeps it passes for Ann everywhere but under People, which gives the addresses.
 - **So do stock numbers that only look alike.** `S-1` is accepted a second time if it has an invisible space in it, and the register then seems to have two books with one number.
 - **An upgrade ends no invitations.** If one was sent before senders were recorded, by a cataloger who has since left, it works for up to a week, unless another cataloger is disabled or demoted first. Look over People after upgrading, and delete any such invitation.
 
 ## A known bug
-**The bench's keys can stop working after its check is replaced.** It takes a bench that's offline while its check is discarded, the book's formula is changed, and the same checker begins again elsewhere. When it reconnects, no row may be highlighted. Down then gives "Something went wrong", and a key that marks is refused, and named as lost, for a leaf that the book no longer has. Nothing that was saved is harmed, and clicking a row's button or reloading brings the keys back. It's bug 3 in REVIEWS.md.
+**The bench's keys can stop working after its check is replaced.** It takes a bench that's offline while its check is discarded, the book's formula is changed, and the same checker begins again elsewhere. When it reconnects, no row may be highlighted. Down then gives "Something went wrong", and a key that marks is refused, and named as lost, for a leaf that the book no longer has. Nothing that was saved is harmed, and clicking a row's button or reloading brings the keys back.
 
 ## Finding your way
 - share/ has the bookbinding: gatherings, formulas, plates, a leaf's condition and comparisons.
-- src/ is the server. state.stet has the data and its rules, and access.stet says who may do what.
+- src/ is the server. state.stet has the data and lists its rules, access.stet says who may do what, and captions.stet says how corrected captions are kept.
 - site/src/ is the page. folds.stet draws the gatherings, bench.stet is where a book is checked, and presses.stet saves its marks.
+- Each .tests file covers the module or the subject that it's named for, and src/helpers.tests has the steps that they share.
 
 The page uses Stet's look, data_table, dialog, tabs, tooltips, shortcuts, avatar and icons. It leaves out diff_view, which compares text and not leaves; sortable, since the formula gives the gatherings' order; tree_view and zoomable, since the drawings show the nesting and wrap to fit; and combobox, since a borrower is free text. Each result shows in place, so there are no toasts.
 

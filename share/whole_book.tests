@@ -1,5 +1,5 @@
-// Compares whole books with a plain model of the rules in NOTES.md, which only knows leaves by
-// name.
+// Compares whole books with a plain model of the rules in README.md and NOTES.md, which only knows
+// leaves by name.
 import ./collation { Collation }
 import ./comparison
 import ./condition { Condition, Findings }
